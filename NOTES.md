@@ -1,0 +1,31 @@
+# Notes
+
+## Open questions
+The brief leaves these open. Each says what the app does today.
+
+- **Can a confirmed boat be replaced?** "Only one boat" is taken to mean one at a time. Boats break down, so a lead can release the confirmed one, with a reason, and then confirm another whose cutoff hasn't passed.
+- **Does a yes have to be logged before the lead confirms?** No, since the lead may be the one on the phone, with a minute to spare. Confirming counts as the yes. A yes that a pilot logs holds nothing, and runs out at the cutoff unless a lead confirms it.
+- **What if the deadline moves earlier after a boat is confirmed?** The move is accepted, since the battery doesn't wait. The boat stays confirmed, and the sheet warns if it would now arrive too late.
+- **Is there one lead, or several?** Several, since a recovery runs across shifts. Any lead may act on any recovery. One server is for one team.
+
+## Rules that must always hold
+### Who may see and do what
+| Person | May |
+|-|-|
+| A stranger | See nothing. People join only by invitation |
+| An observer, such as a project's scientist | Read every recovery, call sheet and log, but not the skippers' phone numbers |
+| A pilot | Also see phone numbers, list, edit and remove skippers, log calls, and leave handover notes |
+| A lead | Also open, edit, close and reopen recoveries, move deadlines, confirm and release boats, and invite or disable pilots and observers |
+| An admin | Also give roles, and invite or disable anyone else |
+
+### The call sheet
+1. A skipper's cutoff is the deadline minus their notice and travel time, and it moves whenever the deadline does.
+2. Skippers who can still be asked are listed by cutoff, the soonest first.
+3. The final option disappears at the latest cutoff among the skippers who haven't refused.
+4. A recovery never has two confirmed boats, and nobody's confirmation silently replaces another's.
+5. No boat is confirmed after its cutoff, by the server's clock and the saved deadline, whatever the screen showed.
+6. A skipper who has refused isn't confirmed, unless a later call has changed their answer.
+7. The confirmed skipper can't be taken off the sheet.
+8. The sheet never says that all is well when the confirmed boat would be late, or its skipper has gone back on their yes.
+9. Every change to a recovery or its skippers is in its log, under the name of whoever made it. Nothing in the log is ever edited or removed.
+10. A closed recovery doesn't change until a lead reopens it, and no recovery is ever deleted.
