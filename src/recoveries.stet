@@ -1,0 +1,36 @@
+// What a lead does to a recovery as a whole.
+import calls
+import server/backend { Tx, User }
+import ../share/recovery { Details }
+import ./access
+import ./state { Recovery, State }
+
+// No glider's battery lasts longer, so a later deadline is a mistyped year.
+const furthest_deadline = 24h * 365
+
+fn check_deadline(deadline: Moment, now: Moment) {
+  if deadline <= now {
+    fail calls.invalid("That time has already passed.", field: "deadline")
+  }
+
+  if deadline > now + furthest_deadline {
+    fail calls.invalid("That's over a year away. Check the date.", field: "deadline")
+  }
+}
+
+// Returns the new recovery's id.
+export mutation open(edit db: State, edit tx: Tx, details: Details, deadline: Moment) -> Text {
+  access.permit(tx.role, :decide)
+  check_deadline(deadline, tx.now)
+  id = tx.new_id()
+  db.recoveries.insert(id, Recovery { details, deadline })
+  id
+}
+
+pub data Listed { key id: Text, details: Details, deadline: Moment }
+
+export query list(_user: User, db: State) -> List<Listed> {
+  db.recoveries.all().map(row => {
+    Listed { id: row.key(), details: row.value().details, deadline: row.value().deadline }
+  })
+}
