@@ -24,7 +24,7 @@ test "an admin invites someone as a lead, demotes them, and disables them"
     with scenarios, test_tabs {
   play(() => {
     (office, since) = (signed_in("admin").open_tab("/account"), checkpoint())
-    office.click("People")
+    office.click("Team")
     office.type("Their name", "ann")
     office.type("Their email", "ann@example.com")
     office.type("Their role", "lead")
@@ -33,9 +33,11 @@ test "an admin invites someone as a lead, demotes them, and disables them"
 
     ann = signed_in("ann")
     expect ann.send(Server.people.list()).size == 2
-    office.click("Make ann@example.com pilot")
+    office.click("Change ann@example.com")
+    office.click("Make pilot")
     expect ann.send(Server.people.list()) fails e and e.kind is :forbidden
-    office.click("Disable ann@example.com")
+    office.click("Change ann@example.com")
+    office.click("Disable")
     expect ann.send(Server.people.list()) fails e and e.kind is :signed_out
   })
 }

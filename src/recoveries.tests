@@ -11,7 +11,7 @@ test "a lead opens a recovery, which the whole team sees" with test_tabs {
     tab.type("Glider", "Selkie")
     tab.type("Deadline", "2027-03-02T21:00")
     tab.click("Open recovery")
-    expect observer().open_tab("/").texts(css("li")) == ["Selkie, by Mar 2, 2027, 9:00 PM"]
+    expect observer().open_tab("/").texts(css("main li")) == ["Selkie, by Mar 2, 2027, 9:00 PM"]
   })
 }
 
