@@ -1,0 +1,37 @@
+// The sum that the whole app rests on. The server and the page both use it.
+
+// Time arithmetic stops at the ends of a Moment's range, so a deadline has to be well inside it.
+pub type Deadline = Moment where it.micros() >= 0, "That time has already passed."
+
+pub type Hundredths = Decimal(2)
+pub type Hours = Hundredths where 0 <= it <= 720, "Enter from 0 to 720 hours, such as 1.5."
+
+pub fn length(hours: Hours) -> Duration { 36s * hours.units }
+
+// What a skipper needs once they've said yes: notice to cast off, and travel to reach the glider.
+pub data Needs { notice: Hours, travel: Hours }
+
+// The last moment to get this skipper's yes.
+pub fn Needs.cutoff(self, deadline: Deadline) -> Moment {
+  claim result.micros() == deadline.micros() - (@notice.units + @travel.units) * 36_000_000
+
+  deadline - length(@notice) - length(@travel)
+}
+
+// When the boat reaches the glider, if its skipper is told to go at `asked_at`.
+pub fn Needs.arrival(self, asked_at: Moment) -> Moment {
+  asked_at + length(@notice) + length(@travel)
+}
+
+// The cutoff itself is still in time.
+pub fn Needs.is_in_time(self, asked_at: Moment, deadline: Deadline) -> Bool {
+  // No boat is sent that would come too late, and none is written off that could still make it.
+  claim result
+    == (asked_at.micros() + (@notice.units + @travel.units) * 36_000_000 <= deadline.micros())
+
+  asked_at <= @cutoff(deadline)
+}
+
+pub proof fn cutoff_moves_with_deadline(needs: Needs, was: Deadline, now: Deadline) {
+  claim needs.cutoff(now).micros() - needs.cutoff(was).micros() == now.micros() - was.micros()
+}

@@ -1,0 +1,53 @@
+// A skipper on a call sheet, and the order in which to ring them.
+import ./cutoffs { Deadline, Needs }
+
+pub type Name = Text
+  where not it.is_blank() and it.char_count() <= 60, "Enter a name of up to 60 characters."
+
+pub type Port = Text where it.char_count() <= 60, "Keep the port to 60 characters."
+
+pub data Profile { name: Name, boat: Name, port: Port = "", needs: Needs }
+
+pub table Answer | label: Str {
+  not_called     | "Not called"
+  not_reached    | "Not reached"
+  maybe          | "Maybe"
+  yes            | "Said yes"
+  refused        | "Refused"
+}
+
+pub data Skipper { key id: Text, profile: Profile, answer: Answer = :not_called }
+
+pub fn Skipper.cutoff(self, deadline: Deadline) -> Moment { @profile.needs.cutoff(deadline) }
+
+// Whether this skipper could still be confirmed.
+pub fn Skipper.is_in_play(self, deadline: Deadline, now: Moment) -> Bool {
+  claim result == (@answer != :refused and now <= @profile.needs.cutoff(deadline))
+
+  @answer is not :refused and @profile.needs.is_in_time(now, deadline)
+}
+
+// The skippers who are in play, by cutoff. Those who tie stay in the order they were listed.
+pub fn call_order(skippers: [Skipper], deadline: Deadline, now: Moment) -> List<Skipper> {
+  claim is_permutation(result, skippers.filter(skipper => skipper.is_in_play(deadline, now)))
+  claim every i in 1..result.size { result[i - 1].cutoff(deadline) <= result[i].cutoff(deadline) }
+
+  var in_play = skippers.filter(skipper => skipper.is_in_play(deadline, now))
+  in_play.sort_by(skipper => skipper.cutoff(deadline))
+  in_play
+}
+
+// The skipper who stays in play the longest, or none if nobody is left.
+pub fn final_option(skippers: [Skipper], deadline: Deadline, now: Moment) -> Skipper? {
+  claim (result is none) == every skipper in skippers { not skipper.is_in_play(deadline, now) }
+
+  // The team is never told that it has more time than it does, or less.
+  claim if result is some(last) {
+    skippers.has(last) and last.is_in_play(deadline, now) and every other in skippers {
+      other.answer == :refused or other.cutoff(deadline) <= last.cutoff(deadline)
+    }
+  }
+
+  in_play = skippers.filter(skipper => skipper.is_in_play(deadline, now))
+  in_play.max_by(skipper => skipper.cutoff(deadline))
+}
