@@ -32,3 +32,13 @@
 .sign-in-again > .row { order: -1 }
 .sign-in-again::backdrop { background: var(--background) }
 fieldset[name=code] { display: contents }
+
+/* Text that someone typed keeps its line breaks, and can't push the page wider. */
+.typed { white-space: pre-line }
+main, dialog { overflow-wrap: anywhere }
+.position { display: flex; align-items: center; gap: .35rem }
+
+.form-dialog { width: 34rem }
+.form-dialog > h2 { margin-bottom: 1rem }
+.form-dialog footer { justify-content: end }
+.hint { display: block; margin-top: .35rem; color: var(--muted-foreground) }

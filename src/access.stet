@@ -3,6 +3,7 @@
 
 import calls
 import ./roles { Role }
+import ./state { Recovery, State }
 
 // To work a sheet is to list skippers, see their numbers, log calls and leave notes. To decide is
 // to open or change a recovery, or to confirm its boat.
@@ -24,4 +25,8 @@ pub fn may(rank: Int, duty: Duty) -> Bool { rank >= duty.least_role().rank() }
 
 pub fn permit(rank: Int, duty: Duty) {
   if not may(rank, duty) { fail calls.forbidden(duty.refusal()) }
+}
+
+pub fn recovery(db: State, id: Str) -> Recovery {
+  db.recoveries.get(id) else fail calls.not_found("There's no such recovery.")
 }

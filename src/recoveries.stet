@@ -1,6 +1,7 @@
 // What a lead does to a recovery as a whole.
 import calls
-import server/backend { Tx, User }
+import server/backend { Tx }
+import ../share/cutoffs { Deadline }
 import ../share/recovery { Details }
 import ./access
 import ./state { Recovery, State }
@@ -18,19 +19,14 @@ fn check_deadline(deadline: Moment, now: Moment) {
   }
 }
 
+pub data Opening { details: Details, deadline: Deadline }
+
 // Returns the new recovery's id.
-export mutation open(edit db: State, edit tx: Tx, details: Details, deadline: Moment) -> Text {
+export mutation open(edit db: State, edit tx: Tx, opening: Opening) -> Text {
   access.permit(tx.role, :decide)
+  Opening { details, deadline } = opening
   check_deadline(deadline, tx.now)
   id = tx.new_id()
   db.recoveries.insert(id, Recovery { details, deadline })
   id
-}
-
-pub data Listed { key id: Text, details: Details, deadline: Moment }
-
-export query list(_user: User, db: State) -> List<Listed> {
-  db.recoveries.all().map(row => {
-    Listed { id: row.key(), details: row.value().details, deadline: row.value().deadline }
-  })
 }

@@ -1,17 +1,55 @@
-import test_tabs { css }
-import server/scenarios { anonymous, kill, start }
+import test_tabs { css, open_blank_tab }
+import server/scenarios { anonymous, becomes_true, kill, move_clock, start, wait }
+import ./account { sign_in_by_form }
 import ./main { play }
 import ./team { lead, march, observer, open_selkie, pilot }
+import ./sheets
 
 with scenarios
 
 test "a lead opens a recovery, which the whole team sees" with test_tabs {
   play(() => {
-    tab = lead().open_tab("/")
+    (tab, watching) = (lead().open_tab("/"), observer().open_tab("/"))
+    tab.click("Open a recovery")
     tab.type("Glider", "Selkie")
+    tab.type("Last known position", "57.2N 9.8W")
     tab.type("Deadline", "2027-03-02T21:00")
+    expect tab.has_text(css(".hint"), "That's in 35 h 59 min.")
     tab.click("Open recovery")
-    expect observer().open_tab("/").texts(css("main li")) == ["Selkie, by Mar 2, 2027, 9:00 PM"]
+    expect tab.texts(css("hgroup")) == ["Selkie 57.2N 9.8W"]
+
+    expect becomes_true(5s, () => watching.is_visible("Selkie"))
+    expect not watching.is_visible("Open a recovery")
+    watching.click("Selkie")
+    expect watching.texts(css(".deadline dd")) == ["Tue 2 Mar, 21:00", "in 35 h 59 min"]
+  })
+}
+
+test "a deadline is typed and shown in the device's zone, with UTC beside it" with test_tabs {
+  play(() => {
+    (lena, tab) = (lead(), open_blank_tab())
+    tab.set_time_zone("Pacific/Auckland")
+    tab.visit("/")
+    sign_in_by_form(tab, "lena", "a-password")
+    tab.click("Open a recovery")
+    tab.type("Glider", "Selkie")
+    tab.type("Deadline", "2027-03-03T10:00")
+    tab.click("Open recovery")
+    expect lena.send(Server.sheets.all())[0].deadline == march("02 21:00")
+    expect tab.texts(css(".deadline dd"))
+      == ["Wed 3 Mar, 10:00", "in 35 h 59 min", "Tue 2 Mar, 21:00 UTC"]
+  })
+}
+
+test "the countdown runs by the server's clock, even if the device's is slow" with test_tabs {
+  play(() => {
+    lena = lead()
+    id = open_selkie(lena)
+    move_clock(2h)
+    tab = lena.open_tab("/recoveries/{id}")
+    expect tab.is_visible("in 33 h 59 min")
+    wait(5m)
+    expect tab.is_visible("in 33 h 54 min")
   })
 }
 
@@ -23,13 +61,17 @@ test "only a lead can open a recovery" {
   })
 }
 
-test "a deadline that has passed, or is over a year away, is refused" {
+test "a deadline that has passed, or is over a year away, is refused" with test_tabs {
   play(() => {
-    (lena, details) = (lead(), Details { glider: "Selkie" })
-    expect lena.send(Server.recoveries.open(details, march("01 08:59"))) fails e
-      and e.message == "That time has already passed."
-    expect lena.send(Server.recoveries.open(details, march("02 09:00") + 24h * 365)) fails e
-      and e.message == "That's over a year away. Check the date."
+    tab = lead().open_tab("/")
+    tab.click("Open a recovery")
+    tab.type("Glider", "Selkie")
+    tab.type("Deadline", "2027-03-01T08:59")
+    tab.click("Open recovery")
+    expect tab.texts(css(".field-error")) == ["That time has already passed."]
+    tab.type("Deadline", "2028-03-02T21:00")
+    tab.click("Open recovery")
+    expect tab.texts(css(".field-error")) == ["That's over a year away. Check the date."]
   })
 }
 
@@ -41,6 +83,6 @@ test "a recovery is opened once, even if it's sent again after the server is kil
     kill()
     start([])
     expect open_selkie(same_call) == id
-    expect lena.send(Server.recoveries.list()).size == 1
+    expect lena.send(Server.sheets.all()).size == 1
   })
 }

@@ -6,6 +6,8 @@ import ./account_mail
 import ./people
 import ./recoveries
 import ./reset
+import ./server_time
+import ./sheets
 import ./state { database }
 
 // To keep one user from filling the server, add `calls_per_tenant` (`stet doc OVERLOAD`).
@@ -21,6 +23,8 @@ pub fn add(edit router: backend.Router) {
   people.add_routes(edit router)
   recoveries.add_routes(edit router)
   reset.add_routes(edit router)
+  server_time.add_routes(edit router)
+  sheets.add_routes(edit router)
   backend.add_sign_out(edit router, database)
   router.background(() => account_mail.send_codes(database))
   router.background(() => account_mail.send_links(database))

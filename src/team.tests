@@ -3,7 +3,7 @@ import time
 import server/scenarios { TestClient }
 import ../share/recovery { Details }
 import ./people { invited }
-import ./recoveries
+import ./recoveries { Opening }
 
 // A time in UTC in the month that scenes are in, such as "02 21:00". They start at "01 09:00".
 pub fn march(day_and_time: Str) -> Moment {
@@ -14,7 +14,7 @@ pub fn lead() -> TestClient { invited("Lena", :lead).0 }
 pub fn pilot() -> TestClient { invited("Piet", :pilot).0 }
 pub fn observer() -> TestClient { invited("Olga", :observer).0 }
 
-// Opens a recovery that has 36 hours to go, and returns its id.
-pub fn open_selkie(by: TestClient) -> Text {
-  by.send(Server.recoveries.open(Details { glider: "Selkie" }, march("02 21:00")))
+// Opens a recovery, which has 36 hours to go unless it says otherwise, and returns its id.
+pub fn open_selkie(by: TestClient, deadline: Moment = march("02 21:00")) -> Text {
+  by.send(Server.recoveries.open(Opening { details: Details { glider: "Selkie" }, deadline }))
 }

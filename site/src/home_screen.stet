@@ -1,31 +1,30 @@
 // The first screen, which lists the recoveries.
-import locale
+import icons { Icon }
 import ../../src/account
-import ../../src/recoveries
-import ./layout { Field, Shell }
+import ../../src/sheets
+import ./layout { Shell }
+import ./recovery_forms { OpenForm }
 
 view Home() at "/" in Shell {
   live me = await Server.account.me()
-  live listed = await Server.recoveries.list()
+  live all_sheets = await Server.sheets.all()
+  var is_opening = false
 
   <main class="flow">
-    <h1>"Recoveries"</h1>
+    <header>
+      <h1>"Recoveries"</h1>
+      if @me.may_decide {
+        <button class="primary" on.click={@is_opening = true}>
+          <Icon name={icons.plus}/>
+          "Open a recovery"
+        </button>
+      }
+    </header>
     <ul class="list">
-      for recovery in @listed {
-        <li>"{recovery.details.glider}, by {locale.date_time(recovery.deadline)}"</li>
+      for sheet in @all_sheets {
+        <li><a href="/recoveries/{sheet.id}">{sheet.details.glider}</a></li>
       }
     </ul>
-    if @me.may_decide {
-      <form
-        on.submit={
-          _ = await Server.recoveries.open(form)
-          form.reset()
-        }
-      >
-        <Field label="Glider" name="glider" required/>
-        <Field label="Deadline" name="deadline" type="datetime-local" required/>
-        <button class="primary">"Open recovery"</button>
-      </form>
-    }
   </main>
+  if @is_opening { <OpenForm on.close={@is_opening = false}/> }
 }

@@ -5,6 +5,7 @@ import router
 import widgets/dialog
 import widgets/toasts
 import ../../src/account
+import ./clock
 import ./sign_in { SignInAgain }
 
 // Goes around every screen, including those that visitors see.
@@ -30,6 +31,7 @@ pub view Shell(children: view()) in Layout {
 
   // Shows what the rest of the team does, as they do it.
   task live { await Server.follow_changes() }
+  task keep_time { await clock.follow_server() }
 
   <div class="shell">
     <header>

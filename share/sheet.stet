@@ -1,0 +1,5 @@
+// A recovery's call sheet, as the server sends it to the page.
+import ./cutoffs { Deadline }
+import ./recovery { Details }
+
+pub data Sheet { key id: Text, details: Details, deadline: Deadline }

@@ -1,0 +1,34 @@
+// One recovery, with its call sheet and its log.
+import icons { Icon }
+import ../../share/sheet { Sheet }
+import ../../src/sheets
+import ./clock
+import ./layout { Shell }
+import ./times
+
+view SheetScreen(id: Text) at "/recoveries/{id}" in Shell {
+  live sheet = await Server.sheets.one(id)
+
+  <title>"{@sheet.details.glider}: call sheet"</title>
+  <main class="flow">
+    <header><Heading sheet={@sheet}/></header>
+    <dl class="figures">
+      <div class="deadline">
+        <dt>"Deadline"</dt>
+        <dd class="figure">{times.day_and_time(@sheet.deadline)}</dd>
+        <dd>{times.from_now(@sheet.deadline, clock.now)}</dd>
+        if times.in_utc(@sheet.deadline) is some(utc) { <dd>{utc}</dd> }
+      </div>
+    </dl>
+  </main>
+}
+
+view Heading(sheet: Sheet) {
+  <hgroup>
+    <h1>{sheet.details.glider}</h1>
+    if not sheet.details.position.is_blank() {
+      <p class="position"><Icon name={icons.map_pin}/> {sheet.details.position}</p>
+    }
+    if not sheet.details.situation.is_blank() { <p class="typed">{sheet.details.situation}</p> }
+  </hgroup>
+}
