@@ -6,4 +6,7 @@ pub type Glider = Text
 pub type Position = Text where it.char_count() <= 120, "Keep the position to 120 characters."
 pub type Remark = Text where it.char_count() <= 2_000, "Keep this to 2,000 characters."
 
+// A remark that can't be left out.
+pub type Reason = Remark where not it.is_blank(), "Write a few words for the rest of the team."
+
 pub data Details { glider: Glider, position: Position = "", situation: Remark = "" }

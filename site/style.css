@@ -42,3 +42,9 @@ main, dialog { overflow-wrap: anywhere }
 .form-dialog > h2 { margin-bottom: 1rem }
 .form-dialog footer { justify-content: end }
 .hint { display: block; margin-top: .35rem; color: var(--muted-foreground) }
+
+/* A recovery has its call sheet on the left, and what has been done on the right. */
+.desk { display: grid; grid-template-columns: minmax(0, 1fr) 19rem; gap: 2rem 2.5rem; align-items: start }
+.desk > * { --gap: 1.75rem }
+.desk section { --gap: .75rem; margin: 0; padding: 0; border: 0 }
+@media (max-width: 62rem) { .desk { grid-template-columns: minmax(0, 1fr) } }

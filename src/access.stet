@@ -2,6 +2,7 @@
 // Everyone who can sign in has been invited, so they may all read every recovery.
 
 import calls
+import server/backend { Tx }
 import ./roles { Role }
 import ./state { Recovery, State }
 
@@ -29,4 +30,10 @@ pub fn permit(rank: Int, duty: Duty) {
 
 pub fn recovery(db: State, id: Str) -> Recovery {
   db.recoveries.get(id) else fail calls.not_found("There's no such recovery.")
+}
+
+// Every mutation of a recovery or its call sheet begins here.
+pub fn recovery_to_change(db: State, tx: Tx, id: Str, duty: Duty) -> Recovery {
+  permit(tx.role, duty)
+  recovery(db, id)
 }

@@ -4,6 +4,7 @@ import server/backend { Tx }
 import ../share/cutoffs { Deadline }
 import ../share/recovery { Details }
 import ./access
+import ./logbook
 import ./state { Recovery, State }
 
 // No glider's battery lasts longer, so a later deadline is a mistyped year.
@@ -28,5 +29,6 @@ export mutation open(edit db: State, edit tx: Tx, opening: Opening) -> Text {
   check_deadline(deadline, tx.now)
   id = tx.new_id()
   db.recoveries.insert(id, Recovery { details, deadline })
+  logbook.record(edit db, edit tx, id, :opened(deadline))
   id
 }

@@ -4,8 +4,10 @@ import server/members
 import server/saved_state
 import server/store
 import ../share/cutoffs { Deadline }
+import ../share/events { Event }
 import ../share/recovery { Details }
 import ./roles { Role }
+import ./rules
 
 // A form shows the message that follows each `where`.
 pub type UserName = Text
@@ -13,10 +15,15 @@ pub type UserName = Text
 
 pub data Recovery { details: Details, deadline: Deadline }
 
+pub data Entry { at: Moment, author_id: Text, event: Event }
+
 pub type State {
   // By user id. Show these to others, and not email addresses.
   pub names: store.Table<Text, UserName> = store.Table(),
   pub recoveries: store.Table<Text, Recovery> = store.Table(),  // by id
+
+  // These are by the recovery's id and then their own, which sorts in the order they were added.
+  pub log: store.Table<(Text, Text), Entry> = store.Table(),
 }
 
 pub State is store.Tables
@@ -42,14 +49,33 @@ pub State is saved_state.Stored {
   // This runs after every change, whichever mutation made it. If a rule is broken, nothing is
   // saved. `stet prove` also shows that no mutation can break one, and state.tests tries each.
   fn rules(before: State, after: State, edit tx: saved_state.Tx) {
-    State { names, recoveries } = after
-    is_lead = tx.role >= Role.lead.rank()
+    // A new table won't compile until it's listed here, so that it isn't left without a rule.
+    State { names: _, recoveries: _, log: _ } = after
 
-    only_own_name = names.all_changes(before.names, (member_id, _, _) => member_id == tx.user_id)
-    tx.guard_rule("only a lead can set someone else's name", only_own_name or is_lead)
+    tx.guard_rule("only a lead can set someone else's name", rules.names_are_own(before, after, tx))
 
-    led = recoveries.all_changes(before.recoveries, (_, _, saved) => is_lead and saved is not none)
-    kept_led = tx.keeps_rule("only a lead opens or changes a recovery, and none is deleted", led)
-    proved require kept_led
+    kept_leads = tx.keeps_rule(
+      "only a lead opens or changes a recovery, and none is deleted",
+      rules.leads_change_recoveries(before, after, tx),
+    )
+    proved require kept_leads
+
+    kept_pilots = tx.keeps_rule(
+      "an observer changes nothing on a call sheet",
+      rules.pilots_work_sheets(before, after, tx),
+    )
+    proved require kept_pilots
+
+    kept_honest = tx.keeps_rule(
+      "the log only grows, with true names and times",
+      rules.log_is_honest(before, after, tx),
+    )
+    proved require kept_honest
+
+    kept_logged = tx.keeps_rule(
+      "every change to a recovery is in its log",
+      rules.changes_are_logged(before, after),
+    )
+    proved require kept_logged
   }
 }

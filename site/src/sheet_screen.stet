@@ -1,13 +1,18 @@
 // One recovery, with its call sheet and its log.
 import icons { Icon }
 import ../../share/sheet { Sheet }
+import ../../src/account
+import ../../src/logbook
 import ../../src/sheets
 import ./clock
 import ./layout { Shell }
+import ./log_panel { Handover, Log }
 import ./times
 
 view SheetScreen(id: Text) at "/recoveries/{id}" in Shell {
   live sheet = await Server.sheets.one(id)
+  live entries = await Server.logbook.entries(id)
+  live me = await Server.account.me()
 
   <title>"{@sheet.details.glider}: call sheet"</title>
   <main class="flow">
@@ -20,6 +25,12 @@ view SheetScreen(id: Text) at "/recoveries/{id}" in Shell {
         if times.in_utc(@sheet.deadline) is some(utc) { <dd>{utc}</dd> }
       </div>
     </dl>
+    <div class="desk">
+      <aside class="stack">
+        <Handover recovery_id={id} entries={@entries} may_write={@me.may_work_sheet}/>
+        <Log entries={@entries}/>
+      </aside>
+    </div>
   </main>
 }
 

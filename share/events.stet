@@ -1,0 +1,6 @@
+// What a recovery's log records. An event keeps the names and times as they were, so it still
+// reads true after a skipper is edited or the deadline moves.
+import ./cutoffs { Deadline }
+import ./recovery { Reason }
+
+pub type Event = opened(deadline: Deadline) | handover(note: Reason)

@@ -1,0 +1,41 @@
+// The rules that `State.rules` holds every change to. They're written apart from the mutations, and
+// share none of their checks, so that one slip can't loosen both.
+import server/saved_state { Tx }
+import ./roles { Role }
+import ./state { State }
+
+// ## Who may change what
+
+pub fn names_are_own(before: State, after: State, tx: Tx) -> Bool {
+  tx.role >= Role.lead.rank()
+    or after.names.all_changes(before.names, (member_id, _, _) => member_id == tx.user_id)
+}
+
+pub fn leads_change_recoveries(before: State, after: State, tx: Tx) -> Bool {
+  after.recoveries.all_changes(before.recoveries, (_, _, saved) => {
+    tx.role >= Role.lead.rank() and saved is not none
+  })
+}
+
+pub fn pilots_work_sheets(before: State, after: State, tx: Tx) -> Bool {
+  tx.role >= Role.pilot.rank() or after.log.all_changes(before.log, (_, _, _) => false)
+}
+
+// ## The log
+
+pub fn log_is_honest(before: State, after: State, tx: Tx) -> Bool {
+  after.log.all_changes(before.log, (_, earlier, added) => {
+    earlier is none
+      and added is some(entry)
+      and entry.author_id == tx.user_id
+      and entry.at == tx.now
+  })
+}
+
+pub fn changes_are_logged(before: State, after: State) -> Bool {
+  after.recoveries.all_changes(before.recoveries, (id, _, _) => has_new_entry(before, after, id))
+}
+
+fn has_new_entry(before: State, after: State, recovery_id: Str) -> Bool {
+  after.log.count_under(recovery_id) > before.log.count_under(recovery_id)
+}
