@@ -2,5 +2,11 @@
 // reads true after a skipper is edited or the deadline moves.
 import ./cutoffs { Deadline }
 import ./recovery { Reason }
+import ./skipper { Profile }
 
-pub type Event = opened(deadline: Deadline) | handover(note: Reason)
+pub type Event =
+  | opened(deadline: Deadline)
+  | handover(note: Reason)
+  | listed(skipper: Profile)
+  | corrected(was: Profile, now: Profile)
+  | removed(skipper: Profile)

@@ -5,6 +5,7 @@ pub type Name = Text
   where not it.is_blank() and it.char_count() <= 60, "Enter a name of up to 60 characters."
 
 pub type Port = Text where it.char_count() <= 60, "Keep the port to 60 characters."
+pub type Phone = Text where it.char_count() <= 60, "Keep the number to 60 characters."
 
 pub data Profile { name: Name, boat: Name, port: Port = "", needs: Needs }
 
@@ -16,7 +17,12 @@ pub table Answer | label: Str {
   refused        | "Refused"
 }
 
-pub data Skipper { key id: Text, profile: Profile, answer: Answer = :not_called }
+pub data Skipper {
+  key id: Text,
+  profile: Profile,
+  answer: Answer = :not_called,
+  phone: Phone? = none,  // This is none for someone who may not see it.
+}
 
 pub fn Skipper.cutoff(self, deadline: Deadline) -> Moment { @profile.needs.cutoff(deadline) }
 

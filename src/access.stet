@@ -3,8 +3,10 @@
 
 import calls
 import server/backend { Tx }
+import server/private_rows
+import ../share/skipper { Phone }
 import ./roles { Role }
-import ./state { Recovery, State }
+import ./state { Listing, Recovery, State }
 
 // To work a sheet is to list skippers, see their numbers, log calls and leave notes. To decide is
 // to open or change a recovery, or to confirm its boat.
@@ -36,4 +38,21 @@ pub fn recovery(db: State, id: Str) -> Recovery {
 pub fn recovery_to_change(db: State, tx: Tx, id: Str, duty: Duty) -> Recovery {
   permit(tx.role, duty)
   recovery(db, id)
+}
+
+pub fn listing(db: State, recovery_id: Str, id: Str) -> Listing {
+  db.listings.get((recovery_id, id))
+    else fail calls.not_found("That skipper is no longer on this sheet.")
+}
+
+// Phone numbers belong to no one account, but to all who work the sheets.
+pub const phone_owner = "pilots"
+
+// This is the only way to read a saved number, as main.stet claims.
+pub fn phone(db: State, rank: Int, recovery_id: Str, id: Str) -> Phone? {
+  claim if rank < Role.pilot.rank() { result is none }
+
+  if not may(rank, :work_sheet) { return none }
+  stored = try db.phones.get((recovery_id, id))
+  copy try stored.read(private_rows.read_as(phone_owner))
 }

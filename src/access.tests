@@ -4,6 +4,8 @@ import server/two_worlds
 import ./account { joined, signed_in }
 import ./main { play }
 import ./people { invited }
+import ./skippers { Contact }
+import ./team { contact, lead, observer, open_selkie }
 
 // This fails if a user can see or change what's another's, or use what's only for staff. It finds
 // each export by itself, so keep it when you replace the example. If the app is meant to share
@@ -16,6 +18,7 @@ test "each route keeps users apart" with scenarios {
     :shared("/_calls/logbook/*"),
     :shared("/_calls/recoveries/*"),
     :shared("/_calls/sheets/*"),
+    :shared("/_calls/skippers/*"),
   ])
 }
 
@@ -31,6 +34,20 @@ test "only a lead can tell what a member's email address is" with scenarios {
       outsiders: [bo, anonymous()],
       () => admin.post_call(Server.people.invite("Ann", "ann@example.com", :pilot)),
       () => admin.post_call(Server.people.invite("Ann", "amy@example.com", :pilot)),
+    )
+  })
+}
+
+test "an observer can't tell what a skipper's phone number is" with scenarios {
+  set_time_limit(5m)
+  two_worlds.run(play, worlds => {
+    (lena, olga, morag) = (lead(), observer(), contact("Morag", "Petrel", 6, 2))
+    id = open_selkie(lena)
+    _ = worlds.secretly_either(
+      owner: lena,
+      outsiders: [olga, anonymous()],
+      () => lena.post_call(Server.skippers.add(id, Contact { ..morag, phone: "07700 900111" })),
+      () => lena.post_call(Server.skippers.add(id, Contact { ..morag, phone: "07700 900222" })),
     )
   })
 }

@@ -9,6 +9,7 @@ import ./recoveries
 import ./reset
 import ./server_time
 import ./sheets
+import ./skippers
 import ./state { database }
 
 // To keep one user from filling the server, add `calls_per_tenant` (`stet doc OVERLOAD`).
@@ -27,6 +28,7 @@ pub fn add(edit router: backend.Router) {
   reset.add_routes(edit router)
   server_time.add_routes(edit router)
   sheets.add_routes(edit router)
+  skippers.add_routes(edit router)
   backend.add_sign_out(edit router, database)
   router.background(() => account_mail.send_codes(database))
   router.background(() => account_mail.send_links(database))

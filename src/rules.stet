@@ -18,7 +18,10 @@ pub fn leads_change_recoveries(before: State, after: State, tx: Tx) -> Bool {
 }
 
 pub fn pilots_work_sheets(before: State, after: State, tx: Tx) -> Bool {
-  tx.role >= Role.pilot.rank() or after.log.all_changes(before.log, (_, _, _) => false)
+  tx.role >= Role.pilot.rank()
+    or (after.listings.all_changes(before.listings, (_, _, _) => false)
+      and after.phones.all_changes(before.phones, (_, _, _) => false)
+      and after.log.all_changes(before.log, (_, _, _) => false))
 }
 
 // ## The log
@@ -34,6 +37,11 @@ pub fn log_is_honest(before: State, after: State, tx: Tx) -> Bool {
 
 pub fn changes_are_logged(before: State, after: State) -> Bool {
   after.recoveries.all_changes(before.recoveries, (id, _, _) => has_new_entry(before, after, id))
+    and after.listings.all_changes(
+      before.listings,
+      (key, _, _) => has_new_entry(before, after, key.0),
+    )
+    and after.phones.all_changes(before.phones, (key, _, _) => has_new_entry(before, after, key.0))
 }
 
 fn has_new_entry(before: State, after: State, recovery_id: Str) -> Bool {

@@ -1,16 +1,23 @@
 // Reading call sheets. They don't depend on the time, since the page follows the clock itself.
 import server/backend { User }
 import ../share/sheet { Sheet }
+import ../share/skipper { Skipper }
 import ./access
-import ./state { State }
+import ./state { Listing, State }
 
-export query one(_user: User, db: State, id: Text) -> Sheet { sheet_of(db, id) }
+export query one(user: User, db: State, id: Text) -> Sheet { sheet_of(db, user, id) }
 
-export query all(_user: User, db: State) -> List<Sheet> {
-  db.recoveries.all().keys().map(id => sheet_of(db, id))
+export query all(user: User, db: State) -> List<Sheet> {
+  db.recoveries.all().keys().map(id => sheet_of(db, user, id))
 }
 
-fn sheet_of(db: State, id: Str) -> Sheet {
+fn sheet_of(db: State, user: User, id: Str) -> Sheet {
   saved = access.recovery(db, id)
-  Sheet { id, details: saved.details, deadline: saved.deadline }
+  skippers = db.listings.all().under(id).keys().map(key => skipper_of(db, user, id, key.1))
+  Sheet { id, details: saved.details, deadline: saved.deadline, skippers }
+}
+
+fn skipper_of(db: State, user: User, recovery_id: Str, id: Str) -> Skipper {
+  Listing { profile, answer } = access.listing(db, recovery_id, id)
+  Skipper { id, profile, answer, phone: access.phone(db, user.role, recovery_id, id) }
 }

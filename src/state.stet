@@ -1,11 +1,13 @@
 // What the server saves, and the rules that it follows. Rows are held in memory, and each change is
 // synced to a log on disk before the reply is sent.
 import server/members
+import server/private_rows { Private }
 import server/saved_state
 import server/store
 import ../share/cutoffs { Deadline }
 import ../share/events { Event }
 import ../share/recovery { Details }
+import ../share/skipper { Answer, Phone, Profile }
 import ./roles { Role }
 import ./rules
 
@@ -15,6 +17,9 @@ pub type UserName = Text
 
 pub data Recovery { details: Details, deadline: Deadline }
 
+// A skipper's place on one call sheet. Their cutoff isn't saved, so it can't fall out of date.
+pub data Listing { profile: Profile, answer: Answer = :not_called }
+
 pub data Entry { at: Moment, author_id: Text, event: Event }
 
 pub type State {
@@ -23,6 +28,8 @@ pub type State {
   pub recoveries: store.Table<Text, Recovery> = store.Table(),  // by id
 
   // These are by the recovery's id and then their own, which sorts in the order they were added.
+  pub listings: store.Table<(Text, Text), Listing> = store.Table(),
+  pub phones: store.Table<(Text, Text), Private<Phone>> = store.Table(),  // by listing
   pub log: store.Table<(Text, Text), Entry> = store.Table(),
 }
 
@@ -50,7 +57,7 @@ pub State is saved_state.Stored {
   // saved. `stet prove` also shows that no mutation can break one, and state.tests tries each.
   fn rules(before: State, after: State, edit tx: saved_state.Tx) {
     // A new table won't compile until it's listed here, so that it isn't left without a rule.
-    State { names: _, recoveries: _, log: _ } = after
+    State { names: _, recoveries: _, listings: _, phones: _, log: _ } = after
 
     tx.guard_rule("only a lead can set someone else's name", rules.names_are_own(before, after, tx))
 

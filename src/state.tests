@@ -1,15 +1,22 @@
 // These tests break each rule in `State.rules` on purpose. The mutations never do, so nothing else
 // would notice if a rule were weakened or removed.
 
+import ../share/cutoffs { Hours, Needs }
+
 const noon = Moment.from_seconds(1_800_000_000)
 
 fn selkie() -> Recovery {
   Recovery { details: Details { glider: "Selkie" }, deadline: noon + 10h }
 }
 
+fn needing(notice: Hours, travel: Hours) -> Listing {
+  Listing { profile: Profile { name: "Morag", boat: "Petrel", needs: Needs { notice, travel } } }
+}
+
 fn sample() -> State {
   var saved = State {}
   saved.recoveries.insert("selkie", selkie())
+  saved.listings.insert(("selkie", "morag"), needing(6, 2))
   saved.log.insert(("selkie", "1"), entry_by("bo"))
   saved
 }
@@ -39,6 +46,9 @@ fn broken_rule(role: Role, make_edit: fn(edit State)) -> Text {
   if tx.broken_rule is some(rule) { "{rule.text()}" } else { "" }
 }
 
+fn change_hours(edit db: State) { db.listings.put(("selkie", "morag"), needing(1, 2)) }
+fn change_phone(edit db: State) { db.phones.put(("selkie", "morag"), Private("pilots", "123")) }
+
 test "only a lead can set someone else's name" {
   expect broken_rule(:pilot, db => db.names.put("ann", "Ann")) == ""
   expect broken_rule(:lead, db => db.names.put("bo", "Bo")) == ""
@@ -54,6 +64,8 @@ test "only a lead opens or changes a recovery, and none is deleted" {
 test "an observer changes nothing on a call sheet" {
   expect broken_if_logged(:pilot, _ => {}) == ""
   expect broken_if_logged(:observer, _ => {}).contains("an observer")
+  expect broken_rule(:observer, change_hours).contains("an observer")
+  expect broken_rule(:observer, change_phone).contains("an observer")
 }
 
 test "the log only grows, with true names and times" {
@@ -67,5 +79,7 @@ test "the log only grows, with true names and times" {
 
 test "every change to a recovery is in its log" {
   expect broken_rule(:lead, move_deadline).contains("in its log")
+  expect broken_rule(:pilot, change_hours).contains("in its log")
+  expect broken_rule(:pilot, change_phone).contains("in its log")
   expect broken_if_logged(:lead, db => db.recoveries.put("kelpie", selkie())).contains("in its log")
 }

@@ -1,9 +1,13 @@
 // The people and the recovery that scenes start from.
 import time
 import server/scenarios { TestClient }
+import ../share/cutoffs { Hours, Needs }
 import ../share/recovery { Details }
+import ../share/skipper { Profile, Skipper }
 import ./people { invited }
 import ./recoveries { Opening }
+import ./sheets
+import ./skippers { Contact }
 
 // A time in UTC in the month that scenes are in, such as "02 21:00". They start at "01 09:00".
 pub fn march(day_and_time: Str) -> Moment {
@@ -17,4 +21,19 @@ pub fn observer() -> TestClient { invited("Olga", :observer).0 }
 // Opens a recovery, which has 36 hours to go unless it says otherwise, and returns its id.
 pub fn open_selkie(by: TestClient, deadline: Moment = march("02 21:00")) -> Text {
   by.send(Server.recoveries.open(Opening { details: Details { glider: "Selkie" }, deadline }))
+}
+
+pub fn contact(name: Str, boat: Str, notice: Hours, travel: Hours) -> Contact {
+  profile = Profile { name, boat, port: "Oban", needs: Needs { notice, travel } }
+  Contact { profile, phone: "+44 7700 900123" }
+}
+
+// Returns the skipper's id.
+pub fn list_skipper(by: TestClient, recovery_id: Str, skipper: Contact) -> Text {
+  by.send(Server.skippers.add(recovery_id, skipper))
+}
+
+pub fn skipper_on(viewer: TestClient, recovery_id: Str, id: Str) -> Skipper {
+  sheet = viewer.send(Server.sheets.one(recovery_id))
+  copy (sheet.skippers.first_where(skipper => skipper.id == id) else panic("not on the sheet"))
 }

@@ -1,6 +1,7 @@
 // The latest handover note, and the log of all that has been done.
 import icons { Icon }
 import ../../share/events { Event }
+import ../../share/skipper { Profile }
 import ../../src/logbook { Entry }
 import ./clock
 import ./times
@@ -70,7 +71,22 @@ fn describe(event: Event) -> Text {
   match event {
     :opened(deadline) => "opened the recovery, with a deadline of {times.day_and_time(deadline)}."
     :handover(_) => "left a handover note."
+    :listed(skipper) =>
+      "listed {skipper.name} of {skipper.boat}, who needs {times.needs(skipper.needs)}."
+    :corrected(was, now) => describe_correction(was, now)
+    :removed(skipper) => "took {skipper.name} of {skipper.boat} off the sheet."
   }
+}
+
+// Shorter hours make a cutoff later, so the log spells out any change to them.
+fn describe_correction(was: Profile, now: Profile) -> Text {
+  var text = "edited {was.name} of {was.boat}"
+  if (was.name, was.boat) != (now.name, now.boat) { text.add(", now {now.name} of {now.boat}") }
+  if was.needs != now.needs {
+    text.add(", from {times.needs(was.needs)} to {times.needs(now.needs)}")
+  }
+
+  "{text}."
 }
 
 fn remark_in(event: Event) -> Text {
@@ -84,5 +100,8 @@ fn icon_for(event: Event) -> icons.Drawing {
   match event {
     :opened(_) => icons.life_buoy
     :handover(_) => icons.notebook_pen
+    :listed(_) => icons.user_plus
+    :corrected(_, _) => icons.pencil
+    :removed(_) => icons.user_minus
   }
 }

@@ -2,6 +2,7 @@
 // rounded down, so that none promises time that isn't there.
 import locale
 import time
+import ../../share/cutoffs { Hours, Needs }
 
 // The moment at which UTC reads the same as the device's clock does at `at`.
 fn shifted(at: Moment) -> Moment { at + (locale.utc_offset(at) else 0s) }
@@ -41,6 +42,12 @@ pub fn span(length: Duration) -> Text {
 // Such as "in 3 h 20 min" or "12 min ago".
 pub fn from_now(at: Moment, now: Moment) -> Text {
   if at >= now { "in {span(at - now)}" } else { "{span(now - at)} ago" }
+}
+
+pub fn hours(count: Hours) -> Text { "{locale.number(F64(count.units) / 100.0)} h" }
+
+pub fn needs(needed: Needs) -> Text {
+  "{hours(needed.notice)} notice + {hours(needed.travel)} travel"
 }
 
 expect span(59s) == "under a minute"

@@ -1,0 +1,79 @@
+// Putting skippers on a call sheet, correcting them, and taking them off.
+import calls { Edit, Seen }
+import unicode
+import server/backend { Tx }
+import server/private_rows { Private }
+import ../share/skipper { Answer, Phone, Profile }
+import ./access
+import ./logbook
+import ./state { Listing, State }
+
+pub data Contact { profile: Profile, phone: Phone = "" }
+
+// Returns the skipper's id on this sheet.
+export mutation add(edit db: State, edit tx: Tx, recovery_id: Text, contact: Contact) -> Text {
+  _ = access.recovery_to_change(db, tx, recovery_id, :work_sheet)
+  id = tx.new_id()
+  check_not_listed(db, recovery_id, contact.profile, except: id)
+  db.listings.insert((recovery_id, id), Listing { profile: contact.profile })
+  db.phones.put((recovery_id, id), Private(access.phone_owner, contact.phone))
+  logbook.record(edit db, edit tx, recovery_id, :listed(contact.profile))
+  id
+}
+
+export mutation update(
+  edit db: State,
+  edit tx: Tx,
+  recovery_id: Text,
+  id: Text,
+  change: Edit<Contact>,
+) -> Contact {
+  _ = access.recovery_to_change(db, tx, recovery_id, :work_sheet)
+  saved = access.listing(db, recovery_id, id)
+  was = Contact {
+    profile: saved.profile,
+    phone: access.phone(db, tx.role, recovery_id, id) else "",
+  }
+
+  contact = change.over(was)
+  if contact == was { return contact }
+
+  check_not_listed(db, recovery_id, contact.profile, except: id)
+  db.listings.put((recovery_id, id), Listing { ..saved, profile: contact.profile })
+  db.phones.put((recovery_id, id), Private(access.phone_owner, contact.phone))
+  logbook.record(edit db, edit tx, recovery_id, :corrected(was.profile, contact.profile))
+  contact
+}
+
+export mutation remove(
+  edit db: State,
+  edit tx: Tx,
+  recovery_id: Text,
+  id: Text,
+  seen: Seen<Listed>,
+) {
+  _ = access.recovery_to_change(db, tx, recovery_id, :work_sheet)
+  saved = access.listing(db, recovery_id, id)
+  seen.check_unchanged(Listed { profile: saved.profile, answer: saved.answer })
+  db.listings.remove((recovery_id, id))
+  db.phones.remove((recovery_id, id))
+  logbook.record(edit db, edit tx, recovery_id, :removed(saved.profile))
+}
+
+// What a pilot knew when they chose to remove a skipper, who may have said yes since.
+pub data Listed { profile: Profile, answer: Answer }
+
+// With two rows for one skipper, a refusal on one would leave the other looking like an option.
+fn check_not_listed(db: State, recovery_id: Str, profile: Profile, except: Str) {
+  for row in db.listings.all().under(recovery_id) {
+    other = row.value().profile
+    if row.key().1 != except and identity(other) == identity(profile) {
+      fail calls.invalid("{other.name} of {other.boat} is already on this sheet.")
+    }
+  }
+}
+
+// Two profiles are of the same skipper and boat if these match, however they were typed.
+pub fn identity(profile: Profile) -> (Text, Text) {
+  (unicode.name_key(profile.name), unicode.name_key(profile.boat))
+}

@@ -1,0 +1,73 @@
+import tasks
+import server/scenarios { TestClient }
+import ../share/skipper { Skipper }
+import ./main { play }
+import ./team { contact, lead, list_skipper, observer, open_selkie, pilot, skipper_on }
+
+with scenarios
+
+fn remove_as_seen(by: TestClient, id: Str, seen: Skipper) {
+  listed = Listed { profile: seen.profile, answer: seen.answer }
+  by.send(Server.skippers.remove(id, seen.id, Seen.of(listed)))
+}
+
+test "an observer sees a skipper, but not their number, and can't change them" {
+  play(() => {
+    (id, piet, olga) = (open_selkie(lead()), pilot(), observer())
+    morag = contact("Morag", "Petrel", 6, 2.5)
+    morag_id = list_skipper(piet, id, morag)
+    expect skipper_on(piet, id, morag_id).phone == "+44 7700 900123"
+    seen = skipper_on(olga, id, morag_id)
+    expect seen.profile == morag.profile and seen.phone is none
+
+    expect list_skipper(olga, id, contact("Ivar", "Tern", 1, 1)) fails e and e.kind is :forbidden
+    expect olga.send(Server.skippers.update(id, morag_id, Edit.of(morag, morag))) fails e
+      and e.kind is :forbidden
+    expect remove_as_seen(olga, id, seen) fails e and e.kind is :forbidden
+  })
+}
+
+test "a skipper is listed once on a sheet, even if two people add them at the same time" {
+  play(() => {
+    simulate(only: [], () => {
+      people = [lead(), pilot()]
+      id = open_selkie(people[0])
+      typed = [contact("Morag", "Petrel", 6, 2), contact(" morag", "PETREL", 5, 2)]
+      replies = tasks.map_index(2, i => people[i].post_call(Server.skippers.add(id, typed[i])))
+      expect replies.count(reply => reply.status() == 200) == 1
+      expect replies.count(reply => reply.contains("is already on this sheet.")) == 1
+    })
+  })
+}
+
+test "a skipper can be listed with a second boat or on a second sheet, but not renamed to a double" {
+  play(() => {
+    lena = lead()
+    (id, on_petrel) = (open_selkie(lena), contact("Morag", "Petrel", 6, 2))
+    on_tern = contact("Morag", "Tern", 6, 2)
+    _ = list_skipper(lena, id, on_petrel)
+    _ = list_skipper(lena, open_selkie(lena), on_petrel)
+    second = list_skipper(lena, id, on_tern)
+    expect lena.send(Server.skippers.update(id, second, Edit.of(on_tern, on_petrel))) fails e
+      and e.message == "Morag of Petrel is already on this sheet."
+  })
+}
+
+test "a screen that's behind can't overwrite or remove a skipper who has been corrected" {
+  play(() => {
+    (lena, piet, morag) = (lead(), pilot(), contact("Morag", "Petrel", 6, 2))
+    id = open_selkie(lena)
+    seen = skipper_on(piet, id, list_skipper(piet, id, morag))
+    _ = lena.send(
+      Server.skippers.update(id, seen.id, Edit.of(morag, contact("Morag", "Petrel", 9, 2)))
+    )
+
+    late_edit = Edit.of(morag, contact("Morag", "Petrel", 1, 2))
+    expect piet.send(Server.skippers.update(id, seen.id, late_edit)) fails e
+      and e.code == "changed_elsewhere"
+    expect remove_as_seen(piet, id, seen) fails e and e.code == "changed_elsewhere"
+    remove_as_seen(piet, id, skipper_on(piet, id, seen.id))
+    expect remove_as_seen(lena, id, seen) fails e
+      and e.message == "That skipper is no longer on this sheet."
+  })
+}
