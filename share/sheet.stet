@@ -4,3 +4,14 @@ import ./recovery { Details }
 import ./skipper { Skipper }
 
 pub data Sheet { key id: Text, details: Details, deadline: Deadline, skippers: List<Skipper> }
+
+pub fn Sheet.to_call(self, now: Moment) -> List<Skipper> {
+  skipper.call_order(@skippers, @deadline, now)
+}
+
+// The skippers who have refused or are too late, with those who would be quickest first.
+pub fn Sheet.ruled_out(self, now: Moment) -> List<Skipper> {
+  @skippers
+    .filter(listed => not listed.is_in_play(@deadline, now))
+    .sorted_by(listed => @deadline - listed.cutoff(@deadline))
+}

@@ -48,3 +48,5 @@ main, dialog { overflow-wrap: anywhere }
 .desk > * { --gap: 1.75rem }
 .desk section { --gap: .75rem; margin: 0; padding: 0; border: 0 }
 @media (max-width: 62rem) { .desk { grid-template-columns: minmax(0, 1fr) } }
+.pairs { display: grid; grid-template-columns: repeat(auto-fit, minmax(min(12rem, 45%), 1fr)); gap: 1rem }
+.phone { white-space: nowrap }

@@ -37,3 +37,17 @@ pub fn skipper_on(viewer: TestClient, recovery_id: Str, id: Str) -> Skipper {
   sheet = viewer.send(Server.sheets.one(recovery_id))
   copy (sheet.skippers.first_where(skipper => skipper.id == id) else panic("not on the sheet"))
 }
+
+pub data Fixture { id: Text, morag: Text, sam: Text, ivar: Text }
+
+// Opens a recovery with three skippers. Neither the order they're listed in, nor their notice
+// or their travel alone, gives the order of their cutoffs.
+pub fn three_skippers(by: TestClient) -> Fixture {
+  id = open_selkie(by)
+  Fixture {
+    id,
+    sam: list_skipper(by, id, contact("Sam", "Kestrel", 4.5, 4.5)),  // Tuesday at 12:00
+    ivar: list_skipper(by, id, contact("Ivar", "Havsula", 32, 2)),   // Monday at 11:00
+    morag: list_skipper(by, id, contact("Morag", "Petrel", 3, 15)),  // Tuesday at 03:00
+  }
+}

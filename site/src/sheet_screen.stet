@@ -4,6 +4,7 @@ import ../../share/sheet { Sheet }
 import ../../src/account
 import ../../src/logbook
 import ../../src/sheets
+import ./call_sheet { CallSheet }
 import ./clock
 import ./layout { Shell }
 import ./log_panel { Handover, Log }
@@ -26,6 +27,7 @@ view SheetScreen(id: Text) at "/recoveries/{id}" in Shell {
       </div>
     </dl>
     <div class="desk">
+      <CallSheet sheet={@sheet} me={@me}/>
       <aside class="stack">
         <Handover recovery_id={id} entries={@entries} may_write={@me.may_work_sheet}/>
         <Log entries={@entries}/>

@@ -1,0 +1,33 @@
+// A skipper's number, which a phone can dial.
+
+pub view PhoneLink(phone: Str) {
+  if to_dial(phone) is some(number) {
+    <a class="phone" href={address_for(number)}>{phone}</a>
+  } else {
+    {phone}
+  }
+}
+
+// A plus sign in a hole would be escaped, which not every phone can dial.
+fn address_for(number: Str) -> Href {
+  if number.strip_prefix("+") is some(digits) { "tel:+{digits}" } else { "tel:{number}" }
+}
+
+// Returns none for anything but one plain number, since its digits alone would ring someone else.
+fn to_dial(phone: Str) -> Text? {
+  var number = ""
+  for character in phone.replace("(0)", if phone.has('+') { "" } else { "0" }).chars {
+    match character {
+      '0'..='9' => number.push_char(character)
+      '+' if number.is_empty() => number.push_char(character)
+      ' ' | '-' | '.' | '(' | ')' => {}
+      else => return none
+    }
+  }
+
+  if number.is_empty() { none } else { number }
+}
+
+expect to_dial("+44 (0)1631 555-010") == "+441631555010"
+expect to_dial("(907) 555 0142") == "9075550142"
+expect to_dial("07700 900123 or VHF 16") is none

@@ -1,0 +1,81 @@
+// The forms in which a pilot lists a skipper and corrects one.
+import editing { Draft }
+import ../../share/cutoffs { Deadline, Needs }
+import ../../share/sheet { Sheet }
+import ../../share/skipper { Skipper }
+import ../../src/skippers { Contact }
+import ./clock
+import ./form_dialog { Buttons, FormDialog }
+import ./layout { Field }
+import ./times
+
+pub view AddSkipperForm(sheet: Sheet, on.close) {
+  var draft = Draft<Contact>.blank()
+
+  <FormDialog title="Add a skipper" on.close={on.close()}>
+    <form
+      edits={edit @draft}
+      key={sheet.id}
+      on.submit={
+        _ = await Server.skippers.add(sheet.id, form)
+        on.close()
+      }
+    >
+      <ContactFields contact={edit @draft} deadline={sheet.deadline}/>
+      <Buttons submit="Add to the sheet" on.cancel={on.close()}/>
+    </form>
+  </FormDialog>
+}
+
+pub view EditSkipperForm(sheet: Sheet, skipper: Skipper, on.close) {
+  var draft = Draft.of(Contact { profile: skipper.profile, phone: skipper.phone else "" })
+
+  <FormDialog title="Edit {skipper.profile.name}" on.close={on.close()}>
+    <form
+      edits={edit @draft}
+      key={skipper.id}
+      on.submit={
+        await Server.skippers.update(sheet.id, skipper.id, form)
+        on.close()
+      }
+    >
+      <ContactFields contact={edit @draft} deadline={sheet.deadline}/>
+      <Buttons submit="Save" on.cancel={on.close()}/>
+    </form>
+  </FormDialog>
+}
+
+view ContactFields(edit contact: Draft<Contact>, deadline: Deadline) {
+  <div class="pairs">
+    <Field label="Skipper" value={edit @contact.profile.name} required autocomplete="off"/>
+    <Field label="Boat" value={edit @contact.profile.boat} required autocomplete="off"/>
+    <Field label="Phone" type="tel" value={edit @contact.phone} autocomplete="off"/>
+    <Field label="Home port" value={edit @contact.profile.port} autocomplete="off"/>
+    <Field
+      label="Hours of notice"
+      inputmode="decimal"
+      value={edit @contact.profile.needs.notice}
+      required
+    />
+    <Field
+      label="Hours of travel"
+      inputmode="decimal"
+      value={edit @contact.profile.needs.travel}
+      required
+    />
+  </div>
+  <CutoffPreview needs={@contact.profile.needs.value()} deadline={deadline}/>
+}
+
+view CutoffPreview(needs: Needs?, deadline: Deadline) {
+  if needs is some(needed) {
+    cutoff = needed.cutoff(deadline)
+    <p class="alert preview" class.danger={not needed.is_in_time(clock.now, deadline)}>
+      "Their cutoff is {times.day_and_time(cutoff)}, {times.from_now(cutoff, clock.now)}."
+    </p>
+  } else {
+    <p class="alert preview">
+      "Notice runs from their yes to casting off, and travel from there to the glider."
+    </p>
+  }
+}
