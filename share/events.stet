@@ -2,7 +2,7 @@
 // reads true after a skipper is edited or the deadline moves.
 import ./cutoffs { Deadline }
 import ./recovery { Reason }
-import ./skipper { Profile }
+import ./skipper { Profile, Report }
 
 pub type Event =
   | opened(deadline: Deadline)
@@ -10,3 +10,4 @@ pub type Event =
   | listed(skipper: Profile)
   | corrected(was: Profile, now: Profile)
   | removed(skipper: Profile)
+  | called(skipper: Profile, report: Report)

@@ -1,5 +1,7 @@
 // A skipper on a call sheet, and the order in which to ring them.
+import ./answers { Answer, Outcome }
 import ./cutoffs { Deadline, Needs }
+import ./recovery { Remark }
 
 pub type Name = Text
   where not it.is_blank() and it.char_count() <= 60, "Enter a name of up to 60 characters."
@@ -9,18 +11,16 @@ pub type Phone = Text where it.char_count() <= 60, "Keep the number to 60 charac
 
 pub data Profile { name: Name, boat: Name, port: Port = "", needs: Needs }
 
-pub table Answer | label: Str {
-  not_called     | "Not called"
-  not_reached    | "Not reached"
-  maybe          | "Maybe"
-  yes            | "Said yes"
-  refused        | "Refused"
-}
+// What a pilot writes down about a call.
+pub data Report { outcome: Outcome, note: Remark = "", call_back: Moment? = none }
+
+pub data Call { at: Moment, caller: Text, report: Report }
 
 pub data Skipper {
   key id: Text,
   profile: Profile,
   answer: Answer = :not_called,
+  last_call: Call? = none,
   phone: Phone? = none,  // This is none for someone who may not see it.
 }
 

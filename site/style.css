@@ -50,3 +50,8 @@ main, dialog { overflow-wrap: anywhere }
 @media (max-width: 62rem) { .desk { grid-template-columns: minmax(0, 1fr) } }
 .pairs { display: grid; grid-template-columns: repeat(auto-fit, minmax(min(12rem, 45%), 1fr)); gap: 1rem }
 .phone { white-space: nowrap }
+
+/* Radio buttons that are big enough to hit with a phone in the other hand. */
+.choices { display: flex; flex-flow: row wrap; gap: .5rem; padding: 0; border: 0 }
+.choices label { display: flex; align-items: center; gap: .45rem; padding: .55rem .75rem; border: 1px solid var(--input); border-radius: var(--radius); cursor: pointer }
+.choices label:has(:checked) { border-color: var(--primary); background: color-mix(in srgb, var(--primary) 12%, transparent) }

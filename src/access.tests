@@ -15,6 +15,7 @@ test "each route keeps users apart" with scenarios {
   access_test.run(play, set_up_users, [
     :shared("/_calls/account/join"),
     :shared("/_calls/reset/*"),
+    :shared("/_calls/calling/*"),
     :shared("/_calls/logbook/*"),
     :shared("/_calls/recoveries/*"),
     :shared("/_calls/sheets/*"),

@@ -1,9 +1,10 @@
 // Reading call sheets. They don't depend on the time, since the page follows the clock itself.
 import server/backend { User }
 import ../share/sheet { Sheet }
-import ../share/skipper { Skipper }
+import ../share/skipper { Call, Skipper }
 import ./access
-import ./state { Listing, State }
+import ./account
+import ./state { State }
 
 export query one(user: User, db: State, id: Text) -> Sheet { sheet_of(db, user, id) }
 
@@ -18,6 +19,14 @@ fn sheet_of(db: State, user: User, id: Str) -> Sheet {
 }
 
 fn skipper_of(db: State, user: User, recovery_id: Str, id: Str) -> Skipper {
-  Listing { profile, answer } = access.listing(db, recovery_id, id)
-  Skipper { id, profile, answer, phone: access.phone(db, user.role, recovery_id, id) }
+  saved = access.listing(db, recovery_id, id)
+  Skipper {
+    id,
+    profile: saved.profile,
+    answer: saved.answer,
+    last_call: saved.last_call.map(call => {
+      Call { at: call.at, caller: account.name_of(db, call.caller_id), report: call.report }
+    }),
+    phone: access.phone(db, user.role, recovery_id, id),
+  }
 }

@@ -3,7 +3,8 @@ import calls { Edit, Seen }
 import unicode
 import server/backend { Tx }
 import server/private_rows { Private }
-import ../share/skipper { Answer, Phone, Profile }
+import ../share/answers { Answer }
+import ../share/skipper { Phone, Profile }
 import ./access
 import ./logbook
 import ./state { Listing, State }

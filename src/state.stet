@@ -4,10 +4,11 @@ import server/members
 import server/private_rows { Private }
 import server/saved_state
 import server/store
+import ../share/answers { Answer }
 import ../share/cutoffs { Deadline }
 import ../share/events { Event }
 import ../share/recovery { Details }
-import ../share/skipper { Answer, Phone, Profile }
+import ../share/skipper { Phone, Profile, Report }
 import ./roles { Role }
 import ./rules
 
@@ -18,7 +19,9 @@ pub type UserName = Text
 pub data Recovery { details: Details, deadline: Deadline }
 
 // A skipper's place on one call sheet. Their cutoff isn't saved, so it can't fall out of date.
-pub data Listing { profile: Profile, answer: Answer = :not_called }
+pub data Listing { profile: Profile, answer: Answer = :not_called, last_call: Call? = none }
+
+pub data Call { at: Moment, caller_id: Text, report: Report }
 
 pub data Entry { at: Moment, author_id: Text, event: Event }
 

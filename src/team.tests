@@ -1,9 +1,11 @@
 // The people and the recovery that scenes start from.
 import time
 import server/scenarios { TestClient }
+import ../share/answers { Outcome }
 import ../share/cutoffs { Hours, Needs }
 import ../share/recovery { Details }
-import ../share/skipper { Profile, Skipper }
+import ../share/skipper { Profile, Report, Skipper }
+import ./calling
 import ./people { invited }
 import ./recoveries { Opening }
 import ./sheets
@@ -36,6 +38,10 @@ pub fn list_skipper(by: TestClient, recovery_id: Str, skipper: Contact) -> Text 
 pub fn skipper_on(viewer: TestClient, recovery_id: Str, id: Str) -> Skipper {
   sheet = viewer.send(Server.sheets.one(recovery_id))
   copy (sheet.skippers.first_where(skipper => skipper.id == id) else panic("not on the sheet"))
+}
+
+pub fn log_call(by: TestClient, recovery_id: Str, id: Str, outcome: Outcome) {
+  by.send(Server.calling.log(recovery_id, id, Report { outcome }))
 }
 
 pub data Fixture { id: Text, morag: Text, sam: Text, ivar: Text }

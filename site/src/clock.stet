@@ -7,9 +7,15 @@ var server_ahead = 0s
 
 pub live now = @device_time + @server_ahead
 
+// Deadlines are in minutes, and hours in hundredths, so every cutoff falls on a multiple of this.
+// Waking just after each one keeps the page exact, without redrawing it every second.
+const step = 12s
+
 task tick {
+  restart on @server_ahead
+
   loop {
-    await sleep(1s)
+    await sleep(@now.round_down(step) + step + 1ms - @now)
     @device_time = Clock.now()
   }
 }

@@ -1,7 +1,7 @@
 // The latest handover note, and the log of all that has been done.
 import icons { Icon }
 import ../../share/events { Event }
-import ../../share/skipper { Profile }
+import ../../share/skipper { Profile, Report }
 import ../../src/logbook { Entry }
 import ./clock
 import ./times
@@ -14,9 +14,7 @@ pub view Handover(recovery_id: Str, entries: [Entry], may_write: Bool) {
     if entries.first_where(entry => entry.event is :handover(_)) is some(latest) {
       <blockquote>
         <p class="typed">{remark_in(latest.event)}</p>
-        <small>
-          "{latest.author}, {times.from_now(latest.at, max(latest.at + 1ms, clock.now))}"
-        </small>
+        <small>"{latest.author}, {times.ago(latest.at, clock.now)}"</small>
       </blockquote>
     } else {
       <p class="muted">"Nobody has left a note for the next shift."</p>
@@ -75,7 +73,20 @@ fn describe(event: Event) -> Text {
       "listed {skipper.name} of {skipper.boat}, who needs {times.needs(skipper.needs)}."
     :corrected(was, now) => describe_correction(was, now)
     :removed(skipper) => "took {skipper.name} of {skipper.boat} off the sheet."
+    :called(skipper, report) => describe_call(skipper.name, report)
   }
+}
+
+fn describe_call(name: Str, report: Report) -> Text {
+  what: Text = match report.outcome {
+    :no_answer => "called {name}, and got no answer."
+    :left_message => "called {name}, and left a message."
+    :maybe => "called {name}, who said maybe."
+    :yes => "called {name}, who said yes."
+    :refused => "called {name}, who refused."
+  }
+
+  if report.call_back is some(at) { "{what} Call back {times.day_and_time(at)}." } else { what }
 }
 
 // Shorter hours make a cutoff later, so the log spells out any change to them.
@@ -92,6 +103,7 @@ fn describe_correction(was: Profile, now: Profile) -> Text {
 fn remark_in(event: Event) -> Text {
   match event {
     :handover(remark) => remark
+    :called(_, report) => report.note
     else => ""
   }
 }
@@ -103,5 +115,6 @@ fn icon_for(event: Event) -> icons.Drawing {
     :listed(_) => icons.user_plus
     :corrected(_, _) => icons.pencil
     :removed(_) => icons.user_minus
+    :called(_, _) => icons.phone
   }
 }

@@ -8,4 +8,6 @@
 .cutoff small { color: var(--muted-foreground); font-size: .75rem }
 .cutoff b { font-size: 1.05rem }
 .needs { font-size: .85rem }
-.actions { justify-content: end }
+.calls, .skipper > footer { grid-column: 1 / -1 }
+.calls { display: flex; flex-wrap: wrap; align-items: baseline; gap: .25rem .75rem }
+.call-back { white-space: normal }

@@ -4,9 +4,10 @@ import icons { Icon }
 import widgets/dialog
 import widgets/menus
 import ../../share/sheet { Sheet }
-import ../../share/skipper { Skipper }
+import ../../share/skipper { Call, Skipper }
 import ../../src/account { Me }
 import ../../src/skippers { Listed }
+import ./call_form { CallForm }
 import ./clock
 import ./phone_link { PhoneLink }
 import ./skipper_forms { EditSkipperForm }
@@ -16,6 +17,7 @@ import ./tones
 pub view SkipperRow(sheet: Sheet, skipper: Skipper, me: Me) {
   live profile = skipper.profile
   live is_in_play = skipper.is_in_play(sheet.deadline, clock.now)
+  var is_calling = false
 
   <li class="skipper" class.out={not @is_in_play} tabindex="-1">
     <div class="who">
@@ -32,11 +34,49 @@ pub view SkipperRow(sheet: Sheet, skipper: Skipper, me: Me) {
       </p>
     </div>
     <Cutoff at={skipper.cutoff(sheet.deadline)} matters={@is_in_play}/>
-    <p class="needs muted">{times.needs(@profile.needs)}</p>
-    if me.may_work_sheet {
-      <div class="row actions"><RowMenu sheet={sheet} skipper={skipper}/></div>
+    if skipper.last_call is some(call) {
+      <LastCall call={call} cutoff={skipper.cutoff(sheet.deadline)} is_in_play={@is_in_play}/>
+    }
+    <footer class="row">
+      <p class="needs muted">{times.needs(@profile.needs)}</p>
+      if me.may_work_sheet {
+        <div class="row end">
+          <button
+            class="small"
+            aria-label="Log call to {@profile.name}"
+            on.click={@is_calling = true}
+          >
+            <Icon name={icons.phone}/>
+            "Log call"
+          </button>
+          <RowMenu sheet={sheet} skipper={skipper}/>
+        </div>
+      }
+    </footer>
+    if @is_calling {
+      <CallForm sheet={sheet} skipper={skipper} on.close={@is_calling = false}/>
     }
   </li>
+}
+
+view LastCall(call: Call, cutoff: Moment, is_in_play: Bool) {
+  <div class="calls">
+    <p class="last-call typed">
+      <span class="muted">"{call.caller}, {times.ago(call.at, clock.now)}: "</span>
+      "{call.report.outcome.label}. {call.report.note}"
+    </p>
+    if is_in_play and call.report.call_back is some(at) {
+      if at > cutoff {
+        <p class="call-back badge danger">
+          "Call back {times.day_and_time(at)} is after their cutoff"
+        </p>
+      } else if at <= clock.now {
+        <p class="call-back badge warning">"Call back now: due {times.ago(at, clock.now)}"</p>
+      } else {
+        <p class="call-back badge">"Call back {times.day_and_time(at)}"</p>
+      }
+    }
+  </div>
 }
 
 view Cutoff(at: Moment, matters: Bool) {

@@ -44,6 +44,11 @@ pub fn from_now(at: Moment, now: Moment) -> Text {
   if at >= now { "in {span(at - now)}" } else { "{span(now - at)} ago" }
 }
 
+// For something that has happened, even if the page's clock hasn't caught up with it.
+pub fn ago(at: Moment, now: Moment) -> Text {
+  if now - at < 1m { "just now" } else { from_now(at, now) }
+}
+
 pub fn hours(count: Hours) -> Text { "{locale.number(F64(count.units) / 100.0)} h" }
 
 pub fn needs(needed: Needs) -> Text {

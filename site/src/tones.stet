@@ -1,5 +1,5 @@
 // The colors that say how much attention something needs.
-import ../../share/skipper { Answer }
+import ../../share/answers { Answer }
 
 pub table of_answer(answer: Answer) -> Literal {
   :not_called  => "quiet"

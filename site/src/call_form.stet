@@ -1,0 +1,48 @@
+// The form that a pilot fills in during a call or just after it.
+import ../../share/answers { Outcome }
+import ../../share/sheet { Sheet }
+import ../../share/skipper { Skipper }
+import ../../src/calling
+import ./clock
+import ./form_dialog { Buttons, FormDialog }
+import ./layout { Field }
+import ./phone_link { PhoneLink }
+import ./times
+
+pub view CallForm(sheet: Sheet, skipper: Skipper, on.close) {
+  live cutoff = skipper.cutoff(sheet.deadline)
+
+  <FormDialog title="Call to {skipper.profile.name}" on.close={on.close()}>
+    <form
+      key={skipper.id}
+      on.submit={
+        await Server.calling.log(sheet.id, skipper.id, form)
+        on.close()
+      }
+    >
+      <p class="alert brief" class.danger={clock.now > @cutoff}>
+        <span>
+          if skipper.phone is some(phone) and not phone.is_blank() {
+            <PhoneLink phone={phone}/> ". "
+          }
+          if clock.now > @cutoff {
+            "Their cutoff passed {times.from_now(@cutoff, clock.now)}, so a yes can't be confirmed unless the deadline or their hours change."
+          } else {
+            "A lead has to confirm their yes by {times.day_and_time(@cutoff)}, {times.from_now(@cutoff, clock.now)}."
+          }
+        </span>
+      </p>
+      <fieldset name="outcome" class="choices">
+        <legend>"How did it go?"</legend>
+        for outcome in Outcome.all key outcome {
+          <label>
+            <input type="radio" name="outcome" value={outcome} required/> {outcome.label}
+          </label>
+        }
+      </fieldset>
+      <div><label>"What they said" <textarea name="note"></textarea></label></div>
+      <Field label="Call back at (optional)" name="call_back" type="datetime-local"/>
+      <Buttons submit="Log the call" on.cancel={on.close()}/>
+    </form>
+  </FormDialog>
+}

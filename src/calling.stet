@@ -1,0 +1,21 @@
+// Logging a phone call to a skipper.
+import calls
+import server/backend { Tx }
+import ../share/skipper { Report }
+import ./access
+import ./logbook
+import ./state { Call, Listing, State }
+
+// A call is a fact, so it's logged even from a screen that's behind, or after the cutoff.
+export mutation log(edit db: State, edit tx: Tx, recovery_id: Text, id: Text, report: Report) {
+  _ = access.recovery_to_change(db, tx, recovery_id, :work_sheet)
+  saved = access.listing(db, recovery_id, id)
+  if report.call_back is some(at) and at <= tx.now {
+    fail calls.invalid("That time has already passed.", field: "call_back")
+  }
+
+  last_call = Call { at: tx.now, caller_id: tx.user_id, report }
+  answer = saved.answer.after(report.outcome)
+  db.listings.put((recovery_id, id), Listing { ..saved, answer, last_call })
+  logbook.record(edit db, edit tx, recovery_id, :called(saved.profile, report))
+}
