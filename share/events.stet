@@ -11,3 +11,5 @@ pub type Event =
   | corrected(was: Profile, now: Profile)
   | removed(skipper: Profile)
   | called(skipper: Profile, report: Report)
+  | confirmed(skipper: Profile)
+  | released(skipper: Profile, reason: Reason)

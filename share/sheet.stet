@@ -3,7 +3,15 @@ import ./cutoffs { Deadline }
 import ./recovery { Details }
 import ./skipper { Skipper }
 
-pub data Sheet { key id: Text, details: Details, deadline: Deadline, skippers: List<Skipper> }
+pub data Sheet {
+  key id: Text,
+  details: Details,
+  deadline: Deadline,
+  skippers: List<Skipper>,
+  booking: Booking? = none,
+}
+
+pub data Booking { skipper_id: Text, at: Moment, lead: Text }
 
 pub fn Sheet.to_call(self, now: Moment) -> List<Skipper> {
   skipper.call_order(@skippers, @deadline, now)

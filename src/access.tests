@@ -1,31 +1,23 @@
 import server/access_test { Customer }
-import server/scenarios { anonymous }
+import server/scenarios { TestClient, anonymous }
 import server/two_worlds
 import ./account { joined, signed_in }
 import ./main { play }
 import ./people { invited }
 import ./skippers { Contact }
-import ./team { contact, lead, observer, open_selkie }
-
-// This fails if a user can see or change what's another's, or use what's only for staff. It finds
-// each export by itself, so keep it when you replace the example. If the app is meant to share
-// something, list that here.
-test "each route keeps users apart" with scenarios {
-  set_time_limit(5m)
-  access_test.run(play, set_up_users, [
-    :shared("/_calls/account/join"),
-    :shared("/_calls/reset/*"),
-    :shared("/_calls/calling/*"),
-    :shared("/_calls/logbook/*"),
-    :shared("/_calls/recoveries/*"),
-    :shared("/_calls/sheets/*"),
-    :shared("/_calls/skippers/*"),
-  ])
+import ./team {
+  confirm_boat, contact, lead, observer, open_selkie, releasing, removing, three_skippers,
 }
 
-// The test above lets a `:shared` route send anything. This one plays a scene twice, changing only
-// a secret, and fails if any route then sends an outsider something different. Copy it for each
-// thing that your app hides, such as a private title or a bid.
+// This fails if a role can use an export that's above it, or if someone who has left can use any.
+// It finds each export by itself. The team shares its recoveries, so nothing is kept between users.
+test "each export keeps out those who may not use it" with scenarios {
+  set_time_limit(30s)
+  access_test.run(play, set_up_users, [:shared("/*")])
+}
+
+// The next two play a scene twice, changing only a secret, and fail if any export then sends an
+// outsider something different.
 test "only a lead can tell what a member's email address is" with scenarios {
   set_time_limit(5m)
   two_worlds.run(play, worlds => {
@@ -53,24 +45,52 @@ test "an observer can't tell what a skipper's phone number is" with scenarios {
   })
 }
 
-// List what a lower role may use after `except`, so that a route that's added later is refused too.
+// Each role's list says what it may use, so an export that's added later is refused it too.
+const for_anyone = "/_calls/account/join /_calls/account/sign_in /_calls/reset/* /_calls/sign_out"
+
+const for_observers = """
+  /_calls/account/* /_calls/reset/* /_calls/session /_calls/sign_out /_calls/server_time/*
+  /_calls/sheets/* /_calls/logbook/entries
+  """
+
+const for_pilots = "/_calls/skippers/* /_calls/calling/* /_calls/logbook/*"
+
 const only_for_admins = """
   /_calls/people/* except /_calls/people/list /_calls/people/invite /_calls/people/withdraw
   /_calls/people/set_disabled
   """
 
-// This is called for each of two users, on one server. If the test can't make an export work, it
-// prints a line to add here, and a release waits for that.
+// This is called for each of two users, on one server.
 fn set_up_users(name: Str) -> Customer {
-  (user, signed_out, admin) = (joined(name), joined("old-{name}"), signed_in("admin"))
+  (admin, signed_out) = (signed_in("admin"), joined("old-{name}"))
   expect signed_out.post("/_calls/sign_out", "").status() == 204
-  ((clerk, _), (leaver, leaver_id)) =
-    (invited("clerk-{name}", :lead), invited("left-{name}", :lead))
+  (its_lead, its_pilot, its_observer) = (
+    invited("lead-{name}", :lead).0,
+    invited("pilot-{name}", :pilot).0,
+    invited("observer-{name}", :observer).0,
+  )
+
+  (leaver, leaver_id) = invited("left-{name}", :lead)
+  admin.send(Server.people.set_disabled(leaver_id, true))
+  make_decisions(its_lead)
   Customer {
-    people: [user],
-    staff: [copy admin, copy clerk],  // They may see every user's data.
-    staff_only: ["/_calls/people/*"],
-    refused: [(signed_out, "/_calls/account/me"), (clerk, only_for_admins)],
-    leavers: [(leaver, admin.new_call(Server.people.set_disabled(leaver_id, true)))],
+    people: [copy its_pilot, copy its_observer],
+    staff: [admin, copy its_lead],
+    staff_only: ["/_calls/people/*", "/_calls/recoveries/*", "/_calls/boats/*"],
+    refused: [
+      (signed_out, "/_calls/* except /_calls/session {for_anyone}"),
+      (leaver, "/_calls/* except /_calls/session {for_anyone}"),
+      (its_observer, "/_calls/* except {for_observers}"),
+      (its_pilot, "/_calls/* except {for_observers} {for_pilots}"),
+      (its_lead, only_for_admins),
+    ],
   }
+}
+
+// The test can't make up these calls, since each has to agree with what's saved.
+fn make_decisions(by: TestClient) {
+  selkie = three_skippers(by)
+  by.send(removing(by, selkie.id, selkie.ivar))
+  confirm_boat(by, selkie.id, selkie.sam)
+  by.send(releasing(by, selkie.id, false))
 }

@@ -24,6 +24,37 @@ pub fn pilots_work_sheets(before: State, after: State, tx: Tx) -> Bool {
       and after.log.all_changes(before.log, (_, _, _) => false))
 }
 
+// ## The confirmed boat
+
+pub fn boat_is_not_replaced(before: State, after: State) -> Bool {
+  after.recoveries.all_changes(before.recoveries, (_, was, saved) => {
+    was?.booking is none or saved?.booking is none or was?.booking == saved?.booking
+  })
+}
+
+// This adds the hours up to an arrival, and doesn't trust the code that works out a cutoff.
+pub fn boats_are_confirmed_in_time(before: State, after: State, tx: Tx) -> Bool {
+  after.recoveries.all_changes(before.recoveries, (id, was, changed) => {
+    saved = changed else return true
+    booking = saved.booking else return true
+    if was?.booking == booking { return true }
+
+    listing = after.listings.get((id, booking.skipper_id)) else return false
+    hours = listing.profile.needs.notice + listing.profile.needs.travel
+    tx.now + 1h / 100 * hours.units <= saved.deadline
+      and before.listings.get((id, booking.skipper_id))?.answer != :refused
+      and booking.at == tx.now
+      and booking.lead_id == tx.user_id
+  })
+}
+
+// The rule above sees to it that they're listed when they're confirmed.
+pub fn confirmed_skipper_is_listed(before: State, after: State) -> Bool {
+  after.listings.all_changes(before.listings, (key, _, listing) => {
+    listing is not none or after.recoveries.get(key.0)?.booking?.skipper_id != key.1
+  })
+}
+
 // ## The log
 
 pub fn log_is_honest(before: State, after: State, tx: Tx) -> Bool {

@@ -1,6 +1,6 @@
 // Reading call sheets. They don't depend on the time, since the page follows the clock itself.
 import server/backend { User }
-import ../share/sheet { Sheet }
+import ../share/sheet { Booking, Sheet }
 import ../share/skipper { Call, Skipper }
 import ./access
 import ./account
@@ -15,7 +15,11 @@ export query all(user: User, db: State) -> List<Sheet> {
 fn sheet_of(db: State, user: User, id: Str) -> Sheet {
   saved = access.recovery(db, id)
   skippers = db.listings.all().under(id).keys().map(key => skipper_of(db, user, id, key.1))
-  Sheet { id, details: saved.details, deadline: saved.deadline, skippers }
+  booking = saved.booking.map(it => {
+    Booking { skipper_id: it.skipper_id, at: it.at, lead: account.name_of(db, it.lead_id) }
+  })
+
+  Sheet { id, details: saved.details, deadline: saved.deadline, skippers, booking }
 }
 
 fn skipper_of(db: State, user: User, recovery_id: Str, id: Str) -> Skipper {

@@ -53,8 +53,12 @@ export mutation remove(
   id: Text,
   seen: Seen<Listed>,
 ) {
-  _ = access.recovery_to_change(db, tx, recovery_id, :work_sheet)
+  recovery = access.recovery_to_change(db, tx, recovery_id, :work_sheet)
   saved = access.listing(db, recovery_id, id)
+  if recovery.booking?.skipper_id == id {
+    fail calls.invalid("{saved.profile.name}'s boat is confirmed. A lead has to release it first.")
+  }
+
   seen.check_unchanged(Listed { profile: saved.profile, answer: saved.answer })
   db.listings.remove((recovery_id, id))
   db.phones.remove((recovery_id, id))

@@ -16,7 +16,10 @@ import ./rules
 pub type UserName = Text
   where not it.is_blank() and it.char_count() <= 100, "Enter a name of up to 100 characters."
 
-pub data Recovery { details: Details, deadline: Deadline }
+pub data Recovery { details: Details, deadline: Deadline, booking: Booking? = none }
+
+// The confirmed boat. A recovery has room for just one.
+pub data Booking { skipper_id: Text, at: Moment, lead_id: Text }
 
 // A skipper's place on one call sheet. Their cutoff isn't saved, so it can't fall out of date.
 pub data Listing { profile: Profile, answer: Answer = :not_called, last_call: Call? = none }
@@ -87,5 +90,23 @@ pub State is saved_state.Stored {
       rules.changes_are_logged(before, after),
     )
     proved require kept_logged
+
+    kept_one_boat = tx.keeps_rule(
+      "a confirmed boat is released before another is confirmed",
+      rules.boat_is_not_replaced(before, after),
+    )
+    proved require kept_one_boat
+
+    kept_in_time = tx.keeps_rule(
+      "a boat is only confirmed in time, and not if it has refused",
+      rules.boats_are_confirmed_in_time(before, after, tx),
+    )
+    proved require kept_in_time
+
+    kept_listed = tx.keeps_rule(
+      "the confirmed skipper is on the sheet",
+      rules.confirmed_skipper_is_listed(before, after),
+    )
+    proved require kept_listed
   }
 }

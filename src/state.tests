@@ -13,13 +13,22 @@ fn needing(notice: Hours, travel: Hours) -> Listing {
   Listing { profile: Profile { name: "Morag", boat: "Petrel", needs: Needs { notice, travel } } }
 }
 
+// At noon, Morag is exactly at her cutoff, Ivar is just past his, and Sam has refused. The second
+// recovery has its boat.
 fn sample() -> State {
   var saved = State {}
   saved.recoveries.insert("selkie", selkie())
-  saved.listings.insert(("selkie", "morag"), needing(6, 2))
+  saved.listings.insert(("selkie", "morag"), needing(6, 4))
+  saved.listings.insert(("selkie", "ivar"), needing(6, 4.01))
+  saved.listings.insert(("selkie", "sam"), Listing { ..needing(1, 1), answer: :refused })
   saved.log.insert(("selkie", "1"), entry_by("bo"))
+
+  saved.recoveries.insert("booked", Recovery { ..selkie(), booking: booking_of("morag") })
+  for id in ["morag", "ivar"] { saved.listings.insert(("booked", id), needing(1, 1)) }
   saved
 }
+
+fn booking_of(skipper_id: Str) -> Booking { Booking { skipper_id, at: noon, lead_id: "ann" } }
 
 fn entry_by(author_id: Str, at: Moment = noon) -> Entry {
   Entry { at, author_id, event: :handover("All quiet.") }
@@ -29,7 +38,7 @@ fn entry_by(author_id: Str, at: Moment = noon) -> Entry {
 fn broken_if_logged(role: Role, make_edit: fn(edit State)) -> Text {
   broken_rule(role, db => {
     make_edit(edit db)
-    db.log.insert(("selkie", "2"), entry_by("ann"))
+    for id in ["selkie", "booked"] { db.log.insert((id, "2"), entry_by("ann")) }
   })
 }
 
@@ -82,4 +91,27 @@ test "every change to a recovery is in its log" {
   expect broken_rule(:pilot, change_hours).contains("in its log")
   expect broken_rule(:pilot, change_phone).contains("in its log")
   expect broken_if_logged(:lead, db => db.recoveries.put("kelpie", selkie())).contains("in its log")
+}
+
+fn broken_by_booking(id: Str, booking: Booking?) -> Text {
+  broken_if_logged(:lead, db => db.recoveries.put(id, Recovery { ..selkie(), booking }))
+}
+
+test "a confirmed boat is released before another is confirmed" {
+  expect broken_by_booking("booked", none) == ""
+  expect broken_by_booking("booked", booking_of("ivar")).contains("released before")
+}
+
+test "a boat is only confirmed in time, and not if it has refused" {
+  (rule, morag) = ("only confirmed in time", booking_of("morag"))
+  expect broken_by_booking("selkie", morag) == ""
+  expect broken_by_booking("selkie", booking_of(each("ivar", "sam", "nobody"))).contains(rule)
+  expect broken_by_booking("selkie", Booking { ..morag, at: noon - 1h }).contains(rule)
+  expect broken_by_booking("selkie", Booking { ..morag, lead_id: "bo" }).contains(rule)
+}
+
+test "the confirmed skipper is on the sheet" {
+  expect broken_if_logged(:lead, db => db.listings.remove(("booked", "ivar"))) == ""
+  expect broken_if_logged(:lead, db => db.listings.remove(("booked", "morag")))
+    .contains("on the sheet")
 }

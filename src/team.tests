@@ -1,15 +1,17 @@
 // The people and the recovery that scenes start from.
+import calls { ExportCall, Seen }
 import time
 import server/scenarios { TestClient }
 import ../share/answers { Outcome }
 import ../share/cutoffs { Hours, Needs }
 import ../share/recovery { Details }
 import ../share/skipper { Profile, Report, Skipper }
+import ./boats { Offer, Release }
 import ./calling
 import ./people { invited }
 import ./recoveries { Opening }
 import ./sheets
-import ./skippers { Contact }
+import ./skippers { Contact, Listed }
 
 // A time in UTC in the month that scenes are in, such as "02 21:00". They start at "01 09:00".
 pub fn march(day_and_time: Str) -> Moment {
@@ -42,6 +44,28 @@ pub fn skipper_on(viewer: TestClient, recovery_id: Str, id: Str) -> Skipper {
 
 pub fn log_call(by: TestClient, recovery_id: Str, id: Str, outcome: Outcome) {
   by.send(Server.calling.log(recovery_id, id, Report { outcome }))
+}
+
+// The call that Confirm would make from a screen that was drawn just now.
+pub fn confirming(by: TestClient, recovery_id: Str, id: Str) -> ExportCall<()> {
+  Skipper { profile, answer, .. } = skipper_on(by, recovery_id, id)
+  deadline = by.send(Server.sheets.one(recovery_id)).deadline
+  Server.boats.confirm(recovery_id, id, Seen.of(Offer { deadline, profile, answer }))
+}
+
+pub fn confirm_boat(by: TestClient, recovery_id: Str, id: Str) {
+  by.send(confirming(by, recovery_id, id))
+}
+
+pub fn releasing(by: TestClient, recovery_id: Str, is_ruled_out: Bool) -> ExportCall<()> {
+  booking = by.send(Server.sheets.one(recovery_id)).booking else panic("no boat is confirmed")
+  why = Release { reason: "Engine trouble.", is_ruled_out }
+  Server.boats.release(recovery_id, booking.skipper_id, Seen.of(booking.at), why)
+}
+
+pub fn removing(by: TestClient, recovery_id: Str, id: Str) -> ExportCall<()> {
+  Skipper { profile, answer, .. } = skipper_on(by, recovery_id, id)
+  Server.skippers.remove(recovery_id, id, Seen.of(Listed { profile, answer }))
 }
 
 pub data Fixture { id: Text, morag: Text, sam: Text, ivar: Text }

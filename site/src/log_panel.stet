@@ -74,6 +74,8 @@ fn describe(event: Event) -> Text {
     :corrected(was, now) => describe_correction(was, now)
     :removed(skipper) => "took {skipper.name} of {skipper.boat} off the sheet."
     :called(skipper, report) => describe_call(skipper.name, report)
+    :confirmed(skipper) => "confirmed {skipper.name} of {skipper.boat}."
+    :released(skipper, _) => "released {skipper.name} of {skipper.boat}."
   }
 }
 
@@ -102,7 +104,7 @@ fn describe_correction(was: Profile, now: Profile) -> Text {
 
 fn remark_in(event: Event) -> Text {
   match event {
-    :handover(remark) => remark
+    :handover(remark) | :released(_, remark) => remark
     :called(_, report) => report.note
     else => ""
   }
@@ -116,5 +118,7 @@ fn icon_for(event: Event) -> icons.Drawing {
     :corrected(_, _) => icons.pencil
     :removed(_) => icons.user_minus
     :called(_, _) => icons.phone
+    :confirmed(_) => icons.ship
+    :released(_, _) => icons.undo_2
   }
 }

@@ -1,0 +1,92 @@
+// Confirming a recovery's one boat, and releasing it.
+import calls { Seen }
+import server/backend { Tx }
+import ../share/answers { Answer }
+import ../share/cutoffs { Deadline }
+import ../share/recovery { Reason }
+import ../share/skipper { Profile }
+import ./access
+import ./logbook
+import ./state { Booking, Listing, Recovery, State }
+
+// All that a lead's choice of boat rests on.
+pub data Offer { deadline: Deadline, profile: Profile, answer: Answer }
+
+export mutation confirm(
+  edit db: State,
+  edit tx: Tx,
+  recovery_id: Text,
+  id: Text,
+  seen: Seen<Offer>,
+) {
+  saved = access.recovery_to_change(db, tx, recovery_id, :decide)
+  listing = access.listing(db, recovery_id, id)
+
+  // This comes first, since it has more to say to an old screen than that something has changed.
+  check_can_confirm(saved, listing, tx.now)
+  seen.check_unchanged(Offer {
+    deadline: saved.deadline,
+    profile: listing.profile,
+    answer: listing.answer,
+  })
+
+  booking = Booking { skipper_id: id, at: tx.now, lead_id: tx.user_id }
+  db.recoveries.put(recovery_id, Recovery { ..saved, booking })
+  db.listings.put((recovery_id, id), Listing { ..listing, answer: :yes })
+  logbook.record(edit db, edit tx, recovery_id, :confirmed(listing.profile))
+}
+
+// The rules would all hold if every boat were refused, so this claims exactly when one is accepted.
+fn check_can_confirm(saved: Recovery, listing: Listing, now: Moment) {
+  claim succeeds
+    == (saved.booking is none
+      and listing.answer != :refused
+      and now <= listing.profile.needs.cutoff(saved.deadline))
+
+  Profile { name, needs, .. } = listing.profile
+  if saved.booking is not none {
+    fail calls.invalid(
+      "A boat has already been confirmed for this recovery, and there can be only one."
+    )
+  }
+
+  if not needs.is_in_time(now, saved.deadline) {
+    fail calls.invalid(
+      "It's too late to confirm {name}. Their cutoff has passed, so the boat wouldn't reach the glider by the deadline."
+    )
+  }
+
+  if listing.answer is :refused {
+    fail calls.invalid("{name} has refused. If they've changed their mind, log that call first.")
+  }
+}
+
+pub data Release { reason: Reason, is_ruled_out: Bool }
+
+// `seen` is when the boat was confirmed, so that a late release can't undo a newer confirmation.
+export mutation release(
+  edit db: State,
+  edit tx: Tx,
+  recovery_id: Text,
+  id: Text,
+  seen: Seen<Moment>,
+  release: Release,
+) {
+  saved = access.recovery_to_change(db, tx, recovery_id, :decide)
+  booking = saved.booking else fail calls.invalid(already_released)
+  if booking.skipper_id != id { fail calls.invalid(already_released) }
+  seen.check_unchanged(
+    booking.at,
+    message: "That boat has been released and confirmed again since.",
+  )
+
+  listing = access.listing(db, recovery_id, id)
+  db.recoveries.put(recovery_id, Recovery { ..saved, booking: none })
+  if release.is_ruled_out {
+    db.listings.put((recovery_id, id), Listing { ..listing, answer: :refused })
+  }
+
+  logbook.record(edit db, edit tx, recovery_id, :released(listing.profile, release.reason))
+}
+
+const already_released = "That boat has already been released."
