@@ -13,13 +13,20 @@ pub data Sheet {
 
 pub data Booking { skipper_id: Text, at: Moment, lead: Text }
 
+pub fn Sheet.is_booked(self, listed: Skipper) -> Bool { @booking?.skipper_id == listed.id }
+
+pub fn Sheet.booked(self) -> Skipper? { copy @skippers.first_where(listed => @is_booked(listed)) }
+
+// Everyone but the confirmed skipper.
+fn Sheet.others(self) -> List<Skipper> { @skippers.filter(listed => not @is_booked(listed)) }
+
 pub fn Sheet.to_call(self, now: Moment) -> List<Skipper> {
-  skipper.call_order(@skippers, @deadline, now)
+  skipper.call_order(@others(), @deadline, now)
 }
 
 // The skippers who have refused or are too late, with those who would be quickest first.
 pub fn Sheet.ruled_out(self, now: Moment) -> List<Skipper> {
-  @skippers
+  @others()
     .filter(listed => not listed.is_in_play(@deadline, now))
     .sorted_by(listed => @deadline - listed.cutoff(@deadline))
 }

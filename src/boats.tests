@@ -1,5 +1,6 @@
 import tasks
-import server/scenarios { TestClient, kill, start, wait }
+import test_tabs { css, in_row }
+import server/scenarios { TestClient, becomes_true, kill, start, wait }
 import ../share/cutoffs { Needs }
 import ../share/recovery { Details }
 import ./main { play }
@@ -7,6 +8,7 @@ import ./team {
   confirm_boat, confirming, lead, log_call, march, observer, pilot, releasing, removing, skipper_on,
   three_skippers,
 }
+import ./people { invited }
 import ./sheets
 
 with scenarios
@@ -111,5 +113,61 @@ test "a release makes way for another boat, and a late one doesn't undo a newer 
     confirm_boat(lena, selkie.id, selkie.morag)
     expect lena.send(first_release) fails e and e.message == already_released
     expect booked(lena, selkie.id) == selkie.morag
+  })
+}
+
+// ## Through the page
+
+test "a lead confirms a boat, which a pilot can't, and then releases it" with test_tabs {
+  play(() => {
+    lena = lead()
+    address: Text = "/recoveries/{three_skippers(lena).id}"
+    (tab, pilots) = (lena.open_tab(address), pilot().open_tab(address))
+    expect not pilots.is_visible("Confirm Morag")
+    tab.click("Confirm Morag")
+    expect tab.has_text(css("dialog"), "No yes has been logged")
+    tab.click("Confirm this boat")
+    expect tab.texts(css(".skipper h3, .divider")) == ["Morag", "Backups", "Ivar", "Sam"]
+    expect tab.texts(in_row("Morag", css(".cutoff")))
+      == ["Alongside by Tue 2 Mar, 03:00 17 h 59 min to spare"]
+    expect not tab.is_visible("Confirm Sam")
+    expect becomes_true(5s, () => pilots.is_visible("Confirmed"))
+    expect not pilots.is_visible("Release Morag")
+
+    tab.click("Release Morag")
+    tab.type("Why", "Engine trouble.")
+    tab.click("Release the boat")
+    expect tab.texts(css(".skipper h3, .divider")) == ["Ivar", "Sam", "Out of the running", "Morag"]
+    expect tab.is_visible("Confirm Sam") and not tab.is_visible("Confirm Morag")
+    expect tab.texts(css(".log li"))[0]
+      == "Lena released Morag of Petrel. Engine trouble. Mon 1 Mar, 09:00"
+  })
+}
+
+test "a lead who hesitates past the cutoff is told that it's too late" with test_tabs {
+  play(() => {
+    lena = lead()
+    selkie = three_skippers(lena)
+    wait(1h + 59m)
+    tab = lena.open_tab("/recoveries/{selkie.id}")
+    tab.click("Confirm Ivar")
+    wait(2m)
+    tab.click("Confirm this boat")
+    expect tab.has_text(css("body"), "It's too late to confirm Ivar.")
+    expect booked(lena, selkie.id) is none and not tab.is_visible("Confirm Ivar")
+  })
+}
+
+test "of two leads who each confirm a boat, the slower is told of the other" with test_tabs {
+  play(() => {
+    lena = lead()
+    selkie = three_skippers(lena)
+    slower = invited("Luis", :lead).0.open_tab("/recoveries/{selkie.id}")
+    slower.click("Confirm Sam")
+    slower.set_network(:late_request(2s))
+    slower.click("Confirm this boat")
+    confirm_boat(lena, selkie.id, selkie.morag)
+    expect becomes_true(5s, () => slower.has_text(css("body"), "A boat has already been confirmed"))
+    expect slower.texts(css(".booked h3")) == ["Morag"]
   })
 }

@@ -20,12 +20,14 @@ pub view CallForm(sheet: Sheet, skipper: Skipper, on.close) {
         on.close()
       }
     >
-      <p class="alert brief" class.danger={clock.now > @cutoff}>
+      <p class="alert brief" class.danger={clock.now > @cutoff and not sheet.is_booked(skipper)}>
         <span>
           if skipper.phone is some(phone) and not phone.is_blank() {
             <PhoneLink phone={phone}/> ". "
           }
-          if clock.now > @cutoff {
+          if sheet.is_booked(skipper) {
+            "Their boat is confirmed. If you log a maybe or a refusal, the sheet warns everyone."
+          } else if clock.now > @cutoff {
             "Their cutoff passed {times.from_now(@cutoff, clock.now)}, so a yes can't be confirmed unless the deadline or their hours change."
           } else {
             "A lead has to confirm their yes by {times.day_and_time(@cutoff)}, {times.from_now(@cutoff, clock.now)}."

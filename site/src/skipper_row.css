@@ -1,4 +1,5 @@
 .skipper { display: grid; grid-template-columns: minmax(0, 1fr) auto; gap: .5rem 1rem; align-items: center; margin: 0; padding: .85rem 1rem; border: 1px solid var(--border); border-radius: var(--radius); background: var(--card) }
+.skipper.booked { border-color: var(--primary); box-shadow: 0 0 0 1px var(--primary) }
 .skipper.out { border-style: dashed; background: none }
 .out h3, .out .cutoff b { color: var(--muted-foreground) }
 

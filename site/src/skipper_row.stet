@@ -1,62 +1,69 @@
 // One skipper on the call sheet.
-import calls
-import icons { Icon }
-import widgets/dialog
-import widgets/menus
 import ../../share/sheet { Sheet }
 import ../../share/skipper { Call, Skipper }
 import ../../src/account { Me }
-import ../../src/skippers { Listed }
-import ./call_form { CallForm }
 import ./clock
 import ./phone_link { PhoneLink }
-import ./skipper_forms { EditSkipperForm }
+import ./skipper_actions { Actions }
 import ./times
 import ./tones
 
 pub view SkipperRow(sheet: Sheet, skipper: Skipper, me: Me) {
-  live profile = skipper.profile
-  live is_in_play = skipper.is_in_play(sheet.deadline, clock.now)
-  var is_calling = false
+  live cutoff = skipper.cutoff(sheet.deadline)
+  live booking = if sheet.is_booked(skipper) { sheet.booking } else { none }
+  live is_in_play = @booking is none and skipper.is_in_play(sheet.deadline, clock.now)
 
-  <li class="skipper" class.out={not @is_in_play} tabindex="-1">
-    <div class="who">
-      <div class="row">
-        <h3>{@profile.name}</h3>
-        <span class="badge answer {tones.of_answer(skipper.answer)}">{skipper.answer.label}</span>
-      </div>
-      <p class="muted">
-        {@profile.boat}
-        if not @profile.port.is_blank() { ", {@profile.port}" }
-        if skipper.phone is some(phone) and not phone.is_blank() {
-          " · " <PhoneLink phone={phone}/>
-        }
-      </p>
-    </div>
-    <Cutoff at={skipper.cutoff(sheet.deadline)} matters={@is_in_play}/>
+  <li
+    class="skipper"
+    class.booked={@booking is not none}
+    class.out={@booking is none and not @is_in_play}
+    tabindex="-1"
+  >
+    <Who skipper={skipper} is_booked={@booking is not none}/>
+    if @booking is some(booking) {
+      <Arrival at={skipper.profile.needs.arrival(booking.at)} deadline={sheet.deadline}/>
+    } else {
+      <Cutoff at={@cutoff} matters={@is_in_play}/>
+    }
     if skipper.last_call is some(call) {
-      <LastCall call={call} cutoff={skipper.cutoff(sheet.deadline)} is_in_play={@is_in_play}/>
+      <LastCall call={call} cutoff={@cutoff} is_in_play={@is_in_play}/>
     }
     <footer class="row">
-      <p class="needs muted">{times.needs(@profile.needs)}</p>
+      <p class="needs muted">{times.needs(skipper.profile.needs)}</p>
       if me.may_work_sheet {
-        <div class="row end">
-          <button
-            class="small"
-            aria-label="Log call to {@profile.name}"
-            on.click={@is_calling = true}
-          >
-            <Icon name={icons.phone}/>
-            "Log call"
-          </button>
-          <RowMenu sheet={sheet} skipper={skipper}/>
-        </div>
+        <Actions sheet={sheet} skipper={skipper} may_decide={me.may_decide}/>
       }
     </footer>
-    if @is_calling {
-      <CallForm sheet={sheet} skipper={skipper} on.close={@is_calling = false}/>
-    }
   </li>
+}
+
+view Who(skipper: Skipper, is_booked: Bool) {
+  <div class="who">
+    <div class="row">
+      <h3>{skipper.profile.name}</h3>
+      if is_booked { <span class="badge answer success">"Confirmed"</span> }
+      if not (is_booked and skipper.answer is :yes) {
+        <span class="badge answer {tones.of_answer(skipper.answer)}">{skipper.answer.label}</span>
+      }
+    </div>
+    <p class="muted">
+      {skipper.profile.boat}
+      if not skipper.profile.port.is_blank() { ", {skipper.profile.port}" }
+      if skipper.phone is some(phone) and not phone.is_blank() { " · " <PhoneLink phone={phone}/> }
+    </p>
+  </div>
+}
+
+view Arrival(at: Moment, deadline: Moment) {
+  <div class="cutoff">
+    <small>"Alongside by"</small>
+    <b>{times.day_and_time(at)}</b>
+    if at <= deadline {
+      <span class="success">"{times.span(deadline - at)} to spare"</span>
+    } else {
+      <span class="danger">"{times.span(at - deadline)} too late"</span>
+    }
+  </div>
 }
 
 view LastCall(call: Call, cutoff: Moment, is_in_play: Bool) {
@@ -89,33 +96,4 @@ view Cutoff(at: Moment, matters: Bool) {
       {times.from_now(at, clock.now)}
     </span>
   </div>
-}
-
-view RowMenu(sheet: Sheet, skipper: Skipper) {
-  live name = skipper.profile.name
-  live decision = calls.deciding_on(Listed { profile: skipper.profile, answer: skipper.answer })
-  var is_editing = false
-
-  action remove() {
-    skip if running
-
-    detail = "What they've said stays in the log."
-    if await dialog.confirm(
-      "Take {@name} off the sheet?",
-      detail: detail,
-      accept: "Remove",
-      is_destructive: true,
-    ) {
-      await Server.skippers.remove(sheet.id, skipper.id, @decision.seen)
-    }
-  }
-
-  <menus.Menu class="ghost icon small" aria-label="More for {@name}">
-    view label() { <Icon name={icons.ellipsis}/> }
-    <menus.MenuItem on.click={@is_editing = true}>"Edit details or hours"</menus.MenuItem>
-    <menus.MenuItem on.click={remove()}>"Take off the sheet"</menus.MenuItem>
-  </menus.Menu>
-  if @is_editing {
-    <EditSkipperForm sheet={sheet} skipper={skipper} on.close={@is_editing = false}/>
-  }
 }

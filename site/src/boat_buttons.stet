@@ -1,0 +1,74 @@
+// The buttons with which a lead confirms a boat and releases it.
+import calls
+import widgets/dialog
+import widgets/toasts
+import ../../share/answers { Answer }
+import ../../share/sheet { Booking, Sheet }
+import ../../share/skipper { Skipper }
+import ../../src/boats { Offer }
+import ./clock
+import ./form_dialog { Buttons, FormDialog }
+import ./times
+
+// This view outlasts its button, so a lead who answers the question too late is told so.
+pub view ConfirmButton(sheet: Sheet, skipper: Skipper) {
+  live profile = skipper.profile
+  live offer = Offer { deadline: sheet.deadline, profile: @profile, answer: skipper.answer }
+  live decision = calls.deciding_on(@offer)
+
+  action confirm() {
+    skip if running
+
+    arrival = times.day_and_time(@profile.needs.arrival(clock.now))
+    detail: Text = "{caution(skipper.answer)} If they're told now, they reach {sheet.details.glider} by {arrival}."
+    if await dialog.confirm(
+      "Confirm {@profile.name} of {@profile.boat}?",
+      detail: detail,
+      accept: "Confirm this boat",
+    ) {
+      await Server.boats.confirm(sheet.id, skipper.id, @decision.seen)
+      toasts.show("{@profile.boat} is confirmed. Tell {@profile.name} to go.", kind: :success)
+    }
+  }
+
+  if sheet.booking is none and skipper.is_in_play(sheet.deadline, clock.now) {
+    <button
+      class="small"
+      class.primary={skipper.answer is :yes}
+      aria-label="Confirm {@profile.name}"
+      on.click={confirm()}
+    >
+      "Confirm"
+    </button>
+  }
+}
+
+table caution(answer: Answer) -> Str {
+  :yes   => "They've said yes."
+  :maybe => "They've only said maybe, so confirm only if you have their yes."
+  else   => "No yes has been logged, so confirm only if you have it."
+}
+
+pub view ReleaseButton(sheet: Sheet, skipper: Skipper, booking: Booking) {
+  live name = skipper.profile.name
+  live decision = calls.deciding_on(booking.at)
+  var is_asking = false
+
+  <button class="small" aria-label="Release {@name}" on.click={@is_asking = true}>"Release"</button>
+  if @is_asking {
+    <FormDialog title="Release {skipper.profile.boat}?" on.close={@is_asking = false}>
+      <form
+        key={skipper.id}
+        on.submit={await Server.boats.release(sheet.id, skipper.id, @decision.seen, form)}
+      >
+        <p>"{sheet.details.glider} will have no boat until another is confirmed."</p>
+        <div><label>"Why" <textarea name="reason" required autofocus></textarea></label></div>
+        <label>
+          <input type="checkbox" name="is_ruled_out" checked={true}/>
+          "{@name} can't go, so count this as a refusal"
+        </label>
+        <Buttons submit="Release the boat" on.cancel={@is_asking = false}/>
+      </form>
+    </FormDialog>
+  }
+}
