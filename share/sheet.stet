@@ -24,6 +24,10 @@ pub fn Sheet.to_call(self, now: Moment) -> List<Skipper> {
   skipper.call_order(@others(), @deadline, now)
 }
 
+pub fn Sheet.final_option(self, now: Moment) -> Skipper? {
+  skipper.final_option(@others(), @deadline, now)
+}
+
 // The skippers who have refused or are too late, with those who would be quickest first.
 pub fn Sheet.ruled_out(self, now: Moment) -> List<Skipper> {
   @others()

@@ -21,7 +21,7 @@ test "a lead opens a recovery, which the whole team sees" with test_tabs {
     expect becomes_true(5s, () => watching.is_visible("Selkie"))
     expect not watching.is_visible("Open a recovery")
     watching.click("Selkie")
-    expect watching.texts(css(".deadline dd")) == ["Tue 2 Mar, 21:00", "in 35 h 59 min"]
+    expect watching.texts(css(".deadline")) == ["Deadline in 35 h 59 min Tue 2 Mar, 21:00"]
   })
 }
 
@@ -37,7 +37,7 @@ test "a deadline is typed and shown in the device's zone, with UTC beside it" wi
     tab.click("Open recovery")
     expect lena.send(Server.sheets.all())[0].deadline == march("02 21:00")
     expect tab.texts(css(".deadline dd"))
-      == ["Wed 3 Mar, 10:00", "in 35 h 59 min", "Tue 2 Mar, 21:00 UTC"]
+      == ["in 35 h 59 min", "Wed 3 Mar, 10:00", "Tue 2 Mar, 21:00 UTC"]
   })
 }
 

@@ -1,8 +1,13 @@
 // What the call sheet shows, compared with times that were worked out by hand.
-import test_tabs { css, in_row }
+import calls { Edit }
+import test_tabs { BrowserTab, css, in_row }
 import server/scenarios { wait }
 import ./main { play }
-import ./team { lead, observer, open_selkie, pilot, three_skippers }
+import ./team {
+  confirm_boat, contact, lead, list_skipper, log_call, march, observer, open_selkie, pilot,
+  three_skippers,
+}
+import ./skippers
 
 with scenarios, test_tabs
 
@@ -70,5 +75,82 @@ test "an observer's sheet has no numbers and no buttons" {
     expect watching.count(css(".skipper")) == 3 and watching.count(css("main button")) == 0
     expect not watching.received_text().contains("900123")
     expect leading.received_text().contains("900123")
+  })
+}
+
+// ## The outlook
+
+fn verdict(tab: BrowserTab) -> Text {
+  tab.reload()
+  tab.texts(css(".verdict")).join("")
+}
+
+test "the final option is the last skipper who hasn't refused, until none is left" {
+  play(() => {
+    lena = lead()
+    selkie = three_skippers(lena)
+    tab = lena.open_tab("/recoveries/{selkie.id}")
+    expect verdict(tab) == "No boat yet. 3 skippers in play, 3 not called."
+    expect tab.texts(css(".next, .final")) == [
+      "Next cutoff in 1 h 59 min Mon 1 Mar, 11:00 Ivar, Havsula",
+      "Final option disappears in 26 h 59 min Tue 2 Mar, 12:00 Sam, Kestrel",
+    ]
+
+    log_call(lena, selkie.id, selkie.sam, :refused)
+    log_call(lena, selkie.id, selkie.ivar, :maybe)
+    expect verdict(tab) == "No boat yet. 2 skippers in play, 1 not called."
+    expect tab.texts(css(".final dd")) == ["in 17 h 59 min", "Tue 2 Mar, 03:00", "Morag, Petrel"]
+
+    log_call(lena, selkie.id, selkie.morag, :yes)
+    expect verdict(tab) == "Morag has said yes. A lead has to confirm it by Tue 2 Mar, 03:00."
+    tab.close()
+    wait(18h)
+    later = lena.open_tab("/recoveries/{selkie.id}")
+    expect verdict(later).starts_with("No options are left.")
+    expect later.texts(css(".final dd")) == ["None"]
+  })
+}
+
+test "the sheet stops saying that all is well if the confirmed skipper wavers or slows" {
+  play(() => {
+    (lena, piet) = (lead(), pilot())
+    selkie = three_skippers(lena)
+    wait(1h)
+    confirm_boat(lena, selkie.id, selkie.sam)
+    tab = piet.open_tab("/recoveries/{selkie.id}")
+    expect verdict(tab).starts_with("Kestrel is confirmed.")
+    expect tab.texts(css(".arrival dd"))[1..] == ["Mon 1 Mar, 19:00", "Confirmed by Lena"]
+    expect tab.texts(css(".final dd"))[1..] == ["Tue 2 Mar, 03:00", "Morag, Petrel"]
+
+    log_call(piet, selkie.id, selkie.sam, each(:maybe, :refused))
+    expect verdict(tab).starts_with("Sam has gone back on their yes.")
+    log_call(piet, selkie.id, selkie.sam, :yes)
+    expect verdict(tab).starts_with("Kestrel is confirmed.")
+
+    slower = Edit.of(contact("Sam", "Kestrel", 4.5, 4.5), contact("Sam", "Kestrel", 4.5, 32))
+    _ = piet.send(Server.skippers.update(selkie.id, selkie.sam, slower))
+    expect verdict(tab).starts_with("Kestrel would arrive too late.")
+    expect tab.texts(css(".booked .cutoff"))
+      == ["Alongside by Tue 2 Mar, 22:30 1 h 30 min too late"]
+  })
+}
+
+test "the first screen has recoveries in trouble, then by next cutoff, then those with a boat" {
+  play(() => {
+    lena = lead()
+    tab = lena.open_tab("/")
+    expect tab.has_text(css(".empty"), "No glider needs a boat.")
+    covered = three_skippers(lena)
+    confirm_boat(lena, covered.id, covered.sam)
+    _ = list_skipper(lena, open_selkie(lena, march("01 20:00")), contact("Una", "Tern", 1, 1))
+    _ = three_skippers(lena)
+    _ = open_selkie(lena, march("09 12:00"))
+    tab.reload()
+    expect tab.texts(css(".verdict")) == [
+      "No skippers are listed yet. Add anyone who might be able to go.",
+      "No boat yet. 3 skippers in play, 3 not called.",
+      "No boat yet. 1 skipper in play, 1 not called.",
+      "Kestrel is confirmed. Sam has time to reach the glider.",
+    ]
   })
 }

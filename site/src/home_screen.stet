@@ -1,8 +1,12 @@
 // The first screen, which lists the recoveries.
 import icons { Icon }
+import ../../share/outlook
+import ../../share/sheet { Sheet }
 import ../../src/account
 import ../../src/sheets
+import ./clock
 import ./layout { Shell }
+import ./outlook_panel { OutlookPanel }
 import ./recovery_forms { OpenForm }
 
 view Home() at "/" in Shell {
@@ -20,11 +24,21 @@ view Home() at "/" in Shell {
         </button>
       }
     </header>
-    <ul class="list">
-      for sheet in @all_sheets {
-        <li><a href="/recoveries/{sheet.id}">{sheet.details.glider}</a></li>
-      }
-    </ul>
+    if @all_sheets.is_empty() {
+      <p class="empty">"No glider needs a boat. When one does, a lead opens its recovery here."</p>
+    }
+    for sheet in outlook.by_urgency(@all_sheets, clock.now) { <RecoveryCard sheet={sheet}/> }
   </main>
   if @is_opening { <OpenForm on.close={@is_opening = false}/> }
+}
+
+view RecoveryCard(sheet: Sheet) {
+  <article class="recovery">
+    <header>
+      <h2><a href="/recoveries/{sheet.id}">{sheet.details.glider}</a></h2>
+      <span class="muted">{sheet.details.position}</span>
+      <span class="end go">"Call sheet" <Icon name={icons.arrow_right}/></span>
+    </header>
+    <OutlookPanel sheet={sheet}/>
+  </article>
 }

@@ -5,10 +5,9 @@ import ../../src/account
 import ../../src/logbook
 import ../../src/sheets
 import ./call_sheet { CallSheet }
-import ./clock
 import ./layout { Shell }
 import ./log_panel { Handover, Log }
-import ./times
+import ./outlook_panel { OutlookPanel }
 
 view SheetScreen(id: Text) at "/recoveries/{id}" in Shell {
   live sheet = await Server.sheets.one(id)
@@ -18,14 +17,7 @@ view SheetScreen(id: Text) at "/recoveries/{id}" in Shell {
   <title>"{@sheet.details.glider}: call sheet"</title>
   <main class="flow">
     <header><Heading sheet={@sheet}/></header>
-    <dl class="figures">
-      <div class="deadline">
-        <dt>"Deadline"</dt>
-        <dd class="figure">{times.day_and_time(@sheet.deadline)}</dd>
-        <dd>{times.from_now(@sheet.deadline, clock.now)}</dd>
-        if times.in_utc(@sheet.deadline) is some(utc) { <dd>{utc}</dd> }
-      </div>
-    </dl>
+    <OutlookPanel sheet={@sheet}/>
     <div class="desk">
       <CallSheet sheet={@sheet} me={@me}/>
       <aside class="stack">

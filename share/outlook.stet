@@ -1,0 +1,52 @@
+// Where a recovery stands, which is the first thing that anyone coming on shift needs to know.
+import ./sheet { Sheet }
+import ./skipper { Skipper }
+
+pub type Outlook =
+  | covered(boat: Skipper)
+  | boat_late(boat: Skipper)      // The deadline or its hours have changed since it was confirmed.
+  | boat_in_doubt(boat: Skipper)  // Its skipper has since said maybe, or refused.
+  | searching
+  | nobody_listed
+  | nobody_left
+  | overdue
+
+pub fn of(sheet: Sheet, now: Moment) -> Outlook {
+  // The team is never told that it can rest unless a willing boat will be there in time.
+  claim if result is :covered(boat) {
+    sheet.booking is some(booking)
+      and sheet.skippers.has(boat)
+      and boat.id == booking.skipper_id
+      and boat.answer == :yes
+      and booking.at <= boat.cutoff(sheet.deadline)
+      and now <= sheet.deadline
+  }
+
+  // Nor is it told to give up while there's someone left to ask.
+  claim if sheet.booking is none and result is not :searching {
+    every listed in sheet.skippers { not listed.is_in_play(sheet.deadline, now) }
+  }
+
+  if now > sheet.deadline { return :overdue }
+  if sheet.booking is some(booking) and sheet.booked() is some(boat) {
+    if boat.answer is not :yes { return :boat_in_doubt(boat) }
+    if not boat.profile.needs.is_in_time(booking.at, sheet.deadline) { return :boat_late(boat) }
+    return :covered(boat)
+  }
+
+  if sheet.skippers.is_empty() { return :nobody_listed }
+  if sheet.skippers.any(listed => listed.is_in_play(sheet.deadline, now)) {
+    :searching
+  } else {
+    :nobody_left
+  }
+}
+
+// Recoveries in trouble come first, then those with a cutoff coming, and last those with a boat.
+pub fn by_urgency(sheets: [Sheet], now: Moment) -> List<Sheet> {
+  sheets.sorted_by(sheet => match of(sheet, now) {
+    :covered(_) => (2, sheet.deadline)
+    :searching => (1, sheet.to_call(now)[0].cutoff(sheet.deadline))
+    else => (0, sheet.deadline)
+  })
+}
