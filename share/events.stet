@@ -1,11 +1,13 @@
 // What a recovery's log records. An event keeps the names and times as they were, so it still
 // reads true after a skipper is edited or the deadline moves.
 import ./cutoffs { Deadline }
-import ./recovery { Reason }
+import ./recovery { Details, Reason, Remark }
 import ./skipper { Profile, Report }
 
 pub type Event =
   | opened(deadline: Deadline)
+  | described(details: Details)
+  | deadline_moved(was: Deadline, now: Deadline, reason: Remark)
   | handover(note: Reason)
   | listed(skipper: Profile)
   | corrected(was: Profile, now: Profile)

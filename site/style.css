@@ -55,3 +55,4 @@ main, dialog { overflow-wrap: anywhere }
 .choices { display: flex; flex-flow: row wrap; gap: .5rem; padding: 0; border: 0 }
 .choices label { display: flex; align-items: center; gap: .45rem; padding: .55rem .75rem; border: 1px solid var(--input); border-radius: var(--radius); cursor: pointer }
 .choices label:has(:checked) { border-color: var(--primary); background: color-mix(in srgb, var(--primary) 12%, transparent) }
+.effects { margin: 0; padding: .75rem 1rem .75rem 2rem; border-radius: var(--radius); background: var(--muted) }

@@ -6,7 +6,8 @@ import ./main { play }
 import ./people { invited }
 import ./skippers { Contact }
 import ./team {
-  confirm_boat, contact, lead, observer, open_selkie, releasing, removing, three_skippers,
+  confirm_boat, contact, lead, march, set_deadline, observer, open_selkie, releasing, removing,
+  three_skippers,
 }
 
 // This fails if a role can use an export that's above it, or if someone who has left can use any.
@@ -90,6 +91,7 @@ fn set_up_users(name: Str) -> Customer {
 // The test can't make up these calls, since each has to agree with what's saved.
 fn make_decisions(by: TestClient) {
   selkie = three_skippers(by)
+  set_deadline(by, selkie.id, march("03 09:00"))
   by.send(removing(by, selkie.id, selkie.ivar))
   confirm_boat(by, selkie.id, selkie.sam)
   by.send(releasing(by, selkie.id, false))

@@ -2,7 +2,9 @@ import test_tabs { css, open_blank_tab }
 import server/scenarios { anonymous, becomes_true, kill, move_clock, start, wait }
 import ./account { sign_in_by_form }
 import ./main { play }
-import ./team { lead, march, observer, open_selkie, pilot }
+import ./team {
+  confirm_boat, confirming, lead, march, observer, open_selkie, pilot, set_deadline, three_skippers,
+}
 import ./sheets
 
 with scenarios
@@ -84,5 +86,95 @@ test "a recovery is opened once, even if it's sent again after the server is kil
     start([])
     expect open_selkie(same_call) == id
     expect lena.send(Server.sheets.all()).size == 1
+  })
+}
+
+// ## Moving the deadline
+
+test "moving the deadline moves every cutoff, on everyone's screen" with test_tabs {
+  play(() => {
+    lena = lead()
+    address: Text = "/recoveries/{three_skippers(lena).id}"
+    (tab, pilots) = (lena.open_tab(address), pilot().open_tab(address))
+    expect not pilots.is_visible("Move deadline")
+    tab.click("Move deadline")
+    tab.type("New deadline", "2027-03-01T08:00")
+    tab.click("Move it")
+    expect tab.texts(css(".form-error")) == ["That time has already passed."]
+    tab.type("New deadline", "2027-03-02T15:30")
+    expect tab.texts(css(".effects li")) == [
+      "Every cutoff moves 5 h 30 min earlier.",
+      "Ivar would be out of time.",
+      "The final option would disappear Tue 2 Mar, 06:30.",
+    ]
+
+    tab.type("Why", "Voltage fell overnight.")
+    tab.click("Move it")
+    expect becomes_true(5s, () => pilots.texts(css(".skipper h3")) == ["Morag", "Sam", "Ivar"])
+    expect pilots.texts(css(".cutoff b"))
+      == ["Mon 1 Mar, 21:30", "Tue 2 Mar, 06:30", "Mon 1 Mar, 05:30"]
+    expect pilots.texts(css(".log .what"))[0]
+      == "Lena moved the deadline 5 h 30 min earlier, to Tue 2 Mar, 15:30."
+    expect pilots.is_visible("Voltage fell overnight.")
+
+    tab.click("Move deadline")
+    tab.type("New deadline", "2027-03-03T15:30")
+    expect tab.texts(css(".effects li"))[..2]
+      == ["Every cutoff moves 24 h later.", "Ivar would be back in play."]
+    tab.click("Move it")
+    expect tab.is_visible("Confirm Ivar")
+  })
+}
+
+test "a screen that still shows the old deadline can't confirm a boat" {
+  play(() => {
+    lena = lead()
+    selkie = three_skippers(lena)
+    (ivar, sam) =
+      (confirming(lena, selkie.id, selkie.ivar), confirming(lena, selkie.id, selkie.sam))
+    set_deadline(lena, selkie.id, march("02 18:00"))
+    expect lena.send(ivar) fails e and e.message.starts_with("It's too late to confirm Ivar.")
+    expect lena.send(sam) fails e and e.code == "changed_elsewhere"
+
+    set_deadline(lena, selkie.id, march("02 20:00"))
+    confirm_boat(lena, selkie.id, selkie.ivar)
+  })
+}
+
+test "a deadline that strands the confirmed boat is accepted, with a warning" with test_tabs {
+  play(() => {
+    lena = lead()
+    selkie = three_skippers(lena)
+    confirm_boat(lena, selkie.id, selkie.morag)
+    tab = lena.open_tab("/recoveries/{selkie.id}")
+    tab.click("Move deadline")
+    tab.type("New deadline", "2027-03-02T02:00")
+    expect tab.is_visible("Petrel, the confirmed boat, would arrive too late.")
+    tab.click("Move it")
+    expect tab.is_visible("Petrel would arrive too late.") and tab.is_visible("1 h too late")
+  })
+}
+
+test "a deadline isn't moved by a pilot, or over another lead's move" {
+  play(() => {
+    lena = lead()
+    id = open_selkie(lena)
+    expect set_deadline(pilot(), id, march("03 09:00")) fails e and e.kind is :forbidden
+    set_deadline(lena, id, march("02 12:00"))
+    late_move: Edit<Deadline> = Edit.of(march("02 21:00"), march("03 09:00"))
+    expect lena.send(Server.recoveries.move_deadline(id, late_move, "")) fails e
+      and e.code == "changed_elsewhere"
+  })
+}
+
+test "a lead updates the glider's position" with test_tabs {
+  play(() => {
+    lena = lead()
+    tab = lena.open_tab("/recoveries/{open_selkie(lena)}")
+    tab.click("More for this recovery")
+    tab.click("Edit details")
+    tab.type("Last known position", "57.3N 9.6W")
+    tab.click("Save")
+    expect tab.texts(css(".position, .log .remark")) == ["57.3N 9.6W", "57.3N 9.6W"]
   })
 }

@@ -1,5 +1,5 @@
 // The people and the recovery that scenes start from.
-import calls { ExportCall, Seen }
+import calls { Edit, ExportCall, Seen }
 import time
 import server/scenarios { TestClient }
 import ../share/answers { Outcome }
@@ -25,6 +25,11 @@ pub fn observer() -> TestClient { invited("Olga", :observer).0 }
 // Opens a recovery, which has 36 hours to go unless it says otherwise, and returns its id.
 pub fn open_selkie(by: TestClient, deadline: Moment = march("02 21:00")) -> Text {
   by.send(Server.recoveries.open(Opening { details: Details { glider: "Selkie" }, deadline }))
+}
+
+pub fn set_deadline(by: TestClient, id: Str, deadline: Moment) {
+  was = by.send(Server.sheets.one(id)).deadline
+  _ = by.send(Server.recoveries.move_deadline(id, Edit.of(was, deadline), ""))
 }
 
 pub fn contact(name: Str, boat: Str, notice: Hours, travel: Hours) -> Contact {

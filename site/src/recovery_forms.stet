@@ -3,6 +3,7 @@ import editing { Draft }
 import router
 import ../../share/cutoffs { Deadline }
 import ../../share/recovery { Details }
+import ../../share/sheet { Sheet }
 import ../../src/recoveries
 import ./clock
 import ./form_dialog { Buttons, FormDialog }
@@ -28,6 +29,24 @@ pub view OpenForm(on.close) {
   </FormDialog>
 }
 
+pub view DetailsForm(sheet: Sheet, on.close) {
+  var draft = Draft.of(sheet.details)
+
+  <FormDialog title="Edit details" on.close={on.close()}>
+    <form
+      edits={edit @draft}
+      key={sheet.id}
+      on.submit={
+        await Server.recoveries.describe(sheet.id, form)
+        on.close()
+      }
+    >
+      <DetailsFields details={edit @draft}/>
+      <Buttons submit="Save" on.cancel={on.close()}/>
+    </form>
+  </FormDialog>
+}
+
 view DetailsFields(edit details: Draft<Details>) {
   <Field label="Glider" value={edit @details.glider} required autofocus/>
   <Field label="Last known position" value={edit @details.position}/>
@@ -35,7 +54,7 @@ view DetailsFields(edit details: Draft<Details>) {
 }
 
 // This reads the time back, so that a slip in the date or the time zone is seen before it's saved.
-view DeadlineField(label: Str, edit deadline: Draft<Deadline>) {
+pub view DeadlineField(label: Str, edit deadline: Draft<Deadline>) {
   <div>
     <label>{label} <input type="datetime-local" value={edit @deadline} required/></label>
     <small class="hint">

@@ -6,6 +6,7 @@ import ../../src/logbook
 import ../../src/sheets
 import ./call_sheet { CallSheet }
 import ./layout { Shell }
+import ./lead_menu { LeadMenu }
 import ./log_panel { Handover, Log }
 import ./outlook_panel { OutlookPanel }
 
@@ -16,7 +17,10 @@ view SheetScreen(id: Text) at "/recoveries/{id}" in Shell {
 
   <title>"{@sheet.details.glider}: call sheet"</title>
   <main class="flow">
-    <header><Heading sheet={@sheet}/></header>
+    <header>
+      <Heading sheet={@sheet}/>
+      if @me.may_decide { <LeadMenu sheet={@sheet}/> }
+    </header>
     <OutlookPanel sheet={@sheet}/>
     <div class="desk">
       <CallSheet sheet={@sheet} me={@me}/>

@@ -44,6 +44,11 @@ pub fn from_now(at: Moment, now: Moment) -> Text {
   if at >= now { "in {span(at - now)}" } else { "{span(now - at)} ago" }
 }
 
+// Such as "6 h earlier".
+pub fn shift(was: Moment, now: Moment) -> Text {
+  if now < was { "{span(was - now)} earlier" } else { "{span(now - was)} later" }
+}
+
 // For something that has happened, even if the page's clock hasn't caught up with it.
 pub fn ago(at: Moment, now: Moment) -> Text {
   if now - at < 1m { "just now" } else { from_now(at, now) }
