@@ -1,7 +1,7 @@
 // What a recovery's log records. An event keeps the names and times as they were, so it still
 // reads true after a skipper is edited or the deadline moves.
 import ./cutoffs { Deadline }
-import ./recovery { Details, Reason, Remark }
+import ./recovery { Details, Fate, Reason, Remark }
 import ./skipper { Profile, Report }
 
 pub type Event =
@@ -15,3 +15,5 @@ pub type Event =
   | called(skipper: Profile, report: Report)
   | confirmed(skipper: Profile)
   | released(skipper: Profile, reason: Reason)
+  | closed(fate: Fate, note: Remark)
+  | reopened

@@ -10,3 +10,11 @@ pub type Remark = Text where it.char_count() <= 2_000, "Keep this to 2,000 chara
 pub type Reason = Remark where not it.is_blank(), "Write a few words for the rest of the team."
 
 pub data Details { glider: Glider, position: Position = "", situation: Remark = "" }
+
+pub table Fate | label: Str {
+  recovered    | "Recovered"
+  called_off   | "Called off"
+  lost         | "Glider lost"
+}
+
+pub data Ending { fate: Fate, at: Moment, note: Remark }

@@ -1,6 +1,6 @@
 // A recovery's call sheet, as the server sends it to the page.
 import ./cutoffs { Deadline }
-import ./recovery { Details }
+import ./recovery { Details, Ending }
 import ./skipper { Skipper }
 
 pub data Sheet {
@@ -9,9 +9,14 @@ pub data Sheet {
   deadline: Deadline,
   skippers: List<Skipper>,
   booking: Booking? = none,
+  open_since: Moment,
+  ending: Ending? = none,
 }
 
 pub data Booking { skipper_id: Text, at: Moment, lead: Text }
+
+// A closed sheet's clock has stopped.
+pub fn Sheet.as_of(self, now: Moment) -> Moment { @ending?.at else now }
 
 pub fn Sheet.is_booked(self, listed: Skipper) -> Bool { @booking?.skipper_id == listed.id }
 

@@ -34,10 +34,15 @@ pub fn recovery(db: State, id: Str) -> Recovery {
   db.recoveries.get(id) else fail calls.not_found("There's no such recovery.")
 }
 
-// Every mutation of a recovery or its call sheet begins here.
+// Every change to an open recovery or its call sheet begins here.
 pub fn recovery_to_change(db: State, tx: Tx, id: Str, duty: Duty) -> Recovery {
   permit(tx.role, duty)
-  recovery(db, id)
+  saved = recovery(db, id)
+  if saved.ending is not none {
+    fail calls.invalid("This recovery has been closed. A lead can reopen it.")
+  }
+
+  saved
 }
 
 pub fn listing(db: State, recovery_id: Str, id: Str) -> Listing {

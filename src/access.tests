@@ -6,8 +6,8 @@ import ./main { play }
 import ./people { invited }
 import ./skippers { Contact }
 import ./team {
-  confirm_boat, contact, lead, march, set_deadline, observer, open_selkie, releasing, removing,
-  three_skippers,
+  closing_as, reopening, confirm_boat, contact, lead, march, set_deadline, observer, open_selkie,
+  releasing, removing, three_skippers,
 }
 
 // This fails if a role can use an export that's above it, or if someone who has left can use any.
@@ -51,7 +51,7 @@ const for_anyone = "/_calls/account/join /_calls/account/sign_in /_calls/reset/*
 
 const for_observers = """
   /_calls/account/* /_calls/reset/* /_calls/session /_calls/sign_out /_calls/server_time/*
-  /_calls/sheets/* /_calls/logbook/entries
+  /_calls/sheets/* /_calls/logbook/entries /_calls/closing/past
   """
 
 const for_pilots = "/_calls/skippers/* /_calls/calling/* /_calls/logbook/*"
@@ -77,7 +77,10 @@ fn set_up_users(name: Str) -> Customer {
   Customer {
     people: [copy its_pilot, copy its_observer],
     staff: [admin, copy its_lead],
-    staff_only: ["/_calls/people/*", "/_calls/recoveries/*", "/_calls/boats/*"],
+    staff_only: [
+      "/_calls/people/*", "/_calls/recoveries/*", "/_calls/boats/*", "/_calls/closing/close",
+      "/_calls/closing/reopen",
+    ],
     refused: [
       (signed_out, "/_calls/* except /_calls/session {for_anyone}"),
       (leaver, "/_calls/* except /_calls/session {for_anyone}"),
@@ -95,4 +98,7 @@ fn make_decisions(by: TestClient) {
   by.send(removing(by, selkie.id, selkie.ivar))
   confirm_boat(by, selkie.id, selkie.sam)
   by.send(releasing(by, selkie.id, false))
+  by.send(closing_as(by, selkie.id, :called_off))
+  by.send(reopening(by, selkie.id))
+  by.send(closing_as(by, open_selkie(by), :recovered))
 }

@@ -19,7 +19,12 @@ fn booked(viewer: TestClient, recovery_id: Str) -> Text? {
 
 test "a boat can be confirmed at its cutoff, and not a millisecond later" {
   profile = Profile { name: "Morag", boat: "Petrel", needs: Needs { notice: 3, travel: 15 } }
-  saved = Recovery { details: Details { glider: "Selkie" }, deadline: march("02 21:00") }
+  saved = Recovery {
+    details: Details { glider: "Selkie" },
+    deadline: march("02 21:00"),
+    open_since: march("01 09:00"),
+  }
+
   check_can_confirm(saved, Listing { profile }, march("02 03:00"))
   expect check_can_confirm(saved, Listing { profile }, march("02 03:00") + 1ms) fails _
 }

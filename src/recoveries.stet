@@ -28,7 +28,7 @@ export mutation open(edit db: State, edit tx: Tx, opening: Opening) -> Text {
   Opening { details, deadline } = opening
   check_deadline(deadline, tx.now, field: "deadline")
   id = tx.new_id()
-  db.recoveries.insert(id, Recovery { details, deadline })
+  db.recoveries.insert(id, Recovery { details, deadline, open_since: tx.now })
   logbook.record(edit db, edit tx, id, :opened(deadline))
   id
 }

@@ -37,7 +37,7 @@ test "a deadline is typed and shown in the device's zone, with UTC beside it" wi
     tab.type("Glider", "Selkie")
     tab.type("Deadline", "2027-03-03T10:00")
     tab.click("Open recovery")
-    expect lena.send(Server.sheets.all())[0].deadline == march("02 21:00")
+    expect lena.send(Server.sheets.open())[0].deadline == march("02 21:00")
     expect tab.texts(css(".deadline dd"))
       == ["in 35 h 59 min", "Wed 3 Mar, 10:00", "Tue 2 Mar, 21:00 UTC"]
   })
@@ -85,7 +85,7 @@ test "a recovery is opened once, even if it's sent again after the server is kil
     kill()
     start([])
     expect open_selkie(same_call) == id
-    expect lena.send(Server.sheets.all()).size == 1
+    expect lena.send(Server.sheets.open()).size == 1
   })
 }
 

@@ -5,6 +5,7 @@ import ./account
 import ./account_mail
 import ./boats
 import ./calling
+import ./closing
 import ./logbook
 import ./people
 import ./recoveries
@@ -26,6 +27,7 @@ pub fn add(edit router: backend.Router) {
   account.add_routes(edit router)
   boats.add_routes(edit router)
   calling.add_routes(edit router)
+  closing.add_routes(edit router)
   logbook.add_routes(edit router)
   people.add_routes(edit router)
   recoveries.add_routes(edit router)

@@ -24,6 +24,13 @@ pub fn pilots_work_sheets(before: State, after: State, tx: Tx) -> Bool {
       and after.log.all_changes(before.log, (_, _, _) => false))
 }
 
+// Every change has to be logged, so keeping the log still keeps the rest still too.
+pub fn closed_recoveries_rest(before: State, after: State) -> Bool {
+  after.log.all_changes(before.log, (key, _, _) => {
+    before.recoveries.get(key.0)?.ending is none or after.recoveries.get(key.0)?.ending is none
+  })
+}
+
 // ## The confirmed boat
 
 pub fn boat_is_not_replaced(before: State, after: State) -> Bool {

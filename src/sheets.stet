@@ -8,8 +8,9 @@ import ./state { State }
 
 export query one(user: User, db: State, id: Text) -> Sheet { sheet_of(db, user, id) }
 
-export query all(user: User, db: State) -> List<Sheet> {
-  db.recoveries.all().keys().map(id => sheet_of(db, user, id))
+export query open(user: User, db: State) -> List<Sheet> {
+  ids = db.recoveries.all().keys().filter(id => access.recovery(db, id).ending is none)
+  ids.map(id => sheet_of(db, user, id))
 }
 
 fn sheet_of(db: State, user: User, id: Str) -> Sheet {
@@ -19,7 +20,15 @@ fn sheet_of(db: State, user: User, id: Str) -> Sheet {
     Booking { skipper_id: it.skipper_id, at: it.at, lead: account.name_of(db, it.lead_id) }
   })
 
-  Sheet { id, details: saved.details, deadline: saved.deadline, skippers, booking }
+  Sheet {
+    id,
+    details: saved.details,
+    deadline: saved.deadline,
+    skippers,
+    booking,
+    open_since: saved.open_since,
+    ending: saved.ending,
+  }
 }
 
 fn skipper_of(db: State, user: User, recovery_id: Str, id: Str) -> Skipper {

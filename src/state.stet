@@ -7,7 +7,7 @@ import server/store
 import ../share/answers { Answer }
 import ../share/cutoffs { Deadline }
 import ../share/events { Event }
-import ../share/recovery { Details }
+import ../share/recovery { Details, Ending }
 import ../share/skipper { Phone, Profile, Report }
 import ./roles { Role }
 import ./rules
@@ -16,7 +16,13 @@ import ./rules
 pub type UserName = Text
   where not it.is_blank() and it.char_count() <= 100, "Enter a name of up to 100 characters."
 
-pub data Recovery { details: Details, deadline: Deadline, booking: Booking? = none }
+pub data Recovery {
+  details: Details,
+  deadline: Deadline,
+  open_since: Moment,
+  booking: Booking? = none,
+  ending: Ending? = none,
+}
 
 // The confirmed boat. A recovery has room for just one.
 pub data Booking { skipper_id: Text, at: Moment, lead_id: Text }
@@ -108,5 +114,11 @@ pub State is saved_state.Stored {
       rules.confirmed_skipper_is_listed(before, after),
     )
     proved require kept_listed
+
+    kept_closed = tx.keeps_rule(
+      "a closed recovery doesn't change until it's reopened",
+      rules.closed_recoveries_rest(before, after),
+    )
+    proved require kept_closed
   }
 }

@@ -6,7 +6,7 @@ import ../share/cutoffs { Hours, Needs }
 const noon = Moment.from_seconds(1_800_000_000)
 
 fn selkie() -> Recovery {
-  Recovery { details: Details { glider: "Selkie" }, deadline: noon + 10h }
+  Recovery { details: Details { glider: "Selkie" }, deadline: noon + 10h, open_since: noon - 1h }
 }
 
 fn needing(notice: Hours, travel: Hours) -> Listing {
@@ -14,7 +14,7 @@ fn needing(notice: Hours, travel: Hours) -> Listing {
 }
 
 // At noon, Morag is exactly at her cutoff, Ivar is just past his, and Sam has refused. The second
-// recovery has its boat.
+// recovery has its boat, and the third is over.
 fn sample() -> State {
   var saved = State {}
   saved.recoveries.insert("selkie", selkie())
@@ -25,6 +25,12 @@ fn sample() -> State {
 
   saved.recoveries.insert("booked", Recovery { ..selkie(), booking: booking_of("morag") })
   for id in ["morag", "ivar"] { saved.listings.insert(("booked", id), needing(1, 1)) }
+
+  saved.recoveries.insert("closed", Recovery {
+    ..selkie(),
+    ending: Ending { fate: :lost, at: noon, note: "" },
+  })
+
   saved
 }
 
@@ -114,4 +120,16 @@ test "the confirmed skipper is on the sheet" {
   expect broken_if_logged(:lead, db => db.listings.remove(("booked", "ivar"))) == ""
   expect broken_if_logged(:lead, db => db.listings.remove(("booked", "morag")))
     .contains("on the sheet")
+}
+
+test "a closed recovery doesn't change until it's reopened" {
+  expect broken_rule(:lead, db => {
+    db.recoveries.put("closed", selkie())
+    db.log.insert(("closed", "2"), entry_by("ann"))
+  }) == ""
+
+  expect broken_rule(:lead, db => {
+    db.listings.put(("closed", "morag"), needing(1, 1))
+    db.log.insert(("closed", "2"), entry_by("ann"))
+  }).contains("a closed recovery")
 }

@@ -4,10 +4,11 @@ import time
 import server/scenarios { TestClient }
 import ../share/answers { Outcome }
 import ../share/cutoffs { Hours, Needs }
-import ../share/recovery { Details }
+import ../share/recovery { Details, Fate }
 import ../share/skipper { Profile, Report, Skipper }
 import ./boats { Offer, Release }
 import ./calling
+import ./closing
 import ./people { invited }
 import ./recoveries { Opening }
 import ./sheets
@@ -71,6 +72,15 @@ pub fn releasing(by: TestClient, recovery_id: Str, is_ruled_out: Bool) -> Export
 pub fn removing(by: TestClient, recovery_id: Str, id: Str) -> ExportCall<()> {
   Skipper { profile, answer, .. } = skipper_on(by, recovery_id, id)
   Server.skippers.remove(recovery_id, id, Seen.of(Listed { profile, answer }))
+}
+
+pub fn closing_as(by: TestClient, id: Str, fate: Fate) -> ExportCall<()> {
+  Server.closing.close(id, Seen.of(by.send(Server.sheets.one(id)).open_since), fate, "")
+}
+
+pub fn reopening(by: TestClient, id: Str) -> ExportCall<()> {
+  ending = by.send(Server.sheets.one(id)).ending else panic("it's open")
+  Server.closing.reopen(id, Seen.of(ending))
 }
 
 pub data Fixture { id: Text, morag: Text, sam: Text, ivar: Text }

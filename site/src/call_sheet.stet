@@ -1,13 +1,13 @@
 // The list of skippers: the confirmed one, those who can still be asked, by cutoff, and the rest.
 import icons { Icon }
 import ../../share/sheet { Sheet }
-import ../../src/account { Me }
 import ./clock
 import ./skipper_forms { AddSkipperForm }
 import ./skipper_row { SkipperRow }
 
-pub view CallSheet(sheet: Sheet, me: Me) {
-  live to_call = sheet.to_call(clock.now)
+pub view CallSheet(sheet: Sheet, may_work: Bool, may_decide: Bool) {
+  live now = sheet.as_of(clock.now)
+  live to_call = sheet.to_call(@now)
   live booked = sheet.skippers.filter(skipper => sheet.is_booked(skipper))
   var is_adding = false
 
@@ -15,9 +15,11 @@ pub view CallSheet(sheet: Sheet, me: Me) {
     <header class="row">
       <h2>"Call sheet"</h2>
       <span class="muted">
-        if @booked.is_empty() { "{@to_call.size} of {sheet.skippers.size} still in play" }
+        if @booked.is_empty() and sheet.ending is none {
+          "{@to_call.size} of {sheet.skippers.size} still in play"
+        }
       </span>
-      if me.may_work_sheet {
+      if may_work {
         <button class="end" on.click={@is_adding = true}>
           <Icon name={icons.plus}/>"Add a skipper"
         </button>
@@ -31,13 +33,13 @@ pub view CallSheet(sheet: Sheet, me: Me) {
 
     // This is one loop, so that a row whose cutoff passes keeps any form that's open in it.
     <ol class="skippers">
-      for i, skipper in @booked + @to_call + sheet.ruled_out(clock.now) {
+      for i, skipper in @booked + @to_call + sheet.ruled_out(@now) {
         if i == @booked.size + @to_call.size {
           <li class="divider">"Out of the running"</li>
         } else if i == 1 and not @booked.is_empty() {
           <li class="divider">"Backups"</li>
         }
-        <SkipperRow sheet={sheet} skipper={skipper} me={me}/>
+        <SkipperRow sheet={sheet} skipper={skipper} may_work={may_work} may_decide={may_decide}/>
       }
     </ol>
     if @is_adding {

@@ -10,6 +10,8 @@ pub fn describe(event: Event) -> Text {
     :described(details) => "updated the details of {details.glider}."
     :deadline_moved(was, now, _) =>
       "moved the deadline {times.shift(was, now)}, to {times.day_and_time(now)}."
+    :closed(fate, _) => "closed the recovery: {fate.label.lower_ascii()}."
+    :reopened => "reopened the recovery."
     :handover(_) => "left a handover note."
     :listed(skipper) =>
       "listed {skipper.name} of {skipper.boat}, who needs {times.needs(skipper.needs)}."
@@ -47,7 +49,7 @@ fn describe_correction(was: Profile, now: Profile) -> Text {
 pub fn remark_in(event: Event) -> Text {
   match event {
     :handover(remark) | :released(_, remark) => remark
-    :deadline_moved(_, _, remark) => remark
+    :deadline_moved(_, _, remark) | :closed(_, remark) => remark
     :called(_, report) => report.note
     :described(details) => "{details.position}\n{details.situation}".trim()
     else => ""
@@ -57,6 +59,8 @@ pub fn remark_in(event: Event) -> Text {
 pub fn icon_for(event: Event) -> icons.Drawing {
   match event {
     :opened(_) => icons.life_buoy
+    :closed(_, _) => icons.flag
+    :reopened => icons.rotate_ccw
     :described(_) => icons.map_pin
     :deadline_moved(_, _, _) => icons.battery_warning
     :handover(_) => icons.notebook_pen

@@ -3,15 +3,18 @@ import icons { Icon }
 import ../../share/outlook
 import ../../share/sheet { Sheet }
 import ../../src/account
+import ../../src/closing
 import ../../src/sheets
 import ./clock
 import ./layout { Shell }
 import ./outlook_panel { OutlookPanel }
+import ./past_table { PastTable }
 import ./recovery_forms { OpenForm }
 
 view Home() at "/" in Shell {
   live me = await Server.account.me()
-  live all_sheets = await Server.sheets.all()
+  live open_sheets = await Server.sheets.open()
+  live past = await Server.closing.past()
   var is_opening = false
 
   <main class="flow">
@@ -24,10 +27,11 @@ view Home() at "/" in Shell {
         </button>
       }
     </header>
-    if @all_sheets.is_empty() {
+    if @open_sheets.is_empty() {
       <p class="empty">"No glider needs a boat. When one does, a lead opens its recovery here."</p>
     }
-    for sheet in outlook.by_urgency(@all_sheets, clock.now) { <RecoveryCard sheet={sheet}/> }
+    for sheet in outlook.by_urgency(@open_sheets, clock.now) { <RecoveryCard sheet={sheet}/> }
+    if not @past.is_empty() { <PastTable past={@past}/> }
   </main>
   if @is_opening { <OpenForm on.close={@is_opening = false}/> }
 }

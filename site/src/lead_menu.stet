@@ -3,9 +3,10 @@ import icons { Icon }
 import widgets/menus
 import ../../share/sheet { Sheet }
 import ./deadline_form { DeadlineForm }
+import ./ending { CloseForm }
 import ./recovery_forms { DetailsForm }
 
-type Form = deadline | details
+type Form = deadline | details | close
 
 pub view LeadMenu(sheet: Sheet) {
   var open_form: Form? = none
@@ -17,11 +18,13 @@ pub view LeadMenu(sheet: Sheet) {
     <menus.Menu class="icon" aria-label="More for this recovery">
       view label() { <Icon name={icons.ellipsis}/> }
       <menus.MenuItem on.click={@open_form = :details}>"Edit details"</menus.MenuItem>
+      <menus.MenuItem on.click={@open_form = :close}>"Close this recovery"</menus.MenuItem>
     </menus.Menu>
   </div>
   match @open_form {
     some(:deadline) => <DeadlineForm sheet={sheet} on.close={@open_form = none}/>
     some(:details) => <DetailsForm sheet={sheet} on.close={@open_form = none}/>
+    some(:close) => <CloseForm sheet={sheet} on.close={@open_form = none}/>
     none => {}
   }
 }

@@ -5,6 +5,7 @@ import ../../src/account
 import ../../src/logbook
 import ../../src/sheets
 import ./call_sheet { CallSheet }
+import ./ending { EndingPanel }
 import ./layout { Shell }
 import ./lead_menu { LeadMenu }
 import ./log_panel { Handover, Log }
@@ -14,18 +15,25 @@ view SheetScreen(id: Text) at "/recoveries/{id}" in Shell {
   live sheet = await Server.sheets.one(id)
   live entries = await Server.logbook.entries(id)
   live me = await Server.account.me()
+  live is_open = @sheet.ending is none
+  live may_work = @is_open and @me.may_work_sheet
+  live may_decide = @is_open and @me.may_decide
 
   <title>"{@sheet.details.glider}: call sheet"</title>
   <main class="flow">
     <header>
       <Heading sheet={@sheet}/>
-      if @me.may_decide { <LeadMenu sheet={@sheet}/> }
+      if @may_decide { <LeadMenu sheet={@sheet}/> }
     </header>
-    <OutlookPanel sheet={@sheet}/>
+    if @sheet.ending is some(ending) {
+      <EndingPanel recovery_id={id} ending={ending} may_reopen={@me.may_decide}/>
+    } else {
+      <OutlookPanel sheet={@sheet}/>
+    }
     <div class="desk">
-      <CallSheet sheet={@sheet} me={@me}/>
+      <CallSheet sheet={@sheet} may_work={@may_work} may_decide={@may_decide}/>
       <aside class="stack">
-        <Handover recovery_id={id} entries={@entries} may_write={@me.may_work_sheet}/>
+        <Handover recovery_id={id} entries={@entries} may_write={@may_work}/>
         <Log entries={@entries}/>
       </aside>
     </div>

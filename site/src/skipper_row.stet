@@ -1,17 +1,17 @@
 // One skipper on the call sheet.
 import ../../share/sheet { Sheet }
 import ../../share/skipper { Call, Skipper }
-import ../../src/account { Me }
 import ./clock
 import ./phone_link { PhoneLink }
 import ./skipper_actions { Actions }
 import ./times
 import ./tones
 
-pub view SkipperRow(sheet: Sheet, skipper: Skipper, me: Me) {
+pub view SkipperRow(sheet: Sheet, skipper: Skipper, may_work: Bool, may_decide: Bool) {
   live cutoff = skipper.cutoff(sheet.deadline)
   live booking = if sheet.is_booked(skipper) { sheet.booking } else { none }
-  live is_in_play = @booking is none and skipper.is_in_play(sheet.deadline, clock.now)
+  live is_in_play = @booking is none and skipper.is_in_play(sheet.deadline, sheet.as_of(clock.now))
+  live is_open = sheet.ending is none
 
   <li
     class="skipper"
@@ -23,15 +23,15 @@ pub view SkipperRow(sheet: Sheet, skipper: Skipper, me: Me) {
     if @booking is some(booking) {
       <Arrival at={skipper.profile.needs.arrival(booking.at)} deadline={sheet.deadline}/>
     } else {
-      <Cutoff at={@cutoff} matters={@is_in_play}/>
+      <Cutoff at={@cutoff} matters={@is_in_play} is_counting={@is_open}/>
     }
     if skipper.last_call is some(call) {
-      <LastCall call={call} cutoff={@cutoff} is_in_play={@is_in_play}/>
+      <LastCall call={call} cutoff={@cutoff} shows_call_back={@is_open and @is_in_play}/>
     }
     <footer class="row">
       <p class="needs muted">{times.needs(skipper.profile.needs)}</p>
-      if me.may_work_sheet {
-        <Actions sheet={sheet} skipper={skipper} may_decide={me.may_decide}/>
+      if may_work {
+        <Actions sheet={sheet} skipper={skipper} may_decide={may_decide}/>
       }
     </footer>
   </li>
@@ -66,13 +66,13 @@ view Arrival(at: Moment, deadline: Moment) {
   </div>
 }
 
-view LastCall(call: Call, cutoff: Moment, is_in_play: Bool) {
+view LastCall(call: Call, cutoff: Moment, shows_call_back: Bool) {
   <div class="calls">
     <p class="last-call typed">
       <span class="muted">"{call.caller}, {times.ago(call.at, clock.now)}: "</span>
       "{call.report.outcome.label}. {call.report.note}"
     </p>
-    if is_in_play and call.report.call_back is some(at) {
+    if shows_call_back and call.report.call_back is some(at) {
       if at > cutoff {
         <p class="call-back badge danger">
           "Call back {times.day_and_time(at)} is after their cutoff"
@@ -86,14 +86,16 @@ view LastCall(call: Call, cutoff: Moment, is_in_play: Bool) {
   </div>
 }
 
-view Cutoff(at: Moment, matters: Bool) {
+view Cutoff(at: Moment, matters: Bool, is_counting: Bool) {
   <div class="cutoff">
     <small>
-      if clock.now <= at { "Cutoff" } else { "Cutoff passed" }
+      if is_counting and clock.now > at { "Cutoff passed" } else { "Cutoff" }
     </small>
     <b>{times.day_and_time(at)}</b>
-    <span class={if matters { tones.of_time_left(at - clock.now) } else { "muted" }}>
-      {times.from_now(at, clock.now)}
-    </span>
+    if is_counting {
+      <span class={if matters { tones.of_time_left(at - clock.now) } else { "muted" }}>
+        {times.from_now(at, clock.now)}
+      </span>
+    }
   </div>
 }
