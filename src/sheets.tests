@@ -154,3 +154,34 @@ test "the first screen has recoveries in trouble, then by next cutoff, then thos
     ]
   })
 }
+
+// ## The bars
+
+// Returns how many hours of the 36 that are left each match's width stands for.
+fn hours_drawn(tab: BrowserTab, target: Str) -> List<Text> {
+  whole = tab.bounding_box(css(".axis")).width
+  tab.bounding_boxes(target).map(part => (36.0 * part.width / whole).to_fixed(1))
+}
+
+test "each bar is drawn to scale, and the axis's times are where they belong" {
+  set_time_limit(120s)
+  play(() => {
+    lena = lead()
+    selkie = three_skippers(lena)
+    tab = lena.open_tab("/recoveries/{selkie.id}")
+    expect hours_drawn(tab, css(".bar .asking")) == ["2.0", "18.0", "27.0"]
+    expect hours_drawn(tab, css(".bar .notice")) == ["32.0", "3.0", "4.5"]
+    expect hours_drawn(tab, css(".bar .travel")) == ["2.0", "15.0", "4.5"]
+
+    // The last tick is at noon on Tuesday, which is Sam's cutoff.
+    expect tab.texts(css(".tick")) == ["18:00", "Tue 2", "06:00", "12:00"]
+    (tick, notice) =
+      (tab.bounding_boxes(css(".tick"))[3], tab.bounding_boxes(css(".bar .notice"))[2])
+    expect (tick.x + tick.width / 2.0 - notice.x).abs() < 1.0
+
+    confirm_boat(lena, selkie.id, selkie.morag)
+    tab.reload()
+    expect hours_drawn(tab, css(".booked .notice, .booked .travel")) == ["3.0", "15.0"]
+    expect tab.bounding_box(css(".booked .notice")).x - tab.bounding_box(css(".axis")).x < 1.0
+  })
+}

@@ -4,6 +4,8 @@ import ../../share/sheet { Sheet }
 import ./clock
 import ./skipper_forms { AddSkipperForm }
 import ./skipper_row { SkipperRow }
+import ./timeline { Axis }
+import ./times
 
 pub view CallSheet(sheet: Sheet, may_work: Bool, may_decide: Bool) {
   live now = sheet.as_of(clock.now)
@@ -30,6 +32,9 @@ pub view CallSheet(sheet: Sheet, may_work: Bool, may_decide: Bool) {
         "List each skipper who might go, with the notice and travel hours they need. The sheet works out who to ring first."
       </p>
     }
+    if sheet.ending is none and @booked.size + @to_call.size > 0 and @now < sheet.deadline {
+      <Axis deadline={sheet.deadline}/>
+    }
 
     // This is one loop, so that a row whose cutoff passes keeps any form that's open in it.
     <ol class="skippers">
@@ -42,6 +47,7 @@ pub view CallSheet(sheet: Sheet, may_work: Bool, may_decide: Bool) {
         <SkipperRow sheet={sheet} skipper={skipper} may_work={may_work} may_decide={may_decide}/>
       }
     </ol>
+    <small class="muted">"Times are in {times.zone()}."</small>
     if @is_adding {
       <AddSkipperForm sheet={sheet} on.close={@is_adding = false}/>
     }

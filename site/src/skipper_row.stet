@@ -4,6 +4,7 @@ import ../../share/skipper { Call, Skipper }
 import ./clock
 import ./phone_link { PhoneLink }
 import ./skipper_actions { Actions }
+import ./timeline { Bar }
 import ./times
 import ./tones
 
@@ -24,6 +25,13 @@ pub view SkipperRow(sheet: Sheet, skipper: Skipper, may_work: Bool, may_decide: 
       <Arrival at={skipper.profile.needs.arrival(booking.at)} deadline={sheet.deadline}/>
     } else {
       <Cutoff at={@cutoff} matters={@is_in_play} is_counting={@is_open}/>
+    }
+    if @is_open and (@is_in_play or @booking is not none) and clock.now < sheet.deadline {
+      <Bar
+        needs={skipper.profile.needs}
+        starts={@booking?.at else @cutoff}
+        deadline={sheet.deadline}
+      />
     }
     if skipper.last_call is some(call) {
       <LastCall call={call} cutoff={@cutoff} shows_call_back={@is_open and @is_in_play}/>

@@ -26,6 +26,21 @@ pub fn in_utc(at: Moment) -> Text? {
   if shifted(at) == at { none } else { "{calendar_day(at)}, {clock_face(at)} UTC" }
 }
 
+// Such as "18:00", or at midnight "Tue 2".
+pub fn tick_label(at: Moment) -> Text {
+  (face, date) = (clock_face(shifted(at)), time.date(shifted(at)))
+  if face == "00:00" {
+    "{locale.weekday_name(date.weekday(), short: true)} {date.day}"
+  } else {
+    face
+  }
+}
+
+// The next moment at which the device's clock reads a multiple of `step`.
+pub fn round_up(at: Moment, step: Duration) -> Moment {
+  at + (shifted(at).round_up(step) - shifted(at))
+}
+
 pub fn zone() -> Text { (locale.zone_name() else "UTC").replace("_", " ") }
 
 // Notice and travel are in hours, so this keeps to hours for as long as they're easy to read.
