@@ -38,13 +38,13 @@ fieldset[name=code] { display: contents }
 main, dialog { overflow-wrap: anywhere }
 .position { display: flex; align-items: center; gap: .35rem }
 
-.form-dialog { width: 34rem }
+.form-dialog { width: 38rem }
 .form-dialog > h2 { margin-bottom: 1rem }
 .form-dialog footer { justify-content: end }
 .hint { display: block; margin-top: .35rem; color: var(--muted-foreground) }
 
 /* A recovery has its call sheet on the left, and what has been done on the right. */
-.desk { display: grid; grid-template-columns: minmax(0, 1fr) 19rem; gap: 2rem 2.5rem; align-items: start }
+.desk { display: grid; grid-template-columns: minmax(0, 1fr) 19rem; gap: 2rem 2.5rem; margin-top: 1.75rem; align-items: start }
 .desk > * { --gap: 1.75rem }
 .desk section { --gap: .75rem; margin: 0; padding: 0; border: 0 }
 @media (max-width: 62rem) { .desk { grid-template-columns: minmax(0, 1fr) } }
@@ -52,7 +52,10 @@ main, dialog { overflow-wrap: anywhere }
 .phone { white-space: nowrap }
 
 /* Radio buttons that are big enough to hit with a phone in the other hand. */
-.choices { display: flex; flex-flow: row wrap; gap: .5rem; padding: 0; border: 0 }
+.choices { display: flex; flex-flow: row wrap; gap: .5rem; margin: 0; padding: 0; border: 0 }
 .choices label { display: flex; align-items: center; gap: .45rem; padding: .55rem .75rem; border: 1px solid var(--input); border-radius: var(--radius); cursor: pointer }
 .choices label:has(:checked) { border-color: var(--primary); background: color-mix(in srgb, var(--primary) 12%, transparent) }
 .effects { margin: 0; padding: .75rem 1rem .75rem 2rem; border-radius: var(--radius); background: var(--muted) }
+
+/* On paper, the sheet is only for reading. */
+@media print { main button, main form { display: none } }

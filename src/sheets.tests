@@ -8,6 +8,7 @@ import ./team {
   three_skippers,
 }
 import ./skippers
+import ./logbook
 
 with scenarios, test_tabs
 
@@ -183,5 +184,20 @@ test "each bar is drawn to scale, and the axis's times are where they belong" {
     tab.reload()
     expect hours_drawn(tab, css(".booked .notice, .booked .travel")) == ["3.0", "15.0"]
     expect tab.bounding_box(css(".booked .notice")).x - tab.bounding_box(css(".axis")).x < 1.0
+  })
+}
+
+test "the longest names and notes fit on a phone" {
+  set_time_limit(120s)
+  play(() => {
+    (lena, long) = (lead(), "W".repeat(60))
+    id = three_skippers(lena).id
+    log_call(lena, id, list_skipper(lena, id, contact(long, long, 0.25, 0.25)), :yes)
+    lena.send(Server.logbook.hand_over(id, "W".repeat(2_000)))
+    tab = lena.open_tab("/")
+    tab.resize(360, 740)
+    expect not tab.overflows_horizontally(css("html"))
+    tab.click("Selkie")
+    expect not tab.overflows_horizontally(css("html, .outlook, .skipper"))
   })
 }

@@ -1,7 +1,7 @@
 /* The heading's link covers the whole card. */
-.recovery { position: relative; display: grid; gap: .6rem }
-.recovery header { display: flex; flex-wrap: wrap; align-items: baseline; gap: .25rem .75rem }
-.recovery h2 { font-size: 1.3rem }
+.recovery { position: relative; display: grid; gap: .6rem; margin-bottom: 2rem }
+.title { display: flex; flex-wrap: wrap; align-items: baseline; gap: .25rem .75rem }
+.recovery h2 { margin: 0; font-size: 1.3rem }
 .recovery h2 a { color: inherit; text-decoration: none }
 .recovery h2 a::after { content: ""; position: absolute; inset: 0 }
 .go { display: flex; align-items: center; gap: .35rem; margin-inline-start: auto; color: var(--primary-text) }

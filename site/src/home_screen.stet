@@ -38,11 +38,11 @@ view Home() at "/" in Shell {
 
 view RecoveryCard(sheet: Sheet) {
   <article class="recovery">
-    <header>
+    <div class="title">
       <h2><a href="/recoveries/{sheet.id}">{sheet.details.glider}</a></h2>
       <span class="muted">{sheet.details.position}</span>
-      <span class="end go">"Call sheet" <Icon name={icons.arrow_right}/></span>
-    </header>
+      <span class="go">"Call sheet" <Icon name={icons.arrow_right}/></span>
+    </div>
     <OutlookPanel sheet={sheet}/>
   </article>
 }

@@ -29,7 +29,7 @@ pub view OutlookPanel(sheet: Sheet) {
       if sheet.booking is some(booking) and sheet.booked() is some(boat) {
         <Figure
           name="arrival"
-          label="{boat.profile.boat} alongside"
+          label="{boat.profile.boat} due alongside"
           at={boat.profile.needs.arrival(booking.at)}
         >
           "Confirmed by {booking.lead}"

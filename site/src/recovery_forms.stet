@@ -58,7 +58,7 @@ pub view DeadlineField(label: Str, edit deadline: Draft<Deadline>) {
   <div>
     <label>{label} <input type="datetime-local" value={edit @deadline} required/></label>
     <small class="hint">
-      "When a boat has to be alongside, in {times.zone()} time."
+      "When a boat has to be alongside. Times are in {times.zone()}."
       if @deadline.value() is some(at) {
         " That's {times.from_now(at, clock.now)}"
         if times.in_utc(at) is some(utc) { ", at {utc}." } else { "." }

@@ -11,4 +11,12 @@
 .needs { font-size: .85rem }
 .calls, .skipper > footer { grid-column: 1 / -1 }
 .calls { display: flex; flex-wrap: wrap; align-items: baseline; gap: .25rem .75rem }
+.calls > p { margin: 0 }
 .call-back { white-space: normal }
+
+/* On a phone, the cutoff gets a line of its own, so that names and numbers aren't squeezed. */
+@media (max-width: 40rem) {
+  .skipper { grid-template-columns: minmax(0, 1fr) }
+  .cutoff { display: flex; flex-wrap: wrap; align-items: baseline; gap: 0 .5rem }
+  .cutoff span { margin-inline-start: auto }
+}

@@ -49,9 +49,9 @@ pub view Axis(deadline: Moment) {
 
 const steps = [15m, 30m, 1h, 2h, 3h, 6h, 12h, 24h, 48h, 96h, 168h, 336h, 720h]
 
-// Up to five round times, which keep clear of the labels at the ends.
+// A few round times, which keep clear of the labels at the ends.
 fn ticks(now: Moment, deadline: Moment) -> List<Moment> {
-  step = steps.first_where(it => it * 6 >= deadline - now) else 2_160h
-  all = List.filled_by(7, i => times.round_up(now + step * i, step))
+  step = steps.first_where(it => it * 7 >= deadline - now) else 2_160h
+  all = List.filled_by(8, i => times.round_up(now + step * i, step))
   all.filter(at => 12.0 < percent(at, now, deadline) < 84.0)
 }
