@@ -4,7 +4,7 @@ import ./skipper { Skipper }
 
 pub type Outlook =
   | covered(boat: Skipper)
-  | boat_late(boat: Skipper)      // The deadline or its hours have changed since it was confirmed.
+  | boat_late(boat: Skipper)      // Something has changed since it was confirmed.
   | boat_in_doubt(boat: Skipper)  // Its skipper has since said maybe, or refused.
   | searching
   | nobody_listed
@@ -19,6 +19,7 @@ pub fn of(sheet: Sheet, now: Moment) -> Outlook {
       and boat.id == booking.skipper_id
       and boat.answer == :yes
       and booking.at <= boat.cutoff(sheet.deadline)
+      and (boat.said_yes_at else booking.at) <= boat.cutoff(sheet.deadline)
       and now <= sheet.deadline
   }
 
@@ -30,7 +31,10 @@ pub fn of(sheet: Sheet, now: Moment) -> Outlook {
   if now > sheet.deadline { return :overdue }
   if sheet.booking is some(booking) and sheet.booked() is some(boat) {
     if boat.answer is not :yes { return :boat_in_doubt(boat) }
-    if not boat.profile.needs.is_in_time(booking.at, sheet.deadline) { return :boat_late(boat) }
+    if not boat.profile.needs.is_in_time(booking.start(boat), sheet.deadline) {
+      return :boat_late(boat)
+    }
+
     return :covered(boat)
   }
 

@@ -16,6 +16,8 @@ export mutation log(edit db: State, edit tx: Tx, recovery_id: Text, id: Text, re
 
   last_call = Call { at: tx.now, caller_id: tx.user_id, report }
   answer = saved.answer.after(report.outcome)
-  db.listings.put((recovery_id, id), Listing { ..saved, answer, last_call })
+  is_new_yes = answer is :yes and saved.answer is not :yes
+  said_yes_at: Moment? = if is_new_yes { tx.now } else { saved.said_yes_at }
+  db.listings.put((recovery_id, id), Listing { ..saved, answer, said_yes_at, last_call })
   logbook.record(edit db, edit tx, recovery_id, :called(saved.profile, report))
 }

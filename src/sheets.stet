@@ -37,6 +37,7 @@ fn skipper_of(db: State, user: User, recovery_id: Str, id: Str) -> Skipper {
     id,
     profile: saved.profile,
     answer: saved.answer,
+    said_yes_at: saved.said_yes_at,
     last_call: saved.last_call.map(call => {
       Call { at: call.at, caller: account.name_of(db, call.caller_id), report: call.report }
     }),

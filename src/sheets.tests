@@ -2,6 +2,7 @@
 import calls { Edit }
 import test_tabs { BrowserTab, css, in_row }
 import server/scenarios { wait }
+import ../share/answers { Outcome }
 import ./main { play }
 import ./team {
   confirm_boat, contact, lead, list_skipper, log_call, march, observer, open_selkie, pilot,
@@ -133,6 +134,23 @@ test "the sheet stops saying that all is well if the confirmed skipper wavers or
     expect verdict(tab).starts_with("Kestrel would arrive too late.")
     expect tab.texts(css(".booked .cutoff"))
       == ["Alongside by Tue 2 Mar, 22:30 1 h 30 min too late"]
+  })
+}
+
+test "a confirmed skipper's notice starts again if they pull out and come back, and only then" {
+  play(() => {
+    lena = lead()
+    selkie = three_skippers(lena)
+    confirm_boat(lena, selkie.id, selkie.ivar)
+    wait(3h)
+    log_call(lena, selkie.id, selkie.ivar, :yes)
+    tab = lena.open_tab("/recoveries/{selkie.id}")
+    expect verdict(tab).starts_with("Havsula is confirmed.")
+
+    for outcome in [Outcome.refused, :yes] { log_call(lena, selkie.id, selkie.ivar, outcome) }
+    expect verdict(tab).starts_with("Havsula would arrive too late.")
+    expect tab.texts(css(".booked .cutoff b, .arrival dd:nth-of-type(2)"))
+      == ["Tue 2 Mar, 22:00", "Tue 2 Mar, 22:00"]
   })
 }
 

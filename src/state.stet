@@ -28,7 +28,12 @@ pub data Recovery {
 pub data Booking { skipper_id: Text, at: Moment, lead_id: Text }
 
 // A skipper's place on one call sheet. Their cutoff isn't saved, so it can't fall out of date.
-pub data Listing { profile: Profile, answer: Answer = :not_called, last_call: Call? = none }
+pub data Listing {
+  profile: Profile,
+  answer: Answer = :not_called,
+  said_yes_at: Moment? = none,
+  last_call: Call? = none,
+}
 
 pub data Call { at: Moment, caller_id: Text, report: Report }
 

@@ -41,7 +41,7 @@ fn effects(sheet: Sheet, deadline: Deadline, now: Moment) -> List<Text> {
   for skipper in sheet.skippers {
     profile = skipper.profile
     if sheet.is_booked(skipper) and sheet.booking is some(booking) {
-      if not profile.needs.is_in_time(booking.at, deadline) {
+      if not profile.needs.is_in_time(booking.start(skipper), deadline) {
         lines.push("{profile.boat}, the confirmed boat, would arrive too late.")
       }
     } else if skipper.is_in_play(deadline, now) != skipper.is_in_play(sheet.deadline, now) {

@@ -30,7 +30,7 @@ pub view OutlookPanel(sheet: Sheet) {
         <Figure
           name="arrival"
           label="{boat.profile.boat} due alongside"
-          at={boat.profile.needs.arrival(booking.at)}
+          at={boat.profile.needs.arrival(booking.start(boat))}
         >
           "Confirmed by {booking.lead}"
         </Figure>
@@ -80,7 +80,7 @@ fn verdict_on(sheet: Sheet, now: Moment) -> Verdict {
     :boat_late(boat) => (
       :alarm,
       "{boat.profile.boat} would arrive too late.",
-      "The deadline or its hours have changed. Ask {boat.profile.name} to go sooner, or release the boat.",
+      "Things have changed since it was confirmed. Ask {boat.profile.name} to go sooner, or release the boat.",
     )
     :boat_in_doubt(boat) => (
       :alarm,

@@ -22,14 +22,17 @@ pub view SkipperRow(sheet: Sheet, skipper: Skipper, may_work: Bool, may_decide: 
   >
     <Who skipper={skipper} is_booked={@booking is not none}/>
     if @booking is some(booking) {
-      <Arrival at={skipper.profile.needs.arrival(booking.at)} deadline={sheet.deadline}/>
+      <Arrival
+        at={skipper.profile.needs.arrival(booking.start(skipper))}
+        deadline={sheet.deadline}
+      />
     } else {
       <Cutoff at={@cutoff} matters={@is_in_play} is_counting={@is_open}/>
     }
     if @is_open and (@is_in_play or @booking is not none) and clock.now < sheet.deadline {
       <Bar
         needs={skipper.profile.needs}
-        starts={@booking?.at else @cutoff}
+        starts={@booking?.start(skipper) else @cutoff}
         deadline={sheet.deadline}
       />
     }
