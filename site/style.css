@@ -40,6 +40,7 @@ main, dialog { overflow-wrap: anywhere }
 
 .form-dialog { width: 38rem }
 .form-dialog > h2 { margin-bottom: 1rem }
+.form-dialog > [role=combobox] { width: 100%; margin-bottom: 1rem }
 .form-dialog footer { justify-content: end }
 .hint { display: block; margin-top: .35rem; color: var(--muted-foreground) }
 

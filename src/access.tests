@@ -54,7 +54,7 @@ const for_observers = """
   /_calls/sheets/* /_calls/logbook/entries /_calls/closing/past
   """
 
-const for_pilots = "/_calls/skippers/* /_calls/calling/* /_calls/logbook/*"
+const for_pilots = "/_calls/skippers/* /_calls/calling/* /_calls/directory/* /_calls/logbook/*"
 
 const only_for_admins = """
   /_calls/people/* except /_calls/people/list /_calls/people/invite /_calls/people/withdraw

@@ -6,6 +6,7 @@ import ./account_mail
 import ./boats
 import ./calling
 import ./closing
+import ./directory
 import ./logbook
 import ./people
 import ./recoveries
@@ -28,6 +29,7 @@ pub fn add(edit router: backend.Router) {
   boats.add_routes(edit router)
   calling.add_routes(edit router)
   closing.add_routes(edit router)
+  directory.add_routes(edit router)
   logbook.add_routes(edit router)
   people.add_routes(edit router)
   recoveries.add_routes(edit router)

@@ -4,6 +4,7 @@ import calls { CallError }
 import site
 import ./layout { Doorway, Layout }
 import ./account_screen
+import ./directory_screen
 import ./home_screen
 import ./people_screen
 import ./reset_screens

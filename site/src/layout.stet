@@ -41,6 +41,12 @@ pub view Shell(children: view()) in Layout {
           <Icon name={icons.life_buoy}/>
           "Recoveries"
         </a>
+        if @me.may_work_sheet {
+          <a href="/skippers" aria-current={if @section == "skippers" { "page" }}>
+            <Icon name={icons.anchor}/>
+            "Skippers"
+          </a>
+        }
         if @me.may_decide {
           <a href="/people" aria-current={if @section == "people" { "page" }}>
             <Icon name={icons.users}/>

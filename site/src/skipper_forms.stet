@@ -3,16 +3,28 @@ import editing { Draft }
 import ../../share/cutoffs { Deadline, Needs }
 import ../../share/sheet { Sheet }
 import ../../share/skipper { Skipper }
+import ../../src/directory { Known }
 import ../../src/skippers { Contact }
 import ./clock
 import ./form_dialog { Buttons, FormDialog }
 import ./layout { Field }
+import ./skipper_picker { SkipperPicker }
 import ./times
 
 pub view AddSkipperForm(sheet: Sheet, on.close) {
   var draft = Draft<Contact>.blank()
 
+  fn fill_in(known: Known) {
+    @draft.profile.name.set(known.name)
+    @draft.profile.boat.set(known.boat)
+    @draft.profile.port.set(known.port)
+    @draft.profile.needs.notice.set(known.notice)
+    @draft.phone.set(known.phone)
+    Window.focus("travel")
+  }
+
   <FormDialog title="Add a skipper" on.close={on.close()}>
+    <SkipperPicker sheet={sheet} on.pick={fill_in(value)}/>
     <form
       edits={edit @draft}
       key={sheet.id}
@@ -58,6 +70,7 @@ view ContactFields(edit contact: Draft<Contact>, deadline: Deadline) {
       required
     />
     <Field
+      id="travel"
       label="Hours of travel"
       inputmode="decimal"
       value={edit @contact.profile.needs.travel}

@@ -1,0 +1,46 @@
+// Every skipper who's on any sheet, so that nobody has to find a number twice.
+import fields
+import server/backend { User }
+import ../share/cutoffs { Hours }
+import ../share/skipper { Name, Phone, Port }
+import ./access
+import ./skippers
+import ./state { State }
+
+// A skipper as they were last listed. Travel is left out, since it depends on where the glider is.
+pub data Known {
+  key id: Text,
+  name: Name,
+  boat: Name,
+  port: Port,
+  phone: Phone,
+  notice: Hours,
+  times_listed: Int,
+  times_confirmed: Int,
+}
+
+pub Known is fields.Fields
+
+export query everyone(user: User, db: State) -> List<Known> {
+  access.permit(user.role, :work_sheet)
+  var known = Map<(Text, Text), Known>()
+  oldest_first = db.listings.all().keys().sorted_by(key => key.1[..])
+  for (recovery_id, id) in oldest_first {
+    profile = access.listing(db, recovery_id, id).profile
+    identity = skippers.identity(profile)
+    earlier = copy known.get(identity)
+    is_confirmed = access.recovery(db, recovery_id).booking?.skipper_id == id
+    known[identity] = Known {
+      id,
+      name: profile.name,
+      boat: profile.boat,
+      port: profile.port,
+      phone: access.phone(db, user.role, recovery_id, id) else "",
+      notice: profile.needs.notice,
+      times_listed: (earlier?.times_listed else 0) + 1,
+      times_confirmed: (earlier?.times_confirmed else 0) + if is_confirmed { 1 } else { 0 },
+    }
+  }
+
+  known.values()
+}

@@ -1,0 +1,54 @@
+import test_tabs { css, role }
+import server/scenarios
+import ./main { play }
+import ./skippers { Contact }
+import ./team {
+  confirm_boat, contact, lead, list_skipper, observer, open_selkie, pilot, three_skippers,
+}
+
+with scenarios, test_tabs
+
+test "the directory has each skipper once, as they were last listed" {
+  play(() => {
+    lena = lead()
+    (older_sheet, selkie) = (open_selkie(lena), three_skippers(lena))
+    confirm_boat(lena, selkie.id, selkie.sam)
+    _ = list_skipper(lena, older_sheet, Contact {
+      ..contact("Sam", "KESTREL", 10, 1),
+      phone: "555",
+    })
+
+    tab = pilot().open_tab("/")
+    tab.click("Skippers")
+    expect tab.texts(css("tbody tr")) == [
+      "Ivar Havsula Oban +44 7700 900123 32 h 1 0",
+      "Morag Petrel Oban +44 7700 900123 3 h 1 0",
+      "Sam KESTREL Oban 555 10 h 2 1",
+    ]
+
+    watching = observer().open_tab("/")
+    expect not watching.is_visible("Skippers")
+    watching.visit("/skippers")
+    expect watching.has_text(css("h1"), "only a pilot or a lead can do that")
+  })
+}
+
+test "picking a known skipper fills in all but their travel" {
+  play(() => {
+    lena = lead()
+    _ = three_skippers(lena)
+    tab = lena.open_tab("/recoveries/{open_selkie(lena)}")
+    tab.click("Add a skipper")
+    tab.type("Find a known skipper", "petr")
+    expect tab.texts(role(:option)) == ["Morag, Petrel Oban"]
+    tab.press("enter")
+    expect tab.value("Phone") == "+44 7700 900123" and tab.value("Hours of travel") == ""
+    tab.type("Hours of travel", "1")
+    tab.click("Add to the sheet")
+    expect tab.texts(css(".skipper h3, .cutoff b")) == ["Morag", "Tue 2 Mar, 17:00"]
+
+    tab.click("Add a skipper")
+    tab.type("Find a known skipper", "oban")
+    expect tab.texts(role(:option)) == ["Sam, Kestrel Oban", "Ivar, Havsula Oban"]
+  })
+}
