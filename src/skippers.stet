@@ -7,7 +7,7 @@ import ../share/answers { Answer }
 import ../share/skipper { Phone, Profile }
 import ./access
 import ./logbook
-import ./state { Listing, State }
+import ./state { Listing, Recovery, State }
 
 pub data Contact { profile: Profile, phone: Phone = "" }
 
@@ -29,7 +29,7 @@ export mutation update(
   id: Text,
   change: Edit<Contact>,
 ) -> Contact {
-  _ = access.recovery_to_change(db, tx, recovery_id, :work_sheet)
+  recovery = access.recovery_to_change(db, tx, recovery_id, :work_sheet)
   saved = access.listing(db, recovery_id, id)
   was = Contact {
     profile: saved.profile,
@@ -39,6 +39,9 @@ export mutation update(
   contact = change.over(was)
   if contact == was { return contact }
 
+  // A new name on the confirmed row would be a second boat, which no lead had confirmed.
+  is_renamed = (contact.profile.name, contact.profile.boat) != (was.profile.name, was.profile.boat)
+  if is_renamed { check_not_confirmed(recovery, id, saved.profile) }
   check_not_listed(db, recovery_id, contact.profile, except: id)
   db.listings.put((recovery_id, id), Listing { ..saved, profile: contact.profile })
   db.phones.put((recovery_id, id), Private(access.phone_owner, contact.phone))
@@ -55,10 +58,7 @@ export mutation remove(
 ) {
   recovery = access.recovery_to_change(db, tx, recovery_id, :work_sheet)
   saved = access.listing(db, recovery_id, id)
-  if recovery.booking?.skipper_id == id {
-    fail calls.invalid("{saved.profile.name}'s boat is confirmed. A lead has to release it first.")
-  }
-
+  check_not_confirmed(recovery, id, saved.profile)
   seen.check_unchanged(Listed { profile: saved.profile, answer: saved.answer })
   db.listings.remove((recovery_id, id))
   db.phones.remove((recovery_id, id))
@@ -67,6 +67,12 @@ export mutation remove(
 
 // What a pilot knew when they chose to remove a skipper, who may have said yes since.
 pub data Listed { profile: Profile, answer: Answer }
+
+fn check_not_confirmed(recovery: Recovery, id: Str, profile: Profile) {
+  if recovery.booking?.skipper_id == id {
+    fail calls.invalid("{profile.name}'s boat is confirmed. A lead has to release it first.")
+  }
+}
 
 // With two rows for one skipper, a refusal on one would leave the other looking like an option.
 fn check_not_listed(db: State, recovery_id: Str, profile: Profile, except: Str) {

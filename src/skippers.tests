@@ -2,7 +2,9 @@ import tasks
 import server/scenarios { TestClient }
 import ../share/skipper { Skipper }
 import ./main { play }
-import ./team { contact, lead, list_skipper, observer, open_selkie, pilot, skipper_on }
+import ./team {
+  confirm_boat, contact, lead, list_skipper, observer, open_selkie, pilot, skipper_on,
+}
 
 with scenarios
 
@@ -69,5 +71,17 @@ test "a screen that's behind can't overwrite or remove a skipper who has been co
     remove_as_seen(piet, id, skipper_on(piet, id, seen.id))
     expect remove_as_seen(lena, id, seen) fails e
       and e.message == "That skipper is no longer on this sheet."
+  })
+}
+
+test "the confirmed boat can't be swapped for another by editing its name" {
+  play(() => {
+    (lena, morag) = (lead(), contact("Morag", "Petrel", 6, 2))
+    id = open_selkie(lena)
+    morag_id = list_skipper(lena, id, morag)
+    confirm_boat(lena, id, morag_id)
+    other = each(contact("Una", "Petrel", 6, 2), contact("Morag", "Tern", 6, 2))
+    expect lena.send(Server.skippers.update(id, morag_id, Edit.of(morag, other))) fails e
+      and e.message == "Morag's boat is confirmed. A lead has to release it first."
   })
 }

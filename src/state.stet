@@ -115,7 +115,7 @@ pub State is saved_state.Stored {
     proved require kept_in_time
 
     kept_listed = tx.keeps_rule(
-      "the confirmed skipper is on the sheet",
+      "the confirmed skipper stays on the sheet, under the same name and boat",
       rules.confirmed_skipper_is_listed(before, after),
     )
     proved require kept_listed

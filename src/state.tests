@@ -116,10 +116,15 @@ test "a boat is only confirmed in time, and not if it has refused" {
   expect broken_by_booking("selkie", Booking { ..morag, lead_id: "bo" }).contains(rule)
 }
 
-test "the confirmed skipper is on the sheet" {
+test "the confirmed skipper stays on the sheet, under the same name and boat" {
   expect broken_if_logged(:lead, db => db.listings.remove(("booked", "ivar"))) == ""
   expect broken_if_logged(:lead, db => db.listings.remove(("booked", "morag")))
     .contains("on the sheet")
+
+  renamed = Listing { profile: Profile { ..needing(1, 1).profile, boat: "Tern" } }
+  expect broken_if_logged(:pilot, db => db.listings.put(("booked", "morag"), needing(2, 2))) == ""
+  expect broken_if_logged(:pilot, db => db.listings.put(("booked", "morag"), renamed))
+    .contains("same name")
 }
 
 test "a closed recovery doesn't change until it's reopened" {
