@@ -2,7 +2,7 @@ import test_tabs { css, in_row }
 import server/scenarios { wait }
 import ../share/answers { Outcome }
 import ./main { play }
-import ./team { lead, log_call, march, observer, pilot, skipper_on, three_skippers }
+import ./team { confirm_boat, lead, log_call, march, observer, pilot, skipper_on, three_skippers }
 
 with scenarios
 
@@ -41,6 +41,39 @@ test "a call back that's after the cutoff is flagged" with test_tabs {
     lena.send(Server.calling.log(selkie.id, selkie.ivar, report))
     tab = lena.open_tab("/recoveries/{selkie.id}")
     expect tab.texts(css(".call-back")) == ["Call back Mon 1 Mar, 11:01 is after their cutoff"]
+  })
+}
+
+test "the confirmed skipper is called back only if that was promised since" with test_tabs {
+  play(() => {
+    lena = lead()
+    selkie = three_skippers(lena)
+    report = Report { outcome: :maybe, call_back: march("01 12:00") }
+    lena.send(Server.calling.log(selkie.id, selkie.ivar, report))
+    confirm_boat(lena, selkie.id, selkie.ivar)
+    tab = lena.open_tab("/recoveries/{selkie.id}")
+    expect tab.count(css(".call-back")) == 0
+
+    wait(1m)
+    lena.send(Server.calling.log(selkie.id, selkie.ivar, report))
+    tab.reload()
+    expect tab.texts(css(".call-back")) == ["Call back Mon 1 Mar, 12:00"]
+  })
+}
+
+test "a call that runs past the cutoff keeps what was typed, and is still logged" with test_tabs {
+  play(() => {
+    lena = lead()
+    selkie = three_skippers(lena)
+    wait(1h + 59m)
+    tab = lena.open_tab("/recoveries/{selkie.id}")
+    tab.click("Log call to Ivar")
+    tab.type("What they said", "Can sail tonight.")
+    wait(2m)
+    expect tab.has_text(css(".brief"), "Their cutoff passed")
+    tab.click("Yes")
+    tab.click("Log the call")
+    expect tab.texts(css(".out .last-call")) == ["Lena, just now: Yes. Can sail tonight."]
   })
 }
 

@@ -1,5 +1,6 @@
 /* The heading's link covers the whole card. */
 .recovery { position: relative; display: grid; gap: .6rem; margin-bottom: 2rem }
+.recovery > * { margin: 0 }
 .title { display: flex; flex-wrap: wrap; align-items: baseline; gap: .25rem .75rem }
 .recovery h2 { margin: 0; font-size: 1.3rem }
 .recovery h2 a { color: inherit; text-decoration: none }

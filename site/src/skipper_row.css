@@ -9,10 +9,7 @@
 .cutoff small { color: var(--muted-foreground); font-size: .75rem }
 .cutoff b { font-size: 1.05rem }
 .needs { font-size: .85rem }
-.calls, .skipper > footer { grid-column: 1 / -1 }
-.calls { display: flex; flex-wrap: wrap; align-items: baseline; gap: .25rem .75rem }
-.calls > p { margin: 0 }
-.call-back { white-space: normal }
+.skipper > footer { grid-column: 1 / -1 }
 
 /* On a phone, the cutoff gets a line of its own, so that names and numbers aren't squeezed. */
 @media (max-width: 40rem) {

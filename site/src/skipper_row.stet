@@ -1,7 +1,8 @@
 // One skipper on the call sheet.
 import ../../share/sheet { Sheet }
-import ../../share/skipper { Call, Skipper }
+import ../../share/skipper { Skipper }
 import ./clock
+import ./last_call { LastCall }
 import ./phone_link { PhoneLink }
 import ./skipper_actions { Actions }
 import ./timeline { Bar }
@@ -37,7 +38,7 @@ pub view SkipperRow(sheet: Sheet, skipper: Skipper, may_work: Bool, may_decide: 
       />
     }
     if skipper.last_call is some(call) {
-      <LastCall call={call} cutoff={@cutoff} shows_call_back={@is_open and @is_in_play}/>
+      <LastCall sheet={sheet} skipper={skipper} call={call}/>
     }
     <footer class="row">
       <p class="needs muted">{times.needs(skipper.profile.needs)}</p>
@@ -73,26 +74,6 @@ view Arrival(at: Moment, deadline: Moment) {
       <span class="success">"{times.span(deadline - at)} to spare"</span>
     } else {
       <span class="danger">"{times.span(at - deadline)} too late"</span>
-    }
-  </div>
-}
-
-view LastCall(call: Call, cutoff: Moment, shows_call_back: Bool) {
-  <div class="calls">
-    <p class="last-call typed">
-      <span class="muted">"{call.caller}, {times.ago(call.at, clock.now)}: "</span>
-      "{call.report.outcome.label}. {call.report.note}"
-    </p>
-    if shows_call_back and call.report.call_back is some(at) {
-      if at > cutoff {
-        <p class="call-back badge danger">
-          "Call back {times.day_and_time(at)} is after their cutoff"
-        </p>
-      } else if at <= clock.now {
-        <p class="call-back badge warning">"Call back now: due {times.ago(at, clock.now)}"</p>
-      } else {
-        <p class="call-back badge">"Call back {times.day_and_time(at)}"</p>
-      }
     }
   </div>
 }
