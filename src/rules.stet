@@ -58,8 +58,9 @@ pub fn boats_are_confirmed_in_time(before: State, after: State, tx: Tx) -> Bool 
 // The rule above sees to it that they're listed when they're confirmed.
 pub fn confirmed_skipper_is_listed(before: State, after: State) -> Bool {
   after.listings.all_changes(before.listings, (key, earlier, later) => {
+    was = earlier else return true
     if after.recoveries.get(key.0)?.booking?.skipper_id != key.1 { return true }
-    (some(was), some(listing)) = (earlier, later) else return false
+    listing = later else return false
     listing.profile.name == was.profile.name and listing.profile.boat == was.profile.boat
   })
 }
