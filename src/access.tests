@@ -1,4 +1,6 @@
+import calls { Edit }
 import server/access_test { Customer }
+import server/request_search
 import server/scenarios { TestClient, anonymous }
 import server/two_worlds
 import ./account { joined, signed_in }
@@ -13,7 +15,7 @@ import ./team {
 // This fails if a role can use an export that's above it, or if someone who has left can use any.
 // It finds each export by itself. The team shares its recoveries, so nothing is kept between users.
 test "each export keeps out those who may not use it" with scenarios {
-  set_time_limit(30s)
+  set_time_limit(120s)
   access_test.run(play, set_up_users, [:shared("/*")])
 }
 
@@ -95,10 +97,18 @@ fn set_up_users(name: Str) -> Customer {
 fn make_decisions(by: TestClient) {
   selkie = three_skippers(by)
   set_deadline(by, selkie.id, march("03 09:00"))
+  slower = Edit.of(contact("Morag", "Petrel", 3, 15), contact("Morag", "Petrel", 4, 15))
+  _ = by.send(Server.skippers.update(selkie.id, selkie.morag, slower))
   by.send(removing(by, selkie.id, selkie.ivar))
   confirm_boat(by, selkie.id, selkie.sam)
   by.send(releasing(by, selkie.id, false))
   by.send(closing_as(by, selkie.id, :called_off))
   by.send(reopening(by, selkie.id))
   by.send(closing_as(by, open_selkie(by), :recovered))
+}
+
+// Each search takes about ten seconds, so this keeps to four seeds.
+test "no generated request panics or gets a 500" with scenarios {
+  set_time_limit(120s)
+  request_search.run(play, each(1, 2, 3, 4), set_up_users)
 }

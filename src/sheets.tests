@@ -219,3 +219,11 @@ test "the longest names and notes fit on a phone" {
     expect not tab.overflows_horizontally(css("html, .outlook, .skipper"))
   })
 }
+
+test "random clicks and typing don't break the sheet" {
+  set_time_limit(120s)
+  play(() => {
+    lena = lead()
+    lena.open_tab("/recoveries/{three_skippers(lena).id}").run_random_steps(60)
+  })
+}
