@@ -131,6 +131,7 @@ test "a lead confirms a boat, which a pilot can't, and then releases it" with te
     expect not pilots.is_visible("Confirm Morag")
     tab.click("Confirm Morag")
     expect tab.has_text(css("dialog"), "No yes has been logged")
+    expect tab.has_text(css("dialog"), "they reach Selkie by Tue 2 Mar, 03:00.")
     tab.click("Confirm this boat")
     expect tab.texts(css(".skipper h3, .divider")) == ["Morag", "Backups", "Ivar", "Sam"]
     expect tab.texts(in_row("Morag", css(".cutoff")))
@@ -169,6 +170,7 @@ test "of two leads who each confirm a boat, the slower is told of the other" wit
     selkie = three_skippers(lena)
     slower = invited("Luis", :lead).0.open_tab("/recoveries/{selkie.id}")
     slower.click("Confirm Sam")
+    expect slower.has_text(css("dialog"), "they reach Selkie by Mon 1 Mar, 18:00.")
     slower.set_network(:late_request(2s))
     slower.click("Confirm this boat")
     confirm_boat(lena, selkie.id, selkie.morag)

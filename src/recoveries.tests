@@ -3,7 +3,8 @@ import server/scenarios { anonymous, becomes_true, kill, move_clock, start, wait
 import ./account { sign_in_by_form }
 import ./main { play }
 import ./team {
-  confirm_boat, confirming, lead, march, observer, open_selkie, pilot, set_deadline, three_skippers,
+  confirm_boat, confirming, contact, lead, list_skipper, march, observer, open_selkie, pilot,
+  set_deadline, three_skippers,
 }
 import ./sheets
 
@@ -40,6 +41,11 @@ test "a deadline is typed and shown in the device's zone, with UTC beside it" wi
     expect lena.send(Server.sheets.open())[0].deadline == march("02 21:00")
     expect tab.texts(css(".deadline dd"))
       == ["in 35 h 59 min", "Wed 3 Mar, 10:00", "Tue 2 Mar, 21:00 UTC"]
+
+    // The axis is marked at round hours of the device's day.
+    _ = list_skipper(lena, lena.send(Server.sheets.open())[0].id, contact("Una", "Tern", 1, 1))
+    tab.reload()
+    expect tab.texts(css(".tick")) == ["06:00", "12:00", "18:00", "Wed 3"]
   })
 }
 
@@ -47,11 +53,15 @@ test "the countdown runs by the server's clock, even if the device's is slow" wi
   play(() => {
     lena = lead()
     id = open_selkie(lena)
-    move_clock(2h)
     tab = lena.open_tab("/recoveries/{id}")
-    expect tab.is_visible("in 33 h 59 min")
+    expect tab.is_visible("in 35 h 59 min")
+
+    // A tab starts with the server's time, so the two can only be set apart once it's open.
+    move_clock(2h)
+    wait(1m + 30s)
+    expect tab.is_visible("in 33 h 58 min")
     wait(5m)
-    expect tab.is_visible("in 33 h 54 min")
+    expect tab.is_visible("in 33 h 53 min")
   })
 }
 

@@ -12,3 +12,7 @@ pub table of_answer(answer: Answer) -> Literal {
 pub fn of_time_left(left: Duration) -> Literal {
   if left < 1h { "danger" } else if left < 4h { "warning" } else { "muted" }
 }
+
+expect of_time_left(59m) == "danger"
+expect of_time_left(1h) == "warning"
+expect of_time_left(4h) == "muted"
