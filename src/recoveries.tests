@@ -49,14 +49,13 @@ test "a deadline is typed and shown in the device's zone, with UTC beside it" wi
   })
 }
 
-test "the countdown runs by the server's clock, even if the device's is slow" with test_tabs {
+test "the countdown keeps running, and follows a clock that's put right" with test_tabs {
   play(() => {
     lena = lead()
     id = open_selkie(lena)
     tab = lena.open_tab("/recoveries/{id}")
     expect tab.is_visible("in 35 h 59 min")
 
-    // A tab starts with the server's time, so the two can only be set apart once it's open.
     move_clock(2h)
     wait(1m + 30s)
     expect tab.is_visible("in 33 h 58 min")

@@ -1,0 +1,30 @@
+// A scene's tabs share the server's clock, so this uses a fake server whose clock is different.
+import test_server { TestRequest, TestResponse, text_response }
+import test_tabs { css, open_tab, wait }
+
+// The device starts at 09:00. This server has no recoveries, and signs everyone in as a lead.
+type FakeServer { time: Text }
+
+const me = `{"name": "Lena", "role": "lead", "may_work_sheet": true, "may_decide": true, "may_give_roles": false}`
+
+fn reply(body: Str) -> TestResponse {
+  TestResponse { ..text_response(200, body), headers: [("content-type", "application/json")] }
+}
+
+FakeServer is Server {
+  fn handle(edit self, request: TestRequest) -> TestResponse? {
+    if request.path.contains("server_time/read") { return reply("\"{@time}\"") }
+    if request.path.contains("account/me") { return reply(me) }
+    reply("[]")
+  }
+}
+
+test "time left is counted by the server's clock, if the device's is two hours slow"
+    with test_tabs, Server = FakeServer { time: "2027-03-01T11:00:30.000Z" } {
+  tab = open_tab("/")
+  tab.click("Open a recovery")
+  tab.type("Deadline", "2027-03-01T15:00")
+  expect tab.has_text(css(".hint"), "That's in 3 h 59 min.")
+  wait(31s)
+  expect tab.has_text(css(".hint"), "That's in 3 h 58 min.")
+}
