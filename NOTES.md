@@ -6,6 +6,7 @@ The brief leaves these open. Each says what the app does today.
 - **Can a confirmed boat be replaced?** "Only one boat" is taken to mean one at a time. Boats break down, so a lead can release the confirmed one, with a reason, and then confirm another whose cutoff hasn't passed.
 - **Does a yes have to be logged before the lead confirms?** No, since the lead may be the one on the phone, with a minute to spare. Confirming counts as the yes. A yes that a pilot logs holds nothing, and runs out at the cutoff unless a lead confirms it.
 - **What if the deadline moves earlier after a boat is confirmed?** The move is accepted, since the battery doesn't wait. The boat stays confirmed, and the sheet warns if it would now arrive too late.
+- **When does a confirmed skipper's notice start?** When they're confirmed. If they then say maybe or refuse, the boat stays confirmed, with a warning, until a lead releases it. If they come back with a yes, their notice starts again from that call.
 - **Is there one lead, or several?** Several, since a recovery runs across shifts. Any lead may act on any recovery. One server is for one team.
 
 ## Rules that must always hold
@@ -25,7 +26,22 @@ The brief leaves these open. Each says what the app does today.
 4. A recovery never has two confirmed boats, and nobody's confirmation silently replaces another's.
 5. No boat is confirmed after its cutoff, by the server's clock and the saved deadline, whatever the screen showed.
 6. A skipper who has refused isn't confirmed, unless a later call has changed their answer.
-7. The confirmed skipper can't be taken off the sheet.
+7. The confirmed skipper can't be taken off the sheet, or have their name or boat changed.
 8. The sheet never says that all is well when the confirmed boat would be late, or its skipper has gone back on their yes.
 9. Every change to a recovery or its skippers is in its log, under the name of whoever made it. Nothing in the log is ever edited or removed.
 10. A closed recovery doesn't change until a lead reopens it, and no recovery is ever deleted.
+
+## Other rules that a user would notice
+- A boat can be confirmed at the very moment of its cutoff.
+- A deadline has to be in the future, and within a year, when it's set. One that has passed can still be moved.
+- Notice and travel are each 0 to 720 hours, to two decimal places. Any pilot can change them, and the log shows the old and the new.
+- Skippers with the same cutoff stay in the order they were listed.
+- A skipper and boat are on a sheet once, whatever the capitals. They can be on several sheets, and be confirmed on more than one.
+- A skipper's answer is the last maybe, yes or refusal that was logged. A call can be logged after the cutoff.
+- Each call replaces the last one's time to call back. That time has to be in the future, and is flagged if it's after the cutoff.
+- A confirmation is stopped if the deadline, or that skipper's details or answer, changed after the lead saw them. The lead can then look again, and confirm.
+- Releasing a boat counts as its skipper's refusal, unless the lead unticks that.
+- Observers can read every note, so a phone number that's typed in one isn't hidden from them.
+- Times are typed and shown in the device's zone, and rounded down to the minute. Countdowns go by the server's clock.
+- The first screen lists recoveries in trouble, then those still searching by their next cutoff, then those with a boat.
+- The directory of skippers comes from the sheets, and shows each as they were last listed.
