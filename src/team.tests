@@ -1,7 +1,7 @@
 // The people and the recovery that scenes start from.
 import calls { Edit, ExportCall, Seen }
 import time
-import server/scenarios { TestClient }
+import server/scenarios { TestClient, wait }
 import ../share/answers { Outcome }
 import ../share/cutoffs { Hours, Needs }
 import ../share/recovery { Details, Fate }
@@ -18,6 +18,8 @@ import ./skippers { Contact, Listed }
 pub fn march(day_and_time: Str) -> Moment {
   time.parse("2027-03-{day_and_time}:00Z") else panic("that isn't a day and a time")
 }
+
+pub fn wait_until(day_and_time: Str) { wait(march(day_and_time) - Clock.now()) }
 
 pub fn lead() -> TestClient { invited("Lena", :lead).0 }
 pub fn pilot() -> TestClient { invited("Piet", :pilot).0 }
@@ -46,6 +48,15 @@ pub fn list_skipper(by: TestClient, recovery_id: Str, skipper: Contact) -> Text 
 pub fn skipper_on(viewer: TestClient, recovery_id: Str, id: Str) -> Skipper {
   sheet = viewer.send(Server.sheets.one(recovery_id))
   copy (sheet.skippers.first_where(skipper => skipper.id == id) else panic("not on the sheet"))
+}
+
+// Saves the skipper's edit form, from a screen that was drawn just now.
+pub fn edit_skipper(by: TestClient, recovery_id: Str, id: Str, change: fn(edit Contact)) {
+  Skipper { profile, phone, .. } = skipper_on(by, recovery_id, id)
+  was = Contact { profile, phone: phone else "" }
+  var typed = copy was
+  change(edit typed)
+  _ = by.send(Server.skippers.update(recovery_id, id, Edit.of(was, typed)))
 }
 
 pub fn log_call(by: TestClient, recovery_id: Str, id: Str, outcome: Outcome) {
@@ -94,5 +105,17 @@ pub fn three_skippers(by: TestClient) -> Fixture {
     sam: list_skipper(by, id, contact("Sam", "Kestrel", 4.5, 4.5)),  // Tuesday at 12:00
     ivar: list_skipper(by, id, contact("Ivar", "Havsula", 32, 2)),   // Monday at 11:00
     morag: list_skipper(by, id, contact("Morag", "Petrel", 3, 15)),  // Tuesday at 03:00
+  }
+}
+
+pub data Pair { id: Text, morag: Text, sam: Text }
+
+// Opens a recovery with a slow boat and a quick one.
+pub fn morag_and_sam(by: TestClient) -> Pair {
+  id = open_selkie(by)
+  Pair {
+    id,
+    morag: list_skipper(by, id, contact("Morag", "Petrel", 12, 10)),  // Monday at 23:00
+    sam: list_skipper(by, id, contact("Sam", "Kestrel", 1, 4)),       // Tuesday at 16:00
   }
 }

@@ -1,0 +1,130 @@
+// When the confirmed boat casts off, and so when it's due alongside.
+import test_tabs { BrowserTab, css, in_row }
+import server/scenarios { TestClient, kill, start }
+import ../share/cutoffs { Hours }
+import ./main { play }
+import ./team {
+  Pair, confirm_boat, edit_skipper, lead, log_call, march, morag_and_sam, pilot, releasing,
+  set_deadline, wait_until,
+}
+
+with scenarios, test_tabs
+
+// Morag is confirmed at 09:00, so she's due on Tuesday at 07:00. Then ten hours pass.
+fn monday_evening(by: TestClient) -> Pair {
+  selkie = morag_and_sam(by)
+  confirm_boat(by, selkie.id, selkie.morag)
+  wait_until("01 19:00")
+  selkie
+}
+
+fn set_notice(by: TestClient, recovery_id: Str, id: Str, notice: Hours) {
+  edit_skipper(by, recovery_id, id, typed => { typed.profile.needs.notice = notice })
+}
+
+fn cut_notice_to_half_an_hour(by: TestClient) -> Pair {
+  selkie = monday_evening(by)
+  set_deadline(by, selkie.id, march("02 06:00"))
+  set_notice(by, selkie.id, selkie.morag, 0.5)
+  selkie
+}
+
+fn open_sheet(viewer: TestClient, selkie: Pair) -> BrowserTab {
+  viewer.open_tab("/recoveries/{selkie.id}")
+}
+
+fn headline(tab: BrowserTab) -> Text { tab.texts(css(".verdict b")).join("") }
+fn alongside(tab: BrowserTab) -> Text { tab.texts(css(".booked .cutoff")).join("") }
+
+test "a boat that's told to go at once is still late, if its trip is longer than the time left" {
+  play(() => {
+    (lena, piet) = (lead(), pilot())
+    selkie = monday_evening(lena)
+    set_deadline(lena, selkie.id, march("02 01:00"))
+    tab = open_sheet(piet, selkie)
+    tab.click("More for Morag")
+    tab.click("Edit details or hours")
+    tab.type("Hours of notice", "0")
+    tab.click("Save")
+    expect headline(tab) == "Petrel would arrive too late."
+    expect alongside(tab) == "Alongside by Tue 2 Mar, 05:00 4 h too late"
+    expect tab.texts(css(".final dd"))[1..] == ["Mon 1 Mar, 20:00", "Sam, Kestrel"]
+
+    tab.visit("/")
+    expect headline(tab) == "Petrel would arrive too late."
+    expect tab.texts(css(".arrival dd"))[1] == "Tue 2 Mar, 05:00"
+  })
+}
+
+test "a shorter notice counts from when it's saved, even after a restart" {
+  play(() => {
+    lena = lead()
+    selkie = cut_notice_to_half_an_hour(lena)
+    if each(false, true) {
+      kill()
+      wait_until("01 19:10")
+      start([])
+    }
+
+    tab = open_sheet(lena, selkie)
+    expect tab.texts(css(".verdict"))
+      == ["Petrel is confirmed. Morag has time to reach the glider."]
+    expect alongside(tab) == "Alongside by Tue 2 Mar, 05:30 29 min to spare"
+  })
+}
+
+test "a longer notice counts from when it's saved too" {
+  play(() => {
+    lena = lead()
+    selkie = monday_evening(lena)
+    set_notice(lena, selkie.id, selkie.morag, 13)
+    expect alongside(open_sheet(lena, selkie))
+      == "Alongside by Tue 2 Mar, 18:00 2 h 59 min to spare"
+  })
+}
+
+test "a fresh yes starts a changed notice again" {
+  play(() => {
+    lena = lead()
+    selkie = cut_notice_to_half_an_hour(lena)
+    wait_until("01 19:15")
+    log_call(lena, selkie.id, selkie.morag, :maybe)
+    wait_until("01 20:30")
+    log_call(lena, selkie.id, selkie.morag, :yes)
+    tab = open_sheet(lena, selkie)
+    expect headline(tab) == "Petrel would arrive too late."
+    expect alongside(tab) == "Alongside by Tue 2 Mar, 07:00 1 h too late"
+  })
+}
+
+test "a released skipper has a cutoff again, and a new confirmation starts their notice" {
+  play(() => {
+    lena = lead()
+    selkie = cut_notice_to_half_an_hour(lena)
+    wait_until("01 19:15")
+    lena.send(releasing(lena, selkie.id, false))
+    tab = open_sheet(lena, selkie)
+    expect tab.texts(in_row("Morag", css(".cutoff b"))) == ["Mon 1 Mar, 19:30"]
+    wait_until("01 19:20")
+    confirm_boat(lena, selkie.id, selkie.morag)
+    tab.reload()
+    expect alongside(tab) == "Alongside by Tue 2 Mar, 05:50 9 min to spare"
+  })
+}
+
+test "new travel hours, a new number and another skipper's notice don't move casting off" {
+  play(() => {
+    lena = lead()
+    selkie = monday_evening(lena)
+    edit_skipper(lena, selkie.id, selkie.morag, typed => {
+      typed.profile.needs.travel = 11
+      typed.phone = "+44 7700 900456"
+    })
+
+    tab = open_sheet(lena, selkie)
+    expect tab.texts(css(".cutoff b")) == ["Tue 2 Mar, 08:00", "Tue 2 Mar, 16:00"]
+    set_notice(lena, selkie.id, selkie.sam, 2)
+    tab.reload()
+    expect tab.texts(css(".cutoff b")) == ["Tue 2 Mar, 08:00", "Tue 2 Mar, 15:00"]
+  })
+}
