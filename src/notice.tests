@@ -1,8 +1,11 @@
 // When the confirmed boat casts off, and so when it's due alongside.
 import test_tabs { BrowserTab, css, in_row }
-import server/scenarios { TestClient, kill, start }
-import ../share/cutoffs { Hours }
+import server/scenarios { TestClient, kill, start, wait }
+import ../share/answers { Outcome }
+import ../share/cutoffs { Hours, Hundredths }
+import ../share/outlook
 import ./main { play }
+import ./sheets
 import ./team {
   Pair, confirm_boat, edit_skipper, lead, log_call, march, morag_and_sam, pilot, releasing,
   set_deadline, wait_until,
@@ -126,5 +129,61 @@ test "new travel hours, a new number and another skipper's notice don't move cas
     set_notice(lena, selkie.id, selkie.sam, 2)
     tab.reload()
     expect tab.texts(css(".cutoff b")) == ["Tue 2 Mar, 08:00", "Tue 2 Mar, 15:00"]
+  })
+}
+
+// ## Any order of events
+
+type WholeHours = Int where 0 <= it <= 16
+type Step = notice(WholeHours) | travel(WholeHours) | port | call(Outcome) | confirm_again
+type Steps = List<Step> where it.size <= 10
+
+// An hour passes before each step. The deadline is at half past, so no arrival ties with it.
+test "the boat is due when its skipper's latest promise says, and only then is all well" (
+  steps: Steps,
+) {
+  set_time_limit(120s)
+  play(() => {
+    (lena, deadline) = (lead(), march("02 07:30"))
+    Pair { id, morag, .. } = morag_and_sam(lena)
+    set_deadline(lena, id, deadline)
+    confirm_boat(lena, id, morag)
+    var now = march("01 09:00"), casts_off = march("01 21:00")
+    var notice = 12, travel = 10, is_willing = true
+    for step in steps {
+      wait(1h)
+      now += 1h
+      match step {
+        :notice(hours) => {
+          set_notice(lena, id, morag, Hundredths.units(hours * 100))
+          if hours != notice { casts_off = now + 1h * hours }
+          notice = hours
+        }
+        :travel(hours) => {
+          edit_skipper(lena, id, morag, typed => {
+            typed.profile.needs.travel = Hundredths.units(hours * 100)
+          })
+
+          travel = hours
+        }
+        :port => edit_skipper(lena, id, morag, typed => { typed.profile.port = "{now}" })
+        :call(outcome) => {
+          log_call(lena, id, morag, outcome)
+          if outcome is :yes and not is_willing { casts_off = now + 1h * notice }
+          if outcome is :yes | :maybe | :refused { is_willing = outcome is :yes }
+        }
+        :confirm_again => if is_willing and now + 1h * (notice + travel) < deadline {
+          lena.send(releasing(lena, id, false))
+          confirm_boat(lena, id, morag)
+          casts_off = now + 1h * notice
+        }
+      }
+
+      sheet = lena.send(Server.sheets.one(id))
+      (some(booking), some(boat)) = (sheet.booking, sheet.booked()) else panic("no boat")
+      due = casts_off + 1h * travel
+      expect boat.profile.needs.arrival(booking.start(boat)).round_down(1m) == due
+      expect (outlook.of(sheet, now) is :covered(_)) == (is_willing and due < deadline)
+    }
   })
 }
