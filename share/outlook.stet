@@ -20,6 +20,7 @@ pub fn of(sheet: Sheet, now: Moment) -> Outlook {
       and boat.answer == :yes
       and booking.at <= boat.cutoff(sheet.deadline)
       and (boat.said_yes_at else booking.at) <= boat.cutoff(sheet.deadline)
+      and (boat.notice_changed_at else booking.at) <= boat.cutoff(sheet.deadline)
       and now <= sheet.deadline
   }
 

@@ -2,7 +2,7 @@
 // share none of their checks, so that one slip can't loosen both.
 import server/saved_state { Tx }
 import ./roles { Role }
-import ./state { State }
+import ./state { Booking, Listing, State }
 
 // ## Who may change what
 
@@ -63,6 +63,30 @@ pub fn confirmed_skipper_is_listed(before: State, after: State) -> Bool {
     listing = later else return false
     listing.profile.name == was.profile.name and listing.profile.boat == was.profile.boat
   })
+}
+
+// A new notice or a fresh yes is a promise that's made now, so it can't have a boat leaving in the
+// past. Nothing else is a promise, so nothing else moves the moment of casting off.
+pub fn notice_runs_from_latest_promise(before: State, after: State, tx: Tx) -> Bool {
+  after.listings.all_changes(before.listings, (key, earlier, later) => {
+    (some(was), some(listing)) = (earlier, later) else return true
+    booking = before.recoveries.get(key.0)?.booking else return true
+    if booking.skipper_id != key.1 { return true }
+
+    (old_start, new_start) = (notice_start(booking, was), notice_start(booking, listing))
+    is_promise = listing.profile.needs.notice != was.profile.needs.notice
+      or (listing.answer == :yes and was.answer != :yes)
+
+    // The old start is only later than now if the server's clock has been set back.
+    if is_promise { tx.now <= new_start <= max(tx.now, old_start) } else { new_start == old_start }
+  })
+}
+
+fn notice_start(booking: Booking, listing: Listing) -> Moment {
+  max(
+    booking.at,
+    max(listing.said_yes_at else booking.at, listing.notice_changed_at else booking.at),
+  )
 }
 
 // ## The log

@@ -32,6 +32,7 @@ pub data Listing {
   profile: Profile,
   answer: Answer = :not_called,
   said_yes_at: Moment? = none,
+  notice_changed_at: Moment? = none,
   last_call: Call? = none,
 }
 
@@ -119,6 +120,12 @@ pub State is saved_state.Stored {
       rules.confirmed_skipper_is_listed(before, after),
     )
     proved require kept_listed
+
+    kept_notice = tx.keeps_rule(
+      "the confirmed skipper's notice runs from their latest promise",
+      rules.notice_runs_from_latest_promise(before, after, tx),
+    )
+    proved require kept_notice
 
     kept_closed = tx.keeps_rule(
       "a closed recovery doesn't change until it's reopened",

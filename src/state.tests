@@ -23,7 +23,11 @@ fn sample() -> State {
   saved.listings.insert(("selkie", "sam"), Listing { ..needing(1, 1), answer: :refused })
   saved.log.insert(("selkie", "1"), entry_by("bo"))
 
-  saved.recoveries.insert("booked", Recovery { ..selkie(), booking: booking_of("morag") })
+  saved.recoveries.insert("booked", Recovery {
+    ..selkie(),
+    booking: Booking { ..booking_of("morag"), at: noon - 1h },
+  })
+
   for id in ["morag", "ivar"] { saved.listings.insert(("booked", id), needing(1, 1)) }
 
   saved.recoveries.insert("closed", Recovery {
@@ -122,9 +126,25 @@ test "the confirmed skipper stays on the sheet, under the same name and boat" {
     .contains("on the sheet")
 
   renamed = Listing { profile: Profile { ..needing(1, 1).profile, boat: "Tern" } }
-  expect broken_if_logged(:pilot, db => db.listings.put(("booked", "morag"), needing(2, 2))) == ""
+  expect broken_if_logged(:pilot, db => db.listings.put(("booked", "morag"), needing(1, 2))) == ""
   expect broken_if_logged(:pilot, db => db.listings.put(("booked", "morag"), renamed))
     .contains("same name")
+}
+
+fn broken_by_confirmed(listing: Listing) -> Text {
+  broken_if_logged(:pilot, db => db.listings.put(("booked", "morag"), listing))
+}
+
+test "the confirmed skipper's notice runs from their latest promise" {
+  (rule, sooner, willing) =
+    ("latest promise", needing(0, 1), Listing { ..needing(1, 1), answer: :yes })
+  expect broken_by_confirmed(Listing { ..sooner, notice_changed_at: noon }) == ""
+  expect broken_by_confirmed(Listing { ..willing, said_yes_at: noon }) == ""
+  expect broken_by_confirmed(each(sooner, needing(2, 1), willing)).contains(rule)
+  expect broken_by_confirmed(Listing { ..sooner, notice_changed_at: noon + each(-1m, 1m) })
+    .contains(rule)
+  expect broken_by_confirmed(Listing { ..needing(1, 2), notice_changed_at: noon }).contains(rule)
+  expect broken_if_logged(:pilot, db => db.listings.put(("booked", "ivar"), sooner)) == ""
 }
 
 test "a closed recovery doesn't change until it's reopened" {
