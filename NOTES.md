@@ -1,13 +1,7 @@
 # Notes
 
 ## Open questions
-The brief leaves these open. Each says what the app does today.
-
-- **Can a confirmed boat be replaced?** "Only one boat" is taken to mean one at a time. Boats break down, so a lead can release the confirmed one, with a reason, and then confirm another whose cutoff hasn't passed.
-- **Does a yes have to be logged before the lead confirms?** No, since the lead may be the one on the phone, with a minute to spare. Confirming counts as the yes. A yes that a pilot logs holds nothing, and runs out at the cutoff unless a lead confirms it.
-- **What if the deadline moves earlier after a boat is confirmed?** The move is accepted, since the battery doesn't wait. The boat stays confirmed, and the sheet warns if it would now arrive too late.
-- **When does a confirmed skipper's notice start?** When they're confirmed. If they then say maybe or refuse, the boat stays confirmed, with a warning, until a lead releases it. If they come back with a yes, their notice starts again from that call.
-- **Is there one lead, or several?** Several, since a recovery runs across shifts. Any lead may act on any recovery. One server is for one team.
+There are none.
 
 ## Rules that must always hold
 ### Who may see and do what
@@ -30,6 +24,14 @@ The brief leaves these open. Each says what the app does today.
 8. The sheet never says that all is well when the confirmed boat would be late, or its skipper has gone back on their yes.
 9. Every change to a recovery or its skippers is in its log, under the name of whoever made it. Nothing in the log is ever edited or removed.
 10. A closed recovery doesn't change until a lead reopens it, and no recovery is ever deleted.
+11. Changing the confirmed skipper's notice never has the boat casting off before that change was saved, by the server's clock. No other edit moves the moment of casting off, and travel is always the whole trip from then.
+
+## Settled by the owner
+- **A confirmed boat can be replaced.** "Only one boat" means one at a time. A lead can release the confirmed one, with a reason, and then confirm another whose cutoff hasn't passed.
+- **A yes doesn't have to be logged before the lead confirms.** Confirming counts as the yes. A yes that a pilot logs holds nothing, and runs out at the cutoff unless a lead confirms it.
+- **The deadline can move earlier after a boat is confirmed.** The boat stays confirmed, and the sheet warns if it would now arrive too late.
+- **A confirmed skipper's notice runs from the latest of** their confirmation, a fresh yes, and a change to their notice, up or down. If they say maybe or refuse, the boat stays confirmed, with a warning, until a lead releases it. A yes after that is a fresh one.
+- **There are several leads,** and any lead may act on any recovery. One server is for one team.
 
 ## Other rules that a user would notice
 - A boat can be confirmed at the very moment of its cutoff.

@@ -15,8 +15,11 @@ pub data Sheet {
 
 pub data Booking { skipper_id: Text, at: Moment, lead: Text }
 
-// When the confirmed skipper's notice began. If they pulled out and came back, it began again.
-pub fn Booking.start(self, boat: Skipper) -> Moment { max(@at, boat.said_yes_at else @at) }
+// When the confirmed skipper's notice began. It begins again if they pull out and come back, or if
+// it's changed.
+pub fn Booking.start(self, boat: Skipper) -> Moment {
+  max(@at, max(boat.said_yes_at else @at, boat.notice_changed_at else @at))
+}
 
 // A closed sheet's clock has stopped.
 pub fn Sheet.as_of(self, now: Moment) -> Moment { @ending?.at else now }

@@ -38,6 +38,7 @@ fn skipper_of(db: State, user: User, recovery_id: Str, id: Str) -> Skipper {
     profile: saved.profile,
     answer: saved.answer,
     said_yes_at: saved.said_yes_at,
+    notice_changed_at: saved.notice_changed_at,
     last_call: saved.last_call.map(call => {
       Call { at: call.at, caller: account.name_of(db, call.caller_id), report: call.report }
     }),

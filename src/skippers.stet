@@ -43,7 +43,15 @@ export mutation update(
   is_renamed = (contact.profile.name, contact.profile.boat) != (was.profile.name, was.profile.boat)
   if is_renamed { check_not_confirmed(recovery, id, saved.profile) }
   check_not_listed(db, recovery_id, contact.profile, except: id)
-  db.listings.put((recovery_id, id), Listing { ..saved, profile: contact.profile })
+
+  is_new_notice = contact.profile.needs.notice != was.profile.needs.notice
+  notice_changed_at: Moment? = if is_new_notice { tx.now } else { saved.notice_changed_at }
+  db.listings.put((recovery_id, id), Listing {
+    ..saved,
+    profile: contact.profile,
+    notice_changed_at,
+  })
+
   db.phones.put((recovery_id, id), Private(access.phone_owner, contact.phone))
   logbook.record(edit db, edit tx, recovery_id, :corrected(was.profile, contact.profile))
   contact
