@@ -6,7 +6,7 @@ pub type Deadline = Moment where it.micros() >= 0, "That time has already passed
 pub type Hundredths = Decimal(2)
 pub type Hours = Hundredths where 0 <= it <= 720, "Enter from 0 to 720 hours, such as 1.5."
 
-pub fn length(hours: Hours) -> Duration { 36s * hours.units }
+fn length(hours: Hours) -> Duration { 36s * hours.units }
 
 // What a skipper needs once they've said yes: notice to cast off, and travel to reach the glider.
 pub data Needs { notice: Hours, travel: Hours }
@@ -18,10 +18,9 @@ pub fn Needs.cutoff(self, deadline: Deadline) -> Moment {
   deadline - length(@notice) - length(@travel)
 }
 
-// When the boat reaches the glider, if its skipper is told to go at `asked_at`.
-pub fn Needs.arrival(self, asked_at: Moment) -> Moment {
-  asked_at + length(@notice) + length(@travel)
-}
+// When the boat casts off, and when it reaches the glider, if it's told to go at `asked_at`.
+pub fn Needs.departure(self, asked_at: Moment) -> Moment { asked_at + length(@notice) }
+pub fn Needs.arrival(self, asked_at: Moment) -> Moment { @departure(asked_at) + length(@travel) }
 
 // The cutoff itself is still in time.
 pub fn Needs.is_in_time(self, asked_at: Moment, deadline: Deadline) -> Bool {

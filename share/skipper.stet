@@ -20,7 +20,7 @@ pub data Skipper {
   key id: Text,
   profile: Profile,
   answer: Answer = :not_called,
-  said_yes_at: Moment? = none,  // This is when a call last turned their answer into a yes.
+  said_yes_at: Moment? = none,        // This is when a call last turned their answer into a yes.
   notice_changed_at: Moment? = none,  // This is when an edit last changed their hours of notice.
   last_call: Call? = none,
   phone: Phone? = none,  // This is none for someone who may not see it.

@@ -36,6 +36,12 @@ fn open_sheet(viewer: TestClient, selkie: Pair) -> BrowserTab {
   viewer.open_tab("/recoveries/{selkie.id}")
 }
 
+fn open_form(tab: BrowserTab, name: Str) {
+  tab.click("More for {name}")
+  tab.click("Edit details or hours")
+}
+
+fn preview(tab: BrowserTab) -> Text { tab.texts(css(".preview")).join("") }
 fn headline(tab: BrowserTab) -> Text { tab.texts(css(".verdict b")).join("") }
 fn alongside(tab: BrowserTab) -> Text { tab.texts(css(".booked .cutoff")).join("") }
 
@@ -45,9 +51,11 @@ test "a boat that's told to go at once is still late, if its trip is longer than
     selkie = monday_evening(lena)
     set_deadline(lena, selkie.id, march("02 01:00"))
     tab = open_sheet(piet, selkie)
-    tab.click("More for Morag")
-    tab.click("Edit details or hours")
+    open_form(tab, "Morag")
     tab.type("Hours of notice", "0")
+    expect preview(tab)
+      == "Casting off Mon 1 Mar, 19:00. Alongside by Tue 2 Mar, 05:00, 4 h too late."
+    expect tab.count(css(".preview.danger")) == 1
     tab.click("Save")
     expect headline(tab) == "Petrel would arrive too late."
     expect alongside(tab) == "Alongside by Tue 2 Mar, 05:00 4 h too late"
@@ -129,6 +137,50 @@ test "new travel hours, a new number and another skipper's notice don't move cas
     set_notice(lena, selkie.id, selkie.sam, 2)
     tab.reload()
     expect tab.texts(css(".cutoff b")) == ["Tue 2 Mar, 08:00", "Tue 2 Mar, 15:00"]
+  })
+}
+
+test "the confirmed skipper's form gives the rules and their trip, and a backup's gives a cutoff" {
+  play(() => {
+    lena = lead()
+    tab = open_sheet(lena, monday_evening(lena))
+    open_form(tab, "Morag")
+    expect tab.texts(css(".trip-rules")) == [
+      "A changed notice counts from the moment you save it. No other edit moves when they cast off. Travel is the whole trip from casting off, and not what's left of it.",
+    ]
+
+    tab.type("Hours of notice", "13")
+    expect preview(tab).starts_with("Casting off Tue 2 Mar, 08:00. Alongside by Tue 2 Mar, 18:00,")
+    tab.type("Hours of notice", "")
+    expect preview(tab) == "" and tab.count(css(".trip-rules")) == 1
+    tab.type("Hours of notice", "12.0")
+    tab.type("Hours of travel", "11")
+    expect preview(tab)
+      == "Casting off Mon 1 Mar, 21:00. Alongside by Tue 2 Mar, 08:00, 12 h 59 min to spare."
+    expect tab.count(css(".preview.danger")) == 0
+    tab.click("Cancel")
+
+    open_form(tab, "Sam")
+    tab.type("Hours of notice", "2")
+    expect preview(tab) == "Their cutoff is Tue 2 Mar, 15:00, in 19 h 59 min."
+    expect tab.count(css(".trip-rules")) == 0
+  })
+}
+
+test "a new notice that's left unsaved casts off later as the clock runs, until it's too late" {
+  play(() => {
+    lena = lead()
+    selkie = monday_evening(lena)
+    set_deadline(lena, selkie.id, march("02 05:10"))
+    tab = open_sheet(lena, selkie)
+    open_form(tab, "Morag")
+    tab.type("Hours of notice", "0")
+    expect preview(tab).ends_with("05:00, 9 min to spare.")
+    wait(15m)
+    expect preview(tab)
+      == "Casting off Mon 1 Mar, 19:15. Alongside by Tue 2 Mar, 05:15, 5 min too late."
+    tab.click("Save")
+    expect alongside(tab) == "Alongside by Tue 2 Mar, 05:15 5 min too late"
   })
 }
 

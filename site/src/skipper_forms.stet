@@ -1,7 +1,7 @@
 // The forms in which a pilot lists a skipper and corrects one.
 import editing { Draft }
 import ../../share/cutoffs { Deadline, Needs }
-import ../../share/sheet { Sheet }
+import ../../share/sheet { Booking, Sheet }
 import ../../share/skipper { Skipper }
 import ../../src/directory { Known }
 import ../../src/skippers { Contact }
@@ -33,7 +33,8 @@ pub view AddSkipperForm(sheet: Sheet, on.close) {
         on.close()
       }
     >
-      <ContactFields contact={edit @draft} deadline={sheet.deadline}/>
+      <ContactFields contact={edit @draft}/>
+      <CutoffPreview needs={@draft.profile.needs.value()} deadline={sheet.deadline}/>
       <Buttons submit="Add to the sheet" on.cancel={on.close()}/>
     </form>
   </FormDialog>
@@ -51,13 +52,23 @@ pub view EditSkipperForm(sheet: Sheet, skipper: Skipper, on.close) {
         on.close()
       }
     >
-      <ContactFields contact={edit @draft} deadline={sheet.deadline}/>
+      <ContactFields contact={edit @draft}/>
+      if sheet.is_booked(skipper) and sheet.booking is some(booking) {
+        <TripPreview
+          needs={@draft.profile.needs.value()}
+          boat={skipper}
+          booking={booking}
+          deadline={sheet.deadline}
+        />
+      } else {
+        <CutoffPreview needs={@draft.profile.needs.value()} deadline={sheet.deadline}/>
+      }
       <Buttons submit="Save" on.cancel={on.close()}/>
     </form>
   </FormDialog>
 }
 
-view ContactFields(edit contact: Draft<Contact>, deadline: Deadline) {
+view ContactFields(edit contact: Draft<Contact>) {
   <div class="pairs">
     <Field label="Skipper" value={edit @contact.profile.name} required autocomplete="off"/>
     <Field label="Boat" value={edit @contact.profile.boat} required autocomplete="off"/>
@@ -77,7 +88,6 @@ view ContactFields(edit contact: Draft<Contact>, deadline: Deadline) {
       required
     />
   </div>
-  <CutoffPreview needs={@contact.profile.needs.value()} deadline={deadline}/>
 }
 
 view CutoffPreview(needs: Needs?, deadline: Deadline) {
@@ -89,6 +99,26 @@ view CutoffPreview(needs: Needs?, deadline: Deadline) {
   } else {
     <p class="alert preview">
       "Notice runs from their yes to casting off, and travel from there to the glider."
+    </p>
+  }
+}
+
+// What the confirmed boat's times would be if these hours were saved now.
+view TripPreview(needs: Needs?, boat: Skipper, booking: Booking, deadline: Deadline) {
+  <p class="trip-rules muted">
+    "A changed notice counts from the moment you save it. No other edit moves when they cast off. "
+    "Travel is the whole trip from casting off, and not what's left of it."
+  </p>
+  if needs is some(needed) {
+    start = if needed.notice == boat.profile.needs.notice {
+      booking.start(boat)
+    } else {
+      booking.start(Skipper { ..boat, notice_changed_at: clock.now })
+    }
+
+    arrival = needed.arrival(start)
+    <p class="alert preview" class.danger={not needed.is_in_time(start, deadline)}>
+      "Casting off {times.day_and_time(needed.departure(start))}. Alongside by {times.day_and_time(arrival)}, {times.margin(arrival, deadline)}."
     </p>
   }
 }

@@ -70,11 +70,9 @@ view Arrival(at: Moment, deadline: Moment) {
   <div class="cutoff">
     <small>"Alongside by"</small>
     <b>{times.day_and_time(at)}</b>
-    if at <= deadline {
-      <span class="success">"{times.span(deadline - at)} to spare"</span>
-    } else {
-      <span class="danger">"{times.span(at - deadline)} too late"</span>
-    }
+    <span class={if at <= deadline { "success" } else { "danger" }}>
+      {times.margin(at, deadline)}
+    </span>
   </div>
 }
 

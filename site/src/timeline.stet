@@ -1,5 +1,4 @@
 // The bars on the call sheet. They all run from now to the deadline, so they can be compared.
-import ../../share/cutoffs
 import ../../share/cutoffs { Needs }
 import ./clock
 import ./times
@@ -13,7 +12,7 @@ fn percent(at: Moment, now: Moment, deadline: Moment) -> F64 {
 // `starts` is when the skipper's notice begins, which is at their cutoff unless they're confirmed.
 // The row says all of this in words too.
 pub view Bar(needs: Needs, starts: Moment, deadline: Moment) {
-  live casts_off = starts + cutoffs.length(needs.notice)
+  live casts_off = needs.departure(starts)
 
   <div class="bar" aria-hidden="true">
     <Part kind="asking" from={clock.now} to={starts} deadline={deadline}/>

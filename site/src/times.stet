@@ -64,6 +64,15 @@ pub fn shift(was: Moment, now: Moment) -> Text {
   if now < was { "{span(was - now)} earlier" } else { "{span(now - was)} later" }
 }
 
+// Such as "3 h to spare" or "20 min too late".
+pub fn margin(arrival: Moment, deadline: Moment) -> Text {
+  if arrival <= deadline {
+    "{span(deadline - arrival)} to spare"
+  } else {
+    "{span(arrival - deadline)} too late"
+  }
+}
+
 // For something that has happened, even if the page's clock hasn't caught up with it.
 pub fn ago(at: Moment, now: Moment) -> Text {
   if now - at < 1m { "just now" } else { from_now(at, now) }
