@@ -51,6 +51,11 @@ test "a boat that's told to go at once is still late, if its trip is longer than
     selkie = monday_evening(lena)
     set_deadline(lena, selkie.id, march("02 01:00"))
     tab = open_sheet(piet, selkie)
+    expect tab.has_text(
+      css(".verdict"),
+      "To record an earlier start, edit their notice to the hours from now until they cast off.",
+    )
+
     open_form(tab, "Morag")
     tab.type("Hours of notice", "0")
     expect preview(tab)

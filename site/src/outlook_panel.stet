@@ -80,7 +80,7 @@ fn verdict_on(sheet: Sheet, now: Moment) -> Verdict {
     :boat_late(boat) => (
       :alarm,
       "{boat.profile.boat} would arrive too late.",
-      "Things have changed since it was confirmed. Ask {boat.profile.name} to go sooner, or release the boat.",
+      "Things have changed since it was confirmed. Ask {boat.profile.name} to go sooner, or release the boat. To record an earlier start, edit their notice to the hours from now until they cast off.",
     )
     :boat_in_doubt(boat) => (
       :alarm,
