@@ -1,0 +1,93 @@
+// A refusal stands until a later call changes it, however the sheet is tidied.
+import test_tabs { css }
+import server/scenarios { TestClient }
+import ./account { signed_in }
+import ./logbook
+import ./main { play }
+import ./team {
+  confirm_boat, contact, edit_skipper, lead, list_skipper, log_call, morag_and_sam, pilot,
+  releasing, removing, skipper_on,
+}
+
+with scenarios, test_tabs
+
+const morag_stays = "Morag has refused, and stays on the sheet so that the next shift knows. If they've changed their mind, log that call first."
+
+fn log_size(viewer: TestClient, recovery_id: Str) -> Int {
+  viewer.send(Server.logbook.entries(recovery_id)).size
+}
+
+test "nobody can take off, list again or confirm a skipper who has refused, until they say maybe" {
+  play(() => {
+    (lena, piet, admin) = (lead(), pilot(), signed_in("admin"))
+    selkie = morag_and_sam(lena)
+    from_old_screen = removing(piet, selkie.id, selkie.morag)
+    log_call(piet, selkie.id, selkie.morag, :refused)
+    if each(false, true) { log_call(piet, selkie.id, selkie.morag, :no_answer) }
+
+    logged = log_size(lena, selkie.id)
+    for person in [copy piet, copy lena, admin] {
+      expect person.send(removing(person, selkie.id, selkie.morag)) fails e
+        and e.message == morag_stays
+      expect person.send(from_old_screen) fails e and e.message == morag_stays
+    }
+
+    expect list_skipper(piet, selkie.id, contact("morag", "PETREL", 12, 10)) fails e
+      and e.message == "Morag of Petrel is already on this sheet."
+    expect confirm_boat(lena, selkie.id, selkie.morag) fails e
+      and e.message.starts_with("Morag has refused.")
+    expect log_size(lena, selkie.id) == logged
+
+    log_call(piet, selkie.id, selkie.morag, :maybe)
+    piet.send(removing(piet, selkie.id, selkie.morag))
+  })
+}
+
+test "a release that counts as a refusal keeps the skipper on the sheet, out of the running" {
+  play(() => {
+    lena = lead()
+    selkie = morag_and_sam(lena)
+    confirm_boat(lena, selkie.id, selkie.sam)
+    lena.send(releasing(lena, selkie.id, true))
+    expect lena.send(removing(lena, selkie.id, selkie.sam)) fails e
+      and e.message.starts_with("Sam has refused,")
+    tab = lena.open_tab("/recoveries/{selkie.id}")
+    expect tab.texts(css(".skipper h3, .divider")) == ["Morag", "Out of the running", "Sam"]
+    expect tab.texts(css(".final dd"))[1..] == ["Mon 1 Mar, 23:00", "Morag, Petrel"]
+  })
+}
+
+test "the page offers to edit a skipper who has refused, but not to take them off" {
+  play(() => {
+    (lena, piet) = (lead(), pilot())
+    selkie = morag_and_sam(lena)
+    log_call(piet, selkie.id, selkie.morag, :refused)
+    tab = piet.open_tab("/recoveries/{selkie.id}")
+    tab.click("More for Morag")
+    expect not tab.is_visible("Take off the sheet")
+    tab.click("Edit details or hours")
+    tab.type("Home port", "Mallaig")
+    tab.type("Hours of notice", "1")
+    tab.click("Save")
+    expect tab.texts(css(".out .answer, .out .needs")) == ["Refused", "1 h notice + 10 h travel"]
+
+    log_call(piet, selkie.id, selkie.morag, :maybe)
+    tab.reload()
+    tab.click("More for Morag")
+    expect tab.is_visible("Take off the sheet")
+  })
+}
+
+test "a pilot who's removing a skipper just as they refuse is told why they stay" {
+  play(() => {
+    lena = lead()
+    selkie = morag_and_sam(lena)
+    tab = pilot().open_tab("/recoveries/{selkie.id}")
+    tab.click("More for Morag")
+    tab.click("Take off the sheet")
+    log_call(lena, selkie.id, selkie.morag, :refused)
+    tab.click("Remove")
+    expect tab.has_text(css("body"), morag_stays)
+    expect skipper_on(lena, selkie.id, selkie.morag).answer is :refused
+  })
+}
