@@ -89,6 +89,17 @@ fn notice_start(booking: Booking, listing: Listing) -> Moment {
   )
 }
 
+// ## Refusals
+
+pub fn refusals_stand(before: State, after: State, tx: Tx) -> Bool {
+  after.listings.all_changes(before.listings, (_, earlier, later) => {
+    if earlier?.answer != :refused { return true }
+    listing = later else return false
+    listing.answer == :refused
+      or (listing.last_call is some(call) and call.at == tx.now and call.report.outcome is :maybe | :yes)
+  })
+}
+
 // ## The log
 
 pub fn log_is_honest(before: State, after: State, tx: Tx) -> Bool {

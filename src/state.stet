@@ -127,6 +127,12 @@ pub State is saved_state.Stored {
     )
     proved require kept_notice
 
+    kept_refusal = tx.keeps_rule(
+      "a refusal stays on the sheet until a later call changes it",
+      rules.refusals_stand(before, after, tx),
+    )
+    proved require kept_refusal
+
     kept_closed = tx.keeps_rule(
       "a closed recovery doesn't change until it's reopened",
       rules.closed_recoveries_rest(before, after),

@@ -1,6 +1,7 @@
 // These tests break each rule in `State.rules` on purpose. The mutations never do, so nothing else
 // would notice if a rule were weakened or removed.
 
+import ../share/answers { Outcome }
 import ../share/cutoffs { Hours, Needs }
 
 const noon = Moment.from_seconds(1_800_000_000)
@@ -145,6 +146,25 @@ test "the confirmed skipper's notice runs from their latest promise" {
     .contains(rule)
   expect broken_by_confirmed(Listing { ..needing(1, 2), notice_changed_at: noon }).contains(rule)
   expect broken_if_logged(:pilot, db => db.listings.put(("booked", "ivar"), sooner)) == ""
+}
+
+fn broken_by_sam(listing: Listing) -> Text {
+  broken_if_logged(:admin, db => db.listings.put(("selkie", "sam"), listing))
+}
+
+fn wavering_after(outcome: Outcome, at: Moment = noon) -> Listing {
+  last_call = Call { at, caller_id: "ann", report: Report { outcome } }
+  Listing { ..needing(1, 1), answer: :maybe, last_call }
+}
+
+test "a refusal stays on the sheet until a later call changes it" {
+  rule = "a refusal stays"
+  expect broken_by_sam(Listing { ..needing(2, 2), answer: :refused }) == ""
+  expect broken_by_sam(wavering_after(:maybe)) == ""
+  expect broken_if_logged(:admin, db => db.listings.remove(("selkie", "sam"))).contains(rule)
+  expect broken_by_sam(needing(1, 1)).contains(rule)
+  expect broken_by_sam(wavering_after(each(:no_answer, :left_message, :refused))).contains(rule)
+  expect broken_by_sam(wavering_after(:maybe, at: noon - 1h)).contains(rule)
 }
 
 test "a closed recovery doesn't change until it's reopened" {
