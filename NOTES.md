@@ -19,7 +19,7 @@ There are none.
 3. The final option disappears at the latest cutoff among the skippers who haven't refused.
 4. A recovery never has two confirmed boats, and nobody's confirmation silently replaces another's.
 5. No boat is confirmed after its cutoff, by the server's clock and the saved deadline, whatever the screen showed.
-6. A skipper who has refused isn't confirmed, unless a later call has changed their answer.
+6. A skipper who has refused isn't confirmed, counted as an option, or taken off the sheet by anyone, until a later call changes their answer. That includes a release that counted as a refusal. Their details and hours can still be edited.
 7. The confirmed skipper can't be taken off the sheet, or have their name or boat changed.
 8. The sheet never says that all is well when the confirmed boat would be late, or its skipper has gone back on their yes.
 9. Every change to a recovery or its skippers is in its log, under the name of whoever made it. Nothing in the log is ever edited or removed.

@@ -66,6 +66,14 @@ export mutation remove(
 ) {
   recovery = access.recovery_to_change(db, tx, recovery_id, :work_sheet)
   saved = access.listing(db, recovery_id, id)
+
+  // This comes first, since neither a release nor a fresh screen would get past it.
+  if saved.answer is :refused {
+    fail calls.invalid(
+      "{saved.profile.name} has refused, and stays on the sheet so that the next shift knows. If they've changed their mind, log that call first."
+    )
+  }
+
   check_not_confirmed(recovery, id, saved.profile)
   seen.check_unchanged(Listed { profile: saved.profile, answer: saved.answer })
   db.listings.remove((recovery_id, id))

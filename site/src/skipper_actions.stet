@@ -57,7 +57,7 @@ view RowMenu(sheet: Sheet, skipper: Skipper) {
   <menus.Menu class="ghost icon small" aria-label="More for {@name}">
     view label() { <Icon name={icons.ellipsis}/> }
     <menus.MenuItem on.click={@is_editing = true}>"Edit details or hours"</menus.MenuItem>
-    if not sheet.is_booked(skipper) {
+    if not sheet.is_booked(skipper) and skipper.answer is not :refused {
       <menus.MenuItem on.click={remove()}>"Take off the sheet"</menus.MenuItem>
     }
   </menus.Menu>
