@@ -1,6 +1,7 @@
 // A refusal stands until a later call changes it, however the sheet is tidied.
 import test_tabs { css }
 import server/scenarios { TestClient }
+import ../share/skipper { Name }
 import ./account { signed_in }
 import ./logbook
 import ./main { play }
@@ -89,5 +90,50 @@ test "a pilot who's removing a skipper just as they refuse is told why they stay
     tab.click("Remove")
     expect tab.has_text(css("body"), morag_stays)
     expect skipper_on(lena, selkie.id, selkie.morag).answer is :refused
+  })
+}
+
+// ## Renaming
+
+fn rename(by: TestClient, recovery_id: Str, id: Str, name: Name) {
+  edit_skipper(by, recovery_id, id, typed => { typed.profile.name = name })
+}
+
+test "a skipper whose row was renamed after they refused is listed again as having refused" {
+  play(() => {
+    lena = lead()
+    selkie = morag_and_sam(lena)
+    if each(false, true) {
+      confirm_boat(lena, selkie.id, selkie.morag)
+      lena.send(releasing(lena, selkie.id, true))
+    } else {
+      log_call(lena, selkie.id, selkie.morag, :refused)
+    }
+
+    rename(lena, selkie.id, selkie.morag, "Una")
+    expect skipper_on(lena, selkie.id, selkie.morag).answer is :refused
+    again = list_skipper(lena, selkie.id, contact("morag", "PETREL", 12, 10))
+    expect confirm_boat(lena, selkie.id, again) fails e
+      and e.message.starts_with("morag has refused.")
+    log_call(lena, selkie.id, again, :yes)
+    confirm_boat(lena, selkie.id, again)
+  })
+}
+
+test "a row that's in the running can't take the name of a skipper who has refused" {
+  play(() => {
+    lena = lead()
+    selkie = morag_and_sam(lena)
+    misspelled = list_skipper(lena, selkie.id, contact("Moraq", "Petrel", 12, 10))
+    log_call(lena, selkie.id, selkie.morag, :refused)
+    rename(lena, selkie.id, selkie.morag, "Una")
+    expect rename(lena, selkie.id, misspelled, "Morag") fails e
+      and e.message
+        == "Morag of Petrel has refused. If they've changed their mind, add them to the sheet and log that call."
+
+    // Una never refused, so her name is free once the row has its own back.
+    rename(lena, selkie.id, selkie.morag, "Morag")
+    rename(lena, selkie.id, misspelled, "Una")
+    confirm_boat(lena, selkie.id, misspelled)
   })
 }
