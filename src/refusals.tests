@@ -1,13 +1,15 @@
 // A refusal stands until a later call changes it, however the sheet is tidied.
 import test_tabs { css }
 import server/scenarios { TestClient }
-import ../share/skipper { Name }
+import ../share/answers { Outcome }
+import ../share/skipper { Name, Skipper }
 import ./account { signed_in }
 import ./logbook
 import ./main { play }
+import ./sheets
 import ./team {
-  confirm_boat, contact, edit_skipper, lead, list_skipper, log_call, morag_and_sam, pilot,
-  releasing, removing, skipper_on,
+  confirm_boat, contact, edit_skipper, lead, list_skipper, log_call, morag_and_sam, open_selkie,
+  pilot, releasing, removing, skipper_on,
 }
 
 with scenarios, test_tabs
@@ -135,5 +137,69 @@ test "a row that's in the running can't take the name of a skipper who has refus
     rename(lena, selkie.id, selkie.morag, "Morag")
     rename(lena, selkie.id, misspelled, "Una")
     confirm_boat(lena, selkie.id, misspelled)
+  })
+}
+
+// ## Any order of tidying
+
+type Who = morag | una
+
+type Step =
+  | list(Who)
+  | remove(Who)
+  | rename(Who)
+  | call(Who, Outcome)
+  | confirm(Who)
+  | release(Bool)
+
+type Steps = List<Step> where it.size <= 12
+
+// The server may refuse a step, and then the test's own record doesn't change either.
+fn take_step(by: TestClient, id: Str, step: Step, edit refused: Set<Who>) {
+  sheet = by.send(Server.sheets.one(id))
+  row_of = Map.of(sheet.skippers, it => (who_is(it), copy it.id))
+  match step {
+    :list(who) => {
+      listed = list_skipper(by, id, contact(who.name, "Petrel", 1, 1))
+      expect (skipper_on(by, id, listed).answer is :refused) == refused.has(who)
+    }
+    :remove(who) => if row_of.get(who) is some(row) { by.send(removing(by, id, row)) }
+    :rename(to) => if sheet.skippers.first() is some(row) { rename(by, id, row.id, to.name) }
+    :confirm(who) => if row_of.get(who) is some(row) { confirm_boat(by, id, row) }
+    :call(who, outcome) => if row_of.get(who) is some(row) {
+      log_call(by, id, row, outcome)
+      if outcome is :refused { _ = refused.add(who) }
+      if outcome is :maybe | :yes { _ = refused.swap_remove(who) }
+    }
+    :release(is_refusal) => if sheet.booked() is some(boat) {
+      by.send(releasing(by, id, is_refusal))
+      if is_refusal { _ = refused.add(who_is(boat)) }
+    }
+  }
+}
+
+fn who_is(skipper: Skipper) -> Who { Who.from_name(skipper.profile.name) else panic("a stranger") }
+
+test "whatever is done to the sheet, a skipper whose last word was no is shown as having refused" (
+  was_confirmed: Bool,
+  steps: Steps,
+) {
+  set_time_limit(120s)
+  play(() => {
+    lena = lead()
+    id = open_selkie(lena)
+    var refused = Set<Who>()
+    opening: List<Step> = if was_confirmed {
+      [:list(:morag), :confirm(:morag), :release(true)]
+    } else {
+      [:list(:morag), :call(:morag, :refused)]
+    }
+
+    for step in opening + steps {
+      take_step(lena, id, step, edit refused) catch e { expect e.kind is :invalid }
+      for skipper in lena.send(Server.sheets.one(id)).skippers {
+        expect skipper.answer is :refused or not refused.has(who_is(skipper))
+      }
+    }
   })
 }
