@@ -1,7 +1,7 @@
 # Notes
 
 ## Open questions
-There are none.
+- **May the row of a skipper who has refused be renamed?** Today it may, since their details can be edited, and the row stays refused. The refusal also stays with the name and boat that it was logged under. Listed again on that sheet, they start out as refused, and a row that hasn't refused can't be renamed to them.
 
 ## Rules that must always hold
 ### Who may see and do what

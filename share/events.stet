@@ -15,5 +15,6 @@ pub type Event =
   | called(skipper: Profile, report: Report)
   | confirmed(skipper: Profile)
   | released(skipper: Profile, reason: Reason)
+  | released_as_refusal(skipper: Profile, reason: Reason)
   | closed(fate: Fate, note: Remark)
   | reopened

@@ -84,9 +84,15 @@ export mutation release(
   db.recoveries.put(recovery_id, Recovery { ..saved, booking: none })
   if release.is_ruled_out {
     db.listings.put((recovery_id, id), Listing { ..listing, answer: :refused })
+    logbook.record(
+      edit db,
+      edit tx,
+      recovery_id,
+      :released_as_refusal(listing.profile, release.reason),
+    )
+  } else {
+    logbook.record(edit db, edit tx, recovery_id, :released(listing.profile, release.reason))
   }
-
-  logbook.record(edit db, edit tx, recovery_id, :released(listing.profile, release.reason))
 }
 
 const already_released = "That boat has already been released."

@@ -1,9 +1,11 @@
 // A refusal stands until a later call changes it, however the sheet is tidied.
+import tasks
 import test_tabs { css }
 import server/scenarios { TestClient }
 import ../share/answers { Outcome }
-import ../share/skipper { Name, Skipper }
+import ../share/skipper { Name, Report, Skipper }
 import ./account { signed_in }
+import ./calling
 import ./logbook
 import ./main { play }
 import ./sheets
@@ -95,6 +97,25 @@ test "a pilot who's removing a skipper just as they refuse is told why they stay
   })
 }
 
+test "if a removal and a refusal cross, a refusal that's saved stays on the sheet" {
+  play(() => {
+    simulate(only: [], () => {
+      (lena, piet) = (lead(), pilot())
+      selkie = morag_and_sam(lena)
+      attempts = [
+        removing(piet, selkie.id, selkie.morag),
+        Server.calling.log(selkie.id, selkie.morag, Report { outcome: :refused }),
+      ]
+
+      is_saved =
+        tasks.map_index(2, i => [copy piet, copy lena][i].post_call(attempts[i]).status() < 300)
+      expect is_saved[0] != is_saved[1]
+      answers = lena.send(Server.sheets.one(selkie.id)).skippers.map(it => it.answer)
+      expect answers.has(:refused) == is_saved[1]
+    })
+  })
+}
+
 // ## Renaming
 
 fn rename(by: TestClient, recovery_id: Str, id: Str, name: Name) {
@@ -119,6 +140,24 @@ test "a skipper whose row was renamed after they refused is listed again as havi
       and e.message.starts_with("morag has refused.")
     log_call(lena, selkie.id, again, :yes)
     confirm_boat(lena, selkie.id, again)
+  })
+}
+
+test "a skipper is listed afresh if their last word wasn't no, or was about another recovery" {
+  play(() => {
+    lena = lead()
+    (selkie, other) = (morag_and_sam(lena), morag_and_sam(lena))
+    for outcome in [Outcome.refused, :maybe, :no_answer] {
+      log_call(lena, selkie.id, selkie.morag, outcome)
+    }
+
+    confirm_boat(lena, selkie.id, selkie.morag)
+    lena.send(releasing(lena, selkie.id, false))
+    log_call(lena, selkie.id, selkie.sam, :refused)
+    log_call(lena, other.id, other.morag, :refused)
+    lena.send(removing(lena, selkie.id, selkie.morag))
+    again = list_skipper(lena, selkie.id, contact("Morag", "Petrel", 12, 10))
+    expect skipper_on(lena, selkie.id, again).answer is :not_called
   })
 }
 

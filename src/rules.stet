@@ -96,7 +96,9 @@ pub fn refusals_stand(before: State, after: State, tx: Tx) -> Bool {
     if earlier?.answer != :refused { return true }
     listing = later else return false
     listing.answer == :refused
-      or (listing.last_call is some(call) and call.at == tx.now and call.report.outcome is :maybe | :yes)
+      or (listing.last_call is some(call)
+        and call.at == tx.now
+        and call.report.outcome is :maybe | :yes)
   })
 }
 

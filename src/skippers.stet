@@ -16,7 +16,13 @@ export mutation add(edit db: State, edit tx: Tx, recovery_id: Text, contact: Con
   _ = access.recovery_to_change(db, tx, recovery_id, :work_sheet)
   id = tx.new_id()
   check_not_listed(db, recovery_id, contact.profile, except: id)
-  db.listings.insert((recovery_id, id), Listing { profile: contact.profile })
+  answer: Answer = if has_refused(db, recovery_id, contact.profile) {
+    :refused
+  } else {
+    :not_called
+  }
+
+  db.listings.insert((recovery_id, id), Listing { profile: contact.profile, answer })
   db.phones.put((recovery_id, id), Private(access.phone_owner, contact.phone))
   logbook.record(edit db, edit tx, recovery_id, :listed(contact.profile))
   id
@@ -43,6 +49,9 @@ export mutation update(
   is_renamed = (contact.profile.name, contact.profile.boat) != (was.profile.name, was.profile.boat)
   if is_renamed { check_not_confirmed(recovery, id, saved.profile) }
   check_not_listed(db, recovery_id, contact.profile, except: id)
+  if identity(contact.profile) != identity(was.profile) and saved.answer is not :refused {
+    check_not_refused(db, recovery_id, contact.profile)
+  }
 
   is_new_notice = contact.profile.needs.notice != was.profile.needs.notice
   notice_changed_at: Moment? = if is_new_notice { tx.now } else { saved.notice_changed_at }
@@ -98,6 +107,31 @@ fn check_not_listed(db: State, recovery_id: Str, profile: Profile, except: Str) 
       fail calls.invalid("{other.name} of {other.boat} is already on this sheet.")
     }
   }
+}
+
+fn check_not_refused(db: State, recovery_id: Str, profile: Profile) {
+  if has_refused(db, recovery_id, profile) {
+    fail calls.invalid(
+      "{profile.name} of {profile.boat} has refused. If they've changed their mind, add them to the sheet and log that call."
+    )
+  }
+}
+
+// Whether this skipper's last word was no. It asks the log, since their row may have been renamed.
+fn has_refused(db: State, recovery_id: Str, profile: Profile) -> Bool {
+  wanted = identity(profile)
+  for row in db.log.all().under(recovery_id).reversed() {
+    match row.value().event {
+      :called(skipper, report) if identity(skipper) == wanted => {
+        if report.outcome is :refused { return true }
+        if report.outcome is :maybe | :yes { return false }
+      }
+      :released_as_refusal(skipper, _) if identity(skipper) == wanted => return true
+      else => {}
+    }
+  }
+
+  false
 }
 
 // Two profiles are of the same skipper and boat if these match, however they were typed.

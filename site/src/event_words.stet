@@ -19,7 +19,8 @@ pub fn describe(event: Event) -> Text {
     :removed(skipper) => "took {skipper.name} of {skipper.boat} off the sheet."
     :called(skipper, report) => describe_call(skipper.name, report)
     :confirmed(skipper) => "confirmed {skipper.name} of {skipper.boat}."
-    :released(skipper, _) => "released {skipper.name} of {skipper.boat}."
+    :released(skipper, _) | :released_as_refusal(skipper, _) =>
+      "released {skipper.name} of {skipper.boat}."
   }
 }
 
@@ -48,7 +49,7 @@ fn describe_correction(was: Profile, now: Profile) -> Text {
 
 pub fn remark_in(event: Event) -> Text {
   match event {
-    :handover(remark) | :released(_, remark) => remark
+    :handover(remark) | :released(_, remark) | :released_as_refusal(_, remark) => remark
     :deadline_moved(_, _, remark) | :closed(_, remark) => remark
     :called(_, report) => report.note
     :described(details) => "{details.position}\n{details.situation}".trim()
@@ -69,6 +70,6 @@ pub fn icon_for(event: Event) -> icons.Drawing {
     :removed(_) => icons.user_minus
     :called(_, _) => icons.phone
     :confirmed(_) => icons.ship
-    :released(_, _) => icons.undo_2
+    :released(_, _) | :released_as_refusal(_, _) => icons.undo_2
   }
 }
