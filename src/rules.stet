@@ -39,20 +39,26 @@ pub fn boat_is_not_replaced(before: State, after: State) -> Bool {
   })
 }
 
-// This adds the hours up to an arrival, and doesn't trust the code that works out a cutoff.
+// This asks it of the sheet both as it was and as it's left, so a change can't make room for its own
+// confirmation, or confirm a boat and make it late.
 pub fn boats_are_confirmed_in_time(before: State, after: State, tx: Tx) -> Bool {
-  after.recoveries.all_changes(before.recoveries, (id, was, changed) => {
-    saved = changed else return true
-    booking = saved.booking else return true
+  after.recoveries.all_changes(before.recoveries, (id, was, saved) => {
+    booking = saved?.booking else return true
     if was?.booking == booking { return true }
 
-    listing = after.listings.get((id, booking.skipper_id)) else return false
-    hours = listing.profile.needs.notice + listing.profile.needs.travel
-    tx.now + 1h / 100 * hours.units <= saved.deadline
-      and before.listings.get((id, booking.skipper_id))?.answer != :refused
+    could_go(before, id, booking.skipper_id, tx.now)
+      and could_go(after, id, booking.skipper_id, tx.now)
       and booking.at == tx.now
       and booking.lead_id == tx.user_id
   })
+}
+
+// This adds the hours up to an arrival, and doesn't trust the code that works out a cutoff.
+fn could_go(db: State, recovery_id: Str, id: Str, now: Moment) -> Bool {
+  recovery = db.recoveries.get(recovery_id) else return false
+  listing = db.listings.get((recovery_id, id)) else return false
+  hours = listing.profile.needs.notice + listing.profile.needs.travel
+  now + 1h / 100 * hours.units <= recovery.deadline and listing.answer != :refused
 }
 
 // The rule above sees to it that they're listed when they're confirmed.

@@ -121,6 +121,34 @@ test "a boat is only confirmed in time, and not if it has refused" {
   expect broken_by_booking("selkie", Booking { ..morag, lead_id: "bo" }).contains(rule)
 }
 
+// Confirms this skipper, and makes another edit in the same change.
+fn broken_by_confirming(id: Str, make_edit: fn(edit State)) -> Text {
+  broken_if_logged(:lead, db => {
+    db.recoveries.put("selkie", Recovery { ..selkie(), booking: booking_of(id) })
+    make_edit(edit db)
+  })
+}
+
+test "a change can't make room for its own confirmation" {
+  rule = "only confirmed in time"
+  expect broken_by_confirming("ivar", db => db.listings.put(("selkie", "ivar"), needing(1, 1)))
+    .contains(rule)
+  expect broken_by_confirming("una", db => db.listings.put(("selkie", "una"), needing(1, 1)))
+    .contains(rule)
+  expect broken_by_confirming("ivar", db => {
+    _ = db.recoveries.update("selkie", saved => { saved.deadline = noon + 11h })
+  }).contains(rule)
+}
+
+test "a change can't confirm a boat and leave it late, refused or off the sheet" {
+  rule = "only confirmed in time"
+  spoiled = each(needing(6, 4.01), Listing { ..needing(6, 4), answer: :refused })
+  expect broken_by_confirming("morag", db => db.listings.put(("selkie", "morag"), spoiled))
+    .contains(rule)
+  expect broken_by_confirming("morag", db => db.listings.remove(("selkie", "morag"))).contains(rule)
+  expect broken_by_confirming("morag", move_deadline).contains(rule)
+}
+
 test "the confirmed skipper stays on the sheet, under the same name and boat" {
   expect broken_if_logged(:lead, db => db.listings.remove(("booked", "ivar"))) == ""
   expect broken_if_logged(:lead, db => db.listings.remove(("booked", "morag")))
