@@ -1,8 +1,10 @@
 // The rules that `State.rules` holds every change to. They're written apart from the mutations, and
 // share none of their checks, so that one slip can't loosen both.
 import server/saved_state { Tx }
+import ../share/answers { Answer, Outcome }
+import ../share/events { Event }
 import ./roles { Role }
-import ./state { Booking, Listing, State }
+import ./state { Booking, Call, Listing, State }
 
 // ## Who may change what
 
@@ -39,8 +41,8 @@ pub fn boat_is_not_replaced(before: State, after: State) -> Bool {
   })
 }
 
-// This asks it of the sheet both as it was and as it's left, so a change can't make room for its own
-// confirmation, or confirm a boat and make it late.
+// This asks it of the sheet both as it was and as it's left, so a change can't make room for its
+// own confirmation, or confirm a boat and make it late.
 pub fn boats_are_confirmed_in_time(before: State, after: State, tx: Tx) -> Bool {
   after.recoveries.all_changes(before.recoveries, (id, was, saved) => {
     booking = saved?.booking else return true
@@ -95,16 +97,54 @@ fn notice_start(booking: Booking, listing: Listing) -> Moment {
   )
 }
 
-// ## Refusals
+// ## Answers
+
+// Nobody has words put in their mouth. A new row can only start out as refused, if not uncalled.
+pub fn answers_have_a_cause(before: State, after: State, tx: Tx) -> Bool {
+  after.listings.all_changes(before.listings, (key, earlier, later) => {
+    listing = later else return true
+    was = earlier else return listing.answer is :not_called | :refused
+    if listing.answer == was.answer { return true }
+
+    was_booked = before.recoveries.get(key.0)?.booking?.skipper_id == key.1
+    is_booked = after.recoveries.get(key.0)?.booking?.skipper_id == key.1
+    logs(before, after, key.0, event => match event {
+      :called(skipper, report) => skipper == was.profile
+        and listing.last_call == Call { at: tx.now, caller_id: tx.user_id, report }
+        and leads_to(was.answer, report.outcome, listing.answer)
+      :confirmed(skipper) =>
+        skipper == was.profile and is_booked and not was_booked and listing.answer is :yes
+      :released_as_refusal(skipper, _) =>
+        skipper == was.profile and was_booked and not is_booked and listing.answer is :refused
+      else => false
+    })
+  })
+}
+
+// Whether a call with this outcome leaves a skipper with this answer.
+fn leads_to(was: Answer, outcome: Outcome, answer: Answer) -> Bool {
+  match outcome {
+    :maybe => answer is :maybe
+    :yes => answer is :yes
+    :refused => answer is :refused
+    :no_answer | :left_message => if was is :not_called {
+      answer is :not_reached
+    } else {
+      answer == was
+    }
+  }
+}
 
 pub fn refusals_stand(before: State, after: State, tx: Tx) -> Bool {
-  after.listings.all_changes(before.listings, (_, earlier, later) => {
-    if earlier?.answer != :refused { return true }
+  after.listings.all_changes(before.listings, (key, earlier, later) => {
+    was = earlier else return true
+    if was.answer is not :refused { return true }
     listing = later else return false
-    listing.answer == :refused
+    listing.answer is :refused
       or (listing.last_call is some(call)
         and call.at == tx.now
-        and call.report.outcome is :maybe | :yes)
+        and call.report.outcome is :maybe | :yes
+        and logs(before, after, key.0, event => event == :called(was.profile, call.report)))
   })
 }
 
@@ -130,4 +170,11 @@ pub fn changes_are_logged(before: State, after: State) -> Bool {
 
 fn has_new_entry(before: State, after: State, recovery_id: Str) -> Bool {
   after.log.count_under(recovery_id) > before.log.count_under(recovery_id)
+}
+
+// Whether this change adds such an event to this recovery's log.
+fn logs(before: State, after: State, recovery_id: Str, is_wanted: fn(Event) -> Bool) -> Bool {
+  not after.log.all_changes(before.log, (key, _, added) => {
+    not (key.0 == recovery_id and added is some(entry) and is_wanted(entry.event))
+  })
 }

@@ -138,5 +138,11 @@ pub State is saved_state.Stored {
       rules.closed_recoveries_rest(before, after),
     )
     proved require kept_closed
+
+    kept_answers = tx.keeps_rule(
+      "an answer changes only by a logged call, confirmation or release",
+      rules.answers_have_a_cause(before, after, tx),
+    )
+    proved require kept_answers
   }
 }

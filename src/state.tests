@@ -45,7 +45,15 @@ fn entry_by(author_id: Str, at: Moment = noon) -> Entry {
   Entry { at, author_id, event: :handover("All quiet.") }
 }
 
-// Like `broken_rule`, for an edit that's also put in the log.
+// Like `broken_rule`, for an edit that's put in one recovery's log as this event.
+fn broken_if_logged_as(id: Str, event: Event, make_edit: fn(edit State)) -> Text {
+  broken_rule(:lead, db => {
+    make_edit(edit db)
+    db.log.insert((id, "2"), Entry { ..entry_by("ann"), event })
+  })
+}
+
+// Like `broken_rule`, for an edit that comes with an entry which says nothing about it.
 fn broken_if_logged(role: Role, make_edit: fn(edit State)) -> Text {
   broken_rule(role, db => {
     make_edit(edit db)
@@ -160,6 +168,16 @@ test "the confirmed skipper stays on the sheet, under the same name and boat" {
     .contains("same name")
 }
 
+// Logs a call to a skipper, and saves their row like this, with that as its last call.
+fn broken_by_call(recovery_id: Str, id: Str, outcome: Outcome, listing: Listing) -> Text {
+  last_call = Call { at: noon, caller_id: "ann", report: Report { outcome } }
+  broken_if_logged_as(recovery_id, :called(listing.profile, last_call.report), db => {
+    db.listings.put((recovery_id, id), Listing { ..listing, last_call })
+  })
+}
+
+fn answering(answer: Answer) -> Listing { Listing { ..needing(1, 1), answer } }
+
 fn broken_by_confirmed(listing: Listing) -> Text {
   broken_if_logged(:pilot, db => db.listings.put(("booked", "morag"), listing))
 }
@@ -168,7 +186,7 @@ test "the confirmed skipper's notice runs from their latest promise" {
   (rule, sooner, willing) =
     ("latest promise", needing(0, 1), Listing { ..needing(1, 1), answer: :yes })
   expect broken_by_confirmed(Listing { ..sooner, notice_changed_at: noon }) == ""
-  expect broken_by_confirmed(Listing { ..willing, said_yes_at: noon }) == ""
+  expect broken_by_call("booked", "morag", :yes, Listing { ..willing, said_yes_at: noon }) == ""
   expect broken_by_confirmed(each(sooner, needing(2, 1), willing)).contains(rule)
   expect broken_by_confirmed(Listing { ..sooner, notice_changed_at: noon + each(-1m, 1m) })
     .contains(rule)
@@ -188,11 +206,81 @@ fn wavering_after(outcome: Outcome, at: Moment = noon) -> Listing {
 test "a refusal stays on the sheet until a later call changes it" {
   rule = "a refusal stays"
   expect broken_by_sam(Listing { ..needing(2, 2), answer: :refused }) == ""
-  expect broken_by_sam(wavering_after(:maybe)) == ""
+  expect broken_by_call("selkie", "sam", :maybe, answering(:maybe)) == ""
   expect broken_if_logged(:admin, db => db.listings.remove(("selkie", "sam"))).contains(rule)
   expect broken_by_sam(needing(1, 1)).contains(rule)
   expect broken_by_sam(wavering_after(each(:no_answer, :left_message, :refused))).contains(rule)
   expect broken_by_sam(wavering_after(:maybe, at: noon - 1h)).contains(rule)
+}
+
+test "a refusal isn't lifted by a call that's in its row, but not in the log under that skipper" {
+  (rule, maybe) = ("a refusal stays", Report { outcome: :maybe })
+  expect broken_by_sam(wavering_after(:maybe)).contains(rule)
+  (id, event): (Str, Event) = each(
+    ("booked", :called(needing(1, 1).profile, maybe)),
+    ("selkie", :called(needing(6, 4).profile, maybe)),
+    ("selkie", :called(needing(1, 1).profile, Report { outcome: :no_answer })),
+  )
+
+  expect broken_if_logged_as(id, event, db => {
+    db.listings.put(("selkie", "sam"), wavering_after(:maybe))
+    db.log.insert(("selkie", "3"), entry_by("ann"))
+  }).contains(rule)
+}
+
+const answer_rule = "an answer changes only"
+
+test "a call changes an answer only to what was said" {
+  (outcome, said): (Outcome, Answer) = each(
+    (:no_answer, :not_reached),
+    (:left_message, :not_reached),
+    (:maybe, :maybe),
+    (:yes, :yes),
+    (:refused, :refused),
+  )
+
+  for answer in [Answer.not_reached, :maybe, :yes, :refused] {
+    broken = broken_by_call("booked", "ivar", outcome, answering(answer))
+    expect if answer == said { broken == "" } else { broken.contains(answer_rule) }
+  }
+}
+
+test "an answer doesn't change without a call, and nobody is listed with a yes or a maybe" {
+  listing = answering(each(:not_reached, :maybe, :yes))
+  expect broken_if_logged(:lead, db => db.listings.put(("booked", each("ivar", "una")), listing))
+    .contains(answer_rule)
+}
+
+// Confirms Morag, and saves this answer for one of the skippers.
+fn broken_by_confirming_with(id: Str, answer: Answer) -> Text {
+  broken_if_logged_as("selkie", :confirmed(needing(6, 4).profile), db => {
+    db.recoveries.put("selkie", Recovery { ..selkie(), booking: booking_of("morag") })
+    _ = db.listings.update(("selkie", id), listing => { listing.answer = answer })
+  })
+}
+
+// Releases Morag, and saves this answer for one of the skippers.
+fn broken_by_releasing_with(id: Str, answer: Answer, event: Event) -> Text {
+  broken_if_logged_as("booked", event, db => {
+    db.recoveries.put("booked", selkie())
+    _ = db.listings.update(("booked", id), listing => { listing.answer = answer })
+  })
+}
+
+test "a confirmation counts as that skipper's yes, and as nothing else" {
+  expect broken_by_confirming_with("morag", :yes) == ""
+  expect broken_by_confirming_with("morag", :maybe).contains(answer_rule)
+  expect broken_by_confirming_with("ivar", :yes).contains(answer_rule)
+}
+
+test "a release counts as that skipper's refusal, but only if the log says so" {
+  morag = needing(1, 1).profile
+  as_refusal = Event.released_as_refusal(morag, "No crew.")
+  expect broken_by_releasing_with("morag", :refused, as_refusal) == ""
+  expect broken_by_releasing_with("morag", :maybe, as_refusal).contains(answer_rule)
+  expect broken_by_releasing_with("ivar", :refused, as_refusal).contains(answer_rule)
+  expect broken_by_releasing_with("morag", :refused, :released(morag, "No crew."))
+    .contains(answer_rule)
 }
 
 test "a closed recovery doesn't change until it's reopened" {
