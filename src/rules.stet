@@ -1,8 +1,8 @@
 // The rules that `State.rules` holds every change to. They're written apart from the mutations, and
-// share none of their checks, so that one slip can't loosen both.
+// share none of their checks, so that one slip can't loosen both. The log's are in log_rules.stet.
 import server/saved_state { Tx }
 import ../share/answers { Answer, Outcome }
-import ../share/events { Event }
+import ./log_rules { logs }
 import ./roles { Role }
 import ./state { Booking, Call, Listing, State }
 
@@ -122,7 +122,7 @@ pub fn answers_have_a_cause(before: State, after: State, tx: Tx) -> Bool {
 }
 
 // Whether a call with this outcome leaves a skipper with this answer.
-fn leads_to(was: Answer, outcome: Outcome, answer: Answer) -> Bool {
+pub fn leads_to(was: Answer, outcome: Outcome, answer: Answer) -> Bool {
   match outcome {
     :maybe => answer is :maybe
     :yes => answer is :yes
@@ -145,36 +145,5 @@ pub fn refusals_stand(before: State, after: State, tx: Tx) -> Bool {
         and call.at == tx.now
         and call.report.outcome is :maybe | :yes
         and logs(before, after, key.0, event => event == :called(was.profile, call.report)))
-  })
-}
-
-// ## The log
-
-pub fn log_is_honest(before: State, after: State, tx: Tx) -> Bool {
-  after.log.all_changes(before.log, (_, earlier, added) => {
-    earlier is none
-      and added is some(entry)
-      and entry.author_id == tx.user_id
-      and entry.at == tx.now
-  })
-}
-
-pub fn changes_are_logged(before: State, after: State) -> Bool {
-  after.recoveries.all_changes(before.recoveries, (id, _, _) => has_new_entry(before, after, id))
-    and after.listings.all_changes(
-      before.listings,
-      (key, _, _) => has_new_entry(before, after, key.0),
-    )
-    and after.phones.all_changes(before.phones, (key, _, _) => has_new_entry(before, after, key.0))
-}
-
-fn has_new_entry(before: State, after: State, recovery_id: Str) -> Bool {
-  after.log.count_under(recovery_id) > before.log.count_under(recovery_id)
-}
-
-// Whether this change adds such an event to this recovery's log.
-fn logs(before: State, after: State, recovery_id: Str, is_wanted: fn(Event) -> Bool) -> Bool {
-  not after.log.all_changes(before.log, (key, _, added) => {
-    not (key.0 == recovery_id and added is some(entry) and is_wanted(entry.event))
   })
 }

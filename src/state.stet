@@ -9,6 +9,7 @@ import ../share/cutoffs { Deadline }
 import ../share/events { Event }
 import ../share/recovery { Details, Ending }
 import ../share/skipper { Phone, Profile, Report }
+import ./log_rules
 import ./roles { Role }
 import ./rules
 
@@ -93,13 +94,13 @@ pub State is saved_state.Stored {
 
     kept_honest = tx.keeps_rule(
       "the log only grows, with true names and times",
-      rules.log_is_honest(before, after, tx),
+      log_rules.log_is_honest(before, after, tx),
     )
     proved require kept_honest
 
     kept_logged = tx.keeps_rule(
       "every change to a recovery is in its log",
-      rules.changes_are_logged(before, after),
+      log_rules.changes_are_logged(before, after),
     )
     proved require kept_logged
 
@@ -144,5 +145,17 @@ pub State is saved_state.Stored {
       rules.answers_have_a_cause(before, after, tx),
     )
     proved require kept_answers
+
+    kept_described = tx.keeps_rule(
+      "the log says what each change was",
+      log_rules.changes_are_described(before, after, tx),
+    )
+    proved require kept_described
+
+    kept_true = tx.keeps_rule(
+      "the log says nothing that didn't happen",
+      log_rules.entries_are_true(before, after, tx),
+    )
+    proved require kept_true
   }
 }

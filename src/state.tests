@@ -4,13 +4,13 @@
 import ../share/answers { Outcome }
 import ../share/cutoffs { Hours, Needs }
 
-const noon = Moment.from_seconds(1_800_000_000)
+pub const noon = Moment.from_seconds(1_800_000_000)
 
-fn selkie() -> Recovery {
+pub fn selkie() -> Recovery {
   Recovery { details: Details { glider: "Selkie" }, deadline: noon + 10h, open_since: noon - 1h }
 }
 
-fn needing(notice: Hours, travel: Hours) -> Listing {
+pub fn needing(notice: Hours, travel: Hours) -> Listing {
   Listing { profile: Profile { name: "Morag", boat: "Petrel", needs: Needs { notice, travel } } }
 }
 
@@ -39,15 +39,20 @@ fn sample() -> State {
   saved
 }
 
-fn booking_of(skipper_id: Str) -> Booking { Booking { skipper_id, at: noon, lead_id: "ann" } }
+pub fn booking_of(skipper_id: Str) -> Booking { Booking { skipper_id, at: noon, lead_id: "ann" } }
 
-fn entry_by(author_id: Str, at: Moment = noon) -> Entry {
+pub fn entry_by(author_id: Str, at: Moment = noon) -> Entry {
   Entry { at, author_id, event: :handover("All quiet.") }
 }
 
 // Like `broken_rule`, for an edit that's put in one recovery's log as this event.
-fn broken_if_logged_as(id: Str, event: Event, make_edit: fn(edit State)) -> Text {
-  broken_rule(:lead, db => {
+pub fn broken_if_logged_as(
+  id: Str,
+  event: Event,
+  make_edit: fn(edit State),
+  role: Role = :lead,
+) -> Text {
+  broken_rule(role, db => {
     make_edit(edit db)
     db.log.insert((id, "2"), Entry { ..entry_by("ann"), event })
   })
@@ -84,7 +89,8 @@ test "only a lead can set someone else's name" {
 }
 
 test "only a lead opens or changes a recovery, and none is deleted" {
-  expect broken_if_logged(:lead, move_deadline) == ""
+  moved = Event.deadline_moved(noon + 10h, noon + 9h, "")
+  expect broken_if_logged_as("selkie", moved, move_deadline) == ""
   expect broken_if_logged(:pilot, move_deadline).contains("only a lead")
   expect broken_if_logged(:admin, db => db.recoveries.remove("selkie")).contains("none is deleted")
 }
@@ -117,13 +123,14 @@ fn broken_by_booking(id: Str, booking: Booking?) -> Text {
 }
 
 test "a confirmed boat is released before another is confirmed" {
-  expect broken_by_booking("booked", none) == ""
+  released = Event.released(needing(1, 1).profile, "No crew.")
+  expect broken_if_logged_as("booked", released, db => db.recoveries.put("booked", selkie())) == ""
   expect broken_by_booking("booked", booking_of("ivar")).contains("released before")
 }
 
 test "a boat is only confirmed in time, and not if it has refused" {
   (rule, morag) = ("only confirmed in time", booking_of("morag"))
-  expect broken_by_booking("selkie", morag) == ""
+  expect broken_by_confirming_with("morag", :yes) == ""
   expect broken_by_booking("selkie", booking_of(each("ivar", "sam", "nobody"))).contains(rule)
   expect broken_by_booking("selkie", Booking { ..morag, at: noon - 1h }).contains(rule)
   expect broken_by_booking("selkie", Booking { ..morag, lead_id: "bo" }).contains(rule)
@@ -157,26 +164,39 @@ test "a change can't confirm a boat and leave it late, refused or off the sheet"
   expect broken_by_confirming("morag", move_deadline).contains(rule)
 }
 
+// Saves a skipper's row like this, and logs that as a correction.
+fn broken_by_correcting(recovery_id: Str, id: Str, listing: Listing) -> Text {
+  was = sample().listings.get((recovery_id, id)) else panic("not in the sample")
+  event = Event.corrected(was.profile, listing.profile)
+  broken_if_logged_as(
+    recovery_id,
+    event,
+    db => db.listings.put((recovery_id, id), listing),
+    role: :pilot,
+  )
+}
+
 test "the confirmed skipper stays on the sheet, under the same name and boat" {
-  expect broken_if_logged(:lead, db => db.listings.remove(("booked", "ivar"))) == ""
+  removed = Event.removed(needing(1, 1).profile)
+  expect broken_if_logged_as("booked", removed, db => db.listings.remove(("booked", "ivar"))) == ""
   expect broken_if_logged(:lead, db => db.listings.remove(("booked", "morag")))
     .contains("on the sheet")
 
   renamed = Listing { profile: Profile { ..needing(1, 1).profile, boat: "Tern" } }
-  expect broken_if_logged(:pilot, db => db.listings.put(("booked", "morag"), needing(1, 2))) == ""
+  expect broken_by_correcting("booked", "morag", needing(1, 2)) == ""
   expect broken_if_logged(:pilot, db => db.listings.put(("booked", "morag"), renamed))
     .contains("same name")
 }
 
 // Logs a call to a skipper, and saves their row like this, with that as its last call.
-fn broken_by_call(recovery_id: Str, id: Str, outcome: Outcome, listing: Listing) -> Text {
+pub fn broken_by_call(recovery_id: Str, id: Str, outcome: Outcome, listing: Listing) -> Text {
   last_call = Call { at: noon, caller_id: "ann", report: Report { outcome } }
   broken_if_logged_as(recovery_id, :called(listing.profile, last_call.report), db => {
     db.listings.put((recovery_id, id), Listing { ..listing, last_call })
   })
 }
 
-fn answering(answer: Answer) -> Listing { Listing { ..needing(1, 1), answer } }
+pub fn answering(answer: Answer) -> Listing { Listing { ..needing(1, 1), answer } }
 
 fn broken_by_confirmed(listing: Listing) -> Text {
   broken_if_logged(:pilot, db => db.listings.put(("booked", "morag"), listing))
@@ -185,13 +205,14 @@ fn broken_by_confirmed(listing: Listing) -> Text {
 test "the confirmed skipper's notice runs from their latest promise" {
   (rule, sooner, willing) =
     ("latest promise", needing(0, 1), Listing { ..needing(1, 1), answer: :yes })
-  expect broken_by_confirmed(Listing { ..sooner, notice_changed_at: noon }) == ""
+  expect broken_by_correcting("booked", "morag", Listing { ..sooner, notice_changed_at: noon })
+    == ""
   expect broken_by_call("booked", "morag", :yes, Listing { ..willing, said_yes_at: noon }) == ""
   expect broken_by_confirmed(each(sooner, needing(2, 1), willing)).contains(rule)
   expect broken_by_confirmed(Listing { ..sooner, notice_changed_at: noon + each(-1m, 1m) })
     .contains(rule)
   expect broken_by_confirmed(Listing { ..needing(1, 2), notice_changed_at: noon }).contains(rule)
-  expect broken_if_logged(:pilot, db => db.listings.put(("booked", "ivar"), sooner)) == ""
+  expect broken_by_correcting("booked", "ivar", sooner) == ""
 }
 
 fn broken_by_sam(listing: Listing) -> Text {
@@ -205,7 +226,7 @@ fn wavering_after(outcome: Outcome, at: Moment = noon) -> Listing {
 
 test "a refusal stays on the sheet until a later call changes it" {
   rule = "a refusal stays"
-  expect broken_by_sam(Listing { ..needing(2, 2), answer: :refused }) == ""
+  expect broken_by_correcting("selkie", "sam", Listing { ..needing(2, 2), answer: :refused }) == ""
   expect broken_by_call("selkie", "sam", :maybe, answering(:maybe)) == ""
   expect broken_if_logged(:admin, db => db.listings.remove(("selkie", "sam"))).contains(rule)
   expect broken_by_sam(needing(1, 1)).contains(rule)
@@ -284,10 +305,8 @@ test "a release counts as that skipper's refusal, but only if the log says so" {
 }
 
 test "a closed recovery doesn't change until it's reopened" {
-  expect broken_rule(:lead, db => {
-    db.recoveries.put("closed", selkie())
-    db.log.insert(("closed", "2"), entry_by("ann"))
-  }) == ""
+  reopened = Recovery { ..selkie(), open_since: noon }
+  expect broken_if_logged_as("closed", :reopened, db => db.recoveries.put("closed", reopened)) == ""
 
   expect broken_rule(:lead, db => {
     db.listings.put(("closed", "morag"), needing(1, 1))
