@@ -1,7 +1,9 @@
 // The rules that `State.rules` holds every change to. They're written apart from the mutations, and
 // share none of their checks, so that one slip can't loosen both. The log's are in log_rules.stet.
+import unicode
 import server/saved_state { Tx }
 import ../share/answers { Answer, Outcome }
+import ../share/skipper { Profile }
 import ./log_rules { logs }
 import ./roles { Role }
 import ./state { Booking, Call, Listing, State }
@@ -146,4 +148,32 @@ pub fn refusals_stand(before: State, after: State, tx: Tx) -> Bool {
         and call.report.outcome is :maybe | :yes
         and logs(before, after, key.0, event => event == :called(was.profile, call.report)))
   })
+}
+
+// ## One row for each skipper
+
+pub fn skippers_are_listed_once(before: State, after: State) -> Bool {
+  after.listings.all_changes(before.listings, (key, earlier, later) => {
+    who = newcomer(earlier, later) else return true
+    after.listings.all().under(key.0).keys().all(other => {
+      other == key or not (after.listings.get(other) is some(row) and is_named(row.profile, who))
+    })
+  })
+}
+
+// A name and a boat, whatever their capitals.
+type Who = (Text, Text)
+
+fn who_is(profile: Profile) -> Who {
+  (unicode.name_key(profile.name), unicode.name_key(profile.boat))
+}
+
+fn is_named(profile: Profile, who: Who) -> Bool {
+  unicode.name_key(profile.name) == who.0 and unicode.name_key(profile.boat) == who.1
+}
+
+// The skipper that a change puts on this row, by adding or renaming it.
+fn newcomer(earlier: Listing?, later: Listing?) -> Who? {
+  who = who_is((try later).profile)
+  if earlier is some(was) and is_named(was.profile, who) { none } else { who }
 }

@@ -101,9 +101,16 @@ fn check_not_confirmed(recovery: Recovery, id: Str, profile: Profile) {
 
 // With two rows for one skipper, a refusal on one would leave the other looking like an option.
 fn check_not_listed(db: State, recovery_id: Str, profile: Profile, except: Str) {
+  claim succeeds == every id: Text {
+    if id != except and db.listings.row((recovery_id, id)) is some(other) {
+      identity(other.profile) != identity(profile)
+    }
+  }
+
   for row in db.listings.all().under(recovery_id) {
     other = row.value().profile
     if row.key().1 != except and identity(other) == identity(profile) {
+      prove db.listings.row((recovery_id, row.key().1))?.profile == other
       fail calls.invalid("{other.name} of {other.boat} is already on this sheet.")
     }
   }

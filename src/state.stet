@@ -157,5 +157,11 @@ pub State is saved_state.Stored {
       log_rules.entries_are_true(before, after, tx),
     )
     proved require kept_true
+
+    kept_once = tx.keeps_rule(
+      "a skipper and boat are on a sheet once",
+      rules.skippers_are_listed_once(before, after),
+    )
+    proved require kept_once
   }
 }

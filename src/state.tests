@@ -313,3 +313,27 @@ test "a closed recovery doesn't change until it's reopened" {
     db.log.insert(("closed", "2"), entry_by("ann"))
   }).contains("a closed recovery")
 }
+
+fn named(name: skipper.Name, boat: skipper.Name, answer: Answer = :not_called) -> Listing {
+  Listing { profile: Profile { ..needing(1, 1).profile, name, boat }, answer }
+}
+
+fn broken_by_listing(recovery_id: Str, listing: Listing) -> Text {
+  broken_if_logged_as(recovery_id, :listed(listing.profile), db => {
+    db.listings.put((recovery_id, "new"), listing)
+  })
+}
+
+test "a skipper and boat are on a sheet once" {
+  rule = "on a sheet once"
+  expect broken_by_listing("booked", each(named("Morag", "Tern"), named("Una", "Petrel"))) == ""
+  expect broken_by_listing("booked", named(" MORAG", "petrel")).contains(rule)
+
+  // A second row is added and another is renamed in one change, so neither name was there before.
+  una = named("Una", "Tern")
+  expect broken_if_logged_as("booked", :listed(una.profile), db => {
+    for id in ["new", "ivar"] { db.listings.put(("booked", id), una) }
+    event = Event.corrected(needing(1, 1).profile, una.profile)
+    db.log.insert(("booked", "3"), Entry { ..entry_by("ann"), event })
+  }).contains(rule)
+}
