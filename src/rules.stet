@@ -3,6 +3,7 @@
 import unicode
 import server/saved_state { Tx }
 import ../share/answers { Answer, Outcome }
+import ../share/events { Event }
 import ../share/skipper { Profile }
 import ./log_rules { logs }
 import ./roles { Role }
@@ -176,4 +177,71 @@ fn is_named(profile: Profile, who: Who) -> Bool {
 fn newcomer(earlier: Listing?, later: Listing?) -> Who? {
   who = who_is((try later).profile)
   if earlier is some(was) and is_named(was.profile, who) { none } else { who }
+}
+
+// ## A refusal stays with its skipper
+
+// `refusals_stand` covers the row that they refused on, and this covers any other.
+pub fn refusals_follow_the_name(before: State, after: State) -> Bool {
+  after.listings.all_changes(before.listings, (key, earlier, later) => {
+    who = newcomer(earlier, later) else return true
+    is_refused = later?.answer == :refused
+    if earlier is none {
+      is_refused == log_shows_refusal(before, key.0, who)
+    } else {
+      is_refused or not log_shows_refusal(before, key.0, who)
+    }
+  })
+}
+
+fn log_shows_refusal(db: State, recovery_id: Str, who: Who) -> Bool {
+  claim result == last_word_is_no(db, recovery_id, who)
+
+  for row in db.log.all().under(recovery_id).reversed() {
+    invariant every id: Text {
+      _rest.rows_left().get((recovery_id, id)) is not none
+        or settles_nothing(db, recovery_id, id, who)
+    }
+
+    event = row.value().event
+    prove db.log.row((recovery_id, row.key().1))?.event == event
+    prove every id: Text {
+      if id > row.key().1 { settles_nothing(db, recovery_id, id, who) }
+    }
+
+    if is_no(event, who) { return true }
+    if is_change_of_mind(event, who) { return false }
+  }
+
+  false
+}
+
+pub spec fn settles_nothing(db: State, recovery_id: Str, entry_id: Str, who: Who) -> Bool {
+  event = db.log.row((recovery_id, entry_id))?.event
+  not is_no(event, who) and not is_change_of_mind(event, who)
+}
+
+// Whether the log has a refusal from this skipper, with no maybe or yes after it.
+pub spec fn last_word_is_no(db: State, recovery_id: Str, who: Who) -> Bool {
+  any no: Text {
+    is_no(db.log.row((recovery_id, no))?.event, who) and every later: Text {
+      if later > no {
+        not is_change_of_mind(db.log.row((recovery_id, later))?.event, who)
+      }
+    }
+  }
+}
+
+fn is_no(event: Event?, who: Who) -> Bool {
+  match event {
+    some(:called(skipper, report)) => report.outcome is :refused and is_named(skipper, who)
+    some(:released_as_refusal(skipper, _)) => is_named(skipper, who)
+    else => false
+  }
+}
+
+fn is_change_of_mind(event: Event?, who: Who) -> Bool {
+  event is some(:called(skipper, report))
+    and report.outcome is :maybe | :yes
+    and is_named(skipper, who)
 }

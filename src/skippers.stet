@@ -7,6 +7,7 @@ import ../share/answers { Answer }
 import ../share/skipper { Phone, Profile }
 import ./access
 import ./logbook
+import ./rules
 import ./state { Listing, Recovery, State }
 
 pub data Contact { profile: Profile, phone: Phone = "" }
@@ -126,8 +127,20 @@ fn check_not_refused(db: State, recovery_id: Str, profile: Profile) {
 
 // Whether this skipper's last word was no. It asks the log, since their row may have been renamed.
 fn has_refused(db: State, recovery_id: Str, profile: Profile) -> Bool {
+  claim result == rules.last_word_is_no(db, recovery_id, identity(profile))
+
   wanted = identity(profile)
   for row in db.log.all().under(recovery_id).reversed() {
+    invariant every id: Text {
+      _rest.rows_left().get((recovery_id, id)) is not none
+        or rules.settles_nothing(db, recovery_id, id, wanted)
+    }
+
+    prove db.log.row((recovery_id, row.key().1))?.event == row.value().event
+    prove every id: Text {
+      if id > row.key().1 { rules.settles_nothing(db, recovery_id, id, wanted) }
+    }
+
     match row.value().event {
       :called(skipper, report) if identity(skipper) == wanted => {
         if report.outcome is :refused { return true }

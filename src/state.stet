@@ -163,5 +163,11 @@ pub State is saved_state.Stored {
       rules.skippers_are_listed_once(before, after),
     )
     proved require kept_once
+
+    kept_by_name = tx.keeps_rule(
+      "a skipper who has refused is refused on any row that takes their name",
+      rules.refusals_follow_the_name(before, after),
+    )
+    proved require kept_by_name
   }
 }

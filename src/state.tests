@@ -3,6 +3,7 @@
 
 import ../share/answers { Outcome }
 import ../share/cutoffs { Hours, Needs }
+import ../share/skipper { Name }
 
 pub const noon = Moment.from_seconds(1_800_000_000)
 
@@ -23,6 +24,9 @@ fn sample() -> State {
   saved.listings.insert(("selkie", "ivar"), needing(6, 4.01))
   saved.listings.insert(("selkie", "sam"), Listing { ..needing(1, 1), answer: :refused })
   saved.log.insert(("selkie", "1"), entry_by("bo"))
+  for i, event in earlier_answers() {
+    saved.log.insert(("selkie", "1.{i}"), Entry { ..entry_by("bo"), event })
+  }
 
   saved.recoveries.insert("booked", Recovery {
     ..selkie(),
@@ -37,6 +41,19 @@ fn sample() -> State {
   })
 
   saved
+}
+
+// These skippers' rows have since been renamed. Only Cai has gone back on a refusal.
+fn earlier_answers() -> List<Event> {
+  (ada, bea, cai) = (named("Ada").profile, named("Bea").profile, named("Cai").profile)
+  [
+    :called(ada, Report { outcome: :yes }),
+    :called(ada, Report { outcome: :refused }),
+    :released_as_refusal(bea, "No crew."),
+    :called(cai, Report { outcome: :refused }),
+    :called(cai, Report { outcome: :maybe }),
+    :called(ada, Report { outcome: :no_answer }),
+  ]
 }
 
 pub fn booking_of(skipper_id: Str) -> Booking { Booking { skipper_id, at: noon, lead_id: "ann" } }
@@ -314,7 +331,7 @@ test "a closed recovery doesn't change until it's reopened" {
   }).contains("a closed recovery")
 }
 
-fn named(name: skipper.Name, boat: skipper.Name, answer: Answer = :not_called) -> Listing {
+fn named(name: Name, boat: Name = "Tern", answer: Answer = :not_called) -> Listing {
   Listing { profile: Profile { ..needing(1, 1).profile, name, boat }, answer }
 }
 
@@ -336,4 +353,23 @@ test "a skipper and boat are on a sheet once" {
     event = Event.corrected(needing(1, 1).profile, una.profile)
     db.log.insert(("booked", "3"), Entry { ..entry_by("ann"), event })
   }).contains(rule)
+}
+
+test "a skipper who has refused is refused on any row that takes their name" {
+  (rule, name): (Str, Name) = ("takes their name", each("Ada", "BEA"))
+  expect broken_by_listing("selkie", named(name, answer: :refused)) == ""
+  expect broken_by_listing("selkie", named(name)).contains(rule)
+  expect broken_by_correcting("selkie", "sam", named(name, answer: :refused)) == ""
+  expect broken_by_correcting("selkie", "ivar", named(name)).contains(rule)
+}
+
+test "nobody is listed as having refused unless that's their last word on that sheet" {
+  (id, listing): (Str, Listing) = each(
+    ("selkie", named("Cai")),
+    ("selkie", named("Ada", boat: "Petrel")),
+    ("booked", named("Ada")),
+  )
+
+  expect broken_by_listing(id, listing) == ""
+  expect broken_by_listing(id, Listing { ..listing, answer: :refused }).contains("takes their name")
 }
