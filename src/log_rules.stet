@@ -15,6 +15,21 @@ pub fn log_is_honest(before: State, after: State, tx: Tx) -> Bool {
   })
 }
 
+// The log's order says which word was a skipper's last. `tx.new_id` promises this, but not to a
+// proof.
+pub fn entries_go_last(before: State, after: State) -> Bool {
+  after.log.all_changes(before.log, (key, _, _) => is_after_every_entry(before, key.0, key.1))
+}
+
+fn is_after_every_entry(db: State, recovery_id: Str, id: Str) -> Bool {
+  claim result == every other: Text {
+    if db.log.row((recovery_id, other)) is not none { other < id }
+  }
+
+  for newest in db.log.all().under(recovery_id).reversed() { return newest.key().1 < id }
+  true
+}
+
 pub fn changes_are_logged(before: State, after: State) -> Bool {
   after.recoveries.all_changes(before.recoveries, (id, _, _) => has_new_entry(before, after, id))
     and after.listings.all_changes(

@@ -1,5 +1,5 @@
 import test_tabs { css }
-import server/scenarios { becomes_true, wait }
+import server/scenarios { becomes_true, kill, move_clock, start, wait }
 import ./main { play }
 import ./team { lead, observer, open_selkie, pilot }
 
@@ -39,5 +39,24 @@ test "an observer follows the log, but can't write in it" with test_tabs {
 
     expect not tab.is_visible("Leave note")
     expect olga.send(Server.logbook.hand_over(id, "Hello")) fails e and e.kind is :forbidden
+  })
+}
+
+test "the log keeps its order if the server's clock is set back, even across a restart" {
+  play(() => {
+    lena = lead()
+    id = open_selkie(lena)
+    wait(3h)
+    lena.send(Server.logbook.hand_over(id, "First"))
+    move_clock(-2h)
+    if each(false, true) {
+      kill()
+      start([])
+    }
+
+    lena.send(Server.logbook.hand_over(id, "Second"))
+    newest = lena.send(Server.logbook.entries(id))
+    expect newest[0].event == :handover("Second") and newest[1].event == :handover("First")
+    expect newest[0].at < newest[1].at
   })
 }

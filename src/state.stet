@@ -169,5 +169,10 @@ pub State is saved_state.Stored {
       rules.refusals_follow_the_name(before, after),
     )
     proved require kept_by_name
+
+    tx.guard_rule(
+      "a new entry goes at the end of its log",
+      log_rules.entries_go_last(before, after),
+    )
   }
 }

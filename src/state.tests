@@ -128,6 +128,14 @@ test "the log only grows, with true names and times" {
   expect broken_rule(:admin, db => db.log.put(("selkie", "2"), backdated)).contains(rule)
 }
 
+test "a new entry goes at the end of its log" {
+  rule = "at the end of its log"
+  expect broken_rule(:pilot, db => db.log.put(("selkie", each("0", "1.25")), entry_by("ann")))
+    .contains(rule)
+  expect broken_rule(:pilot, db => db.log.put(("selkie", "2"), entry_by("ann"))) == ""
+  expect broken_rule(:pilot, db => db.log.put(("booked", "0"), entry_by("ann"))) == ""
+}
+
 test "every change to a recovery is in its log" {
   expect broken_rule(:lead, move_deadline).contains("in its log")
   expect broken_rule(:pilot, change_hours).contains("in its log")
