@@ -18,9 +18,23 @@ pub fn Needs.cutoff(self, deadline: Deadline) -> Moment {
   deadline - length(@notice) - length(@travel)
 }
 
-// When the boat casts off, and when it reaches the glider, if it's told to go at `asked_at`.
-pub fn Needs.departure(self, asked_at: Moment) -> Moment { asked_at + length(@notice) }
-pub fn Needs.arrival(self, asked_at: Moment) -> Moment { @departure(asked_at) + length(@travel) }
+// Time stops here, some 18,000 years from now.
+pub const end_of_time = 1 << 59
+
+// When the boat casts off, if it's told to go at `asked_at`.
+pub fn Needs.departure(self, asked_at: Moment) -> Moment {
+  claim result.micros() == min(asked_at.micros() + @notice.units * 36_000_000, end_of_time)
+
+  asked_at + length(@notice)
+}
+
+// When it then reaches the glider.
+pub fn Needs.arrival(self, asked_at: Moment) -> Moment {
+  claim result.micros()
+    == min(asked_at.micros() + (@notice.units + @travel.units) * 36_000_000, end_of_time)
+
+  @departure(asked_at) + length(@travel)
+}
 
 // The cutoff itself is still in time.
 pub fn Needs.is_in_time(self, asked_at: Moment, deadline: Deadline) -> Bool {
@@ -33,4 +47,12 @@ pub fn Needs.is_in_time(self, asked_at: Moment, deadline: Deadline) -> Bool {
 
 pub proof fn cutoff_moves_with_deadline(needs: Needs, was: Deadline, now: Deadline) {
   claim needs.cutoff(now).micros() - needs.cutoff(was).micros() == now.micros() - was.micros()
+}
+
+// The time that's shown for a boat never contradicts the verdict beside it.
+pub proof fn arrival_agrees_with_cutoff(needs: Needs, asked_at: Moment, deadline: Deadline) {
+  require deadline.micros() < end_of_time
+
+  claim (needs.arrival(asked_at) <= deadline) == needs.is_in_time(asked_at, deadline)
+  claim needs.arrival(needs.cutoff(deadline)) == deadline
 }

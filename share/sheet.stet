@@ -1,5 +1,5 @@
 // A recovery's call sheet, as the server sends it to the page.
-import ./cutoffs { Deadline }
+import ./cutoffs { Deadline, Needs, end_of_time }
 import ./recovery { Details, Ending }
 import ./skipper { Skipper }
 
@@ -18,7 +18,27 @@ pub data Booking { skipper_id: Text, at: Moment, lead: Text }
 // When the confirmed skipper's notice began. It begins again if they pull out and come back, or if
 // it's changed.
 pub fn Booking.start(self, boat: Skipper) -> Moment {
+  spec promises = [@at, boat.said_yes_at else @at, boat.notice_changed_at else @at]
+  claim promises.has(result) and every promise in promises { promise <= result }
+
   max(@at, max(boat.said_yes_at else @at, boat.notice_changed_at else @at))
+}
+
+// When it would begin if these hours were saved now.
+pub fn Booking.start_after_edit(self, boat: Skipper, needs: Needs, now: Moment) -> Moment {
+  // The old start is only later than now if a clock has been set back.
+  claim if needs.notice == boat.profile.needs.notice { result == @start(boat) } else { now <= result <= max(now, @start(boat)) }
+
+  if needs.notice == boat.profile.needs.notice { return @start(boat) }
+  @start(Skipper { ..boat, notice_changed_at: now })
+}
+
+// When the confirmed boat is due alongside the glider.
+pub fn Booking.arrival(self, boat: Skipper) -> Moment {
+  spec trip = (boat.profile.needs.notice.units + boat.profile.needs.travel.units) * 36_000_000
+  claim result.micros() == min(@start(boat).micros() + trip, end_of_time)
+
+  boat.profile.needs.arrival(@start(boat))
 }
 
 // A closed sheet's clock has stopped.

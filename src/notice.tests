@@ -239,7 +239,7 @@ test "the boat is due when its skipper's latest promise says, and only then is a
       sheet = lena.send(Server.sheets.one(id))
       (some(booking), some(boat)) = (sheet.booking, sheet.booked()) else panic("no boat")
       due = casts_off + 1h * travel
-      expect boat.profile.needs.arrival(booking.start(boat)).round_down(1m) == due
+      expect booking.arrival(boat).round_down(1m) == due
       expect (outlook.of(sheet, now) is :covered(_)) == (is_willing and due < deadline)
     }
   })

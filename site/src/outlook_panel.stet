@@ -30,7 +30,7 @@ pub view OutlookPanel(sheet: Sheet) {
         <Figure
           name="arrival"
           label="{boat.profile.boat} due alongside"
-          at={boat.profile.needs.arrival(booking.start(boat))}
+          at={booking.arrival(boat)}
         >
           "Confirmed by {booking.lead}"
         </Figure>

@@ -110,12 +110,7 @@ view TripPreview(needs: Needs?, boat: Skipper, booking: Booking, deadline: Deadl
     "Travel is the whole trip from casting off, and not what's left of it."
   </p>
   if needs is some(needed) {
-    start = if needed.notice == boat.profile.needs.notice {
-      booking.start(boat)
-    } else {
-      booking.start(Skipper { ..boat, notice_changed_at: clock.now })
-    }
-
+    start = booking.start_after_edit(boat, needed, clock.now)
     arrival = needed.arrival(start)
     <p class="alert preview" class.danger={not needed.is_in_time(start, deadline)}>
       "Casting off {times.day_and_time(needed.departure(start))}. Alongside by {times.day_and_time(arrival)}, {times.margin(arrival, deadline)}."

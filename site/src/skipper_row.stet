@@ -23,10 +23,7 @@ pub view SkipperRow(sheet: Sheet, skipper: Skipper, may_work: Bool, may_decide: 
   >
     <Who skipper={skipper} is_booked={@booking is not none}/>
     if @booking is some(booking) {
-      <Arrival
-        at={skipper.profile.needs.arrival(booking.start(skipper))}
-        deadline={sheet.deadline}
-      />
+      <Arrival at={booking.arrival(skipper)} deadline={sheet.deadline}/>
     } else {
       <Cutoff at={@cutoff} matters={@is_in_play} is_counting={@is_open}/>
     }
