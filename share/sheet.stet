@@ -27,7 +27,11 @@ pub fn Booking.start(self, boat: Skipper) -> Moment {
 // When it would begin if these hours were saved now.
 pub fn Booking.start_after_edit(self, boat: Skipper, needs: Needs, now: Moment) -> Moment {
   // The old start is only later than now if a clock has been set back.
-  claim if needs.notice == boat.profile.needs.notice { result == @start(boat) } else { now <= result <= max(now, @start(boat)) }
+  claim if needs.notice == boat.profile.needs.notice {
+    result == @start(boat)
+  } else {
+    now <= result <= max(now, @start(boat))
+  }
 
   if needs.notice == boat.profile.needs.notice { return @start(boat) }
   @start(Skipper { ..boat, notice_changed_at: now })
@@ -46,21 +50,62 @@ pub fn Sheet.as_of(self, now: Moment) -> Moment { @ending?.at else now }
 
 pub fn Sheet.is_booked(self, listed: Skipper) -> Bool { @booking?.skipper_id == listed.id }
 
-pub fn Sheet.booked(self) -> Skipper? { copy @skippers.first_where(listed => @is_booked(listed)) }
+pub fn Sheet.booked(self) -> Skipper? {
+  claim (result is none) == every listed in @skippers { @booking?.skipper_id != listed.id }
+  claim if result is some(boat) { @skippers.has(boat) and @booking?.skipper_id == boat.id }
+
+  copy @skippers.first_where(listed => @is_booked(listed))
+}
 
 // Everyone but the confirmed skipper.
 fn Sheet.others(self) -> List<Skipper> { @skippers.filter(listed => not @is_booked(listed)) }
 
+// Whether this skipper isn't the confirmed one, hasn't refused, and is still in time.
+pub spec fn Sheet.is_option(self, listed: Skipper, now: Moment) -> Bool {
+  @booking?.skipper_id != listed.id
+    and listed.answer != :refused
+    and now <= listed.cutoff(@deadline)
+}
+
 pub fn Sheet.to_call(self, now: Moment) -> List<Skipper> {
-  skipper.call_order(@others(), @deadline, now)
+  claim is_permutation(result, @skippers.filter(listed => @is_option(listed, now)))
+  claim every i in 1..result.size {
+    result[i - 1].cutoff(@deadline) <= result[i].cutoff(@deadline)
+  }
+
+  claim skipper.ties_are_as_listed(result, @skippers, @deadline)
+
+  others = @others()
+  prove every j in 0..others.size {
+    every i in 0..j { appears_before(@skippers, others[i], others[j]) }
+  }
+
+  skipper.call_order(others, @deadline, now)
 }
 
 pub fn Sheet.final_option(self, now: Moment) -> Skipper? {
+  claim (result is none) == every listed in @skippers { not @is_option(listed, now) }
+
+  // It's an option, and none outlasts it, now or at any other time.
+  claim if result is some(last) {
+    @skippers.has(last) and @is_option(last, now) and every listed in @skippers {
+      every later: Moment {
+        if @is_option(listed, later) { later <= last.cutoff(@deadline) }
+      }
+    }
+  }
+
   skipper.final_option(@others(), @deadline, now)
 }
 
 // The skippers who have refused or are too late, with those who would be quickest first.
 pub fn Sheet.ruled_out(self, now: Moment) -> List<Skipper> {
+  // With the confirmed skipper and `to_call`, that puts everyone on the page once.
+  claim is_permutation(
+    result,
+    @skippers.filter(listed => @booking?.skipper_id != listed.id and not @is_option(listed, now)),
+  )
+
   @others()
     .filter(listed => not listed.is_in_play(@deadline, now))
     .sorted_by(listed => @deadline - listed.cutoff(@deadline))

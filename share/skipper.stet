@@ -26,7 +26,12 @@ pub data Skipper {
   phone: Phone? = none,  // This is none for someone who may not see it.
 }
 
-pub fn Skipper.cutoff(self, deadline: Deadline) -> Moment { @profile.needs.cutoff(deadline) }
+pub fn Skipper.cutoff(self, deadline: Deadline) -> Moment {
+  claim result.micros()
+    == deadline.micros() - (@profile.needs.notice.units + @profile.needs.travel.units) * 36_000_000
+
+  @profile.needs.cutoff(deadline)
+}
 
 // Whether this skipper could still be confirmed.
 pub fn Skipper.is_in_play(self, deadline: Deadline, now: Moment) -> Bool {
@@ -39,10 +44,21 @@ pub fn Skipper.is_in_play(self, deadline: Deadline, now: Moment) -> Bool {
 pub fn call_order(skippers: [Skipper], deadline: Deadline, now: Moment) -> List<Skipper> {
   claim is_permutation(result, skippers.filter(skipper => skipper.is_in_play(deadline, now)))
   claim every i in 1..result.size { result[i - 1].cutoff(deadline) <= result[i].cutoff(deadline) }
+  claim ties_are_as_listed(result, skippers, deadline)
 
   var in_play = skippers.filter(skipper => skipper.is_in_play(deadline, now))
   in_play.sort_by(skipper => skipper.cutoff(deadline))
   in_play
+}
+
+pub spec fn ties_are_as_listed(order: [Skipper], listed: [Skipper], deadline: Deadline) -> Bool {
+  every j in 0..order.size {
+    every i in 0..j {
+      if order[i].cutoff(deadline) == order[j].cutoff(deadline) {
+        appears_before(listed, order[i], order[j])
+      }
+    }
+  }
 }
 
 // The skipper who stays in play the longest, or none if nobody is left.

@@ -27,11 +27,7 @@ pub view OutlookPanel(sheet: Sheet) {
     </div>
     <dl>
       if sheet.booking is some(booking) and sheet.booked() is some(boat) {
-        <Figure
-          name="arrival"
-          label="{boat.profile.boat} due alongside"
-          at={booking.arrival(boat)}
-        >
+        <Figure name="arrival" label="{boat.profile.boat} due alongside" at={booking.arrival(boat)}>
           "Confirmed by {booking.lead}"
         </Figure>
         <CutoffFigure name="final" label="Last backup disappears" sheet={sheet} skipper={@last}/>
