@@ -29,6 +29,31 @@ pub fn of(sheet: Sheet, now: Moment) -> Outlook {
     every listed in sheet.skippers { not listed.is_in_play(sheet.deadline, now) }
   }
 
+  // The confirmed boat is judged by its skipper's answer and its own times, so no alarm is false.
+  claim if now <= sheet.deadline
+      and sheet.booking is some(booking)
+      and sheet.booked() is some(boat) {
+    spec is_willing = boat.answer == :yes
+    spec is_in_time = booking.start(boat) <= boat.cutoff(sheet.deadline)
+    (result == :covered(boat)) == (is_willing and is_in_time)
+      and (result == :boat_late(boat)) == (is_willing and not is_in_time)
+      and (result == :boat_in_doubt(boat)) == not is_willing
+  }
+
+  // All is never well beside an arrival that's after the deadline.
+  claim if result is :covered(boat) and sheet.booking is some(booking) {
+    booking.arrival(boat) <= sheet.deadline
+  }
+
+  // The search is on just while there's no boat, and someone to ask.
+  spec needs_boat = now <= sheet.deadline and sheet.booked() is none
+  spec has_option = any listed in sheet.skippers { sheet.is_option(listed, now) }
+  claim (result is :searching) == (needs_boat and has_option)
+  claim (result is :nobody_listed) == (needs_boat and sheet.skippers.is_empty())
+  claim (result is :nobody_left)
+    == (needs_boat and not sheet.skippers.is_empty() and not has_option)
+  claim (result is :overdue) == (now > sheet.deadline)
+
   if now > sheet.deadline { return :overdue }
   if sheet.booking is some(booking) and sheet.booked() is some(boat) {
     if boat.answer is not :yes { return :boat_in_doubt(boat) }
@@ -49,9 +74,22 @@ pub fn of(sheet: Sheet, now: Moment) -> Outlook {
 
 // Recoveries in trouble come first, then those with a cutoff coming, and last those with a boat.
 pub fn by_urgency(sheets: [Sheet], now: Moment) -> List<Sheet> {
+  claim is_permutation(result, sheets)
+  claim every i in 1..result.size { may_come_before(result[i - 1], result[i], now) }
+
   sheets.sorted_by(sheet => match of(sheet, now) {
     :covered(_) => (2, sheet.deadline)
     :searching => (1, sheet.to_call(now)[0].cutoff(sheet.deadline))
     else => (0, sheet.deadline)
   })
+}
+
+spec fn may_come_before(first: Sheet, second: Sheet, now: Moment) -> Bool {
+  match (of(first, now), of(second, now)) {
+    (:covered(_), later) => later is :covered(_)
+    (:searching, :searching) =>
+      first.to_call(now)[0].cutoff(first.deadline) <= second.to_call(now)[0].cutoff(second.deadline)
+    (:searching, later) => later is :covered(_)
+    else => true
+  }
 }
