@@ -2,7 +2,7 @@
 // Everyone who can sign in has been invited, so they may all read every recovery.
 
 import calls
-import server/backend { Tx }
+import server/backend { Tx, User }
 import server/private_rows
 import ../share/skipper { Phone }
 import ./roles { Role }
@@ -53,11 +53,12 @@ pub fn listing(db: State, recovery_id: Str, id: Str) -> Listing {
 // Phone numbers belong to no one account, but to all who work the sheets.
 pub const phone_owner = "pilots"
 
-// This is the only way to read a saved number, as main.stet claims.
-pub fn phone(db: State, rank: Int, recovery_id: Str, id: Str) -> Phone? {
-  claim if rank < Role.pilot.rank() { result is none }
+// This is the only way to read a saved number, as main.stet claims. It takes a User, which only
+// signing in can make, so a query can't pass it a rank that isn't the caller's.
+pub fn phone(db: State, user: User, recovery_id: Str, id: Str) -> Phone? {
+  claim if user.role < Role.pilot.rank() { result is none }
 
-  if not may(rank, :work_sheet) { return none }
+  if not may(user.role, :work_sheet) { return none }
   stored = try db.phones.get((recovery_id, id))
   copy try stored.read(private_rows.read_as(phone_owner))
 }

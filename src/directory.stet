@@ -35,7 +35,7 @@ export query everyone(user: User, db: State) -> List<Known> {
       name: profile.name,
       boat: profile.boat,
       port: profile.port,
-      phone: access.phone(db, user.role, recovery_id, id) else "",
+      phone: access.phone(db, user, recovery_id, id) else "",
       notice: profile.needs.notice,
       times_listed: (earlier?.times_listed else 0) + 1,
       times_confirmed: (earlier?.times_confirmed else 0) + if is_confirmed { 1 } else { 0 },

@@ -1,21 +1,28 @@
 // Reading call sheets. They don't depend on the time, since the page follows the clock itself.
 import server/backend { User }
+import server/store
 import ../share/sheet { Booking, Sheet }
 import ../share/skipper { Call, Skipper }
 import ./access
 import ./account
-import ./state { State }
+import ./state { Listing, Recovery, State }
 
-export query one(user: User, db: State, id: Text) -> Sheet { sheet_of(db, user, id) }
-
-export query open(user: User, db: State) -> List<Sheet> {
-  ids = db.recoveries.all().keys().filter(id => access.recovery(db, id).ending is none)
-  ids.map(id => sheet_of(db, user, id))
+export query one(user: User, db: State, id: Text) -> Sheet {
+  sheet_of(db, user, id, access.recovery(db, id))
 }
 
-fn sheet_of(db: State, user: User, id: Str) -> Sheet {
-  saved = access.recovery(db, id)
-  skippers = db.listings.all().under(id).keys().map(key => skipper_of(db, user, id, key.1))
+export query open(user: User, db: State) -> List<Sheet> {
+  still_open(db.recoveries).map(((id, saved)) => sheet_of(db, user, id, saved))
+}
+
+// This is handed just one table, so that privacy.stet can tell that it reads no phone number.
+fn still_open(recoveries: store.Table<Text, Recovery>) -> List<(Text, Recovery)> {
+  recoveries.all().to_list().filter(((_, saved)) => saved.ending is none)
+}
+
+fn sheet_of(db: State, user: User, id: Str, saved: Recovery) -> Sheet {
+  rows = db.listings.all().under(id).to_list()
+  skippers = rows.map(((key, listing)) => skipper_of(db, user, id, key.1, listing))
   booking = saved.booking.map(it => {
     Booking { skipper_id: it.skipper_id, at: it.at, lead: account.name_of(db, it.lead_id) }
   })
@@ -31,8 +38,7 @@ fn sheet_of(db: State, user: User, id: Str) -> Sheet {
   }
 }
 
-fn skipper_of(db: State, user: User, recovery_id: Str, id: Str) -> Skipper {
-  saved = access.listing(db, recovery_id, id)
+fn skipper_of(db: State, user: User, recovery_id: Str, id: Str, saved: Listing) -> Skipper {
   Skipper {
     id,
     profile: saved.profile,
@@ -42,6 +48,6 @@ fn skipper_of(db: State, user: User, recovery_id: Str, id: Str) -> Skipper {
     last_call: saved.last_call.map(call => {
       Call { at: call.at, caller: account.name_of(db, call.caller_id), report: call.report }
     }),
-    phone: access.phone(db, user.role, recovery_id, id),
+    phone: access.phone(db, user, recovery_id, id),
   }
 }

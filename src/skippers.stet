@@ -1,7 +1,7 @@
 // Putting skippers on a call sheet, correcting them, and taking them off.
 import calls { Edit, Seen }
 import unicode
-import server/backend { Tx }
+import server/backend { Tx, User }
 import server/private_rows { Private }
 import ../share/answers { Answer }
 import ../share/skipper { Phone, Profile }
@@ -30,6 +30,7 @@ export mutation add(edit db: State, edit tx: Tx, recovery_id: Text, contact: Con
 }
 
 export mutation update(
+  user: User,
   edit db: State,
   edit tx: Tx,
   recovery_id: Text,
@@ -38,10 +39,7 @@ export mutation update(
 ) -> Contact {
   recovery = access.recovery_to_change(db, tx, recovery_id, :work_sheet)
   saved = access.listing(db, recovery_id, id)
-  was = Contact {
-    profile: saved.profile,
-    phone: access.phone(db, tx.role, recovery_id, id) else "",
-  }
+  was = Contact { profile: saved.profile, phone: access.phone(db, user, recovery_id, id) else "" }
 
   contact = change.over(was)
   if contact == was { return contact }
