@@ -51,3 +51,52 @@ fn skipper_of(db: State, user: User, recovery_id: Str, id: Str, saved: Listing) 
     phone: access.phone(db, user, recovery_id, id),
   }
 }
+
+// ## What's sent is what's saved
+// Nothing calls these. Claims on the queries themselves would hide their code from privacy.stet.
+
+pub fn one_is_as_saved(user: User, db: State, id: Text) -> Sheet {
+  claim succeeds == (db.recoveries.row(id) is not none)
+  claim if succeeds { result.id == id and is_as_saved(result, db) }
+
+  one(user, db, id)
+}
+
+pub fn open_is_as_saved(user: User, db: State) -> List<Sheet> {
+  claim succeeds and every sheet in result {
+    sheet.ending is none and identical(sheet, one(user, db, sheet.id))
+  }
+
+  claim succeeds and every id: Text {
+    if db.recoveries.row(id) is some(saved) and saved.ending is none {
+      any sheet in result { sheet.id == id }
+    }
+  }
+
+  open(user, db)
+}
+
+// Whether a sheet has all that its cutoffs, its order and its outlook are worked out from.
+spec fn is_as_saved(sheet: Sheet, db: State) -> Bool {
+  db.recoveries.row(sheet.id) is some(saved)
+    and sheet.deadline == saved.deadline
+    and sheet.ending == saved.ending
+    and sheet.booking?.skipper_id == saved.booking?.skipper_id
+    and sheet.booking?.at == saved.booking?.at
+    and (every shown in sheet.skippers {
+      db.listings.row((sheet.id, shown.id)) is some(row) and shows(shown, row)
+    })
+    and (every id: Text {
+      if db.listings.row((sheet.id, id)) is not none {
+        any shown in sheet.skippers { shown.id == id }
+      }
+    })
+    and every i in 1..sheet.skippers.size { sheet.skippers[i - 1].id < sheet.skippers[i].id }
+}
+
+spec fn shows(shown: Skipper, row: Listing) -> Bool {
+  shown.profile == row.profile
+    and shown.answer == row.answer
+    and shown.said_yes_at == row.said_yes_at
+    and shown.notice_changed_at == row.notice_changed_at
+}
