@@ -7,6 +7,7 @@ import ../share/recovery { Reason }
 import ../share/skipper { Profile }
 import ./access
 import ./logbook
+import ./roles { Role }
 import ./state { Booking, Listing, Recovery, State }
 
 // All that a lead's choice of boat rests on.
@@ -19,6 +20,11 @@ export mutation confirm(
   id: Text,
   seen: Seen<Offer>,
 ) {
+  // A lead whose screen is up to date gets any boat that can still go, and gets that very one.
+  claim succeeds
+    == (tx.role >= Role.lead.rank() and is_on_offer(old db, recovery_id, id, seen.value, tx.now))
+  claim if succeeds { db.recoveries.row(recovery_id)?.booking?.skipper_id == id }
+
   saved = access.recovery_to_change(db, tx, recovery_id, :decide)
   listing = access.listing(db, recovery_id, id)
 
@@ -34,6 +40,16 @@ export mutation confirm(
   db.recoveries.put(recovery_id, Recovery { ..saved, booking })
   db.listings.put((recovery_id, id), Listing { ..listing, answer: :yes })
   logbook.record(edit db, edit tx, recovery_id, :confirmed(listing.profile))
+}
+
+spec fn is_on_offer(db: State, recovery_id: Str, id: Str, seen: Offer, now: Moment) -> Bool {
+  db.recoveries.row(recovery_id) is some(saved)
+    and saved.ending is none
+    and saved.booking is none
+    and db.listings.row((recovery_id, id)) is some(listing)
+    and listing.answer != :refused
+    and now <= listing.profile.needs.cutoff(saved.deadline)
+    and seen == Offer { deadline: saved.deadline, profile: listing.profile, answer: listing.answer }
 }
 
 // The rules would all hold if every boat were refused, so this claims exactly when one is accepted.
@@ -72,6 +88,17 @@ export mutation release(
   seen: Seen<Moment>,
   release: Release,
 ) {
+  // Only the confirmation that the lead saw is released, and it's a refusal just if they said so.
+  spec booked = (old db).recoveries.row(recovery_id)?.booking
+  spec answer = (old db).listings.row((recovery_id, id))?.answer
+  claim if succeeds {
+    booked?.skipper_id == id
+      and booked?.at == seen.value
+      and db.recoveries.row(recovery_id)?.booking is none
+      and db.listings.row((recovery_id, id))?.answer
+        == if release.is_ruled_out { some(Answer.refused) } else { answer }
+  }
+
   saved = access.recovery_to_change(db, tx, recovery_id, :decide)
   booking = saved.booking else fail calls.invalid(already_released)
   if booking.skipper_id != id { fail calls.invalid(already_released) }

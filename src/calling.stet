@@ -4,10 +4,22 @@ import server/backend { Tx }
 import ../share/skipper { Report }
 import ./access
 import ./logbook
+import ./roles { Role }
 import ./state { Call, Listing, State }
 
 // A call is a fact, so it's logged even from a screen that's behind, or after the cutoff.
 export mutation log(edit db: State, edit tx: Tx, recovery_id: Text, id: Text, report: Report) {
+  // So no refusal is turned away, or saved as something else or against someone else.
+  claim succeeds
+    == (tx.role >= Role.pilot.rank()
+      and (old db).recoveries.row(recovery_id) is some(recovery)
+      and recovery.ending is none
+      and (old db).listings.row((recovery_id, id)) is not none
+      and not (report.call_back is some(time) and time <= tx.now))
+  claim if succeeds {
+    db.listings.row((recovery_id, id))?.last_call?.report == report
+  }
+
   _ = access.recovery_to_change(db, tx, recovery_id, :work_sheet)
   saved = access.listing(db, recovery_id, id)
   if report.call_back is some(at) and at <= tx.now {
