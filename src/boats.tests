@@ -1,3 +1,4 @@
+import sim
 import tasks
 import test_tabs { css, in_row }
 import server/scenarios { TestClient, becomes_true, kill, start, wait }
@@ -42,7 +43,7 @@ test "a confirmation that was in time on the screen is refused if it arrives aft
   })
 }
 
-test "of three confirmations at the same time, exactly one succeeds" {
+test "of three confirmations at the same time, exactly one succeeds" (_order: sim.Seed) {
   play(() => {
     simulate(only: [], () => {
       lena = lead()

@@ -1,4 +1,5 @@
 // A refusal stands until a later call changes it, however the sheet is tidied.
+import sim
 import tasks
 import test_tabs { css }
 import server/scenarios { TestClient }
@@ -97,7 +98,9 @@ test "a pilot who's removing a skipper just as they refuse is told why they stay
   })
 }
 
-test "if a removal and a refusal cross, a refusal that's saved stays on the sheet" {
+test "if a removal and a refusal cross, a refusal that's saved stays on the sheet" (
+  _order: sim.Seed,
+) {
   play(() => {
     simulate(only: [], () => {
       (lena, piet) = (lead(), pilot())

@@ -1,3 +1,4 @@
+import sim
 import tasks
 import server/scenarios { TestClient }
 import ../share/skipper { Skipper }
@@ -29,7 +30,9 @@ test "an observer sees a skipper, but not their number, and can't change them" {
   })
 }
 
-test "a skipper is listed once on a sheet, even if two people add them at the same time" {
+test "a skipper is listed once on a sheet, even if two people add them at the same time" (
+  _order: sim.Seed,
+) {
   play(() => {
     simulate(only: [], () => {
       people = [lead(), pilot()]
