@@ -153,3 +153,33 @@ test "a refusal that's in the log is in the row too" {
     db.listings.put(("selkie", "ivar"), Listing { profile: ivar(), last_call })
   }).contains(made_up)
 }
+
+test "nothing is logged as done that was so already, or that was left half done" {
+  unanswered = Event.called(needing(1, 1).profile, Report { outcome: :no_answer })
+  expect broken_if_logged_as("selkie", each(:opened(noon + 10h), unanswered), _ => {})
+    .contains(made_up)
+  expect broken_if_logged_as("closed", :reopened, db => db.recoveries.put("closed", selkie()))
+    .contains(made_up)
+  expect broken_if_logged_as("selkie", Change.confirm.event(), db => {
+    db.recoveries.put("selkie", Recovery { ..selkie(), booking: booking_of("morag") })
+  }).contains(made_up)
+
+  // Morag is confirmed already, and now says yes.
+  last_call = Call { at: noon, caller_id: "ann", report: Report { outcome: :yes } }
+  morag = Listing { ..answering(:yes), said_yes_at: noon, last_call }
+  expect broken_if_logged_as("booked", :called(morag.profile, last_call.report), db => {
+    db.listings.put(("booked", "morag"), morag)
+    db.log.insert(("booked", "3"), Entry { ..entry_by("ann"), event: :confirmed(morag.profile) })
+  }).contains(made_up)
+}
+
+test "a recovery isn't closed as it's opened, or given a new start, without the log saying so" {
+  ending = Ending { fate: :lost, at: noon, note: "" }
+  expect broken_if_logged_as("kelpie", Change.open.event(), db => {
+    db.recoveries.put("kelpie", Recovery { ..selkie(), open_since: noon, ending })
+  }).contains("what each change was")
+
+  expect broken_if_logged_as("selkie", :handover("All quiet."), db => {
+    db.recoveries.put("selkie", Recovery { ..selkie(), open_since: noon })
+  }).contains("what each change was")
+}

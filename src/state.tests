@@ -291,6 +291,14 @@ test "a call changes an answer only to what was said" {
   }
 }
 
+test "the rules allow a call just the one answer that it gives, whatever was said before" (
+  was: Answer,
+  outcome: Outcome,
+  answer: Answer,
+) {
+  expect rules.leads_to(was, outcome, answer) == (answer == was.after(outcome))
+}
+
 test "an answer doesn't change without a call, and nobody is listed with a yes or a maybe" {
   listing = answering(each(:not_reached, :maybe, :yes))
   expect broken_if_logged(:lead, db => db.listings.put(("booked", each("ivar", "una")), listing))
