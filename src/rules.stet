@@ -93,6 +93,19 @@ pub fn notice_runs_from_latest_promise(before: State, after: State, tx: Tx) -> B
   })
 }
 
+// The rule above starts at a confirmation. Before that, a time that's put in the future would make
+// the boat look late as soon as it was confirmed.
+pub fn promises_are_dated_when_made(before: State, after: State, tx: Tx) -> Bool {
+  after.listings.all_changes(before.listings, (_, was, later) => {
+    listing = later else return true
+    is_new_yes = listing.answer is :yes and was?.answer != :yes
+    is_new_notice = was?.profile.needs.notice != listing.profile.needs.notice
+    (listing.said_yes_at == was?.said_yes_at or (is_new_yes and listing.said_yes_at == tx.now))
+      and (listing.notice_changed_at == was?.notice_changed_at
+        or (is_new_notice and listing.notice_changed_at == tx.now))
+  })
+}
+
 fn notice_start(booking: Booking, listing: Listing) -> Moment {
   max(
     booking.at,

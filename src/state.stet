@@ -128,6 +128,12 @@ pub State is saved_state.Stored {
     )
     proved require kept_notice
 
+    kept_dated = tx.keeps_rule(
+      "a yes or a new notice is dated when it's saved",
+      rules.promises_are_dated_when_made(before, after, tx),
+    )
+    proved require kept_dated
+
     kept_refusal = tx.keeps_rule(
       "a refusal stays on the sheet until a later call changes it",
       rules.refusals_stand(before, after, tx),

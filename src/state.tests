@@ -240,6 +240,20 @@ test "the confirmed skipper's notice runs from their latest promise" {
   expect broken_by_correcting("booked", "ivar", sooner) == ""
 }
 
+test "a yes or a new notice is dated when it's saved, even before the skipper is confirmed" {
+  (rule, sooner, willing) = ("dated when", needing(0, 1), answering(:yes))
+  expect broken_by_correcting("booked", "ivar", Listing { ..sooner, notice_changed_at: noon }) == ""
+  expect broken_by_call("booked", "ivar", :yes, Listing { ..willing, said_yes_at: noon }) == ""
+  misdated = each(
+    Listing { ..sooner, notice_changed_at: noon + 1h },
+    Listing { ..willing, said_yes_at: noon + 1h },
+    Listing { ..needing(1, 2), notice_changed_at: noon },
+    Listing { ..needing(1, 2), said_yes_at: noon },
+  )
+
+  expect broken_by_correcting("booked", "ivar", misdated).contains(rule)
+}
+
 fn broken_by_sam(listing: Listing) -> Text {
   broken_if_logged(:admin, db => db.listings.put(("selkie", "sam"), listing))
 }
