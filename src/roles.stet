@@ -11,6 +11,9 @@ pub table Role.rank(self) -> Int {
   :admin    => 6
 }
 
+// The rules and the checks in access.stet both go by these ranks, so a slip here would fool both.
+claim Role.observer.rank() < Role.pilot.rank() < Role.lead.rank() < Role.admin.rank()
+
 pub fn with_rank(rank: Int) -> Role {
   Role.all.filter(role => role.rank() <= rank).max_by(role => role.rank()) else :observer
 }
