@@ -53,12 +53,23 @@ pub fn listing(db: State, recovery_id: Str, id: Str) -> Listing {
 // Phone numbers belong to no one account, but to all who work the sheets.
 pub const phone_owner = "pilots"
 
-// This is the only way to read a saved number, as main.stet claims. It takes a User, which only
-// signing in can make, so a query can't pass it a rank that isn't the caller's.
+// These two are the only ways to read a saved number, as main.stet claims. Only the server library
+// can make a User or a Tx, so an export can't pass them a rank that isn't the caller's.
 pub fn phone(db: State, user: User, recovery_id: Str, id: Str) -> Phone? {
   claim if user.role < Role.pilot.rank() { result is none }
 
-  if not may(user.role, :work_sheet) { return none }
+  phone_for(db, user.role, recovery_id, id)
+}
+
+// A mutation goes by the caller's role as it is when the change is made.
+pub fn phone_to_edit(db: State, tx: Tx, recovery_id: Str, id: Str) -> Phone? {
+  claim if tx.role < Role.pilot.rank() { result is none }
+
+  phone_for(db, tx.role, recovery_id, id)
+}
+
+fn phone_for(db: State, rank: Int, recovery_id: Str, id: Str) -> Phone? {
+  if not may(rank, :work_sheet) { return none }
   stored = try db.phones.get((recovery_id, id))
   copy try stored.read(private_rows.read_as(phone_owner))
 }

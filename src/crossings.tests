@@ -82,7 +82,7 @@ fn send(edit db: State, edit tx: Tx, screen: Screen, move: Move) {
     :slow_morag | :rename_morag => {
       typed = if move is :slow_morag { profile("Morag", 11) } else { profile("Una", 9) }
       change = Edit.of(shown, Contact { profile: typed })
-      _ = skippers.update(backend.fake_user("lena"), edit db, edit tx, id, morag, change)
+      _ = skippers.update(edit db, edit tx, id, morag, change)
     }
     :remove_morag => {
       seen = Seen.of(Listed { profile: shown.profile, answer: :yes })

@@ -119,10 +119,12 @@ fn has_happened(before: State, after: State, id: Str, event: Event, tx: Tx) -> B
     else return event == :opened(saved.deadline) and saved.open_since == tx.now
   match event {
     :opened(_) => false
-    :described(details) => saved.details == details
-    :deadline_moved(from, to, _) => was.deadline == from and saved.deadline == to
+    :described(details) => was.details != details and saved.details == details
+    :deadline_moved(from, to, _) => from != to and was.deadline == from and saved.deadline == to
     :handover(_) => true
-    :closed(fate, note) => was.ending is none and saved.ending == Ending { fate, at: tx.now, note }
+    :closed(fate, note) => was.ending is none
+      and saved.ending == Ending { fate, at: tx.now, note }
+      and saved.open_since == was.open_since
     :reopened => was.ending is not none and saved.ending is none and saved.open_since == tx.now
     :confirmed(skipper) => was.booking is none
       and booked(after, id, saved) is some(boat)
@@ -136,7 +138,9 @@ fn has_happened(before: State, after: State, id: Str, event: Event, tx: Tx) -> B
     :listed(skipper) =>
       has_row(after, id, (key, row) => { row.profile == skipper and not before.listings.has(key) })
     :corrected(from, to) => has_row(after, id, (key, row) => {
-      row.profile == to and before.listings.get(key)?.profile == from
+      row.profile == to
+        and before.listings.get(key)?.profile == from
+        and (from != to or after.phones.get(key) != before.phones.get(key))
     })
     :removed(skipper) =>
       has_row(before, id, (key, row) => { row.profile == skipper and not after.listings.has(key) })

@@ -112,10 +112,8 @@ test "a row's last call is in the log, under the caller's name and time" {
 
 const made_up = "nothing that didn't happen"
 
-// An edit that only gives a new number has the same event as one that changes nothing.
 test "an event isn't logged without its change" {
   for change in Change.all {
-    if change is :renumber { continue }
     id = if change is :reopen { "selkie" } else { change.recovery_id }
     expect broken_if_logged_as(id, change.event(), _ => {}).contains(made_up)
   }
@@ -155,6 +153,10 @@ test "a refusal that's in the log is in the row too" {
 }
 
 test "nothing is logged as done that was so already, or that was left half done" {
+  for event in [Event.described(selkie().details), :deadline_moved(noon + 10h, noon + 10h, "")] {
+    expect broken_if_logged_as("selkie", event, _ => {}).contains(made_up)
+  }
+
   unanswered = Event.called(needing(1, 1).profile, Report { outcome: :no_answer })
   expect broken_if_logged_as("selkie", each(:opened(noon + 10h), unanswered), _ => {})
     .contains(made_up)
@@ -170,6 +172,13 @@ test "nothing is logged as done that was so already, or that was left half done"
   expect broken_if_logged_as("booked", :called(morag.profile, last_call.report), db => {
     db.listings.put(("booked", "morag"), morag)
     db.log.insert(("booked", "3"), Entry { ..entry_by("ann"), event: :confirmed(morag.profile) })
+  }).contains(made_up)
+}
+
+test "closing a recovery doesn't change when it was opened" {
+  expect broken_if_logged_as("selkie", Change.close.event(), db => {
+    Change.close.make(edit db)
+    _ = db.recoveries.update("selkie", saved => { saved.open_since = noon })
   }).contains(made_up)
 }
 

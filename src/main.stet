@@ -18,8 +18,8 @@ import ./privacy
 import ./routes
 import ./state { database }
 
-// Only access.phone can look at a skipper's saved number.
-claim never uses private_rows.read_as except [access.phone]
+// Only these two can look at a skipper's saved number.
+claim never uses private_rows.read_as except [access.phone, access.phone_to_edit]
 
 fn main() {
   system.private_file_modes()  // so that this machine's other users can't read what it saves

@@ -59,7 +59,6 @@ pub type Form = add | update(id: Text, was: Contact)
 pub fn a_typed_number_stays_in_its_table(
   db: State,
   tx: Tx,
-  user: User,
   recovery_id: Text,
   form: Form,
   typed: Contact,
@@ -69,8 +68,8 @@ pub fn a_typed_number_stays_in_its_table(
 
   other = Contact { ..typed, phone: other_phone }
   if form is :update(_, was) and (was == typed or was == other) { return proof_only(true) }
-  first = state_after(db, tx, user, recovery_id, form, typed)
-  second = state_after(db, tx, user, recovery_id, form, other)
+  first = state_after(db, tx, recovery_id, form, typed)
+  second = state_after(db, tx, recovery_id, form, other)
   State { names, recoveries, listings, phones: _, log } = first
   proof_only(
     identical(names, second.names)
@@ -80,21 +79,14 @@ pub fn a_typed_number_stays_in_its_table(
   )
 }
 
-fn state_after(
-  db: State,
-  tx: Tx,
-  user: User,
-  recovery_id: Text,
-  form: Form,
-  typed: Contact,
-) -> State {
+fn state_after(db: State, tx: Tx, recovery_id: Text, form: Form, typed: Contact) -> State {
   var draft = copy db, own_tx = copy tx
   {
     match form {
       // allow(lost-edit): this is a dry run.
       :add => _ = skippers.add(edit draft, edit own_tx, recovery_id, typed)
       :update(id, was) =>
-        _ = skippers.update(user, edit draft, edit own_tx, recovery_id, id, Edit.of(was, typed))
+        _ = skippers.update(edit draft, edit own_tx, recovery_id, id, Edit.of(was, typed))
     }
   } catch _ {
     return copy db

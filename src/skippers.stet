@@ -1,7 +1,7 @@
 // Putting skippers on a call sheet, correcting them, and taking them off.
 import calls { Edit, Seen }
 import unicode
-import server/backend { Tx, User }
+import server/backend { Tx }
 import server/private_rows { Private }
 import ../share/answers { Answer }
 import ../share/skipper { Phone, Profile }
@@ -30,7 +30,6 @@ export mutation add(edit db: State, edit tx: Tx, recovery_id: Text, contact: Con
 }
 
 export mutation update(
-  user: User,
   edit db: State,
   edit tx: Tx,
   recovery_id: Text,
@@ -39,7 +38,10 @@ export mutation update(
 ) -> Contact {
   recovery = access.recovery_to_change(db, tx, recovery_id, :work_sheet)
   saved = access.listing(db, recovery_id, id)
-  was = Contact { profile: saved.profile, phone: access.phone(db, user, recovery_id, id) else "" }
+  was = Contact {
+    profile: saved.profile,
+    phone: access.phone_to_edit(db, tx, recovery_id, id) else "",
+  }
 
   contact = change.over(was)
   if contact == was { return contact }
@@ -61,6 +63,10 @@ export mutation update(
   })
 
   db.phones.put((recovery_id, id), Private(access.phone_owner, contact.phone))
+
+  // So the entry below is of a real change.
+  prove contact.profile != was.profile
+    or db.phones.get((recovery_id, id)) != (old db).phones.get((recovery_id, id))
   logbook.record(edit db, edit tx, recovery_id, :corrected(was.profile, contact.profile))
   contact
 }
