@@ -22,9 +22,10 @@
 6. A skipper who has refused isn't confirmed, counted as an option, or taken off the sheet by anyone, until a later call changes their answer. That includes a release that counted as a refusal. Their details and hours can still be edited.
 7. The confirmed skipper can't be taken off the sheet, or have their name or boat changed.
 8. The sheet never says that all is well when the confirmed boat would be late, or its skipper has gone back on their yes.
-9. Every change to a recovery or its skippers is in its log, under the name of whoever made it. Nothing in the log is ever edited or removed.
+9. Every change to a recovery or its skippers is in its log, under the name of whoever made it. The log says what the change was, and nothing that didn't happen. Nothing in it is ever edited or removed.
 10. A closed recovery doesn't change until a lead reopens it, and no recovery is ever deleted.
 11. Changing the confirmed skipper's notice never has the boat casting off before that change was saved, by the server's clock. No other edit moves the moment of casting off, and travel is always the whole trip from then.
+12. A skipper's answer changes only by a logged call, their confirmation, or a release that counts as a refusal.
 
 ## Settled by the owner
 - **A confirmed boat can be replaced.** "Only one boat" means one at a time. A lead can release the confirmed one, with a reason, and then confirm another whose cutoff hasn't passed.
