@@ -2,7 +2,9 @@ import test_tabs { css, in_row }
 import server/scenarios { wait }
 import ../share/answers { Outcome }
 import ./main { play }
-import ./team { confirm_boat, lead, log_call, march, observer, pilot, skipper_on, three_skippers }
+import ./team {
+  confirm_boat, edit_skipper, lead, log_call, march, observer, pilot, skipper_on, three_skippers,
+}
 
 with scenarios
 
@@ -109,6 +111,31 @@ test "a call is logged once, whatever the network does" with test_tabs {
     wait(45s)
     entries = lena.send(Server.logbook.entries(selkie.id))
     expect entries.count(entry => entry.event is :called(_, _)) == 1
+  })
+}
+
+test "a call isn't saved against another skipper who has been typed over the row" with test_tabs {
+  play(() => {
+    lena = lead()
+    selkie = three_skippers(lena)
+    tab = pilot().open_tab("/recoveries/{selkie.id}")
+    tab.click("Log call to Morag")
+    tab.click("Yes")
+    tab.type("What they said", "Can sail tonight.")
+    edit_skipper(lena, selkie.id, selkie.morag, typed => {
+      typed.profile.name = "Angus"
+      typed.profile.boat = "Tern"
+    })
+
+    wait(5s)
+    tab.click("Log the call")
+    expect skipper_on(lena, selkie.id, selkie.morag).answer is :not_called
+    expect tab.value("What they said") == "Can sail tonight."
+
+    // It may only have been a correction, so the pilot can look and press again.
+    expect tab.texts(css("dialog h2")) == ["Call to Angus of Tern"]
+    tab.click("Log the call")
+    expect skipper_on(lena, selkie.id, selkie.morag).answer is :yes
   })
 }
 
