@@ -1,10 +1,12 @@
 import sim
 import tasks
-import server/scenarios { TestClient }
+import test_tabs { BrowserTab }
+import server/scenarios { TestClient, wait }
 import ../share/skipper { Skipper }
+import ./logbook
 import ./main { play }
 import ./team {
-  confirm_boat, contact, lead, list_skipper, observer, open_selkie, pilot, skipper_on,
+  confirm_boat, contact, edit_skipper, lead, list_skipper, observer, open_selkie, pilot, skipper_on,
 }
 
 with scenarios
@@ -86,5 +88,58 @@ test "the confirmed boat can't be swapped for another by editing its name" {
     other = each(contact("Una", "Petrel", 6, 2), contact("Morag", "Tern", 6, 2))
     expect lena.send(Server.skippers.update(id, morag_id, Edit.of(morag, other))) fails e
       and e.message == "Morag's boat is confirmed. A lead has to release it first."
+  })
+}
+
+// ## A row that changes hands
+
+// All that can be done to the row of a skipper who isn't confirmed. A confirmed one can't be
+// renamed.
+table Action   | last_button: Str {
+  call         | "Log the call"
+  confirm      | "Confirm this boat"
+  change_hours | "Save"
+  remove       | "Remove"
+}
+
+fn begin(tab: BrowserTab, action: Action) {
+  match action {
+    :call => {
+      tab.click("Log call to Morag")
+      tab.click("Refused")
+    }
+    :confirm => tab.click("Confirm Morag")
+    :change_hours => {
+      tab.click("More for Morag")
+      tab.click("Edit details or hours")
+      tab.type("Hours of travel", "1")
+    }
+    :remove => {
+      tab.click("More for Morag")
+      tab.click("Take off the sheet")
+    }
+  }
+}
+
+test "what's meant for one skipper is done to them, and never to another who has their row now"
+    with test_tabs {
+  play(() => {
+    (lena, piet) = (lead(), pilot())
+    id = open_selkie(lena)
+    row = list_skipper(lena, id, contact("Morag", "Petrel", 6, 2))
+    tab = lena.open_tab("/recoveries/{id}")
+    action = Action.all[each(0..Action.all.size)]
+    begin(tab, action)
+
+    is_screen_behind = each(false, true)
+    if is_screen_behind { tab.set_network(:hold_streams) }
+    (name, boat) = each(("Morag", "Petrel"), ("Angus", "Petrel"), ("Morag", "Tern"))
+    edit_skipper(piet, id, row, typed => { typed.profile = contact(name, boat, 6, 2).profile })
+    wait(2s)
+
+    entries_before = lena.send(Server.logbook.entries(id)).size
+    tab.click(action.last_button)
+    is_saved = lena.send(Server.logbook.entries(id)).size > entries_before
+    expect is_saved == ((name, boat) == ("Morag", "Petrel"))
   })
 }
