@@ -41,6 +41,7 @@
 - Skippers with the same cutoff stay in the order they were listed.
 - A skipper and boat are on a sheet once, whatever the capitals. They can be on several sheets, and be confirmed on more than one.
 - A skipper's answer is the last maybe, yes or refusal that was logged. A call can be logged after the cutoff.
+- A call is stopped if its row's name or boat has changed since the form was opened. What was typed stays, and the pilot can send it again.
 - Each call replaces the last one's time to call back. That time has to be in the future, and is flagged if it's after the cutoff.
 - A confirmation is stopped if the deadline, or that skipper's details or answer, changed after the lead saw them. The lead can then look again, and confirm.
 - Releasing a boat counts as its skipper's refusal, unless the lead unticks that.

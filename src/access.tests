@@ -9,7 +9,7 @@ import ./people { invited }
 import ./skippers { Contact }
 import ./team {
   closing_as, reopening, confirm_boat, contact, lead, march, set_deadline, observer, open_selkie,
-  releasing, removing, three_skippers,
+  log_call, releasing, removing, three_skippers,
 }
 
 // This fails if a role can use an export that's above it, or if someone who has left can use any.
@@ -99,6 +99,7 @@ fn make_decisions(by: TestClient) {
   set_deadline(by, selkie.id, march("03 09:00"))
   slower = Edit.of(contact("Morag", "Petrel", 3, 15), contact("Morag", "Petrel", 4, 15))
   _ = by.send(Server.skippers.update(selkie.id, selkie.morag, slower))
+  log_call(by, selkie.id, selkie.sam, :yes)
   by.send(removing(by, selkie.id, selkie.ivar))
   confirm_boat(by, selkie.id, selkie.sam)
   by.send(releasing(by, selkie.id, false))

@@ -1,20 +1,33 @@
 // Logging a phone call to a skipper.
-import calls
+import calls { Seen }
 import server/backend { Tx }
-import ../share/skipper { Report }
+import ../share/skipper { Name, Profile, Report }
 import ./access
 import ./logbook
 import ./roles { Role }
 import ./state { Call, Listing, State }
 
-// A call is a fact, so it's logged even from a screen that's behind, or after the cutoff.
-export mutation log(edit db: State, edit tx: Tx, recovery_id: Text, id: Text, report: Report) {
+// Who was rung. A row's id doesn't say that, since another skipper can be typed over it.
+pub data Callee { name: Name, boat: Name }
+
+// A call is a fact, so it's logged after the cutoff too, and whatever else has changed on the
+// sheet.
+export mutation log(
+  edit db: State,
+  edit tx: Tx,
+  recovery_id: Text,
+  id: Text,
+  seen: Seen<Callee>,
+  report: Report,
+) {
   // So no refusal is turned away, or saved as something else or against someone else.
   claim succeeds
     == (tx.role >= Role.pilot.rank()
       and (old db).recoveries.row(recovery_id) is some(recovery)
       and recovery.ending is none
-      and (old db).listings.row((recovery_id, id)) is not none
+      and (old db).listings.row((recovery_id, id)) is some(listing)
+      and listing.profile.name == seen.value.name
+      and listing.profile.boat == seen.value.boat
       and not (report.call_back is some(time) and time <= tx.now))
   claim if succeeds {
     db.listings.row((recovery_id, id))?.last_call?.report == report
@@ -22,6 +35,12 @@ export mutation log(edit db: State, edit tx: Tx, recovery_id: Text, id: Text, re
 
   _ = access.recovery_to_change(db, tx, recovery_id, :work_sheet)
   saved = access.listing(db, recovery_id, id)
+  Profile { name, boat, .. } = saved.profile
+  seen.check_unchanged(
+    Callee { name, boat },
+    message: "This row is now {name} of {boat}. Log the call again only if it was to them.",
+  )
+
   if report.call_back is some(at) and at <= tx.now {
     fail calls.invalid("That time has already passed.", field: "call_back")
   }

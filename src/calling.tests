@@ -3,7 +3,8 @@ import server/scenarios { wait }
 import ../share/answers { Outcome }
 import ./main { play }
 import ./team {
-  confirm_boat, edit_skipper, lead, log_call, march, observer, pilot, skipper_on, three_skippers,
+  confirm_boat, edit_skipper, lead, log_call, logging, march, observer, pilot, skipper_on,
+  three_skippers,
 }
 
 with scenarios
@@ -40,7 +41,7 @@ test "a call back that's after the cutoff is flagged" with test_tabs {
     lena = lead()
     selkie = three_skippers(lena)
     report = Report { outcome: :maybe, call_back: march("01 11:01") }
-    lena.send(Server.calling.log(selkie.id, selkie.ivar, report))
+    lena.send(logging(lena, selkie.id, selkie.ivar, report))
     tab = lena.open_tab("/recoveries/{selkie.id}")
     expect tab.texts(css(".call-back")) == ["Call back Mon 1 Mar, 11:01 is after their cutoff"]
   })
@@ -51,13 +52,13 @@ test "the confirmed skipper is called back only if that was promised since" with
     lena = lead()
     selkie = three_skippers(lena)
     report = Report { outcome: :maybe, call_back: march("01 12:00") }
-    lena.send(Server.calling.log(selkie.id, selkie.ivar, report))
+    lena.send(logging(lena, selkie.id, selkie.ivar, report))
     confirm_boat(lena, selkie.id, selkie.ivar)
     tab = lena.open_tab("/recoveries/{selkie.id}")
     expect tab.count(css(".call-back")) == 0
 
     wait(1m)
-    lena.send(Server.calling.log(selkie.id, selkie.ivar, report))
+    lena.send(logging(lena, selkie.id, selkie.ivar, report))
     tab.reload()
     expect tab.texts(css(".call-back")) == ["Call back Mon 1 Mar, 12:00"]
   })
@@ -144,7 +145,9 @@ test "an observer can't log a call, and nobody can log one on the wrong sheet" {
     lena = lead()
     (selkie, other) = (three_skippers(lena), three_skippers(lena))
     expect log_call(observer(), selkie.id, selkie.sam, :refused) fails e and e.kind is :forbidden
-    expect log_call(lena, other.id, selkie.sam, :refused) fails e and e.kind is :not_found
+    sam = Seen.of(Callee { name: "Sam", boat: "Kestrel" })
+    misplaced = Server.calling.log(other.id, selkie.sam, sam, Report { outcome: :refused })
+    expect lena.send(misplaced) fails e and e.kind is :not_found
     expect skipper_on(lena, selkie.id, selkie.sam).answer is :not_called
   })
 }

@@ -9,7 +9,7 @@ import ../share/cutoffs { Hours, Needs }
 import ../share/recovery { Details }
 import ../share/skipper { Name, Profile, Report }
 import ./boats { Offer, Release }
-import ./calling
+import ./calling { Callee }
 import ./closing
 import ./recoveries { Opening }
 import ./roles { Role }
@@ -49,9 +49,8 @@ fn set_up(edit db: State) -> Screen {
 
   morag = skippers.add(edit db, edit tx, id, Contact { profile: profile("Morag", 9) })
   sam = skippers.add(edit db, edit tx, id, Contact { profile: profile("Sam", 2) })
-  for row in [copy morag, copy sam] {
-    calling.log(edit db, edit tx, id, row, Report { outcome: :yes })
-  }
+  calling.log(edit db, edit tx, id, morag, callee("Morag"), Report { outcome: :yes })
+  calling.log(edit db, edit tx, id, sam, callee("Sam"), Report { outcome: :yes })
 
   Screen { id, morag, sam }
 }
@@ -59,6 +58,8 @@ fn set_up(edit db: State) -> Screen {
 fn profile(name: Name, hours: Hours) -> Profile {
   Profile { name, boat: "Petrel", needs: Needs { notice: 0, travel: hours } }
 }
+
+fn callee(name: Name) -> Seen<Callee> { Seen.of(Callee { name, boat: "Petrel" }) }
 
 fn offer(name: Name, hours: Hours) -> Seen<Offer> {
   Seen.of(Offer { deadline: noon + 10h, profile: profile(name, hours), answer: :yes })
@@ -77,8 +78,10 @@ fn send(edit db: State, edit tx: Tx, screen: Screen, move: Move) {
       seen = Seen.of(db.recoveries.get(id)?.booking?.at else noon)
       boats.release(edit db, edit tx, id, morag, seen, why)
     }
-    :morag_refuses => calling.log(edit db, edit tx, id, morag, Report { outcome: :refused })
-    :morag_says_maybe => calling.log(edit db, edit tx, id, morag, Report { outcome: :maybe })
+    :morag_refuses =>
+      calling.log(edit db, edit tx, id, morag, callee("Morag"), Report { outcome: :refused })
+    :morag_says_maybe =>
+      calling.log(edit db, edit tx, id, morag, callee("Morag"), Report { outcome: :maybe })
     :slow_morag | :rename_morag => {
       typed = if move is :slow_morag { profile("Morag", 11) } else { profile("Una", 9) }
       change = Edit.of(shown, Contact { profile: typed })
@@ -112,8 +115,9 @@ data Model {
 
 fn Model.hear(edit self, answer: Answer) -> Bool {
   row = copy (@morag else return false)
+  if row.name != "Morag" { return false }
   @morag = Row { ..row, answer }
-  if row.name == "Morag" { @has_morag_refused = answer is :refused }
+  @has_morag_refused = answer is :refused
   true
 }
 

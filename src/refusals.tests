@@ -6,13 +6,12 @@ import server/scenarios { TestClient }
 import ../share/answers { Outcome }
 import ../share/skipper { Name, Report, Skipper }
 import ./account { signed_in }
-import ./calling
 import ./logbook
 import ./main { play }
 import ./sheets
 import ./team {
-  confirm_boat, contact, edit_skipper, lead, list_skipper, log_call, morag_and_sam, open_selkie,
-  pilot, releasing, removing, skipper_on,
+  confirm_boat, contact, edit_skipper, lead, list_skipper, log_call, logging, morag_and_sam,
+  open_selkie, pilot, releasing, removing, skipper_on,
 }
 
 with scenarios, test_tabs
@@ -107,7 +106,7 @@ test "if a removal and a refusal cross, a refusal that's saved stays on the shee
       selkie = morag_and_sam(lena)
       attempts = [
         removing(piet, selkie.id, selkie.morag),
-        Server.calling.log(selkie.id, selkie.morag, Report { outcome: :refused }),
+        logging(lena, selkie.id, selkie.morag, Report { outcome: :refused }),
       ]
 
       is_saved =

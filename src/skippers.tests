@@ -131,14 +131,18 @@ test "what's meant for one skipper is done to them, and never to another who has
     action = Action.all[each(0..Action.all.size)]
     begin(tab, action)
 
-    is_screen_behind = each(false, true)
-    if is_screen_behind { tab.set_network(:hold_streams) }
+    // The row changes either while they decide, or while their request is on its way.
+    is_on_its_way = each(false, true)
+    if is_on_its_way {
+      tab.set_network(:late_request(2s))
+      tab.click(action.last_button)
+    }
+
     (name, boat) = each(("Morag", "Petrel"), ("Angus", "Petrel"), ("Morag", "Tern"))
     edit_skipper(piet, id, row, typed => { typed.profile = contact(name, boat, 6, 2).profile })
-    wait(2s)
-
     entries_before = lena.send(Server.logbook.entries(id)).size
-    tab.click(action.last_button)
+    wait(5s)
+    if not is_on_its_way { tab.click(action.last_button) }
     is_saved = lena.send(Server.logbook.entries(id)).size > entries_before
     expect is_saved == ((name, boat) == ("Morag", "Petrel"))
   })

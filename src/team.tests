@@ -7,7 +7,7 @@ import ../share/cutoffs { Hours, Needs }
 import ../share/recovery { Details, Fate }
 import ../share/skipper { Profile, Report, Skipper }
 import ./boats { Offer, Release }
-import ./calling
+import ./calling { Callee }
 import ./closing
 import ./people { invited }
 import ./recoveries { Opening }
@@ -59,8 +59,13 @@ pub fn edit_skipper(by: TestClient, recovery_id: Str, id: Str, change: fn(edit C
   _ = by.send(Server.skippers.update(recovery_id, id, Edit.of(was, typed)))
 }
 
+pub fn logging(by: TestClient, recovery_id: Str, id: Str, report: Report) -> ExportCall<()> {
+  Profile { name, boat, .. } = skipper_on(by, recovery_id, id).profile
+  Server.calling.log(recovery_id, id, Seen.of(Callee { name, boat }), report)
+}
+
 pub fn log_call(by: TestClient, recovery_id: Str, id: Str, outcome: Outcome) {
-  by.send(Server.calling.log(recovery_id, id, Report { outcome }))
+  by.send(logging(by, recovery_id, id, Report { outcome }))
 }
 
 // The call that Confirm would make from a screen that was drawn just now.

@@ -1,8 +1,9 @@
 // The form that a pilot fills in during a call or just after it.
+import calls
 import ../../share/answers { Outcome }
 import ../../share/sheet { Sheet }
 import ../../share/skipper { Skipper }
-import ../../src/calling
+import ../../src/calling { Callee }
 import ./clock
 import ./form_dialog { Buttons, FormDialog }
 import ./layout { Field }
@@ -11,12 +12,14 @@ import ./times
 
 pub view CallForm(sheet: Sheet, skipper: Skipper, on.close) {
   live cutoff = skipper.cutoff(sheet.deadline)
+  live callee = Callee { name: skipper.profile.name, boat: skipper.profile.boat }
+  live decision = calls.deciding_on(@callee)
 
-  <FormDialog title="Call to {skipper.profile.name}" on.close={on.close()}>
+  <FormDialog title="Call to {@callee.name} of {@callee.boat}" on.close={on.close()}>
     <form
       key={skipper.id}
       on.submit={
-        await Server.calling.log(sheet.id, skipper.id, form)
+        await Server.calling.log(sheet.id, skipper.id, @decision.seen, form)
         on.close()
       }
     >
