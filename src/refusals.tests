@@ -118,6 +118,18 @@ test "if a removal and a refusal cross, a refusal that's saved stays on the shee
   })
 }
 
+test "a skipper who has refused can't be listed again with a phone's apostrophe or a stray space" {
+  play(() => {
+    lena = lead()
+    id = open_selkie(lena)
+    log_call(lena, id, list_skipper(lena, id, contact("Sean O'Neill", "Mary Ann", 6, 2)), :refused)
+    again =
+      each(contact("Sean O’Neill", "Mary Ann", 6, 2), contact("Sean O'Neill", "Mary  Ann", 6, 2))
+    expect list_skipper(lena, id, again) fails e
+      and e.message == "Sean O'Neill of Mary Ann is already on this sheet."
+  })
+}
+
 // ## Renaming
 
 fn rename(by: TestClient, recovery_id: Str, id: Str, name: Name) {
