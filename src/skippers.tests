@@ -1,12 +1,17 @@
 import sim
 import tasks
 import test_tabs { BrowserTab }
+import server/saved_state
 import server/scenarios { TestClient, wait }
-import ../share/skipper { Skipper }
+import ../share/recovery { Details }
+import ../share/skipper { Name, Skipper }
 import ./logbook
 import ./main { play }
+import ./recoveries { Opening }
+import ./roles { Role }
 import ./team {
-  confirm_boat, contact, edit_skipper, lead, list_skipper, observer, open_selkie, pilot, skipper_on,
+  confirm_boat, contact, edit_skipper, lead, list_skipper, march, observer, open_selkie, pilot,
+  skipper_on,
 }
 
 with scenarios
@@ -89,6 +94,62 @@ test "the confirmed boat can't be swapped for another by editing its name" {
     expect lena.send(Server.skippers.update(id, morag_id, Edit.of(morag, other))) fails e
       and e.message == "Morag's boat is confirmed. A lead has to release it first."
   })
+}
+
+// ## One name, typed in different ways
+
+// What a reader sees, and the ways in which keyboards and pasting produce it.
+type Mark = a | n | accented_e | space | apostrophe | dash
+
+table Mark.ways(self) -> List<Text> {
+  :a          => ["a", "A", "a\u{200b}", "\u{202a}a"]
+  :n          => ["n", "N", "n\u{ad}", "\u{ff4e}"]
+  :accented_e => ["é", "É", "e\u{301}", "e\u{200e}\u{301}"]
+  :space      => [" ", "  ", "\u{a0}", "\t"]
+  :apostrophe => ["'", "’", "‘", "´", "`", "ʼ"]
+  :dash       => ["-", "–", "—", "\u{2011}"]
+}
+
+data Keystroke { mark: Mark, one_way: u8, another_way: u8 }
+type Typing = List<Keystroke> where it.size <= 8
+
+// The letters at the ends keep it from being blank.
+fn typed_name(typing: Typing, way: fn(Keystroke) -> u8) -> Name {
+  marks = typing.map(it => copy it.mark.ways()[Int(way(it)) % it.mark.ways().size])
+  "M{marks.join("")}g"
+}
+
+// Several spaces read as one.
+fn as_read(typing: Typing) -> List<Mark> {
+  var marks = List<Mark>()
+  for key in typing {
+    if not (key.mark is :space and marks.last() == :space) { marks.push(key.mark) }
+  }
+
+  marks
+}
+
+fn is_taken_for_a_double(first: Name, second: Name, is_of_boat: Bool) -> Bool {
+  var db = State {}, tx = saved_state.fake_tx("lena", march("01 09:00"), Role.lead.rank())
+  opening = Opening { details: Details { glider: "Selkie" }, deadline: march("02 21:00") }
+  id = recoveries.open(edit db, edit tx, opening)
+  for name in [copy first, copy second] {
+    listed = if is_of_boat { contact("Morag", name, 6, 2) } else { contact(name, "Petrel", 6, 2) }
+    _ = add(edit db, edit tx, id, listed) catch _ { return true }
+  }
+
+  false
+}
+
+test "two names are one skipper's just if they read the same, however each was typed" (
+  typing: Typing,
+  other: Typing,
+  is_of_boat: Bool,
+) {
+  name = typed_name(typing, it => it.one_way)
+  expect is_taken_for_a_double(name, typed_name(typing, it => it.another_way), is_of_boat)
+  expect is_taken_for_a_double(name, typed_name(other, it => it.another_way), is_of_boat)
+    == (as_read(typing) == as_read(other))
 }
 
 // ## A row that changes hands
