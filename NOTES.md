@@ -39,7 +39,7 @@
 - A deadline has to be in the future, and within a year, when it's set. One that has passed can still be moved.
 - Notice and travel are each 0 to 720 hours, to two decimal places. Any pilot can change them, and the log shows the old and the new.
 - Skippers with the same cutoff stay in the order they were listed.
-- A skipper and boat are on a sheet once, whatever the capitals. They can be on several sheets, and be confirmed on more than one.
+- A skipper and boat are on a sheet once, whatever the capitals, the number of spaces between words, or the kind of apostrophe, quote or dash. They can be on several sheets, and be confirmed on more than one.
 - A skipper's answer is the last maybe, yes or refusal that was logged. A call can be logged after the cutoff.
 - A call is stopped if its row's name or boat has changed since the form was opened. What was typed stays, and the pilot can send it again.
 - Each call replaces the last one's time to call back. That time has to be in the future, and is flagged if it's after the cutoff.

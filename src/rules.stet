@@ -1,11 +1,11 @@
 // The rules that `State.rules` holds every change to. They're written apart from the mutations, and
 // share none of their checks, so that one slip can't loosen both. The log's are in log_rules.stet.
-import unicode
 import server/saved_state { Tx }
 import ../share/answers { Answer, Outcome }
 import ../share/events { Event }
 import ../share/skipper { Profile }
 import ./log_rules { logs }
+import ./names
 import ./roles { Role }
 import ./state { Booking, Call, Listing, State }
 
@@ -175,15 +175,13 @@ pub fn skippers_are_listed_once(before: State, after: State) -> Bool {
   })
 }
 
-// A name and a boat, whatever their capitals.
+// A name and a boat, however they were typed.
 type Who = (Text, Text)
 
-fn who_is(profile: Profile) -> Who {
-  (unicode.name_key(profile.name), unicode.name_key(profile.boat))
-}
+fn who_is(profile: Profile) -> Who { (names.key(profile.name), names.key(profile.boat)) }
 
 fn is_named(profile: Profile, who: Who) -> Bool {
-  unicode.name_key(profile.name) == who.0 and unicode.name_key(profile.boat) == who.1
+  names.key(profile.name) == who.0 and names.key(profile.boat) == who.1
 }
 
 // The skipper that a change puts on this row, by adding or renaming it.

@@ -1,12 +1,12 @@
 // Putting skippers on a call sheet, correcting them, and taking them off.
 import calls { Edit, Seen }
-import unicode
 import server/backend { Tx }
 import server/private_rows { Private }
 import ../share/answers { Answer }
 import ../share/skipper { Phone, Profile }
 import ./access
 import ./logbook
+import ./names
 import ./rules
 import ./state { Listing, Recovery, State }
 
@@ -49,9 +49,9 @@ export mutation update(
   // A new name on the confirmed row would be a second boat, which no lead had confirmed.
   is_renamed = (contact.profile.name, contact.profile.boat) != (was.profile.name, was.profile.boat)
   if is_renamed { check_not_confirmed(recovery, id, saved.profile) }
-  check_not_listed(db, recovery_id, contact.profile, except: id)
-  if identity(contact.profile) != identity(was.profile) and saved.answer is not :refused {
-    check_not_refused(db, recovery_id, contact.profile)
+  if identity(contact.profile) != identity(was.profile) {
+    check_not_listed(db, recovery_id, contact.profile, except: id)
+    if saved.answer is not :refused { check_not_refused(db, recovery_id, contact.profile) }
   }
 
   is_new_notice = contact.profile.needs.notice != was.profile.needs.notice
@@ -160,5 +160,5 @@ fn has_refused(db: State, recovery_id: Str, profile: Profile) -> Bool {
 
 // Two profiles are of the same skipper and boat if these match, however they were typed.
 pub fn identity(profile: Profile) -> (Text, Text) {
-  (unicode.name_key(profile.name), unicode.name_key(profile.boat))
+  (names.key(profile.name), names.key(profile.boat))
 }

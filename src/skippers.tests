@@ -129,10 +129,16 @@ fn as_read(typing: Typing) -> List<Mark> {
   marks
 }
 
-fn is_taken_for_a_double(first: Name, second: Name, is_of_boat: Bool) -> Bool {
+// Returns a store with one empty sheet, a lead's change to it, and the sheet's id.
+fn empty_sheet() -> (State, Tx, Text) {
   var db = State {}, tx = saved_state.fake_tx("lena", march("01 09:00"), Role.lead.rank())
   opening = Opening { details: Details { glider: "Selkie" }, deadline: march("02 21:00") }
   id = recoveries.open(edit db, edit tx, opening)
+  (db, tx, id)
+}
+
+fn is_taken_for_a_double(first: Name, second: Name, is_of_boat: Bool) -> Bool {
+  var (db, tx, id) = empty_sheet()
   for name in [copy first, copy second] {
     listed = if is_of_boat { contact("Morag", name, 6, 2) } else { contact(name, "Petrel", 6, 2) }
     _ = add(edit db, edit tx, id, listed) catch _ { return true }
@@ -150,6 +156,20 @@ test "two names are one skipper's just if they read the same, however each was t
   expect is_taken_for_a_double(name, typed_name(typing, it => it.another_way), is_of_boat)
   expect is_taken_for_a_double(name, typed_name(other, it => it.another_way), is_of_boat)
     == (as_read(typing) == as_read(other))
+}
+
+test "a double that an earlier build saved can still have its hours corrected" {
+  var (db, tx, id) = empty_sheet()
+  straight = contact("Sean O'Neill", "Petrel", 6, 2)
+  row = add(edit db, edit tx, id, straight)
+  curly = contact("Sean O’Neill", "Petrel", 6, 2).profile
+  db.listings.insert((id, tx.new_id()), Listing { profile: curly })
+
+  before = copy db
+  slower = contact("Sean O'Neill", "Petrel", 6, 9)
+  expect update(edit db, edit tx, id, row, Edit.of(straight, slower)) == slower
+  saved_state.run_rules(before, db, edit tx)
+  expect tx.broken_rule is none
 }
 
 // ## A row that changes hands
