@@ -1,7 +1,10 @@
 import test_tabs { css }
 import server/scenarios { becomes_true, kill, move_clock, start, wait }
 import ./main { play }
-import ./team { lead, observer, open_selkie, pilot }
+import ./team {
+  confirm_boat, contact, edit_skipper, lead, list_skipper, log_call, observer, open_selkie, pilot,
+  releasing,
+}
 
 with scenarios
 
@@ -39,6 +42,30 @@ test "an observer follows the log, but can't write in it" with test_tabs {
 
     expect not tab.is_visible("Leave note")
     expect olga.send(Server.logbook.hand_over(id, "Hello")) fails e and e.kind is :forbidden
+  })
+}
+
+test "the log says which boat a call was about, what was edited, and if a release was a refusal"
+    with test_tabs {
+  play(() => {
+    lena = lead()
+    id = open_selkie(lena)
+    petrel = list_skipper(lena, id, contact("Morag", "Petrel", 6, 2))
+    tern = list_skipper(lena, id, contact("Morag", "Tern", 6, 2))
+    log_call(lena, id, tern, :refused)
+    log_call(lena, id, petrel, :yes)
+    edit_skipper(lena, id, petrel, typed => { typed.profile.port = "Mallaig" })
+    edit_skipper(lena, id, petrel, typed => { typed.phone = "555 0142" })
+    confirm_boat(lena, id, petrel)
+    lena.send(releasing(lena, id, true))
+    expect lena.open_tab("/recoveries/{id}").texts(css(".log .what"))[..6] == [
+      "Lena released Morag of Petrel, and counted it as a refusal.",
+      "Lena confirmed Morag of Petrel.",
+      "Lena changed the phone number for Morag of Petrel.",
+      "Lena edited Morag of Petrel, now based in Mallaig.",
+      "Lena called Morag of Petrel, who said yes.",
+      "Lena called Morag of Tern, who refused.",
+    ]
   })
 }
 
