@@ -45,6 +45,7 @@
 - Each call replaces the last one's time to call back. That time has to be in the future, and is flagged if it's after the cutoff.
 - A confirmation is stopped if the deadline, or that skipper's details or answer, changed after the lead saw them. The lead can then look again, and confirm.
 - Releasing a boat counts as its skipper's refusal, unless the lead unticks that.
+- The log never shows a phone number, and only mentions a new one if nothing else changed in that edit.
 - Observers can read every note, so a phone number that's typed in one isn't hidden from them.
 - Times are typed and shown in the device's zone, and rounded down to the minute. Countdowns go by the server's clock.
 - The first screen lists recoveries in trouble, then those still searching by their next cutoff, then those with a boat.

@@ -147,7 +147,7 @@ test "a lead confirms a boat, which a pilot can't, and then releases it" with te
     expect tab.texts(css(".skipper h3, .divider")) == ["Ivar", "Sam", "Out of the running", "Morag"]
     expect tab.is_visible("Confirm Sam") and not tab.is_visible("Confirm Morag")
     expect tab.texts(css(".log li"))[0]
-      == "Lena released Morag of Petrel. Engine trouble. Mon 1 Mar, 09:00"
+      == "Lena released Morag of Petrel, and counted it as a refusal. Engine trouble. Mon 1 Mar, 09:00"
   })
 }
 

@@ -32,7 +32,7 @@ test "one shift logs a maybe, and the next is told when to call back" with test_
     expect next_shift.texts(css(".last-call")) == ["Piet, 8 h ago: Maybe. Needs to find crew."]
     expect next_shift.texts(css(".call-back")) == ["Call back now: due 30 min ago"]
     expect next_shift.texts(css(".log .what"))[0]
-      == "Piet called Morag, who said maybe. Call back Mon 1 Mar, 16:30."
+      == "Piet called Morag of Petrel, who said maybe. Call back Mon 1 Mar, 16:30."
   })
 }
 

@@ -13,16 +13,18 @@ pub fn describe(event: Event) -> Text {
     :closed(fate, _) => "closed the recovery: {fate.label.lower_ascii()}."
     :reopened => "reopened the recovery."
     :handover(_) => "left a handover note."
-    :listed(skipper) =>
-      "listed {skipper.name} of {skipper.boat}, who needs {times.needs(skipper.needs)}."
+    :listed(skipper) => "listed {who(skipper)}, who needs {times.needs(skipper.needs)}."
     :corrected(was, now) => describe_correction(was, now)
-    :removed(skipper) => "took {skipper.name} of {skipper.boat} off the sheet."
-    :called(skipper, report) => describe_call(skipper.name, report)
-    :confirmed(skipper) => "confirmed {skipper.name} of {skipper.boat}."
-    :released(skipper, _) | :released_as_refusal(skipper, _) =>
-      "released {skipper.name} of {skipper.boat}."
+    :removed(skipper) => "took {who(skipper)} off the sheet."
+    :called(skipper, report) => describe_call(who(skipper), report)
+    :confirmed(skipper) => "confirmed {who(skipper)}."
+    :released(skipper, _) => "released {who(skipper)}."
+    :released_as_refusal(skipper, _) => "released {who(skipper)}, and counted it as a refusal."
   }
 }
+
+// A skipper can be on a sheet with more than one boat.
+fn who(skipper: Profile) -> Text { "{skipper.name} of {skipper.boat}" }
 
 fn describe_call(name: Str, report: Report) -> Text {
   what: Text = match report.outcome {
@@ -38,8 +40,17 @@ fn describe_call(name: Str, report: Report) -> Text {
 
 // Shorter hours make a cutoff later, so the log spells out any change to them.
 fn describe_correction(was: Profile, now: Profile) -> Text {
-  var text = "edited {was.name} of {was.boat}"
-  if (was.name, was.boat) != (now.name, now.boat) { text.add(", now {now.name} of {now.boat}") }
+  // The number is private, so it's the one thing that an edit can change and the event not show.
+  if was == now { return "changed the phone number for {who(was)}." }
+
+  var text = "edited {who(was)}"
+  if (was.name, was.boat) != (now.name, now.boat) { text.add(", now {who(now)}") }
+  if was.port != now.port {
+    text.add(
+      if now.port.is_blank() { ", now with no home port" } else { ", now based in {now.port}" }
+    )
+  }
+
   if was.needs != now.needs {
     text.add(", from {times.needs(was.needs)} to {times.needs(now.needs)}")
   }
