@@ -47,3 +47,20 @@ test "it's counted by the server's clock over a slow satellite link too"
   tab.type("Deadline", "2027-03-01T15:00")
   expect tab.has_text(css(".hint"), "That's in 3 h 57 min.")
 }
+
+// The half minute keeps a reply's delay from carrying the time over into another minute.
+test "however wrong the device's clock and slow the link, the time left is right to the minute"
+    with test_tabs {
+  hours_ahead = each(-3, 0, 2)
+  delay = each(1s, 6s, 15s)
+  link: NetworkMode = if each(false, true) { :late_request(delay) } else { :late_reply(delay) }
+  with Server = FakeServer { ahead: 1h * hours_ahead + 35s } {
+    tab = open_blank_tab()
+    tab.set_network(link, only: "server_time/read")
+    tab.visit("/")
+    wait_on_slow_link(tab, link, 120)
+    tab.click("Open a recovery")
+    tab.type("Deadline", "2027-03-01T15:00")
+    expect tab.has_text(css(".hint"), "That's in {5 - hours_ahead} h 57 min.")
+  }
+}
