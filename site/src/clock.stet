@@ -28,10 +28,12 @@ pub fn follow_server() {
   }
 }
 
-// The reply's delay is counted against the time left, and a slow reply is of no use.
+// The server read its clock between the asking and the reply. A quick reply's delay is counted
+// against the time left. A slow one says less, so it only corrects what it shows to be wrong.
 fn measure() {
   asked_at = Clock.now()
   server_time = await Server.server_time.read()
   @device_time = Clock.now()
-  if @device_time - asked_at < 5s { @server_ahead = server_time - asked_at }
+  (least, most) = (server_time - @device_time, server_time - asked_at)
+  @server_ahead = if most - least < 5s { most } else { max(least, min(@server_ahead, most)) }
 }
