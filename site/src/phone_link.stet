@@ -31,3 +31,5 @@ fn to_dial(phone: Str) -> Text? {
 expect to_dial("+44 (0)1631 555-010") == "+441631555010"
 expect to_dial("(907) 555 0142") == "9075550142"
 expect to_dial("07700 900123 or VHF 16") is none
+expect to_dial("0044 (0)1631 555010") == "00441631555010"
+expect to_dial("07700 900123  01631 555010") is none
