@@ -46,6 +46,7 @@
 - A confirmation is stopped if the deadline, or that skipper's details or answer, changed after the lead saw them. The lead can then look again, and confirm.
 - Releasing a boat counts as its skipper's refusal, unless the lead unticks that.
 - The log never shows a phone number, and only mentions a new one if nothing else changed in that edit.
+- A phone number is a link to dial only if it's one plain number, of up to 15 digits.
 - Observers can read every note, so a phone number that's typed in one isn't hidden from them.
 - Times are typed and shown in the device's zone, and rounded down to the minute. Countdowns go by the server's clock.
 - The first screen lists recoveries in trouble, then those still searching by their next cutoff, then those with a boat.

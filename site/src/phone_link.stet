@@ -13,10 +13,15 @@ fn address_for(number: Str) -> Href {
   if number.strip_prefix("+") is some(digits) { "tel:+{digits}" } else { "tel:{number}" }
 }
 
+// No country's numbers are longer, so more digits are likely to be two numbers.
+const most_digits = 15
+
 // Returns none for anything but one plain number, since its digits alone would ring someone else.
 fn to_dial(phone: Str) -> Text? {
+  // A (0) that follows a country's code isn't dialed.
+  is_national = phone.trim().starts_with("(0)")
   var number = ""
-  for character in phone.replace("(0)", if phone.has('+') { "" } else { "0" }).chars {
+  for character in phone.replace("(0)", if is_national { "0" } else { "" }).chars {
     match character {
       '0'..='9' => number.push_char(character)
       '+' if number.is_empty() => number.push_char(character)
@@ -25,7 +30,7 @@ fn to_dial(phone: Str) -> Text? {
     }
   }
 
-  if number.is_empty() { none } else { number }
+  if 1 <= number.bytes.count(byte => byte.is_digit()) <= most_digits { number } else { none }
 }
 
 expect to_dial("+44 (0)1631 555-010") == "+441631555010"
