@@ -3,7 +3,8 @@ import server/scenarios
 import ./main { play }
 import ./skippers { Contact }
 import ./team {
-  confirm_boat, contact, lead, list_skipper, observer, open_selkie, pilot, three_skippers,
+  confirm_boat, contact, edit_skipper, lead, list_skipper, observer, open_selkie, pilot,
+  three_skippers,
 }
 
 with scenarios, test_tabs
@@ -50,5 +51,22 @@ test "picking a known skipper fills in all but their travel" {
     tab.click("Add a skipper")
     tab.type("Find a known skipper", "oban")
     expect tab.texts(role(:option)) == ["Sam, Kestrel Oban", "Ivar, Havsula Oban"]
+  })
+}
+
+test "a confirmed skipper who casts off early isn't offered next time as needing no notice" {
+  play(() => {
+    lena = lead()
+    selkie = three_skippers(lena)
+    confirm_boat(lena, selkie.id, selkie.ivar)
+    edit_skipper(lena, selkie.id, selkie.ivar, typed => { typed.profile.needs.notice = 0 })
+
+    tab = lena.open_tab("/recoveries/{open_selkie(lena)}")
+    tab.click("Add a skipper")
+    tab.type("Find a known skipper", "ivar")
+    tab.press("enter")
+    tab.type("Hours of travel", "2")
+    tab.click("Add to the sheet")
+    expect tab.texts(css(".needs, .cutoff b")) == ["Mon 1 Mar, 11:00", "32 h notice + 2 h travel"]
   })
 }
