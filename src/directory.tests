@@ -3,7 +3,7 @@ import server/scenarios
 import ./main { play }
 import ./skippers { Contact }
 import ./team {
-  confirm_boat, contact, edit_skipper, lead, list_skipper, observer, open_selkie, pilot,
+  confirm_boat, contact, edit_skipper, lead, list_skipper, observer, open_selkie, pilot, releasing,
   three_skippers,
 }
 
@@ -68,5 +68,47 @@ test "a confirmed skipper who casts off early isn't offered next time as needing
     tab.type("Hours of travel", "2")
     tab.click("Add to the sheet")
     expect tab.texts(css(".needs, .cutoff b")) == ["Mon 1 Mar, 11:00", "32 h notice + 2 h travel"]
+  })
+}
+
+type Step = set_notice(Hours) | confirm_or_release
+
+const steps: List<Step> = [:set_notice(0), :set_notice(12), :set_notice(24), :confirm_or_release]
+
+// Each order of four steps has a skipper of its own, since a scene for each would be slow.
+test "the directory never has less notice than a skipper last gave while they weren't confirmed" {
+  set_time_limit(120s)
+  play(() => {
+    lena = lead()
+    for order in 0..steps.size.pow(4) {
+      id = open_selkie(lena)
+      row = list_skipper(lena, id, contact("Skipper {order}", "Petrel", 12, 2))
+      var needed: Hours = 12
+      var given: List<Hours> = [12]
+      var is_confirmed = false, was_ever_confirmed = false
+      for place in 0..4 {
+        match steps[order / steps.size.pow(place) % steps.size] {
+          :set_notice(hours) => {
+            edit_skipper(lena, id, row, typed => { typed.profile.needs.notice = hours })
+            given.push(hours)
+            if not is_confirmed { needed = hours }
+          }
+          :confirm_or_release => {
+            if is_confirmed {
+              lena.send(releasing(lena, id, false))
+            } else {
+              confirm_boat(lena, id, row)
+            }
+
+            is_confirmed = not is_confirmed
+            was_ever_confirmed = true
+          }
+        }
+      }
+
+      offered = lena.send(Server.directory.everyone())[order].notice
+      expect offered >= needed and given.has(offered)
+      expect was_ever_confirmed or offered == needed
+    }
   })
 }
