@@ -50,4 +50,4 @@
 - Observers can read every note, so a phone number that's typed in one isn't hidden from them.
 - Times are typed and shown in the device's zone, and rounded down to the minute. Countdowns go by the server's clock.
 - The first screen lists recoveries in trouble, then those still searching by their next cutoff, then those with a boat.
-- The directory of skippers comes from the sheets, and shows each as they were last listed.
+- The directory of skippers comes from the sheets, and shows each as they were last listed. Their notice there is never less than they were confirmed with on that sheet, under that name.
