@@ -1,7 +1,13 @@
 # Notes
 
 ## Open questions
-- **May the row of a skipper who has refused be renamed?** Today it may, since their details can be edited, and the row stays refused. The refusal also stays with the name and boat that it was logged under. Listed again on that sheet, they start out as refused, and a row that hasn't refused can't be renamed to them.
+- **May a row be renamed once its skipper has answered?** Today it may, unless they're confirmed, and the answer stays on the row. So typing Angus over Morag, who said yes, shows that Angus has said yes. A refusal also stays with the name and boat that it was logged under. Listed again on that sheet, they start out as refused, and a row that hasn't refused can't be renamed to them. But if "Morg" refuses, and the row is corrected to Morag and then renamed again, Morag can be listed afresh and confirmed. Locking the name would stop both, and would also stop a typo from being corrected.
+- **Should a confirmation outlast closing, or the boat's own arrival time?** Today it does. A recovery that's called off, reopened ten days later and given a new deadline says that all is well, with a boat that was due nine days ago. Reopening could release the boat, or the sheet could warn once it's overdue.
+- **Should a release be stopped if the skipper's answer has just changed?** Today it isn't. If a pilot logs a fresh yes while the lead is typing their reason, the release goes through and counts as a refusal.
+- **Should a released skipper get their old notice back?** Today they keep any that was edited while they were confirmed. If it was cut to half an hour for an early start, their cutoff counts on half an hour from then on.
+- **Should one boat be confirmed for two recoveries without a warning?** Today it can be, and both say that all is well.
+- **Should a yes that has run out come back when the deadline moves later?** Today it does, however old it is.
+- **Should the first Confirm after a new yes be stopped?** Today, if the yes came while the lead had the sheet open, they're told that it has changed and have to confirm again. That guards against a change they haven't noticed, and costs seconds that could matter at a cutoff.
 
 ## Rules that must always hold
 ### Who may see and do what
@@ -43,11 +49,11 @@
 - A skipper's answer is the last maybe, yes or refusal that was logged. A call can be logged after the cutoff.
 - A call is stopped if its row's name or boat has changed since the form was opened. What was typed stays, and the pilot can send it again.
 - Each call replaces the last one's time to call back. That time has to be in the future, and is flagged if it's after the cutoff.
-- A confirmation is stopped if the deadline, or that skipper's details or answer, changed after the lead saw them. The lead can then look again, and confirm.
+- A confirmation is stopped if the deadline, or that skipper's details or answer, have been changed by someone else while the lead had the sheet open. The lead can then look again, and confirm.
 - Releasing a boat counts as its skipper's refusal, unless the lead unticks that.
 - The log never shows a phone number, and only mentions a new one if nothing else changed in that edit.
 - A phone number is a link to dial only if it's one plain number, of up to 15 digits.
 - Observers can read every note, so a phone number that's typed in one isn't hidden from them.
-- Times are typed and shown in the device's zone, and rounded down to the minute. Countdowns go by the server's clock.
+- Times are typed and shown in the device's zone, and rounded down to the minute. Countdowns go by the server's clock, once the page has heard it, and can be out by as long as a reply takes.
 - The first screen lists recoveries in trouble, then those still searching by their next cutoff, then those with a boat.
 - The directory of skippers comes from the sheets, and shows each as they were last listed. Their notice there is never less than they were confirmed with on that sheet, under that name.
