@@ -7,8 +7,8 @@ import ../share/outlook
 import ./main { play }
 import ./sheets
 import ./team {
-  Pair, confirm_boat, edit_skipper, lead, log_call, march, morag_and_sam, pilot, releasing,
-  set_deadline, wait_until,
+  Pair, alongside, confirm_boat, edit_skipper, headline, lead, log_call, march, morag_and_sam,
+  open_form, open_sheet, pilot, releasing, set_deadline, wait_until,
 }
 
 with scenarios, test_tabs
@@ -32,18 +32,7 @@ fn cut_notice_to_half_an_hour(by: TestClient) -> Pair {
   selkie
 }
 
-fn open_sheet(viewer: TestClient, selkie: Pair) -> BrowserTab {
-  viewer.open_tab("/recoveries/{selkie.id}")
-}
-
-fn open_form(tab: BrowserTab, name: Str) {
-  tab.click("More for {name}")
-  tab.click("Edit details or hours")
-}
-
 fn preview(tab: BrowserTab) -> Text { tab.texts(css(".preview")).join("") }
-fn headline(tab: BrowserTab) -> Text { tab.texts(css(".verdict b")).join("") }
-fn alongside(tab: BrowserTab) -> Text { tab.texts(css(".booked .cutoff")).join("") }
 
 test "a boat that's told to go at once is still late, if its trip is longer than the time left" {
   play(() => {

@@ -1,5 +1,6 @@
 // The people and the recovery that scenes start from.
 import calls { Edit, ExportCall, Seen }
+import test_tabs { BrowserTab, css }
 import time
 import server/scenarios { TestClient, wait }
 import ../share/answers { Outcome }
@@ -124,3 +125,17 @@ pub fn morag_and_sam(by: TestClient) -> Pair {
     sam: list_skipper(by, id, contact("Sam", "Kestrel", 1, 4)),       // Tuesday at 16:00
   }
 }
+
+// ## The sheet's page
+
+pub fn open_sheet(viewer: TestClient, selkie: Pair) -> BrowserTab {
+  viewer.open_tab("/recoveries/{selkie.id}")
+}
+
+pub fn open_form(tab: BrowserTab, name: Str) {
+  tab.click("More for {name}")
+  tab.click("Edit details or hours")
+}
+
+pub fn headline(tab: BrowserTab) -> Text { tab.texts(css(".verdict b")).join("") }
+pub fn alongside(tab: BrowserTab) -> Text { tab.texts(css(".booked .cutoff")).join("") }
