@@ -1,10 +1,12 @@
 // Reading call sheets. They don't depend on the time, since the page follows the clock itself.
 import server/backend { User }
 import server/store
+import ../share/outlook { Outlook }
 import ../share/sheet { Booking, Sheet }
 import ../share/skipper { Call, Skipper }
 import ./access
 import ./account
+import ./standing
 import ./state { Listing, Recovery, State }
 
 export query one(user: User, db: State, id: Text) -> Sheet {
@@ -74,6 +76,15 @@ pub fn open_is_as_saved(user: User, db: State) -> List<Sheet> {
   }
 
   open(user, db)
+}
+
+// The team is never told that it can rest on a boat that it has stood down and not heard from since.
+pub fn outlook_is_as_logged(user: User, db: State, id: Text, now: Moment) -> Outlook {
+  claim if succeeds and result is :covered(boat) {
+    not standing.awaits_yes(db.log, id, boat.profile)
+  }
+
+  outlook.of(one_is_as_saved(user, db, id), now)
 }
 
 // Whether a sheet has all that its cutoffs, its order and its outlook are worked out from.

@@ -1,7 +1,23 @@
 // A boat that was stood down stays confirmed, but doesn't count until its skipper says yes again.
+import calls { Seen }
 import test_tabs { css }
-import server/scenarios { TestClient, kill, start }
+import server/backend
+import server/saved_state { Tx }
+import server/scenarios { TestClient, kill, move_clock, start }
+import ../share/answers { Answer, Outcome }
+import ../share/outlook
+import ../share/recovery { Details }
+import ../share/sheet { Sheet }
+import ../share/skipper { Report }
+import ./boats { Offer, Release }
+import ./calling { Callee }
+import ./closing
 import ./main { play }
+import ./recoveries { Opening }
+import ./roles { Role }
+import ./sheets
+import ./skippers
+import ./state { State }
 import ./team {
   Pair, alongside, closing_as, confirm_boat, contact, headline, lead, list_skipper, log_call, march,
   morag_and_sam, open_selkie, open_sheet, pilot, releasing, reopening, set_deadline, wait_until,
@@ -88,4 +104,113 @@ test "a boat from ten days ago is trouble on the first screen, until another is 
     tab.reload()
     expect tab.texts(css(".verdict b")) == ["No boat yet.", "Kestrel is confirmed."]
   })
+}
+
+test "a reopening and the yes after it both count if the server's clock is set back" {
+  play(() => {
+    lena = lead()
+    selkie = morag_and_sam(lena)
+    wait_until("01 15:00")
+    confirm_boat(lena, selkie.id, selkie.morag)
+    move_clock(-2h)
+    lena.send(closing_as(lena, selkie.id, :called_off))
+    lena.send(reopening(lena, selkie.id))
+    expect headline(open_sheet(lena, selkie)) == ask_again
+    move_clock(-2h)
+    log_call(lena, selkie.id, selkie.morag, :yes)
+    expect headline(open_sheet(lena, selkie)) == "Petrel is confirmed."
+  })
+}
+
+// ## Any order of events
+// This calls the mutations directly, since a scene is too slow for so many.
+
+type Step = reopen | call(Outcome) | other_boat_says_yes | confirm_again
+
+const steps: List<Step> = [
+  :reopen,
+  :call(:yes),
+  :call(:maybe),
+  :call(:no_answer),
+  :other_boat_says_yes,
+  :confirm_again,
+]
+
+// Morag is on the sheet with two boats, and Petrel is the one that's confirmed.
+data Rows { id: Text, petrel: Text, tern: Text }
+
+data Model { promised_at: Moment, is_willing: Bool = true, is_stood_down: Bool = false }
+
+fn Model.after(self, step: Step, now: Moment) -> Model {
+  match step {
+    :reopen => Model { ..self, is_stood_down: true }
+    :call(:yes) if @is_stood_down or not @is_willing => Model { promised_at: now }
+    :call(:maybe) => Model { ..self, is_willing: false }
+    :confirm_again => Model { promised_at: now }
+    else => self
+  }
+}
+
+fn lead_at(now: Moment) -> Tx { saved_state.fake_tx("lena", now, Role.lead.rank()) }
+
+fn sheet_in(db: State, rows: Rows) -> Sheet { sheets.one(backend.fake_user("olga"), db, rows.id) }
+
+fn confirm_petrel(edit db: State, edit tx: Tx, rows: Rows) {
+  Sheet { deadline, skippers: listed, .. } = sheet_in(db, rows)
+  offer = Offer { deadline, profile: listed[0].profile, answer: listed[0].answer }
+  boats.confirm(edit db, edit tx, rows.id, rows.petrel, Seen.of(offer))
+}
+
+fn take_step(edit db: State, edit tx: Tx, rows: Rows, step: Step) {
+  Rows { id, petrel, tern } = rows
+  sheet = sheet_in(db, rows)
+  match step {
+    :reopen => {
+      closing.close(edit db, edit tx, id, Seen.of(sheet.open_since), :called_off)
+      ending = sheet_in(db, rows).ending else panic("it's open")
+      closing.reopen(edit db, edit tx, id, Seen.of(ending))
+    }
+    :call(outcome) => {
+      seen = Seen.of(Callee { name: "Morag", boat: "Petrel" })
+      calling.log(edit db, edit tx, id, petrel, seen, Report { outcome })
+    }
+    :other_boat_says_yes => {
+      seen = Seen.of(Callee { name: "Morag", boat: "Tern" })
+      calling.log(edit db, edit tx, id, tern, seen, Report { outcome: :yes })
+    }
+    :confirm_again => {
+      booking = sheet.booking else panic("no boat")
+      why = Release { reason: "A slip.", is_ruled_out: false }
+      boats.release(edit db, edit tx, id, petrel, Seen.of(booking.at), why)
+      confirm_petrel(edit db, edit tx, rows)
+    }
+  }
+}
+
+fn try_orders(db: State, tx: Tx, rows: Rows, model: Model, tick: Duration, made: List<Step>) {
+  sheet = sheet_in(db, rows)
+  (some(booking), some(boat)) = (sheet.booking, sheet.booked()) else panic("no boat")
+  is_all_well = outlook.of(sheet, tx.now) is :covered(_)
+  expect (made, is_all_well) == (made, model.is_willing and not model.is_stood_down)
+  expect (made, booking.start(boat)) == (made, model.promised_at)
+
+  if made.size == 5 { return }
+  for step in steps {
+    // Fake ids that are made at the same time are only in order if they come from one Tx.
+    var after = copy db, next = if tick == 0s { copy tx } else { lead_at(tx.now + tick) }
+    take_step(edit after, edit next, rows, step)
+    try_orders(after, next, rows, model.after(step, next.now), tick, made + [step])
+  }
+}
+
+test "all is well just if the skipper's yes is since the last reopening, even in the same instant" {
+  set_time_limit(120s)
+  var db = State {}, tx = lead_at(march("01 09:00"))
+  opening = Opening { details: Details { glider: "Selkie" }, deadline: march("02 21:00") }
+  id = recoveries.open(edit db, edit tx, opening)
+  petrel = skippers.add(edit db, edit tx, id, contact("Morag", "Petrel", 12, 10))
+  tern = skippers.add(edit db, edit tx, id, contact("Morag", "Tern", 12, 10))
+  rows = Rows { id, petrel, tern }
+  confirm_petrel(edit db, edit tx, rows)
+  try_orders(db, tx, rows, Model { promised_at: tx.now }, each(1h, 0s), [])
 }
