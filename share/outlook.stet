@@ -4,8 +4,9 @@ import ./skipper { Skipper }
 
 pub type Outlook =
   | covered(boat: Skipper)
-  | boat_late(boat: Skipper)      // Something has changed since it was confirmed.
-  | boat_in_doubt(boat: Skipper)  // Its skipper has since said maybe, or refused.
+  | boat_late(boat: Skipper)        // Something has changed since it was confirmed.
+  | boat_in_doubt(boat: Skipper)    // Its skipper has since said maybe, or refused.
+  | boat_stood_down(boat: Skipper)  // They haven't said yes since the recovery was reopened.
   | searching
   | nobody_listed
   | nobody_left
@@ -18,8 +19,10 @@ pub fn of(sheet: Sheet, now: Moment) -> Outlook {
       and sheet.skippers.has(boat)
       and boat.id == booking.skipper_id
       and boat.answer == :yes
+      and not booking.standing.is_stood_down
       and booking.at <= boat.cutoff(sheet.deadline)
       and (boat.said_yes_at else booking.at) <= boat.cutoff(sheet.deadline)
+      and (booking.standing.fresh_yes_at else booking.at) <= boat.cutoff(sheet.deadline)
       and (boat.notice_changed_at else booking.at) <= boat.cutoff(sheet.deadline)
       and now <= sheet.deadline
   }
@@ -34,9 +37,11 @@ pub fn of(sheet: Sheet, now: Moment) -> Outlook {
       and sheet.booking is some(booking)
       and sheet.booked() is some(boat) {
     spec is_willing = boat.answer == :yes
+    spec is_going = is_willing and not booking.standing.is_stood_down
     spec is_in_time = booking.start(boat) <= boat.cutoff(sheet.deadline)
-    (result == :covered(boat)) == (is_willing and is_in_time)
-      and (result == :boat_late(boat)) == (is_willing and not is_in_time)
+    (result == :covered(boat)) == (is_going and is_in_time)
+      and (result == :boat_late(boat)) == (is_going and not is_in_time)
+      and (result == :boat_stood_down(boat)) == (is_willing and not is_going)
       and (result == :boat_in_doubt(boat)) == not is_willing
   }
 
@@ -57,6 +62,7 @@ pub fn of(sheet: Sheet, now: Moment) -> Outlook {
   if now > sheet.deadline { return :overdue }
   if sheet.booking is some(booking) and sheet.booked() is some(boat) {
     if boat.answer is not :yes { return :boat_in_doubt(boat) }
+    if booking.standing.is_stood_down { return :boat_stood_down(boat) }
     if not boat.profile.needs.is_in_time(booking.start(boat), sheet.deadline) {
       return :boat_late(boat)
     }

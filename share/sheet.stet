@@ -13,15 +13,27 @@ pub data Sheet {
   ending: Ending? = none,
 }
 
-pub data Booking { skipper_id: Text, at: Moment, lead: Text }
+pub data Booking { skipper_id: Text, at: Moment, lead: Text, standing: Standing = Standing {} }
 
-// When the confirmed skipper's notice began. It begins again if they pull out and come back, or if
-// it's changed.
+// Closing a recovery stands its boat down, so after a reopening its skipper has to be asked again.
+pub data Standing {
+  is_stood_down: Bool = false,
+  fresh_yes_at: Moment? = none,  // This is when they last said yes after being stood down.
+}
+
+// When the confirmed skipper's notice began. It begins again if they come back after pulling out or
+// being stood down, or if it's changed.
 pub fn Booking.start(self, boat: Skipper) -> Moment {
-  spec promises = [@at, boat.said_yes_at else @at, boat.notice_changed_at else @at]
+  spec promises = [
+    @at,
+    boat.said_yes_at else @at,
+    @standing.fresh_yes_at else @at,
+    boat.notice_changed_at else @at,
+  ]
   claim promises.has(result) and every promise in promises { promise <= result }
 
-  max(@at, max(boat.said_yes_at else @at, boat.notice_changed_at else @at))
+  last_yes = max(boat.said_yes_at else @at, @standing.fresh_yes_at else @at)
+  max(@at, max(last_yes, boat.notice_changed_at else @at))
 }
 
 // When it would begin if these hours were saved now.

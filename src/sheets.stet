@@ -26,7 +26,13 @@ fn sheet_of(db: State, user: User, id: Str, saved: Recovery) -> Sheet {
   rows = db.listings.all().under(id).to_list()
   skippers = rows.map(((key, listing)) => skipper_of(db, user, id, key.1, listing))
   booking = saved.booking.map(it => {
-    Booking { skipper_id: it.skipper_id, at: it.at, lead: account.name_of(db, it.lead_id) }
+    boat = db.listings.get((id, it.skipper_id)) else panic("the confirmed skipper stays listed")
+    Booking {
+      skipper_id: it.skipper_id,
+      at: it.at,
+      lead: account.name_of(db, it.lead_id),
+      standing: standing.of(db.log, id, boat.profile),
+    }
   })
 
   Sheet {
@@ -78,7 +84,8 @@ pub fn open_is_as_saved(user: User, db: State) -> List<Sheet> {
   open(user, db)
 }
 
-// The team is never told that it can rest on a boat that it has stood down and not heard from since.
+// The team is never told that it can rest on a boat that it has stood down and not heard from
+// since.
 pub fn outlook_is_as_logged(user: User, db: State, id: Text, now: Moment) -> Outlook {
   claim if succeeds and result is :covered(boat) {
     not standing.awaits_yes(db.log, id, boat.profile)
@@ -94,6 +101,10 @@ spec fn is_as_saved(sheet: Sheet, db: State) -> Bool {
     and sheet.ending == saved.ending
     and sheet.booking?.skipper_id == saved.booking?.skipper_id
     and sheet.booking?.at == saved.booking?.at
+    and (if sheet.booking is some(booking) {
+      db.listings.row((sheet.id, booking.skipper_id)) is some(boat)
+        and booking.standing.is_stood_down == standing.awaits_yes(db.log, sheet.id, boat.profile)
+    })
     and (every shown in sheet.skippers {
       db.listings.row((sheet.id, shown.id)) is some(row) and shows(shown, row)
     })

@@ -2,17 +2,68 @@
 // times, so it holds if the server's clock is set back.
 import server/store
 import ../share/events { Event }
+import ../share/sheet { Standing }
 import ../share/skipper { Profile }
 import ./state { Entry }
 
 type Entries = store.Table<(Text, Text), Entry>
 
-// Whether there's a reopening that no confirmation, and no yes from this skipper, has followed.
-pub spec fn awaits_yes(log: Entries, recovery_id: Str, boat: Profile) -> Bool {
-  any reopening: Text {
-    log.row((recovery_id, reopening))?.event == :reopened and every later: Text {
-      if later > reopening { not is_go_ahead(log.row((recovery_id, later))?.event, boat) }
+// What has happened to this boat since it was confirmed.
+pub fn of(log: Entries, recovery_id: Str, boat: Profile) -> Standing {
+  claim result.is_stood_down == awaits_yes(log, recovery_id, boat)
+
+  var standing = Standing {}
+  var next_yes: Moment? = none  // This walks back in time, so it's their first after `row`.
+  for row in log.all().under(recovery_id).reversed() {
+    invariant (next_yes is none) == every id: Text {
+      _rest.rows_left().get((recovery_id, id)) is not none
+        or not is_go_ahead(log.row((recovery_id, id))?.event, boat)
     }
+
+    invariant standing.is_stood_down == any id: Text {
+      _rest.rows_left().get((recovery_id, id)) is none and is_unanswered(log, recovery_id, id, boat)
+    }
+
+    // The entries that have been read are the newest.
+    invariant every done: Text {
+      every left: Text {
+        if log.row((recovery_id, done)) is not none
+            and _rest.rows_left().get((recovery_id, done)) is none
+            and _rest.rows_left().get((recovery_id, left)) is not none {
+          left < done
+        }
+      }
+    }
+
+    Entry { at, event, .. } = row.value()
+    prove log.row((recovery_id, row.key().1))?.event == event
+    match event {
+      :confirmed(_) => break
+      :reopened => {
+        if next_yes is none { standing.is_stood_down = true }
+        if standing.fresh_yes_at is none { standing.fresh_yes_at = next_yes }
+      }
+
+      // The confirmed skipper's name and boat are fixed, so these are the calls on their row.
+      :called(skipper, report) if skipper.name == boat.name and skipper.boat == boat.boat => {
+        if report.outcome is :yes { next_yes = at }
+      }
+      else => {}
+    }
+  }
+
+  standing
+}
+
+pub spec fn awaits_yes(log: Entries, recovery_id: Str, boat: Profile) -> Bool {
+  any id: Text { is_unanswered(log, recovery_id, id, boat) }
+}
+
+// Whether this entry is a reopening that no confirmation, and no yes from this skipper, has
+// followed.
+spec fn is_unanswered(log: Entries, recovery_id: Str, id: Str, boat: Profile) -> Bool {
+  log.row((recovery_id, id))?.event == :reopened and every later: Text {
+    if later > id { not is_go_ahead(log.row((recovery_id, later))?.event, boat) }
   }
 }
 

@@ -20,7 +20,8 @@ import ./skippers
 import ./state { State }
 import ./team {
   Pair, alongside, closing_as, confirm_boat, contact, headline, lead, list_skipper, log_call, march,
-  morag_and_sam, open_selkie, open_sheet, pilot, releasing, reopening, set_deadline, wait_until,
+  morag_and_sam, open_selkie, open_form, open_sheet, pilot, releasing, reopening, set_deadline,
+  wait_until,
 }
 
 with scenarios, test_tabs
@@ -55,6 +56,9 @@ test "after a reopening the skipper has to be asked again, and their notice runs
     expect headline(tab) == ask_again
     tab.click("Log call to Morag")
     expect tab.has_text(css(".brief"), "Their notice runs from their next yes.")
+    tab.click("Cancel")
+    open_form(tab, "Morag")
+    expect tab.texts(css(".preview")) == ["They have to be asked again before they cast off."]
     tab.click("Cancel")
 
     for time in ["01 16:00", "01 17:00"] {

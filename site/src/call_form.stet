@@ -28,7 +28,9 @@ pub view CallForm(sheet: Sheet, skipper: Skipper, on.close) {
           if skipper.phone is some(phone) and not phone.is_blank() {
             <PhoneLink phone={phone}/> ". "
           }
-          if sheet.is_booked(skipper) {
+          if sheet.is_booked(skipper) and sheet.booking?.standing.is_stood_down == true {
+            "This recovery has been reopened, so ask them again. Their notice runs from their next yes."
+          } else if sheet.is_booked(skipper) {
             "Their boat is confirmed. If you log a maybe or a refusal, the sheet warns everyone."
           } else if clock.now > @cutoff {
             "Their cutoff passed {times.from_now(@cutoff, clock.now)}, so a yes can't be confirmed unless the deadline or their hours change."

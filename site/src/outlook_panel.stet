@@ -83,6 +83,11 @@ fn verdict_on(sheet: Sheet, now: Moment) -> Verdict {
       "{boat.profile.name} has gone back on their yes.",
       "Get it again, or have a lead release {boat.profile.boat}.",
     )
+    :boat_stood_down(boat) => (
+      :alarm,
+      "{boat.profile.name} has to be asked again.",
+      "This recovery has been closed and reopened. Log their yes, or have a lead release {boat.profile.boat}.",
+    )
     :searching => return verdict_on_search(sheet.to_call(now), sheet)
     :nobody_listed => (:alarm, "No skippers are listed yet.", "Add anyone who might be able to go.")
     :nobody_left => (

@@ -109,7 +109,9 @@ view TripPreview(needs: Needs?, boat: Skipper, booking: Booking, deadline: Deadl
     "A changed notice counts from the moment you save it. No other edit moves when they cast off. "
     "Travel is the whole trip from casting off, and not what's left of it."
   </p>
-  if needs is some(needed) {
+  if booking.standing.is_stood_down {
+    <p class="alert preview danger">"They have to be asked again before they cast off."</p>
+  } else if needs is some(needed) {
     start = booking.start_after_edit(boat, needed, clock.now)
     arrival = needed.arrival(start)
     <p class="alert preview" class.danger={not needed.is_in_time(start, deadline)}>

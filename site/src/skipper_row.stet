@@ -14,6 +14,7 @@ pub view SkipperRow(sheet: Sheet, skipper: Skipper, may_work: Bool, may_decide: 
   live booking = if sheet.is_booked(skipper) { sheet.booking } else { none }
   live is_in_play = @booking is none and skipper.is_in_play(sheet.deadline, sheet.as_of(clock.now))
   live is_open = sheet.ending is none
+  live is_stood_down = @is_open and @booking?.standing.is_stood_down == true
 
   <li
     class="skipper"
@@ -21,9 +22,13 @@ pub view SkipperRow(sheet: Sheet, skipper: Skipper, may_work: Bool, may_decide: 
     class.out={@booking is none and not @is_in_play}
     tabindex="-1"
   >
-    <Who skipper={skipper} is_booked={@booking is not none}/>
+    <Who skipper={skipper} is_booked={@booking is not none} is_stood_down={@is_stood_down}/>
     if @booking is some(booking) {
-      <Arrival at={booking.arrival(skipper)} deadline={sheet.deadline}/>
+      <Arrival
+        at={booking.arrival(skipper)}
+        deadline={sheet.deadline}
+        is_stood_down={@is_stood_down}
+      />
     } else {
       <Cutoff at={@cutoff} matters={@is_in_play} is_counting={@is_open}/>
     }
@@ -46,7 +51,7 @@ pub view SkipperRow(sheet: Sheet, skipper: Skipper, may_work: Bool, may_decide: 
   </li>
 }
 
-view Who(skipper: Skipper, is_booked: Bool) {
+view Who(skipper: Skipper, is_booked: Bool, is_stood_down: Bool) {
   <div class="who">
     <div class="row">
       <h3>{skipper.profile.name}</h3>
@@ -54,6 +59,7 @@ view Who(skipper: Skipper, is_booked: Bool) {
       if not (is_booked and skipper.answer is :yes) {
         <span class="badge answer {tones.of_answer(skipper.answer)}">{skipper.answer.label}</span>
       }
+      if is_stood_down { <span class="badge answer danger">"Ask again"</span> }
     </div>
     <p class="muted">
       {skipper.profile.boat}
@@ -63,13 +69,17 @@ view Who(skipper: Skipper, is_booked: Bool) {
   </div>
 }
 
-view Arrival(at: Moment, deadline: Moment) {
+view Arrival(at: Moment, deadline: Moment, is_stood_down: Bool) {
   <div class="cutoff">
     <small>"Alongside by"</small>
     <b>{times.day_and_time(at)}</b>
-    <span class={if at <= deadline { "success" } else { "danger" }}>
-      {times.margin(at, deadline)}
-    </span>
+    if is_stood_down {
+      <span class="danger">"before it was stood down"</span>
+    } else {
+      <span class={if at <= deadline { "success" } else { "danger" }}>
+        {times.margin(at, deadline)}
+      </span>
+    }
   </div>
 }
 
