@@ -45,9 +45,9 @@ pub fn of(sheet: Sheet, now: Moment) -> Outlook {
       and (result == :boat_in_doubt(boat)) == not is_willing
   }
 
-  // All is never well beside an arrival that's after the deadline.
+  // All is never well beside an arrival that has passed, or that's after the deadline.
   claim if result is :covered(boat) and sheet.booking is some(booking) {
-    booking.arrival(boat) <= sheet.deadline
+    now <= booking.arrival(boat) <= sheet.deadline
   }
 
   // The search is on just while there's no boat, and someone to ask.

@@ -229,7 +229,7 @@ test "the boat is due when its skipper's latest promise says, and only then is a
       (some(booking), some(boat)) = (sheet.booking, sheet.booked()) else panic("no boat")
       due = casts_off + 1h * travel
       expect booking.arrival(boat).round_down(1m) == due
-      expect (outlook.of(sheet, now) is :covered(_)) == (is_willing and due < deadline)
+      expect (outlook.of(sheet, now) is :covered(_)) == (is_willing and now <= due < deadline)
     }
   })
 }
