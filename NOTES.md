@@ -2,7 +2,6 @@
 
 ## Open questions
 - **May a row be renamed once its skipper has answered?** Today it may, unless they're confirmed, and the answer stays on the row. So typing Angus over Morag, who said yes, shows that Angus has said yes. A refusal also stays with the name and boat that it was logged under. Listed again on that sheet, they start out as refused, and a row that hasn't refused can't be renamed to them. But if "Morg" refuses, and the row is corrected to Morag and then renamed again, Morag can be listed afresh and confirmed. Locking the name would stop both, and would also stop a typo from being corrected.
-- **Should a confirmation outlast the boat's own arrival time?** Today it does, and the sheet says that all is well.
 - **Should a release be stopped if the skipper's answer has just changed?** Today it isn't. If a pilot logs a fresh yes while the lead is typing their reason, the release goes through and counts as a refusal.
 - **Should a released skipper get their old notice back?** Today they keep any that was edited while they were confirmed. If it was cut to half an hour for an early start, their cutoff counts on half an hour from then on.
 - **Should one boat be confirmed for two recoveries without a warning?** Today it can be, and both say that all is well.
@@ -27,7 +26,7 @@
 5. No boat is confirmed after its cutoff, by the server's clock and the saved deadline, whatever the screen showed.
 6. A skipper who has refused isn't confirmed, counted as an option, or taken off the sheet by anyone, until a later call changes their answer. That includes a release that counted as a refusal. Their details and hours can still be edited.
 7. The confirmed skipper can't be taken off the sheet, or have their name or boat changed.
-8. The sheet never says that all is well when the confirmed boat would be late, or its skipper has gone back on their yes, or hasn't been confirmed or said yes since the last reopening.
+8. The sheet never says that all is well when the confirmed boat is overdue or would be late, or its skipper has gone back on their yes, or hasn't been confirmed or said yes since the last reopening.
 9. Every change to a recovery or its skippers is in its log, under the name of whoever made it. The log says what the change was, and nothing that didn't happen. Nothing in it is ever edited or removed.
 10. A closed recovery doesn't change until a lead reopens it, and no recovery is ever deleted.
 11. Changing the confirmed skipper's notice never has the boat casting off before that change was saved, by the server's clock. No other edit moves the moment of casting off, and travel is always the whole trip from then.
@@ -39,6 +38,8 @@
 - **The deadline can move earlier after a boat is confirmed.** The boat stays confirmed, and the sheet warns if it would now arrive too late.
 - **A confirmed skipper's notice runs from the latest of** their confirmation, a fresh yes, and a change to their notice, up or down. If they say maybe or refuse, the boat stays confirmed, with a warning, until a lead releases it. A yes after that is a fresh one.
 - **After any reopening the boat stays confirmed,** but the sheet warns that its skipper has to be asked again, until a yes is logged for them or a lead releases them. That yes is a fresh one.
+- **A boat is overdue once its time alongside has passed** on an open recovery. The sheet says to ring the skipper, and then close the recovery, correct the hours or release the boat.
+- **Of several warnings, the sheet shows the first of:** deadline passed, gone back on their yes, to be asked again, too late, overdue. Each counts as trouble on the first screen.
 - **There are several leads,** and any lead may act on any recovery. One server is for one team.
 
 ## Other rules that a user would notice
@@ -55,6 +56,6 @@
 - The log never shows a phone number, and only mentions a new one if nothing else changed in that edit.
 - A phone number is a link to dial only if it's one plain number, of up to 15 digits.
 - Observers can read every note, so a phone number that's typed in one isn't hidden from them.
-- Times are typed and shown in the device's zone, and rounded down to the minute. Countdowns go by the server's clock, once the page has heard it, and can be out by as long as a reply takes.
+- Times are typed and shown in the device's zone, and rounded down to the minute. Countdowns go by the server's clock, once the page has heard it, and can be out by as long as a reply takes. An open page shows that a boat is overdue within 12 seconds.
 - The first screen lists recoveries in trouble, then those still searching by their next cutoff, then those with a boat.
 - The directory of skippers comes from the sheets, and shows each as they were last listed. Their notice there is never less than they were confirmed with on that sheet, under that name.

@@ -2,15 +2,17 @@
 import ./sheet { Sheet }
 import ./skipper { Skipper }
 
+// Where several warnings apply, it's the first of them.
 pub type Outlook =
-  | covered(boat: Skipper)
-  | boat_late(boat: Skipper)        // Something has changed since it was confirmed.
+  | deadline_passed
   | boat_in_doubt(boat: Skipper)    // Its skipper has since said maybe, or refused.
   | boat_stood_down(boat: Skipper)  // They haven't said yes since the recovery was reopened.
+  | boat_late(boat: Skipper)        // Something has changed since it was confirmed.
+  | boat_overdue(boat: Skipper)     // Its time alongside has passed.
+  | covered(boat: Skipper)
   | searching
   | nobody_listed
   | nobody_left
-  | overdue
 
 pub fn of(sheet: Sheet, now: Moment) -> Outlook {
   // The team is never told that it can rest unless a willing boat will be there in time.
@@ -39,7 +41,9 @@ pub fn of(sheet: Sheet, now: Moment) -> Outlook {
     spec is_willing = boat.answer == :yes
     spec is_going = is_willing and not booking.standing.is_stood_down
     spec is_in_time = booking.start(boat) <= boat.cutoff(sheet.deadline)
-    (result == :covered(boat)) == (is_going and is_in_time)
+    spec is_past_due = now > booking.arrival(boat)
+    (result == :covered(boat)) == (is_going and is_in_time and not is_past_due)
+      and (result == :boat_overdue(boat)) == (is_going and is_in_time and is_past_due)
       and (result == :boat_late(boat)) == (is_going and not is_in_time)
       and (result == :boat_stood_down(boat)) == (is_willing and not is_going)
       and (result == :boat_in_doubt(boat)) == not is_willing
@@ -57,9 +61,9 @@ pub fn of(sheet: Sheet, now: Moment) -> Outlook {
   claim (result is :nobody_listed) == (needs_boat and sheet.skippers.is_empty())
   claim (result is :nobody_left)
     == (needs_boat and not sheet.skippers.is_empty() and not has_option)
-  claim (result is :overdue) == (now > sheet.deadline)
+  claim (result is :deadline_passed) == (now > sheet.deadline)
 
-  if now > sheet.deadline { return :overdue }
+  if now > sheet.deadline { return :deadline_passed }
   if sheet.booking is some(booking) and sheet.booked() is some(boat) {
     if boat.answer is not :yes { return :boat_in_doubt(boat) }
     if booking.standing.is_stood_down { return :boat_stood_down(boat) }
@@ -67,6 +71,7 @@ pub fn of(sheet: Sheet, now: Moment) -> Outlook {
       return :boat_late(boat)
     }
 
+    if now > booking.arrival(boat) { return :boat_overdue(boat) }
     return :covered(boat)
   }
 

@@ -88,6 +88,11 @@ fn verdict_on(sheet: Sheet, now: Moment) -> Verdict {
       "{boat.profile.name} has to be asked again.",
       "This recovery has been closed and reopened. Log their yes, or have a lead release {boat.profile.boat}.",
     )
+    :boat_overdue(boat) => (
+      :alarm,
+      "{boat.profile.boat} is overdue.",
+      "Ring {boat.profile.name}. Then close the recovery, correct their hours or release the boat.",
+    )
     :searching => return verdict_on_search(sheet.to_call(now), sheet)
     :nobody_listed => (:alarm, "No skippers are listed yet.", "Add anyone who might be able to go.")
     :nobody_left => (
@@ -95,7 +100,7 @@ fn verdict_on(sheet: Sheet, now: Moment) -> Verdict {
       "No options are left.",
       "Everyone has refused or is too late. Find a nearer boat, or more battery.",
     )
-    :overdue =>
+    :deadline_passed =>
       (:alarm, "The deadline has passed.", "A lead can close this recovery, or move the deadline.")
   }
 

@@ -114,8 +114,10 @@ view TripPreview(needs: Needs?, boat: Skipper, booking: Booking, deadline: Deadl
   } else if needs is some(needed) {
     start = booking.start_after_edit(boat, needed, clock.now)
     arrival = needed.arrival(start)
-    <p class="alert preview" class.danger={not needed.is_in_time(start, deadline)}>
-      "Casting off {times.day_and_time(needed.departure(start))}. Alongside by {times.day_and_time(arrival)}, {times.margin(arrival, deadline)}."
+    is_overdue = clock.now > arrival
+    margin: Text = if is_overdue { "overdue" } else { times.margin(arrival, deadline) }
+    <p class="alert preview" class.danger={is_overdue or not needed.is_in_time(start, deadline)}>
+      "Casting off {times.day_and_time(needed.departure(start))}. Alongside by {times.day_and_time(arrival)}, {margin}."
     </p>
   }
 }

@@ -28,6 +28,7 @@ pub view SkipperRow(sheet: Sheet, skipper: Skipper, may_work: Bool, may_decide: 
         at={booking.arrival(skipper)}
         deadline={sheet.deadline}
         is_stood_down={@is_stood_down}
+        is_overdue={@is_open and clock.now > booking.arrival(skipper)}
       />
     } else {
       <Cutoff at={@cutoff} matters={@is_in_play} is_counting={@is_open}/>
@@ -69,12 +70,14 @@ view Who(skipper: Skipper, is_booked: Bool, is_stood_down: Bool) {
   </div>
 }
 
-view Arrival(at: Moment, deadline: Moment, is_stood_down: Bool) {
+view Arrival(at: Moment, deadline: Moment, is_stood_down: Bool, is_overdue: Bool) {
   <div class="cutoff">
     <small>"Alongside by"</small>
     <b>{times.day_and_time(at)}</b>
     if is_stood_down {
       <span class="danger">"before it was stood down"</span>
+    } else if is_overdue {
+      <span class="danger">"overdue"</span>
     } else {
       <span class={if at <= deadline { "success" } else { "danger" }}>
         {times.margin(at, deadline)}
