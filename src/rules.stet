@@ -151,6 +151,15 @@ pub fn leads_to(was: Answer, outcome: Outcome, answer: Answer) -> Bool {
   }
 }
 
+// A maybe, a yes or a refusal is one skipper's word about one boat.
+pub fn answers_keep_their_skipper(before: State, after: State) -> Bool {
+  after.listings.all_changes(before.listings, (_, earlier, later) => {
+    (some(was), some(listing)) = (earlier, later) else return true
+    is_named(listing.profile, who_is(was.profile))
+      or (was.answer is :not_called | :not_reached and listing.answer is :not_called | :not_reached)
+  })
+}
+
 pub fn refusals_stand(before: State, after: State, tx: Tx) -> Bool {
   after.listings.all_changes(before.listings, (key, earlier, later) => {
     was = earlier else return true

@@ -152,6 +152,12 @@ pub State is saved_state.Stored {
     )
     proved require kept_answers
 
+    kept_skipper = tx.keeps_rule(
+      "an answer never passes to another skipper or boat",
+      rules.answers_keep_their_skipper(before, after),
+    )
+    proved require kept_skipper
+
     kept_described = tx.keeps_rule(
       "the log says what each change was",
       log_rules.changes_are_described(before, after, tx),

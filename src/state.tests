@@ -385,11 +385,24 @@ test "a skipper and boat are on a sheet once" {
   }).contains(rule)
 }
 
+test "an answer never passes to another skipper or boat" {
+  (rule, other) = ("never passes", each(named("Angus", "Petrel"), named("Morag", "Skua")))
+  expect broken_by_correcting("selkie", "ivar", other) == ""
+  expect broken_by_correcting("selkie", "sam", named("MORAG", "Petrel", :refused)) == ""
+  expect broken_by_correcting("selkie", "sam", Listing { ..other, answer: :refused }).contains(rule)
+
+  // Nor can one change take a skipper's answer and then rename their row.
+  (outcome, answer): (Outcome, Answer) = each((:maybe, :maybe), (:yes, :yes))
+  last_call = Call { at: noon, caller_id: "ann", report: Report { outcome } }
+  expect broken_if_logged_as("booked", :called(needing(1, 1).profile, last_call.report), db => {
+    db.listings.put(("booked", "ivar"), Listing { ..other, answer, last_call })
+  }).contains(rule)
+}
+
 test "a skipper who has refused is refused on any row that takes their name" {
   (rule, name): (Str, Name) = ("takes their name", each("Ada", "BEA"))
   expect broken_by_listing("selkie", named(name, answer: :refused)) == ""
   expect broken_by_listing("selkie", named(name)).contains(rule)
-  expect broken_by_correcting("selkie", "sam", named(name, answer: :refused)) == ""
   expect broken_by_correcting("selkie", "ivar", named(name)).contains(rule)
 }
 
