@@ -1,7 +1,6 @@
 # Notes
 
 ## Open questions
-- **May a row be renamed once its skipper has answered?** Today it may, unless they're confirmed, and the answer stays on the row. So typing Angus over Morag, who said yes, shows that Angus has said yes. A refusal also stays with the name and boat that it was logged under. Listed again on that sheet, they start out as refused, and a row that hasn't refused can't be renamed to them. But if "Morg" refuses, and the row is corrected to Morag and then renamed again, Morag can be listed afresh and confirmed. Locking the name would stop both, and would also stop a typo from being corrected.
 - **Should a release be stopped if the skipper's answer has just changed?** Today it isn't. If a pilot logs a fresh yes while the lead is typing their reason, the release goes through and counts as a refusal.
 - **Should a released skipper get their old notice back?** Today they keep any that was edited while they were confirmed. If it was cut to half an hour for an early start, their cutoff counts on half an hour from then on.
 - **Should one boat be confirmed for two recoveries without a warning?** Today it can be, and both say that all is well.
@@ -31,6 +30,7 @@
 10. A closed recovery doesn't change until a lead reopens it, and no recovery is ever deleted.
 11. Changing the confirmed skipper's notice never has the boat casting off before that change was saved, by the server's clock. No other edit moves the moment of casting off, and travel is always the whole trip from then.
 12. A skipper's answer changes only by a logged call, their confirmation, or a release that counts as a refusal.
+13. An answer never passes to another skipper or boat.
 
 ## Settled by the owner
 - **A confirmed boat can be replaced.** "Only one boat" means one at a time. A lead can release the confirmed one, with a reason, and then confirm another whose cutoff hasn't passed.
@@ -40,6 +40,7 @@
 - **After any reopening the boat stays confirmed,** but the sheet warns that its skipper has to be asked again, until a yes is logged for them or a lead releases them. That yes is a fresh one.
 - **A boat is overdue once its time alongside has passed** on an open recovery. The sheet says to ring the skipper, and then close the recovery, correct the hours or release the boat.
 - **Of several warnings, the sheet shows the first of:** deadline passed, gone back on their yes, to be asked again, too late, overdue. Each counts as trouble on the first screen.
+- **Once a row's answer is maybe, yes or refused, its name and boat can't be changed,** unless they read the same. The pilot is told to add a new row. Its other details can still be edited.
 - **There are several leads,** and any lead may act on any recovery. One server is for one team.
 
 ## Other rules that a user would notice
@@ -48,6 +49,7 @@
 - Notice and travel are each 0 to 720 hours, to two decimal places. Any pilot can change them, and the log shows the old and the new.
 - Skippers with the same cutoff stay in the order they were listed.
 - A skipper and boat are on a sheet once, whatever the capitals, the number of spaces between words, or the kind of apostrophe, quote or dash. They can be on several sheets, and be confirmed on more than one.
+- If an earlier build renamed a row after its skipper refused, the refusal also stays with the name and boat that it was logged under. Listed again on that sheet, they start out as refused, and no row can be renamed to them.
 - A skipper's answer is the last maybe, yes or refusal that was logged. A call can be logged after the cutoff.
 - A call is stopped if its row's name or boat has changed since the form was opened. What was typed stays, and the pilot can send it again.
 - Each call replaces the last one's time to call back. That time has to be in the future, and is flagged if it's after the cutoff.

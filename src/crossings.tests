@@ -27,6 +27,7 @@ type Move =
   | morag_says_maybe
   | slow_morag
   | rename_morag
+  | retype_morag
   | remove_morag
   | list_morag
   | move_deadline
@@ -82,8 +83,13 @@ fn send(edit db: State, edit tx: Tx, screen: Screen, move: Move) {
       calling.log(edit db, edit tx, id, morag, callee("Morag"), Report { outcome: :refused })
     :morag_says_maybe =>
       calling.log(edit db, edit tx, id, morag, callee("Morag"), Report { outcome: :maybe })
-    :slow_morag | :rename_morag => {
-      typed = if move is :slow_morag { profile("Morag", 11) } else { profile("Una", 9) }
+    :slow_morag | :rename_morag | :retype_morag => {
+      typed = match move {
+        :slow_morag => profile("Morag", 11)
+        :rename_morag => profile("Una", 9)
+        else => profile("MORAG", 9)
+      }
+
       change = Edit.of(shown, Contact { profile: typed })
       _ = skippers.update(edit db, edit tx, id, morag, change)
     }
@@ -106,7 +112,6 @@ data Row { name: Text, hours: Int, answer: Answer }
 data Model {
   morag: Row? = Row { name: "Morag", hours: 9, answer: :yes },
   relisted: Row? = none,
-  has_morag_refused: Bool = false,  // under that name
   boat: Text? = none,
   hour: Int = 0,
   deadline: Int = 10,
@@ -117,7 +122,6 @@ fn Model.hear(edit self, answer: Answer) -> Bool {
   row = copy (@morag else return false)
   if row.name != "Morag" { return false }
   @morag = Row { ..row, answer }
-  @has_morag_refused = answer is :refused
   true
 }
 
@@ -151,18 +155,18 @@ fn Model.make(edit self, move: Move) -> Bool {
       if not has_same_details { return false }
       if edit @morag is some(row) { row.hours = 11 }
     }
-    :rename_morag => {
+    :rename_morag => return false  // She has answered.
+    :retype_morag => {
       if not has_same_details or @boat == "Morag" { return false }
-      if edit @morag is some(row) { row.name = "Una" }
+      if edit @morag is some(row) { row.name = "MORAG" }
     }
     :remove_morag => {
       if not is_as_shown or @boat == "Morag" { return false }
       @morag = none
     }
     :list_morag => {
-      if @morag?.name == "Morag" or @relisted is not none { return false }
-      answer: Answer = if @has_morag_refused { :refused } else { :not_called }
-      @relisted = Row { name: "Morag", hours: 9, answer }
+      if @morag is not none or @relisted is not none { return false }
+      @relisted = Row { name: "Morag", hours: 9, answer: :not_called }
     }
     :move_deadline => @deadline = 8
     :close => @is_closed = true
@@ -218,5 +222,5 @@ test "in any order, calls from one screen are accepted or refused as the model s
   set_time_limit(120s)
   var db = State {}
   screen = set_up(edit db)
-  expect try_orders(db, Model {}, screen, [], 5) == 12 * 11 * 10 * 9 * 8
+  expect try_orders(db, Model {}, screen, [], 5) == 13 * 12 * 11 * 10 * 9
 }

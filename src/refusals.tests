@@ -1,16 +1,23 @@
 // A refusal stands until a later call changes it, however the sheet is tidied.
+import calls { Edit, Seen }
 import sim
 import tasks
 import test_tabs { css }
+import server/saved_state { Tx }
 import server/scenarios { TestClient }
 import ../share/answers { Outcome }
-import ../share/skipper { Name, Report, Skipper }
+import ../share/events { Event }
+import ../share/skipper { Name, Profile, Report, Skipper }
 import ./account { signed_in }
+import ./boats { Offer }
+import ./calling { Callee }
 import ./logbook
 import ./main { play }
 import ./sheets
+import ./skippers { empty_sheet }
+import ./state { Listing, State }
 import ./team {
-  confirm_boat, contact, edit_skipper, lead, list_skipper, log_call, logging, morag_and_sam,
+  confirm_boat, contact, edit_skipper, lead, list_skipper, log_call, logging, march, morag_and_sam,
   open_selkie, pilot, releasing, removing, skipper_on,
 }
 
@@ -136,25 +143,32 @@ fn rename(by: TestClient, recovery_id: Str, id: Str, name: Name) {
   edit_skipper(by, recovery_id, id, typed => { typed.profile.name = name })
 }
 
-test "a skipper whose row was renamed after they refused is listed again as having refused" {
-  play(() => {
-    lena = lead()
-    selkie = morag_and_sam(lena)
-    if each(false, true) {
-      confirm_boat(lena, selkie.id, selkie.morag)
-      lena.send(releasing(lena, selkie.id, true))
-    } else {
-      log_call(lena, selkie.id, selkie.morag, :refused)
-    }
+// Returns a sheet as an earlier build could save it: Morag refused, and her row was renamed Una.
+fn renamed_after_refusing(was_confirmed: Bool) -> (State, Tx, Text) {
+  var (db, tx, id) = empty_sheet()
+  morag = contact("Morag", "Petrel", 12, 10).profile
+  una = Profile { ..morag, name: "Una" }
+  refusal: Event = if was_confirmed {
+    :released_as_refusal(morag, "No crew.")
+  } else {
+    :called(morag, Report { outcome: :refused })
+  }
 
-    rename(lena, selkie.id, selkie.morag, "Una")
-    expect skipper_on(lena, selkie.id, selkie.morag).answer is :refused
-    again = list_skipper(lena, selkie.id, contact("morag", "PETREL", 12, 10))
-    expect confirm_boat(lena, selkie.id, again) fails e
-      and e.message.starts_with("morag has refused.")
-    log_call(lena, selkie.id, again, :yes)
-    confirm_boat(lena, selkie.id, again)
-  })
+  db.listings.insert((id, tx.new_id()), Listing { profile: una, answer: :refused })
+  for event in [refusal, :corrected(morag, una)] { logbook.record(edit db, edit tx, id, event) }
+  (db, tx, id)
+}
+
+test "a skipper whose row was renamed after they refused is listed again as having refused" {
+  var (db, tx, id) = renamed_after_refusing(each(false, true))
+  morag = contact("morag", "PETREL", 12, 10)
+  again = skippers.add(edit db, edit tx, id, morag)
+  offer = Offer { deadline: march("02 21:00"), profile: morag.profile, answer: :yes }
+  expect boats.confirm(edit db, edit tx, id, again, Seen.of(offer)) fails calls.CallError(e)
+    and e.message.starts_with("morag has refused.")
+  callee = Seen.of(Callee { name: "morag", boat: "PETREL" })
+  calling.log(edit db, edit tx, id, again, callee, Report { outcome: :yes })
+  boats.confirm(edit db, edit tx, id, again, Seen.of(offer))
 }
 
 test "a skipper is listed afresh if their last word wasn't no, or was about another recovery" {
@@ -176,21 +190,20 @@ test "a skipper is listed afresh if their last word wasn't no, or was about anot
 }
 
 test "a row that's in the running can't take the name of a skipper who has refused" {
-  play(() => {
-    lena = lead()
-    selkie = morag_and_sam(lena)
-    misspelled = list_skipper(lena, selkie.id, contact("Moraq", "Petrel", 12, 10))
-    log_call(lena, selkie.id, selkie.morag, :refused)
-    rename(lena, selkie.id, selkie.morag, "Una")
-    expect rename(lena, selkie.id, misspelled, "Morag") fails e
-      and e.message
-        == "Morag of Petrel has refused. If they've changed their mind, add them to the sheet and log that call."
-
-    // Una never refused, so her name is free once the row has its own back.
-    rename(lena, selkie.id, selkie.morag, "Morag")
-    rename(lena, selkie.id, misspelled, "Una")
-    confirm_boat(lena, selkie.id, misspelled)
-  })
+  var (db, tx, id) = renamed_after_refusing(each(false, true))
+  (misspelled, morag) = (contact("Moraq", "Petrel", 12, 10), contact("Morag", "Petrel", 12, 10))
+  row = skippers.add(edit db, edit tx, id, misspelled)
+  expect skippers.update(
+    edit db,
+    edit tx,
+    id,
+    row,
+    Edit.of(misspelled, morag),
+  ) fails calls.CallError(e)
+    and e.message
+      == "Morag of Petrel has refused. If they've changed their mind, add them to the sheet and log that call."
+  moira = contact("Moira", "Petrel", 12, 10)
+  expect skippers.update(edit db, edit tx, id, row, Edit.of(misspelled, moira)) == moira
 }
 
 // ## Any order of tidying

@@ -4,7 +4,6 @@ import server/scenarios
 import ../share/skipper { Name }
 import ./logbook
 import ./main { play }
-import ./sheets
 import ./skippers { Contact }
 import ./team {
   confirm_boat, contact, edit_skipper, lead, list_skipper, log_call, morag_and_sam, open_form,

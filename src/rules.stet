@@ -205,12 +205,7 @@ fn newcomer(earlier: Listing?, later: Listing?) -> Who? {
 pub fn refusals_follow_the_name(before: State, after: State) -> Bool {
   after.listings.all_changes(before.listings, (key, earlier, later) => {
     who = newcomer(earlier, later) else return true
-    is_refused = later?.answer == :refused
-    if earlier is none {
-      is_refused == log_shows_refusal(before, key.0, who)
-    } else {
-      is_refused or not log_shows_refusal(before, key.0, who)
-    }
+    (later?.answer == :refused) == log_shows_refusal(before, key.0, who)
   })
 }
 

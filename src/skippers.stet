@@ -46,13 +46,15 @@ export mutation update(
   contact = change.over(was)
   if contact == was { return contact }
 
-  // A new name on the confirmed row would be a second boat, which no lead had confirmed.
-  is_renamed = (contact.profile.name, contact.profile.boat) != (was.profile.name, was.profile.boat)
-  if is_renamed { check_not_confirmed(recovery, id, saved.profile) }
   if identity(contact.profile) != identity(was.profile) {
+    check_not_answered(saved)
     check_not_listed(db, recovery_id, contact.profile, except: id)
-    if saved.answer is not :refused { check_not_refused(db, recovery_id, contact.profile) }
+    check_not_refused(db, recovery_id, contact.profile)
   }
+
+  // The confirmed skipper's name and boat stay exactly as the lead confirmed them.
+  is_retyped = (contact.profile.name, contact.profile.boat) != (was.profile.name, was.profile.boat)
+  if is_retyped { check_not_confirmed(recovery, id, saved.profile) }
 
   is_new_notice = contact.profile.needs.notice != was.profile.needs.notice
   notice_changed_at: Moment? = if is_new_notice { tx.now } else { saved.notice_changed_at }
@@ -98,6 +100,14 @@ export mutation remove(
 // What a pilot knew when they chose to remove a skipper, who may have said yes since.
 pub data Listed { profile: Profile, answer: Answer }
 
+fn check_not_answered(saved: Listing) {
+  if saved.answer is :maybe | :yes | :refused {
+    fail calls.invalid(
+      "An answer is saved for {saved.profile.name} of {saved.profile.boat}, so this row keeps its name and boat. Add a new row for any other skipper or boat."
+    )
+  }
+}
+
 fn check_not_confirmed(recovery: Recovery, id: Str, profile: Profile) {
   if recovery.booking?.skipper_id == id {
     fail calls.invalid("{profile.name}'s boat is confirmed. A lead has to release it first.")
@@ -129,7 +139,8 @@ fn check_not_refused(db: State, recovery_id: Str, profile: Profile) {
   }
 }
 
-// Whether this skipper's last word was no. It asks the log, since their row may have been renamed.
+// Whether this skipper's last word was no. It asks the log, since an earlier build may have let
+// their row be renamed.
 fn has_refused(db: State, recovery_id: Str, profile: Profile) -> Bool {
   claim result == rules.last_word_is_no(db, recovery_id, identity(profile))
 

@@ -92,6 +92,9 @@ test "the confirmed boat can't be swapped for another by editing its name" {
     confirm_boat(lena, id, morag_id)
     other = each(contact("Una", "Petrel", 6, 2), contact("Morag", "Tern", 6, 2))
     expect lena.send(Server.skippers.update(id, morag_id, Edit.of(morag, other))) fails e
+      and e.message.ends_with("Add a new row for any other skipper or boat.")
+    retyped = each(contact("MORAG", "Petrel", 6, 2), contact("Morag", "PETREL", 6, 2))
+    expect lena.send(Server.skippers.update(id, morag_id, Edit.of(morag, retyped))) fails e
       and e.message == "Morag's boat is confirmed. A lead has to release it first."
   })
 }
@@ -130,7 +133,7 @@ fn as_read(typing: Typing) -> List<Mark> {
 }
 
 // Returns a store with one empty sheet, a lead's change to it, and the sheet's id.
-fn empty_sheet() -> (State, Tx, Text) {
+pub fn empty_sheet() -> (State, Tx, Text) {
   var db = State {}, tx = saved_state.fake_tx("lena", march("01 09:00"), Role.lead.rank())
   opening = Opening { details: Details { glider: "Selkie" }, deadline: march("02 21:00") }
   id = recoveries.open(edit db, edit tx, opening)
