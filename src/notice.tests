@@ -2,13 +2,14 @@
 import test_tabs { BrowserTab, css, in_row }
 import server/scenarios { TestClient, kill, start, wait }
 import ../share/answers { Outcome }
-import ../share/cutoffs { Hours, Hundredths }
+import ../share/cutoffs { Hours, Hundredths, Needs }
 import ../share/outlook
 import ./main { play }
 import ./sheets
 import ./team {
-  Pair, alongside, confirm_boat, edit_skipper, headline, lead, log_call, march, morag_and_sam,
-  open_form, open_sheet, pilot, releasing, set_deadline, wait_until,
+  Pair, alongside, closing_as, confirm_boat, edit_skipper, headline, lead, log_call, march,
+  morag_and_sam, open_form, open_sheet, pilot, releasing, reopening, set_deadline, skipper_on,
+  wait_until,
 }
 
 with scenarios, test_tabs
@@ -175,6 +176,58 @@ test "a new notice that's left unsaved casts off later as the clock runs, until 
       == "Casting off Mon 1 Mar, 19:15. Alongside by Tue 2 Mar, 05:15, 5 min too late."
     tab.click("Save")
     expect alongside(tab) == "Alongside by Tue 2 Mar, 05:15 5 min too late"
+  })
+}
+
+// ## Releasing
+
+test "a release puts a shortened notice back, and logs that under the lead's name" {
+  play(() => {
+    (lena, piet) = (lead(), pilot())
+    selkie = morag_and_sam(lena)
+    confirm_boat(lena, selkie.id, selkie.morag)
+    set_notice(piet, selkie.id, selkie.morag, 0.5)
+    lena.send(releasing(lena, selkie.id, each(false, true)))
+    tab = open_sheet(lena, selkie)
+    expect tab.texts(in_row("Morag", css(".cutoff b, .needs")))
+      == ["Mon 1 Mar, 23:00", "12 h notice + 10 h travel"]
+    log = tab.texts(css(".log .what"))
+    expect log[0]
+      == "Lena edited Morag of Petrel, from 0.5 h notice + 10 h travel to 12 h notice + 10 h travel."
+    expect log[1].starts_with("Lena released Morag of Petrel")
+  })
+}
+
+test "a release leaves a longer notice as it is, and logs no change to it" {
+  play(() => {
+    (lena, piet) = (lead(), pilot())
+    selkie = morag_and_sam(lena)
+    confirm_boat(lena, selkie.id, selkie.morag)
+    set_notice(piet, selkie.id, selkie.morag, 13)
+    lena.send(releasing(lena, selkie.id, each(false, true)))
+    tab = open_sheet(lena, selkie)
+    expect tab.texts(in_row("Morag", css(".cutoff b, .needs")))
+      == ["Mon 1 Mar, 22:00", "13 h notice + 10 h travel"]
+    log = tab.texts(css(".log .what"))
+    expect log[0].starts_with("Lena released") and log[1].starts_with("Piet edited")
+  })
+}
+
+test "a release goes back to the notice of that confirmation, and leaves travel as it is" {
+  play(() => {
+    lena = lead()
+    Pair { id, morag, .. } = morag_and_sam(lena)
+    confirm_boat(lena, id, morag)
+    lena.send(releasing(lena, id, false))
+    set_notice(lena, id, morag, 6)
+    confirm_boat(lena, id, morag)
+    set_notice(lena, id, morag, 20)
+    lena.send(closing_as(lena, id, :called_off))
+    lena.send(reopening(lena, id))
+    log_call(lena, id, morag, :yes)
+    edit_skipper(lena, id, morag, typed => { typed.profile.needs = Needs { notice: 1, travel: 2 } })
+    lena.send(releasing(lena, id, each(false, true)))
+    expect skipper_on(lena, id, morag).profile.needs == Needs { notice: 6, travel: 2 }
   })
 }
 
