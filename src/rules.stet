@@ -7,6 +7,7 @@ import ../share/skipper { Profile }
 import ./log_rules { logs }
 import ./names
 import ./roles { Role }
+import ./standing
 import ./state { Booking, Call, Listing, State }
 
 // ## Who may change what
@@ -103,6 +104,21 @@ pub fn promises_are_dated_when_made(before: State, after: State, tx: Tx) -> Bool
     (listing.said_yes_at == was?.said_yes_at or (is_new_yes and listing.said_yes_at == tx.now))
       and (listing.notice_changed_at == was?.notice_changed_at
         or (is_new_notice and listing.notice_changed_at == tx.now))
+  })
+}
+
+// A confirmed skipper's notice is cut to record an early start. Kept after their release, it would
+// put their cutoff too late. The mutation also calls `confirmed_notice`, which has its own claims.
+pub fn releases_restore_notice(before: State, after: State) -> Bool {
+  after.recoveries.all_changes(before.recoveries, (id, was, saved) => {
+    booking = was?.booking else return true
+    if saved?.booking is not none { return true }
+    key = (copy id, copy booking.skipper_id)
+    (some(earlier), some(later)) = (before.listings.get(key), after.listings.get(key))
+      else return false
+    confirmed = standing.confirmed_notice(before.log, id) else return false
+    later.profile.needs.notice == max(earlier.profile.needs.notice, confirmed)
+      and later.profile.needs.travel == earlier.profile.needs.travel
   })
 }
 

@@ -1,6 +1,7 @@
 // What a recovery's log says of its confirmed boat. This goes by the log's order and not by its
 // times, so it holds if the server's clock is set back.
 import server/store
+import ../share/cutoffs { Hours }
 import ../share/events { Event }
 import ../share/sheet { Standing }
 import ../share/skipper { Profile }
@@ -73,5 +74,34 @@ spec fn is_go_ahead(event: Event?, boat: Profile) -> Bool {
     some(:called(skipper, report)) =>
       report.outcome is :yes and skipper.name == boat.name and skipper.boat == boat.boat
     else => false
+  }
+}
+
+// The notice that the latest boat was confirmed with.
+pub fn confirmed_notice(log: Entries, recovery_id: Str) -> Hours? {
+  claim (result is none) == every id: Text { notice_in(log, recovery_id, id) is none }
+  claim every id: Text {
+    if is_latest_confirmation(log, recovery_id, id) { result == notice_in(log, recovery_id, id) }
+  }
+
+  claim result is none or any id: Text { is_latest_confirmation(log, recovery_id, id) }
+
+  for row in log.all().under(recovery_id).reversed() {
+    if row.value().event is :confirmed(skipper) {
+      prove is_latest_confirmation(log, recovery_id, row.key().1)
+      return skipper.needs.notice
+    }
+  }
+
+  none
+}
+
+spec fn notice_in(log: Entries, recovery_id: Str, id: Str) -> Hours? {
+  if log.row((recovery_id, id))?.event is some(:confirmed(skipper)) { skipper.needs.notice } else { none }
+}
+
+spec fn is_latest_confirmation(log: Entries, recovery_id: Str, id: Str) -> Bool {
+  notice_in(log, recovery_id, id) is not none and every later: Text {
+    if later > id { notice_in(log, recovery_id, later) is none }
   }
 }

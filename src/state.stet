@@ -134,6 +134,12 @@ pub State is saved_state.Stored {
     )
     proved require kept_dated
 
+    kept_restored = tx.keeps_rule(
+      "a release puts a shortened notice back, and changes no other hours",
+      rules.releases_restore_notice(before, after),
+    )
+    proved require kept_restored
+
     kept_refusal = tx.keeps_rule(
       "a refusal stays on the sheet until a later call changes it",
       rules.refusals_stand(before, after, tx),

@@ -34,6 +34,10 @@ fn sample() -> State {
   })
 
   for id in ["morag", "ivar"] { saved.listings.insert(("booked", id), needing(1, 1)) }
+  saved.log.insert(("booked", "1"), Entry {
+    ..entry_by("ann"),
+    event: :confirmed(needing(1, 1).profile),
+  })
 
   saved.recoveries.insert("closed", Recovery {
     ..selkie(),
@@ -89,7 +93,10 @@ fn move_deadline(edit db: State) {
 
 // Returns the name of the rule that's broken if Ann makes this edit, or "" if it's allowed.
 fn broken_rule(role: Role, make_edit: fn(edit State)) -> Text {
-  before = sample()
+  broken_from(sample(), role, make_edit)
+}
+
+fn broken_from(before: State, role: Role, make_edit: fn(edit State)) -> Text {
   var after = copy before, tx = saved_state.fake_tx("ann", noon, role.rank())
   make_edit(edit after)
   saved_state.run_rules(before, after, edit tx)
@@ -133,7 +140,7 @@ test "a new entry goes at the end of its log" {
   expect broken_rule(:pilot, db => db.log.put(("selkie", each("0", "1.25")), entry_by("ann")))
     .contains(rule)
   expect broken_rule(:pilot, db => db.log.put(("selkie", "2"), entry_by("ann"))) == ""
-  expect broken_rule(:pilot, db => db.log.put(("booked", "0"), entry_by("ann"))) == ""
+  expect broken_rule(:pilot, db => db.log.put(("booked", "1.25"), entry_by("ann"))) == ""
 }
 
 test "every change to a recovery is in its log" {
@@ -252,6 +259,36 @@ test "a yes or a new notice is dated when it's saved, even before the skipper is
   )
 
   expect broken_by_correcting("booked", "ivar", misdated).contains(rule)
+}
+
+// Morag was confirmed with an hour's notice, and has `notice` now. This releases her with new
+// hours.
+fn broken_by_releasing_from(notice: Hours, released: Listing) -> Text {
+  var before = sample()
+  was = needing(notice, 1)
+  before.listings.put(("booked", "morag"), was)
+  broken_from(before, :lead, db => {
+    db.recoveries.put("booked", selkie())
+    db.log.insert(("booked", "2"), Entry {
+      ..entry_by("ann"),
+      event: :released(was.profile, "Fog."),
+    })
+
+    if released != was {
+      notice_changed_at = if released.profile.needs.notice != notice { some(noon) } else { none }
+      db.listings.put(("booked", "morag"), Listing { ..released, notice_changed_at })
+      event = Event.corrected(was.profile, released.profile)
+      db.log.insert(("booked", "3"), Entry { ..entry_by("ann"), event })
+    }
+  })
+}
+
+test "a release puts a shortened notice back, and changes no other hours" {
+  rule = "puts a shortened notice back"
+  expect broken_by_releasing_from(0.5, needing(1, 1)) == ""
+  expect broken_by_releasing_from(2, needing(2, 1)) == ""
+  expect broken_by_releasing_from(0.5, needing(each(0.5, 0.99, 2), 1)).contains(rule)
+  expect broken_by_releasing_from(2, each(needing(1, 1), needing(2, 2))).contains(rule)
 }
 
 fn broken_by_sam(listing: Listing) -> Text {
