@@ -2,7 +2,6 @@
 
 ## Open questions
 - **Should a release be stopped if the skipper's answer has just changed?** Today it isn't. If a pilot logs a fresh yes while the lead is typing their reason, the release goes through and counts as a refusal.
-- **Should a released skipper get their old notice back?** Today they keep any that was edited while they were confirmed. If it was cut to half an hour for an early start, their cutoff counts on half an hour from then on.
 - **Should one boat be confirmed for two recoveries without a warning?** Today it can be, and both say that all is well.
 - **Should a yes that has run out come back when the deadline moves later?** Today it does, however old it is.
 - **Should the first Confirm after a new yes be stopped?** Today, if the yes came while the lead had the sheet open, they're told that it has changed and have to confirm again. That guards against a change they haven't noticed, and costs seconds that could matter at a cutoff.
@@ -31,6 +30,7 @@
 11. Changing the confirmed skipper's notice never has the boat casting off before that change was saved, by the server's clock. No other edit moves the moment of casting off, and travel is always the whole trip from then.
 12. A skipper's answer changes only by a logged call, their confirmation, or a release that counts as a refusal.
 13. An answer never passes to another skipper or boat.
+14. A release never leaves a skipper with less notice than they were confirmed with.
 
 ## Settled by the owner
 - **A confirmed boat can be replaced.** "Only one boat" means one at a time. A lead can release the confirmed one, with a reason, and then confirm another whose cutoff hasn't passed.
@@ -41,6 +41,7 @@
 - **A boat is overdue once its time alongside has passed** on an open recovery. The sheet says to ring the skipper, and then close the recovery, correct the hours or release the boat.
 - **Of several warnings, the sheet shows the first of:** deadline passed, gone back on their yes, to be asked again, too late, overdue. Each counts as trouble on the first screen.
 - **Once a row's answer is maybe, yes or refused, its name and boat can't be changed,** unless they read the same. The pilot is told to add a new row. Its other details can still be edited.
+- **Any release puts a shorter notice back** to what it was at that confirmation. The log shows the old and the new, as an edit by that lead. A longer notice stays, as does travel.
 - **There are several leads,** and any lead may act on any recovery. One server is for one team.
 
 ## Other rules that a user would notice

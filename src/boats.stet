@@ -2,12 +2,13 @@
 import calls { Seen }
 import server/backend { Tx }
 import ../share/answers { Answer }
-import ../share/cutoffs { Deadline }
+import ../share/cutoffs { Deadline, Hours, Needs }
 import ../share/recovery { Reason }
 import ../share/skipper { Profile }
 import ./access
 import ./logbook
 import ./roles { Role }
+import ./standing
 import ./state { Booking, Listing, Recovery, State }
 
 // All that a lead's choice of boat rests on.
@@ -108,6 +109,8 @@ export mutation release(
   )
 
   listing = access.listing(db, recovery_id, id)
+  confirmed_with =
+    standing.confirmed_notice(db.log, recovery_id) else panic("every confirmation is logged")
   db.recoveries.put(recovery_id, Recovery { ..saved, booking: none })
   if release.is_ruled_out {
     db.listings.put((recovery_id, id), Listing { ..listing, answer: :refused })
@@ -120,6 +123,17 @@ export mutation release(
   } else {
     logbook.record(edit db, edit tx, recovery_id, :released(listing.profile, release.reason))
   }
+
+  restore_notice(edit db, edit tx, recovery_id, id, confirmed_with)
+}
+
+// A notice that was cut to record an early start isn't what they'd need if they were asked again.
+fn restore_notice(edit db: State, edit tx: Tx, recovery_id: Text, id: Text, notice: Hours) {
+  listing = access.listing(db, recovery_id, id)
+  if listing.profile.needs.notice >= notice { return }
+  profile = Profile { ..listing.profile, needs: Needs { ..listing.profile.needs, notice } }
+  db.listings.put((recovery_id, id), Listing { ..listing, profile, notice_changed_at: tx.now })
+  logbook.record(edit db, edit tx, recovery_id, :corrected(listing.profile, profile))
 }
 
 const already_released = "That boat has already been released."

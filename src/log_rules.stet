@@ -132,9 +132,8 @@ fn has_happened(before: State, after: State, id: Str, event: Event, tx: Tx) -> B
       and boat.answer is :yes
     :released(skipper, _) => saved.booking is none and booked(before, id, was)?.profile == skipper
     :released_as_refusal(skipper, _) => saved.booking is none
-      and booked(after, id, was) is some(boat)
-      and boat.profile == skipper
-      and boat.answer is :refused
+      and booked(before, id, was)?.profile == skipper
+      and booked(after, id, was)?.answer == :refused
     :listed(skipper) =>
       has_row(after, id, (key, row) => { row.profile == skipper and not before.listings.has(key) })
     :corrected(from, to) => has_row(after, id, (key, row) => {

@@ -109,6 +109,9 @@ test "a released skipper has a cutoff again, and a new confirmation starts their
     selkie = cut_notice_to_half_an_hour(lena)
     wait_until("01 19:15")
     lena.send(releasing(lena, selkie.id, false))
+    expect confirm_boat(lena, selkie.id, selkie.morag) fails e
+      and e.message.starts_with("It's too late")
+    set_notice(lena, selkie.id, selkie.morag, 0.5)
     tab = open_sheet(lena, selkie)
     expect tab.texts(in_row("Morag", css(".cutoff b"))) == ["Mon 1 Mar, 19:30"]
     wait_until("01 19:20")
@@ -248,7 +251,7 @@ test "the boat is due when its skipper's latest promise says, and only then is a
     set_deadline(lena, id, deadline)
     confirm_boat(lena, id, morag)
     var now = march("01 09:00"), casts_off = march("01 21:00")
-    var notice = 12, travel = 10, is_willing = true
+    var notice = 12, confirmed_with = 12, travel = 10, is_willing = true
     for step in steps {
       wait(1h)
       now += 1h
@@ -271,9 +274,12 @@ test "the boat is due when its skipper's latest promise says, and only then is a
           if outcome is :yes and not is_willing { casts_off = now + 1h * notice }
           if outcome is :yes | :maybe | :refused { is_willing = outcome is :yes }
         }
-        :confirm_again => if is_willing and now + 1h * (notice + travel) < deadline {
+        :confirm_again => if is_willing
+            and now + 1h * (max(notice, confirmed_with) + travel) < deadline {
           lena.send(releasing(lena, id, false))
           confirm_boat(lena, id, morag)
+          notice = max(notice, confirmed_with)
+          confirmed_with = notice
           casts_off = now + 1h * notice
         }
       }

@@ -114,8 +114,8 @@ pub fn releases_restore_notice(before: State, after: State) -> Bool {
     booking = was?.booking else return true
     if saved?.booking is not none { return true }
     key = (copy id, copy booking.skipper_id)
-    (some(earlier), some(later)) = (before.listings.get(key), after.listings.get(key))
-      else return false
+    (some(earlier), some(later)) =
+      (before.listings.get(key), after.listings.get(key)) else return false
     confirmed = standing.confirmed_notice(before.log, id) else return false
     later.profile.needs.notice == max(earlier.profile.needs.notice, confirmed)
       and later.profile.needs.travel == earlier.profile.needs.travel

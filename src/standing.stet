@@ -97,7 +97,11 @@ pub fn confirmed_notice(log: Entries, recovery_id: Str) -> Hours? {
 }
 
 spec fn notice_in(log: Entries, recovery_id: Str, id: Str) -> Hours? {
-  if log.row((recovery_id, id))?.event is some(:confirmed(skipper)) { skipper.needs.notice } else { none }
+  if log.row((recovery_id, id))?.event is some(:confirmed(skipper)) {
+    skipper.needs.notice
+  } else {
+    none
+  }
 }
 
 spec fn is_latest_confirmation(log: Entries, recovery_id: Str, id: Str) -> Bool {
