@@ -1,7 +1,6 @@
 # Notes
 
 ## Open questions
-- **Should a release be stopped if the skipper's answer has just changed?** Today it isn't. If a pilot logs a fresh yes while the lead is typing their reason, the release goes through and counts as a refusal.
 - **Should one boat be confirmed for two recoveries without a warning?** Today it can be, and both say that all is well.
 - **Should a yes that has run out come back when the deadline moves later?** Today it does, however old it is.
 - **Should the first Confirm after a new yes be stopped?** Today, if the yes came while the lead had the sheet open, they're told that it has changed and have to confirm again. That guards against a change they haven't noticed, and costs seconds that could matter at a cutoff.
@@ -42,6 +41,7 @@
 - **Of several warnings, the sheet shows the first of:** deadline passed, gone back on their yes, to be asked again, too late, overdue. Each counts as trouble on the first screen.
 - **Once a row's answer is maybe, yes or refused, its name and boat can't be changed,** unless they read the same. The pilot is told to add a new row. Its other details can still be edited.
 - **Any release puts a shorter notice back** to what it was at that confirmation. The log shows the old and the new, as an edit by that lead. A longer notice stays, as does travel.
+- **A release is stopped if the skipper's answer has changed since its form was opened.** It says what the answer is now, keeps the typing, and can be sent again.
 - **There are several leads,** and any lead may act on any recovery. One server is for one team.
 
 ## Other rules that a user would notice
@@ -55,6 +55,7 @@
 - A call is stopped if its row's name or boat has changed since the form was opened. What was typed stays, and the pilot can send it again.
 - Each call replaces the last one's time to call back. That time has to be in the future, and is flagged if it's after the cutoff.
 - A confirmation is stopped if the deadline, or that skipper's details or answer, have been changed by someone else while the lead had the sheet open. The lead can then look again, and confirm.
+- An answer that has changed and changed back stops a release too. So do the fresh yes after a reopening, and an answer that the same lead logged in another tab.
 - Releasing a boat counts as its skipper's refusal, unless the lead unticks that.
 - The log never shows a phone number, and only mentions a new one if nothing else changed in that edit.
 - A phone number is a link to dial only if it's one plain number, of up to 15 digits.

@@ -19,7 +19,11 @@ pub data Booking { skipper_id: Text, at: Moment, lead: Text, standing: Standing 
 pub data Standing {
   is_stood_down: Bool = false,
   fresh_yes_at: Moment? = none,  // This is when they last said yes after being stood down.
+  answer_revision: Int = 0,  // This goes up whenever a call changes their answer, or is such a yes.
 }
+
+// If a new answer stops a release, the refusal's code is this and then that answer's revision.
+pub const new_answer_code = "new-answer-"
 
 // When the confirmed skipper's notice began. It begins again if they come back after pulling out or
 // being stood down, or if it's changed.

@@ -2,8 +2,10 @@
 import calls { Seen }
 import server/backend { Tx }
 import ../share/answers { Answer }
-import ../share/cutoffs { Deadline, Hours, Needs }
+import ../share/cutoffs { Deadline }
+import ../share/events { Event }
 import ../share/recovery { Reason }
+import ../share/sheet { new_answer_code }
 import ../share/skipper { Profile }
 import ./access
 import ./logbook
@@ -81,12 +83,14 @@ fn check_can_confirm(saved: Recovery, listing: Listing, now: Moment) {
 pub data Release { reason: Reason, is_ruled_out: Bool }
 
 // `seen` is when the boat was confirmed, so that a late release can't undo a newer confirmation.
+// `answer_revision` is the skipper's when the form was opened, or when it was last stopped.
 export mutation release(
   edit db: State,
   edit tx: Tx,
   recovery_id: Text,
   id: Text,
   seen: Seen<Moment>,
+  answer_revision: Int,
   release: Release,
 ) {
   // Only the confirmation that the lead saw is released, and it's a refusal just if they said so.
@@ -109,31 +113,48 @@ export mutation release(
   )
 
   listing = access.listing(db, recovery_id, id)
-  confirmed_with =
-    standing.confirmed_notice(db.log, recovery_id) else panic("every confirmation is logged")
-  db.recoveries.put(recovery_id, Recovery { ..saved, booking: none })
-  if release.is_ruled_out {
-    db.listings.put((recovery_id, id), Listing { ..listing, answer: :refused })
-    logbook.record(
-      edit db,
-      edit tx,
-      recovery_id,
-      :released_as_refusal(listing.profile, release.reason),
-    )
+  revision = standing.of(db.log, recovery_id, listing.profile).answer_revision
+  if revision != answer_revision { fail new_answer(listing, revision) }
+
+  restored = with_notice_restored(listing, db, recovery_id, tx.now)
+  (answer, event): (Answer, Event) = if release.is_ruled_out {
+    (:refused, :released_as_refusal(listing.profile, release.reason))
   } else {
-    logbook.record(edit db, edit tx, recovery_id, :released(listing.profile, release.reason))
+    (listing.answer, :released(listing.profile, release.reason))
   }
 
-  restore_notice(edit db, edit tx, recovery_id, id, confirmed_with)
+  db.recoveries.put(recovery_id, Recovery { ..saved, booking: none })
+  db.listings.put((recovery_id, id), Listing { ..restored, answer })
+  logbook.record(edit db, edit tx, recovery_id, event)
+  if restored.profile != listing.profile {
+    logbook.record(edit db, edit tx, recovery_id, :corrected(listing.profile, restored.profile))
+  }
+}
+
+// This carries the revision, so that sending the form again passes over just the answer it names.
+fn new_answer(listing: Listing, revision: Int) -> calls.CallError {
+  Profile { name, boat, .. } = listing.profile
+  said: Str = match listing.answer {
+    :yes => "said yes"
+    :maybe => "said maybe"
+    else => "refused"
+  }
+
+  calls.invalid(
+    "{name} has {said} since you opened this. {boat} is still confirmed. Send this again to release it anyway."
+  ).with_code("{new_answer_code}{revision}")
 }
 
 // A notice that was cut to record an early start isn't what they'd need if they were asked again.
-fn restore_notice(edit db: State, edit tx: Tx, recovery_id: Text, id: Text, notice: Hours) {
-  listing = access.listing(db, recovery_id, id)
-  if listing.profile.needs.notice >= notice { return }
-  profile = Profile { ..listing.profile, needs: Needs { ..listing.profile.needs, notice } }
-  db.listings.put((recovery_id, id), Listing { ..listing, profile, notice_changed_at: tx.now })
-  logbook.record(edit db, edit tx, recovery_id, :corrected(listing.profile, profile))
+fn with_notice_restored(listing: Listing, db: State, recovery_id: Str, now: Moment) -> Listing {
+  notice = standing.confirmed_notice(db.log, recovery_id) else panic("every confirmation is logged")
+  var restored = copy listing
+  if listing.profile.needs.notice < notice {
+    restored.profile.needs.notice = notice
+    restored.notice_changed_at = now
+  }
+
+  restored
 }
 
 const already_released = "That boat has already been released."

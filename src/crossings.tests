@@ -77,7 +77,7 @@ fn send(edit db: State, edit tx: Tx, screen: Screen, move: Move) {
 
       // No screen could offer this before she's confirmed, so it's from one that's drawn then.
       seen = Seen.of(db.recoveries.get(id)?.booking?.at else noon)
-      boats.release(edit db, edit tx, id, morag, seen, why)
+      boats.release(edit db, edit tx, id, morag, seen, 0, why)
     }
     :morag_refuses =>
       calling.log(edit db, edit tx, id, morag, callee("Morag"), Report { outcome: :refused })
@@ -145,7 +145,7 @@ fn Model.make(edit self, move: Move) -> Bool {
       @boat = "Sam"
     }
     :release_morag => {
-      if @boat != "Morag" { return false }
+      if @boat != "Morag" or @morag?.answer != :yes { return false }
       @boat = none
       return @hear(:refused)
     }

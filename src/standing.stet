@@ -1,6 +1,7 @@
 // What a recovery's log says of its confirmed boat. This goes by the log's order and not by its
 // times, so it holds if the server's clock is set back.
 import server/store
+import ../share/answers { Outcome }
 import ../share/cutoffs { Hours }
 import ../share/events { Event }
 import ../share/sheet { Standing }
@@ -14,7 +15,10 @@ pub fn of(log: Entries, recovery_id: Str, boat: Profile) -> Standing {
   claim result.is_stood_down == awaits_yes(log, recovery_id, boat)
 
   var standing = Standing {}
-  var next_yes: Moment? = none  // This walks back in time, so it's their first after `row`.
+
+  // This walks back in time, so these are the first that came after `row`.
+  var next_yes: Moment? = none
+  var next_answer: Outcome? = none
   for row in log.all().under(recovery_id).reversed() {
     invariant (next_yes is none) == every id: Text {
       _rest.rows_left().get((recovery_id, id)) is not none
@@ -39,14 +43,20 @@ pub fn of(log: Entries, recovery_id: Str, boat: Profile) -> Standing {
     Entry { at, event, .. } = row.value()
     prove log.row((recovery_id, row.key().1))?.event == event
     match event {
-      :confirmed(_) => break
+      :confirmed(_) => {
+        if next_answer is some(:maybe | :refused) { standing.answer_revision += 1 }
+        break
+      }
       :reopened => {
-        if next_yes is none { standing.is_stood_down = true }
+        if next_yes is none { standing.is_stood_down = true } else { standing.answer_revision += 1 }
         if standing.fresh_yes_at is none { standing.fresh_yes_at = next_yes }
       }
 
       // The confirmed skipper's name and boat are fixed, so these are the calls on their row.
       :called(skipper, report) if skipper.name == boat.name and skipper.boat == boat.boat => {
+        if report.outcome is :no_answer | :left_message { continue }
+        if next_answer is some(next) and next != report.outcome { standing.answer_revision += 1 }
+        next_answer = report.outcome
         if report.outcome is :yes { next_yes = at }
       }
       else => {}

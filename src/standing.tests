@@ -185,7 +185,15 @@ fn take_step(edit db: State, edit tx: Tx, rows: Rows, step: Step) {
     :confirm_again => {
       booking = sheet.booking else panic("no boat")
       why = Release { reason: "A slip.", is_ruled_out: false }
-      boats.release(edit db, edit tx, id, petrel, Seen.of(booking.at), why)
+      boats.release(
+        edit db,
+        edit tx,
+        id,
+        petrel,
+        Seen.of(booking.at),
+        booking.standing.answer_revision,
+        why,
+      )
       confirm_petrel(edit db, edit tx, rows)
     }
   }

@@ -83,7 +83,13 @@ pub fn confirm_boat(by: TestClient, recovery_id: Str, id: Str) {
 pub fn releasing(by: TestClient, recovery_id: Str, is_ruled_out: Bool) -> ExportCall<()> {
   booking = by.send(Server.sheets.one(recovery_id)).booking else panic("no boat is confirmed")
   why = Release { reason: "Engine trouble.", is_ruled_out }
-  Server.boats.release(recovery_id, booking.skipper_id, Seen.of(booking.at), why)
+  Server.boats.release(
+    recovery_id,
+    booking.skipper_id,
+    Seen.of(booking.at),
+    booking.standing.answer_revision,
+    why,
+  )
 }
 
 pub fn removing(by: TestClient, recovery_id: Str, id: Str) -> ExportCall<()> {

@@ -3,7 +3,7 @@ import calls
 import widgets/dialog
 import widgets/toasts
 import ../../share/answers { Answer }
-import ../../share/sheet { Booking, Sheet }
+import ../../share/sheet { Booking, Sheet, new_answer_code }
 import ../../share/skipper { Skipper }
 import ../../src/boats { Offer }
 import ./clock
@@ -53,13 +53,26 @@ pub view ReleaseButton(sheet: Sheet, skipper: Skipper, booking: Booking) {
   live name = skipper.profile.name
   live decision = calls.deciding_on(booking.at)
   var is_asking = false
+  var answer_revision = 0  // This is of the last answer that the lead has seen, or been told of.
 
-  <button class="small" aria-label="Release {@name}" on.click={@is_asking = true}>"Release"</button>
+  fn ask() {
+    @answer_revision = booking.standing.answer_revision
+    @is_asking = true
+  }
+
+  <button class="small" aria-label="Release {@name}" on.click={ask()}>"Release"</button>
   if @is_asking {
     <FormDialog title="Release {skipper.profile.boat}?" on.close={@is_asking = false}>
       <form
         key={skipper.id}
-        on.submit={await Server.boats.release(sheet.id, skipper.id, @decision.seen, form)}
+        on.submit={
+          await Server.boats.release(
+            sheet.id, skipper.id, @decision.seen, @answer_revision, form,
+          ) catch refusal {
+            if revision_in(refusal) is some(told) { @answer_revision = told }
+            fail refusal
+          }
+        }
       >
         <p>"{sheet.details.glider} will have no boat until another is confirmed."</p>
         <div><label>"Why" <textarea name="reason" required autofocus></textarea></label></div>
@@ -71,4 +84,8 @@ pub view ReleaseButton(sheet: Sheet, skipper: Skipper, booking: Booking) {
       </form>
     </FormDialog>
   }
+}
+
+fn revision_in(refusal: calls.CallError) -> Int? {
+  (try (try refusal.code).strip_prefix(new_answer_code)).to_int()
 }
