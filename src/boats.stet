@@ -23,7 +23,8 @@ export mutation confirm(
   id: Text,
   seen: Seen<Offer>,
 ) {
-  // A lead whose screen is up to date gets any boat that can still go, and gets that very one.
+  // A lead whose screen is up to date, or has only missed a yes, gets any boat that can still go,
+  // and gets that very one.
   claim succeeds
     == (tx.role >= Role.lead.rank() and is_on_offer(old db, recovery_id, id, seen.value, tx.now))
   claim if succeeds { db.recoveries.row(recovery_id)?.booking?.skipper_id == id }
@@ -52,7 +53,9 @@ spec fn is_on_offer(db: State, recovery_id: Str, id: Str, seen: Offer, now: Mome
     and db.listings.row((recovery_id, id)) is some(listing)
     and listing.answer != :refused
     and now <= listing.profile.needs.cutoff(saved.deadline)
-    and seen == Offer { deadline: saved.deadline, profile: listing.profile, answer: listing.answer }
+    and seen.deadline == saved.deadline
+    and seen.profile == listing.profile
+    and (listing.answer == :yes or listing.answer == seen.answer)
 }
 
 // The rules would all hold if every boat were refused, so this claims exactly when one is accepted.
