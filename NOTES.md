@@ -1,9 +1,8 @@
 # Notes
 
 ## Open questions
-- **Should one boat be confirmed for two recoveries without a warning?** Today it can be, and both say that all is well.
-- **Should a yes that has run out come back when the deadline moves later?** Today it does, however old it is.
-- **Should the first Confirm after a new yes be stopped?** Today, if the yes came while the lead had the sheet open, they're told that it has changed and have to confirm again. That guards against a change they haven't noticed, and costs seconds that could matter at a cutoff.
+- **Should a maybe or an unanswered call still stop a confirmation, once a yes has followed it?** Today it doesn't, since the answer that the lead confirms has changed to yes.
+- **Should a reopening also put the other skippers' yeses in doubt?** Today it doesn't. If Sam said yes before the closing, or Morag is released without a refusal after it, the sheet says that they've said yes and waits for a lead to confirm.
 
 ## Rules that must always hold
 ### Who may see and do what
@@ -42,6 +41,9 @@
 - **Once a row's answer is maybe, yes or refused, its name and boat can't be changed,** unless they read the same. The pilot is told to add a new row. Its other details can still be edited.
 - **Any release puts a shorter notice back** to what it was at that confirmation. The log shows the old and the new, as an edit by that lead. A longer notice stays, as does travel.
 - **A release is stopped if the skipper's answer has changed since its form was opened.** It says what the answer is now, keeps the typing, and can be sent again.
+- **An answer's changing to yes never stops a confirmation.**
+- **One boat may be confirmed for two recoveries,** since a trip can collect two gliders.
+- **A yes that has run out comes back when the deadline moves later,** since a lead still has to confirm it.
 - **There are several leads,** and any lead may act on any recovery. One server is for one team.
 
 ## Other rules that a user would notice
@@ -49,12 +51,12 @@
 - A deadline has to be in the future, and within a year, when it's set. One that has passed can still be moved.
 - Notice and travel are each 0 to 720 hours, to two decimal places. Any pilot can change them, and the log shows the old and the new.
 - Skippers with the same cutoff stay in the order they were listed.
-- A skipper and boat are on a sheet once, whatever the capitals, the number of spaces between words, or the kind of apostrophe, quote or dash. They can be on several sheets, and be confirmed on more than one.
+- A skipper and boat are on a sheet once, whatever the capitals, the number of spaces between words, or the kind of apostrophe, quote or dash. They can be on several sheets.
 - If an earlier build renamed a row after its skipper refused, the refusal also stays with the name and boat that it was logged under. Listed again on that sheet, they start out as refused, and no row can be renamed to them.
 - A skipper's answer is the last maybe, yes or refusal that was logged. A call can be logged after the cutoff.
 - A call is stopped if its row's name or boat has changed since the form was opened. What was typed stays, and the pilot can send it again.
 - Each call replaces the last one's time to call back. That time has to be in the future, and is flagged if it's after the cutoff.
-- A confirmation is stopped if the deadline, or that skipper's details or answer, have been changed by someone else while the lead had the sheet open. The lead can then look again, and confirm.
+- A confirmation is stopped if the deadline, or that skipper's details or answer, have been changed by someone else while the lead had the sheet open, unless the only difference is that they've said yes. The lead can then look again, and confirm.
 - An answer that has changed and changed back stops a release too. So do the fresh yes after a reopening, and an answer that the same lead logged in another tab.
 - Releasing a boat counts as its skipper's refusal, unless the lead unticks that.
 - The log never shows a phone number, and only mentions a new one if nothing else changed in that edit.

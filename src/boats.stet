@@ -13,8 +13,8 @@ import ./roles { Role }
 import ./standing
 import ./state { Booking, Listing, Recovery, State }
 
-// All that a lead's choice of boat rests on.
-pub data Offer { deadline: Deadline, profile: Profile, answer: Answer }
+// All that a lead's choice of boat rests on, apart from the skipper's answer.
+pub data Offer { deadline: Deadline, profile: Profile }
 
 export mutation confirm(
   edit db: State,
@@ -22,11 +22,13 @@ export mutation confirm(
   recovery_id: Text,
   id: Text,
   seen: Seen<Offer>,
+  seen_answer: Seen<Answer>,
 ) {
   // A lead whose screen is up to date, or has only missed a yes, gets any boat that can still go,
   // and gets that very one.
   claim succeeds
-    == (tx.role >= Role.lead.rank() and is_on_offer(old db, recovery_id, id, seen.value, tx.now))
+    == (tx.role >= Role.lead.rank()
+      and is_on_offer(old db, recovery_id, id, seen.value, seen_answer.value, tx.now))
   claim if succeeds { db.recoveries.row(recovery_id)?.booking?.skipper_id == id }
 
   saved = access.recovery_to_change(db, tx, recovery_id, :decide)
@@ -34,11 +36,8 @@ export mutation confirm(
 
   // This comes first, since it has more to say to an old screen than that something has changed.
   check_can_confirm(saved, listing, tx.now)
-  seen.check_unchanged(Offer {
-    deadline: saved.deadline,
-    profile: listing.profile,
-    answer: listing.answer,
-  })
+  seen.check_unchanged(Offer { deadline: saved.deadline, profile: listing.profile })
+  if listing.answer is not :yes { seen_answer.check_unchanged(listing.answer) }
 
   booking = Booking { skipper_id: id, at: tx.now, lead_id: tx.user_id }
   db.recoveries.put(recovery_id, Recovery { ..saved, booking })
@@ -46,16 +45,22 @@ export mutation confirm(
   logbook.record(edit db, edit tx, recovery_id, :confirmed(listing.profile))
 }
 
-spec fn is_on_offer(db: State, recovery_id: Str, id: Str, seen: Offer, now: Moment) -> Bool {
+spec fn is_on_offer(
+  db: State,
+  recovery_id: Str,
+  id: Str,
+  seen: Offer,
+  seen_answer: Answer,
+  now: Moment,
+) -> Bool {
   db.recoveries.row(recovery_id) is some(saved)
     and saved.ending is none
     and saved.booking is none
     and db.listings.row((recovery_id, id)) is some(listing)
     and listing.answer != :refused
     and now <= listing.profile.needs.cutoff(saved.deadline)
-    and seen.deadline == saved.deadline
-    and seen.profile == listing.profile
-    and (listing.answer == :yes or listing.answer == seen.answer)
+    and seen == Offer { deadline: saved.deadline, profile: listing.profile }
+    and (listing.answer == :yes or listing.answer == seen_answer)
 }
 
 // The rules would all hold if every boat were refused, so this claims exactly when one is accepted.

@@ -63,15 +63,15 @@ fn profile(name: Name, hours: Hours) -> Profile {
 fn callee(name: Name) -> Seen<Callee> { Seen.of(Callee { name, boat: "Petrel" }) }
 
 fn offer(name: Name, hours: Hours) -> Seen<Offer> {
-  Seen.of(Offer { deadline: noon + 10h, profile: profile(name, hours), answer: :yes })
+  Seen.of(Offer { deadline: noon + 10h, profile: profile(name, hours) })
 }
 
 fn send(edit db: State, edit tx: Tx, screen: Screen, move: Move) {
   Screen { id, morag, sam } = screen
   shown = Contact { profile: profile("Morag", 9) }
   match move {
-    :confirm_morag => boats.confirm(edit db, edit tx, id, morag, offer("Morag", 9))
-    :confirm_sam => boats.confirm(edit db, edit tx, id, sam, offer("Sam", 2))
+    :confirm_morag => boats.confirm(edit db, edit tx, id, morag, offer("Morag", 9), Seen.of(:yes))
+    :confirm_sam => boats.confirm(edit db, edit tx, id, sam, offer("Sam", 2), Seen.of(:yes))
     :release_morag => {
       why = Release { reason: "No crew.", is_ruled_out: true }
 

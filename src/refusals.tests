@@ -163,12 +163,18 @@ test "a skipper whose row was renamed after they refused is listed again as havi
   var (db, tx, id) = renamed_after_refusing(each(false, true))
   morag = contact("morag", "PETREL", 12, 10)
   again = skippers.add(edit db, edit tx, id, morag)
-  offer = Offer { deadline: march("02 21:00"), profile: morag.profile, answer: :yes }
-  expect boats.confirm(edit db, edit tx, id, again, Seen.of(offer)) fails calls.CallError(e)
-    and e.message.starts_with("morag has refused.")
+  offer = Offer { deadline: march("02 21:00"), profile: morag.profile }
+  expect boats.confirm(
+    edit db,
+    edit tx,
+    id,
+    again,
+    Seen.of(offer),
+    Seen.of(:yes),
+  ) fails calls.CallError(e) and e.message.starts_with("morag has refused.")
   callee = Seen.of(Callee { name: "morag", boat: "PETREL" })
   calling.log(edit db, edit tx, id, again, callee, Report { outcome: :yes })
-  boats.confirm(edit db, edit tx, id, again, Seen.of(offer))
+  boats.confirm(edit db, edit tx, id, again, Seen.of(offer), Seen.of(:yes))
 }
 
 test "a skipper is listed afresh if their last word wasn't no, or was about another recovery" {

@@ -161,8 +161,8 @@ fn sheet_in(db: State, rows: Rows) -> Sheet { sheets.one(backend.fake_user("olga
 
 fn confirm_petrel(edit db: State, edit tx: Tx, rows: Rows) {
   Sheet { deadline, skippers: listed, .. } = sheet_in(db, rows)
-  offer = Offer { deadline, profile: listed[0].profile, answer: listed[0].answer }
-  boats.confirm(edit db, edit tx, rows.id, rows.petrel, Seen.of(offer))
+  offer = Offer { deadline, profile: listed[0].profile }
+  boats.confirm(edit db, edit tx, rows.id, rows.petrel, Seen.of(offer), Seen.of(listed[0].answer))
 }
 
 fn take_step(edit db: State, edit tx: Tx, rows: Rows, step: Step) {

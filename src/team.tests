@@ -73,7 +73,7 @@ pub fn log_call(by: TestClient, recovery_id: Str, id: Str, outcome: Outcome) {
 pub fn confirming(by: TestClient, recovery_id: Str, id: Str) -> ExportCall<()> {
   Skipper { profile, answer, .. } = skipper_on(by, recovery_id, id)
   deadline = by.send(Server.sheets.one(recovery_id)).deadline
-  Server.boats.confirm(recovery_id, id, Seen.of(Offer { deadline, profile, answer }))
+  Server.boats.confirm(recovery_id, id, Seen.of(Offer { deadline, profile }), Seen.of(answer))
 }
 
 pub fn confirm_boat(by: TestClient, recovery_id: Str, id: Str) {

@@ -1,5 +1,5 @@
 // The buttons with which a lead confirms a boat and releases it.
-import calls
+import calls { Seen }
 import widgets/dialog
 import widgets/toasts
 import ../../share/answers { Answer }
@@ -13,8 +13,20 @@ import ./times
 // This view outlasts its button, so a lead who answers the question too late is told so.
 pub view ConfirmButton(sheet: Sheet, skipper: Skipper) {
   live profile = skipper.profile
-  live offer = Offer { deadline: sheet.deadline, profile: @profile, answer: skipper.answer }
-  live decision = calls.deciding_on(@offer)
+  live decision = calls.deciding_on(Offer { deadline: sheet.deadline, profile: @profile })
+  live answer_decision = calls.deciding_on(skipper.answer)
+
+  // An action keeps the parameters it began with, so it needs a var to learn of a yes that comes
+  // while it is asking.
+  var last_answer = skipper.answer
+  var has_turned_to_yes = false
+
+  task follow_answer {
+    restart on skipper.answer
+
+    @has_turned_to_yes = skipper.answer is :yes and @last_answer is not :yes
+    @last_answer = skipper.answer
+  }
 
   action confirm() {
     skip if running
@@ -26,7 +38,9 @@ pub view ConfirmButton(sheet: Sheet, skipper: Skipper) {
       detail: detail,
       accept: "Confirm this boat",
     ) {
-      await Server.boats.confirm(sheet.id, skipper.id, @decision.seen)
+      // allow(unchecked-edit): a yes is what the lead is waiting for, so it needn't be noticed.
+      seen_answer = if @has_turned_to_yes { Seen.of(Answer.yes) } else { @answer_decision.seen }
+      await Server.boats.confirm(sheet.id, skipper.id, @decision.seen, seen_answer)
       toasts.show("{@profile.boat} is confirmed. Tell {@profile.name} to go.", kind: :success)
     }
   }
