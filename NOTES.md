@@ -56,7 +56,7 @@
 - A skipper's answer is the last maybe, yes or refusal that was logged. A call can be logged after the cutoff.
 - A call is stopped if its row's name or boat has changed since the form was opened. What was typed stays, and the pilot can send it again.
 - Each call replaces the last one's time to call back. That time has to be in the future, and is flagged if it's after the cutoff.
-- A confirmation is stopped if the deadline, or that skipper's details or answer, have been changed by someone else while the lead had the sheet open, unless the only difference is that they've said yes. The lead can then look again, and confirm.
+- A confirmation is stopped if the deadline, or that skipper's details or answer, have been changed by someone else while the lead had the sheet open, unless the only difference is that they've said yes. The lead can then look again, and confirm. If such a yes is taken back before the page hears of it, they can be stopped twice.
 - An answer that has changed and changed back stops a release too. So do the fresh yes after a reopening, and an answer that the same lead logged in another tab.
 - Releasing a boat counts as its skipper's refusal, unless the lead unticks that.
 - The log never shows a phone number, and only mentions a new one if nothing else changed in that edit.

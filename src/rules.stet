@@ -78,7 +78,8 @@ pub fn confirmed_skipper_is_listed(before: State, after: State) -> Bool {
 }
 
 // A new notice or a fresh yes is a promise that's made now, so it can't have a boat leaving in the
-// past. Nothing else is a promise, so nothing else moves the moment of casting off.
+// past. Nothing else in a row is a promise, so nothing else there moves the moment of casting off.
+// The yes that follows a reopening isn't dated in the row, and standing.stet finds it in the log.
 pub fn notice_runs_from_latest_promise(before: State, after: State, tx: Tx) -> Bool {
   after.listings.all_changes(before.listings, (key, earlier, later) => {
     (some(was), some(listing)) = (earlier, later) else return true
