@@ -1,8 +1,8 @@
 # Notes
 
 ## Open questions
-- **Should a maybe or an unanswered call still stop a confirmation, once a yes has followed it?** Today it doesn't, since the answer that the lead confirms has changed to yes.
-- **Should a reopening also put the other skippers' yeses in doubt?** Today it doesn't. If Sam said yes before the closing, or Morag is released without a refusal after it, the sheet says that they've said yes and waits for a lead to confirm.
+- **If the only lead on duty has an address that refuses mail, should the other leads get the alert?** Today they don't, since it isn't for them. That mail is tried every minute, and after five the first screen and each open sheet say whose mail is failing.
+- **Should a skipper's becoming the final option be a new alert?** Today it isn't. If Morag's cutoff has been mailed and Sam then refuses, nothing more is mailed until no options are left.
 
 ## Rules that must always hold
 ### Who may see and do what
@@ -10,7 +10,7 @@
 |-|-|
 | A stranger | See nothing. People join only by invitation |
 | An observer, such as a project's scientist | Read every recovery, call sheet and log, but not the skippers' phone numbers |
-| A pilot | Also see phone numbers, list, edit and remove skippers, log calls, and leave handover notes |
+| A pilot | Also see phone numbers, list, edit and remove skippers, log calls, leave handover notes, and put themselves on or off duty |
 | A lead | Also open, edit, close and reopen recoveries, move deadlines, confirm and release boats, and invite or disable pilots and observers |
 | An admin | Also give roles, and invite or disable anyone else |
 
@@ -30,6 +30,12 @@
 13. An answer never passes to another skipper or boat.
 14. A release never leaves a skipper with less notice than they were confirmed with.
 
+### Alerts
+15. While the server and mail work, no alert stands for over a minute without being mailed to someone who can confirm a boat.
+16. Nobody is mailed an alert that had ended, or was no longer for them, when the sending began.
+17. Observers, disabled people and those who haven't accepted their invitation are mailed no alert, and aren't on duty.
+18. Neither alerts nor duty change a recovery or its log.
+
 ## Settled by the owner
 - **A confirmed boat can be replaced.** "Only one boat" means one at a time. A lead can release the confirmed one, with a reason, and then confirm another whose cutoff hasn't passed.
 - **A yes doesn't have to be logged before the lead confirms.** Confirming counts as the yes. A yes that a pilot logs holds nothing, and runs out at the cutoff unless a lead confirms it.
@@ -41,10 +47,25 @@
 - **Once a row's answer is maybe, yes or refused, its name and boat can't be changed,** unless they read the same. The pilot is told to add a new row. Its other details can still be edited.
 - **Any release puts a shorter notice back** to what it was at that confirmation. The log shows the old and the new, as an edit by that lead. A longer notice stays, as does travel.
 - **A release is stopped if the skipper's answer has changed since its form was opened.** It says what the answer is now, keeps the typing, and can be sent again.
-- **An answer's changing to yes never stops a confirmation.**
+- **An answer's changing to yes never stops a confirmation,** even if a maybe or an unanswered call came before it.
+- **A reopening puts every earlier yes in doubt.** Until that skipper says yes again or is confirmed, their row and the confirmation's dialog say to ask again, and neither the headline nor an alert counts their yes. A lead can still confirm them.
 - **One boat may be confirmed for two recoveries,** since a trip can collect two gliders.
 - **A yes that has run out comes back when the deadline moves later,** since a lead still has to confirm it.
 - **There are several leads,** and any lead may act on any recovery. One server is for one team.
+
+### Duty and alerts
+- **Duty is for all recoveries,** and nobody is on at first. The first screen and each open sheet show who's on. Anyone who's disabled or made an observer goes off duty.
+- **Alerts go to everyone on duty.** While no lead or admin is on, they also go to every lead and admin.
+- **On an open recovery, each of these stands while it's true,** by the server's clock:
+  1. *Cutoff near.* A skipper who can still be asked is two hours or less from their cutoff. While all is well with a confirmed boat, this is only for the last backup.
+  2. *Yes waiting.* No boat is confirmed, and a skipper who's in time has said yes. Once it has stood for 30 minutes, or their cutoff is near, it also goes to every lead and admin.
+  3. *Call back.* The sheet says to call a skipper back now.
+  4. *Trouble.* The sheet shows one of these warnings, each its own alert: deadline passed, gone back on their yes, to be asked again, too late, overdue, no options left.
+- **Each person is mailed each alert once, within a minute,** so someone who comes on duty gets those that still stand. An alert that ends and comes back is a new one. So are the first two kinds whenever that skipper's cutoff moves. One that lasts under a minute may go unsent.
+- **A mail's subject** names the glider and says what's happening, and whether this is the final option. Its text has a link to the sheet, the time that matters, marked as UTC, and the name, boat and phone number of any skipper that it's about.
+- **The sheet shows who has been mailed each standing alert,** and when.
+- **A failed mail is tried again each minute,** and holds up nobody else's. After a restart or an outage, what still stands and hasn't been sent is sent. A crash in mid-send may repeat a mail, but never loses one.
+- **While mail isn't set up, or an alert's mail has been failing for five minutes,** the first screen and each open sheet say so, and all else works.
 
 ## Other rules that a user would notice
 - A boat can be confirmed at the very moment of its cutoff.
@@ -65,3 +86,10 @@
 - Times are typed and shown in the device's zone, and rounded down to the minute. Countdowns go by the server's clock, once the page has heard it, and can be out by as long as a reply takes. An open page shows that a boat is overdue within 12 seconds.
 - The first screen lists recoveries in trouble, then those still searching by their next cutoff, then those with a boat.
 - The directory of skippers comes from the sheets, and shows each as they were last listed. Their notice there is never less than they were confirmed with on that sheet, under that name.
+- A maybe or a refusal after a reopening replaces the yes that was in doubt, so a row that isn't confirmed then shows that answer, and not "Ask again".
+- An alert about a row is also a new one when that row is given another name or boat, unless they read the same. A new phone number or port isn't mailed.
+- A yes that's waiting starts its 30 minutes again when its cutoff moves. On a sheet that was saved before there were alerts, they count from the last entry in its log.
+- A subject says "final option" for the skipper whom the sheet names as that, or as the last backup, and otherwise says nothing of it. If two tie, that's just one of them.
+- A sheet with no skippers raises no alert until its deadline has passed.
+- Mail counts as failing from when it was first due to that person, so a relay that hangs counts too. It stops counting when it's sent or its alert ends, or about a minute after it's no longer for them.
+- Observers see who's on duty and who has been mailed, by name.
