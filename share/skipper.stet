@@ -22,6 +22,7 @@ pub data Skipper {
   answer: Answer = :not_called,
   said_yes_at: Moment? = none,        // This is when a call last turned their answer into a yes.
   notice_changed_at: Moment? = none,  // This is when an edit last changed their hours of notice.
+  is_yes_in_doubt: Bool = false,      // Their answer is a yes from before the last reopening.
   last_call: Call? = none,
   phone: Phone? = none,  // This is none for someone who may not see it.
 }
@@ -32,6 +33,9 @@ pub fn Skipper.cutoff(self, deadline: Deadline) -> Moment {
 
   @profile.needs.cutoff(deadline)
 }
+
+// Whether they've said yes, and no reopening has put that in doubt.
+pub fn Skipper.is_willing(self) -> Bool { @answer is :yes and not @is_yes_in_doubt }
 
 // Whether this skipper could still be confirmed.
 pub fn Skipper.is_in_play(self, deadline: Deadline, now: Moment) -> Bool {

@@ -1,14 +1,11 @@
-// What a recovery's log says of its confirmed boat. This goes by the log's order and not by its
+// What a recovery's log says of its skippers' promises. This goes by the log's order and not by its
 // times, so it holds if the server's clock is set back.
-import server/store
 import ../share/answers { Outcome }
 import ../share/cutoffs { Hours }
 import ../share/events { Event }
 import ../share/sheet { Standing }
 import ../share/skipper { Profile }
-import ./state { Entry }
-
-type Entries = store.Table<(Text, Text), Entry>
+import ./state { Entries, Entry }
 
 // What has happened to this boat since it was confirmed.
 pub fn of(log: Entries, recovery_id: Str, boat: Profile) -> Standing {
@@ -85,6 +82,14 @@ spec fn is_go_ahead(event: Event?, boat: Profile) -> Bool {
       report.outcome is :yes and skipper.name == boat.name and skipper.boat == boat.boat
     else => false
   }
+}
+
+// Whether the recovery has been reopened since this skipper last said yes or was confirmed.
+pub fn is_reopened_since_yes(log: Entries, recovery_id: Str, skipper: Profile) -> Bool {
+  reopenings = log.all_with_key(it => it.reopenings, recovery_id).keys()
+  last_reopening = reopenings.last() else return false
+  yeses = log.all_with_key(it => it.yeses, state.yes_key(recovery_id, skipper)).keys()
+  not yeses.any(yes => yes.1 > last_reopening.1)
 }
 
 // The notice that the latest boat was confirmed with.

@@ -21,7 +21,7 @@ import ./state { State }
 import ./team {
   Pair, alongside, closing_as, confirm_boat, contact, headline, lead, list_skipper, log_call, march,
   morag_and_sam, open_selkie, open_form, open_sheet, pilot, releasing, reopening, set_deadline,
-  wait_until,
+  wait_until, edit_skipper,
 }
 
 with scenarios, test_tabs
@@ -126,6 +126,65 @@ test "a reopening and the yes after it both count if the server's clock is set b
   })
 }
 
+// ## The other skippers' yeses
+
+// Sam says yes at 09:00. The recovery is called off at 09:10, and reopened at 15:00.
+pub fn reopened_after_yes(by: TestClient) -> Pair {
+  selkie = morag_and_sam(by)
+  log_call(by, selkie.id, selkie.sam, :yes)
+  wait_until("01 09:10")
+  by.send(closing_as(by, selkie.id, :called_off))
+  wait_until("01 15:00")
+  by.send(reopening(by, selkie.id))
+  selkie
+}
+
+test "a yes from before a reopening isn't counted, but a lead can still confirm it" {
+  play(() => {
+    lena = lead()
+    tab = open_sheet(lena, reopened_after_yes(lena))
+    expect headline(tab) == "No boat yet."
+    expect tab.texts(css(".answer")) == ["Not called", "Ask again"]
+    tab.click("Confirm Sam")
+    expect tab.has_text(css("dialog"), "from before the reopening, so ask again")
+    tab.click("Confirm this boat")
+    expect headline(tab) == "Kestrel is confirmed."
+    expect tab.texts(css(".answer")) == ["Confirmed", "Not called"]
+  })
+}
+
+test "a yes stays in doubt until that skipper answers again, however their name is typed" {
+  play(() => {
+    lena = lead()
+    selkie = reopened_after_yes(lena)
+    log_call(lena, selkie.id, selkie.sam, :no_answer)
+    confirm_boat(lena, selkie.id, selkie.morag)
+    lena.send(releasing(lena, selkie.id, false))
+    tab = open_sheet(lena, selkie)
+    expect tab.texts(css(".answer")) == ["Said yes", "Ask again"]
+
+    (outcome, shown): (Outcome, Str) = each((:yes, "Said yes"), (:maybe, "Maybe"))
+    log_call(lena, selkie.id, selkie.sam, outcome)
+    edit_skipper(lena, selkie.id, selkie.sam, sam => { sam.profile.name = "SAM" })
+    tab.reload()
+    expect tab.texts(css(".answer")) == ["Said yes", shown]
+  })
+}
+
+test "a skipper who is released after a reopening still has to be asked again" {
+  play(() => {
+    lena = lead()
+    selkie = reopened_at("01 15:00", lena)
+    lena.send(releasing(lena, selkie.id, false))
+    tab = open_sheet(lena, selkie)
+    expect headline(tab) == "No boat yet."
+    expect tab.texts(css(".answer")) == ["Ask again", "Not called"]
+    log_call(lena, selkie.id, selkie.morag, :yes)
+    tab.reload()
+    expect headline(tab) == "Morag has said yes."
+  })
+}
+
 // ## Any order of events
 // This calls the mutations directly, since a scene is too slow for so many.
 
@@ -205,6 +264,12 @@ fn try_orders(db: State, tx: Tx, rows: Rows, model: Model, tick: Duration, made:
   is_all_well = outlook.of(sheet, tx.now) is :covered(_)
   expect (made, is_all_well) == (made, model.is_willing and not model.is_stood_down)
   expect (made, booking.start(boat)) == (made, model.promised_at)
+
+  // Tern's yes is in doubt just if a reopening has followed it, whatever is said of Petrel.
+  last_for_tern = made.last_where(step => step is :reopen | :other_boat_says_yes)
+  is_in_doubt = made.has(:other_boat_says_yes) and last_for_tern is some(:reopen)
+  expect (made, sheet.skippers[1].is_yes_in_doubt) == (made, is_in_doubt)
+  expect (made, boat.is_yes_in_doubt) == (made, model.is_willing and model.is_stood_down)
 
   if made.size == 5 { return }
   for step in steps {

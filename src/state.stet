@@ -10,6 +10,7 @@ import ../share/events { Event }
 import ../share/recovery { Details, Ending }
 import ../share/skipper { Phone, Profile, Report }
 import ./log_rules
+import ./names
 import ./roles { Role }
 import ./rules
 
@@ -41,6 +42,27 @@ pub data Call { at: Moment, caller_id: Text, report: Report }
 
 pub data Entry { at: Moment, author_id: Text, event: Event }
 
+pub type Entries = store.Table<(Text, Text), Entry, store.InMemory, EntryIndexes>
+
+// Both are by recovery. A yes is a call that ended in one, or a confirmation, and is also by the
+// skipper's name and boat.
+pub data EntryIndexes { reopenings: store.Index<Text>, yeses: store.Index<(Text, Text, Text)> }
+
+pub EntryIndexes is store.Indexes<(Text, Text), Entry> {
+  fn add_keys(edit self, key: (Text, Text), entry: Entry) {
+    match entry.event {
+      :reopened => @reopenings.add(key.0)
+      :confirmed(skipper) => @yeses.add(yes_key(key.0, skipper))
+      :called(skipper, report) if report.outcome is :yes => @yeses.add(yes_key(key.0, skipper))
+      else => {}
+    }
+  }
+}
+
+pub fn yes_key(recovery_id: Str, skipper: Profile) -> (Text, Text, Text) {
+  (recovery_id, names.key(skipper.name), names.key(skipper.boat))
+}
+
 pub type State {
   // By user id. Show these to others, and not email addresses.
   pub names: store.Table<Text, UserName> = store.Table(),
@@ -49,7 +71,7 @@ pub type State {
   // These are by the recovery's id and then their own, which sorts in the order they were added.
   pub listings: store.Table<(Text, Text), Listing> = store.Table(),
   pub phones: store.Table<(Text, Text), Private<Phone>> = store.Table(),  // by listing
-  pub log: store.Table<(Text, Text), Entry> = store.Table(),
+  pub log: Entries = store.Table(),
 }
 
 pub State is store.Tables

@@ -32,7 +32,7 @@ pub view ConfirmButton(sheet: Sheet, skipper: Skipper) {
     skip if running
 
     arrival = times.day_and_time(@profile.needs.arrival(clock.now))
-    detail: Text = "{caution(skipper.answer)} If they're told now, they reach {sheet.details.glider} by {arrival}."
+    detail: Text = "{caution(skipper.answer, skipper.is_yes_in_doubt)} If they're told now, they reach {sheet.details.glider} by {arrival}."
     if await dialog.confirm(
       "Confirm {@profile.name} of {@profile.boat}?",
       detail: detail,
@@ -48,7 +48,7 @@ pub view ConfirmButton(sheet: Sheet, skipper: Skipper) {
   if sheet.booking is none and skipper.is_in_play(sheet.deadline, clock.now) {
     <button
       class="small"
-      class.primary={skipper.answer is :yes}
+      class.primary={skipper.is_willing()}
       aria-label="Confirm {@profile.name}"
       on.click={confirm()}
     >
@@ -57,10 +57,11 @@ pub view ConfirmButton(sheet: Sheet, skipper: Skipper) {
   }
 }
 
-table caution(answer: Answer) -> Str {
-  :yes   => "They've said yes."
-  :maybe => "They've only said maybe, so confirm only if you have their yes."
-  else   => "No yes has been logged, so confirm only if you have it."
+table caution(answer: Answer, is_yes_in_doubt: Bool) -> Str {
+  :yes   | true  => "Their yes is from before the reopening, so ask again before you confirm."
+  :yes   | false => "They've said yes."
+  :maybe | _     => "They've only said maybe, so confirm only if you have their yes."
+  else           => "No yes has been logged, so confirm only if you have it."
 }
 
 pub view ReleaseButton(sheet: Sheet, skipper: Skipper, booking: Booking) {

@@ -108,7 +108,7 @@ fn verdict_on(sheet: Sheet, now: Moment) -> Verdict {
 }
 
 fn verdict_on_search(to_call: [Skipper], sheet: Sheet) -> Verdict {
-  if to_call.first_where(skipper => skipper.answer is :yes) is some(willing) {
+  if to_call.first_where(skipper => skipper.is_willing()) is some(willing) {
     return Verdict {
       tone: :ready,
       headline: "{willing.profile.name} has said yes.",

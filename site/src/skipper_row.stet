@@ -15,6 +15,8 @@ pub view SkipperRow(sheet: Sheet, skipper: Skipper, may_work: Bool, may_decide: 
   live is_in_play = @booking is none and skipper.is_in_play(sheet.deadline, sheet.as_of(clock.now))
   live is_open = sheet.ending is none
   live is_stood_down = @is_open and @booking?.standing.is_stood_down == true
+  live must_ask_again =
+    @is_stood_down or (@is_open and @booking is none and skipper.is_yes_in_doubt)
 
   <li
     class="skipper"
@@ -22,7 +24,7 @@ pub view SkipperRow(sheet: Sheet, skipper: Skipper, may_work: Bool, may_decide: 
     class.out={@booking is none and not @is_in_play}
     tabindex="-1"
   >
-    <Who skipper={skipper} is_booked={@booking is not none} is_stood_down={@is_stood_down}/>
+    <Who skipper={skipper} is_booked={@booking is not none} must_ask_again={@must_ask_again}/>
     if @booking is some(booking) {
       <Arrival
         at={booking.arrival(skipper)}
@@ -52,15 +54,15 @@ pub view SkipperRow(sheet: Sheet, skipper: Skipper, may_work: Bool, may_decide: 
   </li>
 }
 
-view Who(skipper: Skipper, is_booked: Bool, is_stood_down: Bool) {
+view Who(skipper: Skipper, is_booked: Bool, must_ask_again: Bool) {
   <div class="who">
     <div class="row">
       <h3>{skipper.profile.name}</h3>
       if is_booked { <span class="badge answer success">"Confirmed"</span> }
-      if not (is_booked and skipper.answer is :yes) {
+      if skipper.answer is not :yes or not (is_booked or must_ask_again) {
         <span class="badge answer {tones.of_answer(skipper.answer)}">{skipper.answer.label}</span>
       }
-      if is_stood_down { <span class="badge answer danger">"Ask again"</span> }
+      if must_ask_again { <span class="badge answer danger">"Ask again"</span> }
     </div>
     <p class="muted">
       {skipper.profile.boat}
