@@ -8,8 +8,8 @@ import ../share/skipper { Phone }
 import ./roles { Role }
 import ./state { Listing, Recovery, State }
 
-// To work a sheet is to list skippers, see their numbers, log calls and leave notes. To decide is
-// to open or change a recovery, or to confirm its boat.
+// To work a sheet is to list skippers, see their numbers, log calls, leave notes and go on duty. To
+// decide is to open or change a recovery, or to confirm its boat.
 pub type Duty = work_sheet | decide | give_roles
 
 table Duty.least_role(self) -> Role {

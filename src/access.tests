@@ -53,10 +53,12 @@ const for_anyone = "/_calls/account/join /_calls/account/sign_in /_calls/reset/*
 
 const for_observers = """
   /_calls/account/* /_calls/reset/* /_calls/session /_calls/sign_out /_calls/server_time/*
-  /_calls/sheets/* /_calls/logbook/entries /_calls/closing/past
+  /_calls/sheets/* /_calls/logbook/entries /_calls/closing/past /_calls/duty/roster
   """
 
-const for_pilots = "/_calls/skippers/* /_calls/calling/* /_calls/directory/* /_calls/logbook/*"
+const for_pilots = """
+  /_calls/skippers/* /_calls/calling/* /_calls/directory/* /_calls/logbook/* /_calls/duty/set
+  """
 
 const only_for_admins = """
   /_calls/people/* except /_calls/people/list /_calls/people/invite /_calls/people/withdraw

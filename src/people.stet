@@ -75,21 +75,23 @@ export mutation withdraw(staff: Staff, edit db: State, edit tx: Tx, id: Text) {
   db.names.remove(id)
 }
 
-export mutation set_role(staff: Staff, edit _db: State, edit tx: Tx, id: Text, role: Role) {
+export mutation set_role(staff: Staff, edit db: State, edit tx: Tx, id: Text, role: Role) {
   access.permit(staff.role, :give_roles)
   members.set_role(edit tx, id, role.rank(), members.as_staff(staff), database)
+  if not access.may(role.rank(), :work_sheet) { db.on_duty.remove(id) }
 }
 
 // For someone who has left. They're signed out and can't sign in, and their rows stay.
 export mutation set_disabled(
   staff: Staff,
-  edit _db: State,
+  edit db: State,
   edit tx: Tx,
   id: Text,
   is_disabled: Bool,
 ) {
   if is_disabled {
     members.disable(edit tx, id, members.as_staff(staff), database)
+    db.on_duty.remove(id)
   } else {
     members.enable(edit tx, id, members.as_staff(staff), database)
   }

@@ -6,6 +6,7 @@ import ../share/skipper { Phone }
 import ./account
 import ./closing
 import ./directory
+import ./duty
 import ./logbook
 import ./roles { Role }
 import ./sheets
@@ -13,7 +14,7 @@ import ./skippers { Contact }
 import ./state { State }
 
 // Every query that's handed the State. Add a case for each new one.
-pub type Query = sheet(id: Text) | open_sheets | log(id: Text) | past | directory | me
+pub type Query = sheet(id: Text) | open_sheets | log(id: Text) | past | directory | me | roster
 
 // Whatever is done to any saved number, each query gives an observer the same reply or refusal.
 pub fn a_saved_number_changes_no_reply(
@@ -37,6 +38,7 @@ pub fn a_saved_number_changes_no_reply(
     :past => same_reply(was, db, it => closing.past(user, it))
     :directory => same_reply(was, db, it => directory.everyone(user, it))
     :me => same_reply(was, db, it => account.me(user, it))
+    :roster => same_reply(was, db, it => duty.roster(user, it))
   }
 }
 
@@ -70,12 +72,13 @@ pub fn a_typed_number_stays_in_its_table(
   if form is :update(_, was) and (was == typed or was == other) { return proof_only(true) }
   first = state_after(db, tx, recovery_id, form, typed)
   second = state_after(db, tx, recovery_id, form, other)
-  State { names, recoveries, listings, phones: _, log } = first
+  State { names, recoveries, listings, phones: _, log, on_duty } = first
   proof_only(
     identical(names, second.names)
       and identical(recoveries, second.recoveries)
       and identical(listings, second.listings)
       and identical(log, second.log)
+      and identical(on_duty, second.on_duty)
   )
 }
 

@@ -7,6 +7,7 @@ import ./boats
 import ./calling
 import ./closing
 import ./directory
+import ./duty
 import ./logbook
 import ./people
 import ./recoveries
@@ -30,6 +31,7 @@ pub fn add(edit router: backend.Router) {
   calling.add_routes(edit router)
   closing.add_routes(edit router)
   directory.add_routes(edit router)
+  duty.add_routes(edit router)
   logbook.add_routes(edit router)
   people.add_routes(edit router)
   recoveries.add_routes(edit router)

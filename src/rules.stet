@@ -37,6 +37,22 @@ pub fn closed_recoveries_rest(before: State, after: State) -> Bool {
   })
 }
 
+// ## Duty
+
+// A lead takes someone else off duty by disabling them, and an admin by making them an observer.
+pub fn duty_is_chosen(before: State, after: State, tx: Tx) -> Bool {
+  after.on_duty.all_changes(before.on_duty, (member_id, _, since) => {
+    (member_id == tx.user_id and tx.role >= Role.pilot.rank())
+      or (since is none and tx.role >= Role.lead.rank())
+  })
+}
+
+// Any change to a recovery has to be in its log.
+pub fn duty_leaves_sheets_alone(before: State, after: State) -> Bool {
+  after.on_duty.all_changes(before.on_duty, (_, _, _) => false)
+    or after.log.all_changes(before.log, (_, _, _) => false)
+}
+
 // ## The confirmed boat
 
 pub fn boat_is_not_replaced(before: State, after: State) -> Bool {

@@ -72,6 +72,8 @@ pub type State {
   pub listings: store.Table<(Text, Text), Listing> = store.Table(),
   pub phones: store.Table<(Text, Text), Private<Phone>> = store.Table(),  // by listing
   pub log: Entries = store.Table(),
+
+  pub on_duty: store.Table<Text, Moment> = store.Table(),  // By user id, with when they came on.
 }
 
 pub State is store.Tables
@@ -98,7 +100,7 @@ pub State is saved_state.Stored {
   // saved. `stet prove` also shows that no mutation can break one, and state.tests tries each.
   fn rules(before: State, after: State, edit tx: saved_state.Tx) {
     // A new table won't compile until it's listed here, so that it isn't left without a rule.
-    State { names: _, recoveries: _, listings: _, phones: _, log: _ } = after
+    State { names: _, recoveries: _, listings: _, phones: _, log: _, on_duty: _ } = after
 
     tx.guard_rule("only a lead can set someone else's name", rules.names_are_own(before, after, tx))
 
@@ -209,6 +211,18 @@ pub State is saved_state.Stored {
       rules.refusals_follow_the_name(before, after),
     )
     proved require kept_by_name
+
+    kept_duty = tx.keeps_rule(
+      "only a pilot, a lead or an admin goes on duty, and by their own choice",
+      rules.duty_is_chosen(before, after, tx),
+    )
+    proved require kept_duty
+
+    kept_apart = tx.keeps_rule(
+      "duty changes no recovery or log",
+      rules.duty_leaves_sheets_alone(before, after),
+    )
+    proved require kept_apart
 
     tx.guard_rule(
       "a new entry goes at the end of its log",

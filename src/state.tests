@@ -453,3 +453,17 @@ test "nobody is listed as having refused unless that's their last word on that s
   expect broken_by_listing(id, listing) == ""
   expect broken_by_listing(id, Listing { ..listing, answer: :refused }).contains("takes their name")
 }
+
+test "people put only themselves on duty, and that touches no sheet" {
+  rule = "only a pilot, a lead or an admin goes on duty, and by their own choice"
+  expect broken_rule(:pilot, db => db.on_duty.put("ann", noon)) == ""
+  expect broken_rule(:observer, db => db.on_duty.put("ann", noon)) == rule
+  expect broken_rule(:admin, db => db.on_duty.put("bo", noon)) == rule
+
+  var with_bo = sample()
+  with_bo.on_duty.put("bo", noon)
+  expect broken_from(with_bo, :pilot, db => db.on_duty.remove("bo")) == rule
+  expect broken_from(with_bo, :lead, db => db.on_duty.remove("bo")) == ""
+  expect broken_if_logged(:lead, db => db.on_duty.put("ann", noon))
+    == "duty changes no recovery or log"
+}

@@ -15,6 +15,7 @@ FakeServer is Server {
   fn handle(edit self, request: TestRequest) -> TestResponse? {
     if request.path.contains("server_time/read") { return reply("\"{Clock.now() + @ahead}\"") }
     if request.path.contains("account/me") { return reply(me) }
+    if request.path.contains("duty/roster") { return reply(`{"names": [], "includes_me": false}`) }
     reply("[]")
   }
 }

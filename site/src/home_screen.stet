@@ -4,8 +4,10 @@ import ../../share/outlook
 import ../../share/sheet { Sheet }
 import ../../src/account
 import ../../src/closing
+import ../../src/duty
 import ../../src/sheets
 import ./clock
+import ./duty_bar { DutyBar }
 import ./layout { Shell }
 import ./outlook_panel { OutlookPanel }
 import ./past_table { PastTable }
@@ -15,6 +17,7 @@ view Home() at "/" in Shell {
   live me = await Server.account.me()
   live open_sheets = await Server.sheets.open()
   live past = await Server.closing.past()
+  live roster = await Server.duty.roster()
   var is_opening = false
 
   <main class="flow">
@@ -27,6 +30,7 @@ view Home() at "/" in Shell {
         </button>
       }
     </header>
+    <DutyBar roster={@roster} may_join={@me.may_work_sheet}/>
     if @open_sheets.is_empty() {
       <p class="empty">"No glider needs a boat. When one does, a lead opens its recovery here."</p>
     }

@@ -2,9 +2,11 @@
 import icons { Icon }
 import ../../share/sheet { Sheet }
 import ../../src/account
+import ../../src/duty
 import ../../src/logbook
 import ../../src/sheets
 import ./call_sheet { CallSheet }
+import ./duty_bar { DutyBar }
 import ./ending { EndingPanel }
 import ./layout { Shell }
 import ./lead_menu { LeadMenu }
@@ -15,6 +17,7 @@ view SheetScreen(id: Text) at "/recoveries/{id}" in Shell {
   live sheet = await Server.sheets.one(id)
   live entries = await Server.logbook.entries(id)
   live me = await Server.account.me()
+  live roster = await Server.duty.roster()
   live is_open = @sheet.ending is none
   live may_work = @is_open and @me.may_work_sheet
   live may_decide = @is_open and @me.may_decide
@@ -29,6 +32,7 @@ view SheetScreen(id: Text) at "/recoveries/{id}" in Shell {
       <EndingPanel recovery_id={id} ending={ending} may_reopen={@me.may_decide}/>
     } else {
       <OutlookPanel sheet={@sheet}/>
+      <DutyBar roster={@roster} may_join={@may_work}/>
     }
     <div class="desk">
       <CallSheet sheet={@sheet} may_work={@may_work} may_decide={@may_decide}/>
