@@ -126,3 +126,21 @@ pub fn Sheet.ruled_out(self, now: Moment) -> List<Skipper> {
     .filter(listed => not listed.is_in_play(@deadline, now))
     .sorted_by(listed => @deadline - listed.cutoff(@deadline))
 }
+
+pub type CallBack = later(at: Moment) | due(at: Moment) | after_cutoff(at: Moment)
+
+// What the sheet says of a promise to ring this skipper back, if that's still worth doing.
+pub fn Sheet.call_back(self, listed: Skipper, now: Moment) -> CallBack? {
+  call = try listed.last_call
+  at = try call.report.call_back
+  if @ending is not none { return none }
+  if @is_booked(listed) and @booking is some(booking) {
+    // Confirming a boat settles whatever was promised to its skipper before.
+    if call.at <= booking.at { return none }
+  } else {
+    if not listed.is_in_play(@deadline, now) { return none }
+    if at > listed.cutoff(@deadline) { return :after_cutoff(at) }
+  }
+
+  if at <= now { :due(at) } else { :later(at) }
+}
