@@ -56,6 +56,21 @@ pub fn Alert.about(self) -> Skipper? {
   }
 }
 
+// This tells an alert from the others on its sheet. It's saved, so a change to it repeats mail.
+pub fn Alert.topic(self) -> Text {
+  match self {
+    :cutoff_near(listed) => "cutoff_near {listed.id}"
+    :yes_waiting(listed) => "yes_waiting {listed.id}"
+    :call_back(listed) => "call_back {listed.id}"
+    :gone_back(_) => "gone_back"
+    :ask_again(_) => "ask_again"
+    :too_late(_) => "too_late"
+    :overdue(_) => "overdue"
+    :deadline_passed => "deadline_passed"
+    :no_options => "no_options"
+  }
+}
+
 // What's happening, in the words of a mail's subject.
 pub fn Alert.headline(self) -> Text {
   match self {

@@ -3,6 +3,7 @@
 
 import calls
 import server/backend { Tx, User }
+import server/members { Member }
 import server/private_rows
 import ../share/skipper { Phone }
 import ./roles { Role }
@@ -53,8 +54,8 @@ pub fn listing(db: State, recovery_id: Str, id: Str) -> Listing {
 // Phone numbers belong to no one account, but to all who work the sheets.
 pub const phone_owner = "pilots"
 
-// These two are the only ways to read a saved number, as main.stet claims. Only the server library
-// can make a User or a Tx, so an export can't pass them a rank that isn't the caller's.
+// These three are the only ways to read a saved number, as main.stet claims. Only the server
+// library can make a User or a Tx, so an export can't pass them a rank that isn't the caller's.
 pub fn phone(db: State, user: User, recovery_id: Str, id: Str) -> Phone? {
   claim if user.role < Role.pilot.rank() { result is none }
 
@@ -66,6 +67,13 @@ pub fn phone_to_edit(db: State, tx: Tx, recovery_id: Str, id: Str) -> Phone? {
   claim if tx.role < Role.pilot.rank() { result is none }
 
   phone_for(db, tx.role, recovery_id, id)
+}
+
+// Any code can make up a Member, so main.stet also claims that only an alert's mail calls this.
+pub fn phone_to_mail(db: State, reader: Member, recovery_id: Str, id: Str) -> Phone? {
+  claim if reader.role < Role.pilot.rank() { result is none }
+
+  phone_for(db, reader.role, recovery_id, id)
 }
 
 fn phone_for(db: State, rank: Int, recovery_id: Str, id: Str) -> Phone? {

@@ -13,13 +13,20 @@ import server/http
 import server/private_rows
 import server/saved_state
 import ./access
+import ./alert_mail
 import ./people
 import ./privacy
 import ./routes
 import ./state { database }
 
-// Only these two can look at a skipper's saved number.
-claim never uses private_rows.read_as except [access.phone, access.phone_to_edit]
+// Only these three can look at a skipper's saved number.
+claim never uses private_rows.read_as except [
+  access.phone,
+  access.phone_to_edit,
+  access.phone_to_mail,
+]
+
+claim never uses access.phone_to_mail except [alert_mail.letter_for]
 
 fn main() {
   system.private_file_modes()  // so that this machine's other users can't read what it saves

@@ -72,13 +72,14 @@ pub fn a_typed_number_stays_in_its_table(
   if form is :update(_, was) and (was == typed or was == other) { return proof_only(true) }
   first = state_after(db, tx, recovery_id, form, typed)
   second = state_after(db, tx, recovery_id, form, other)
-  State { names, recoveries, listings, phones: _, log, on_duty } = first
+  State { names, recoveries, listings, phones: _, log, on_duty, alerts } = first
   proof_only(
     identical(names, second.names)
       and identical(recoveries, second.recoveries)
       and identical(listings, second.listings)
       and identical(log, second.log)
       and identical(on_duty, second.on_duty)
+      and identical(alerts, second.alerts)
   )
 }
 

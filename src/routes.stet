@@ -3,6 +3,8 @@ import server/backend
 import server/http
 import ./account
 import ./account_mail
+import ./alert_mail
+import ./alerting
 import ./boats
 import ./calling
 import ./closing
@@ -42,6 +44,8 @@ pub fn add(edit router: backend.Router) {
   backend.add_sign_out(edit router, database)
   router.background(() => account_mail.send_codes(database))
   router.background(() => account_mail.send_links(database))
+  router.background(() => alerting.watch())
+  router.background(() => alert_mail.send_queued())
 }
 
 // Says who sent each request.

@@ -22,7 +22,16 @@ fn still_open(recoveries: store.Table<Text, Recovery>) -> List<(Text, Recovery)>
   recoveries.all().to_list().filter(((_, saved)) => saved.ending is none)
 }
 
-fn sheet_of(db: State, user: User, id: Str, saved: Recovery) -> Sheet {
+// These two are for alerts, which have no caller.
+pub fn without_phones(db: State, id: Str) -> Sheet? {
+  db.recoveries.get(id).map(saved => sheet_of(db, none, id, saved))
+}
+
+pub fn open_without_phones(db: State) -> List<Sheet> {
+  still_open(db.recoveries).map(((id, saved)) => sheet_of(db, none, id, saved))
+}
+
+fn sheet_of(db: State, user: User?, id: Str, saved: Recovery) -> Sheet {
   rows = db.listings.all().under(id).to_list()
   skippers = rows.map(((key, listing)) => skipper_of(db, user, id, key.1, listing))
   booking = saved.booking.map(it => {
@@ -46,7 +55,7 @@ fn sheet_of(db: State, user: User, id: Str, saved: Recovery) -> Sheet {
   }
 }
 
-fn skipper_of(db: State, user: User, recovery_id: Str, id: Str, saved: Listing) -> Skipper {
+fn skipper_of(db: State, user: User?, recovery_id: Str, id: Str, saved: Listing) -> Skipper {
   Skipper {
     id,
     profile: saved.profile,
@@ -58,7 +67,7 @@ fn skipper_of(db: State, user: User, recovery_id: Str, id: Str, saved: Listing) 
     last_call: saved.last_call.map(call => {
       Call { at: call.at, caller: account.name_of(db, call.caller_id), report: call.report }
     }),
-    phone: access.phone(db, user, recovery_id, id),
+    phone: if user is some(viewer) { access.phone(db, viewer, recovery_id, id) } else { none },
   }
 }
 

@@ -63,6 +63,19 @@ pub fn yes_key(recovery_id: Str, skipper: Profile) -> (Text, Text, Text) {
   (recovery_id, names.key(skipper.name), names.key(skipper.boat))
 }
 
+// A recovery's id, and an alert's topic.
+pub type AlertKey = (Text, Text)
+
+// An alert that stands. If it ends and comes back, it has a new id.
+pub data Raised { id: Text, since: Moment, mailings: List<Mailing> = [] }
+
+// Until it's sent, this has one job in the outbox.
+pub data Mailing { member_id: Text, queued_at: Moment, sent_at: Moment? = none }
+
+pub fn Raised.mailing_to(self, member_id: Str) -> Mailing? {
+  copy @mailings.first_where(it => it.member_id == member_id)
+}
+
 pub type State {
   // By user id. Show these to others, and not email addresses.
   pub names: store.Table<Text, UserName> = store.Table(),
@@ -74,6 +87,7 @@ pub type State {
   pub log: Entries = store.Table(),
 
   pub on_duty: store.Table<Text, Moment> = store.Table(),  // By user id, with when they came on.
+  pub alerts: store.Table<AlertKey, Raised> = store.Table(),
 }
 
 pub State is store.Tables
@@ -100,7 +114,7 @@ pub State is saved_state.Stored {
   // saved. `stet prove` also shows that no mutation can break one, and state.tests tries each.
   fn rules(before: State, after: State, edit tx: saved_state.Tx) {
     // A new table won't compile until it's listed here, so that it isn't left without a rule.
-    State { names: _, recoveries: _, listings: _, phones: _, log: _, on_duty: _ } = after
+    State { names: _, recoveries: _, listings: _, phones: _, log: _, on_duty: _, alerts: _ } = after
 
     tx.guard_rule("only a lead can set someone else's name", rules.names_are_own(before, after, tx))
 

@@ -14,8 +14,9 @@ pub view LastCall(sheet: Sheet, skipper: Skipper, call: Call) {
       some(:after_cutoff(at)) => <p class="call-back badge danger">
         "Call back {times.day_and_time(at)} is after their cutoff"
       </p>
-      some(:due(at)) =>
-        <p class="call-back badge warning">"Call back now: due {times.ago(at, clock.now)}"</p>
+      some(:due(at)) => <p class="call-back badge warning">
+        "Call back now: due {times.ago(at, clock.now)}"
+      </p>
       some(:later(at)) => <p class="call-back badge">"Call back {times.day_and_time(at)}"</p>
       none => {}
     }
