@@ -9,6 +9,7 @@ import server/saved_state { Tx }
 import ../share/alerts
 import ./audience
 import ./sheets
+import ./skippers
 import ./state { database, AlertKey, Mailing, Raised, State }
 
 // One alert for one person. The mail is written at each try, from the sheet as it is then.
@@ -96,4 +97,41 @@ pub fn settle(edit db: State, edit tx: Tx, delivery: Delivery, was_sent: Bool) {
   at = raised.mailings.find_where(it => it.member_id == delivery.member_id) else return
   if was_sent { raised.mailings[at].sent_at = tx.now } else { _ = raised.mailings.remove(at) }
   db.alerts.put(key, raised)
+}
+
+// ## Alerts that end
+// `watch` would miss one that ends and comes back between two looks, so every change asks this.
+
+pub fn ended_by_change(before: State, after: State, now: Moment) -> List<AlertKey> {
+  var changed = Set<Text>(), ended = List<AlertKey>()
+  _ = after.log.all_changes(before.log, (key, _, _) => {
+    changed.add(key.0)
+    true
+  })
+
+  for id in changed {
+    keys = after.alerts.all().under(id).keys()
+    if keys.is_empty() { continue }
+    (earlier, later) = (gists(before, id, now), gists(after, id, now))
+    ended.append(keys.filter(key => not later.has(key.1) or earlier.get(key.1) != later.get(key.1)))
+  }
+
+  ended
+}
+
+// An alert is a new one if this changes. Its row's id isn't enough, since a row can be renamed.
+data Gist { who: (Text, Text)?, cutoff: Moment? }
+
+// Those of the standing alerts, by topic.
+fn gists(db: State, recovery_id: Str, now: Moment) -> Map<Text, Gist> {
+  sheet = sheets.without_phones(db, recovery_id) else return Map()
+  Map.of(alerts.standing(sheet, now), alert => {
+    who = alert.about().map(listed => skippers.identity(listed.profile))
+    cutoff: Moment? = match alert {
+      :cutoff_near(listed) | :yes_waiting(listed) => listed.cutoff(sheet.deadline)
+      else => none
+    }
+
+    (alert.topic(), Gist { who, cutoff })
+  })
 }

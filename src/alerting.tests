@@ -1,14 +1,16 @@
 // What is mailed, to whom and when, while the server and mail work.
 import server/scenarios
+import ../share/answers { Outcome }
 import ../share/skipper { Report }
 import ./duty
 import ./inbox { Crew, crew, live_through }
 import ./logbook
 import ./main { play }
 import ./people
+import ./skippers { Contact }
 import ./team {
-  closing_as, confirm_boat, contact, edit_skipper, list_skipper, log_call, logging, march,
-  reopening, wait_until,
+  Pair, set_deadline, closing_as, confirm_boat, contact, edit_skipper, list_skipper, log_call,
+  logging, march, reopening, wait_until,
 }
 
 with scenarios
@@ -143,6 +145,88 @@ test "a reopening mails no yes from before it, and a fresh one starts its 30 min
       "01 09:00 {sams_yes}: leada pilota",
       "01 16:00 {sams_yes}: leada pilota",
       "01 16:30 {sams_yes}: admin leadb",
+    ]
+  })
+}
+
+// ## When an alert is a new one
+
+test "a moved deadline moves the mail about a cutoff, and sends it again" {
+  play(() => {
+    team = crew()
+    live_through(["01 21:00"])
+    wait_until("01 21:30")
+    (deadline, next_mail, cutoff): (Str, Text, Str) = each(
+      ("02 20:30", "01 21:30 {morag_near}", "22:30 UTC"),
+      ("03 03:00", "02 03:00 {morag_near}", "05:00 UTC"),
+      ("02 19:00", "02 12:00 Sam's cutoff is near (final option)", "14:00 UTC"),
+    )
+
+    set_deadline(team.lead_a, team.selkie.id, march(deadline))
+    live_through([next_mail[..8]])
+    expect team.mail()[1..] == ["{next_mail}: leada pilota"]
+    expect team.mail_to("leada")[1].body.contains(cutoff)
+  })
+}
+
+fn edit_morag(team: Crew, change: fn(edit Contact)) {
+  edit_skipper(team.pilot_a, team.selkie.id, team.selkie.morag, change)
+}
+
+type Blip = refusal | deadline | hours | name | closing
+
+test "an alert that ends and comes back at once is a new one" {
+  play(() => {
+    team = crew()
+    (lena, Pair { id, morag, .. }) = (team.lead_a, team.selkie)
+    live_through(["01 21:00"])
+    match each(Blip.all) {
+      :refusal => for outcome in [Outcome.refused, Outcome.maybe] {
+        log_call(lena, id, morag, outcome)
+      }
+      :deadline => for time in ["02 20:59", "02 21:00"] { set_deadline(lena, id, march(time)) }
+      :hours => edit_morag(team, it => { it.profile.needs.travel = 10.01 })
+      :name => edit_morag(team, it => { it.profile.boat = "Tern" })
+      :closing => {
+        lena.send(closing_as(lena, id, :called_off))
+        lena.send(reopening(lena, id))
+      }
+    }
+
+    live_through(["01 21:01"])
+    expect team.mail()[1..] == ["01 21:01 {morag_near}: leada pilota"]
+  })
+}
+
+test "a change that leaves the skipper and their cutoff as they were sends nothing more" {
+  play(() => {
+    team = crew()
+    live_through(["01 21:00"])
+    log_call(team.pilot_a, team.selkie.id, team.selkie.morag, :maybe)
+    edit_morag(team, it => {
+      it = Contact { ..contact("MORAG", "Petrel", 11, 11), phone: "999" }
+    })
+
+    log_call(team.pilot_a, team.selkie.id, team.selkie.sam, :refused)
+    live_through(["01 21:05"])
+    expect team.mail() == ["01 21:00 {morag_near}: leada pilota"]
+  })
+}
+
+test "a moved cutoff starts a yes's 30 minutes again, but doesn't repeat a call back" {
+  play(() => {
+    team = crew()
+    report = Report { outcome: :yes, call_back: march("01 09:10") }
+    team.pilot_a.send(logging(team.pilot_a, team.selkie.id, team.selkie.morag, report))
+    live_through(["01 09:00", "01 09:10"])
+    wait_until("01 09:20")
+    set_deadline(team.lead_a, team.selkie.id, march("02 22:00"))
+    live_through(["01 09:20", "01 09:30", "01 09:50"])
+    expect team.mail() == [
+      "01 09:00 {morags_yes}: leada pilota",
+      "01 09:10 Call Morag back now: leada pilota",
+      "01 09:20 {morags_yes}: leada pilota",
+      "01 09:50 {morags_yes}: admin leadb",
     ]
   })
 }

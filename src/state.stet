@@ -9,6 +9,7 @@ import ../share/cutoffs { Deadline }
 import ../share/events { Event }
 import ../share/recovery { Details, Ending }
 import ../share/skipper { Phone, Profile, Report }
+import ./alerting
 import ./log_rules
 import ./names
 import ./roles { Role }
@@ -109,6 +110,10 @@ pub State is saved_state.Stored {
   keeps_members = true
   keeps_jobs = true
   staff_role = Role.lead.rank()  // The lowest rank for an export that takes `Staff`.
+
+  fn add_to_change(before: State, edit after: State, edit tx: saved_state.Tx) {
+    for key in alerting.ended_by_change(before, after, tx.now) { after.alerts.remove(key) }
+  }
 
   // This runs after every change, whichever mutation made it. If a rule is broken, nothing is
   // saved. `stet prove` also shows that no mutation can break one, and state.tests tries each.
