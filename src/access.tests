@@ -54,6 +54,7 @@ const for_anyone = "/_calls/account/join /_calls/account/sign_in /_calls/reset/*
 const for_observers = """
   /_calls/account/* /_calls/reset/* /_calls/session /_calls/sign_out /_calls/server_time/*
   /_calls/sheets/* /_calls/logbook/entries /_calls/closing/past /_calls/duty/roster
+  /_calls/alert_status/*
   """
 
 const for_pilots = """

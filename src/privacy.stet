@@ -4,6 +4,7 @@ import server/backend { Tx, User }
 import server/private_rows { Private }
 import ../share/skipper { Phone }
 import ./account
+import ./alert_status
 import ./closing
 import ./directory
 import ./duty
@@ -14,7 +15,15 @@ import ./skippers { Contact }
 import ./state { State }
 
 // Every query that's handed the State. Add a case for each new one.
-pub type Query = sheet(id: Text) | open_sheets | log(id: Text) | past | directory | me | roster
+pub type Query =
+  | sheet(id: Text)
+  | open_sheets
+  | log(id: Text)
+  | past
+  | directory
+  | me
+  | roster
+  | mailed(id: Text)
 
 // Whatever is done to any saved number, each query gives an observer the same reply or refusal.
 pub fn a_saved_number_changes_no_reply(
@@ -39,6 +48,7 @@ pub fn a_saved_number_changes_no_reply(
     :directory => same_reply(was, db, it => directory.everyone(user, it))
     :me => same_reply(was, db, it => account.me(user, it))
     :roster => same_reply(was, db, it => duty.roster(user, it))
+    :mailed(id) => same_reply(was, db, it => alert_status.on_sheet(user, it, id))
   }
 }
 

@@ -4,6 +4,7 @@ import server/http
 import ./account
 import ./account_mail
 import ./alert_mail
+import ./alert_status
 import ./alerting
 import ./boats
 import ./calling
@@ -29,6 +30,7 @@ pub fn config() -> http.Config {
 // A file's add_routes serves its queries and mutations.
 pub fn add(edit router: backend.Router) {
   account.add_routes(edit router)
+  alert_status.add_routes(edit router)
   boats.add_routes(edit router)
   calling.add_routes(edit router)
   closing.add_routes(edit router)

@@ -2,9 +2,11 @@
 import icons { Icon }
 import ../../share/sheet { Sheet }
 import ../../src/account
+import ../../src/alert_status
 import ../../src/duty
 import ../../src/logbook
 import ../../src/sheets
+import ./alerts_panel { AlertsPanel }
 import ./call_sheet { CallSheet }
 import ./duty_bar { DutyBar }
 import ./ending { EndingPanel }
@@ -18,6 +20,7 @@ view SheetScreen(id: Text) at "/recoveries/{id}" in Shell {
   live entries = await Server.logbook.entries(id)
   live me = await Server.account.me()
   live roster = await Server.duty.roster()
+  live mailed = await Server.alert_status.on_sheet(id)
   live is_open = @sheet.ending is none
   live may_work = @is_open and @me.may_work_sheet
   live may_decide = @is_open and @me.may_decide
@@ -37,6 +40,7 @@ view SheetScreen(id: Text) at "/recoveries/{id}" in Shell {
     <div class="desk">
       <CallSheet sheet={@sheet} may_work={@may_work} may_decide={@may_decide}/>
       <aside class="stack">
+        <AlertsPanel sheet={@sheet} mailed={@mailed}/>
         <Handover recovery_id={id} entries={@entries} may_write={@may_work}/>
         <Log entries={@entries}/>
       </aside>
