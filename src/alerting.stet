@@ -1,6 +1,7 @@
 // Keeping track of who is owed each standing alert, and who has been mailed it. Whether an alert
 // stands is always worked out from its sheet, and never taken from what's saved here.
 import json { Json }
+import settings { Given }
 import tasks
 import server/jobs
 import server/members { Member }
@@ -8,6 +9,7 @@ import server/rules
 import server/saved_state { Tx }
 import ../share/alerts
 import ./audience
+import ./mail_settings { MailSetup }
 import ./sheets
 import ./skippers
 import ./state { database, AlertKey, Mailing, Raised, State }
@@ -26,6 +28,7 @@ pub Outbox is jobs.Queue {
 // Looks at every open sheet until the server stops. This sets no alarms, so there are none to move
 // when a deadline, the team or the clock changes. It only saves if there's something new.
 pub fn watch() {
+  if not Given<MailSetup>.get().is_complete { return }
   loop {
     if not review(database.state(), database.members().list().items, Clock.now()).is_empty() {
       database.change(

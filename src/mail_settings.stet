@@ -19,6 +19,14 @@ pub type Mailer { pub readonly relay: mail.Relay, pub readonly sender: smtp.Addr
 // All that a mail with a link needs. This fails if mail isn't set up.
 pub fn read() -> (Mailer, Href) { (mailer(), site_url()) }
 
+// A query can't read settings, so main gives it this.
+pub data MailSetup { is_complete: Bool }
+
+pub fn setup() -> MailSetup {
+  _ = read() catch _ { return MailSetup { is_complete: false } }
+  MailSetup { is_complete: true }
+}
+
 // Fails if a setting is missing or wrong, with a message that names it.
 pub fn mailer() -> Mailer {
   relay = relay_from_settings()

@@ -14,6 +14,7 @@ import server/private_rows
 import server/saved_state
 import ./access
 import ./alert_mail
+import ./mail_settings
 import ./people
 import ./privacy
 import ./routes
@@ -34,7 +35,8 @@ fn main() {
   port = settings.port("PORT") else 8080
   routes.config().validate(host)  // so that a bad setting stops it before it upgrades the data
   var page = built_page.load()
-  with saved_state.Store = database.open(state.store_options) {
+  with saved_state.Store = database.open(state.store_options),
+      settings.Given = settings.give(mail_settings.setup()) {
     // After a deploy, a returning visitor then downloads only what has changed in the scripts.
     earlier_pages.remember(edit page, database.upload_folder().path)
     people.add_first_admin()

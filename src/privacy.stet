@@ -24,6 +24,7 @@ pub type Query =
   | me
   | roster
   | mailed(id: Text)
+  | mail_health
 
 // Whatever is done to any saved number, each query gives an observer the same reply or refusal.
 pub fn a_saved_number_changes_no_reply(
@@ -49,6 +50,7 @@ pub fn a_saved_number_changes_no_reply(
     :me => same_reply(was, db, it => account.me(user, it))
     :roster => same_reply(was, db, it => duty.roster(user, it))
     :mailed(id) => same_reply(was, db, it => alert_status.on_sheet(user, it, id))
+    :mail_health => same_reply(was, db, it => alert_status.health(user, it))
   }
 }
 

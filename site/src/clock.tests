@@ -16,6 +16,10 @@ FakeServer is Server {
     if request.path.contains("server_time/read") { return reply("\"{Clock.now() + @ahead}\"") }
     if request.path.contains("account/me") { return reply(me) }
     if request.path.contains("duty/roster") { return reply(`{"names": [], "includes_me": false}`) }
+    if request.path.contains("alert_status/health") {
+      return reply(`{"is_set_up": true, "unsent": []}`)
+    }
+
     reply("[]")
   }
 }

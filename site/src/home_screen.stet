@@ -3,12 +3,14 @@ import icons { Icon }
 import ../../share/outlook
 import ../../share/sheet { Sheet }
 import ../../src/account
+import ../../src/alert_status
 import ../../src/closing
 import ../../src/duty
 import ../../src/sheets
 import ./clock
 import ./duty_bar { DutyBar }
 import ./layout { Shell }
+import ./mail_warning { MailWarning }
 import ./outlook_panel { OutlookPanel }
 import ./past_table { PastTable }
 import ./recovery_forms { OpenForm }
@@ -18,6 +20,7 @@ view Home() at "/" in Shell {
   live open_sheets = await Server.sheets.open()
   live past = await Server.closing.past()
   live roster = await Server.duty.roster()
+  live mail_health = await Server.alert_status.health()
   var is_opening = false
 
   <main class="flow">
@@ -30,6 +33,7 @@ view Home() at "/" in Shell {
         </button>
       }
     </header>
+    <MailWarning health={@mail_health}/>
     <DutyBar roster={@roster} may_join={@me.may_work_sheet}/>
     if @open_sheets.is_empty() {
       <p class="empty">"No glider needs a boat. When one does, a lead opens its recovery here."</p>

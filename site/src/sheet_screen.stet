@@ -13,6 +13,7 @@ import ./ending { EndingPanel }
 import ./layout { Shell }
 import ./lead_menu { LeadMenu }
 import ./log_panel { Handover, Log }
+import ./mail_warning { MailWarning }
 import ./outlook_panel { OutlookPanel }
 
 view SheetScreen(id: Text) at "/recoveries/{id}" in Shell {
@@ -21,6 +22,7 @@ view SheetScreen(id: Text) at "/recoveries/{id}" in Shell {
   live me = await Server.account.me()
   live roster = await Server.duty.roster()
   live mailed = await Server.alert_status.on_sheet(id)
+  live mail_health = await Server.alert_status.health()
   live is_open = @sheet.ending is none
   live may_work = @is_open and @me.may_work_sheet
   live may_decide = @is_open and @me.may_decide
@@ -35,6 +37,7 @@ view SheetScreen(id: Text) at "/recoveries/{id}" in Shell {
       <EndingPanel recovery_id={id} ending={ending} may_reopen={@me.may_decide}/>
     } else {
       <OutlookPanel sheet={@sheet}/>
+      <MailWarning health={@mail_health}/>
       <DutyBar roster={@roster} may_join={@may_work}/>
     }
     <div class="desk">
