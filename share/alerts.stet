@@ -15,25 +15,63 @@ pub type Alert =
   | no_options
 
 pub fn is_cutoff_near(sheet: Sheet, listed: Skipper, now: Moment) -> Bool {
+  claim result == (listed.cutoff(sheet.deadline).micros() - now.micros() <= 7_200_000_000)
+
   listed.cutoff(sheet.deadline) - now <= 2h
 }
 
 // The alerts that are true of this sheet now, with any trouble first.
 pub fn standing(sheet: Sheet, now: Moment) -> List<Alert> {
+  claim every alert in result { stands(alert, sheet, now) }
+  claim every alert: Alert {
+    if stands(alert, sheet, now) { result.has(alert) }
+  }
+
+  // The final option never disappears unannounced, whatever else is true of the sheet.
+  claim if sheet.ending is none and sheet.final_option(now) is some(last_hope) {
+    not is_cutoff_near(sheet, last_hope, now) or result.has(:cutoff_near(last_hope))
+  }
+
+  // Silence means that there's a good boat, someone left to ask, or nobody listed yet.
+  claim if sheet.ending is none and result.is_empty() {
+    outlook.of(sheet, now) is :covered(_) | :searching | :nobody_listed
+  }
+
   if sheet.ending is not none { return [] }
   verdict = outlook.of(sheet, now)
-  last = sheet.final_option(now)
-  to_call = sheet.to_call(now)
-  willing = to_call.filter(listed => sheet.booking is none and listed.is_willing())
-  near = to_call.filter(listed => {
-    is_cutoff_near(sheet, listed, now) and (verdict is not :covered(_) or last == listed)
-  })
-
   due = sheet.skippers.filter(listed => sheet.call_back(listed, now) is some(:due(_)))
-  trouble(verdict)
-    + willing.map(listed => Alert.yes_waiting(listed))
-    + near.map(listed => Alert.cutoff_near(listed))
+  all = trouble(verdict)
+    + waiting_yeses(sheet, now).map(listed => Alert.yes_waiting(listed))
+    + near_cutoffs(sheet, verdict is :covered(_), now).map(listed => Alert.cutoff_near(listed))
     + due.map(listed => Alert.call_back(listed))
+  prove every listed: Skipper {
+    if has_yes_waiting(sheet, listed, now) { all.has(:yes_waiting(listed)) }
+  }
+
+  prove every listed: Skipper {
+    if has_cutoff_near(sheet, listed, verdict is :covered(_), now) { all.has(:cutoff_near(listed)) }
+  }
+
+  prove every listed in due { all.has(:call_back(listed)) }
+  prove every alert in trouble(verdict) { all.has(alert) }
+  all
+}
+
+fn waiting_yeses(sheet: Sheet, now: Moment) -> List<Skipper> {
+  claim every listed: Skipper { result.has(listed) == has_yes_waiting(sheet, listed, now) }
+
+  sheet.to_call(now).filter(listed => sheet.booking is none and listed.is_willing())
+}
+
+fn near_cutoffs(sheet: Sheet, is_all_well: Bool, now: Moment) -> List<Skipper> {
+  claim every listed: Skipper {
+    result.has(listed) == has_cutoff_near(sheet, listed, is_all_well, now)
+  }
+
+  last = sheet.final_option(now)
+  sheet.to_call(now).filter(listed => {
+    is_cutoff_near(sheet, listed, now) and (not is_all_well or last == listed)
+  })
 }
 
 fn trouble(verdict: Outlook) -> List<Alert> {
@@ -84,4 +122,37 @@ pub fn Alert.headline(self) -> Text {
     :deadline_passed => "The deadline has passed"
     :no_options => "No options are left"
   }
+}
+
+// ## When each alert stands
+
+spec fn stands(alert: Alert, sheet: Sheet, now: Moment) -> Bool {
+  shown = outlook.of(sheet, now)
+  sheet.ending is none and match alert {
+    :cutoff_near(listed) => has_cutoff_near(sheet, listed, shown is :covered(_), now)
+    :yes_waiting(listed) => has_yes_waiting(sheet, listed, now)
+    :call_back(listed) =>
+      sheet.skippers.has(listed) and sheet.call_back(listed, now) is some(:due(_))
+    :gone_back(boat) => shown == :boat_in_doubt(boat)
+    :ask_again(boat) => shown == :boat_stood_down(boat)
+    :too_late(boat) => shown == :boat_late(boat)
+    :overdue(boat) => shown == :boat_overdue(boat)
+    :deadline_passed => shown is :deadline_passed
+    :no_options => shown is :nobody_left
+  }
+}
+
+spec fn has_cutoff_near(sheet: Sheet, listed: Skipper, is_all_well: Bool, now: Moment) -> Bool {
+  sheet.skippers.has(listed)
+    and sheet.is_option(listed, now)
+    and is_cutoff_near(sheet, listed, now)
+    and (not is_all_well or sheet.final_option(now) == listed)
+}
+
+spec fn has_yes_waiting(sheet: Sheet, listed: Skipper, now: Moment) -> Bool {
+  sheet.skippers.has(listed)
+    and sheet.booking is none
+    and now <= listed.cutoff(sheet.deadline)
+    and listed.answer == :yes
+    and not listed.is_yes_in_doubt
 }

@@ -26,7 +26,9 @@ pub data Unsent { name: Text, since: Moment }
 pub data MailHealth { is_set_up: Bool, unsent: List<Unsent> }
 
 // This covers every recovery. The page follows the clock, and warns once mail has waited too long.
-export query health(_user: User, db: State) -> MailHealth {
+export query health(_user: User, db: State) -> MailHealth { health_of(db, Given<MailSetup>.get()) }
+
+pub fn health_of(db: State, setup: MailSetup) -> MailHealth {
   var oldest = Map<Text, Moment>()
   for raised in db.alerts.all().values() {
     for mailing in raised.mailings {
@@ -37,7 +39,7 @@ export query health(_user: User, db: State) -> MailHealth {
   }
 
   MailHealth {
-    is_set_up: Given<MailSetup>.get().is_complete,
+    is_set_up: setup.is_complete,
     unsent: oldest.map((id, since) => Unsent { name: account.name_of(db, id), since }),
   }
 }

@@ -75,6 +75,8 @@ fn last_changed_at(db: State, recovery_id: Str) -> Moment {
 }
 
 pub fn catch_up(edit db: State, edit tx: Tx, team: [Member]) {
+  claim identical(db, State { ..old db, alerts: db.alerts })
+
   for step in review(db, team, tx.now) {
     match step {
       :forget(key) => db.alerts.remove(key)
@@ -94,6 +96,8 @@ pub fn catch_up(edit db: State, edit tx: Tx, team: [Member]) {
 
 // A mail that wasn't sent, since it was no longer for that person, is queued afresh if it is again.
 pub fn settle(edit db: State, edit tx: Tx, delivery: Delivery, was_sent: Bool) {
+  claim identical(db, State { ..old db, alerts: db.alerts })
+
   key: AlertKey = (delivery.recovery_id, delivery.topic)
   var raised = db.alerts.get(key) else return
   if raised.id != delivery.alert_id { return }

@@ -50,5 +50,8 @@ export mutation log(
   is_new_yes = answer is :yes and saved.answer is not :yes
   said_yes_at: Moment? = if is_new_yes { tx.now } else { saved.said_yes_at }
   db.listings.put((recovery_id, id), Listing { ..saved, answer, said_yes_at, last_call })
+
+  // So the entry below is of a row on this sheet.
+  prove db.listings.all().under(recovery_id).keys().has((recovery_id, id))
   logbook.record(edit db, edit tx, recovery_id, :called(saved.profile, report))
 }

@@ -2,6 +2,7 @@
 import server/backend { Tx, User }
 import ./access
 import ./account
+import ./roles { Role }
 import ./state { State }
 
 pub data Roster { names: List<Text>, includes_me: Bool }
@@ -16,6 +17,9 @@ export query roster(user: User, db: State) -> Roster {
 }
 
 export mutation set(edit db: State, edit tx: Tx, is_on: Bool) {
+  claim succeeds == (tx.role >= Role.pilot.rank())
+  claim if succeeds { (db.on_duty.row(tx.user_id) is not none) == is_on }
+
   access.permit(tx.role, :work_sheet)
   if not is_on {
     db.on_duty.remove(tx.user_id)

@@ -9,6 +9,7 @@ import ./closing
 import ./directory
 import ./duty
 import ./logbook
+import ./mail_settings { MailSetup }
 import ./roles { Role }
 import ./sheets
 import ./skippers { Contact }
@@ -24,7 +25,7 @@ pub type Query =
   | me
   | roster
   | mailed(id: Text)
-  | mail_health
+  | mail_health(setup: MailSetup)
 
 // Whatever is done to any saved number, each query gives an observer the same reply or refusal.
 pub fn a_saved_number_changes_no_reply(
@@ -50,7 +51,7 @@ pub fn a_saved_number_changes_no_reply(
     :me => same_reply(was, db, it => account.me(user, it))
     :roster => same_reply(was, db, it => duty.roster(user, it))
     :mailed(id) => same_reply(was, db, it => alert_status.on_sheet(user, it, id))
-    :mail_health => same_reply(was, db, it => alert_status.health(user, it))
+    :mail_health(setup) => same_reply(was, db, it => alert_status.health_of(it, setup))
   }
 }
 

@@ -105,6 +105,18 @@ pub fn outlook_is_as_logged(user: User, db: State, id: Text, now: Moment) -> Out
   outlook.of(one_is_as_saved(user, db, id), now)
 }
 
+// Nor is a yes counted that a reopening has followed, and no other is doubted.
+pub fn doubt_is_as_logged(user: User, db: State, id: Text) -> Sheet {
+  claim if succeeds {
+    every shown in result.skippers {
+      shown.is_yes_in_doubt
+        == (shown.answer == :yes and standing.has_unanswered_reopening(db.log, id, shown.profile))
+    }
+  }
+
+  one(user, db, id)
+}
+
 // Whether a sheet has all that its cutoffs, its order and its outlook are worked out from.
 spec fn is_as_saved(sheet: Sheet, db: State) -> Bool {
   db.recoveries.row(sheet.id) is some(saved)

@@ -5,6 +5,7 @@ import ../share/cutoffs { Hours }
 import ../share/events { Event }
 import ../share/sheet { Standing }
 import ../share/skipper { Profile }
+import ./names
 import ./state { Entries, Entry }
 
 // What has happened to this boat since it was confirmed.
@@ -86,10 +87,47 @@ spec fn is_go_ahead(event: Event?, boat: Profile) -> Bool {
 
 // Whether the recovery has been reopened since this skipper last said yes or was confirmed.
 pub fn is_reopened_since_yes(log: Entries, recovery_id: Str, skipper: Profile) -> Bool {
+  claim result == has_unanswered_reopening(log, recovery_id, skipper)
+
   reopenings = log.all_with_key(it => it.reopenings, recovery_id).keys()
-  last_reopening = reopenings.last() else return false
+  prove every key: (Text, Text) {
+    reopenings.has(key) == (key.0 == recovery_id and log.row(key)?.event == :reopened)
+  }
+
+  last_reopening = reopenings.max_by(key => copy key.1) else return false
   yeses = log.all_with_key(it => it.yeses, state.yes_key(recovery_id, skipper)).keys()
+  prove every key: (Text, Text) {
+    yeses.has(key) == (key.0 == recovery_id and is_yes_from(log.row(key)?.event, skipper))
+  }
+
+  prove log.row((recovery_id, last_reopening.1))?.event == :reopened
+  prove every id: Text {
+    if log.row((recovery_id, id))?.event == :reopened { id <= last_reopening.1 }
+  }
+
   not yeses.any(yes => yes.1 > last_reopening.1)
+}
+
+pub spec fn has_unanswered_reopening(log: Entries, recovery_id: Str, skipper: Profile) -> Bool {
+  any id: Text {
+    log.row((recovery_id, id))?.event == :reopened and every later: Text {
+      if later > id {
+        not is_yes_from(log.row((recovery_id, later))?.event, skipper)
+      }
+    }
+  }
+}
+
+spec fn is_yes_from(event: Event?, skipper: Profile) -> Bool {
+  match event {
+    some(:confirmed(other)) => is_same(other, skipper)
+    some(:called(other, report)) => report.outcome is :yes and is_same(other, skipper)
+    else => false
+  }
+}
+
+spec fn is_same(one: Profile, other: Profile) -> Bool {
+  names.key(one.name) == names.key(other.name) and names.key(one.boat) == names.key(other.boat)
 }
 
 // The notice that the latest boat was confirmed with.
