@@ -53,6 +53,18 @@ pub fn duty_leaves_sheets_alone(before: State, after: State) -> Bool {
     or after.log.all_changes(before.log, (_, _, _) => false)
 }
 
+// ## Alerts
+
+// While an alert stands, nobody is down for it twice, and a mail that was sent isn't forgotten.
+pub fn alerts_are_mailed_once(before: State, after: State) -> Bool {
+  after.alerts.all_changes(before.alerts, (_, earlier, later) => {
+    raised = later else return true
+    if Set.of(raised.mailings.map(it => copy it.member_id)).size < raised.mailings.size { return false }
+    was = earlier else return true
+    was.id == raised.id and was.mailings.all(it => it.sent_at is none or raised.mailings.has(it))
+  })
+}
+
 // ## The confirmed boat
 
 pub fn boat_is_not_replaced(before: State, after: State) -> Bool {

@@ -243,6 +243,8 @@ pub State is saved_state.Stored {
     )
     proved require kept_apart
 
+    tx.guard_rule("nobody is mailed an alert twice", rules.alerts_are_mailed_once(before, after))
+
     tx.guard_rule(
       "a new entry goes at the end of its log",
       log_rules.entries_go_last(before, after),

@@ -467,3 +467,33 @@ test "people put only themselves on duty, and that touches no sheet" {
   expect broken_if_logged(:lead, db => db.on_duty.put("ann", noon))
     == "duty changes no recovery or log"
 }
+
+fn broken_if_alert_becomes(raised: Raised?) -> Text {
+  var before = sample()
+  before.alerts.put(("selkie", "overdue"), Raised {
+    id: "1",
+    since: noon,
+    mailings: [mailed("bo"), queued("cy")],
+  })
+
+  broken_from(before, :observer, db => {
+    if raised is some(row) {
+      db.alerts.put(("selkie", "overdue"), row)
+    } else {
+      db.alerts.remove(("selkie", "overdue"))
+    }
+  })
+}
+
+fn queued(member_id: Str) -> Mailing { Mailing { member_id, queued_at: noon } }
+fn mailed(member_id: Str) -> Mailing { Mailing { ..queued(member_id), sent_at: noon } }
+
+test "a mail that was sent is remembered until its alert ends" {
+  (rule, raised) = ("nobody is mailed an alert twice", Raised { id: "1", since: noon })
+  expect broken_if_alert_becomes(none) == ""
+  expect broken_if_alert_becomes(Raised { ..raised, mailings: [mailed("bo"), queued("di")] }) == ""
+  expect broken_if_alert_becomes(Raised { ..raised, mailings: [queued("bo")] }) == rule
+  expect broken_if_alert_becomes(Raised { ..raised, mailings: [mailed("bo"), queued("bo")] })
+    == rule
+  expect broken_if_alert_becomes(Raised { ..raised, id: "2", mailings: [mailed("bo")] }) == rule
+}
