@@ -1,0 +1,1 @@
+.mail-warning { max-width: none }
