@@ -92,4 +92,5 @@
 - A subject says "final option" for the skipper whom the sheet names as that, or as the last backup, and otherwise says nothing of it. If two tie, that's just one of them.
 - A sheet with no skippers raises no alert until its deadline has passed.
 - Mail counts as failing from when it was first due to that person, so a relay that hangs counts too. It stops counting when it's sent or its alert ends, or about a minute after it's no longer for them.
+- A try at a mail is given up after 45 seconds, and made again a minute later. But a relay that has the whole mail is given ten minutes to answer, since an earlier try could deliver it twice.
 - Observers see who's on duty and who has been mailed, by name.
