@@ -59,7 +59,10 @@ pub fn duty_leaves_sheets_alone(before: State, after: State) -> Bool {
 pub fn alerts_are_mailed_once(before: State, after: State) -> Bool {
   after.alerts.all_changes(before.alerts, (_, earlier, later) => {
     raised = later else return true
-    if Set.of(raised.mailings.map(it => copy it.member_id)).size < raised.mailings.size { return false }
+    if Set.of(raised.mailings.map(it => copy it.member_id)).size < raised.mailings.size {
+      return false
+    }
+
     was = earlier else return true
     was.id == raised.id and was.mailings.all(it => it.sent_at is none or raised.mailings.has(it))
   })
