@@ -1,8 +1,8 @@
 # Notes
 
 ## Open questions
-- **If the only lead on duty has an address that refuses mail, should the other leads get the alert?** Today they don't, since it isn't for them. That mail is tried every minute, and after five the first screen and each open sheet say whose mail is failing.
-- **Should a skipper's becoming the final option be a new alert?** Today it isn't. If Morag's cutoff has been mailed and Sam then refuses, nothing more is mailed until no options are left.
+- **When calls are typed in out of order, should the row always go by the one that was made last?** Today it goes by the one that was logged last, except where that would break rule 6 or 8. So a yes made at 10:00 and typed in at 11:00 doesn't lift a refusal from 10:30, or clear the confirmed skipper's maybe from 10:30. It's only put in the log. But it does replace the 10:30 maybe of a skipper who isn't confirmed, with its time to call back, and an older maybe or refusal replaces a newer yes. The row gives that call's true age.
+- **Is a call back that's replaced by another, which is due at once, a new alert?** Today it is if its time differs, so each promise is mailed, as it would have been if the call had been logged straight away.
 
 ## Rules that must always hold
 ### Who may see and do what
@@ -36,6 +36,10 @@
 17. Observers, disabled people and those who haven't accepted their invitation are mailed no alert, and aren't on duty.
 18. Neither alerts nor duty change a recovery or its log.
 
+### When a call was made
+19. Whatever time is typed, the log shows who saved the call, and when, by the server's clock.
+20. No call is shown as made after it was saved, or more than 24 hours before.
+
 ## Settled by the owner
 - **A confirmed boat can be replaced.** "Only one boat" means one at a time. A lead can release the confirmed one, with a reason, and then confirm another whose cutoff hasn't passed.
 - **A yes doesn't have to be logged before the lead confirms.** Confirming counts as the yes. A yes that a pilot logs holds nothing, and runs out at the cutoff unless a lead confirms it.
@@ -53,6 +57,12 @@
 - **A yes that has run out comes back when the deadline moves later,** since a lead still has to confirm it.
 - **There are several leads,** and any lead may act on any recovery. One server is for one team.
 
+### A call that's typed in later
+- **The call form has a field for when the call was made,** in the device's zone. Left empty, it means now. It can be up to 24 hours ago by the server's clock, even before the skipper was listed or the recovery was first opened. A time that's older, or in the future, is refused beside the field, and what was typed stays.
+- **A row gives its call's age from that time.** The log keeps the entry in the order it was saved, and also says when the call was made.
+- **A time to call back has to be after the call was made,** so it can be due at once.
+- **Notice, and the 30 minutes of a waiting yes, count from when the call is saved.**
+
 ### Duty and alerts
 - **Duty is for all recoveries,** and nobody is on at first. The first screen and each open sheet show who's on. Anyone who's disabled or made an observer goes off duty.
 - **Alerts go to everyone on duty.** While no lead or admin is on, they also go to every lead and admin.
@@ -62,6 +72,8 @@
   3. *Call back.* The sheet says to call a skipper back now.
   4. *Trouble.* The sheet shows one of these warnings, each its own alert: deadline passed, gone back on their yes, to be asked again, too late, overdue, no options left.
 - **Each person is mailed each alert once, within a minute,** so someone who comes on duty gets those that still stand. An alert that ends and comes back is a new one. So are the first two kinds whenever that skipper's cutoff moves. One that lasts under a minute may go unsent.
+- **A skipper's becoming the final option isn't a new alert.**
+- **A bad address doesn't send an alert to the other leads,** since the page warns of it, and a waiting yes reaches them anyway.
 - **A mail's subject** names the glider and says what's happening, and whether this is the final option. Its text has a link to the sheet, the time that matters, marked as UTC, and the name, boat and phone number of any skipper that it's about.
 - **The sheet shows who has been mailed each standing alert,** and when.
 - **A failed mail is tried again each minute,** and holds up nobody else's. After a restart or an outage, what still stands and hasn't been sent is sent. A crash in mid-send may repeat a mail, but never loses one.
@@ -74,9 +86,12 @@
 - Skippers with the same cutoff stay in the order they were listed.
 - A skipper and boat are on a sheet once, whatever the capitals, the number of spaces between words, or the kind of apostrophe, quote or dash. They can be on several sheets.
 - If an earlier build renamed a row after its skipper refused, the refusal also stays with the name and boat that it was logged under. Listed again on that sheet, they start out as refused, and no row can be renamed to them.
-- A skipper's answer is the last maybe, yes or refusal that was logged. A call can be logged after the cutoff.
+- A skipper's answer is the last maybe, yes or refusal that was logged, unless that call was overtaken. A call can be logged after the cutoff.
+- A call is overtaken if it's a maybe or a yes that was made before a refusal that still stands, or a yes from the confirmed skipper that was made before they went back on it. It's saved in the log, which says so, and their row stays as it was. A release that counts as a refusal is one from the moment that it's saved.
+- A yes that was made before a reopening is an earlier yes, whenever it's typed in. It becomes the skipper's answer, and the sheet says to ask again.
+- A typed time means the start of that minute, so it's before anything that was saved during it. Of two calls that were made at the same moment, the one that's logged last is the later.
 - A call is stopped if its row's name or boat has changed since the form was opened. What was typed stays, and the pilot can send it again.
-- Each call replaces the last one's time to call back. That time has to be in the future, and is flagged if it's after the cutoff.
+- Each call replaces the last one's time to call back. That time is flagged if it's after the cutoff. A confirmation settles a call back that was saved before it, and not one that's typed in afterward.
 - A confirmation is stopped if the deadline, or that skipper's details or answer, have been changed by someone else while the lead had the sheet open, unless the only difference is that they've said yes. The lead can then look again, and confirm. If such a yes is taken back before the page hears of it, they can be stopped twice.
 - An answer that has changed and changed back stops a release too. So do the fresh yes after a reopening, and an answer that the same lead logged in another tab.
 - Releasing a boat counts as its skipper's refusal, unless the lead unticks that.
@@ -87,7 +102,7 @@
 - The first screen lists recoveries in trouble, then those still searching by their next cutoff, then those with a boat.
 - The directory of skippers comes from the sheets, and shows each as they were last listed. Their notice there is never less than they were confirmed with on that sheet, under that name.
 - A maybe or a refusal after a reopening replaces the yes that was in doubt, so a row that isn't confirmed then shows that answer, and not "Ask again".
-- An alert about a row is also a new one when that row is given another name or boat, unless they read the same. A new phone number or port isn't mailed.
+- An alert about a row is also a new one when that row is given another name or boat, unless they read the same. A new phone number or port isn't mailed. A call back is a new one when its time changes.
 - A yes that's waiting starts its 30 minutes again when its cutoff moves. On a sheet that was saved before there were alerts, they count from the last entry in its log.
 - A subject says "final option" for the skipper whom the sheet names as that, or as the last backup, and otherwise says nothing of it. If two tie, that's just one of them.
 - A sheet with no skippers raises no alert until its deadline has passed.
