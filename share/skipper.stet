@@ -12,8 +12,14 @@ pub type Phone = Text where it.char_count() <= 60, "Keep the number to 60 charac
 pub data Profile { name: Name, boat: Name, port: Port = "", needs: Needs }
 
 // What a pilot writes down about a call.
-pub data Report { outcome: Outcome, note: Remark = "", call_back: Moment? = none }
+pub data Report {
+  outcome: Outcome,
+  note: Remark = "",
+  call_back: Moment? = none,
+  made_at: Moment? = none,  // This is none if the call was made when it was saved.
+}
 
+// `at` is when it was saved.
 pub data Call { at: Moment, caller: Text, report: Report }
 
 pub data Skipper {

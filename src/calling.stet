@@ -28,7 +28,8 @@ export mutation log(
       and (old db).listings.row((recovery_id, id)) is some(listing)
       and listing.profile.name == seen.value.name
       and listing.profile.boat == seen.value.boat
-      and not (report.call_back is some(time) and time <= tx.now))
+      and 0 <= tx.now.micros() - (report.made_at else tx.now).micros() <= 86_400_000_000
+      and not (report.call_back is some(time) and time <= (report.made_at else tx.now)))
   claim if succeeds {
     db.listings.row((recovery_id, id))?.last_call?.report == report
   }
@@ -41,10 +42,7 @@ export mutation log(
     message: "This row is now {name} of {boat}. Log the call again only if it was to them.",
   )
 
-  if report.call_back is some(at) and at <= tx.now {
-    fail calls.invalid("That time has already passed.", field: "call_back")
-  }
-
+  check_times(report, tx.now)
   last_call = Call { at: tx.now, caller_id: tx.user_id, report }
   answer = saved.answer.after(report.outcome)
   is_new_yes = answer is :yes and saved.answer is not :yes
@@ -54,4 +52,23 @@ export mutation log(
   // So the entry below is of a row on this sheet.
   prove db.listings.all().under(recovery_id).keys().has((recovery_id, id))
   logbook.record(edit db, edit tx, recovery_id, :called(saved.profile, report))
+}
+
+fn check_times(report: Report, now: Moment) {
+  made_at = report.made_at else now
+  if made_at > now {
+    fail calls.invalid("That time is in the future.", field: "made_at")
+  }
+
+  if now - made_at > 24h {
+    fail calls.invalid("That's more than 24 hours ago.", field: "made_at")
+  }
+
+  if report.call_back is some(at) and at <= made_at {
+    if report.made_at is none {
+      fail calls.invalid("That time has already passed.", field: "call_back")
+    }
+
+    fail calls.invalid("That has to be after the call was made.", field: "call_back")
+  }
 }

@@ -15,6 +15,17 @@ pub fn log_is_honest(before: State, after: State, tx: Tx) -> Bool {
   })
 }
 
+// An entry's own time is the server's, by the rule above. A row's call is a copy of an entry's, by
+// `call_is_described`.
+pub fn calls_are_recent(before: State, after: State) -> Bool {
+  after.log.all_changes(before.log, (_, _, added) => {
+    entry = added else return true
+    :called(_, report) = entry.event else return true
+    made_at = report.made_at else return true
+    0 <= entry.at.micros() - made_at.micros() <= 86_400_000_000
+  })
+}
+
 // The log's order says which word was a skipper's last. `tx.new_id` promises this, but not to a
 // proof.
 pub fn entries_go_last(before: State, after: State) -> Bool {

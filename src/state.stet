@@ -39,6 +39,7 @@ pub data Listing {
   last_call: Call? = none,
 }
 
+// `at` is when it was saved.
 pub data Call { at: Moment, caller_id: Text, report: Report }
 
 pub data Entry { at: Moment, author_id: Text, event: Event }
@@ -140,6 +141,12 @@ pub State is saved_state.Stored {
       log_rules.log_is_honest(before, after, tx),
     )
     proved require kept_honest
+
+    kept_recent = tx.keeps_rule(
+      "a call was made in the 24 hours before it's saved",
+      log_rules.calls_are_recent(before, after),
+    )
+    proved require kept_recent
 
     kept_logged = tx.keeps_rule(
       "every change to a recovery is in its log",

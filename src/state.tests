@@ -221,8 +221,14 @@ test "the confirmed skipper stays on the sheet, under the same name and boat" {
 }
 
 // Logs a call to a skipper, and saves their row like this, with that as its last call.
-pub fn broken_by_call(recovery_id: Str, id: Str, outcome: Outcome, listing: Listing) -> Text {
-  last_call = Call { at: noon, caller_id: "ann", report: Report { outcome } }
+pub fn broken_by_call(
+  recovery_id: Str,
+  id: Str,
+  outcome: Outcome,
+  listing: Listing,
+  made_at: Moment? = none,
+) -> Text {
+  last_call = Call { at: noon, caller_id: "ann", report: Report { outcome, made_at } }
   broken_if_logged_as(recovery_id, :called(listing.profile, last_call.report), db => {
     db.listings.put((recovery_id, id), Listing { ..listing, last_call })
   })
@@ -323,6 +329,18 @@ test "a refusal isn't lifted by a call that's in its row, but not in the log und
     db.listings.put(("selkie", "sam"), wavering_after(:maybe))
     db.log.insert(("selkie", "3"), entry_by("ann"))
   }).contains(rule)
+}
+
+test "a call was made in the 24 hours before it's saved" {
+  wavering = Listing { ..needing(6, 4), answer: :maybe }
+  for made_at in [noon, noon - 24h] {
+    expect broken_by_call("selkie", "morag", :maybe, wavering, made_at: made_at) == ""
+  }
+
+  for made_at in [noon + 1ms, noon - 24h - 1ms] {
+    expect broken_by_call("selkie", "morag", :maybe, wavering, made_at: made_at)
+      .contains("24 hours")
+  }
 }
 
 const answer_rule = "an answer changes only"

@@ -69,6 +69,11 @@ pub fn log_call(by: TestClient, recovery_id: Str, id: Str, outcome: Outcome) {
   by.send(logging(by, recovery_id, id, Report { outcome }))
 }
 
+// Logs a call that was made at a time such as "01 10:00".
+pub fn log_late(by: TestClient, recovery_id: Str, id: Str, outcome: Outcome, made: Str) {
+  by.send(logging(by, recovery_id, id, Report { outcome, made_at: march(made) }))
+}
+
 // The call that Confirm would make from a screen that was drawn just now.
 pub fn confirming(by: TestClient, recovery_id: Str, id: Str) -> ExportCall<()> {
   Skipper { profile, answer, .. } = skipper_on(by, recovery_id, id)

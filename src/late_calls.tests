@@ -1,0 +1,83 @@
+// Calls that are typed in some time after they were made.
+import calls { Seen }
+import test_tabs
+import server/saved_state
+import server/scenarios
+import ../share/recovery { Details }
+import ../share/skipper { Report }
+import ./calling { Callee }
+import ./inbox { crew, live_through }
+import ./main { play }
+import ./recoveries { Opening }
+import ./roles { Role }
+import ./skippers
+import ./state { State }
+import ./team {
+  alongside, confirm_boat, contact, headline, lead, log_call, log_late, march, morag_and_sam,
+  open_sheet, pilot, wait_until,
+}
+
+with scenarios, test_tabs
+
+// Returns the field that's refused if this is logged on Tuesday at 09:00, or "" if it's saved.
+fn refused_field(made_at: Moment?, call_back: Moment? = none) -> Text {
+  var db = State {}, tx = saved_state.fake_tx("lena", march("02 09:00"), Role.lead.rank())
+  opening = Opening { details: Details { glider: "Selkie" }, deadline: march("02 21:00") }
+  id = recoveries.open(edit db, edit tx, opening)
+  sam = skippers.add(edit db, edit tx, id, contact("Sam", "Kestrel", 1, 4))
+  seen = Seen.of(Callee { name: "Sam", boat: "Kestrel" })
+  report = Report { outcome: :maybe, call_back, made_at }
+  calling.log(edit db, edit tx, id, sam, seen, report) catch calls.CallError(e) {
+    return e.field else e.message
+  }
+
+  ""
+}
+
+test "a call can have been made from 24 hours ago up to now, and before the recovery was opened" {
+  now = march("02 09:00")
+  for made_at in [now, now - 24h] { expect refused_field(made_at) == "" }
+  for made_at in [now + 1ms, now - 24h - 1ms, now + 9_000_000h, Moment.from_seconds(0)] {
+    expect refused_field(made_at) == "made_at"
+  }
+}
+
+test "a time to call back has to be after the call was made" {
+  (made_at, now) = (march("02 08:00"), march("02 09:00"))
+  expect refused_field(made_at, call_back: made_at + 1ms) == ""
+  expect refused_field(made_at, call_back: made_at) == "call_back"
+  expect refused_field(none, call_back: now + 1ms) == ""
+  expect refused_field(none, call_back: now) == "call_back"
+}
+
+test "a yes waits its 30 minutes from when it's saved" {
+  play(() => {
+    team = crew()
+    wait_until("01 12:00")
+    log_late(team.pilot_a, team.selkie.id, team.selkie.morag, :yes, "01 10:00")
+    live_through(["01 12:00", "01 12:30"])
+    expect team.mail() == [
+      "01 12:00 Morag's yes is waiting for a lead: leada pilota",
+      "01 12:30 Morag's yes is waiting for a lead: admin leadb",
+    ]
+
+    wait_until("01 12:40")
+    confirm_boat(team.lead_a, team.selkie.id, team.selkie.morag)
+    expect alongside(open_sheet(team.lead_a, team.selkie)).contains("Tue 2 Mar, 10:40")
+  })
+}
+
+test "the confirmed skipper's notice runs from when their fresh yes is saved" {
+  play(() => {
+    (lena, piet) = (lead(), pilot())
+    selkie = morag_and_sam(lena)
+    confirm_boat(lena, selkie.id, selkie.sam)
+    wait_until("01 10:00")
+    log_call(piet, selkie.id, selkie.sam, :maybe)
+    wait_until("01 11:00")
+    log_late(piet, selkie.id, selkie.sam, :yes, "01 10:30")
+    tab = open_sheet(lena, selkie)
+    expect headline(tab) == "Kestrel is confirmed."
+    expect alongside(tab).contains("Mon 1 Mar, 16:00")
+  })
+}
