@@ -4,6 +4,7 @@ import server/backend { Tx }
 import ../share/skipper { Name, Profile, Report }
 import ./access
 import ./logbook
+import ./overtaking
 import ./roles { Role }
 import ./state { Call, Listing, State }
 
@@ -30,11 +31,19 @@ export mutation log(
       and listing.profile.boat == seen.value.boat
       and 0 <= tx.now.micros() - (report.made_at else tx.now).micros() <= 86_400_000_000
       and not (report.call_back is some(time) and time <= (report.made_at else tx.now)))
-  claim if succeeds {
+  spec is_overtaken = (old db).listings.row((recovery_id, id)) is some(row)
+    and overtaking.is_overtaken(
+      (old db).log,
+      recovery_id,
+      row,
+      (old db).recoveries.row(recovery_id)?.booking?.skipper_id == id,
+      report,
+    )
+  claim if succeeds and not is_overtaken {
     db.listings.row((recovery_id, id))?.last_call?.report == report
   }
 
-  _ = access.recovery_to_change(db, tx, recovery_id, :work_sheet)
+  recovery = access.recovery_to_change(db, tx, recovery_id, :work_sheet)
   saved = access.listing(db, recovery_id, id)
   Profile { name, boat, .. } = saved.profile
   seen.check_unchanged(
@@ -43,6 +52,11 @@ export mutation log(
   )
 
   check_times(report, tx.now)
+  is_booked = recovery.booking?.skipper_id == id
+  if overtaking.is_overtaken(db.log, recovery_id, saved, is_booked, report) {
+    return logbook.record(edit db, edit tx, recovery_id, :overtaken_call(saved.profile, report))
+  }
+
   last_call = Call { at: tx.now, caller_id: tx.user_id, report }
   answer = saved.answer.after(report.outcome)
   is_new_yes = answer is :yes and saved.answer is not :yes

@@ -1,8 +1,8 @@
 // Calls that are typed in some time after they were made.
 import calls { Seen }
-import test_tabs
+import test_tabs { css, in_row }
 import server/saved_state
-import server/scenarios
+import server/scenarios { move_clock }
 import ../share/recovery { Details }
 import ../share/skipper { Report }
 import ./calling { Callee }
@@ -13,9 +13,10 @@ import ./roles { Role }
 import ./skippers
 import ./state { State }
 import ./team {
-  alongside, confirm_boat, contact, headline, lead, log_call, log_late, march, morag_and_sam,
-  open_sheet, pilot, wait_until,
+  Pair, alongside, logging, confirm_boat, contact, headline, lead, log_call, log_late, march,
+  morag_and_sam, open_sheet, pilot, releasing, skipper_on, wait_until,
 }
+import ./logbook
 
 with scenarios, test_tabs
 
@@ -79,5 +80,65 @@ test "the confirmed skipper's notice runs from when their fresh yes is saved" {
     tab = open_sheet(lena, selkie)
     expect headline(tab) == "Kestrel is confirmed."
     expect alongside(tab).contains("Mon 1 Mar, 16:00")
+  })
+}
+
+// ## Calls that are typed in out of order
+
+test "a maybe or a yes from before a refusal is logged, and the refusal stands" {
+  play(() => {
+    (lena, piet) = (lead(), pilot())
+    Pair { id, morag, .. } = morag_and_sam(lena)
+    wait_until("01 10:30")
+    if each(false, true) {
+      log_call(piet, id, morag, :refused)
+    } else {
+      confirm_boat(lena, id, morag)
+      lena.send(releasing(lena, id, true))
+    }
+
+    // Neither of these hides when she refused.
+    wait_until("01 11:00")
+    log_late(piet, id, morag, :refused, "01 09:30")
+    log_call(piet, id, morag, :no_answer)
+
+    as_it_was = skipper_on(lena, id, morag)
+    report = Report { outcome: each(:maybe, :yes), note: "Keen.", made_at: march("01 10:00") }
+    piet.send(logging(piet, id, morag, report))
+    expect skipper_on(lena, id, morag) == as_it_was
+    expect lena.send(Server.logbook.entries(id))[0].event
+      == :overtaken_call(as_it_was.profile, report)
+    expect confirm_boat(lena, id, morag) fails _
+
+    log_late(piet, id, morag, :yes, "01 10:45")
+    confirm_boat(lena, id, morag)
+  })
+}
+
+test "all isn't well after a yes from before the confirmed skipper went back on it" {
+  play(() => {
+    (lena, piet) = (lead(), pilot())
+    selkie = morag_and_sam(lena)
+    confirm_boat(lena, selkie.id, selkie.sam)
+    wait_until("01 10:00")
+    log_call(piet, selkie.id, selkie.sam, each(:maybe, :refused))
+    wait_until("01 11:00")
+    log_late(piet, selkie.id, selkie.sam, :yes, "01 09:30")
+    tab = open_sheet(lena, selkie)
+    expect headline(tab) == "Sam has gone back on their yes."
+    expect tab.texts(css(".log .what"))[0]
+      .ends_with("That was before a later answer, which still stands.")
+  })
+}
+
+test "a call with no time lifts a refusal, even if the server's clock has been set back" {
+  play(() => {
+    lena = lead()
+    Pair { id, morag, .. } = morag_and_sam(lena)
+    wait_until("01 12:00")
+    log_call(lena, id, morag, :refused)
+    move_clock(-2h)
+    log_call(lena, id, morag, :yes)
+    expect skipper_on(lena, id, morag).answer is :yes
   })
 }

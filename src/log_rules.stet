@@ -3,6 +3,7 @@
 import server/saved_state { Tx }
 import ../share/events { Event }
 import ../share/recovery { Ending }
+import ./overtaking
 import ./rules
 import ./state { Call, Listing, Recovery, State }
 
@@ -20,9 +21,11 @@ pub fn log_is_honest(before: State, after: State, tx: Tx) -> Bool {
 pub fn calls_are_recent(before: State, after: State) -> Bool {
   after.log.all_changes(before.log, (_, _, added) => {
     entry = added else return true
-    :called(_, report) = entry.event else return true
-    made_at = report.made_at else return true
-    0 <= entry.at.micros() - made_at.micros() <= 86_400_000_000
+    match entry.event {
+      :called(_, report) | :overtaken_call(_, report) =>
+        0 <= entry.at.micros() - (report.made_at else entry.at).micros() <= 86_400_000_000
+      else => true
+    }
   })
 }
 
@@ -159,6 +162,11 @@ fn has_happened(before: State, after: State, id: Str, event: Event, tx: Tx) -> B
         and row.last_call == Call { at: tx.now, caller_id: tx.user_id, report }
         and before.listings.get(key) is some(earlier)
         and rules.leads_to(earlier.answer, report.outcome, row.answer)
+    })
+    :overtaken_call(skipper, report) => has_row(before, id, (key, row) => {
+      row.profile == skipper
+        and after.listings.get(key) == row
+        and overtaking.is_overtaken(before.log, id, row, was.booking?.skipper_id == key.1, report)
     })
   }
 }

@@ -6,6 +6,7 @@ import ../share/events { Event }
 import ../share/skipper { Profile }
 import ./log_rules { logs }
 import ./names
+import ./overtaking { has_backed_out_since }
 import ./roles { Role }
 import ./standing
 import ./state { Booking, Call, Listing, State }
@@ -218,6 +219,23 @@ pub fn refusals_stand(before: State, after: State, tx: Tx) -> Bool {
         and call.at == tx.now
         and call.report.outcome is :maybe | :yes
         and logs(before, after, key.0, event => event == :called(was.profile, call.report)))
+  })
+}
+
+// A call that's logged later may have been made earlier. `has_backed_out_since` has its own claim.
+pub fn older_calls_hide_nothing(before: State, after: State) -> Bool {
+  after.listings.all_changes(before.listings, (key, earlier, later) => {
+    (some(was), some(listing)) = (earlier, later) else return true
+    if listing.answer == was.answer or listing.last_call == was.last_call { return true }
+    made_at = listing.last_call?.report.made_at else return true
+    is_booked = before.recoveries.get(key.0)?.booking?.skipper_id == key.1
+    hides_refusal = was.answer is :refused
+      and has_backed_out_since(before.log, key.0, was.profile, :refusal, made_at)
+    hides_doubt = is_booked
+      and was.answer is :maybe | :refused
+      and listing.answer is :yes
+      and has_backed_out_since(before.log, key.0, was.profile, :maybe_or_refusal, made_at)
+    not hides_refusal and not hides_doubt
   })
 }
 

@@ -196,6 +196,12 @@ pub State is saved_state.Stored {
     )
     proved require kept_refusal
 
+    kept_order = tx.keeps_rule(
+      "an older call doesn't undo a refusal, or the confirmed skipper's maybe",
+      rules.older_calls_hide_nothing(before, after),
+    )
+    proved require kept_order
+
     kept_closed = tx.keeps_rule(
       "a closed recovery doesn't change until it's reopened",
       rules.closed_recoveries_rest(before, after),

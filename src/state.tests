@@ -340,6 +340,48 @@ test "a call was made in the 24 hours before it's saved" {
   for made_at in [noon + 1ms, noon - 24h - 1ms] {
     expect broken_by_call("selkie", "morag", :maybe, wavering, made_at: made_at)
       .contains("24 hours")
+    overtaken = Event.overtaken_call(wavering.profile, Report { outcome: :yes, made_at })
+    expect broken_if_logged_as("selkie", overtaken, _ => {}).contains("24 hours")
+  }
+}
+
+test "an older call doesn't undo a refusal, or the confirmed skipper's maybe" {
+  (id, was, outcome, answer, is_kept): (Text, Outcome, Outcome, Answer, Bool) = each(
+    ("ivar", :refused, :maybe, :maybe, true),
+    ("ivar", :refused, :yes, :yes, true),
+    ("ivar", :maybe, :yes, :yes, false),
+    ("morag", :refused, :maybe, :maybe, true),
+    ("morag", :maybe, :yes, :yes, true),
+    ("morag", :maybe, :refused, :refused, false),
+  )
+
+  // Morag is the confirmed one. Either of them gave their answer an hour ago.
+  var before = sample()
+  row = answering(Answer.not_called.after(was))
+  before.listings.put(("booked", id), row)
+  event = Event.called(row.profile, Report { outcome: was })
+  before.log.insert(("booked", "1.1"), Entry { ..entry_by("bo", at: noon - 1h), event })
+
+  is_older = each(false, true)
+  report = Report { outcome, made_at: if is_older { noon - 1h - 1ms } else { noon - 1h } }
+  as_answer = broken_from(before, :pilot, db => {
+    last_call = Call { at: noon, caller_id: "ann", report }
+    said_yes_at: Moment? = if answer is :yes { noon } else { none }
+    db.listings.put(("booked", id), Listing { ..row, answer, said_yes_at, last_call })
+    db.log.insert(("booked", "2"), Entry { ..entry_by("ann"), event: :called(row.profile, report) })
+  })
+
+  as_overtaken = broken_from(before, :pilot, db => {
+    db.log.insert(("booked", "2"), Entry {
+      ..entry_by("ann"),
+      event: :overtaken_call(row.profile, report),
+    })
+  })
+
+  if is_older and is_kept {
+    expect as_answer.contains("an older call") and as_overtaken == ""
+  } else {
+    expect as_answer == "" and as_overtaken.contains("nothing that didn't happen")
   }
 }
 

@@ -17,6 +17,8 @@ pub fn describe(event: Event) -> Text {
     :corrected(was, now) => describe_correction(was, now)
     :removed(skipper) => "took {who(skipper)} off the sheet."
     :called(skipper, report) => describe_call(who(skipper), report)
+    :overtaken_call(skipper, report) =>
+      "{describe_call(who(skipper), report)} That was before a later answer, which still stands."
     :confirmed(skipper) => "confirmed {who(skipper)}."
     :released(skipper, _) => "released {who(skipper)}."
     :released_as_refusal(skipper, _) => "released {who(skipper)}, and counted it as a refusal."
@@ -62,7 +64,7 @@ pub fn remark_in(event: Event) -> Text {
   match event {
     :handover(remark) | :released(_, remark) | :released_as_refusal(_, remark) => remark
     :deadline_moved(_, _, remark) | :closed(_, remark) => remark
-    :called(_, report) => report.note
+    :called(_, report) | :overtaken_call(_, report) => report.note
     :described(details) => "{details.position}\n{details.situation}".trim()
     else => ""
   }
@@ -79,7 +81,7 @@ pub fn icon_for(event: Event) -> icons.Drawing {
     :listed(_) => icons.user_plus
     :corrected(_, _) => icons.pencil
     :removed(_) => icons.user_minus
-    :called(_, _) => icons.phone
+    :called(_, _) | :overtaken_call(_, _) => icons.phone
     :confirmed(_) => icons.ship
     :released(_, _) | :released_as_refusal(_, _) => icons.undo_2
   }

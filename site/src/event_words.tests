@@ -33,7 +33,8 @@ fn changes_to(skipper: Profile) -> List<Event> {
     events.extend([:released(skipper, words), :released_as_refusal(skipper, words)])
     for outcome in Outcome.all {
       for call_back in [none, some(noon), some(noon + 1m)] {
-        events.push(:called(skipper, Report { outcome, note: words, call_back }))
+        report = Report { outcome, note: words, call_back }
+        events.extend([:called(skipper, report), :overtaken_call(skipper, report)])
       }
     }
   }
