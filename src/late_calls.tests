@@ -13,8 +13,8 @@ import ./roles { Role }
 import ./skippers
 import ./state { State }
 import ./team {
-  Pair, alongside, logging, confirm_boat, contact, headline, lead, log_call, log_late, march,
-  morag_and_sam, open_sheet, pilot, releasing, skipper_on, wait_until,
+  Pair, alongside, closing_as, reopening, logging, confirm_boat, contact, headline, lead, log_call,
+  log_late, march, morag_and_sam, open_sheet, pilot, releasing, skipper_on, wait_until,
 }
 import ./logbook
 
@@ -140,5 +140,32 @@ test "a call with no time lifts a refusal, even if the server's clock has been s
     move_clock(-2h)
     log_call(lena, id, morag, :yes)
     expect skipper_on(lena, id, morag).answer is :yes
+  })
+}
+
+test "a yes from before a reopening is in doubt, though it's typed in afterward" {
+  play(() => {
+    team = crew()
+    (lena, selkie, is_booked) = (team.lead_a, team.selkie, each(true, false))
+    if is_booked { confirm_boat(lena, selkie.id, selkie.sam) }
+    wait_until("01 10:00")
+    lena.send(closing_as(lena, selkie.id, :called_off))
+    wait_until("01 15:00")
+    lena.send(reopening(lena, selkie.id))
+    live_through(["01 15:00"])
+    wait_until("01 16:00")
+    mailed = team.mail()
+    log_late(team.pilot_a, selkie.id, selkie.sam, :yes, each("01 09:30", "01 14:59"))
+    live_through(["01 16:00"])
+    tab = open_sheet(lena, selkie)
+    expect headline(tab) == if is_booked { "Sam has to be asked again." } else { "No boat yet." }
+    expect tab.texts(in_row("Sam", css(".answer"))).has("Ask again")
+    expect team.mail() == mailed
+
+    wait_until("01 17:00")
+    log_late(team.pilot_a, selkie.id, selkie.sam, :yes, "01 15:01")
+    tab.reload()
+    expect headline(tab) == if is_booked { "Kestrel is confirmed." } else { "Sam has said yes." }
+    if is_booked { expect alongside(tab).contains("Mon 1 Mar, 22:00") }
   })
 }

@@ -1,5 +1,6 @@
 // What a recovery's log says of its skippers' promises. This goes by the log's order and not by its
-// times, so it holds if the server's clock is set back.
+// times, so it holds if the server's clock is set back. The exception is a yes that says when it
+// was made, which doesn't answer a reopening that came after that.
 import ../share/answers { Outcome }
 import ../share/cutoffs { Hours }
 import ../share/events { Event }
@@ -14,13 +15,15 @@ pub fn of(log: Entries, recovery_id: Str, boat: Profile) -> Standing {
 
   var standing = Standing {}
 
-  // This walks back in time, so these are the first that came after `row`.
-  var next_yes: Moment? = none
+  // This walks back through the log, so these came after `row`.
+  var yeses = List<Yes>()
   var next_answer: Outcome? = none
   for row in log.all().under(recovery_id).reversed() {
-    invariant (next_yes is none) == every id: Text {
-      _rest.rows_left().get((recovery_id, id)) is not none
-        or not is_go_ahead(log.row((recovery_id, id))?.event, boat)
+    invariant every time: Moment {
+      (every yes in yeses { is_before(yes.made_at, time) }) == every id: Text {
+        _rest.rows_left().get((recovery_id, id)) is not none
+          or not is_go_ahead(log.row((recovery_id, id))?.event, boat, time)
+      }
     }
 
     invariant standing.is_stood_down == any id: Text {
@@ -46,6 +49,7 @@ pub fn of(log: Entries, recovery_id: Str, boat: Profile) -> Standing {
         break
       }
       :reopened => {
+        next_yes = yeses.last_where(yes => not is_before(yes.made_at, at))?.saved_at
         if next_yes is none { standing.is_stood_down = true } else { standing.answer_revision += 1 }
         if standing.fresh_yes_at is none { standing.fresh_yes_at = next_yes }
       }
@@ -55,7 +59,7 @@ pub fn of(log: Entries, recovery_id: Str, boat: Profile) -> Standing {
         if report.outcome is :no_answer | :left_message { continue }
         if next_answer is some(next) and next != report.outcome { standing.answer_revision += 1 }
         next_answer = report.outcome
-        if report.outcome is :yes { next_yes = at }
+        if report.outcome is :yes { yeses.push(Yes { saved_at: at, made_at: report.made_at }) }
       }
       else => {}
     }
@@ -64,6 +68,10 @@ pub fn of(log: Entries, recovery_id: Str, boat: Profile) -> Standing {
   standing
 }
 
+data Yes { saved_at: Moment, made_at: Moment? }
+
+fn is_before(made_at: Moment?, time: Moment) -> Bool { made_at is some(typed) and typed < time }
+
 pub spec fn awaits_yes(log: Entries, recovery_id: Str, boat: Profile) -> Bool {
   any id: Text { is_unanswered(log, recovery_id, id, boat) }
 }
@@ -71,16 +79,20 @@ pub spec fn awaits_yes(log: Entries, recovery_id: Str, boat: Profile) -> Bool {
 // Whether this entry is a reopening that no confirmation, and no yes from this skipper, has
 // followed.
 spec fn is_unanswered(log: Entries, recovery_id: Str, id: Str, boat: Profile) -> Bool {
-  log.row((recovery_id, id))?.event == :reopened and every later: Text {
-    if later > id { not is_go_ahead(log.row((recovery_id, later))?.event, boat) }
+  log.row((recovery_id, id)) is some(entry) and entry.event == :reopened and every later: Text {
+    if later > id {
+      not is_go_ahead(log.row((recovery_id, later))?.event, boat, entry.at)
+    }
   }
 }
 
-spec fn is_go_ahead(event: Event?, boat: Profile) -> Bool {
+spec fn is_go_ahead(event: Event?, boat: Profile, reopened_at: Moment) -> Bool {
   match event {
     some(:confirmed(_)) => true
-    some(:called(skipper, report)) =>
-      report.outcome is :yes and skipper.name == boat.name and skipper.boat == boat.boat
+    some(:called(skipper, report)) => report.outcome is :yes
+      and skipper.name == boat.name
+      and skipper.boat == boat.boat
+      and (report.made_at else reopened_at) >= reopened_at
     else => false
   }
 }
@@ -105,14 +117,22 @@ pub fn is_reopened_since_yes(log: Entries, recovery_id: Str, skipper: Profile) -
     if log.row((recovery_id, id))?.event == :reopened { id <= last_reopening.1 }
   }
 
-  not yeses.any(yes => yes.1 > last_reopening.1)
+  not yeses.any(yes => yes.1 > last_reopening.1 and not was_made_before(log, yes, last_reopening))
 }
 
+fn was_made_before(log: Entries, yes: (Text, Text), reopening: (Text, Text)) -> Bool {
+  log.get(yes)?.event is some(:called(_, report))
+    and log.get(reopening) is some(entry)
+    and is_before(report.made_at, entry.at)
+}
+
+// Whether no yes from this skipper, and no confirmation of them, has followed the last reopening.
 pub spec fn has_unanswered_reopening(log: Entries, recovery_id: Str, skipper: Profile) -> Bool {
   any id: Text {
-    log.row((recovery_id, id))?.event == :reopened and every later: Text {
+    log.row((recovery_id, id)) is some(entry) and entry.event == :reopened and every later: Text {
       if later > id {
-        not is_yes_from(log.row((recovery_id, later))?.event, skipper)
+        event = log.row((recovery_id, later))?.event
+        event != :reopened and (not is_yes_from(event, skipper) or is_call_before(event, entry.at))
       }
     }
   }
@@ -124,6 +144,10 @@ spec fn is_yes_from(event: Event?, skipper: Profile) -> Bool {
     some(:called(other, report)) => report.outcome is :yes and is_same(other, skipper)
     else => false
   }
+}
+
+spec fn is_call_before(event: Event?, time: Moment) -> Bool {
+  event is some(:called(_, report)) and (report.made_at else time) < time
 }
 
 spec fn is_same(one: Profile, other: Profile) -> Bool {
