@@ -127,18 +127,19 @@ pub fn ended_by_change(before: State, after: State, now: Moment) -> List<AlertKe
 }
 
 // An alert is a new one if this changes. Its row's id isn't enough, since a row can be renamed.
-data Gist { who: (Text, Text)?, cutoff: Moment? }
+data Gist { who: (Text, Text)?, time: Moment? }
 
 // Those of the standing alerts, by topic.
 fn gists(db: State, recovery_id: Str, now: Moment) -> Map<Text, Gist> {
   sheet = sheets.without_phones(db, recovery_id) else return Map()
   Map.of(alerts.standing(sheet, now), alert => {
     who = alert.about().map(listed => skippers.identity(listed.profile))
-    cutoff: Moment? = match alert {
+    time: Moment? = match alert {
       :cutoff_near(listed) | :yes_waiting(listed) => listed.cutoff(sheet.deadline)
+      :call_back(listed) => listed.last_call?.report.call_back
       else => none
     }
 
-    (alert.topic(), Gist { who, cutoff })
+    (alert.topic(), Gist { who, time })
   })
 }

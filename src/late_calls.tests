@@ -83,6 +83,39 @@ test "the confirmed skipper's notice runs from when their fresh yes is saved" {
   })
 }
 
+test "a call back that's due at once is mailed, even if it replaces one that has been" {
+  play(() => {
+    team = crew()
+    for (saved, made, call_back) in [
+      ("01 11:30", "01 10:00", "01 11:00"),
+      ("01 12:00", "01 10:00", "01 11:00"),
+      ("01 13:30", "01 12:10", "01 13:00"),
+    ] {
+      wait_until(saved)
+      report = Report { outcome: :maybe, call_back: march(call_back), made_at: march(made) }
+      team.pilot_a.send(logging(team.pilot_a, team.selkie.id, team.selkie.sam, report))
+      live_through([saved])
+    }
+
+    expect team.mail() == [
+      "01 11:30 Call Sam back now (final option): leada pilota",
+      "01 13:30 Call Sam back now (final option): leada pilota",
+    ]
+  })
+}
+
+test "a confirmation doesn't settle a call back that's typed in after it" {
+  play(() => {
+    lena = lead()
+    selkie = morag_and_sam(lena)
+    confirm_boat(lena, selkie.id, selkie.sam)
+    wait_until("01 10:00")
+    report = Report { outcome: :yes, call_back: march("01 09:30"), made_at: march("01 08:30") }
+    lena.send(logging(lena, selkie.id, selkie.sam, report))
+    expect open_sheet(lena, selkie).texts(css(".call-back")) == ["Call back now: due 30 min ago"]
+  })
+}
+
 // ## Calls that are typed in out of order
 
 test "a maybe or a yes from before a refusal is logged, and the refusal stands" {

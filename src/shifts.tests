@@ -40,6 +40,8 @@ fn Model.look_at(edit self, sheet: Sheet, now: Moment) {
     cutoff = alert.about()?.cutoff(sheet.deadline) else now
     label: Text = if alert is :cutoff_near(_) | :yes_waiting(_) {
       "{alert.headline()} {cutoff}"
+    } else if alert is :call_back(listed) {
+      "{alert.headline()} {listed.last_call?.report.call_back else now}"
     } else {
       alert.headline()
     }
@@ -79,8 +81,9 @@ fn change_something(team: Crew, edit model: Model, edit rng: random.Rng) {
   match rng.below(12) {
     0..=3 => {
       outcome = [Outcome.yes, Outcome.yes, Outcome.maybe, Outcome.refused][rng.below(4)]
-      call_back: Moment? = if rng.below(2) == 0 { hour + 1h } else { none }
-      admin.send(logging(admin, id, listed.id, Report { outcome, call_back }))
+      made_at: Moment? = if rng.below(3) == 0 { hour - 1h * rng.below(3) } else { none }
+      call_back: Moment? = if rng.below(2) == 0 { (made_at else hour) + 1h } else { none }
+      admin.send(logging(admin, id, listed.id, Report { outcome, call_back, made_at }))
     }
     4 | 5 => set_deadline(admin, id, hour + 1h * (1 + rng.below(7)))
     6 | 7 if sheet.booking is not none => admin.send(releasing(admin, id, rng.below(2) == 0))
