@@ -1,8 +1,8 @@
 // Calls that are typed in some time after they were made.
 import calls { Seen }
-import test_tabs { css, in_row }
+import test_tabs { BrowserTab, css, in_row, open_blank_tab }
 import server/saved_state
-import server/scenarios { move_clock }
+import server/scenarios { kill, move_clock, start }
 import ../share/recovery { Details }
 import ../share/skipper { Report }
 import ./calling { Callee }
@@ -13,8 +13,9 @@ import ./roles { Role }
 import ./skippers
 import ./state { State }
 import ./team {
-  Pair, alongside, closing_as, reopening, logging, confirm_boat, contact, headline, lead, log_call,
-  log_late, march, morag_and_sam, open_sheet, pilot, releasing, skipper_on, wait_until,
+  Pair, alongside, observer, closing_as, reopening, logging, confirm_boat, contact, list_skipper,
+  headline, lead, log_call, log_late, march, morag_and_sam, open_sheet, pilot, releasing,
+  skipper_on, wait_until,
 }
 import ./logbook
 
@@ -49,6 +50,142 @@ test "a time to call back has to be after the call was made" {
   expect refused_field(made_at, call_back: made_at) == "call_back"
   expect refused_field(none, call_back: now + 1ms) == ""
   expect refused_field(none, call_back: now) == "call_back"
+}
+
+const made_field = "Call made at (optional)"
+const call_back_field = "Call back at (optional)"
+
+fn begin_call(tab: BrowserTab, name: Str, outcome: Str, made: Str) {
+  tab.click("Log call to {name}")
+  tab.click(outcome)
+  tab.type(made_field, made)
+}
+
+fn error_beside(tab: BrowserTab, field: Str) -> List<Text> {
+  tab.texts(css("div:has(> label > [name={field}]) > .field-error"))
+}
+
+test "a row gives the call's age, and the log says when it was made and when it was saved" {
+  play(() => {
+    (lena, piet, olga) = (lead(), pilot(), observer())
+    selkie = morag_and_sam(lena)
+    wait_until("01 10:20")
+    lena.send(Server.logbook.hand_over(selkie.id, "Swell is building."))
+    wait_until("01 10:40")
+    tab = open_sheet(piet, selkie)
+    begin_call(tab, "Morag", "Maybe", "2027-03-01T10:00")
+    tab.click("Log the call")
+    for is_restarted in [false, true] {
+      if is_restarted {
+        kill()
+        start([])
+        tab.reload()
+      }
+
+      for screen in [copy tab, open_sheet(olga, selkie)] {
+        expect screen.texts(in_row("Morag", css(".answer"))) == ["Maybe"]
+        expect screen.texts(css(".last-call")) == ["Piet, 40 min ago: Maybe."]
+        expect screen.texts(in_row("Morag", css(".cutoff b"))) == ["Mon 1 Mar, 23:00"]
+        expect screen.texts(css(".log li"))[..2] == [
+          "Piet called Morag of Petrel, who said maybe. The call was made Mon 1 Mar, 10:00. Mon 1 Mar, 10:40",
+          "Lena left a handover note. Swell is building. Mon 1 Mar, 10:20",
+        ]
+      }
+    }
+  })
+}
+
+test "the time is typed in the device's zone, and means now if it's left empty" {
+  set_time_limit(120s)
+  play(() => {
+    lena = lead()
+    selkie = morag_and_sam(lena)
+    wait_until("01 10:40")
+    pilot().open_tab("/", browser: "phone").close()
+    oslo = open_blank_tab(browser: "phone")
+    oslo.set_time_zone("Europe/Oslo")
+    oslo.visit("/recoveries/{selkie.id}")
+    begin_call(oslo, "Morag", "Maybe", "2027-03-01T11:00")
+    oslo.click("Log the call")
+    utc = open_sheet(lena, selkie)
+    for tab in [copy oslo, copy utc] {
+      expect tab.texts(css(".last-call")) == ["Piet, 40 min ago: Maybe."]
+    }
+
+    expect oslo.texts(css(".log .what"))[0].ends_with("made Mon 1 Mar, 11:00.")
+    expect utc.texts(css(".log .what"))[0].ends_with("made Mon 1 Mar, 10:00.")
+
+    // The next call's form doesn't keep that time.
+    oslo.click("Log call to Morag")
+    oslo.click("Maybe")
+    oslo.click("Log the call")
+    utc.reload()
+    expect utc.texts(css(".last-call")) == ["Piet, just now: Maybe."]
+    expect utc.texts(css(".log li"))[0]
+      == "Piet called Morag of Petrel, who said maybe. Mon 1 Mar, 10:40"
+  })
+}
+
+test "a time that's too old or in the future is refused beside its field, and the note stays" {
+  play(() => {
+    (lena, piet) = (lead(), pilot())
+    selkie = morag_and_sam(lena)
+    wait_until("02 09:00")
+    as_it_was = lena.send(Server.logbook.entries(selkie.id))
+    (made, why): (Str, Str) = each(
+      ("2027-03-02T09:10", "That time is in the future."),
+      ("2027-03-01T08:55", "That's more than 24 hours ago."),
+    )
+
+    tab = open_sheet(piet, selkie)
+    begin_call(tab, "Sam", "Maybe", made)
+    tab.type("What they said", "Needs fuel.")
+    tab.click("Log the call")
+    expect error_beside(tab, "made_at") == [why]
+    expect tab.value("What they said") == "Needs fuel." and tab.value(made_field) == made
+    expect lena.send(Server.logbook.entries(selkie.id)) == as_it_was
+
+    tab.type(made_field, "2027-03-01T09:05")
+    tab.click("Log the call")
+    expect tab.texts(css(".last-call")) == ["Piet, 23 h 55 min ago: Maybe. Needs fuel."]
+  })
+}
+
+test "a refusal from before the skipper was listed puts them out of the running" {
+  play(() => {
+    (lena, piet) = (lead(), pilot())
+    selkie = morag_and_sam(lena)
+    wait_until("01 09:30")
+    _ = list_skipper(piet, selkie.id, contact("Ivar", "Havsula", 2, 2))
+    tab = open_sheet(piet, selkie)
+    begin_call(tab, "Ivar", "Refused", "2027-03-01T08:00")
+    tab.click("Log the call")
+    expect tab.texts(css(".skipper h3, .divider")) == ["Morag", "Sam", "Out of the running", "Ivar"]
+    expect tab.texts(css(".last-call")) == ["Piet, 1 h 30 min ago: Refused."]
+  })
+}
+
+test "a call back can be due at once, but not before the call was made" {
+  play(() => {
+    team = crew()
+    wait_until("01 11:30")
+    tab = open_sheet(team.pilot_a, team.selkie)
+    begin_call(tab, "Sam", "Maybe", "")
+    tab.type(call_back_field, "2027-03-01T11:00")
+    tab.click("Log the call")
+    expect error_beside(tab, "call_back") == ["That time has already passed."]
+
+    tab.type(made_field, "2027-03-01T10:00")
+    tab.type(call_back_field, "2027-03-01T09:45")
+    tab.click("Log the call")
+    expect error_beside(tab, "call_back") == ["That has to be after the call was made."]
+
+    tab.type(call_back_field, "2027-03-01T11:00")
+    tab.click("Log the call")
+    expect tab.texts(css(".call-back")) == ["Call back now: due 30 min ago"]
+    live_through(["01 11:30"])
+    expect team.mail() == ["01 11:30 Call Sam back now (final option): leada pilota"]
+  })
 }
 
 test "a yes waits its 30 minutes from when it's saved" {
@@ -159,8 +296,10 @@ test "all isn't well after a yes from before the confirmed skipper went back on 
     log_late(piet, selkie.id, selkie.sam, :yes, "01 09:30")
     tab = open_sheet(lena, selkie)
     expect headline(tab) == "Sam has gone back on their yes."
+    tab.click("Log call to Sam")
+    expect tab.has_text(css(".hint"), "is logged, but doesn't change it.")
     expect tab.texts(css(".log .what"))[0]
-      .ends_with("That was before a later answer, which still stands.")
+      == "Piet called Sam of Kestrel, who said yes. The call was made Mon 1 Mar, 09:30. It didn't replace their later answer."
   })
 }
 

@@ -1,4 +1,4 @@
-// The form that a pilot fills in during a call or just after it.
+// The form that a pilot fills in during a call, or up to a day after it.
 import calls
 import ../../share/answers { Outcome }
 import ../../share/sheet { Sheet }
@@ -48,6 +48,17 @@ pub view CallForm(sheet: Sheet, skipper: Skipper, on.close) {
         }
       </fieldset>
       <div><label>"What they said" <textarea name="note"></textarea></label></div>
+      <div>
+        <label>"Call made at (optional)" <input name="made_at" type="datetime-local"/></label>
+        <small class="hint">
+          "Left empty, it means now. It can be up to 24 hours ago. Times are in {times.zone()}."
+          if skipper.answer is :refused {
+            " A call from before their refusal is logged, but doesn't change it."
+          } else if skipper.answer is :maybe and sheet.is_booked(skipper) {
+            " A yes from before their maybe is logged, but doesn't change it."
+          }
+        </small>
+      </div>
       <Field label="Call back at (optional)" name="call_back" type="datetime-local"/>
       <Buttons submit="Log the call" on.cancel={on.close()}/>
     </form>

@@ -18,7 +18,7 @@ pub fn describe(event: Event) -> Text {
     :removed(skipper) => "took {who(skipper)} off the sheet."
     :called(skipper, report) => describe_call(who(skipper), report)
     :overtaken_call(skipper, report) =>
-      "{describe_call(who(skipper), report)} That was before a later answer, which still stands."
+      "{describe_call(who(skipper), report)} It didn't replace their later answer."
     :confirmed(skipper) => "confirmed {who(skipper)}."
     :released(skipper, _) => "released {who(skipper)}."
     :released_as_refusal(skipper, _) => "released {who(skipper)}, and counted it as a refusal."
@@ -29,7 +29,7 @@ pub fn describe(event: Event) -> Text {
 fn who(skipper: Profile) -> Text { "{skipper.name} of {skipper.boat}" }
 
 fn describe_call(name: Str, report: Report) -> Text {
-  what: Text = match report.outcome {
+  var text: Text = match report.outcome {
     :no_answer => "called {name}, and got no answer."
     :left_message => "called {name}, and left a message."
     :maybe => "called {name}, who said maybe."
@@ -37,7 +37,9 @@ fn describe_call(name: Str, report: Report) -> Text {
     :refused => "called {name}, who refused."
   }
 
-  if report.call_back is some(at) { "{what} Call back {times.day_and_time(at)}." } else { what }
+  if report.made_at is some(at) { text.add(" The call was made {times.day_and_time(at)}.") }
+  if report.call_back is some(at) { text.add(" Call back {times.day_and_time(at)}.") }
+  text
 }
 
 // Shorter hours make a cutoff later, so the log spells out any change to them.

@@ -33,8 +33,10 @@ fn changes_to(skipper: Profile) -> List<Event> {
     events.extend([:released(skipper, words), :released_as_refusal(skipper, words)])
     for outcome in Outcome.all {
       for call_back in [none, some(noon), some(noon + 1m)] {
-        report = Report { outcome, note: words, call_back }
-        events.extend([:called(skipper, report), :overtaken_call(skipper, report)])
+        for made_at in [none, some(noon - 1m), some(noon - 24h - 1m)] {
+          report = Report { outcome, note: words, call_back, made_at }
+          events.extend([:called(skipper, report), :overtaken_call(skipper, report)])
+        }
       }
     }
   }

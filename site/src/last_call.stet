@@ -5,9 +5,11 @@ import ./clock
 import ./times
 
 pub view LastCall(sheet: Sheet, skipper: Skipper, call: Call) {
+  live made_at = call.report.made_at else call.at
+
   <div class="calls">
     <p class="last-call typed">
-      <span class="muted">"{call.caller}, {times.ago(call.at, clock.now)}: "</span>
+      <span class="muted">"{call.caller}, {times.ago(@made_at, clock.now)}: "</span>
       "{call.report.outcome.label}. {call.report.note}"
     </p>
     match sheet.call_back(skipper, clock.now) {
