@@ -43,6 +43,22 @@ export mutation log(
     db.listings.row((recovery_id, id))?.last_call?.report == report
   }
 
+  claim if succeeds and is_overtaken { identical(db, State { ..old db, log: db.log }) }
+
+  // Whatever time is typed, the log has the call, with who saved it and when.
+  claim if succeeds {
+    any entry_id: Text {
+      db.log.row((recovery_id, entry_id)) is some(entry)
+        and (old db).log.row((recovery_id, entry_id)) is none
+        and entry.at == tx.now
+        and entry.author_id == tx.user_id
+        and match entry.event {
+          :called(_, logged) | :overtaken_call(_, logged) => logged == report
+          else => false
+        }
+    }
+  }
+
   recovery = access.recovery_to_change(db, tx, recovery_id, :work_sheet)
   saved = access.listing(db, recovery_id, id)
   Profile { name, boat, .. } = saved.profile

@@ -13,6 +13,18 @@ pub fn is_overtaken(
   is_booked: Bool,
   report: Report,
 ) -> Bool {
+  // No refusal is ever set aside, and nor is a call that's logged as it's made.
+  claim if result {
+    report.made_at is not none and report.outcome is :maybe | :yes
+  }
+
+  // Nor is any call, unless the skipper has backed out since it was made.
+  claim if result and report.made_at is some(time) {
+    any id: Text {
+      backs_out_after(log.row((recovery_id, id)), row.profile, :maybe_or_refusal, time)
+    }
+  }
+
   made_at = report.made_at else return false
   if is_booked and row.answer is :maybe | :refused and report.outcome is :yes {
     return has_backed_out_since(log, recovery_id, row.profile, :maybe_or_refusal, made_at)
@@ -45,9 +57,34 @@ pub fn has_backed_out_since(
   }
 
   for row in log.all().under(recovery_id).reversed() {
+    invariant every id: Text {
+      _rest.rows_left().get((recovery_id, id)) is not none
+        or (not backs_out_after(log.row((recovery_id, id)), skipper, retreat, time)
+          and not comes_back(log.row((recovery_id, id))?.event, skipper, retreat))
+    }
+
+    prove log.row((recovery_id, row.key().1)) == row.value()
+    prove every id: Text {
+      if id > row.key().1 {
+        not backs_out_after(log.row((recovery_id, id)), skipper, retreat, time)
+          and not comes_back(log.row((recovery_id, id))?.event, skipper, retreat)
+      }
+    }
+
     word = word_in(row.value(), skipper) else continue
-    if not retreat.includes(word.said) { return false }
-    if word.at > time { return true }
+    if not retreat.includes(word.said) {
+      prove comes_back(log.row((recovery_id, row.key().1))?.event, skipper, retreat)
+      prove every id: Text {
+        not is_standing_retreat(log, recovery_id, id, skipper, retreat, time)
+      }
+
+      return false
+    }
+
+    if word.at > time {
+      prove is_standing_retreat(log, recovery_id, row.key().1, skipper, retreat, time)
+      return true
+    }
   }
 
   false

@@ -117,6 +117,18 @@ pub fn doubt_is_as_logged(user: User, db: State, id: Text) -> Sheet {
   one(user, db, id)
 }
 
+// A row's call is sent with the times that it was saved with.
+pub fn calls_are_as_saved(user: User, db: State, id: Text) -> Sheet {
+  claim if succeeds {
+    every shown in result.skippers {
+      saved = db.listings.row((id, shown.id))?.last_call
+      shown.last_call?.at == saved?.at and shown.last_call?.report == saved?.report
+    }
+  }
+
+  one(user, db, id)
+}
+
 // Whether a sheet has all that its cutoffs, its order and its outlook are worked out from.
 spec fn is_as_saved(sheet: Sheet, db: State) -> Bool {
   db.recoveries.row(sheet.id) is some(saved)
