@@ -1,5 +1,7 @@
 // Calls that are typed in some time after they were made.
 import calls { Seen }
+import sim
+import tasks
 import test_tabs { BrowserTab, css, in_row, open_blank_tab }
 import server/saved_state
 import server/scenarios { kill, move_clock, start }
@@ -339,5 +341,25 @@ test "a yes from before a reopening is in doubt, though it's typed in afterward"
     tab.reload()
     expect headline(tab) == if is_booked { "Kestrel is confirmed." } else { "Sam has said yes." }
     if is_booked { expect alongside(tab).contains("Mon 1 Mar, 22:00") }
+  })
+}
+
+test "if a refusal and an older yes are sent at once, both are logged and the refusal stands" (
+  _order: sim.Seed,
+) {
+  play(() => {
+    simulate(only: [], () => {
+      (lena, piet) = (lead(), pilot())
+      Pair { id, morag, .. } = morag_and_sam(lena)
+      attempts = [
+        logging(piet, id, morag, Report { outcome: :yes, made_at: march("01 08:00") }),
+        logging(lena, id, morag, Report { outcome: :refused, made_at: march("01 08:30") }),
+      ]
+
+      statuses = tasks.map_index(2, i => [copy piet, copy lena][i].post_call(attempts[i]).status())
+      expect statuses == [200, 200]
+      expect skipper_on(lena, id, morag).answer is :refused
+      expect lena.send(Server.logbook.entries(id)).size == 5
+    })
   })
 }
