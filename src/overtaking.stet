@@ -18,10 +18,13 @@ pub fn is_overtaken(
     report.made_at is not none and report.outcome is :maybe | :yes
   }
 
-  // Nor is any call, unless the skipper has backed out since it was made.
+  // Nor is any other, unless it would undo something that the skipper has said since.
   claim if result and report.made_at is some(time) {
     any id: Text {
-      backs_out_after(log.row((recovery_id, id)), row.profile, :maybe_or_refusal, time)
+      is_standing_retreat(log, recovery_id, id, row.profile, :refusal, time)
+        or (is_booked
+          and report.outcome is :yes
+          and is_standing_retreat(log, recovery_id, id, row.profile, :maybe_or_refusal, time))
     }
   }
 
