@@ -3,10 +3,12 @@
 import calls { Seen }
 import server/backend
 import server/saved_state { Tx }
-import ../share/answers { Answer }
+import ../share/answers { Answer, Outcome }
+import ../share/events { Event }
 import ../share/outlook
 import ../share/recovery { Details }
 import ../share/sheet { Sheet }
+import ../share/skipper { Report }
 import ./boats { Offer, Release }
 import ./calling { Callee }
 import ./closing
@@ -21,36 +23,47 @@ type Step = call(said: Outcome, late_by: Duration) | reopen | confirm | release 
 // An hour passes before each step, so these fall just before the last one, or the one before it.
 fn steps() -> List<Step> {
   var all: List<Step> = [:reopen, :confirm, :release, :rule_out]
-  for said in [Outcome.yes, :maybe, :refused] {
+  for said in [Outcome.yes, :maybe, :refused, :no_answer] {
     for late_by in [0s, 1h + 1m, 2h + 2m] { all.push(:call(said, late_by)) }
   }
 
   all
 }
 
+// This is written from NOTES.md. It remembers everything, and each call by when it was made.
 data Model {
   answer: Answer = :not_called,
   is_booked: Bool = false,
-  refusals: List<Moment> = [],  // When each was made, of those that stand.
-  doubts: List<Moment> = [],    // The same, with the maybes.
-  unanswered_reopening: Moment? = none,
-  everything_said: List<(Moment, Outcome)> = [],
+  calls: List<Moment> = [],
+  answers: List<(Moment, Outcome)> = [],  // These include a release that counts as a refusal.
+  confirmations: List<Moment> = [],
+  shown_call: Moment? = none,
+  last_yes: Moment? = none,
   reopened_at: Moment? = none,
 }
 
-fn Model.hear(edit self, said: Outcome, at: Moment) {
-  @everything_said.push((at, said))
-  if said is not :refused and @refusals.any(it => it > at) { return }
-  if said is :yes and @is_booked and @doubts.any(it => it > at) { return }
+// Returns whether the call counts.
+fn Model.hear(edit self, said: Outcome, at: Moment) -> Bool {
+  is_answer = said is :maybe | :yes | :refused
+  later_word = if is_answer { @answers.any(it => it.0 > at) } else { @calls.any(it => it > at) }
+  outlasts_confirmation = said is :refused or (is_answer and @answer is :refused)
+  @calls.push(at)
+  if is_answer { @answers.push((at, said)) }
+  if later_word or (@confirmations.any(it => it > at) and not outlasts_confirmation) {
+    return false
+  }
+
   @answer = @answer.after(said)
-  if said is :refused { @refusals.push(at) } else { @refusals.clear() }
-  if said is :yes { @doubts.clear() } else { @doubts.push(at) }
-  if said is :yes and at >= (@unanswered_reopening else at) { @unanswered_reopening = none }
+  @shown_call = max(at, @shown_call else at)
+  if said is :yes { @last_yes = max(at, @last_yes else at) }
+  true
 }
 
 fn lead_at(now: Moment) -> Tx { saved_state.fake_tx("lena", now, Role.lead.rank()) }
 
 fn sheet_in(db: State, id: Str) -> Sheet { sheets.one(backend.fake_user("olga"), db, id) }
+
+fn last_event(db: State) -> Event? { db.log.all().values().last()?.event }
 
 // Returns false if the step isn't offered on this sheet.
 fn take_step(edit db: State, edit tx: Tx, edit model: Model, sheet: Sheet, step: Step) -> Bool {
@@ -59,20 +72,26 @@ fn take_step(edit db: State, edit tx: Tx, edit model: Model, sheet: Sheet, step:
     :call(outcome, late_by) => {
       made_at: Moment? = if late_by == 0s { none } else { tx.now - late_by }
       seen = Seen.of(Callee { name: "Sam", boat: "Kestrel" })
-      calling.log(edit db, edit tx, id, sam.id, seen, Report { outcome, made_at })
-      model.hear(outcome, tx.now - late_by)
+      report = Report { outcome, made_at, call_back: march("01 20:00") }
+      calling.log(edit db, edit tx, id, sam.id, seen, report)
+      if model.hear(outcome, tx.now - late_by) {
+        expect last_event(db) == :called(sam.profile, report)
+      } else {
+        expect last_event(db) == :overtaken_call(sam.profile, report) and sheet_in(db, id) == sheet
+      }
     }
     :reopen => {
       closing.close(edit db, edit tx, id, Seen.of(sheet.open_since), :called_off)
       closing.reopen(edit db, edit tx, id, Seen.of(sheet_in(db, id).ending else panic("it's open")))
-      model.unanswered_reopening = tx.now
       model.reopened_at = tx.now
     }
     :confirm => {
       if model.is_booked or model.answer is :refused { return false }
       offer = Offer { deadline: sheet.deadline, profile: sam.profile }
       boats.confirm(edit db, edit tx, id, sam.id, Seen.of(offer), Seen.of(sam.answer))
-      model.hear(:yes, tx.now)
+      model.answer = :yes
+      model.last_yes = tx.now
+      model.confirmations.push(tx.now)
       model.is_booked = true
     }
     :release | :rule_out => {
@@ -87,8 +106,11 @@ fn take_step(edit db: State, edit tx: Tx, edit model: Model, sheet: Sheet, step:
         booking.standing.answer_revision,
         why,
       )
-      if step is :rule_out { model.hear(:refused, tx.now) }
       model.is_booked = false
+      if step is :rule_out {
+        model.answer = :refused
+        model.answers.push((tx.now, :refused))
+      }
     }
   }
 
@@ -98,13 +120,24 @@ fn take_step(edit db: State, edit tx: Tx, edit model: Model, sheet: Sheet, step:
 fn try_orders(db: State, id: Str, now: Moment, model: Model, taken: List<Step>) {
   sheet = sheet_in(db, id)
   (sam, is_all_well) = (sheet.skippers[0], outlook.of(sheet, now) is :covered(_))
-  is_willing = model.answer is :yes and model.unanswered_reopening is none
+  is_willing =
+    model.answer is :yes and model.last_yes is some(yes) and yes >= (model.reopened_at else yes)
   expect (taken, sam.answer, sam.is_willing()) == (taken, model.answer, is_willing)
   expect (taken, is_all_well) == (taken, model.is_booked and is_willing)
 
-  // Whatever the model says, what Sam really said last is never hidden where that would mislead.
-  if model.everything_said.max_by(it => it.0) is some((at, said)) {
-    if said is :refused { expect (taken, sam.answer) == (taken, Answer.refused) }
+  expect (taken, sam.last_call.map(it => it.report.made_at else it.at)) == (taken, model.shown_call)
+  is_promised = model.shown_call is some(made) and model.confirmations.all(it => it < made)
+  expect (taken, sheet.call_back(sam, now) is not none)
+    == (taken, is_promised and (model.is_booked or model.answer is not :refused))
+
+  // Whatever the model says, what Sam really said last is his answer, and all is only well on a
+  // yes.
+  everything_said = model.answers + model.confirmations.map(at => (at, Outcome.yes))
+  if everything_said.max_by(it => it.0) is some((at, said)) {
+    if not model.confirmations.has(at) {
+      expect (taken, sam.answer) == (taken, Answer.not_called.after(said))
+    }
+
     if is_all_well {
       expect (taken, said is :yes and at >= (model.reopened_at else at)) == (taken, true)
     }
@@ -118,14 +151,14 @@ fn try_orders(db: State, id: Str, now: Moment, model: Model, taken: List<Step>) 
   }
 }
 
-test "in whatever order calls are typed in, no refusal is lost and all is never wrongly well" {
+test "in whatever order calls are typed in, a row goes by the one that was made last" {
   set_time_limit(120s)
   var db = State {}, tx = lead_at(march("01 09:00")), model = Model {}
   opening = Opening { details: Details { glider: "Selkie" }, deadline: march("02 21:00") }
   id = recoveries.open(edit db, edit tx, opening)
   _ = skippers.add(edit db, edit tx, id, contact("Sam", "Kestrel", 1, 8))
 
-  first = steps()[each(0..13)]
+  first = steps()[each(0..16)]
   var next = lead_at(tx.now + 1h)
   if take_step(edit db, edit next, edit model, sheet_in(db, id), first) {
     try_orders(db, id, next.now, model, [first])

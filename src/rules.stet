@@ -6,10 +6,9 @@ import ../share/events { Event }
 import ../share/skipper { Profile }
 import ./log_rules { logs }
 import ./names
-import ./overtaking { has_backed_out_since }
 import ./roles { Role }
 import ./standing
-import ./state { Booking, Call, Listing, State }
+import ./state { Booking, Call, Entry, Listing, State }
 
 // ## Who may change what
 
@@ -222,21 +221,44 @@ pub fn refusals_stand(before: State, after: State, tx: Tx) -> Bool {
   })
 }
 
-// A call that's logged later may have been made earlier. `has_backed_out_since` has its own claim.
+// A call that's logged later may have been made earlier. By `answers_have_a_cause`, a call only
+// changes an answer if it's logged as `:called`.
 pub fn older_calls_hide_nothing(before: State, after: State) -> Bool {
-  after.listings.all_changes(before.listings, (key, earlier, later) => {
-    (some(was), some(listing)) = (earlier, later) else return true
-    if listing.answer == was.answer or listing.last_call == was.last_call { return true }
-    made_at = listing.last_call?.report.made_at else return true
-    is_booked = before.recoveries.get(key.0)?.booking?.skipper_id == key.1
-    hides_refusal = was.answer is :refused
-      and has_backed_out_since(before.log, key.0, was.profile, :refusal, made_at)
-    hides_doubt = is_booked
-      and was.answer is :maybe | :refused
-      and listing.answer is :yes
-      and has_backed_out_since(before.log, key.0, was.profile, :maybe_or_refusal, made_at)
-    not hides_refusal and not hides_doubt
+  after.log.all_changes(before.log, (key, _, added) => {
+    some(:called(skipper, report)) = added?.event else return true
+    made_at = report.made_at else return true
+    report.outcome is :no_answer | :left_message
+      or not has_answered_since(before, key.0, who_is(skipper), made_at)
   })
+    and after.listings.all_changes(before.listings, (_, earlier, later) => {
+      (some(was), some(call)) = (earlier?.last_call, later?.last_call) else return true
+      made_at = call.report.made_at else return true
+      made_at >= (was.report.made_at else was.at)
+    })
+}
+
+fn has_answered_since(db: State, recovery_id: Str, who: Who, time: Moment) -> Bool {
+  claim result == any id: Text {
+    db.log.row((recovery_id, id)) is some(entry) and is_answer_since(entry, who, time)
+  }
+
+  for row in db.log.all().under(recovery_id) {
+    prove db.log.row((recovery_id, row.key().1)) == row.value()
+    if is_answer_since(row.value(), who, time) { return true }
+  }
+
+  false
+}
+
+fn is_answer_since(entry: Entry, who: Who, time: Moment) -> Bool {
+  match entry.event {
+    :called(skipper, report) | :overtaken_call(skipper, report) =>
+      report.outcome is :maybe | :yes | :refused
+        and (report.made_at else entry.at) > time
+        and is_named(skipper, who)
+    :released_as_refusal(skipper, _) => entry.at > time and is_named(skipper, who)
+    else => false
+  }
 }
 
 // ## One row for each skipper

@@ -197,7 +197,7 @@ pub State is saved_state.Stored {
     proved require kept_refusal
 
     kept_order = tx.keeps_rule(
-      "an older call doesn't undo a refusal, or the confirmed skipper's maybe",
+      "an older call replaces no answer and no call",
       rules.older_calls_hide_nothing(before, after),
     )
     proved require kept_order
