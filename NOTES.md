@@ -1,8 +1,7 @@
 # Notes
 
 ## Open questions
-- **When calls are typed in out of order, should the row always go by the one that was made last?** Today it goes by the one that was logged last, except where that would break rule 6 or 8. So a yes made at 10:00 and typed in at 11:00 doesn't lift a refusal from 10:30, or clear the confirmed skipper's maybe from 10:30. It's only put in the log. But it does replace the 10:30 maybe of a skipper who isn't confirmed, with its time to call back, and an older maybe or refusal replaces a newer yes. The row gives that call's true age.
-- **Is a call back that's replaced by another, which is due at once, a new alert?** Today it is if its time differs, so each promise is mailed, as it would have been if the call had been logged straight away.
+- **Should a confirmation overtake a yes that follows a maybe which lifted a refusal?** Say that a refusal from 10:00, a maybe from 10:10 and a yes from 10:20 are typed in, in that order, after a confirmation at 10:30. Today the yes is overtaken, since no refusal is left for it to lift. So the sheet says that they've gone back on their yes, until a new one is logged.
 
 ## Rules that must always hold
 ### Who may see and do what
@@ -39,6 +38,7 @@
 ### When a call was made
 19. Whatever time is typed, the log shows who saved the call, and when, by the server's clock.
 20. No call is shown as made after it was saved, or more than 24 hours before.
+21. An answer given in a call is never replaced by one from a call that was made earlier.
 
 ## Settled by the owner
 - **A confirmed boat can be replaced.** "Only one boat" means one at a time. A lead can release the confirmed one, with a reason, and then confirm another whose cutoff hasn't passed.
@@ -62,6 +62,11 @@
 - **A row gives its call's age from that time.** The log keeps the entry in the order it was saved, and also says when the call was made.
 - **A time to call back has to be after the call was made,** so it can be due at once.
 - **Notice, and the 30 minutes of a waiting yes, count from when the call is saved.**
+- **A row goes by the call that was made last.** A maybe, a yes or a refusal is overtaken by any of those that was made later, including a release that counts as a refusal. An unanswered call is overtaken by any later call.
+- **A confirmation overtakes every call to that skipper that was made before it,** except a refusal or an answer that lifts one.
+- **An answer that's older only than an unanswered call counts,** but the row keeps the newer call and its call back.
+- **An overtaken call is logged as such,** and changes nothing else.
+- **A call back that's replaced by another, which is due at once, is a new alert** if its time differs.
 
 ### Duty and alerts
 - **Duty is for all recoveries,** and nobody is on at first. The first screen and each open sheet show who's on. Anyone who's disabled or made an observer goes off duty.
@@ -87,11 +92,11 @@
 - A skipper and boat are on a sheet once, whatever the capitals, the number of spaces between words, or the kind of apostrophe, quote or dash. They can be on several sheets.
 - If an earlier build renamed a row after its skipper refused, the refusal also stays with the name and boat that it was logged under. Listed again on that sheet, they start out as refused, and no row can be renamed to them.
 - A skipper's answer is the last maybe, yes or refusal that was logged, unless that call was overtaken. A call can be logged after the cutoff.
-- A call is overtaken if it's a maybe or a yes that was made before a refusal that still stands, or a yes from the confirmed skipper that was made before they went back on it. It's saved in the log, which says so, and their row stays as it was. A release that counts as a refusal is one from the moment that it's saved.
-- A yes that was made before a reopening is an earlier yes, whenever it's typed in. It becomes the skipper's answer, and the sheet says to ask again.
+- A call that's overtaken was still made, so it overtakes older ones. A call with no time typed is never overtaken. A release that counts as a refusal is one from the moment that it's saved.
+- A yes that was made before a reopening is an earlier yes, whenever it's typed in. Unless it's overtaken, it becomes the skipper's answer, and the sheet says to ask again.
 - A typed time means the start of that minute, so it's before anything that was saved during it. Of two calls that were made at the same moment, the one that's logged last is the later.
 - A call is stopped if its row's name or boat has changed since the form was opened. What was typed stays, and the pilot can send it again.
-- Each call replaces the last one's time to call back. That time is flagged if it's after the cutoff. A confirmation settles a call back that was saved before it, and not one that's typed in afterward.
+- A row has only the time to call back of the call that it shows. That time is flagged if it's after the cutoff. A confirmation settles a call back that was saved before it, and not one that's typed in afterward.
 - A confirmation is stopped if the deadline, or that skipper's details or answer, have been changed by someone else while the lead had the sheet open, unless the only difference is that they've said yes. The lead can then look again, and confirm. If such a yes is taken back before the page hears of it, they can be stopped twice.
 - An answer that has changed and changed back stops a release too. So do the fresh yes after a reopening, and an answer that the same lead logged in another tab.
 - Releasing a boat counts as its skipper's refusal, unless the lead unticks that.

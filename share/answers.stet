@@ -8,6 +8,8 @@ pub table Outcome | label: Str {
   refused         | "Refused"
 }
 
+pub fn Outcome.is_answer(self) -> Bool { self is :maybe | :yes | :refused }
+
 pub table Answer | label: Str {
   not_called     | "Not called"
   not_reached    | "Not reached"

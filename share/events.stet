@@ -18,5 +18,5 @@ pub type Event =
   | released_as_refusal(skipper: Profile, reason: Reason)
   | closed(fate: Fate, note: Remark)
   | reopened
-  // A call that was made before its skipper backed out, and so leaves their row as it was.
+  // A call that was typed in too late to count, and so leaves its skipper's row as it was.
   | overtaken_call(skipper: Profile, report: Report)

@@ -31,16 +31,18 @@ export mutation log(
       and listing.profile.boat == seen.value.boat
       and 0 <= tx.now.micros() - (report.made_at else tx.now).micros() <= 86_400_000_000
       and not (report.call_back is some(time) and time <= (report.made_at else tx.now)))
-  spec is_overtaken = (old db).listings.row((recovery_id, id)) is some(row)
-    and overtaking.is_overtaken(
-      (old db).log,
-      recovery_id,
-      row,
-      (old db).recoveries.row(recovery_id)?.booking?.skipper_id == id,
-      report,
-    )
-  claim if succeeds and not is_overtaken {
-    db.listings.row((recovery_id, id))?.last_call?.report == report
+  spec was = (old db).listings.row((recovery_id, id))
+  spec is_overtaken = was is some(row) and overtaking.is_overtaken((old db).log, recovery_id, row, report)
+
+  // A call that counts gives the row its answer, and the row shows whichever call was made last.
+  claim if succeeds and not is_overtaken and was is some(earlier) {
+    db.listings.row((recovery_id, id)) is some(later)
+      and later.answer == earlier.answer.after(report.outcome)
+      and if earlier.last_call is some(shown) and report.made_at is some(typed) and typed < (shown.report.made_at else shown.at) {
+        later.last_call == shown
+      } else {
+        later.last_call?.report == report
+      }
   }
 
   claim if succeeds and is_overtaken { identical(db, State { ..old db, log: db.log }) }
@@ -59,7 +61,7 @@ export mutation log(
     }
   }
 
-  recovery = access.recovery_to_change(db, tx, recovery_id, :work_sheet)
+  _ = access.recovery_to_change(db, tx, recovery_id, :work_sheet)
   saved = access.listing(db, recovery_id, id)
   Profile { name, boat, .. } = saved.profile
   seen.check_unchanged(
@@ -68,12 +70,11 @@ export mutation log(
   )
 
   check_times(report, tx.now)
-  is_booked = recovery.booking?.skipper_id == id
-  if overtaking.is_overtaken(db.log, recovery_id, saved, is_booked, report) {
+  if overtaking.is_overtaken(db.log, recovery_id, saved, report) {
     return logbook.record(edit db, edit tx, recovery_id, :overtaken_call(saved.profile, report))
   }
 
-  last_call = Call { at: tx.now, caller_id: tx.user_id, report }
+  last_call = later_of(saved.last_call, Call { at: tx.now, caller_id: tx.user_id, report })
   answer = saved.answer.after(report.outcome)
   is_new_yes = answer is :yes and saved.answer is not :yes
   said_yes_at: Moment? = if is_new_yes { tx.now } else { saved.said_yes_at }
@@ -82,6 +83,12 @@ export mutation log(
   // So the entry below is of a row on this sheet.
   prove db.listings.all().under(recovery_id).keys().has((recovery_id, id))
   logbook.record(edit db, edit tx, recovery_id, :called(saved.profile, report))
+}
+
+// An answer isn't overtaken by a newer call that went unanswered, but that's the one to show.
+fn later_of(last_call: Call?, new_call: Call) -> Call {
+  (some(last), some(made_at)) = (last_call, new_call.report.made_at) else return new_call
+  if made_at < (last.report.made_at else last.at) { last } else { new_call }
 }
 
 fn check_times(report: Report, now: Moment) {

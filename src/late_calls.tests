@@ -243,13 +243,13 @@ test "a call back that's due at once is mailed, even if it replaces one that has
   })
 }
 
-test "a confirmation doesn't settle a call back that's typed in after it" {
+test "a confirmation doesn't settle the call back of a call that was made after it" {
   play(() => {
     lena = lead()
     selkie = morag_and_sam(lena)
     confirm_boat(lena, selkie.id, selkie.sam)
     wait_until("01 10:00")
-    report = Report { outcome: :yes, call_back: march("01 09:30"), made_at: march("01 08:30") }
+    report = Report { outcome: :yes, call_back: march("01 09:30"), made_at: march("01 09:15") }
     lena.send(logging(lena, selkie.id, selkie.sam, report))
     expect open_sheet(lena, selkie).texts(css(".call-back")) == ["Call back now: due 30 min ago"]
   })
@@ -301,7 +301,7 @@ test "all isn't well after a yes from before the confirmed skipper went back on 
     tab.click("Log call to Sam")
     expect tab.has_text(css(".hint"), "is logged, but doesn't change it.")
     expect tab.texts(css(".log .what"))[0]
-      == "Piet called Sam of Kestrel, who said yes. The call was made Mon 1 Mar, 09:30. It didn't replace their later answer."
+      == "Piet called Sam of Kestrel, who said yes. The call was made Mon 1 Mar, 09:30. It was overtaken, so it changed nothing."
   })
 }
 

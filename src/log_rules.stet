@@ -5,7 +5,7 @@ import ../share/events { Event }
 import ../share/recovery { Ending }
 import ./overtaking
 import ./rules
-import ./state { Call, Listing, Recovery, State }
+import ./state { Listing, Recovery, State }
 
 pub fn log_is_honest(before: State, after: State, tx: Tx) -> Bool {
   after.log.all_changes(before.log, (_, earlier, added) => {
@@ -159,14 +159,14 @@ fn has_happened(before: State, after: State, id: Str, event: Event, tx: Tx) -> B
       has_row(before, id, (key, row) => { row.profile == skipper and not after.listings.has(key) })
     :called(skipper, report) => has_row(after, id, (key, row) => {
       row.profile == skipper
-        and row.last_call == Call { at: tx.now, caller_id: tx.user_id, report }
         and before.listings.get(key) is some(earlier)
+        and rules.shows_latest_call(earlier, row, report, tx)
         and rules.leads_to(earlier.answer, report.outcome, row.answer)
     })
     :overtaken_call(skipper, report) => has_row(before, id, (key, row) => {
       row.profile == skipper
         and after.listings.get(key) == row
-        and overtaking.is_overtaken(before.log, id, row, was.booking?.skipper_id == key.1, report)
+        and overtaking.is_overtaken(before.log, id, row, report)
     })
   }
 }

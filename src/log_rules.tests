@@ -4,7 +4,7 @@ import ../share/cutoffs { Needs }
 import ../share/recovery { Details }
 import ../share/skipper { Profile, Report }
 import ./state {
-  Entry, answering, booking_of, broken_if_logged_as, entry_by, needing, noon, selkie,
+  Call, Entry, answering, booking_of, broken_if_logged_as, entry_by, needing, noon, selkie,
 }
 
 // One change of each kind to the sample in state.tests.

@@ -7,8 +7,8 @@ import ./logbook
 import ./main { play }
 import ./sheets
 import ./team {
-  Pair, alongside, closing_as, confirm_boat, headline, log_call, log_late, logging, march,
-  open_sheet, releasing, reopening, wait_until,
+  Pair, alongside, closing_as, confirm_boat, edit_skipper, headline, log_call, log_late, logging,
+  march, open_sheet, releasing, reopening, wait_until,
 }
 
 with scenarios, test_tabs
@@ -111,6 +111,16 @@ test "an answer that's older only than an unanswered call counts, and the row ke
       == "PilotA called Sam of Kestrel, who said maybe. The call was made Mon 1 Mar, 10:00."
     live_through(["01 12:00"])
     expect team.mail() == ["01 12:00 Call Sam back now (final option): leada pilota"]
+  })
+}
+
+test "an old unanswered call is overtaken by the row's call, though the row has been renamed" {
+  play(() => {
+    team = crew()
+    Pair { id, sam, .. } = team.selkie
+    log_at("01 10:30", team, sam, Report { outcome: :no_answer, call_back: march("01 12:00") })
+    edit_skipper(team.pilot_a, id, sam, typed => { typed.profile.name = "Samuel" })
+    log_overtaken("01 11:00", team, sam, Report { outcome: :no_answer, made_at: march("01 10:00") })
   })
 }
 

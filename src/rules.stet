@@ -3,7 +3,7 @@
 import server/saved_state { Tx }
 import ../share/answers { Answer, Outcome }
 import ../share/events { Event }
-import ../share/skipper { Profile }
+import ../share/skipper { Profile, Report }
 import ./log_rules { logs }
 import ./names
 import ./roles { Role }
@@ -174,7 +174,7 @@ pub fn answers_have_a_cause(before: State, after: State, tx: Tx) -> Bool {
     is_booked = after.recoveries.get(key.0)?.booking?.skipper_id == key.1
     logs(before, after, key.0, event => match event {
       :called(skipper, report) => skipper == was.profile
-        and listing.last_call == Call { at: tx.now, caller_id: tx.user_id, report }
+        and shows_latest_call(was, listing, report, tx)
         and leads_to(was.answer, report.outcome, listing.answer)
       :confirmed(skipper) =>
         skipper == was.profile and is_booked and not was_booked and listing.answer is :yes
@@ -183,6 +183,16 @@ pub fn answers_have_a_cause(before: State, after: State, tx: Tx) -> Bool {
       else => false
     })
   })
+}
+
+// Whether the row shows this call, or else keeps an unanswered one that was made after this answer.
+pub fn shows_latest_call(was: Listing, listing: Listing, report: Report, tx: Tx) -> Bool {
+  if listing.last_call == Call { at: tx.now, caller_id: tx.user_id, report } { return true }
+  (some(kept), some(made_at)) = (was.last_call, report.made_at) else return false
+  listing.last_call == kept
+    and kept.report.outcome is :no_answer | :left_message
+    and report.outcome is :maybe | :yes | :refused
+    and made_at < (kept.report.made_at else kept.at)
 }
 
 // Whether a call with this outcome leaves a skipper with this answer.
@@ -213,11 +223,12 @@ pub fn refusals_stand(before: State, after: State, tx: Tx) -> Bool {
     was = earlier else return true
     if was.answer is not :refused { return true }
     listing = later else return false
-    listing.answer is :refused
-      or (listing.last_call is some(call)
-        and call.at == tx.now
-        and call.report.outcome is :maybe | :yes
-        and logs(before, after, key.0, event => event == :called(was.profile, call.report)))
+    listing.answer is :refused or logs(before, after, key.0, event => {
+      event is :called(skipper, report)
+        and skipper == was.profile
+        and report.outcome is :maybe | :yes
+        and shows_latest_call(was, listing, report, tx)
+    })
   })
 }
 
@@ -243,6 +254,11 @@ fn has_answered_since(db: State, recovery_id: Str, who: Who, time: Moment) -> Bo
   }
 
   for row in db.log.all().under(recovery_id) {
+    invariant every id: Text {
+      _rest.rows_left().get((recovery_id, id)) is not none
+        or not (db.log.row((recovery_id, id)) is some(entry) and is_answer_since(entry, who, time))
+    }
+
     prove db.log.row((recovery_id, row.key().1)) == row.value()
     if is_answer_since(row.value(), who, time) { return true }
   }

@@ -345,44 +345,48 @@ test "a call was made in the 24 hours before it's saved" {
   }
 }
 
-test "an older call doesn't undo a refusal, or the confirmed skipper's maybe" {
-  (id, was, outcome, answer, is_kept): (Text, Outcome, Outcome, Answer, Bool) = each(
-    ("ivar", :refused, :maybe, :maybe, true),
-    ("ivar", :refused, :yes, :yes, true),
-    ("ivar", :maybe, :yes, :yes, false),
-    ("morag", :refused, :maybe, :maybe, true),
-    ("morag", :maybe, :yes, :yes, true),
-    ("morag", :maybe, :refused, :refused, false),
-  )
+// Returns the sample with a call to this skipper that was logged an hour ago. Morag is the
+// confirmed one, since before that.
+fn called_an_hour_ago(id: Str, outcome: Outcome) -> (State, Listing) {
+  var saved = sample()
+  _ = saved.log.update(("booked", "1"), entry => { entry.at = noon - 2h })
+  profile = if id == "morag" { needing(1, 1).profile } else { named("Ivar").profile }
+  last_call = Call { at: noon - 1h, caller_id: "bo", report: Report { outcome } }
+  row = Listing { profile, answer: Answer.not_called.after(outcome), last_call }
+  saved.listings.put(("booked", id), row)
+  event = Event.called(profile, last_call.report)
+  saved.log.insert(("booked", "1.1"), Entry { ..entry_by("bo", at: noon - 1h), event })
+  (saved, row)
+}
 
-  // Morag is the confirmed one. Either of them gave their answer an hour ago.
-  var before = sample()
-  row = answering(Answer.not_called.after(was))
-  before.listings.put(("booked", id), row)
-  event = Event.called(row.profile, Report { outcome: was })
-  before.log.insert(("booked", "1.1"), Entry { ..entry_by("bo", at: noon - 1h), event })
-
-  is_older = each(false, true)
+test "an older call replaces no answer and no call" {
+  (id, was, outcome, is_older) =
+    (each("ivar", "morag"), each(Outcome.all), each(Outcome.all), each(false, true))
+  (before, row) = called_an_hour_ago(id, was)
   report = Report { outcome, made_at: if is_older { noon - 1h - 1ms } else { noon - 1h } }
-  as_answer = broken_from(before, :pilot, db => {
-    last_call = Call { at: noon, caller_id: "ann", report }
-    said_yes_at: Moment? = if answer is :yes { noon } else { none }
-    db.listings.put(("booked", id), Listing { ..row, answer, said_yes_at, last_call })
-    db.log.insert(("booked", "2"), Entry { ..entry_by("ann"), event: :called(row.profile, report) })
-  })
+  answer = row.answer.after(outcome)
+  said_yes_at: Moment? = if answer is :yes and was is not :yes { noon } else { none }
+  answered = Listing { ..row, answer, said_yes_at }
+  ways: List<(Listing, Event)> = [
+    (
+      Listing { ..answered, last_call: Call { at: noon, caller_id: "ann", report } },
+      :called(row.profile, report),
+    ),
+    (answered, :called(row.profile, report)),
+    (row, :overtaken_call(row.profile, report)),
+  ]
 
-  as_overtaken = broken_from(before, :pilot, db => {
-    db.log.insert(("booked", "2"), Entry {
-      ..entry_by("ann"),
-      event: :overtaken_call(row.profile, report),
-    })
-  })
+  broken = ways.map(((saved, event)) => broken_from(before, :pilot, db => {
+    db.listings.put(("booked", id), saved)
+    db.log.insert(("booked", "2"), Entry { ..entry_by("ann"), event })
+  }))
 
-  if is_older and is_kept {
-    expect as_answer.contains("an older call") and as_overtaken == ""
-  } else {
-    expect as_answer == "" and as_overtaken.contains("nothing that didn't happen")
-  }
+  // It's the row's call, or it only gives the answer, or it's overtaken. No other way is saved.
+  only_answers = was is :no_answer | :left_message and outcome is :maybe | :yes | :refused
+  right_way = if not is_older { 0 } else if only_answers { 1 } else { 2 }
+  for way, rule in broken { expect (rule == "") == (way == right_way) }
+  if is_older { expect broken[0].contains("an older call") }
+  if right_way != 2 { expect broken[2].contains("nothing that didn't happen") }
 }
 
 const answer_rule = "an answer changes only"

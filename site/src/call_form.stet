@@ -52,10 +52,8 @@ pub view CallForm(sheet: Sheet, skipper: Skipper, on.close) {
         <label>"Call made at (optional)" <input name="made_at" type="datetime-local"/></label>
         <small class="hint">
           "Left empty, it means now. It can be up to 24 hours ago. Times are in {times.zone()}."
-          if skipper.answer is :refused {
-            " A call from before their refusal is logged, but doesn't change it."
-          } else if skipper.answer is :maybe and sheet.is_booked(skipper) {
-            " A yes from before their maybe is logged, but doesn't change it."
+          if skipper.answer is :maybe | :yes | :refused {
+            " A call from before their last answer is logged, but doesn't change it."
           }
         </small>
       </div>

@@ -18,7 +18,7 @@ pub fn describe(event: Event) -> Text {
     :removed(skipper) => "took {who(skipper)} off the sheet."
     :called(skipper, report) => describe_call(who(skipper), report)
     :overtaken_call(skipper, report) =>
-      "{describe_call(who(skipper), report)} It didn't replace their later answer."
+      "{describe_call(who(skipper), report)} It was overtaken, so it changed nothing."
     :confirmed(skipper) => "confirmed {who(skipper)}."
     :released(skipper, _) => "released {who(skipper)}."
     :released_as_refusal(skipper, _) => "released {who(skipper)}, and counted it as a refusal."
