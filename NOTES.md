@@ -63,7 +63,7 @@
 - **A time to call back has to be after the call was made,** so it can be due at once.
 - **Notice, and the 30 minutes of a waiting yes, count from when the call is saved.**
 - **A row goes by the call that was made last.** A maybe, a yes or a refusal is overtaken by any of those that was made later, including a release that counts as a refusal. An unanswered call is overtaken by any later call.
-- **A confirmation overtakes every call to that skipper that was made before it,** except a refusal or an answer that lifts one.
+- **A confirmation overtakes every call to that skipper that was made before it,** except a refusal or an answer that lifts one. It settles their call backs for good, even after a release.
 - **An answer that's older only than an unanswered call counts,** but the row keeps the newer call and its call back.
 - **An overtaken call is logged as such,** and changes nothing else.
 - **A call back that's replaced by another, which is due at once, is a new alert** if its time differs.
@@ -96,7 +96,7 @@
 - A yes that was made before a reopening is an earlier yes, whenever it's typed in. Unless it's overtaken, it becomes the skipper's answer, and the sheet says to ask again.
 - A typed time means the start of that minute, so it's before anything that was saved during it. Of two calls that were made at the same moment, the one that's logged last is the later.
 - A call is stopped if its row's name or boat has changed since the form was opened. What was typed stays, and the pilot can send it again.
-- A row has only the time to call back of the call that it shows. That time is flagged if it's after the cutoff. A confirmation settles a call back that was saved before it, and not one that's typed in afterward.
+- A row has only the time to call back of the call that it shows. That time is flagged if it's after the cutoff. A confirmation also settles the call back of a call that was made before it and isn't overtaken.
 - A confirmation is stopped if the deadline, or that skipper's details or answer, have been changed by someone else while the lead had the sheet open, unless the only difference is that they've said yes. The lead can then look again, and confirm. If such a yes is taken back before the page hears of it, they can be stopped twice.
 - An answer that has changed and changed back stops a release too. So do the fresh yes after a reopening, and an answer that the same lead logged in another tab.
 - Releasing a boat counts as its skipper's refusal, unless the lead unticks that.

@@ -82,7 +82,7 @@ test "a call back is due from its time until the cutoff, and never if it's after
 }
 
 test "the confirmed skipper is called back only for a call that came after the confirmation" {
-  morag = needing("Morag", 25, :yes)
+  morag = Skipper { ..needing("Morag", 25, :yes), confirmed_at: morag_booked.at }
   before = to_call_back(morag, deadline - 31h, deadline - 20h)
   expect headlines(sheet_with([before], booking: morag_booked), 20h).is_empty()
   after = to_call_back(morag, deadline - 29h, deadline - 20h)

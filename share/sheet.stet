@@ -131,13 +131,15 @@ pub type CallBack = later(at: Moment) | due(at: Moment) | after_cutoff(at: Momen
 
 // What the sheet says of a promise to ring this skipper back, if that's still worth doing.
 pub fn Sheet.call_back(self, listed: Skipper, now: Moment) -> CallBack? {
+  // A confirmation settles whatever was promised before it, for good.
+  claim if listed.last_call is some(last) and listed.confirmed_at is some(confirmed) {
+    if (last.report.made_at else last.at) < confirmed { result is none }
+  }
+
   call = try listed.last_call
   at = try call.report.call_back
-  if @ending is not none { return none }
-  if @is_booked(listed) and @booking is some(booking) {
-    // Confirming a boat settles whatever was promised to its skipper before.
-    if call.at <= booking.at { return none }
-  } else {
+  if @ending is not none or listed.is_confirmed_since(call) { return none }
+  if not @is_booked(listed) {
     if not listed.is_in_play(@deadline, now) { return none }
     if at > listed.cutoff(@deadline) { return :after_cutoff(at) }
   }

@@ -29,6 +29,7 @@ pub data Skipper {
   said_yes_at: Moment? = none,        // This is when a call last turned their answer into a yes.
   notice_changed_at: Moment? = none,  // This is when an edit last changed their hours of notice.
   is_yes_in_doubt: Bool = false,      // Their answer is a yes from before the last reopening.
+  confirmed_at: Moment? = none,       // This is their last confirmation, even if they were released.
   last_call: Call? = none,
   phone: Phone? = none,  // This is none for someone who may not see it.
 }
@@ -42,6 +43,11 @@ pub fn Skipper.cutoff(self, deadline: Deadline) -> Moment {
 
 // Whether they've said yes, and no reopening has put that in doubt.
 pub fn Skipper.is_willing(self) -> Bool { @answer is :yes and not @is_yes_in_doubt }
+
+pub fn Skipper.is_confirmed_since(self, call: Call) -> Bool {
+  confirmed_at = @confirmed_at else return false
+  call.at <= confirmed_at or (call.report.made_at else call.at) < confirmed_at
+}
 
 // Whether this skipper could still be confirmed.
 pub fn Skipper.is_in_play(self, deadline: Deadline, now: Moment) -> Bool {

@@ -32,17 +32,20 @@ export mutation log(
       and 0 <= tx.now.micros() - (report.made_at else tx.now).micros() <= 86_400_000_000
       and not (report.call_back is some(time) and time <= (report.made_at else tx.now)))
   spec was = (old db).listings.row((recovery_id, id))
-  spec is_overtaken = was is some(row) and overtaking.is_overtaken((old db).log, recovery_id, row, report)
+  spec is_overtaken =
+    was is some(row) and overtaking.is_overtaken((old db).log, recovery_id, row, report)
 
   // A call that counts gives the row its answer, and the row shows whichever call was made last.
   claim if succeeds and not is_overtaken and was is some(earlier) {
     db.listings.row((recovery_id, id)) is some(later)
       and later.answer == earlier.answer.after(report.outcome)
-      and if earlier.last_call is some(shown) and report.made_at is some(typed) and typed < (shown.report.made_at else shown.at) {
-        later.last_call == shown
-      } else {
-        later.last_call?.report == report
-      }
+      and if earlier.last_call is some(shown)
+          and report.made_at is some(typed)
+          and typed < (shown.report.made_at else shown.at) {
+            later.last_call == shown
+          } else {
+            later.last_call?.report == report
+          }
   }
 
   claim if succeeds and is_overtaken { identical(db, State { ..old db, log: db.log }) }

@@ -64,6 +64,7 @@ fn skipper_of(db: State, user: User?, recovery_id: Str, id: Str, saved: Listing)
     notice_changed_at: saved.notice_changed_at,
     is_yes_in_doubt: saved.answer is :yes
       and standing.is_reopened_since_yes(db.log, recovery_id, saved.profile),
+    confirmed_at: standing.confirmed_at(db.log, recovery_id, saved.profile),
     last_call: saved.last_call.map(call => {
       Call { at: call.at, caller: account.name_of(db, call.caller_id), report: call.report }
     }),

@@ -154,6 +154,12 @@ spec fn is_same(one: Profile, other: Profile) -> Bool {
   names.key(one.name) == names.key(other.name) and names.key(one.boat) == names.key(other.boat)
 }
 
+// When this skipper was last confirmed, whether or not they've been released since.
+pub fn confirmed_at(log: Entries, recovery_id: Str, skipper: Profile) -> Moment? {
+  yeses = log.all_with_key(it => it.yeses, state.yes_key(recovery_id, skipper)).values()
+  yeses.last_where(entry => entry.event is :confirmed(_))?.at
+}
+
 // The notice that the latest boat was confirmed with.
 pub fn confirmed_notice(log: Entries, recovery_id: Str) -> Hours? {
   claim (result is none) == every id: Text { notice_in(log, recovery_id, id) is none }
