@@ -32,6 +32,13 @@ pub fn standing(sheet: Sheet, now: Moment) -> List<Alert> {
     not is_cutoff_near(sheet, last_hope, now) or result.has(:cutoff_near(last_hope))
   }
 
+  // Nor does the last moment to win back the confirmed skipper, unless they've refused.
+  claim if sheet.ending is none and sheet.booking is some(booking) and sheet.booked() is some(boat) {
+    spec is_wanted = boat.answer == :maybe or (boat.answer == :yes and booking.standing.is_stood_down)
+    spec time_left = boat.cutoff(sheet.deadline).micros() - now.micros()
+    if is_wanted and 0 <= time_left <= 7_200_000_000 { result.has(:cutoff_near(boat)) }
+  }
+
   // Silence means that there's a good boat, someone left to ask, or nobody listed yet.
   claim if sheet.ending is none and result.is_empty() {
     outlook.of(sheet, now) is :covered(_) | :searching | :nobody_listed

@@ -5,7 +5,8 @@ import ../share/skipper { Report }
 import ./inbox { Crew, crew, live_through }
 import ./main { play }
 import ./team {
-  Pair, alongside, confirm_boat, headline, log_call, logging, march, open_sheet, wait_until,
+  Pair, alongside, closing_as, reopening, open_form, confirm_boat, headline, log_call, logging,
+  march, open_sheet, wait_until,
 }
 
 with scenarios, test_tabs
@@ -59,5 +60,86 @@ test "a yes before that cutoff brings back the time to spare" {
     expect headline(tab) == "Petrel is confirmed."
     expect alongside(tab) == "Alongside by Tue 2 Mar, 20:00 59 min to spare"
     expect tab.texts(css(".alerts b")).is_empty()
+  })
+}
+
+// ## Every reason, at every stage
+
+type Reason = maybe | refusal | reopening
+
+// Morag is confirmed at 09:00, and her yes is needed again at once.
+fn crew_without_yes(reason: Reason) -> Crew {
+  team = crew()
+  (lena, Pair { id, morag, .. }) = (team.lead_a, team.selkie)
+  confirm_boat(lena, id, morag)
+  match reason {
+    :maybe => log_call(lena, id, morag, :maybe)
+    :refusal => log_call(lena, id, morag, :refused)
+    :reopening => {
+      lena.send(closing_as(lena, id, :called_off))
+      lena.send(reopening(lena, id))
+    }
+  }
+
+  team
+}
+
+test "whyever the yes is needed again, each screen has the cutoff, and none has time to spare" {
+  set_time_limit(120s)
+  play(() => {
+    (reason, time) = (each(Reason.all), each("01 20:59", "01 22:59", "01 23:01", "02 21:01"))
+    team = crew_without_yes(reason)
+    wait_until(time)
+    (cutoff, has_passed) = ("Mon 1 Mar, 23:00", march(time) > march("01 23:00"))
+    tab = open_sheet(team.lead_a, team.selkie)
+    for (screen, part) in [
+      (team.observer.open_tab("/"), ".outlook"),
+      (copy tab, ".outlook"),
+      (copy tab, ".booked"),
+    ] {
+      shown = screen.texts(css(part)).join("")
+      expect shown.contains(cutoff) and shown.lower_ascii().contains("cutoff passed") == has_passed
+      expect not screen.screen().contains("to spare")
+    }
+
+    expect tab.texts(css(".alerts b")).has("Morag's cutoff is near")
+      == (time == "01 22:59" and reason is not :refusal)
+
+    tab.click("Log call to Morag")
+    expect tab.has_text(css(".brief"), if has_passed { "Their cutoff passed" } else { cutoff })
+    tab.click("Cancel")
+    open_form(tab, "Morag")
+    expect not tab.screen().contains("to spare")
+  })
+}
+
+test "a call back is flagged just if it's after that cutoff, and is still mailed when it's due" {
+  play(() => {
+    team = crew_without_yes(each(Reason.all))
+    (time, is_after) = each(("01 23:00", false), ("01 23:01", true))
+    wait_until("01 10:00")
+    report = Report { outcome: :no_answer, call_back: march(time) }
+    team.pilot_a.send(logging(team.pilot_a, team.selkie.id, team.selkie.morag, report))
+    for is_due in [false, true] {
+      if is_due { live_through([time]) }
+      tab = open_sheet(team.pilot_a, team.selkie)
+      shown = tab.texts(css(".call-back")).join("")
+      expect (shown.contains("after their cutoff"), shown.contains("now")) == (is_after, is_due)
+      tab.close()
+    }
+
+    expect team.mail().has("{time} Call Morag back now: leada pilota")
+  })
+}
+
+test "moving the deadline says if it would leave no time to get that yes" {
+  play(() => {
+    team = crew_without_yes(each(:maybe, :reopening))
+    wait_until("01 20:00")
+    tab = open_sheet(team.lead_a, team.selkie)
+    tab.click("Move deadline")
+    tab.type("New deadline", "2027-03-02T17:00")
+    expect tab.texts(css(".effects li"))
+      == ["Every cutoff moves 4 h earlier.", "Morag would be out of time."]
   })
 }
