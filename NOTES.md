@@ -35,10 +35,11 @@
 17. Observers, disabled people and those who haven't accepted their invitation are mailed no alert, and aren't on duty.
 18. Neither alerts nor duty change a recovery or its log.
 
-### When a call was made
+### Calls and promises
 19. Whatever time is typed, the log shows who saved the call, and when, by the server's clock.
 20. No call is shown as made after it was saved, or more than 24 hours before.
 21. An answer given in a call is never replaced by one from a call that was made earlier.
+22. While the confirmed skipper's yes is needed again, the sheet shows the last moment to get it.
 
 ## Settled by the owner
 - **A confirmed boat can be replaced.** "Only one boat" means one at a time. A lead can release the confirmed one, with a reason, and then confirm another whose cutoff hasn't passed.
@@ -46,6 +47,7 @@
 - **The deadline can move earlier after a boat is confirmed.** The boat stays confirmed, and the sheet warns if it would now arrive too late.
 - **A confirmed skipper's notice runs from the latest of** their confirmation, a fresh yes, and a change to their notice, up or down. If they say maybe or refuse, the boat stays confirmed, with a warning, until a lead releases it. A yes after that is a fresh one.
 - **After any reopening the boat stays confirmed,** but the sheet warns that its skipper has to be asked again, until a yes is logged for them or a lead releases them. That yes is a fresh one.
+- **While the confirmed skipper has gone back on their yes, or has to be asked again,** the top of the sheet and their row give their cutoff, or say that it has passed. They show no time to spare, and a call back after that cutoff is flagged.
 - **A boat is overdue once its time alongside has passed** on an open recovery. The sheet says to ring the skipper, and then close the recovery, correct the hours or release the boat.
 - **Of several warnings, the sheet shows the first of:** deadline passed, gone back on their yes, to be asked again, too late, overdue. Each counts as trouble on the first screen.
 - **Once a row's answer is maybe, yes or refused, its name and boat can't be changed,** unless they read the same. The pilot is told to add a new row. Its other details can still be edited.
@@ -72,7 +74,7 @@
 - **Duty is for all recoveries,** and nobody is on at first. The first screen and each open sheet show who's on. Anyone who's disabled or made an observer goes off duty.
 - **Alerts go to everyone on duty.** While no lead or admin is on, they also go to every lead and admin.
 - **On an open recovery, each of these stands while it's true,** by the server's clock:
-  1. *Cutoff near.* A skipper who can still be asked is two hours or less from their cutoff. While all is well with a confirmed boat, this is only for the last backup.
+  1. *Cutoff near.* A skipper who can still be asked is two hours or less from their cutoff. While all is well with a confirmed boat, this is only for the last backup. It's also for a confirmed skipper whose yes is needed again, unless they've refused.
   2. *Yes waiting.* No boat is confirmed, and a skipper who's in time has said yes. Once it has stood for 30 minutes, or their cutoff is near, it also goes to every lead and admin.
   3. *Call back.* The sheet says to call a skipper back now.
   4. *Trouble.* The sheet shows one of these warnings, each its own alert: deadline passed, gone back on their yes, to be asked again, too late, overdue, no options left.
@@ -96,7 +98,7 @@
 - A yes that was made before a reopening is an earlier yes, whenever it's typed in. Unless it's overtaken, it becomes the skipper's answer, and the sheet says to ask again.
 - A typed time means the start of that minute, so it's before anything that was saved during it. Of two calls that were made at the same moment, the one that's logged last is the later.
 - A call is stopped if its row's name or boat has changed since the form was opened. What was typed stays, and the pilot can send it again.
-- A row has only the time to call back of the call that it shows. That time is flagged if it's after the cutoff. A confirmation also settles the call back of a call that was made before it and isn't overtaken.
+- A row has only the time to call back of the call that it shows. That time is flagged if it's after the cutoff. The confirmed skipper's still comes due then, and nobody else's does. A confirmation also settles the call back of a call that was made before it and isn't overtaken.
 - A confirmation is stopped if the deadline, or that skipper's details or answer, have been changed by someone else while the lead had the sheet open, unless the only difference is that they've said yes. The lead can then look again, and confirm. If such a yes is taken back before the page hears of it, they can be stopped twice.
 - An answer that has changed and changed back stops a release too. So do the fresh yes after a reopening, and an answer that the same lead logged in another tab.
 - Releasing a boat counts as its skipper's refusal, unless the lead unticks that.

@@ -33,8 +33,11 @@ pub fn standing(sheet: Sheet, now: Moment) -> List<Alert> {
   }
 
   // Nor does the last moment to win back the confirmed skipper, unless they've refused.
-  claim if sheet.ending is none and sheet.booking is some(booking) and sheet.booked() is some(boat) {
-    spec is_wanted = boat.answer == :maybe or (boat.answer == :yes and booking.standing.is_stood_down)
+  claim if sheet.ending is none
+      and sheet.booking is some(booking)
+      and sheet.booked() is some(boat) {
+    spec is_wanted =
+      boat.answer == :maybe or (boat.answer == :yes and booking.standing.is_stood_down)
     spec time_left = boat.cutoff(sheet.deadline).micros() - now.micros()
     if is_wanted and 0 <= time_left <= 7_200_000_000 { result.has(:cutoff_near(boat)) }
   }
@@ -46,7 +49,7 @@ pub fn standing(sheet: Sheet, now: Moment) -> List<Alert> {
 
   if sheet.ending is not none { return [] }
   verdict = outlook.of(sheet, now)
-  due = sheet.skippers.filter(listed => sheet.call_back(listed, now) is some(:due(_)))
+  due = sheet.skippers.filter(listed => sheet.call_back(listed, now)?.is_due == true)
   all = trouble(verdict)
     + waiting_yeses(sheet, now).map(listed => Alert.yes_waiting(listed))
     + near_cutoffs(sheet, verdict is :covered(_), now).map(listed => Alert.cutoff_near(listed))
@@ -76,7 +79,10 @@ fn near_cutoffs(sheet: Sheet, is_all_well: Bool, now: Moment) -> List<Skipper> {
   }
 
   last = sheet.final_option(now)
-  sheet.to_call(now).filter(listed => {
+  wavering = sheet.skippers.filter(
+    listed => sheet.needs_yes_again(listed) and listed.is_in_play(sheet.deadline, now)
+  )
+  (wavering + sheet.to_call(now)).filter(listed => {
     is_cutoff_near(sheet, listed, now) and (not is_all_well or last == listed)
   })
 }
@@ -139,7 +145,7 @@ spec fn stands(alert: Alert, sheet: Sheet, now: Moment) -> Bool {
     :cutoff_near(listed) => has_cutoff_near(sheet, listed, shown is :covered(_), now)
     :yes_waiting(listed) => has_yes_waiting(sheet, listed, now)
     :call_back(listed) =>
-      sheet.skippers.has(listed) and sheet.call_back(listed, now) is some(:due(_))
+      sheet.skippers.has(listed) and sheet.call_back(listed, now)?.is_due == true
     :gone_back(boat) => shown == :boat_in_doubt(boat)
     :ask_again(boat) => shown == :boat_stood_down(boat)
     :too_late(boat) => shown == :boat_late(boat)
@@ -151,7 +157,9 @@ spec fn stands(alert: Alert, sheet: Sheet, now: Moment) -> Bool {
 
 spec fn has_cutoff_near(sheet: Sheet, listed: Skipper, is_all_well: Bool, now: Moment) -> Bool {
   sheet.skippers.has(listed)
-    and sheet.is_option(listed, now)
+    and (sheet.booking?.skipper_id != listed.id or sheet.needs_yes_again(listed))
+    and listed.answer != :refused
+    and now <= listed.cutoff(sheet.deadline)
     and is_cutoff_near(sheet, listed, now)
     and (not is_all_well or sheet.final_option(now) == listed)
 }

@@ -73,6 +73,12 @@ pub fn Sheet.booked(self) -> Skipper? {
   copy @skippers.first_where(listed => @is_booked(listed))
 }
 
+// Whether this is the confirmed skipper, and they've gone back on their yes or been stood down.
+// Their notice would run from their next yes, so they have a cutoff again, and no time alongside.
+pub fn Sheet.needs_yes_again(self, listed: Skipper) -> Bool {
+  @is_booked(listed) and (listed.answer is not :yes or @booking?.standing.is_stood_down == true)
+}
+
 // Everyone but the confirmed skipper.
 fn Sheet.others(self) -> List<Skipper> { @skippers.filter(listed => not @is_booked(listed)) }
 
@@ -127,7 +133,7 @@ pub fn Sheet.ruled_out(self, now: Moment) -> List<Skipper> {
     .sorted_by(listed => @deadline - listed.cutoff(@deadline))
 }
 
-pub type CallBack = later(at: Moment) | due(at: Moment) | after_cutoff(at: Moment)
+pub data CallBack { at: Moment, is_due: Bool, is_after_cutoff: Bool }
 
 // What the sheet says of a promise to ring this skipper back, if that's still worth doing.
 pub fn Sheet.call_back(self, listed: Skipper, now: Moment) -> CallBack? {
@@ -136,13 +142,21 @@ pub fn Sheet.call_back(self, listed: Skipper, now: Moment) -> CallBack? {
     if (last.report.made_at else last.at) < confirmed { result is none }
   }
 
+  // It's due from its time, and nobody is left to think that it's in time for a yes when it isn't.
+  claim if result is some(promise) {
+    spec is_going = @booking is some(booking)
+      and booking.skipper_id == listed.id
+      and listed.answer == :yes
+      and not booking.standing.is_stood_down
+    listed.last_call?.report.call_back == promise.at
+      and promise.is_due == (promise.at <= now)
+      and promise.is_after_cutoff == (not is_going and promise.at > listed.cutoff(@deadline))
+  }
+
   call = try listed.last_call
   at = try call.report.call_back
   if @ending is not none or listed.is_confirmed_since(call) { return none }
-  if not @is_booked(listed) {
-    if not listed.is_in_play(@deadline, now) { return none }
-    if at > listed.cutoff(@deadline) { return :after_cutoff(at) }
-  }
-
-  if at <= now { :due(at) } else { :later(at) }
+  if not @is_booked(listed) and not listed.is_in_play(@deadline, now) { return none }
+  has_cutoff = not @is_booked(listed) or @needs_yes_again(listed)
+  CallBack { at, is_due: at <= now, is_after_cutoff: has_cutoff and at > listed.cutoff(@deadline) }
 }

@@ -34,6 +34,7 @@ pub fn text(alert: Alert, sheet: Sheet, phone: Phone?, site_url: Href) -> Text {
 
 fn advice(alert: Alert, sheet: Sheet) -> Text {
   match alert {
+    :cutoff_near(boat) if sheet.is_booked(boat) => "{boat.profile.name}'s cutoff is {cutoff(boat, sheet)}. Get their yes again by then, or {boat.profile.boat} would arrive too late."
     :cutoff_near(listed) => "{listed.profile.name}'s cutoff is {cutoff(listed, sheet)}. After that, their boat can't be confirmed."
     :yes_waiting(listed) =>
       "{listed.profile.name} has said yes. A lead has to confirm it by {cutoff(listed, sheet)}."

@@ -60,7 +60,7 @@ test "the confirmed skipper is called back only if that was promised since" with
     wait(1m)
     lena.send(logging(lena, selkie.id, selkie.ivar, report))
     tab.reload()
-    expect tab.texts(css(".call-back")) == ["Call back Mon 1 Mar, 12:00"]
+    expect tab.texts(css(".call-back")) == ["Call back Mon 1 Mar, 12:00 is after their cutoff"]
   })
 }
 

@@ -46,7 +46,7 @@ test "after a reopening the skipper has to be asked again, and their notice runs
     tab = open_sheet(lena, selkie)
     expect headline(tab) == ask_again
     expect tab.texts(css(".booked .answer")) == ["Confirmed", "Ask again"]
-    expect alongside(tab) == "Alongside by Tue 2 Mar, 07:00 before it was stood down"
+    expect alongside(tab) == "Cutoff Mon 1 Mar, 23:00 in 7 h 59 min"
     expect confirm_boat(lena, selkie.id, selkie.sam) fails e
       and e.message.starts_with("A boat has already been confirmed")
 
@@ -99,7 +99,7 @@ test "a boat from ten days ago is trouble on the first screen, until another is 
     _ = list_skipper(lena, open_selkie(lena, march("12 10:00")), contact("Una", "Tern", 1, 1))
     tab.visit("/")
     expect tab.texts(css(".is-alarm .verdict")) == [
-      "{ask_again} This recovery has been closed and reopened. Log their yes, or have a lead release Petrel.",
+      "{ask_again} This recovery has been closed and reopened. Log their yes, or have a lead release Petrel. Their cutoff is Fri 12 Mar, 12:00.",
     ]
     expect tab.texts(css(".verdict b")) == [ask_again, "No boat yet."]
 

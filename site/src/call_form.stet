@@ -12,6 +12,7 @@ import ./times
 
 pub view CallForm(sheet: Sheet, skipper: Skipper, on.close) {
   live cutoff = skipper.cutoff(sheet.deadline)
+  live is_going = sheet.is_booked(skipper) and not sheet.needs_yes_again(skipper)
   live callee = Callee { name: skipper.profile.name, boat: skipper.profile.boat }
   live decision = calls.deciding_on(@callee)
 
@@ -23,15 +24,23 @@ pub view CallForm(sheet: Sheet, skipper: Skipper, on.close) {
         on.close()
       }
     >
-      <p class="alert brief" class.danger={clock.now > @cutoff and not sheet.is_booked(skipper)}>
+      <p class="alert brief" class.danger={clock.now > @cutoff and not @is_going}>
         <span>
           if skipper.phone is some(phone) and not phone.is_blank() {
             <PhoneLink phone={phone}/> ". "
           }
-          if sheet.is_booked(skipper) and sheet.booking?.standing.is_stood_down == true {
-            "This recovery has been reopened, so ask them again. Their notice runs from their next yes."
-          } else if sheet.is_booked(skipper) {
+          if @is_going {
             "Their boat is confirmed. If you log a maybe or a refusal, the sheet warns everyone."
+          } else if sheet.is_booked(skipper) {
+            if sheet.booking?.standing.is_stood_down == true {
+              "This recovery has been reopened, so ask them again. "
+            }
+            "Their notice runs from their next yes. "
+            if clock.now > @cutoff {
+              "Their cutoff passed {times.from_now(@cutoff, clock.now)}."
+            } else {
+              "Their cutoff is {times.day_and_time(@cutoff)}, {times.from_now(@cutoff, clock.now)}."
+            }
           } else if clock.now > @cutoff {
             "Their cutoff passed {times.from_now(@cutoff, clock.now)}, so a yes can't be confirmed unless the deadline or their hours change."
           } else {

@@ -12,15 +12,20 @@ pub view LastCall(sheet: Sheet, skipper: Skipper, call: Call) {
       <span class="muted">"{call.caller}, {times.ago(@made_at, clock.now)}: "</span>
       "{call.report.outcome.label}. {call.report.note}"
     </p>
-    match sheet.call_back(skipper, clock.now) {
-      some(:after_cutoff(at)) => <p class="call-back badge danger">
-        "Call back {times.day_and_time(at)} is after their cutoff"
+    if sheet.call_back(skipper, clock.now) is some(promise) {
+      <p
+        class="call-back badge"
+        class.danger={promise.is_after_cutoff}
+        class.warning={promise.is_due and not promise.is_after_cutoff}
+      >
+        if promise.is_due {
+          "Call back now: due {times.ago(promise.at, clock.now)}"
+          if promise.is_after_cutoff { ", after their cutoff" }
+        } else {
+          "Call back {times.day_and_time(promise.at)}"
+          if promise.is_after_cutoff { " is after their cutoff" }
+        }
       </p>
-      some(:due(at)) => <p class="call-back badge warning">
-        "Call back now: due {times.ago(at, clock.now)}"
-      </p>
-      some(:later(at)) => <p class="call-back badge">"Call back {times.day_and_time(at)}"</p>
-      none => {}
     }
   </div>
 }

@@ -27,9 +27,17 @@ pub view OutlookPanel(sheet: Sheet) {
     </div>
     <dl>
       if sheet.booking is some(booking) and sheet.booked() is some(boat) {
-        <Figure name="arrival" label="{boat.profile.boat} due alongside" at={booking.arrival(boat)}>
-          "Confirmed by {booking.lead}"
-        </Figure>
+        if sheet.needs_yes_again(boat) {
+          cutoff = boat.cutoff(sheet.deadline)
+          state: Str = if clock.now > cutoff { "cutoff passed" } else { "cutoff" }
+          <Figure name="next" label="{boat.profile.name}'s {state}" at={cutoff}>
+            "Confirmed by {booking.lead}"
+          </Figure>
+        } else {
+          <Figure name="arrival" label="{boat.profile.boat} due alongside" at={booking.arrival(boat)}>
+            "Confirmed by {booking.lead}"
+          </Figure>
+        }
         <CutoffFigure name="final" label="Last backup disappears" sheet={sheet} skipper={@last}/>
       } else {
         <CutoffFigure
@@ -81,12 +89,12 @@ fn verdict_on(sheet: Sheet, now: Moment) -> Verdict {
     :boat_in_doubt(boat) => (
       :alarm,
       "{boat.profile.name} has gone back on their yes.",
-      "Get it again, or have a lead release {boat.profile.boat}.",
+      "Get it again, or have a lead release {boat.profile.boat}. {cutoff_of(boat, sheet, now)}",
     )
     :boat_stood_down(boat) => (
       :alarm,
       "{boat.profile.name} has to be asked again.",
-      "This recovery has been closed and reopened. Log their yes, or have a lead release {boat.profile.boat}.",
+      "This recovery has been closed and reopened. Log their yes, or have a lead release {boat.profile.boat}. {cutoff_of(boat, sheet, now)}",
     )
     :boat_overdue(boat) => (
       :alarm,
@@ -105,6 +113,12 @@ fn verdict_on(sheet: Sheet, now: Moment) -> Verdict {
   }
 
   Verdict { tone, headline, advice }
+}
+
+fn cutoff_of(boat: Skipper, sheet: Sheet, now: Moment) -> Text {
+  cutoff = boat.cutoff(sheet.deadline)
+  if now > cutoff { return "Their cutoff has passed." }
+  "Their cutoff is {times.day_and_time(cutoff)}."
 }
 
 fn verdict_on_search(to_call: [Skipper], sheet: Sheet) -> Verdict {

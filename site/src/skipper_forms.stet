@@ -58,7 +58,7 @@ pub view EditSkipperForm(sheet: Sheet, skipper: Skipper, on.close) {
           needs={@draft.profile.needs.value()}
           boat={skipper}
           booking={booking}
-          deadline={sheet.deadline}
+          sheet={sheet}
         />
       } else {
         <CutoffPreview needs={@draft.profile.needs.value()} deadline={sheet.deadline}/>
@@ -104,19 +104,19 @@ view CutoffPreview(needs: Needs?, deadline: Deadline) {
 }
 
 // What the confirmed boat's times would be if these hours were saved now.
-view TripPreview(needs: Needs?, boat: Skipper, booking: Booking, deadline: Deadline) {
+view TripPreview(needs: Needs?, boat: Skipper, booking: Booking, sheet: Sheet) {
   <p class="trip-rules muted">
     "A changed notice counts from the moment you save it. No other edit moves when they cast off. "
     "Travel is the whole trip from casting off, and not what's left of it."
   </p>
-  if booking.standing.is_stood_down {
+  if sheet.needs_yes_again(boat) {
     <p class="alert preview danger">"They have to be asked again before they cast off."</p>
   } else if needs is some(needed) {
     start = booking.start_after_edit(boat, needed, clock.now)
     arrival = needed.arrival(start)
     is_overdue = clock.now > arrival
-    margin: Text = if is_overdue { "overdue" } else { times.margin(arrival, deadline) }
-    <p class="alert preview" class.danger={is_overdue or not needed.is_in_time(start, deadline)}>
+    margin: Text = if is_overdue { "overdue" } else { times.margin(arrival, sheet.deadline) }
+    <p class="alert preview" class.danger={is_overdue or not needed.is_in_time(start, sheet.deadline)}>
       "Casting off {times.day_and_time(needed.departure(start))}. Alongside by {times.day_and_time(arrival)}, {margin}."
     </p>
   }

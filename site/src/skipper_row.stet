@@ -12,7 +12,10 @@ import ./tones
 pub view SkipperRow(sheet: Sheet, skipper: Skipper, may_work: Bool, may_decide: Bool) {
   live cutoff = skipper.cutoff(sheet.deadline)
   live booking = if sheet.is_booked(skipper) { sheet.booking } else { none }
-  live is_in_play = @booking is none and skipper.is_in_play(sheet.deadline, sheet.as_of(clock.now))
+
+  // The row gives the boat's own times only while it's going, and otherwise the cutoff.
+  live trip = if sheet.needs_yes_again(skipper) { none } else { @booking }
+  live is_in_play = @trip is none and skipper.is_in_play(sheet.deadline, sheet.as_of(clock.now))
   live is_open = sheet.ending is none
   live is_stood_down = @is_open and @booking?.standing.is_stood_down == true
   live must_ask_again =
@@ -25,20 +28,19 @@ pub view SkipperRow(sheet: Sheet, skipper: Skipper, may_work: Bool, may_decide: 
     tabindex="-1"
   >
     <Who skipper={skipper} is_booked={@booking is not none} must_ask_again={@must_ask_again}/>
-    if @booking is some(booking) {
+    if @trip is some(booking) {
       <Arrival
         at={booking.arrival(skipper)}
         deadline={sheet.deadline}
-        is_stood_down={@is_stood_down}
         is_overdue={@is_open and clock.now > booking.arrival(skipper)}
       />
     } else {
       <Cutoff at={@cutoff} matters={@is_in_play} is_counting={@is_open}/>
     }
-    if @is_open and (@is_in_play or @booking is not none) and clock.now < sheet.deadline {
+    if @is_open and (@is_in_play or @trip is not none) and clock.now < sheet.deadline {
       <Bar
         needs={skipper.profile.needs}
-        starts={@booking?.start(skipper) else @cutoff}
+        starts={@trip?.start(skipper) else @cutoff}
         deadline={sheet.deadline}
       />
     }
@@ -72,13 +74,11 @@ view Who(skipper: Skipper, is_booked: Bool, must_ask_again: Bool) {
   </div>
 }
 
-view Arrival(at: Moment, deadline: Moment, is_stood_down: Bool, is_overdue: Bool) {
+view Arrival(at: Moment, deadline: Moment, is_overdue: Bool) {
   <div class="cutoff">
     <small>"Alongside by"</small>
     <b>{times.day_and_time(at)}</b>
-    if is_stood_down {
-      <span class="danger">"before it was stood down"</span>
-    } else if is_overdue {
+    if is_overdue {
       <span class="danger">"overdue"</span>
     } else {
       <span class={if at <= deadline { "success" } else { "danger" }}>
