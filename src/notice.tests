@@ -4,6 +4,7 @@ import server/scenarios { TestClient, kill, start, wait }
 import ../share/answers { Outcome }
 import ../share/cutoffs { Hours, Hundredths, Needs }
 import ../share/outlook
+import ./inbox { Crew, crew }
 import ./main { play }
 import ./sheets
 import ./team {
@@ -231,6 +232,49 @@ test "a release goes back to the notice of that confirmation, and leaves travel 
     edit_skipper(lena, id, morag, typed => { typed.profile.needs = Needs { notice: 1, travel: 2 } })
     lena.send(releasing(lena, id, each(false, true)))
     expect skipper_on(lena, id, morag).profile.needs == Needs { notice: 6, travel: 2 }
+  })
+}
+
+// ## Reopening
+
+// Morag is confirmed, and given this notice. Lead B reopens the recovery on Tuesday at 08:00.
+fn crew_reopened_with(notice: Hours) -> Crew {
+  team = crew()
+  Pair { id, morag, .. } = team.selkie
+  confirm_boat(team.lead_a, id, morag)
+  set_notice(team.pilot_a, id, morag, notice)
+  wait_until("01 09:20")
+  team.lead_a.send(closing_as(team.lead_a, id, :called_off))
+  wait_until("02 08:00")
+  team.lead_b.send(reopening(team.lead_b, id))
+  team
+}
+
+test "a reopening puts a shortened notice back, and logs that under the lead's name" {
+  play(() => {
+    team = crew_reopened_with(0.5)
+    tab = open_sheet(team.pilot_a, team.selkie)
+    expect tab.texts(css(".booked .needs")) == ["12 h notice + 10 h travel"]
+    expect tab.texts(css(".log .what"))[..2] == [
+      "LeadB edited Morag of Petrel, from 0.5 h notice + 10 h travel to 12 h notice + 10 h travel.",
+      "LeadB reopened the recovery.",
+    ]
+    expect headline(tab) == "Morag has to be asked again."
+    expect tab.has_text(css(".verdict"), "Their cutoff has passed.")
+
+    log_call(team.pilot_a, team.selkie.id, team.selkie.morag, :yes)
+    tab.reload()
+    expect headline(tab) == "Petrel would arrive too late."
+    expect alongside(tab) == "Alongside by Wed 3 Mar, 06:00 9 h too late"
+  })
+}
+
+test "a reopening leaves a longer notice as it is, and logs no change to it" {
+  play(() => {
+    team = crew_reopened_with(13)
+    tab = open_sheet(team.pilot_a, team.selkie)
+    expect tab.texts(css(".booked .needs")) == ["13 h notice + 10 h travel"]
+    expect tab.texts(css(".log .what"))[0] == "LeadB reopened the recovery."
   })
 }
 
