@@ -281,7 +281,7 @@ test "a reopening leaves a longer notice as it is, and logs no change to it" {
 // ## Any order of events
 
 type WholeHours = Int where 0 <= it <= 16
-type Step = notice(WholeHours) | travel(WholeHours) | port | call(Outcome) | confirm_again
+type Step = notice(WholeHours) | travel(WholeHours) | port | call(Outcome) | confirm_again | reopen
 type Steps = List<Step> where it.size <= 10
 
 // An hour passes before each step. The deadline is at half past, so no arrival ties with it.
@@ -317,6 +317,13 @@ test "the boat is due when its skipper's latest promise says, and only then is a
           log_call(lena, id, morag, outcome)
           if outcome is :yes and not is_willing { casts_off = now + 1h * notice }
           if outcome is :yes | :maybe | :refused { is_willing = outcome is :yes }
+        }
+        :reopen => {
+          lena.send(closing_as(lena, id, :called_off))
+          lena.send(reopening(lena, id))
+          if notice < confirmed_with { casts_off = now + 1h * confirmed_with }
+          notice = max(notice, confirmed_with)
+          is_willing = false
         }
         :confirm_again => if is_willing
             and now + 1h * (max(notice, confirmed_with) + travel) < deadline {

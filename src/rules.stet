@@ -139,12 +139,14 @@ pub fn promises_are_dated_when_made(before: State, after: State, tx: Tx) -> Bool
   })
 }
 
-// A confirmed skipper's notice is cut to record an early start. Kept after their release, it would
-// put their cutoff too late. The mutation also calls `confirmed_notice`, which has its own claims.
-pub fn releases_restore_notice(before: State, after: State) -> Bool {
+// A confirmed skipper's notice is cut to record an early start. Kept once they have to be asked
+// afresh, it would put their cutoff too late. The mutations also call `confirmed_notice`, which has
+// its own claims.
+pub fn early_starts_are_undone(before: State, after: State) -> Bool {
   after.recoveries.all_changes(before.recoveries, (id, was, saved) => {
     booking = was?.booking else return true
-    if saved?.booking is not none { return true }
+    is_reopened = was?.ending is not none and saved?.ending is none
+    if saved?.booking is not none and not is_reopened { return true }
     key = (copy id, copy booking.skipper_id)
     (some(earlier), some(later)) =
       (before.listings.get(key), after.listings.get(key)) else return false

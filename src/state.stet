@@ -185,8 +185,8 @@ pub State is saved_state.Stored {
     proved require kept_dated
 
     kept_restored = tx.keeps_rule(
-      "a release puts a shortened notice back, and changes no other hours",
-      rules.releases_restore_notice(before, after),
+      "a release or a reopening puts a shortened notice back, and changes no other hours",
+      rules.early_starts_are_undone(before, after),
     )
     proved require kept_restored
 

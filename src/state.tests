@@ -267,34 +267,39 @@ test "a yes or a new notice is dated when it's saved, even before the skipper is
   expect broken_by_correcting("booked", "ivar", misdated).contains(rule)
 }
 
-// Morag was confirmed with an hour's notice, and has `notice` now. This releases her with new
-// hours.
-fn broken_by_releasing_from(notice: Hours, released: Listing) -> Text {
+// Morag was confirmed with an hour's notice, and has `notice` now. This releases her or reopens her
+// recovery, with new hours.
+fn broken_by_asking_afresh(is_reopening: Bool, notice: Hours, afresh: Listing) -> Text {
   var before = sample()
   was = needing(notice, 1)
   before.listings.put(("booked", "morag"), was)
-  broken_from(before, :lead, db => {
-    db.recoveries.put("booked", selkie())
-    db.log.insert(("booked", "2"), Entry {
-      ..entry_by("ann"),
-      event: :released(was.profile, "Fog."),
-    })
+  booked = before.recoveries.get("booked") else panic("not in the sample")
+  (recovery, cause): (Recovery, Event) = if is_reopening {
+    ending = Ending { fate: :called_off, at: noon, note: "" }
+    before.recoveries.put("booked", Recovery { ..booked, ending })
+    (Recovery { ..booked, open_since: noon }, :reopened)
+  } else {
+    (selkie(), :released(was.profile, "Fog."))
+  }
 
-    if released != was {
-      notice_changed_at = if released.profile.needs.notice != notice { some(noon) } else { none }
-      db.listings.put(("booked", "morag"), Listing { ..released, notice_changed_at })
-      event = Event.corrected(was.profile, released.profile)
+  broken_from(before, :lead, db => {
+    db.recoveries.put("booked", recovery)
+    db.log.insert(("booked", "2"), Entry { ..entry_by("ann"), event: cause })
+    if afresh != was {
+      notice_changed_at = if afresh.profile.needs.notice != notice { some(noon) } else { none }
+      db.listings.put(("booked", "morag"), Listing { ..afresh, notice_changed_at })
+      event = Event.corrected(was.profile, afresh.profile)
       db.log.insert(("booked", "3"), Entry { ..entry_by("ann"), event })
     }
   })
 }
 
-test "a release puts a shortened notice back, and changes no other hours" {
-  rule = "puts a shortened notice back"
-  expect broken_by_releasing_from(0.5, needing(1, 1)) == ""
-  expect broken_by_releasing_from(2, needing(2, 1)) == ""
-  expect broken_by_releasing_from(0.5, needing(each(0.5, 0.99, 2), 1)).contains(rule)
-  expect broken_by_releasing_from(2, each(needing(1, 1), needing(2, 2))).contains(rule)
+test "a release or a reopening puts a shortened notice back, and changes no other hours" {
+  (rule, is_reopening) = ("puts a shortened notice back", each(false, true))
+  expect broken_by_asking_afresh(is_reopening, 0.5, needing(1, 1)) == ""
+  expect broken_by_asking_afresh(is_reopening, 2, needing(2, 1)) == ""
+  expect broken_by_asking_afresh(is_reopening, 0.5, needing(each(0.5, 0.99, 2), 1)).contains(rule)
+  expect broken_by_asking_afresh(is_reopening, 2, each(needing(1, 1), needing(2, 2))).contains(rule)
 }
 
 fn broken_by_sam(listing: Listing) -> Text {
