@@ -27,7 +27,7 @@
 11. Changing the confirmed skipper's notice never has the boat casting off before that change was saved, by the server's clock. No other edit moves the moment of casting off, and travel is always the whole trip from then.
 12. A skipper's answer changes only by a logged call, their confirmation, or a release that counts as a refusal.
 13. An answer never passes to another skipper or boat.
-14. A release never leaves a skipper with less notice than they were confirmed with.
+14. Neither a release nor a reopening leaves the confirmed skipper with less notice than they were confirmed with.
 
 ### Alerts
 15. While the server and mail work, no alert stands for over a minute without being mailed to someone who can confirm a boat.
@@ -51,7 +51,7 @@
 - **A boat is overdue once its time alongside has passed** on an open recovery. The sheet says to ring the skipper, and then close the recovery, correct the hours or release the boat.
 - **Of several warnings, the sheet shows the first of:** deadline passed, gone back on their yes, to be asked again, too late, overdue. Each counts as trouble on the first screen.
 - **Once a row's answer is maybe, yes or refused, its name and boat can't be changed,** unless they read the same. The pilot is told to add a new row. Its other details can still be edited.
-- **Any release puts a shorter notice back** to what it was at that confirmation. The log shows the old and the new, as an edit by that lead. A longer notice stays, as does travel.
+- **Any release or reopening puts the confirmed skipper's shorter notice back** to what it was at that confirmation. The log shows the old and the new, as an edit by that lead. A longer notice stays, as does travel.
 - **A release is stopped if the skipper's answer has changed since its form was opened.** It says what the answer is now, keeps the typing, and can be sent again.
 - **An answer's changing to yes never stops a confirmation,** even if a maybe or an unanswered call came before it.
 - **A reopening puts every earlier yes in doubt.** Until that skipper says yes again or is confirmed, their row and the confirmation's dialog say to ask again, and neither the headline nor an alert counts their yes. A lead can still confirm them.

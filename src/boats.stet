@@ -124,7 +124,6 @@ export mutation release(
   revision = standing.of(db.log, recovery_id, listing.profile).answer_revision
   if revision != answer_revision { fail new_answer(listing, revision) }
 
-  restored = with_notice_restored(listing, db, recovery_id, tx.now)
   (answer, event): (Answer, Event) = if release.is_ruled_out {
     (:refused, :released_as_refusal(listing.profile, release.reason))
   } else {
@@ -132,11 +131,9 @@ export mutation release(
   }
 
   db.recoveries.put(recovery_id, Recovery { ..saved, booking: none })
-  db.listings.put((recovery_id, id), Listing { ..restored, answer })
+  db.listings.put((recovery_id, id), Listing { ..listing, answer })
   logbook.record(edit db, edit tx, recovery_id, event)
-  if restored.profile != listing.profile {
-    logbook.record(edit db, edit tx, recovery_id, :corrected(listing.profile, restored.profile))
-  }
+  restore_notice(edit db, edit tx, recovery_id, id)
 }
 
 // This carries the revision, so that sending the form again passes over just the answer it names.
@@ -154,15 +151,15 @@ fn new_answer(listing: Listing, revision: Int) -> calls.CallError {
 }
 
 // A notice that was cut to record an early start isn't what they'd need if they were asked again.
-fn with_notice_restored(listing: Listing, db: State, recovery_id: Str, now: Moment) -> Listing {
+pub fn restore_notice(edit db: State, edit tx: Tx, recovery_id: Str, id: Str) {
+  listing = access.listing(db, recovery_id, id)
   notice = standing.confirmed_notice(db.log, recovery_id) else panic("every confirmation is logged")
-  var restored = copy listing
-  if listing.profile.needs.notice < notice {
-    restored.profile.needs.notice = notice
-    restored.notice_changed_at = now
-  }
+  if listing.profile.needs.notice >= notice { return }
 
-  restored
+  var restored = Listing { ..listing, notice_changed_at: tx.now }
+  restored.profile.needs.notice = notice
+  db.listings.put((recovery_id, id), restored)
+  logbook.record(edit db, edit tx, recovery_id, :corrected(listing.profile, restored.profile))
 }
 
 const already_released = "That boat has already been released."

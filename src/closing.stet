@@ -4,6 +4,7 @@ import fields
 import server/backend { Tx, User }
 import ../share/recovery { Ending, Fate, Remark }
 import ./access
+import ./boats
 import ./logbook
 import ./state { Recovery, State }
 
@@ -32,6 +33,9 @@ export mutation reopen(edit db: State, edit tx: Tx, id: Text, seen: Seen<Ending>
   seen.check_unchanged(ending)
   db.recoveries.put(id, Recovery { ..saved, ending: none, open_since: tx.now })
   logbook.record(edit db, edit tx, id, :reopened)
+  if saved.booking is some(booking) {
+    boats.restore_notice(edit db, edit tx, id, booking.skipper_id)
+  }
 }
 
 pub data Past { key id: Text, glider: Text, outcome: Text, boat: Text, closed_at: Moment }
