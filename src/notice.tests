@@ -4,7 +4,7 @@ import server/scenarios { TestClient, kill, start, wait }
 import ../share/answers { Outcome }
 import ../share/cutoffs { Hours, Hundredths, Needs }
 import ../share/outlook
-import ./inbox { Crew, crew }
+import ./inbox { Crew, crew, live_through }
 import ./main { play }
 import ./sheets
 import ./team {
@@ -180,6 +180,56 @@ test "a new notice that's left unsaved casts off later as the clock runs, until 
       == "Casting off Mon 1 Mar, 19:15. Alongside by Tue 2 Mar, 05:15, 5 min too late."
     tab.click("Save")
     expect alongside(tab) == "Alongside by Tue 2 Mar, 05:15 5 min too late"
+  })
+}
+
+// ## A delay that equals the saved notice
+
+const from_now = "Count their notice from now"
+
+// Sam is confirmed at 09:00, so he's due at 14:00, two hours before the deadline. It's now noon.
+fn crew_with_kestrel() -> Crew {
+  team = crew()
+  set_deadline(team.lead_a, team.selkie.id, march("01 16:00"))
+  confirm_boat(team.lead_a, team.selkie.id, team.selkie.sam)
+  wait_until("01 12:00")
+  team
+}
+
+test "the same notice can be counted from now, which is previewed, logged and mailed" {
+  play(() => {
+    team = crew_with_kestrel()
+    tab = open_sheet(team.pilot_a, team.selkie)
+    open_form(tab, "Sam")
+    tab.type("Home port", "Mallaig")
+    tab.click("Save")
+    expect alongside(tab).starts_with("Alongside by Mon 1 Mar, 14:00")
+
+    open_form(tab, "Sam")
+    tab.click(from_now)
+    expect preview(tab)
+      == "Casting off Mon 1 Mar, 13:00. Alongside by Mon 1 Mar, 17:00, 1 h too late."
+    tab.click("Save")
+    live_through(["01 12:00"])
+    if each(false, true) {
+      kill()
+      start([])
+      tab.reload()
+    }
+
+    expect headline(tab) == "Kestrel would arrive too late."
+    expect alongside(tab) == "Alongside by Mon 1 Mar, 17:00 1 h too late"
+    expect tab.texts(css(".log .what"))[..2] == [
+      "PilotA restarted the 1 h of notice for Sam of Kestrel.",
+      "PilotA edited Sam of Kestrel, now based in Mallaig.",
+    ]
+
+    // The next edit doesn't do it again.
+    live_through(["01 12:30"])
+    open_form(tab, "Sam")
+    tab.click("Save")
+    expect alongside(tab).starts_with("Alongside by Mon 1 Mar, 17:00")
+    expect team.mail() == ["01 12:00 Kestrel would arrive too late: leada pilota"]
   })
 }
 
