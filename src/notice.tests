@@ -331,8 +331,23 @@ test "a reopening leaves a longer notice as it is, and logs no change to it" {
 // ## Any order of events
 
 type WholeHours = Int where 0 <= it <= 16
-type Step = notice(WholeHours) | travel(WholeHours) | port | call(Outcome) | confirm_again | reopen
+
+type Step =
+  | notice(WholeHours)
+  | leaving_in(WholeHours)
+  | leaving_in_saved_notice
+  | travel(WholeHours)
+  | port
+  | call(Outcome)
+  | confirm_again
+  | reopen
+
 type Steps = List<Step> where it.size <= 10
+
+// What a pilot does when the confirmed skipper says how soon they'll cast off.
+fn record_leaving_in(by: TestClient, recovery_id: Str, id: Str, notice: Hours) {
+  set_notice(by, recovery_id, id, notice)
+}
 
 // An hour passes before each step. The deadline is at half past, so no arrival ties with it.
 test "the boat is due when its skipper's latest promise says, and only then is all well" (
@@ -354,6 +369,11 @@ test "the boat is due when its skipper's latest promise says, and only then is a
           set_notice(lena, id, morag, Hundredths.units(hours * 100))
           if hours != notice { casts_off = now + 1h * hours }
           notice = hours
+        }
+        :leaving_in(_) | :leaving_in_saved_notice => {
+          if step is :leaving_in(hours) { notice = hours }
+          record_leaving_in(lena, id, morag, Hundredths.units(notice * 100))
+          casts_off = now + 1h * notice
         }
         :travel(hours) => {
           edit_skipper(lena, id, morag, typed => {
