@@ -24,7 +24,7 @@
 8. The sheet never says that all is well when the confirmed boat is overdue or would be late, or its skipper has gone back on their yes, or hasn't been confirmed or said yes since the last reopening.
 9. Every change to a recovery or its skippers is in its log, under the name of whoever made it. The log says what the change was, and nothing that didn't happen. Nothing in it is ever edited or removed.
 10. A closed recovery doesn't change until a lead reopens it, and no recovery is ever deleted.
-11. Changing the confirmed skipper's notice never has the boat casting off before that change was saved, by the server's clock. No other edit moves the moment of casting off, and travel is always the whole trip from then.
+11. Changing the confirmed skipper's notice, or counting it from now, never has the boat casting off before that change was saved, by the server's clock. No other edit moves the moment of casting off, and travel is always the whole trip from then.
 12. A skipper's answer changes only by a logged call, their confirmation, or a release that counts as a refusal.
 13. An answer never passes to another skipper or boat.
 14. Neither a release nor a reopening leaves the confirmed skipper with less notice than they were confirmed with.
@@ -46,6 +46,7 @@
 - **A yes doesn't have to be logged before the lead confirms.** Confirming counts as the yes. A yes that a pilot logs holds nothing, and runs out at the cutoff unless a lead confirms it.
 - **The deadline can move earlier after a boat is confirmed.** The boat stays confirmed, and the sheet warns if it would now arrive too late.
 - **A confirmed skipper's notice runs from the latest of** their confirmation, a fresh yes, and a change to their notice, up or down. If they say maybe or refuse, the boat stays confirmed, with a warning, until a lead releases it. A yes after that is a fresh one.
+- **The confirmed skipper's form can count their notice from now,** with the hours unchanged. That's previewed and logged, and otherwise acts as a change to their notice.
 - **After any reopening the boat stays confirmed,** but the sheet warns that its skipper has to be asked again, until a yes is logged for them or a lead releases them. That yes is a fresh one.
 - **While the confirmed skipper has gone back on their yes, or has to be asked again,** the top of the sheet and their row give their cutoff, or say that it has passed. They show no time to spare, and a call back after that cutoff is flagged.
 - **A boat is overdue once its time alongside has passed** on an open recovery. The sheet says to ring the skipper, and then close the recovery, correct the hours or release the boat.

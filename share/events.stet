@@ -20,3 +20,5 @@ pub type Event =
   | reopened
   // A call that was typed in too late to count, and so leaves its skipper's row as it was.
   | overtaken_call(skipper: Profile, report: Report)
+  // The confirmed skipper's notice was counted from this moment.
+  | notice_restarted(skipper: Profile)

@@ -26,7 +26,7 @@ pub data Standing {
 pub const new_answer_code = "new-answer-"
 
 // When the confirmed skipper's notice began. It begins again if they come back after pulling out or
-// being stood down, or if it's changed.
+// being stood down, or if it's changed or restarted.
 pub fn Booking.start(self, boat: Skipper) -> Moment {
   spec promises = [
     @at,
@@ -41,15 +41,21 @@ pub fn Booking.start(self, boat: Skipper) -> Moment {
 }
 
 // When it would begin if these hours were saved now.
-pub fn Booking.start_after_edit(self, boat: Skipper, needs: Needs, now: Moment) -> Moment {
+pub fn Booking.start_after_edit(
+  self,
+  boat: Skipper,
+  needs: Needs,
+  restarts_notice: Bool,
+  now: Moment,
+) -> Moment {
   // The old start is only later than now if a clock has been set back.
-  claim if needs.notice == boat.profile.needs.notice {
-    result == @start(boat)
-  } else {
+  claim if restarts_notice or needs.notice != boat.profile.needs.notice {
     now <= result <= max(now, @start(boat))
+  } else {
+    result == @start(boat)
   }
 
-  if needs.notice == boat.profile.needs.notice { return @start(boat) }
+  if needs.notice == boat.profile.needs.notice and not restarts_notice { return @start(boat) }
   @start(Skipper { ..boat, notice_changed_at: now })
 }
 

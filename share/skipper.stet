@@ -26,10 +26,11 @@ pub data Skipper {
   key id: Text,
   profile: Profile,
   answer: Answer = :not_called,
-  said_yes_at: Moment? = none,        // This is when a call last turned their answer into a yes.
-  notice_changed_at: Moment? = none,  // This is when an edit last changed their hours of notice.
-  is_yes_in_doubt: Bool = false,      // Their answer is a yes from before the last reopening.
-  confirmed_at: Moment? = none,       // This is their last confirmation, even if they were released.
+  said_yes_at: Moment? = none,  // This is when a call last turned their answer into a yes.
+  // This is when an edit last changed or restarted their notice.
+  notice_changed_at: Moment? = none,
+  is_yes_in_doubt: Bool = false,  // Their answer is a yes from before the last reopening.
+  confirmed_at: Moment? = none,   // This is their last confirmation, even if they were released.
   last_call: Call? = none,
   phone: Phone? = none,  // This is none for someone who may not see it.
 }

@@ -148,6 +148,10 @@ fn has_happened(before: State, after: State, id: Str, event: Event, tx: Tx) -> B
     :released_as_refusal(skipper, _) => saved.booking is none
       and booked(before, id, was)?.profile == skipper
       and booked(after, id, was)?.answer == :refused
+    :notice_restarted(skipper) => saved.booking == was.booking
+      and booked(after, id, saved) is some(boat)
+      and boat.profile == skipper
+      and boat.notice_changed_at == tx.now
     :listed(skipper) =>
       has_row(after, id, (key, row) => { row.profile == skipper and not before.listings.has(key) })
     :corrected(from, to) => has_row(after, id, (key, row) => {

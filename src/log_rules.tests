@@ -20,6 +20,7 @@ table Change | recovery_id: Str {
   list       | "selkie"
   correct    | "selkie"
   renumber   | "selkie"
+  restart    | "booked"
   remove     | "selkie"
   call       | "selkie"
 }
@@ -53,6 +54,7 @@ fn Change.make(self, edit db: State) {
     :list => db.listings.put((id, "una"), Listing { profile: una() })
     :correct => db.listings.put((id, "ivar"), Listing { profile: una() })
     :renumber => db.phones.put((id, "ivar"), Private("pilots", "123"))
+    :restart => db.listings.put((id, "morag"), Listing { ..needing(1, 1), notice_changed_at: noon })
     :remove => db.listings.remove((id, "ivar"))
     :call => {
       last_call = Call { at: noon, caller_id: "ann", report: Report { outcome: :maybe } }
@@ -73,6 +75,7 @@ table Change.event(self) -> Event {
   :list     => :listed(una())
   :correct  => :corrected(ivar(), una())
   :renumber => :corrected(ivar(), ivar())
+  :restart  => :notice_restarted(needing(1, 1).profile)
   :remove   => :removed(ivar())
   :call     => :called(ivar(), Report { outcome: :maybe })
 }
@@ -91,9 +94,11 @@ test "a change is saved with its own event, and with no other change's" {
 
 test "the log says what each change was" {
   for change in Change.all {
-    is_answer = change is :confirm | :rule_out | :call
-    expect broken_by(change, :handover("All quiet."))
-      .contains(if is_answer { "an answer changes only" } else { "what each change was" })
+    expect broken_by(change, :handover("All quiet.")).contains(match change {
+      :confirm | :rule_out | :call => "an answer changes only"
+      :restart => "latest promise"
+      else => "what each change was"
+    })
   }
 }
 
@@ -134,6 +139,7 @@ test "a true entry doesn't excuse one beside it that has a detail wrong" {
     (:list, :listed(ivar())),
     (:correct, :corrected(needing(6, 4).profile, una())),
     (:correct, :corrected(ivar(), needing(6, 4).profile)),
+    (:restart, :notice_restarted(una())),
     (:remove, :removed(needing(6, 4).profile)),
     (:call, :called(una(), Report { outcome: :maybe })),
     (:call, :called(ivar(), Report { outcome: :yes })),

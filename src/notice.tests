@@ -1,14 +1,17 @@
 // When the confirmed boat casts off, and so when it's due alongside.
+import calls { Edit }
 import test_tabs { BrowserTab, css, in_row }
 import server/scenarios { TestClient, kill, start, wait }
 import ../share/answers { Outcome }
 import ../share/cutoffs { Hours, Hundredths, Needs }
 import ../share/outlook
-import ./inbox { Crew, crew, live_through }
+import ./inbox { Crew, crew }
+import ./logbook
 import ./main { play }
 import ./sheets
+import ./skippers
 import ./team {
-  Pair, alongside, closing_as, confirm_boat, edit_skipper, headline, lead, log_call, march,
+  Pair, alongside, closing_as, confirm_boat, contact, edit_skipper, headline, lead, log_call, march,
   morag_and_sam, open_form, open_sheet, pilot, releasing, reopening, set_deadline, skipper_on,
   wait_until,
 }
@@ -145,7 +148,7 @@ test "the confirmed skipper's form gives the rules and their trip, and a backup'
     tab = open_sheet(lena, monday_evening(lena))
     open_form(tab, "Morag")
     expect tab.texts(css(".trip-rules")) == [
-      "A changed notice counts from the moment you save it. No other edit moves when they cast off. Travel is the whole trip from casting off, and not what's left of it.",
+      "A changed notice counts from the moment you save it, and so does the same one if you tick the box. No other edit moves when they cast off. Travel is the whole trip from casting off, and not what's left of it.",
     ]
 
     tab.type("Hours of notice", "13")
@@ -210,7 +213,7 @@ test "the same notice can be counted from now, which is previewed, logged and ma
     expect preview(tab)
       == "Casting off Mon 1 Mar, 13:00. Alongside by Mon 1 Mar, 17:00, 1 h too late."
     tab.click("Save")
-    live_through(["01 12:00"])
+    wait(15s)
     if each(false, true) {
       kill()
       start([])
@@ -225,11 +228,44 @@ test "the same notice can be counted from now, which is previewed, logged and ma
     ]
 
     // The next edit doesn't do it again.
-    live_through(["01 12:30"])
+    wait(1m)
     open_form(tab, "Sam")
     tab.click("Save")
     expect alongside(tab).starts_with("Alongside by Mon 1 Mar, 17:00")
     expect team.mail() == ["01 12:00 Kestrel would arrive too late: leada pilota"]
+  })
+}
+
+test "a notice isn't restarted by an observer, after a release, or for hours that weren't seen" {
+  play(() => {
+    team = crew_with_kestrel()
+    (Pair { id, sam, .. }, piet) = (team.selkie, team.pilot_a)
+    shown = contact("Sam", "Kestrel", 1, 4)
+    restart = Server.skippers.update(id, sam, Edit.of(shown, shown), true)
+    expect team.observer.send(restart) fails e and e.kind is :forbidden
+
+    set_notice(team.lead_a, id, sam, 0.5)
+    expect piet.send(restart) fails e and e.code == "changed_elsewhere"
+
+    team.lead_a.send(releasing(team.lead_a, id, false))
+    expect piet.send(restart) fails e
+      and e.message == "Sam's boat isn't confirmed, so their notice hasn't begun."
+    expect piet.send(Server.logbook.entries(id)).all(it => it.event is not :notice_restarted(_))
+  })
+}
+
+test "a box that's ticked as the boat is released goes from the form, and the rest is saved" {
+  play(() => {
+    team = crew_with_kestrel()
+    tab = open_sheet(team.pilot_a, team.selkie)
+    open_form(tab, "Sam")
+    tab.click(from_now)
+    tab.type("Home port", "Mallaig")
+    team.lead_a.send(releasing(team.lead_a, team.selkie.id, false))
+    wait(5s)
+    expect not tab.is_visible(from_now)
+    tab.click("Save")
+    expect tab.texts(css(".log .what"))[0] == "PilotA edited Sam of Kestrel, now based in Mallaig."
   })
 }
 
@@ -346,7 +382,9 @@ type Steps = List<Step> where it.size <= 10
 
 // What a pilot does when the confirmed skipper says how soon they'll cast off.
 fn record_leaving_in(by: TestClient, recovery_id: Str, id: Str, notice: Hours) {
-  set_notice(by, recovery_id, id, notice)
+  edit_skipper(by, recovery_id, id, typed => {
+    typed.profile.needs.notice = notice
+  }, restarts_notice: true)
 }
 
 // An hour passes before each step. The deadline is at half past, so no arrival ties with it.

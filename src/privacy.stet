@@ -67,7 +67,7 @@ fn outcome<T, E>(ask: fn() -> T fails E) -> Outcome<T, E> {
 }
 
 // The two mutations that are sent a number.
-pub type Form = add | update(id: Text, was: Contact)
+pub type Form = add | update(id: Text, was: Contact, restarts_notice: Bool)
 
 // Which number a pilot types makes no difference to any other table, so it isn't copied to the log.
 // An observer can tell that a skipper was edited, which leaves out a form that changes nothing.
@@ -82,7 +82,7 @@ pub fn a_typed_number_stays_in_its_table(
   claim result
 
   other = Contact { ..typed, phone: other_phone }
-  if form is :update(_, was) and (was == typed or was == other) { return proof_only(true) }
+  if form is :update(_, was, _) and (was == typed or was == other) { return proof_only(true) }
   first = state_after(db, tx, recovery_id, form, typed)
   second = state_after(db, tx, recovery_id, form, other)
   State { names, recoveries, listings, phones: _, log, on_duty, alerts } = first
@@ -102,8 +102,14 @@ fn state_after(db: State, tx: Tx, recovery_id: Text, form: Form, typed: Contact)
     match form {
       // allow(lost-edit): this is a dry run.
       :add => _ = skippers.add(edit draft, edit own_tx, recovery_id, typed)
-      :update(id, was) =>
-        _ = skippers.update(edit draft, edit own_tx, recovery_id, id, Edit.of(was, typed))
+      :update(id, was, restarts_notice) => _ = skippers.update(
+        edit draft,
+        edit own_tx,
+        recovery_id,
+        id,
+        Edit.of(was, typed),
+        restarts_notice: restarts_notice,
+      )
     }
   } catch _ {
     return copy db

@@ -108,8 +108,8 @@ pub fn confirmed_skipper_is_listed(before: State, after: State) -> Bool {
   })
 }
 
-// A new notice or a fresh yes is a promise that's made now, so it can't have a boat leaving in the
-// past. Nothing else in a row is a promise, so nothing else there moves the moment of casting off.
+// A new or restarted notice, or a fresh yes, is a promise that's made now, so it can't have a boat
+// leaving in the past. Nothing else in a row is a promise, or moves the moment of casting off.
 // The yes that follows a reopening isn't dated in the row, and standing.stet finds it in the log.
 pub fn notice_runs_from_latest_promise(before: State, after: State, tx: Tx) -> Bool {
   after.listings.all_changes(before.listings, (key, earlier, later) => {
@@ -119,6 +119,7 @@ pub fn notice_runs_from_latest_promise(before: State, after: State, tx: Tx) -> B
 
     (old_start, new_start) = (notice_start(booking, was), notice_start(booking, listing))
     is_promise = listing.profile.needs.notice != was.profile.needs.notice
+      or logs(before, after, key.0, event => event == :notice_restarted(listing.profile))
       or (listing.answer == :yes and was.answer != :yes)
 
     // The old start is only later than now if the server's clock has been set back.
@@ -129,10 +130,11 @@ pub fn notice_runs_from_latest_promise(before: State, after: State, tx: Tx) -> B
 // The rule above starts at a confirmation. Before that, a time that's put in the future would make
 // the boat look late as soon as it was confirmed.
 pub fn promises_are_dated_when_made(before: State, after: State, tx: Tx) -> Bool {
-  after.listings.all_changes(before.listings, (_, was, later) => {
+  after.listings.all_changes(before.listings, (key, was, later) => {
     listing = later else return true
     is_new_yes = listing.answer is :yes and was?.answer != :yes
     is_new_notice = was?.profile.needs.notice != listing.profile.needs.notice
+      or logs(before, after, key.0, event => event == :notice_restarted(listing.profile))
     (listing.said_yes_at == was?.said_yes_at or (is_new_yes and listing.said_yes_at == tx.now))
       and (listing.notice_changed_at == was?.notice_changed_at
         or (is_new_notice and listing.notice_changed_at == tx.now))
@@ -270,10 +272,10 @@ fn has_answered_since(db: State, recovery_id: Str, who: Who, time: Moment) -> Bo
 
 fn is_answer_since(entry: Entry, who: Who, time: Moment) -> Bool {
   match entry.event {
-    :called(skipper, report) | :overtaken_call(skipper, report) =>
-      report.outcome is :maybe | :yes | :refused
-        and (report.made_at else entry.at) > time
-        and is_named(skipper, who)
+    :called(skipper, report) | :overtaken_call(skipper, report) => report.outcome is :maybe | :yes
+        | :refused
+      and (report.made_at else entry.at) > time
+      and is_named(skipper, who)
     :released_as_refusal(skipper, _) => entry.at > time and is_named(skipper, who)
     else => false
   }

@@ -29,12 +29,14 @@ export mutation add(edit db: State, edit tx: Tx, recovery_id: Text, contact: Con
   id
 }
 
+// `restarts_notice` counts the confirmed skipper's notice from now, even if its hours are the same.
 export mutation update(
   edit db: State,
   edit tx: Tx,
   recovery_id: Text,
   id: Text,
   change: Edit<Contact>,
+  restarts_notice: Bool = false,
 ) -> Contact {
   recovery = access.recovery_to_change(db, tx, recovery_id, :work_sheet)
   saved = access.listing(db, recovery_id, id)
@@ -44,7 +46,11 @@ export mutation update(
   }
 
   contact = change.over(was)
-  if contact == was { return contact }
+  if restarts_notice and recovery.booking?.skipper_id != id {
+    fail calls.invalid("{was.profile.name}'s boat isn't confirmed, so their notice hasn't begun.")
+  }
+
+  if contact == was and not restarts_notice { return contact }
 
   if identity(contact.profile) != identity(was.profile) {
     check_not_answered(saved)
@@ -56,7 +62,7 @@ export mutation update(
   is_retyped = (contact.profile.name, contact.profile.boat) != (was.profile.name, was.profile.boat)
   if is_retyped { check_not_confirmed(recovery, id, saved.profile) }
 
-  is_new_notice = contact.profile.needs.notice != was.profile.needs.notice
+  is_new_notice = restarts_notice or contact.profile.needs.notice != was.profile.needs.notice
   notice_changed_at: Moment? = if is_new_notice { tx.now } else { saved.notice_changed_at }
   db.listings.put((recovery_id, id), Listing {
     ..saved,
@@ -64,12 +70,19 @@ export mutation update(
     notice_changed_at,
   })
 
-  db.phones.put((recovery_id, id), Private(access.phone_owner, contact.phone))
+  if contact != was {
+    db.phones.put((recovery_id, id), Private(access.phone_owner, contact.phone))
 
-  // So the entry below is of a real change.
-  prove contact.profile != was.profile
-    or db.phones.get((recovery_id, id)) != (old db).phones.get((recovery_id, id))
-  logbook.record(edit db, edit tx, recovery_id, :corrected(was.profile, contact.profile))
+    // So the entry below is of a real change.
+    prove contact.profile != was.profile
+      or db.phones.get((recovery_id, id)) != (old db).phones.get((recovery_id, id))
+    logbook.record(edit db, edit tx, recovery_id, :corrected(was.profile, contact.profile))
+  }
+
+  if restarts_notice {
+    logbook.record(edit db, edit tx, recovery_id, :notice_restarted(contact.profile))
+  }
+
   contact
 }
 

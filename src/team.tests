@@ -52,12 +52,18 @@ pub fn skipper_on(viewer: TestClient, recovery_id: Str, id: Str) -> Skipper {
 }
 
 // Saves the skipper's edit form, from a screen that was drawn just now.
-pub fn edit_skipper(by: TestClient, recovery_id: Str, id: Str, change: fn(edit Contact)) {
+pub fn edit_skipper(
+  by: TestClient,
+  recovery_id: Str,
+  id: Str,
+  change: fn(edit Contact),
+  restarts_notice: Bool = false,
+) {
   Skipper { profile, phone, .. } = skipper_on(by, recovery_id, id)
   was = Contact { profile, phone: phone else "" }
   var typed = copy was
   change(edit typed)
-  _ = by.send(Server.skippers.update(recovery_id, id, Edit.of(was, typed)))
+  _ = by.send(Server.skippers.update(recovery_id, id, Edit.of(was, typed), restarts_notice))
 }
 
 pub fn logging(by: TestClient, recovery_id: Str, id: Str, report: Report) -> ExportCall<()> {

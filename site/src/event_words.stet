@@ -15,6 +15,8 @@ pub fn describe(event: Event) -> Text {
     :handover(_) => "left a handover note."
     :listed(skipper) => "listed {who(skipper)}, who needs {times.needs(skipper.needs)}."
     :corrected(was, now) => describe_correction(was, now)
+    :notice_restarted(skipper) =>
+      "restarted the {times.hours(skipper.needs.notice)} of notice for {who(skipper)}."
     :removed(skipper) => "took {who(skipper)} off the sheet."
     :called(skipper, report) => describe_call(who(skipper), report)
     :overtaken_call(skipper, report) =>
@@ -82,6 +84,7 @@ pub fn icon_for(event: Event) -> icons.Drawing {
     :handover(_) => icons.notebook_pen
     :listed(_) => icons.user_plus
     :corrected(_, _) => icons.pencil
+    :notice_restarted(_) => icons.timer_reset
     :removed(_) => icons.user_minus
     :called(_, _) | :overtaken_call(_, _) => icons.phone
     :confirmed(_) => icons.ship

@@ -27,7 +27,12 @@ fn edits_of(was: Profile) -> List<Profile> {
 }
 
 fn changes_to(skipper: Profile) -> List<Event> {
-  var events: List<Event> = [:listed(skipper), :removed(skipper), :confirmed(skipper)]
+  var events: List<Event> = [
+    :listed(skipper),
+    :removed(skipper),
+    :confirmed(skipper),
+    :notice_restarted(skipper),
+  ]
   for edited in edits_of(skipper) { events.push(:corrected(skipper, edited)) }
   for words in ["No crew.", "Fog."] {
     events.extend([:released(skipper, words), :released_as_refusal(skipper, words)])

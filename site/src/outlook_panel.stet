@@ -34,7 +34,11 @@ pub view OutlookPanel(sheet: Sheet) {
             "Confirmed by {booking.lead}"
           </Figure>
         } else {
-          <Figure name="arrival" label="{boat.profile.boat} due alongside" at={booking.arrival(boat)}>
+          <Figure
+            name="arrival"
+            label="{boat.profile.boat} due alongside"
+            at={booking.arrival(boat)}
+          >
             "Confirmed by {booking.lead}"
           </Figure>
         }

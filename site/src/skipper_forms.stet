@@ -42,6 +42,7 @@ pub view AddSkipperForm(sheet: Sheet, on.close) {
 
 pub view EditSkipperForm(sheet: Sheet, skipper: Skipper, on.close) {
   var draft = Draft.of(Contact { profile: skipper.profile, phone: skipper.phone else "" })
+  var restarts_notice = false
 
   <FormDialog title="Edit {skipper.profile.name}" on.close={on.close()}>
     <form
@@ -54,8 +55,13 @@ pub view EditSkipperForm(sheet: Sheet, skipper: Skipper, on.close) {
     >
       <ContactFields contact={edit @draft}/>
       if sheet.is_booked(skipper) and sheet.booking is some(booking) {
+        <label>
+          <input type="checkbox" name="restarts_notice" checked={edit @restarts_notice}/>
+          "Count their notice from now"
+        </label>
         <TripPreview
           needs={@draft.profile.needs.value()}
+          restarts_notice={@restarts_notice}
           boat={skipper}
           booking={booking}
           sheet={sheet}
@@ -104,19 +110,29 @@ view CutoffPreview(needs: Needs?, deadline: Deadline) {
 }
 
 // What the confirmed boat's times would be if these hours were saved now.
-view TripPreview(needs: Needs?, boat: Skipper, booking: Booking, sheet: Sheet) {
+view TripPreview(
+  needs: Needs?,
+  restarts_notice: Bool,
+  boat: Skipper,
+  booking: Booking,
+  sheet: Sheet,
+) {
   <p class="trip-rules muted">
-    "A changed notice counts from the moment you save it. No other edit moves when they cast off. "
+    "A changed notice counts from the moment you save it, and so does the same one if you tick the box. "
+    "No other edit moves when they cast off. "
     "Travel is the whole trip from casting off, and not what's left of it."
   </p>
   if sheet.needs_yes_again(boat) {
     <p class="alert preview danger">"They have to be asked again before they cast off."</p>
   } else if needs is some(needed) {
-    start = booking.start_after_edit(boat, needed, clock.now)
+    start = booking.start_after_edit(boat, needed, restarts_notice, clock.now)
     arrival = needed.arrival(start)
     is_overdue = clock.now > arrival
     margin: Text = if is_overdue { "overdue" } else { times.margin(arrival, sheet.deadline) }
-    <p class="alert preview" class.danger={is_overdue or not needed.is_in_time(start, sheet.deadline)}>
+    <p
+      class="alert preview"
+      class.danger={is_overdue or not needed.is_in_time(start, sheet.deadline)}
+    >
       "Casting off {times.day_and_time(needed.departure(start))}. Alongside by {times.day_and_time(arrival)}, {margin}."
     </p>
   }
