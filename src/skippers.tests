@@ -161,6 +161,36 @@ test "two names are one skipper's just if they read the same, however each was t
     == (as_read(typing) == as_read(other))
 }
 
+test "quotes, dashes, accents and Turkish or Greek capitals don't make another skipper" {
+  (first, second): (Name, Name) = each(
+    (`"Möwe"`, "„Möwe“"),
+    ("Havsula", "«Havsula»"),
+    ("Hawai'i", "Hawaiʻi"),
+    ("O'Neill", "O′Neill"),
+    ("Sea Dog", "Sea\u{2212}Dog"),
+    ("Işık", "IŞIK"),
+    ("Deniz", "DENİZ"),
+    ("Νίκος", "ΝΙΚΟΣ"),
+    ("Seán", "Sean"),
+    ("Søren", "SOREN"),
+  )
+
+  expect is_taken_for_a_double(first, second, each(false, true))
+}
+
+test "another letter or digit does, in any script" {
+  (first, second): (Name, Name) = each(
+    ("Tern 1", "Tern 2"),
+    ("Petrel", "MV Petrel"),
+    ("海丸", "山丸"),
+    ("रीमा", "रमा"),
+    ("パール", "パル"),
+    ("パール", "バール"),
+  )
+
+  expect not is_taken_for_a_double(first, second, each(false, true))
+}
+
 test "a double that an earlier build saved can still have its hours corrected" {
   var (db, tx, id) = empty_sheet()
   straight = contact("Sean O'Neill", "Petrel", 6, 2)
