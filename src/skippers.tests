@@ -1,6 +1,7 @@
 import sim
 import tasks
 import test_tabs { BrowserTab }
+import unicode
 import server/saved_state
 import server/scenarios { TestClient, wait }
 import ../share/recovery { Details }
@@ -102,15 +103,17 @@ test "the confirmed boat can't be swapped for another by editing its name" {
 // ## One name, typed in different ways
 
 // What a reader sees, and the ways in which keyboards and pasting produce it.
-type Mark = a | n | accented_e | space | apostrophe | dash
+type Mark = a | n | e | i | sigma | one | two | gap
 
 table Mark.ways(self) -> List<Text> {
-  :a          => ["a", "A", "a\u{200b}", "\u{202a}a"]
-  :n          => ["n", "N", "n\u{ad}", "\u{ff4e}"]
-  :accented_e => ["é", "É", "e\u{301}", "e\u{200e}\u{301}"]
-  :space      => [" ", "  ", "\u{a0}", "\t"]
-  :apostrophe => ["'", "’", "‘", "´", "`", "ʼ"]
-  :dash       => ["-", "–", "—", "\u{2011}"]
+  :a     => ["a", "A", "a\u{200b}", "\u{202a}a", "å", "Ä"]
+  :n     => ["n", "N", "n\u{ad}", "\u{ff4e}", "ñ"]
+  :e     => ["e", "é", "É", "e\u{301}", "e\u{200e}\u{301}"]
+  :i     => ["i", "I", "ı", "İ", "í"]
+  :sigma => ["σ", "ς", "Σ"]
+  :one   => ["1", "\u{ff11}"]
+  :two   => ["2", "²"]
+  :gap   => ["", " ", "  ", "\u{a0}", "\t", "'", "’", "‘", "´", "`", "ʼ", "-", "–", "—", "\u{2011}"]
 }
 
 data Keystroke { mark: Mark, one_way: u8, another_way: u8 }
@@ -122,15 +125,7 @@ fn typed_name(typing: Typing, way: fn(Keystroke) -> u8) -> Name {
   "M{marks.join("")}g"
 }
 
-// Several spaces read as one.
-fn as_read(typing: Typing) -> List<Mark> {
-  var marks = List<Mark>()
-  for key in typing {
-    if not (key.mark is :space and marks.last() == :space) { marks.push(key.mark) }
-  }
-
-  marks
-}
+fn as_read(typing: Typing) -> List<Mark> { typing.map(it => it.mark).filter(it => it is not :gap) }
 
 // Returns a store with one empty sheet, a lead's change to it, and the sheet's id.
 pub fn empty_sheet() -> (State, Tx, Text) {
@@ -159,6 +154,31 @@ test "two names are one skipper's just if they read the same, however each was t
   expect is_taken_for_a_double(name, typed_name(typing, it => it.another_way), is_of_boat)
   expect is_taken_for_a_double(name, typed_name(other, it => it.another_way), is_of_boat)
     == (as_read(typing) == as_read(other))
+}
+
+fn characters_in(category: Str) -> List<Char> {
+  bounds = unicode.category_ranges(category) else panic("there's no such category")
+  var all = List<Char>()
+  for range in bounds.chunks(2) {
+    for code in range[0]..=range[1] { all.push(Char(code)) }
+  }
+
+  all
+}
+
+test "no punctuation or space in Unicode changes a name, and nor does any letter's capital" {
+  for gap in characters_in("P") + characters_in("Z") + characters_in("Cf") {
+    expect (gap, names.key("Sea{gap}Dog")) == (gap, names.key("SeaDog"))
+  }
+
+  for letter in characters_in("LC") {
+    name: Text = "M{letter}g"
+    for retyped in [unicode.upper(name), unicode.lower(name), unicode.nfd(name)] {
+      expect (letter, names.key(retyped)) == (letter, names.key(name))
+    }
+
+    expect (letter, names.key(name)) != (letter, names.key("Mg"))
+  }
 }
 
 test "quotes, dashes, accents and Turkish or Greek capitals don't make another skipper" {
