@@ -51,6 +51,7 @@
 - **While the confirmed skipper has gone back on their yes, or has to be asked again,** the top of the sheet and their row give their cutoff, or say that it has passed. They show no time to spare, and a call back after that cutoff is flagged.
 - **A boat is overdue once its time alongside has passed** on an open recovery. The sheet says to ring the skipper, and then close the recovery, correct the hours or release the boat.
 - **Of several warnings, the sheet shows the first of:** deadline passed, gone back on their yes, to be asked again, too late, overdue. Each counts as trouble on the first screen.
+- **Names read the same if they have the same letters and digits,** whatever the capitals, accents, spacing or punctuation. Dotted and dotless i are one letter. Rows that are already saved stay, and can still be edited.
 - **Once a row's answer is maybe, yes or refused, its name and boat can't be changed,** unless they read the same. The pilot is told to add a new row. Its other details can still be edited.
 - **Any release or reopening puts the confirmed skipper's shorter notice back** to what it was at that confirmation. The log shows the old and the new, as an edit by that lead. A longer notice stays, as does travel.
 - **A release is stopped if the skipper's answer has changed since its form was opened.** It says what the answer is now, keeps the typing, and can be sent again.
@@ -92,7 +93,7 @@
 - A deadline has to be in the future, and within a year, when it's set. One that has passed can still be moved.
 - Notice and travel are each 0 to 720 hours, to two decimal places. Any pilot can change them, and the log shows the old and the new.
 - Skippers with the same cutoff stay in the order they were listed.
-- A skipper and boat are on a sheet once, whatever the capitals, the number of spaces between words, or the kind of apostrophe, quote or dash. They can be on several sheets.
+- A skipper and boat are on a sheet once, and can be on several sheets. Symbols and emoji count no more than punctuation does. The vowel signs of scripts such as Hindi's, and the voicing marks of Japanese, count as letters.
 - If an earlier build renamed a row after its skipper refused, the refusal also stays with the name and boat that it was logged under. Listed again on that sheet, they start out as refused, and no row can be renamed to them.
 - A skipper's answer is the last maybe, yes or refusal that was logged, unless that call was overtaken. A call can be logged after the cutoff.
 - A call that's overtaken was still made, so it overtakes older ones. A call with no time typed is never overtaken. A release that counts as a refusal is one from the moment that it's saved.

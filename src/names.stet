@@ -1,23 +1,27 @@
 // Telling whether two people have typed the same name. A refusal follows its skipper by this.
+import text_search
 import unicode
 
-// Names that read the same have the same key. Accents count, and capitals don't. Nor does the kind
-// of apostrophe, quote or dash, the width of a gap, or an invisible mark that came with a paste.
+// Names read the same, and have the same key, if they have the same letters and digits. Capitals,
+// accents, spacing and punctuation don't count, and dotted and dotless i are one letter.
 pub fn key(name: Str) -> Text {
-  var visible = ""
-  for character in name.chars {
-    if not unicode.is_default_ignorable(character) { visible.push_char(plain(character)) }
+  // `text_search.fold` drops accents, but doesn't know every capital or variant form by itself.
+  folded = text_search.fold(unicode.fold_full(unicode.nfkd(name)))
+  var spelling = ""
+  for character in folded.chars {
+    if is_spelling(character) { spelling.push_char(character) }
   }
 
-  unicode.name_key(unicode.words(unicode.nfkc(visible)).join(" "))
+  spelling
 }
 
-table plain(character: Char) -> Char {
-  '‘' or '’' or '´' or '`' or 'ʼ' => '\''
-  '“' or '”'                      => '"'
-  '\u{2010}'..='\u{2015}'         => '-'
-  else                            => character
+// The marks that folding leaves, such as Hindi's vowel signs, are part of a name's spelling.
+fn is_spelling(character: Char) -> Bool {
+  // Unicode has these as letters, but they're typed as apostrophes, quotes and accents.
+  is_punctuation = character is '\u{2b9}'..='\u{2ff}'
+  unicode.is_word_char(character)
+    and not is_punctuation
+    and not unicode.is_default_ignorable(character)
 }
 
-expect key("“Wee” Seán") == key("\"wee\" SEÁN")
-expect key("Seán") != key("Sean")
+expect key("“Wee” Seán O'Neill-2") == "weeseanoneill2"

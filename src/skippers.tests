@@ -215,8 +215,8 @@ test "a double that an earlier build saved can still have its hours corrected" {
   var (db, tx, id) = empty_sheet()
   straight = contact("Sean O'Neill", "Petrel", 6, 2)
   row = add(edit db, edit tx, id, straight)
-  curly = contact("Sean O’Neill", "Petrel", 6, 2).profile
-  db.listings.insert((id, tx.new_id()), Listing { profile: curly })
+  double = contact(each("Sean O’Neill", "Seán ONeill"), "Petrel", 6, 2).profile
+  db.listings.insert((id, tx.new_id()), Listing { profile: double })
 
   before = copy db
   slower = contact("Sean O'Neill", "Petrel", 6, 9)
