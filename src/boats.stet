@@ -159,6 +159,9 @@ pub fn restore_notice(edit db: State, edit tx: Tx, recovery_id: Str, id: Str) {
   var restored = Listing { ..listing, notice_changed_at: tx.now }
   restored.profile.needs.notice = notice
   db.listings.put((recovery_id, id), restored)
+
+  // So the entry below is of a row on this sheet.
+  prove db.listings.all().under(recovery_id).keys().has((recovery_id, id))
   logbook.record(edit db, edit tx, recovery_id, :corrected(listing.profile, restored.profile))
 }
 

@@ -2,6 +2,7 @@
 // overtaken: it goes in the log, and changes nothing else.
 import ../share/answers { Outcome }
 import ../share/skipper { Profile, Report }
+import ./rules
 import ./skippers { identity }
 import ./state { Entries, Entry, Listing }
 
@@ -14,6 +15,17 @@ pub fn is_overtaken(log: Entries, recovery_id: Str, row: Listing, report: Report
           log.row((recovery_id, id)) is some(entry) and overtakes(entry, row, report.outcome, time)
         }))
 
+  // No refusal is set aside unless its skipper has answered since. A confirmation isn't enough.
+  claim if result and report.outcome is :refused and report.made_at is some(time) {
+    (row.last_call is some(last)
+        and last.report.outcome is :maybe | :yes | :refused
+        and (last.report.made_at else last.at) > time)
+      or any id: Text {
+        log.row((recovery_id, id)) is some(entry)
+          and rules.is_answer_since(entry, identity(row.profile), time)
+      }
+  }
+
   made_at = report.made_at else return false
 
   // The log has the row's call under another name, if the row has been renamed since.
@@ -22,6 +34,12 @@ pub fn is_overtaken(log: Entries, recovery_id: Str, row: Listing, report: Report
   }
 
   for logged in log.all().under(recovery_id) {
+    invariant every id: Text {
+      _rest.rows_left().get((recovery_id, id)) is not none
+        or not (log.row((recovery_id, id)) is some(entry)
+          and overtakes(entry, row, report.outcome, made_at))
+    }
+
     prove log.row((recovery_id, logged.key().1)) == logged.value()
     if overtakes(logged.value(), row, report.outcome, made_at) { return true }
   }

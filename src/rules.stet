@@ -270,7 +270,7 @@ fn has_answered_since(db: State, recovery_id: Str, who: Who, time: Moment) -> Bo
   false
 }
 
-fn is_answer_since(entry: Entry, who: Who, time: Moment) -> Bool {
+pub fn is_answer_since(entry: Entry, who: Who, time: Moment) -> Bool {
   match entry.event {
     :called(skipper, report) | :overtaken_call(skipper, report) => report.outcome is :maybe | :yes
         | :refused
