@@ -62,7 +62,7 @@ pub view CallForm(sheet: Sheet, skipper: Skipper, on.close) {
         <small class="hint">
           "Left empty, it means now. It can be up to 24 hours ago. Times are in {times.zone()}."
           if skipper.answer is :maybe | :yes | :refused {
-            " A call from before their last answer is logged, but doesn't change it."
+            " If their answer is from a later call, this one is logged, but doesn't change it."
           }
         </small>
       </div>
