@@ -2,6 +2,7 @@
 
 ## Open questions
 - **Should a confirmation overtake a yes that follows a maybe which lifted a refusal?** Say that a refusal from 10:00, a maybe from 10:10 and a yes from 10:20 are typed in, in that order, after a confirmation at 10:30. Today the yes is overtaken, since no refusal is left for it to lift. So the sheet says that they've gone back on their yes, until a new one is logged.
+- **Should going back on a yes put a shortened notice back, as a release and a reopening do?** Today it doesn't. So if a notice is cut for an early start and the skipper then says maybe, the cutoff that's shown goes by the short notice, until someone edits it.
 
 ## Rules that must always hold
 ### Who may see and do what
@@ -105,6 +106,7 @@
 - An answer that has changed and changed back stops a release too. So do the fresh yes after a reopening, and an answer that the same lead logged in another tab.
 - Releasing a boat counts as its skipper's refusal, unless the lead unticks that.
 - The log never shows a phone number, and only mentions a new one if nothing else changed in that edit.
+- Counting a notice from now is refused if the boat has been released before it's saved.
 - A phone number is a link to dial only if it's one plain number, of up to 15 digits.
 - Observers can read every note, so a phone number that's typed in one isn't hidden from them.
 - Times are typed and shown in the device's zone, and rounded down to the minute. Countdowns go by the server's clock, once the page has heard it, and can be out by as long as a reply takes. An open page shows that a boat is overdue within 12 seconds.
