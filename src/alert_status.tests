@@ -89,7 +89,10 @@ test "while mail isn't set up the page says so, all else works, and what stands 
       "SITE_URL=https://app.example/",
     ])
     wait(1m)
-    expect team.mail() == ["01 22:10 Morag has gone back on their yes: leada pilota"]
+    expect team.mail() == [
+      "01 22:10 Morag has gone back on their yes: leada pilota",
+      "01 22:10 Morag's cutoff is near: leada pilota",
+    ]
     expect team.mail_to("leada")[0].body.contains("https://app.example/recoveries/{team.selkie.id}")
     sheet.reload()
     expect warning_on(sheet) == ""
