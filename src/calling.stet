@@ -37,15 +37,16 @@ export mutation log(
 
   // A call that counts gives the row its answer, and the row shows whichever call was made last.
   claim if succeeds and not is_overtaken and was is some(earlier) {
+    spec is_older = earlier.last_call is some(shown)
+      and report.made_at is some(typed)
+      and typed < (shown.report.made_at else shown.at)
     db.listings.row((recovery_id, id)) is some(later)
       and later.answer == earlier.answer.after(report.outcome)
-      and if earlier.last_call is some(shown)
-          and report.made_at is some(typed)
-          and typed < (shown.report.made_at else shown.at) {
-            later.last_call == shown
-          } else {
-            later.last_call?.report == report
-          }
+      and if is_older {
+        later.last_call == earlier.last_call
+      } else {
+        later.last_call?.report == report
+      }
   }
 
   claim if succeeds and is_overtaken { identical(db, State { ..old db, log: db.log }) }

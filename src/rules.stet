@@ -272,10 +272,10 @@ fn has_answered_since(db: State, recovery_id: Str, who: Who, time: Moment) -> Bo
 
 pub fn is_answer_since(entry: Entry, who: Who, time: Moment) -> Bool {
   match entry.event {
-    :called(skipper, report) | :overtaken_call(skipper, report) => report.outcome is :maybe | :yes
-        | :refused
-      and (report.made_at else entry.at) > time
-      and is_named(skipper, who)
+    :called(skipper, report) | :overtaken_call(skipper, report) => {
+      is_answer = report.outcome is :maybe | :yes | :refused
+      is_answer and (report.made_at else entry.at) > time and is_named(skipper, who)
+    }
     :released_as_refusal(skipper, _) => entry.at > time and is_named(skipper, who)
     else => false
   }
