@@ -3,8 +3,8 @@ import server/scenarios
 import ./main { play }
 import ./skippers { Contact }
 import ./team {
-  confirm_boat, contact, edit_skipper, lead, list_skipper, observer, open_selkie, pilot, releasing,
-  three_skippers,
+  confirm_boat, contact, edit_skipper, lead, list_skipper, morag_and_sam, observer, open_selkie,
+  pilot, releasing, three_skippers,
 }
 
 with scenarios, test_tabs
@@ -31,6 +31,17 @@ test "the directory has each skipper once, as they were last listed" {
     expect not watching.is_visible("Skippers")
     watching.visit("/skippers")
     expect watching.has_text(css("h1"), "only a pilot or a lead can do that")
+  })
+}
+
+test "a skipper who's listed again with other accents and capitals is in the directory once" {
+  play(() => {
+    lena = lead()
+    selkie = morag_and_sam(lena)
+    confirm_boat(lena, selkie.id, selkie.morag)
+    _ = list_skipper(lena, open_selkie(lena), contact("Mórag", "PETREL", 6, 2))
+    expect lena.open_tab("/skippers").texts(css("tbody tr"))
+      == ["Mórag PETREL Oban +44 7700 900123 6 h 2 1", "Sam Kestrel Oban +44 7700 900123 1 h 1 0"]
   })
 }
 

@@ -236,6 +236,25 @@ test "the same notice can be counted from now, which is previewed, logged and ma
   })
 }
 
+test "an edit and a restart in one save are logged in that order, and both count" {
+  play(() => {
+    team = crew()
+    confirm_boat(team.lead_a, team.selkie.id, team.selkie.sam)
+    wait_until("01 12:00")
+    tab = open_sheet(team.pilot_a, team.selkie)
+    open_form(tab, "Sam")
+    tab.type("Hours of travel", "5")
+    tab.click(from_now)
+    tab.click("Save")
+    expect tab.texts(css(".log .what"))[..2] == [
+      "PilotA restarted the 1 h of notice for Sam of Kestrel.",
+      "PilotA edited Sam of Kestrel, from 1 h notice + 4 h travel to 1 h notice + 5 h travel.",
+    ]
+    expect headline(tab) == "Kestrel is confirmed."
+    expect alongside(tab).starts_with("Alongside by Mon 1 Mar, 18:00")
+  })
+}
+
 test "a notice isn't restarted by an observer, after a release, or for hours that weren't seen" {
   play(() => {
     team = crew_with_kestrel()
@@ -285,6 +304,26 @@ test "a release puts a shortened notice back, and logs that under the lead's nam
     expect log[0]
       == "Lena edited Morag of Petrel, from 0.5 h notice + 10 h travel to 12 h notice + 10 h travel."
     expect log[1].starts_with("Lena released Morag of Petrel")
+  })
+}
+
+test "a maybe doesn't put a shortened notice back, but the release after it does" {
+  play(() => {
+    team = crew()
+    Pair { id, morag, .. } = team.selkie
+    confirm_boat(team.lead_a, id, morag)
+    set_notice(team.pilot_a, id, morag, 0.5)
+    wait_until("01 10:00")
+    log_call(team.pilot_a, id, morag, :maybe)
+    tab = open_sheet(team.lead_a, team.selkie)
+    morags_row = in_row("Morag", css(".answer, .cutoff b, .needs"))
+    expect tab.texts(css(".outlook .next dd"))[1] == "Tue 2 Mar, 10:30"
+    expect tab.texts(morags_row)
+      == ["Confirmed", "Maybe", "Tue 2 Mar, 10:30", "0.5 h notice + 10 h travel"]
+
+    team.lead_a.send(releasing(team.lead_a, id, false))
+    tab.reload()
+    expect tab.texts(morags_row) == ["Maybe", "Mon 1 Mar, 23:00", "12 h notice + 10 h travel"]
   })
 }
 

@@ -7,8 +7,8 @@ import ./logbook
 import ./main { play }
 import ./sheets
 import ./team {
-  Pair, alongside, closing_as, confirm_boat, edit_skipper, headline, log_call, log_late, logging,
-  march, open_sheet, releasing, reopening, wait_until,
+  Pair, alongside, closing_as, confirm_boat, contact, edit_skipper, headline, list_skipper,
+  log_call, log_late, logging, march, open_sheet, releasing, removing, reopening, wait_until,
 }
 
 with scenarios, test_tabs
@@ -78,6 +78,21 @@ test "a yes from before a reopening doesn't pass for one that has since been tak
     live_through(["01 13:00"])
     expect sheet_for(team).texts(in_row("Sam", css(".answer"))) == ["Maybe"]
     expect team.mail() == ["01 11:30 Sam's yes is waiting for a lead (final option): leada pilota"]
+  })
+}
+
+test "an answer overtakes older ones after its skipper is taken off, and listed in other letters" {
+  play(() => {
+    team = crew()
+    Pair { id, sam, .. } = team.selkie
+    log_at("01 10:30", team, sam, Report { outcome: :maybe })
+    team.pilot_a.send(removing(team.pilot_a, id, sam))
+    again = list_skipper(team.pilot_a, id, contact("SAM", "«Kestrel»", 1, 4))
+    log_overtaken("01 11:00", team, again, Report { outcome: :yes, made_at: march("01 10:00") })
+    expect sheet_for(team).texts(in_row("SAM", css(".answer"))) == ["Not called"]
+
+    log_late(team.pilot_a, id, again, :yes, "01 10:45")
+    expect headline(sheet_for(team)) == "SAM has said yes."
   })
 }
 
@@ -161,6 +176,28 @@ test "a refusal from before the confirmation counts, until an answer from before
 
     log_late(team.pilot_a, id, morag, :yes, "01 10:15")
     expect headline(sheet_for(team)) == "Petrel is confirmed."
+  })
+}
+
+test "once a maybe has lifted that refusal, a yes from before the confirmation is overtaken" {
+  play(() => {
+    team = crew()
+    Pair { id, morag, .. } = team.selkie
+    confirm_morag(team)
+    log_at("01 11:00", team, morag, Report { outcome: :refused, made_at: march("01 10:00") })
+    log_late(team.pilot_a, id, morag, :maybe, "01 10:10")
+    log_late(team.pilot_a, id, morag, :yes, "01 10:20")
+    tab = sheet_for(team)
+    expect tab.texts(css(".log .what"))[..3].map(it => it.contains("It was overtaken"))
+      == [true, false, false]
+    expect tab.texts(css(".booked .answer")) == ["Confirmed", "Maybe"]
+    expect headline(tab) == "Morag has gone back on their yes."
+    expect tab.has_text(css(".verdict"), "Their cutoff is Mon 1 Mar, 23:00.")
+
+    log_at("01 11:30", team, morag, Report { outcome: :yes })
+    tab.reload()
+    expect headline(tab) == "Petrel is confirmed."
+    expect alongside(tab).starts_with("Alongside by Tue 2 Mar, 09:30")
   })
 }
 

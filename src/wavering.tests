@@ -1,6 +1,6 @@
 // While the confirmed skipper's yes is needed again, the sheet shows the last moment to get it.
-import test_tabs { css }
-import server/scenarios
+import test_tabs { css, in_row }
+import server/scenarios { wait }
 import ../share/skipper { Report }
 import ./inbox { Crew, crew, live_through }
 import ./main { play }
@@ -63,6 +63,26 @@ test "a yes before that cutoff brings back the time to spare" {
   })
 }
 
+test "a closed sheet keeps that cutoff, with no countdown, call back or mail" {
+  play(() => {
+    team = crew()
+    Pair { id, morag, .. } = team.selkie
+    confirm_boat(team.lead_a, id, morag)
+    wait_until("01 10:00")
+    report = Report { outcome: :maybe, call_back: march("01 12:00") }
+    team.pilot_a.send(logging(team.pilot_a, id, morag, report))
+    live_through(["01 10:00"])
+    wait_until("01 11:00")
+    team.lead_a.send(closing_as(team.lead_a, id, :called_off))
+    live_through(["01 12:00", "01 21:00", "01 23:30"])
+    tab = open_sheet(team.pilot_a, team.selkie)
+    expect tab.texts(css(".booked .answer")) == ["Confirmed", "Maybe"]
+    expect alongside(tab) == "Cutoff Mon 1 Mar, 23:00"
+    expect tab.count(css(".call-back")) == 0
+    expect team.mail() == ["01 10:00 Morag has gone back on their yes: leada pilota"]
+  })
+}
+
 // ## Every reason, at every stage
 
 type Reason = maybe | refusal | reopening
@@ -110,6 +130,64 @@ test "whyever the yes is needed again, each screen has the cutoff, and none has 
     tab.click("Cancel")
     open_form(tab, "Morag")
     expect not tab.screen().contains("to spare")
+  })
+}
+
+const in_time =
+  "Their notice runs from their next yes. Their cutoff is Mon 1 Mar, 23:00, in 59 min."
+
+const too_late = "Their notice runs from their next yes. Their cutoff passed 1 h ago."
+const reopened = "This recovery has been reopened, so ask them again."
+
+// Expects Morag's badges, and the call form's advice an hour before her cutoff and an hour after.
+fn expect_advice(team: Crew, badges: List<Text>, before: Str, after: Str, is_red_after: Bool) {
+  for (time, advice, is_red) in [("01 22:00", before, false), ("02 00:00", after, is_red_after)] {
+    wait_until(time)
+    wait(1s)
+    tab = open_sheet(team.pilot_a, team.selkie)
+    expect tab.texts(in_row("Morag", css(".answer"))) == badges
+    tab.click("Log call to Morag")
+    expect tab.texts(css(".brief")) == ["+44 7700 900123. {advice}"]
+    expect (tab.count(css(".brief.danger")) == 1) == is_red
+    tab.close()
+  }
+}
+
+test "the row and the call form say why the yes is needed again, even if it's for two reasons" {
+  play(() => {
+    (reason, then_maybe, badges): (Reason, Bool, List<Text>) = each(
+      (:maybe, false, ["Confirmed", "Maybe"]),
+      (:refusal, false, ["Confirmed", "Refused"]),
+      (:reopening, false, ["Confirmed", "Ask again"]),
+      (:reopening, true, ["Confirmed", "Maybe", "Ask again"]),
+    )
+
+    team = crew_without_yes(reason)
+    if then_maybe {
+      log_call(team.pilot_a, team.selkie.id, team.selkie.morag, :maybe)
+    }
+
+    why: Text = if reason is :reopening { "{reopened} " } else { "" }
+    expect_advice(team, badges, "{why}{in_time}", "{why}{too_late}", true)
+  })
+}
+
+test "they say none of that of a skipper who is going, or isn't confirmed" {
+  play(() => {
+    team = crew()
+    if each(true, false) {
+      confirm_boat(team.lead_a, team.selkie.id, team.selkie.morag)
+      going = "Their boat is confirmed. If you log a maybe or a refusal, the sheet warns everyone."
+      expect_advice(team, ["Confirmed"], going, going, false)
+    } else {
+      expect_advice(
+        team,
+        ["Not called"],
+        "A lead has to confirm their yes by Mon 1 Mar, 23:00, in 59 min.",
+        "Their cutoff passed 1 h ago, so a yes can't be confirmed unless the deadline or their hours change.",
+        true,
+      )
+    }
   })
 }
 
