@@ -37,7 +37,7 @@ pub fn standing(sheet: Sheet, now: Moment) -> List<Alert> {
       and sheet.booking is some(booking)
       and sheet.booked() is some(boat) {
     spec is_wanted =
-      boat.answer == :maybe or (boat.answer == :yes and booking.standing.is_stood_down)
+      boat.answer == :maybe or (boat.answer == :yes and booking.history.must_ask_again)
     spec time_left = boat.cutoff(sheet.deadline).micros() - now.micros()
     if is_wanted and 0 <= time_left <= 7_200_000_000 { result.has(:cutoff_near(boat)) }
   }
@@ -90,11 +90,11 @@ fn near_cutoffs(sheet: Sheet, is_all_well: Bool, now: Moment) -> List<Skipper> {
 fn trouble(verdict: Outlook) -> List<Alert> {
   match verdict {
     :deadline_passed => [:deadline_passed]
-    :boat_in_doubt(boat) => [:gone_back(boat)]
-    :boat_stood_down(boat) => [:ask_again(boat)]
-    :boat_late(boat) => [:too_late(boat)]
-    :boat_overdue(boat) => [:overdue(boat)]
-    :nobody_left => [:no_options]
+    :gone_back(boat) => [:gone_back(boat)]
+    :ask_again(boat) => [:ask_again(boat)]
+    :too_late(boat) => [:too_late(boat)]
+    :overdue(boat) => [:overdue(boat)]
+    :no_options => [:no_options]
     :covered(_) | :searching | :nobody_listed => []
   }
 }
@@ -146,12 +146,12 @@ spec fn stands(alert: Alert, sheet: Sheet, now: Moment) -> Bool {
     :yes_waiting(listed) => has_yes_waiting(sheet, listed, now)
     :call_back(listed) =>
       sheet.skippers.has(listed) and sheet.call_back(listed, now)?.is_due == true
-    :gone_back(boat) => shown == :boat_in_doubt(boat)
-    :ask_again(boat) => shown == :boat_stood_down(boat)
-    :too_late(boat) => shown == :boat_late(boat)
-    :overdue(boat) => shown == :boat_overdue(boat)
+    :gone_back(boat) => shown == :gone_back(boat)
+    :ask_again(boat) => shown == :ask_again(boat)
+    :too_late(boat) => shown == :too_late(boat)
+    :overdue(boat) => shown == :overdue(boat)
     :deadline_passed => shown is :deadline_passed
-    :no_options => shown is :nobody_left
+    :no_options => shown is :no_options
   }
 }
 
@@ -169,5 +169,5 @@ spec fn has_yes_waiting(sheet: Sheet, listed: Skipper, now: Moment) -> Bool {
     and sheet.booking is none
     and now <= listed.cutoff(sheet.deadline)
     and listed.answer == :yes
-    and not listed.is_yes_in_doubt
+    and not listed.must_ask_again
 }

@@ -1,7 +1,7 @@
 import ./answers { Answer }
 import ./cutoffs { Deadline, Hours, Needs }
 import ./recovery { Details, Ending }
-import ./sheet { Booking, Standing }
+import ./sheet { Booking, History }
 import ./skipper { Call, Name, Profile, Report }
 
 const deadline: Deadline = Moment.from_seconds(1_800_000_000)
@@ -43,12 +43,12 @@ test "an empty sheet has no alert before its deadline, and a closed one never ha
   expect headlines(closed, each(11h, 1h, -1h)).is_empty()
 }
 
-test "a yes waits while it's in time, isn't in doubt, and no boat is confirmed" {
+test "a yes waits while it's in time, needn't be asked for again, and no boat is confirmed" {
   (morag, sam) = (needing("Morag", 25, :yes), needing("Sam", 5, :yes))
   sams_yes = "Sam's yes is waiting for a lead"
   expect headlines(sheet_with([sam, morag]), 28h) == ["Morag's yes is waiting for a lead", sams_yes]
   expect headlines(sheet_with([sam, morag]), 6h) == [sams_yes, "Sam's cutoff is near"]
-  expect headlines(sheet_with([Skipper { ..sam, is_yes_in_doubt: true }]), 6h)
+  expect headlines(sheet_with([Skipper { ..sam, must_ask_again: true }]), 6h)
     == ["Sam's cutoff is near"]
   expect headlines(sheet_with([sam, morag], booking: morag_booked), 28h).is_empty()
 }
@@ -60,10 +60,10 @@ fn beside_backups(morag: Skipper, booking: Booking) -> List<Text> {
 test "only the last backup's cutoff counts while all is well, and each one's in any trouble" {
   expect beside_backups(needing("Morag", 25, :yes), morag_booked) == ["Sam's cutoff is near"]
 
-  stood_down = Booking { ..morag_booked, standing: Standing { is_stood_down: true } }
+  reopened = Booking { ..morag_booked, history: History { must_ask_again: true } }
   (morag, booking, warning): (Skipper, Booking, Text) = each(
     (needing("Morag", 25, :maybe), morag_booked, "Morag has gone back on their yes"),
-    (needing("Morag", 25, :yes), stood_down, "Morag has to be asked again"),
+    (needing("Morag", 25, :yes), reopened, "Morag has to be asked again"),
     (needing("Morag", 31, :yes), morag_booked, "Petrel would arrive too late"),
     (needing("Morag", 7, :yes), morag_booked, "Petrel is overdue"),
   )

@@ -2,17 +2,17 @@
 import ./sheet { Sheet }
 import ./skipper { Skipper }
 
-// Where several warnings apply, it's the first of them.
+// Where several warnings apply, it's the first of them. A warning's alert has the same name.
 pub type Outlook =
   | deadline_passed
-  | boat_in_doubt(boat: Skipper)    // Its skipper has since said maybe, or refused.
-  | boat_stood_down(boat: Skipper)  // They haven't said yes since the recovery was reopened.
-  | boat_late(boat: Skipper)        // Something has changed since it was confirmed.
-  | boat_overdue(boat: Skipper)     // Its time alongside has passed.
+  | gone_back(boat: Skipper)  // Its skipper has since said maybe, or refused.
+  | ask_again(boat: Skipper)  // They haven't said yes since the recovery was reopened.
+  | too_late(boat: Skipper)   // Something has changed since it was confirmed.
+  | overdue(boat: Skipper)    // Its time alongside has passed.
   | covered(boat: Skipper)
   | searching
   | nobody_listed
-  | nobody_left
+  | no_options
 
 pub fn of(sheet: Sheet, now: Moment) -> Outlook {
   // The team is never told that it can rest unless a willing boat will be there in time.
@@ -21,10 +21,10 @@ pub fn of(sheet: Sheet, now: Moment) -> Outlook {
       and sheet.skippers.has(boat)
       and boat.id == booking.skipper_id
       and boat.answer == :yes
-      and not booking.standing.is_stood_down
+      and not booking.history.must_ask_again
       and booking.at <= boat.cutoff(sheet.deadline)
       and (boat.said_yes_at else booking.at) <= boat.cutoff(sheet.deadline)
-      and (booking.standing.fresh_yes_at else booking.at) <= boat.cutoff(sheet.deadline)
+      and (booking.history.fresh_yes_at else booking.at) <= boat.cutoff(sheet.deadline)
       and (boat.notice_changed_at else booking.at) <= boat.cutoff(sheet.deadline)
       and now <= sheet.deadline
   }
@@ -39,14 +39,14 @@ pub fn of(sheet: Sheet, now: Moment) -> Outlook {
       and sheet.booking is some(booking)
       and sheet.booked() is some(boat) {
     spec is_willing = boat.answer == :yes
-    spec is_going = is_willing and not booking.standing.is_stood_down
+    spec is_going = is_willing and not booking.history.must_ask_again
     spec is_in_time = booking.start(boat) <= boat.cutoff(sheet.deadline)
     spec is_past_due = now > booking.arrival(boat)
     (result == :covered(boat)) == (is_going and is_in_time and not is_past_due)
-      and (result == :boat_overdue(boat)) == (is_going and is_in_time and is_past_due)
-      and (result == :boat_late(boat)) == (is_going and not is_in_time)
-      and (result == :boat_stood_down(boat)) == (is_willing and not is_going)
-      and (result == :boat_in_doubt(boat)) == not is_willing
+      and (result == :overdue(boat)) == (is_going and is_in_time and is_past_due)
+      and (result == :too_late(boat)) == (is_going and not is_in_time)
+      and (result == :ask_again(boat)) == (is_willing and not is_going)
+      and (result == :gone_back(boat)) == not is_willing
   }
 
   // All is never well beside an arrival that has passed, or that's after the deadline.
@@ -59,19 +59,18 @@ pub fn of(sheet: Sheet, now: Moment) -> Outlook {
   spec has_option = any listed in sheet.skippers { sheet.is_option(listed, now) }
   claim (result is :searching) == (needs_boat and has_option)
   claim (result is :nobody_listed) == (needs_boat and sheet.skippers.is_empty())
-  claim (result is :nobody_left)
-    == (needs_boat and not sheet.skippers.is_empty() and not has_option)
+  claim (result is :no_options) == (needs_boat and not sheet.skippers.is_empty() and not has_option)
   claim (result is :deadline_passed) == (now > sheet.deadline)
 
   if now > sheet.deadline { return :deadline_passed }
   if sheet.booking is some(booking) and sheet.booked() is some(boat) {
-    if boat.answer is not :yes { return :boat_in_doubt(boat) }
-    if booking.standing.is_stood_down { return :boat_stood_down(boat) }
+    if boat.answer is not :yes { return :gone_back(boat) }
+    if booking.history.must_ask_again { return :ask_again(boat) }
     if not boat.profile.needs.is_in_time(booking.start(boat), sheet.deadline) {
-      return :boat_late(boat)
+      return :too_late(boat)
     }
 
-    if now > booking.arrival(boat) { return :boat_overdue(boat) }
+    if now > booking.arrival(boat) { return :overdue(boat) }
     return :covered(boat)
   }
 
@@ -79,7 +78,7 @@ pub fn of(sheet: Sheet, now: Moment) -> Outlook {
   if sheet.skippers.any(listed => listed.is_in_play(sheet.deadline, now)) {
     :searching
   } else {
-    :nobody_left
+    :no_options
   }
 }
 

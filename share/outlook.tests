@@ -1,7 +1,7 @@
 import ./answers { Answer }
 import ./cutoffs { Deadline, Needs }
 import ./recovery { Details }
-import ./sheet { Booking, Standing }
+import ./sheet { Booking, History }
 import ./skipper { Profile }
 
 const deadline: Deadline = Moment.from_seconds(1_800_000_000)
@@ -21,7 +21,7 @@ fn sheet_with(skippers: List<Skipper>, confirmed_at: Moment? = none) -> Sheet {
 test "a search goes on until the last cutoff, even with a yes that nobody has confirmed" {
   waiting = sheet_with([morag(:yes)])
   expect of(waiting, deadline - 10h) is :searching
-  expect of(waiting, deadline - 10h + 1ms) is :nobody_left
+  expect of(waiting, deadline - 10h + 1ms) is :no_options
   expect of(waiting, deadline + 1ms) is :deadline_passed
   expect of(sheet_with([]), deadline) is :nobody_listed
 }
@@ -35,25 +35,25 @@ test "a boat that was confirmed in time still covers the glider after its cutoff
 test "a confirmed skipper who pulls out and comes back starts their notice again" {
   confirmed_at = deadline - 30h
   expect of(sheet_with([morag(:refused)], confirmed_at: confirmed_at), deadline - 9h)
-    is :boat_in_doubt(_)
+    is :gone_back(_)
   in_time = sheet_with([morag(:yes, said_yes_at: deadline - 10h)], confirmed_at: confirmed_at)
   expect of(in_time, deadline - 9h) is :covered(_)
   too_late = sheet_with([morag(:yes, said_yes_at: deadline - 9h)], confirmed_at: confirmed_at)
-  expect of(too_late, deadline - 9h) is :boat_late(_)
+  expect of(too_late, deadline - 9h) is :too_late(_)
 }
 
 test "a boat is overdue once its time alongside has passed, and not at that very moment" {
   booked = sheet_with([morag(:yes)], confirmed_at: deadline - 30h)
   expect of(booked, deadline - 20h) is :covered(_)
-  expect of(booked, deadline - 20h + 1ms) is :boat_overdue(_)
+  expect of(booked, deadline - 20h + 1ms) is :overdue(_)
 }
 
 test "of several warnings, the one that's shown is the first in the owner's order" {
-  standing = Standing { is_stood_down: true }
+  history = History { must_ask_again: true }
   confirmed_at = deadline - each(9h, 30h)  // She's too late, or else overdue.
-  booking = Booking { skipper_id: "morag", at: confirmed_at, lead: "Lena", standing }
+  booking = Booking { skipper_id: "morag", at: confirmed_at, lead: "Lena", history }
   wavering = Sheet { ..sheet_with([morag(:maybe)]), booking }
   expect of(wavering, deadline + 2h) is :deadline_passed
-  expect of(wavering, deadline) is :boat_in_doubt(_)
-  expect of(Sheet { ..sheet_with([morag(:yes)]), booking }, deadline) is :boat_stood_down(_)
+  expect of(wavering, deadline) is :gone_back(_)
+  expect of(Sheet { ..sheet_with([morag(:yes)]), booking }, deadline) is :ask_again(_)
 }

@@ -1,4 +1,5 @@
 // A recovery's call sheet, as the server sends it to the page.
+import json { Json }
 import ./cutoffs { Deadline, Needs, end_of_time }
 import ./recovery { Details, Ending }
 import ./skipper { Skipper }
@@ -13,30 +14,34 @@ pub data Sheet {
   ending: Ending? = none,
 }
 
-pub data Booking { skipper_id: Text, at: Moment, lead: Text, standing: Standing = Standing {} }
+pub data Booking { skipper_id: Text, at: Moment, lead: Text, history: History = History {} }
 
-// Closing a recovery stands its boat down, so after a reopening its skipper has to be asked again.
-pub data Standing {
-  is_stood_down: Bool = false,
-  fresh_yes_at: Moment? = none,  // This is when they last said yes after being stood down.
+// What has happened to the boat since it was confirmed. src/history.stet reads this from the log.
+pub data History {
+  must_ask_again: Bool = false,  // The recovery has been reopened, and no yes has followed.
+  fresh_yes_at: Moment? = none,  // This is when a yes last answered a reopening.
   answer_revision: Int = 0,  // This goes up whenever a call changes their answer, or is such a yes.
 }
+
+// These are sent under their first names, since an open page stops working if a name changes.
+pub Booking is Json { history as "standing" }
+pub History is Json { must_ask_again as "is_stood_down" }
 
 // If a new answer stops a release, the refusal's code is this and then that answer's revision.
 pub const new_answer_code = "new-answer-"
 
-// When the confirmed skipper's notice began. It begins again if they come back after pulling out or
-// being stood down, or if it's changed or restarted.
+// When the confirmed skipper's notice began. It begins again at a yes that follows a maybe, a
+// refusal or a reopening, and if it's changed or restarted.
 pub fn Booking.start(self, boat: Skipper) -> Moment {
   spec promises = [
     @at,
     boat.said_yes_at else @at,
-    @standing.fresh_yes_at else @at,
+    @history.fresh_yes_at else @at,
     boat.notice_changed_at else @at,
   ]
   claim promises.has(result) and every promise in promises { promise <= result }
 
-  last_yes = max(boat.said_yes_at else @at, @standing.fresh_yes_at else @at)
+  last_yes = max(boat.said_yes_at else @at, @history.fresh_yes_at else @at)
   max(@at, max(last_yes, boat.notice_changed_at else @at))
 }
 
@@ -79,10 +84,10 @@ pub fn Sheet.booked(self) -> Skipper? {
   copy @skippers.first_where(listed => @is_booked(listed))
 }
 
-// Whether this is the confirmed skipper, and they've gone back on their yes or been stood down.
+// Whether this is the confirmed skipper, and they've gone back on their yes or must be asked again.
 // Their notice would run from their next yes, so they have a cutoff again, and no time alongside.
 pub fn Sheet.needs_yes_again(self, listed: Skipper) -> Bool {
-  @is_booked(listed) and (listed.answer is not :yes or @booking?.standing.is_stood_down == true)
+  @is_booked(listed) and (listed.answer is not :yes or @booking?.history.must_ask_again == true)
 }
 
 // Everyone but the confirmed skipper.
@@ -153,7 +158,7 @@ pub fn Sheet.call_back(self, listed: Skipper, now: Moment) -> CallBack? {
     spec is_going = @booking is some(booking)
       and booking.skipper_id == listed.id
       and listed.answer == :yes
-      and not booking.standing.is_stood_down
+      and not booking.history.must_ask_again
     listed.last_call?.report.call_back == promise.at
       and promise.is_due == (promise.at <= now)
       and promise.is_after_cutoff == (not is_going and promise.at > listed.cutoff(@deadline))

@@ -1,4 +1,5 @@
 // A skipper on a call sheet, and the order in which to ring them.
+import json { Json }
 import ./answers { Answer, Outcome }
 import ./cutoffs { Deadline, Needs }
 import ./recovery { Remark }
@@ -29,11 +30,14 @@ pub data Skipper {
   said_yes_at: Moment? = none,  // This is when a call last turned their answer into a yes.
   // This is when an edit last changed or restarted their notice.
   notice_changed_at: Moment? = none,
-  is_yes_in_doubt: Bool = false,  // Their answer is a yes from before the last reopening.
-  confirmed_at: Moment? = none,   // This is their last confirmation, even if they were released.
+  must_ask_again: Bool = false,  // Their answer is a yes from before the last reopening.
+  confirmed_at: Moment? = none,  // This is their last confirmation, even if they were released.
   last_call: Call? = none,
   phone: Phone? = none,  // This is none for someone who may not see it.
 }
+
+// This is sent under its first name, since an open page stops working if a name changes.
+pub Skipper is Json { must_ask_again as "is_yes_in_doubt" }
 
 pub fn Skipper.cutoff(self, deadline: Deadline) -> Moment {
   claim result.micros()
@@ -42,8 +46,8 @@ pub fn Skipper.cutoff(self, deadline: Deadline) -> Moment {
   @profile.needs.cutoff(deadline)
 }
 
-// Whether they've said yes, and no reopening has put that in doubt.
-pub fn Skipper.is_willing(self) -> Bool { @answer is :yes and not @is_yes_in_doubt }
+// Whether they've said yes, and no reopening has followed it.
+pub fn Skipper.is_willing(self) -> Bool { @answer is :yes and not @must_ask_again }
 
 pub fn Skipper.is_confirmed_since(self, call: Call) -> Bool {
   confirmed_at = @confirmed_at else return false

@@ -11,24 +11,24 @@ import ./state { Listing, Recovery, State }
 
 // To work a sheet is to list skippers, see their numbers, log calls, leave notes and go on duty. To
 // decide is to open or change a recovery, or to confirm its boat.
-pub type Duty = work_sheet | decide | give_roles
+pub type Permission = work_sheet | decide | give_roles
 
-table Duty.least_role(self) -> Role {
+table Permission.least_role(self) -> Role {
   :work_sheet => :pilot
   :decide     => :lead
   :give_roles => :admin
 }
 
-table Duty.refusal(self) -> Str {
+table Permission.refusal(self) -> Str {
   :work_sheet => "Observers can follow a recovery, but only a pilot or a lead can do that."
   :decide     => "Only a team lead can do that."
   :give_roles => "Only an admin can give that role."
 }
 
-pub fn may(rank: Int, duty: Duty) -> Bool { rank >= duty.least_role().rank() }
+pub fn may(rank: Int, permission: Permission) -> Bool { rank >= permission.least_role().rank() }
 
-pub fn permit(rank: Int, duty: Duty) {
-  if not may(rank, duty) { fail calls.forbidden(duty.refusal()) }
+pub fn permit(rank: Int, permission: Permission) {
+  if not may(rank, permission) { fail calls.forbidden(permission.refusal()) }
 }
 
 pub fn recovery(db: State, id: Str) -> Recovery {
@@ -36,8 +36,8 @@ pub fn recovery(db: State, id: Str) -> Recovery {
 }
 
 // Every change to an open recovery or its call sheet begins here.
-pub fn recovery_to_change(db: State, tx: Tx, id: Str, duty: Duty) -> Recovery {
-  permit(tx.role, duty)
+pub fn recovery_to_change(db: State, tx: Tx, id: Str, permission: Permission) -> Recovery {
+  permit(tx.role, permission)
   saved = recovery(db, id)
   if saved.ending is not none {
     fail calls.invalid("This recovery has been closed. A lead can reopen it.")

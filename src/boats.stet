@@ -10,7 +10,7 @@ import ../share/skipper { Profile }
 import ./access
 import ./logbook
 import ./roles { Role }
-import ./standing
+import ./history
 import ./state { Booking, Listing, Recovery, State }
 
 // All that a lead's choice of boat rests on, apart from the skipper's answer.
@@ -121,7 +121,7 @@ export mutation release(
   )
 
   listing = access.listing(db, recovery_id, id)
-  revision = standing.of(db.log, recovery_id, listing.profile).answer_revision
+  revision = history.of(db.log, recovery_id, listing.profile).answer_revision
   if revision != answer_revision { fail new_answer(listing, revision) }
 
   (answer, event): (Answer, Event) = if release.is_ruled_out {
@@ -153,7 +153,7 @@ fn new_answer(listing: Listing, revision: Int) -> calls.CallError {
 // A notice that was cut to record an early start isn't what they'd need if they were asked again.
 pub fn restore_notice(edit db: State, edit tx: Tx, recovery_id: Str, id: Str) {
   listing = access.listing(db, recovery_id, id)
-  notice = standing.confirmed_notice(db.log, recovery_id) else panic("every confirmation is logged")
+  notice = history.confirmed_notice(db.log, recovery_id) else panic("every confirmation is logged")
   if listing.profile.needs.notice >= notice { return }
 
   var restored = Listing { ..listing, notice_changed_at: tx.now }

@@ -317,7 +317,7 @@ test "a call with no time lifts a refusal, even if the server's clock has been s
   })
 }
 
-test "a yes from before a reopening is in doubt, though it's typed in afterward" {
+test "a yes from before a reopening doesn't answer it, though it's typed in afterward" {
   play(() => {
     team = crew()
     (lena, selkie, is_booked) = (team.lead_a, team.selkie, each(true, false))

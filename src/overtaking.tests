@@ -103,7 +103,7 @@ fn take_step(edit db: State, edit tx: Tx, edit model: Model, sheet: Sheet, step:
         id,
         sam.id,
         Seen.of(booking.at),
-        booking.standing.answer_revision,
+        booking.history.answer_revision,
         why,
       )
       model.is_booked = false

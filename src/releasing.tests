@@ -72,7 +72,7 @@ table words(outcome: Outcome) -> Str {
 
 const outcomes: List<Outcome> = [:no_answer, :maybe, :yes, :refused]
 
-// None is for a skipper who has been stood down, so that even a yes is news.
+// None is for a skipper who has to be asked again, so that even a yes is news.
 test "a release is stopped just if there's a new answer, which it names, and then goes through" {
   set_time_limit(120s)
   play(() => {

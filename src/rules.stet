@@ -7,7 +7,7 @@ import ../share/skipper { Profile, Report }
 import ./log_rules { logs }
 import ./names
 import ./roles { Role }
-import ./standing
+import ./history
 import ./state { Booking, Call, Entry, Listing, State }
 
 // ## Who may change what
@@ -110,7 +110,7 @@ pub fn confirmed_skipper_is_listed(before: State, after: State) -> Bool {
 
 // A new or restarted notice, or a fresh yes, is a promise that's made now, so it can't have a boat
 // leaving in the past. Nothing else in a row is a promise, or moves the moment of casting off.
-// The yes that follows a reopening isn't dated in the row, and standing.stet finds it in the log.
+// The yes that follows a reopening isn't dated in the row, and history.stet finds it in the log.
 pub fn notice_runs_from_latest_promise(before: State, after: State, tx: Tx) -> Bool {
   after.listings.all_changes(before.listings, (key, earlier, later) => {
     (some(was), some(listing)) = (earlier, later) else return true
@@ -152,7 +152,7 @@ pub fn early_starts_are_undone(before: State, after: State) -> Bool {
     key = (copy id, copy booking.skipper_id)
     (some(earlier), some(later)) =
       (before.listings.get(key), after.listings.get(key)) else return false
-    confirmed = standing.confirmed_notice(before.log, id) else return false
+    confirmed = history.confirmed_notice(before.log, id) else return false
     later.profile.needs.notice == max(earlier.profile.needs.notice, confirmed)
       and later.profile.needs.travel == earlier.profile.needs.travel
   })

@@ -6,7 +6,7 @@ import ../share/sheet { Booking, Sheet }
 import ../share/skipper { Call, Skipper }
 import ./access
 import ./account
-import ./standing
+import ./history
 import ./state { Listing, Recovery, State }
 
 export query one(user: User, db: State, id: Text) -> Sheet {
@@ -40,7 +40,7 @@ fn sheet_of(db: State, user: User?, id: Str, saved: Recovery) -> Sheet {
       skipper_id: it.skipper_id,
       at: it.at,
       lead: account.name_of(db, it.lead_id),
-      standing: standing.of(db.log, id, boat.profile),
+      history: history.of(db.log, id, boat.profile),
     }
   })
 
@@ -62,9 +62,9 @@ fn skipper_of(db: State, user: User?, recovery_id: Str, id: Str, saved: Listing)
     answer: saved.answer,
     said_yes_at: saved.said_yes_at,
     notice_changed_at: saved.notice_changed_at,
-    is_yes_in_doubt: saved.answer is :yes
-      and standing.is_reopened_since_yes(db.log, recovery_id, saved.profile),
-    confirmed_at: standing.confirmed_at(db.log, recovery_id, saved.profile),
+    must_ask_again: saved.answer is :yes
+      and history.is_reopened_since_yes(db.log, recovery_id, saved.profile),
+    confirmed_at: history.confirmed_at(db.log, recovery_id, saved.profile),
     last_call: saved.last_call.map(call => {
       Call { at: call.at, caller: account.name_of(db, call.caller_id), report: call.report }
     }),
@@ -96,22 +96,21 @@ pub fn open_is_as_saved(user: User, db: State) -> List<Sheet> {
   open(user, db)
 }
 
-// The team is never told that it can rest on a boat that it has stood down and not heard from
-// since.
+// The team is never told that it can rest on a boat that it hasn't heard from since a reopening.
 pub fn outlook_is_as_logged(user: User, db: State, id: Text, now: Moment) -> Outlook {
   claim if succeeds and result is :covered(boat) {
-    not standing.awaits_yes(db.log, id, boat.profile)
+    not history.awaits_yes(db.log, id, boat.profile)
   }
 
   outlook.of(one_is_as_saved(user, db, id), now)
 }
 
-// Nor is a yes counted that a reopening has followed, and no other is doubted.
-pub fn doubt_is_as_logged(user: User, db: State, id: Text) -> Sheet {
+// Nor is a yes counted that a reopening has followed, and no other has to be asked for again.
+pub fn asking_again_is_as_logged(user: User, db: State, id: Text) -> Sheet {
   claim if succeeds {
     every shown in result.skippers {
-      shown.is_yes_in_doubt
-        == (shown.answer == :yes and standing.has_unanswered_reopening(db.log, id, shown.profile))
+      shown.must_ask_again
+        == (shown.answer == :yes and history.has_unanswered_reopening(db.log, id, shown.profile))
     }
   }
 
@@ -139,7 +138,7 @@ spec fn is_as_saved(sheet: Sheet, db: State) -> Bool {
     and sheet.booking?.at == saved.booking?.at
     and (if sheet.booking is some(booking) {
       db.listings.row((sheet.id, booking.skipper_id)) is some(boat)
-        and booking.standing.is_stood_down == standing.awaits_yes(db.log, sheet.id, boat.profile)
+        and booking.history.must_ask_again == history.awaits_yes(db.log, sheet.id, boat.profile)
     })
     and (every shown in sheet.skippers {
       db.listings.row((sheet.id, shown.id)) is some(row) and shows(shown, row)

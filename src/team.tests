@@ -98,7 +98,7 @@ pub fn releasing(by: TestClient, recovery_id: Str, is_ruled_out: Bool) -> Export
     recovery_id,
     booking.skipper_id,
     Seen.of(booking.at),
-    booking.standing.answer_revision,
+    booking.history.answer_revision,
     why,
   )
 }

@@ -32,7 +32,7 @@ pub view ConfirmButton(sheet: Sheet, skipper: Skipper) {
     skip if running
 
     arrival = times.day_and_time(@profile.needs.arrival(clock.now))
-    detail: Text = "{caution(skipper.answer, skipper.is_yes_in_doubt)} If they're told now, they reach {sheet.details.glider} by {arrival}."
+    detail: Text = "{caution(skipper.answer, skipper.must_ask_again)} If they're told now, they reach {sheet.details.glider} by {arrival}."
     if await dialog.confirm(
       "Confirm {@profile.name} of {@profile.boat}?",
       detail: detail,
@@ -57,7 +57,7 @@ pub view ConfirmButton(sheet: Sheet, skipper: Skipper) {
   }
 }
 
-table caution(answer: Answer, is_yes_in_doubt: Bool) -> Str {
+table caution(answer: Answer, must_ask_again: Bool) -> Str {
   :yes   | true  => "Their yes is from before the reopening, so ask again before you confirm."
   :yes   | false => "They've said yes."
   :maybe | _     => "They've only said maybe, so confirm only if you have their yes."
@@ -71,7 +71,7 @@ pub view ReleaseButton(sheet: Sheet, skipper: Skipper, booking: Booking) {
   var answer_revision = 0  // This is of the last answer that the lead has seen, or been told of.
 
   fn ask() {
-    @answer_revision = booking.standing.answer_revision
+    @answer_revision = booking.history.answer_revision
     @is_asking = true
   }
 

@@ -32,7 +32,7 @@ pub view CallForm(sheet: Sheet, skipper: Skipper, on.close) {
           if @is_going {
             "Their boat is confirmed. If you log a maybe or a refusal, the sheet warns everyone."
           } else if sheet.is_booked(skipper) {
-            if sheet.booking?.standing.is_stood_down == true {
+            if sheet.booking?.history.must_ask_again == true {
               "This recovery has been reopened, so ask them again. "
             }
             "Their notice runs from their next yes. "

@@ -85,29 +85,29 @@ fn verdict_on(sheet: Sheet, now: Moment) -> Verdict {
       "{boat.profile.boat} is confirmed.",
       "{boat.profile.name} has time to reach the glider.",
     )
-    :boat_late(boat) => (
+    :too_late(boat) => (
       :alarm,
       "{boat.profile.boat} would arrive too late.",
       "Things have changed since it was confirmed. Ask {boat.profile.name} to go sooner, or release the boat. To record an earlier start, edit their notice to the hours from now until they cast off.",
     )
-    :boat_in_doubt(boat) => (
+    :gone_back(boat) => (
       :alarm,
       "{boat.profile.name} has gone back on their yes.",
       "Get it again, or have a lead release {boat.profile.boat}. {cutoff_of(boat, sheet, now)}",
     )
-    :boat_stood_down(boat) => (
+    :ask_again(boat) => (
       :alarm,
       "{boat.profile.name} has to be asked again.",
       "This recovery has been closed and reopened. Log their yes, or have a lead release {boat.profile.boat}. {cutoff_of(boat, sheet, now)}",
     )
-    :boat_overdue(boat) => (
+    :overdue(boat) => (
       :alarm,
       "{boat.profile.boat} is overdue.",
       "Ring {boat.profile.name}. Then close the recovery, correct their hours or release the boat.",
     )
     :searching => return verdict_on_search(sheet.to_call(now), sheet)
     :nobody_listed => (:alarm, "No skippers are listed yet.", "Add anyone who might be able to go.")
-    :nobody_left => (
+    :no_options => (
       :alarm,
       "No options are left.",
       "Everyone has refused or is too late. Find a nearer boat, or more battery.",

@@ -17,9 +17,7 @@ pub view SkipperRow(sheet: Sheet, skipper: Skipper, may_work: Bool, may_decide: 
   live trip = if sheet.needs_yes_again(skipper) { none } else { @booking }
   live is_in_play = @trip is none and skipper.is_in_play(sheet.deadline, sheet.as_of(clock.now))
   live is_open = sheet.ending is none
-  live is_stood_down = @is_open and @booking?.standing.is_stood_down == true
-  live must_ask_again =
-    @is_stood_down or (@is_open and @booking is none and skipper.is_yes_in_doubt)
+  live must_ask_again = @is_open and (@booking?.history.must_ask_again else skipper.must_ask_again)
 
   <li
     class="skipper"

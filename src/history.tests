@@ -1,4 +1,4 @@
-// A boat that was stood down stays confirmed, but doesn't count until its skipper says yes again.
+// After a reopening a boat stays confirmed, but doesn't count until its skipper says yes again.
 import calls { Seen }
 import test_tabs { css }
 import server/backend
@@ -153,7 +153,7 @@ test "a yes from before a reopening isn't counted, but a lead can still confirm 
   })
 }
 
-test "a yes stays in doubt until that skipper answers again, however their name is typed" {
+test "a skipper has to be asked again until they answer, however their name is typed" {
   play(() => {
     lena = lead()
     selkie = reopened_after_yes(lena)
@@ -202,12 +202,12 @@ const steps: List<Step> = [
 // Morag is on the sheet with two boats, and Petrel is the one that's confirmed.
 data Rows { id: Text, petrel: Text, tern: Text }
 
-data Model { promised_at: Moment, is_willing: Bool = true, is_stood_down: Bool = false }
+data Model { promised_at: Moment, is_willing: Bool = true, must_ask_again: Bool = false }
 
 fn Model.after(self, step: Step, now: Moment) -> Model {
   match step {
-    :reopen => Model { ..self, is_stood_down: true }
-    :call(:yes) if @is_stood_down or not @is_willing => Model { promised_at: now }
+    :reopen => Model { ..self, must_ask_again: true }
+    :call(:yes) if @must_ask_again or not @is_willing => Model { promised_at: now }
     :call(:maybe) => Model { ..self, is_willing: false }
     :confirm_again => Model { promised_at: now }
     else => self
@@ -250,7 +250,7 @@ fn take_step(edit db: State, edit tx: Tx, rows: Rows, step: Step) {
         id,
         petrel,
         Seen.of(booking.at),
-        booking.standing.answer_revision,
+        booking.history.answer_revision,
         why,
       )
       confirm_petrel(edit db, edit tx, rows)
@@ -262,14 +262,14 @@ fn try_orders(db: State, tx: Tx, rows: Rows, model: Model, tick: Duration, made:
   sheet = sheet_in(db, rows)
   (some(booking), some(boat)) = (sheet.booking, sheet.booked()) else panic("no boat")
   is_all_well = outlook.of(sheet, tx.now) is :covered(_)
-  expect (made, is_all_well) == (made, model.is_willing and not model.is_stood_down)
+  expect (made, is_all_well) == (made, model.is_willing and not model.must_ask_again)
   expect (made, booking.start(boat)) == (made, model.promised_at)
 
-  // Tern's yes is in doubt just if a reopening has followed it, whatever is said of Petrel.
+  // Tern has to be asked again just if a reopening has followed its yes, whatever Petrel says.
   last_for_tern = made.last_where(step => step is :reopen | :other_boat_says_yes)
-  is_in_doubt = made.has(:other_boat_says_yes) and last_for_tern is some(:reopen)
-  expect (made, sheet.skippers[1].is_yes_in_doubt) == (made, is_in_doubt)
-  expect (made, boat.is_yes_in_doubt) == (made, model.is_willing and model.is_stood_down)
+  is_old_yes = made.has(:other_boat_says_yes) and last_for_tern is some(:reopen)
+  expect (made, sheet.skippers[1].must_ask_again) == (made, is_old_yes)
+  expect (made, boat.must_ask_again) == (made, model.is_willing and model.must_ask_again)
 
   if made.size == 5 { return }
   for step in steps {

@@ -4,16 +4,16 @@
 import ../share/answers { Outcome }
 import ../share/cutoffs { Hours }
 import ../share/events { Event }
-import ../share/sheet { Standing }
+import ../share/sheet { History }
 import ../share/skipper { Profile }
 import ./names
 import ./state { Entries, Entry }
 
 // What has happened to this boat since it was confirmed.
-pub fn of(log: Entries, recovery_id: Str, boat: Profile) -> Standing {
-  claim result.is_stood_down == awaits_yes(log, recovery_id, boat)
+pub fn of(log: Entries, recovery_id: Str, boat: Profile) -> History {
+  claim result.must_ask_again == awaits_yes(log, recovery_id, boat)
 
-  var standing = Standing {}
+  var history = History {}
 
   // This walks back through the log, so these came after `row`.
   var yeses = List<Yes>()
@@ -26,7 +26,7 @@ pub fn of(log: Entries, recovery_id: Str, boat: Profile) -> Standing {
       }
     }
 
-    invariant standing.is_stood_down == any id: Text {
+    invariant history.must_ask_again == any id: Text {
       _rest.rows_left().get((recovery_id, id)) is none and is_unanswered(log, recovery_id, id, boat)
     }
 
@@ -45,19 +45,19 @@ pub fn of(log: Entries, recovery_id: Str, boat: Profile) -> Standing {
     prove log.row((recovery_id, row.key().1))?.event == event
     match event {
       :confirmed(_) => {
-        if next_answer is some(:maybe | :refused) { standing.answer_revision += 1 }
+        if next_answer is some(:maybe | :refused) { history.answer_revision += 1 }
         break
       }
       :reopened => {
         next_yes = yeses.last_where(yes => not is_before(yes.made_at, at))?.saved_at
-        if next_yes is none { standing.is_stood_down = true } else { standing.answer_revision += 1 }
-        if standing.fresh_yes_at is none { standing.fresh_yes_at = next_yes }
+        if next_yes is none { history.must_ask_again = true } else { history.answer_revision += 1 }
+        if history.fresh_yes_at is none { history.fresh_yes_at = next_yes }
       }
 
       // The confirmed skipper's name and boat are fixed, so these are the calls on their row.
       :called(skipper, report) if skipper.name == boat.name and skipper.boat == boat.boat => {
         if report.outcome is :no_answer | :left_message { continue }
-        if next_answer is some(next) and next != report.outcome { standing.answer_revision += 1 }
+        if next_answer is some(next) and next != report.outcome { history.answer_revision += 1 }
         next_answer = report.outcome
         if report.outcome is :yes { yeses.push(Yes { saved_at: at, made_at: report.made_at }) }
       }
@@ -65,7 +65,7 @@ pub fn of(log: Entries, recovery_id: Str, boat: Profile) -> Standing {
     }
   }
 
-  standing
+  history
 }
 
 data Yes { saved_at: Moment, made_at: Moment? }
