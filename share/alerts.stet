@@ -79,9 +79,10 @@ fn near_cutoffs(sheet: Sheet, is_all_well: Bool, now: Moment) -> List<Skipper> {
   }
 
   last = sheet.final_option(now)
-  wavering = sheet.skippers.filter(
-    listed => sheet.needs_yes_again(listed) and listed.is_in_play(sheet.deadline, now)
-  )
+  wavering = sheet.skippers.filter(listed => {
+    sheet.boat_state(listed) is :gone_back | :ask_again and listed.is_in_play(sheet.deadline, now)
+  })
+
   (wavering + sheet.to_call(now)).filter(listed => {
     is_cutoff_near(sheet, listed, now) and (not is_all_well or last == listed)
   })
@@ -157,7 +158,7 @@ spec fn stands(alert: Alert, sheet: Sheet, now: Moment) -> Bool {
 
 spec fn has_cutoff_near(sheet: Sheet, listed: Skipper, is_all_well: Bool, now: Moment) -> Bool {
   sheet.skippers.has(listed)
-    and (sheet.booking?.skipper_id != listed.id or sheet.needs_yes_again(listed))
+    and not sheet.is_going(listed)
     and listed.answer != :refused
     and now <= listed.cutoff(sheet.deadline)
     and is_cutoff_near(sheet, listed, now)

@@ -1,5 +1,6 @@
 // Where a recovery stands, which is the first thing that anyone coming on shift needs to know.
-import ./sheet { Sheet }
+import ./cutoffs { Deadline }
+import ./sheet { Booking, Sheet }
 import ./skipper { Skipper }
 
 // Where several warnings apply, it's the first of them. A warning's alert has the same name.
@@ -63,15 +64,13 @@ pub fn of(sheet: Sheet, now: Moment) -> Outlook {
   claim (result is :deadline_passed) == (now > sheet.deadline)
 
   if now > sheet.deadline { return :deadline_passed }
-  if sheet.booking is some(booking) and sheet.booked() is some(boat) {
-    if boat.answer is not :yes { return :gone_back(boat) }
-    if booking.history.must_ask_again { return :ask_again(boat) }
-    if not boat.profile.needs.is_in_time(booking.start(boat), sheet.deadline) {
-      return :too_late(boat)
+  if sheet.booked() is some(boat) {
+    return match sheet.boat_state(boat) {
+      :gone_back => :gone_back(boat)
+      :ask_again => :ask_again(boat)
+      :going(booking) => of_trip(booking, boat, sheet.deadline, now)
+      :unconfirmed => panic("this is the confirmed boat")
     }
-
-    if now > booking.arrival(boat) { return :overdue(boat) }
-    return :covered(boat)
   }
 
   if sheet.skippers.is_empty() { return :nobody_listed }
@@ -80,6 +79,11 @@ pub fn of(sheet: Sheet, now: Moment) -> Outlook {
   } else {
     :no_options
   }
+}
+
+fn of_trip(booking: Booking, boat: Skipper, deadline: Deadline, now: Moment) -> Outlook {
+  if not boat.profile.needs.is_in_time(booking.start(boat), deadline) { return :too_late(boat) }
+  if now > booking.arrival(boat) { :overdue(boat) } else { :covered(boat) }
 }
 
 // Recoveries in trouble come first, then those with a cutoff coming, and last those with a boat.

@@ -1,7 +1,7 @@
 import ./answers { Answer }
-import ./cutoffs { Deadline, Needs }
+import ./cutoffs { Needs }
 import ./recovery { Details }
-import ./sheet { Booking, History }
+import ./sheet { History }
 import ./skipper { Profile }
 
 const deadline: Deadline = Moment.from_seconds(1_800_000_000)

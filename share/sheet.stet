@@ -84,10 +84,41 @@ pub fn Sheet.booked(self) -> Skipper? {
   copy @skippers.first_where(listed => @is_booked(listed))
 }
 
-// Whether this is the confirmed skipper, and they've gone back on their yes or must be asked again.
-// Their notice would run from their next yes, so they have a cutoff again, and no time alongside.
-pub fn Sheet.needs_yes_again(self, listed: Skipper) -> Bool {
-  @is_booked(listed) and (listed.answer is not :yes or @booking?.history.must_ask_again == true)
+// Whether a skipper's boat is going. Only one that is has a time alongside. Any other has a cutoff,
+// since its notice would run from the skipper's next yes.
+pub type BoatState =
+  | unconfirmed
+  | going(booking: Booking)
+  | gone_back  // It's confirmed, but its skipper has since said maybe, or refused.
+  | ask_again  // It's confirmed, but its skipper's yes is from before a reopening.
+
+// Every screen and alert asks this, so they all agree.
+pub fn Sheet.boat_state(self, listed: Skipper) -> BoatState {
+  claim match result {
+    :unconfirmed => @booking?.skipper_id != listed.id
+    :going(trip) => @is_going(listed) and @booking == trip
+    :gone_back => @booking?.skipper_id == listed.id and listed.answer != :yes
+    :ask_again =>
+      @booking?.skipper_id == listed.id and listed.answer == :yes and not @is_going(listed)
+  }
+
+  booking = @booking else return :unconfirmed
+  if booking.skipper_id != listed.id { return :unconfirmed }
+  if listed.answer is not :yes { return :gone_back }
+  if booking.history.must_ask_again { :ask_again } else { :going(booking) }
+}
+
+pub spec fn Sheet.is_going(self, listed: Skipper) -> Bool {
+  @booking is some(booking)
+    and booking.skipper_id == listed.id
+    and listed.answer == :yes
+    and not booking.history.must_ask_again
+}
+
+// Whether a reopening means that this skipper has to be asked again. The confirmed one has to be
+// even if they've also gone back on their yes, and any other only if their answer is a yes.
+pub fn Sheet.must_ask_again(self, listed: Skipper) -> Bool {
+  if @is_booked(listed) { @booking?.history.must_ask_again == true } else { listed.must_ask_again }
 }
 
 // Everyone but the confirmed skipper.
@@ -155,19 +186,16 @@ pub fn Sheet.call_back(self, listed: Skipper, now: Moment) -> CallBack? {
 
   // It's due from its time, and nobody is left to think that it's in time for a yes when it isn't.
   claim if result is some(promise) {
-    spec is_going = @booking is some(booking)
-      and booking.skipper_id == listed.id
-      and listed.answer == :yes
-      and not booking.history.must_ask_again
     listed.last_call?.report.call_back == promise.at
       and promise.is_due == (promise.at <= now)
-      and promise.is_after_cutoff == (not is_going and promise.at > listed.cutoff(@deadline))
+      and promise.is_after_cutoff == (not @is_going(listed) and promise.at > listed.cutoff(@deadline))
   }
 
   call = try listed.last_call
   at = try call.report.call_back
   if @ending is not none or listed.is_confirmed_since(call) { return none }
-  if not @is_booked(listed) and not listed.is_in_play(@deadline, now) { return none }
-  has_cutoff = not @is_booked(listed) or @needs_yes_again(listed)
+  state = @boat_state(listed)
+  if state is :unconfirmed and not listed.is_in_play(@deadline, now) { return none }
+  has_cutoff = state is not :going(_)
   CallBack { at, is_due: at <= now, is_after_cutoff: has_cutoff and at > listed.cutoff(@deadline) }
 }

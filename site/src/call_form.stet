@@ -11,8 +11,8 @@ import ./phone_link { PhoneLink }
 import ./times
 
 pub view CallForm(sheet: Sheet, skipper: Skipper, on.close) {
-  live cutoff = skipper.cutoff(sheet.deadline)
-  live is_going = sheet.is_booked(skipper) and not sheet.needs_yes_again(skipper)
+  live is_too_late =
+    sheet.boat_state(skipper) is not :going(_) and clock.now > skipper.cutoff(sheet.deadline)
   live callee = Callee { name: skipper.profile.name, boat: skipper.profile.boat }
   live decision = calls.deciding_on(@callee)
 
@@ -24,28 +24,12 @@ pub view CallForm(sheet: Sheet, skipper: Skipper, on.close) {
         on.close()
       }
     >
-      <p class="alert brief" class.danger={clock.now > @cutoff and not @is_going}>
+      <p class="alert brief" class.danger={@is_too_late}>
         <span>
           if skipper.phone is some(phone) and not phone.is_blank() {
             <PhoneLink phone={phone}/> ". "
           }
-          if @is_going {
-            "Their boat is confirmed. If you log a maybe or a refusal, the sheet warns everyone."
-          } else if sheet.is_booked(skipper) {
-            if sheet.booking?.history.must_ask_again == true {
-              "This recovery has been reopened, so ask them again. "
-            }
-            "Their notice runs from their next yes. "
-            if clock.now > @cutoff {
-              "Their cutoff passed {times.from_now(@cutoff, clock.now)}."
-            } else {
-              "Their cutoff is {times.day_and_time(@cutoff)}, {times.from_now(@cutoff, clock.now)}."
-            }
-          } else if clock.now > @cutoff {
-            "Their cutoff passed {times.from_now(@cutoff, clock.now)}, so a yes can't be confirmed unless the deadline or their hours change."
-          } else {
-            "A lead has to confirm their yes by {times.day_and_time(@cutoff)}, {times.from_now(@cutoff, clock.now)}."
-          }
+          {advice(sheet, skipper, clock.now)}
         </span>
       </p>
       <fieldset name="outcome" class="choices">
@@ -70,4 +54,23 @@ pub view CallForm(sheet: Sheet, skipper: Skipper, on.close) {
       <Buttons submit="Log the call" on.cancel={on.close()}/>
     </form>
   </FormDialog>
+}
+
+// What a yes would mean now, for the pilot to know before they ring.
+fn advice(sheet: Sheet, skipper: Skipper, now: Moment) -> Text {
+  cutoff = skipper.cutoff(sheet.deadline)
+  (day_and_time, from_now) = (times.day_and_time(cutoff), times.from_now(cutoff, now))
+  afresh: Str = if sheet.must_ask_again(skipper) {
+    "This recovery has been reopened, so ask them again. Their notice runs from their next yes."
+  } else {
+    "Their notice runs from their next yes."
+  }
+
+  match sheet.boat_state(skipper) {
+    :going(_) => "Their boat is confirmed. If you log a maybe or a refusal, the sheet warns everyone."
+    :gone_back | :ask_again if now > cutoff => "{afresh} Their cutoff passed {from_now}."
+    :gone_back | :ask_again => "{afresh} Their cutoff is {day_and_time}, {from_now}."
+    :unconfirmed if now > cutoff => "Their cutoff passed {from_now}, so a yes can't be confirmed unless the deadline or their hours change."
+    :unconfirmed => "A lead has to confirm their yes by {day_and_time}, {from_now}."
+  }
 }

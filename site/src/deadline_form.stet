@@ -40,9 +40,7 @@ fn effects(sheet: Sheet, deadline: Deadline, now: Moment) -> List<Text> {
   var lines: List<Text> = ["Every cutoff moves {times.shift(sheet.deadline, deadline)}."]
   for skipper in sheet.skippers {
     profile = skipper.profile
-    if sheet.is_booked(skipper)
-        and not sheet.needs_yes_again(skipper)
-        and sheet.booking is some(booking) {
+    if sheet.boat_state(skipper) is :going(booking) {
       if not profile.needs.is_in_time(booking.start(skipper), deadline) {
         lines.push("{profile.boat}, the confirmed boat, would arrive too late.")
       }

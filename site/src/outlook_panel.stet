@@ -27,21 +27,7 @@ pub view OutlookPanel(sheet: Sheet) {
     </div>
     <dl>
       if sheet.booking is some(booking) and sheet.booked() is some(boat) {
-        if sheet.needs_yes_again(boat) {
-          cutoff = boat.cutoff(sheet.deadline)
-          state: Str = if clock.now > cutoff { "cutoff passed" } else { "cutoff" }
-          <Figure name="next" label="{boat.profile.name}'s {state}" at={cutoff}>
-            "Confirmed by {booking.lead}"
-          </Figure>
-        } else {
-          <Figure
-            name="arrival"
-            label="{boat.profile.boat} due alongside"
-            at={booking.arrival(boat)}
-          >
-            "Confirmed by {booking.lead}"
-          </Figure>
-        }
+        <BoatFigure sheet={sheet} boat={boat} lead={booking.lead}/>
         <CutoffFigure name="final" label="Last backup disappears" sheet={sheet} skipper={@last}/>
       } else {
         <CutoffFigure
@@ -66,6 +52,20 @@ view Figure(name: Literal, label: Str, at: Moment, children: view()) {
     <dd>{times.day_and_time(at)}</dd>
     <dd class="aside">children()</dd>
   </div>
+}
+
+view BoatFigure(sheet: Sheet, boat: Skipper, lead: Str) {
+  if sheet.boat_state(boat) is :going(booking) {
+    <Figure name="arrival" label="{boat.profile.boat} due alongside" at={booking.arrival(boat)}>
+      "Confirmed by {lead}"
+    </Figure>
+  } else {
+    cutoff = boat.cutoff(sheet.deadline)
+    what: Str = if clock.now > cutoff { "cutoff passed" } else { "cutoff" }
+    <Figure name="next" label="{boat.profile.name}'s {what}" at={cutoff}>
+      "Confirmed by {lead}"
+    </Figure>
+  }
 }
 
 view CutoffFigure(name: Literal, label: Str, sheet: Sheet, skipper: Skipper?) {

@@ -1,7 +1,7 @@
 // The forms in which a pilot lists a skipper and corrects one.
 import editing { Draft }
 import ../../share/cutoffs { Deadline, Needs }
-import ../../share/sheet { Booking, Sheet }
+import ../../share/sheet { Sheet }
 import ../../share/skipper { Skipper }
 import ../../src/directory { Known }
 import ../../src/skippers { Contact }
@@ -54,7 +54,7 @@ pub view EditSkipperForm(sheet: Sheet, skipper: Skipper, on.close) {
       }
     >
       <ContactFields contact={edit @draft}/>
-      if sheet.is_booked(skipper) and sheet.booking is some(booking) {
+      if sheet.is_booked(skipper) {
         <label>
           <input type="checkbox" name="restarts_notice" checked={edit @restarts_notice}/>
           "Count their notice from now"
@@ -63,7 +63,6 @@ pub view EditSkipperForm(sheet: Sheet, skipper: Skipper, on.close) {
           needs={@draft.profile.needs.value()}
           restarts_notice={@restarts_notice}
           boat={skipper}
-          booking={booking}
           sheet={sheet}
         />
       } else {
@@ -110,21 +109,17 @@ view CutoffPreview(needs: Needs?, deadline: Deadline) {
 }
 
 // What the confirmed boat's times would be if these hours were saved now.
-view TripPreview(
-  needs: Needs?,
-  restarts_notice: Bool,
-  boat: Skipper,
-  booking: Booking,
-  sheet: Sheet,
-) {
+view TripPreview(needs: Needs?, restarts_notice: Bool, boat: Skipper, sheet: Sheet) {
+  live state = sheet.boat_state(boat)
+
   <p class="trip-rules muted">
     "A changed notice counts from the moment you save it, and so does the same one if you tick the box. "
     "No other edit moves when they cast off. "
     "Travel is the whole trip from casting off, and not what's left of it."
   </p>
-  if sheet.needs_yes_again(boat) {
+  if @state is :gone_back | :ask_again {
     <p class="alert preview danger">"They have to be asked again before they cast off."</p>
-  } else if needs is some(needed) {
+  } else if @state is :going(booking) and needs is some(needed) {
     start = booking.start_after_edit(boat, needed, restarts_notice, clock.now)
     arrival = needed.arrival(start)
     is_overdue = clock.now > arrival

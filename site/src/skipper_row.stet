@@ -11,36 +11,37 @@ import ./tones
 
 pub view SkipperRow(sheet: Sheet, skipper: Skipper, may_work: Bool, may_decide: Bool) {
   live cutoff = skipper.cutoff(sheet.deadline)
-  live booking = if sheet.is_booked(skipper) { sheet.booking } else { none }
-
-  // The row gives the boat's own times only while it's going, and otherwise the cutoff.
-  live trip = if sheet.needs_yes_again(skipper) { none } else { @booking }
-  live is_in_play = @trip is none and skipper.is_in_play(sheet.deadline, sheet.as_of(clock.now))
+  live state = sheet.boat_state(skipper)
+  live is_booked = @state is not :unconfirmed
+  live is_in_play = skipper.is_in_play(sheet.deadline, sheet.as_of(clock.now))
   live is_open = sheet.ending is none
-  live must_ask_again = @is_open and (@booking?.history.must_ask_again else skipper.must_ask_again)
+  live shows_bars = @is_open and clock.now < sheet.deadline
 
   <li
     class="skipper"
-    class.booked={@booking is not none}
-    class.out={@booking is none and not @is_in_play}
+    class.booked={@is_booked}
+    class.out={not @is_booked and not @is_in_play}
     tabindex="-1"
   >
-    <Who skipper={skipper} is_booked={@booking is not none} must_ask_again={@must_ask_again}/>
-    if @trip is some(booking) {
+    <Who
+      skipper={skipper}
+      is_booked={@is_booked}
+      must_ask_again={@is_open and sheet.must_ask_again(skipper)}
+    />
+    if @state is :going(booking) {
       <Arrival
         at={booking.arrival(skipper)}
         deadline={sheet.deadline}
         is_overdue={@is_open and clock.now > booking.arrival(skipper)}
       />
+      if @shows_bars {
+        <Bar needs={skipper.profile.needs} starts={booking.start(skipper)} deadline={sheet.deadline}/>
+      }
     } else {
       <Cutoff at={@cutoff} matters={@is_in_play} is_counting={@is_open}/>
-    }
-    if @is_open and (@is_in_play or @trip is not none) and clock.now < sheet.deadline {
-      <Bar
-        needs={skipper.profile.needs}
-        starts={@trip?.start(skipper) else @cutoff}
-        deadline={sheet.deadline}
-      />
+      if @shows_bars and @is_in_play {
+        <Bar needs={skipper.profile.needs} starts={@cutoff} deadline={sheet.deadline}/>
+      }
     }
     if skipper.last_call is some(call) {
       <LastCall sheet={sheet} skipper={skipper} call={call}/>
