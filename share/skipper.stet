@@ -20,6 +20,9 @@ pub data Report {
   made_at: Moment? = none,  // This is none if the call was made when it was saved.
 }
 
+// When the call was made: the time that was typed, or else when it was saved.
+pub fn Report.when_made(self, saved_at: Moment) -> Moment { @made_at else saved_at }
+
 // `at` is when it was saved.
 pub data Call { at: Moment, caller: Text, report: Report }
 
@@ -49,9 +52,11 @@ pub fn Skipper.cutoff(self, deadline: Deadline) -> Moment {
 // Whether they've said yes, and no reopening has followed it.
 pub fn Skipper.is_willing(self) -> Bool { @answer is :yes and not @must_ask_again }
 
+// The two times break a tie differently. A call that's saved in the same instant as a confirmation
+// is taken to be before it. One that's saved later, with that instant typed, is after it.
 pub fn Skipper.is_confirmed_since(self, call: Call) -> Bool {
   confirmed_at = @confirmed_at else return false
-  call.at <= confirmed_at or (call.report.made_at else call.at) < confirmed_at
+  call.at <= confirmed_at or call.report.when_made(call.at) < confirmed_at
 }
 
 // Whether this skipper could still be confirmed.

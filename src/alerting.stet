@@ -10,8 +10,8 @@ import server/saved_state { Tx }
 import ../share/alerts
 import ./audience
 import ./mail_settings { MailSetup }
+import ./names { Identity }
 import ./sheets
-import ./skippers
 import ./state { database, AlertKey, Mailing, Raised, State }
 
 // One alert for one person. The mail is written at each try, from the sheet as it is then.
@@ -127,13 +127,13 @@ pub fn ended_by_change(before: State, after: State, now: Moment) -> List<AlertKe
 }
 
 // An alert is a new one if this changes. Its row's id isn't enough, since a row can be renamed.
-data Gist { who: (Text, Text)?, time: Moment? }
+data Gist { who: Identity?, time: Moment? }
 
 // Those of the standing alerts, by topic.
 fn gists(db: State, recovery_id: Str, now: Moment) -> Map<Text, Gist> {
   sheet = sheets.without_phones(db, recovery_id) else return Map()
   Map.of(alerts.standing(sheet, now), alert => {
-    who = alert.about().map(listed => skippers.identity(listed.profile))
+    who = alert.about().map(listed => names.identity(listed.profile))
     time: Moment? = match alert {
       :cutoff_near(listed) | :yes_waiting(listed) => listed.cutoff(sheet.deadline)
       :call_back(listed) => listed.last_call?.report.call_back

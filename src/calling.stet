@@ -89,14 +89,15 @@ export mutation log(
   logbook.record(edit db, edit tx, recovery_id, :called(saved.profile, report))
 }
 
-// An answer isn't overtaken by a newer call that went unanswered, but that's the one to show.
+// An answer isn't overtaken by a newer call that went unanswered, but that's the one to show. A call
+// with no time typed is always the later, even if the server's clock has been set back.
 fn later_of(last_call: Call?, new_call: Call) -> Call {
   (some(last), some(made_at)) = (last_call, new_call.report.made_at) else return new_call
-  if made_at < (last.report.made_at else last.at) { last } else { new_call }
+  if made_at < last.report.when_made(last.at) { last } else { new_call }
 }
 
 fn check_times(report: Report, now: Moment) {
-  made_at = report.made_at else now
+  made_at = report.when_made(now)
   if made_at > now {
     fail calls.invalid("That time is in the future.", field: "made_at")
   }

@@ -4,7 +4,7 @@ import server/backend { User }
 import ../share/cutoffs { Hours }
 import ../share/skipper { Name, Phone, Port }
 import ./access
-import ./skippers
+import ./names { Identity }
 import ./state { Listing, State }
 
 // A skipper as they were last listed. Travel is left out, since it depends on where the glider is.
@@ -23,12 +23,12 @@ pub Known is fields.Fields
 
 export query everyone(user: User, db: State) -> List<Known> {
   access.permit(user.role, :work_sheet)
-  var known = Map<(Text, Text), Known>()
+  var known = Map<Identity, Known>()
   oldest_first = db.listings.all().keys().sorted_by(key => key.1[..])
   for (recovery_id, id) in oldest_first {
     listing = access.listing(db, recovery_id, id)
     profile = listing.profile
-    identity = skippers.identity(profile)
+    identity = names.identity(profile)
     earlier = copy known.get(identity)
     is_confirmed = access.recovery(db, recovery_id).booking?.skipper_id == id
     known[identity] = Known {
@@ -53,7 +53,7 @@ fn usual_notice(db: State, recovery_id: Str, listing: Listing) -> Hours {
   if listing.notice_changed_at is none { return notice }
   for row in db.log.all().under(recovery_id) {
     if row.value().event is :confirmed(skipper)
-        and skippers.identity(skipper) == skippers.identity(listing.profile) {
+        and names.identity(skipper) == names.identity(listing.profile) {
       notice = max(notice, skipper.needs.notice)
     }
   }

@@ -1,6 +1,13 @@
-// Telling whether two people have typed the same name. A refusal follows its skipper by this.
+// Telling whether two people have typed the same skipper. A refusal follows its skipper by this.
 import text_search
 import unicode
+import ../share/skipper { Profile }
+
+// The keys of a skipper's name and of their boat's.
+pub type Identity = (Text, Text)
+
+// Two profiles are of the same skipper and boat if these match, however they were typed.
+pub fn identity(profile: Profile) -> Identity { (key(profile.name), key(profile.boat)) }
 
 // Names read the same, and have the same key, if they have the same letters and digits. Capitals,
 // accents, spacing and punctuation don't count, and dotted and dotless i are one letter.

@@ -2,8 +2,8 @@
 // overtaken: it goes in the log, and changes nothing else.
 import ../share/answers { Outcome }
 import ../share/skipper { Profile, Report }
+import ./names { identity }
 import ./rules
-import ./skippers { identity }
 import ./state { Entries, Entry, Listing }
 
 pub fn is_overtaken(log: Entries, recovery_id: Str, row: Listing, report: Report) -> Bool {
@@ -62,7 +62,7 @@ fn overtakes(entry: Entry, row: Listing, said: Outcome, made_at: Moment) -> Bool
 }
 
 fn call_overtakes(other: Report, saved_at: Moment, said: Outcome, made_at: Moment) -> Bool {
-  (other.made_at else saved_at) > made_at and (other.outcome.is_answer() or not said.is_answer())
+  other.when_made(saved_at) > made_at and (other.outcome.is_answer() or not said.is_answer())
 }
 
 fn is_on(row: Listing, who: Profile) -> Bool { identity(who) == identity(row.profile) }

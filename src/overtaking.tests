@@ -17,6 +17,7 @@ import ./roles { Role }
 import ./sheets
 import ./state { State }
 import ./team { contact, march }
+import ./skippers
 
 type Step = call(said: Outcome, late_by: Duration) | reopen | confirm | release | rule_out
 

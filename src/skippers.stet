@@ -6,7 +6,7 @@ import ../share/answers { Answer }
 import ../share/skipper { Phone, Profile }
 import ./access
 import ./logbook
-import ./names
+import ./names { identity }
 import ./rules
 import ./state { Listing, Recovery, State }
 
@@ -180,9 +180,4 @@ fn has_refused(db: State, recovery_id: Str, profile: Profile) -> Bool {
   }
 
   false
-}
-
-// Two profiles are of the same skipper and boat if these match, however they were typed.
-pub fn identity(profile: Profile) -> (Text, Text) {
-  (names.key(profile.name), names.key(profile.boat))
 }

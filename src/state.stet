@@ -62,7 +62,8 @@ pub EntryIndexes is store.Indexes<(Text, Text), Entry> {
 }
 
 pub fn yes_key(recovery_id: Str, skipper: Profile) -> (Text, Text, Text) {
-  (recovery_id, names.key(skipper.name), names.key(skipper.boat))
+  (name, boat) = names.identity(skipper)
+  (recovery_id, name, boat)
 }
 
 // A recovery's id, and an alert's topic.

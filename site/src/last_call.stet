@@ -5,7 +5,7 @@ import ./clock
 import ./times
 
 pub view LastCall(sheet: Sheet, skipper: Skipper, call: Call) {
-  live made_at = call.report.made_at else call.at
+  live made_at = call.report.when_made(call.at)
 
   <div class="calls">
     <p class="last-call typed">
