@@ -9,28 +9,61 @@ import ../share/skipper { Profile }
 import ./names
 import ./state { Entries, Entry }
 
+// ## The confirmed boat
+
 // What has happened to this boat since it was confirmed.
 pub fn of(log: Entries, recovery_id: Str, boat: Profile) -> History {
   claim result.must_ask_again == awaits_yes(log, recovery_id, boat)
 
-  var history = History {}
+  Since { answers, reopenings } = since_confirmation(log, recovery_id, boat)
+  fresh_yeses = reopenings.filter_map(it => it.answered_at)
+  History {
+    must_ask_again: reopenings.any(it => it.answered_at is none),
+    fresh_yes_at: fresh_yeses.first(),
 
-  // This walks back through the log, so these came after `row`.
-  var yeses = List<Yes>()
-  var next_answer: Outcome? = none
+    // A release is stopped by any news of the skipper. A yes that answers a reopening is news, even
+    // if their answer was yes already.
+    answer_revision: count_changes(answers) + fresh_yeses.size,
+  }
+}
+
+// Both are newest first. The oldest answer is the confirmation itself, which counts as a yes.
+data Since { answers: List<Outcome> = [], reopenings: List<Reopening> = [] }
+
+// `answered_at` is when the first yes to follow it was saved.
+data Reopening { answered_at: Moment? }
+
+data Yes { saved_at: Moment, made_at: Moment? }
+
+fn count_changes(answers: [Outcome]) -> Int {
+  var changes = 0
+  for i in 1..answers.size {
+    if answers[i] != answers[i - 1] { changes += 1 }
+  }
+
+  changes
+}
+
+// Walks back through the log as far as the confirmation.
+fn since_confirmation(log: Entries, recovery_id: Str, boat: Profile) -> Since {
+  claim result.reopenings.any(it => it.answered_at is none) == awaits_yes(log, recovery_id, boat)
+
+  var since = Since {}, later_yeses = List<Yes>()
   for row in log.all().under(recovery_id).reversed() {
+    // `later_yeses` has every yes in the entries that have been read.
     invariant every time: Moment {
-      (every yes in yeses { is_before(yes.made_at, time) }) == every id: Text {
+      (every yes in later_yeses { is_before(yes.made_at, time) }) == every id: Text {
         _rest.rows_left().get((recovery_id, id)) is not none
           or not is_go_ahead(log.row((recovery_id, id))?.event, boat, time)
       }
     }
 
-    invariant history.must_ask_again == any id: Text {
+    // An unanswered reopening has been found just if one of those entries is that.
+    invariant since.reopenings.any(it => it.answered_at is none) == any id: Text {
       _rest.rows_left().get((recovery_id, id)) is none and is_unanswered(log, recovery_id, id, boat)
     }
 
-    // The entries that have been read are the newest.
+    // Those entries are the newest.
     invariant every done: Text {
       every left: Text {
         if log.row((recovery_id, done)) is not none
@@ -45,59 +78,57 @@ pub fn of(log: Entries, recovery_id: Str, boat: Profile) -> History {
     prove log.row((recovery_id, row.key().1))?.event == event
     match event {
       :confirmed(_) => {
-        if next_answer is some(:maybe | :refused) { history.answer_revision += 1 }
+        since.answers.push(:yes)
         break
       }
       :reopened => {
-        next_yes = yeses.last_where(yes => not is_before(yes.made_at, at))?.saved_at
-        if next_yes is none { history.must_ask_again = true } else { history.answer_revision += 1 }
-        if history.fresh_yes_at is none { history.fresh_yes_at = next_yes }
+        first_yes = later_yeses.last_where(yes => not is_before(yes.made_at, at))
+        since.reopenings.push(Reopening { answered_at: first_yes?.saved_at })
       }
 
       // The confirmed skipper's name and boat are fixed, so these are the calls on their row.
       :called(skipper, report) if skipper.name == boat.name and skipper.boat == boat.boat => {
-        if report.outcome is :no_answer | :left_message { continue }
-        if next_answer is some(next) and next != report.outcome { history.answer_revision += 1 }
-        next_answer = report.outcome
-        if report.outcome is :yes { yeses.push(Yes { saved_at: at, made_at: report.made_at }) }
+        if report.outcome.is_answer() { since.answers.push(report.outcome) }
+        if report.outcome is :yes {
+          later_yeses.push(Yes { saved_at: at, made_at: report.made_at })
+        }
       }
       else => {}
     }
   }
 
-  history
+  since
 }
-
-data Yes { saved_at: Moment, made_at: Moment? }
 
 fn is_before(made_at: Moment?, time: Moment) -> Bool { made_at is some(typed) and typed < time }
 
-pub spec fn awaits_yes(log: Entries, recovery_id: Str, boat: Profile) -> Bool {
-  any id: Text { is_unanswered(log, recovery_id, id, boat) }
-}
+// The notice that the latest boat was confirmed with.
+pub fn confirmed_notice(log: Entries, recovery_id: Str) -> Hours? {
+  claim (result is none) == every id: Text { notice_in(log, recovery_id, id) is none }
+  claim every id: Text {
+    if is_latest_confirmation(log, recovery_id, id) { result == notice_in(log, recovery_id, id) }
+  }
 
-// Whether this entry is a reopening that no confirmation, and no yes from this skipper, has
-// followed.
-spec fn is_unanswered(log: Entries, recovery_id: Str, id: Str, boat: Profile) -> Bool {
-  log.row((recovery_id, id)) is some(entry) and entry.event == :reopened and every later: Text {
-    if later > id {
-      not is_go_ahead(log.row((recovery_id, later))?.event, boat, entry.at)
+  claim result is none or any id: Text { is_latest_confirmation(log, recovery_id, id) }
+
+  for row in log.all().under(recovery_id).reversed() {
+    if row.value().event is :confirmed(skipper) {
+      prove is_latest_confirmation(log, recovery_id, row.key().1)
+      return skipper.needs.notice
     }
   }
+
+  none
 }
 
-spec fn is_go_ahead(event: Event?, boat: Profile, reopened_at: Moment) -> Bool {
-  match event {
-    some(:confirmed(_)) => true
-    some(:called(skipper, report)) => report.outcome is :yes
-      and skipper.name == boat.name
-      and skipper.boat == boat.boat
-      and (report.made_at else reopened_at) >= reopened_at
-    else => false
-  }
-}
+// ## Any skipper
 
 // Whether the recovery has been reopened since this skipper last said yes or was confirmed.
+//
+// `of` asks that too, but neither can stand in for the other. This is asked of every row with a
+// yes, so it uses the indexes, and it goes by identity, since such a row's name can be retyped.
+// `of` also needs each answer and its time, so it walks the log, once for a sheet. It goes by the
+// exact name, so that a yes from a double that an earlier build saved doesn't send the boat out.
 pub fn is_reopened_since_yes(log: Entries, recovery_id: Str, skipper: Profile) -> Bool {
   claim result == has_unanswered_reopening(log, recovery_id, skipper)
 
@@ -126,6 +157,39 @@ fn was_made_before(log: Entries, yes: (Text, Text), reopening: (Text, Text)) -> 
     and is_before(report.made_at, entry.at)
 }
 
+// When this skipper was last confirmed, whether or not they've been released since.
+pub fn confirmed_at(log: Entries, recovery_id: Str, skipper: Profile) -> Moment? {
+  yeses = log.all_with_key(it => it.yeses, state.yes_key(recovery_id, skipper)).values()
+  yeses.last_where(entry => entry.event is :confirmed(_))?.at
+}
+
+// ## What the claims above mean
+
+pub spec fn awaits_yes(log: Entries, recovery_id: Str, boat: Profile) -> Bool {
+  any id: Text { is_unanswered(log, recovery_id, id, boat) }
+}
+
+// Whether this entry is a reopening that no confirmation, and no yes from this skipper, has
+// followed.
+spec fn is_unanswered(log: Entries, recovery_id: Str, id: Str, boat: Profile) -> Bool {
+  log.row((recovery_id, id)) is some(entry) and entry.event == :reopened and every later: Text {
+    if later > id {
+      not is_go_ahead(log.row((recovery_id, later))?.event, boat, entry.at)
+    }
+  }
+}
+
+spec fn is_go_ahead(event: Event?, boat: Profile, reopened_at: Moment) -> Bool {
+  match event {
+    some(:confirmed(_)) => true
+    some(:called(skipper, report)) => report.outcome is :yes
+      and skipper.name == boat.name
+      and skipper.boat == boat.boat
+      and (report.made_at else reopened_at) >= reopened_at
+    else => false
+  }
+}
+
 // Whether no yes from this skipper, and no confirmation of them, has followed the last reopening.
 pub spec fn has_unanswered_reopening(log: Entries, recovery_id: Str, skipper: Profile) -> Bool {
   any id: Text {
@@ -152,31 +216,6 @@ spec fn is_call_before(event: Event?, time: Moment) -> Bool {
 
 spec fn is_same(one: Profile, other: Profile) -> Bool {
   names.key(one.name) == names.key(other.name) and names.key(one.boat) == names.key(other.boat)
-}
-
-// When this skipper was last confirmed, whether or not they've been released since.
-pub fn confirmed_at(log: Entries, recovery_id: Str, skipper: Profile) -> Moment? {
-  yeses = log.all_with_key(it => it.yeses, state.yes_key(recovery_id, skipper)).values()
-  yeses.last_where(entry => entry.event is :confirmed(_))?.at
-}
-
-// The notice that the latest boat was confirmed with.
-pub fn confirmed_notice(log: Entries, recovery_id: Str) -> Hours? {
-  claim (result is none) == every id: Text { notice_in(log, recovery_id, id) is none }
-  claim every id: Text {
-    if is_latest_confirmation(log, recovery_id, id) { result == notice_in(log, recovery_id, id) }
-  }
-
-  claim result is none or any id: Text { is_latest_confirmation(log, recovery_id, id) }
-
-  for row in log.all().under(recovery_id).reversed() {
-    if row.value().event is :confirmed(skipper) {
-      prove is_latest_confirmation(log, recovery_id, row.key().1)
-      return skipper.needs.notice
-    }
-  }
-
-  none
 }
 
 spec fn notice_in(log: Entries, recovery_id: Str, id: Str) -> Hours? {
