@@ -2,18 +2,15 @@
 // calls that were all made from the same screen, against a plain model that's written from
 // NOTES.md. It calls the mutations directly, since a scene is too slow for so many.
 import calls { Edit, Seen }
-import server/backend
 import server/saved_state { Tx }
 import ../share/answers { Answer, Outcome }
 import ../share/cutoffs { Hours, Needs }
-import ../share/recovery { Details }
 import ../share/skipper { Name, Profile, Report }
 import ./boats { Offer, Release }
 import ./calling { Callee }
 import ./closing
-import ./recoveries { Opening }
-import ./roles { Role }
-import ./sheets
+import ./direct { empty_sheet, lead_at, sheet_in }
+import ./recoveries
 import ./skippers { Contact, Listed }
 import ./state { State }
 
@@ -39,21 +36,14 @@ type Move =
 // The screen has a deadline in ten hours. Morag needs nine and Sam two, and both have said yes.
 data Screen { id: Text, morag: Text, sam: Text }
 
-fn lead_at(now: Moment) -> Tx { saved_state.fake_tx("lena", now, Role.lead.rank()) }
-
-fn set_up(edit db: State) -> Screen {
-  var tx = lead_at(noon - 1h)
-  id = recoveries.open(edit db, edit tx, Opening {
-    details: Details { glider: "Selkie" },
-    deadline: noon + 10h,
-  })
-
+fn set_up() -> (State, Screen) {
+  var (db, tx, id) = empty_sheet(now: noon - 1h, deadline: noon + 10h)
   morag = skippers.add(edit db, edit tx, id, Contact { profile: profile("Morag", 9) })
   sam = skippers.add(edit db, edit tx, id, Contact { profile: profile("Sam", 2) })
   calling.log(edit db, edit tx, id, morag, callee("Morag"), Report { outcome: :yes })
   calling.log(edit db, edit tx, id, sam, callee("Sam"), Report { outcome: :yes })
 
-  Screen { id, morag, sam }
+  (db, Screen { id, morag, sam })
 }
 
 fn profile(name: Name, hours: Hours) -> Profile {
@@ -179,7 +169,7 @@ fn Model.make(edit self, move: Move) -> Bool {
 // ## Every order
 
 fn shows(db: State, screen: Screen, model: Model) -> Bool {
-  sheet = sheets.one(backend.fake_user("olga"), db, screen.id)
+  sheet = sheet_in(db, screen.id)
   rows = sheet.skippers.map(it => Row {
     name: it.profile.name,
     hours: it.profile.needs.travel.units / 100,
@@ -220,7 +210,6 @@ fn try_orders(db: State, model: Model, screen: Screen, made: List<Move>, length:
 
 test "in any order, calls from one screen are accepted or refused as the model says" {
   set_time_limit(120s)
-  var db = State {}
-  screen = set_up(edit db)
+  (db, screen) = set_up()
   expect try_orders(db, Model {}, screen, [], 5) == 13 * 12 * 11 * 10 * 9
 }

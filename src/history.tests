@@ -1,21 +1,13 @@
 // After a reopening a boat stays confirmed, but doesn't count until its skipper says yes again.
-import calls { Seen }
 import test_tabs { css }
-import server/backend
 import server/saved_state { Tx }
 import server/scenarios { TestClient, kill, move_clock, start }
 import ../share/answers { Answer, Outcome }
 import ../share/outlook
-import ../share/recovery { Details }
 import ../share/sheet { Sheet }
 import ../share/skipper { Report }
-import ./boats { Offer, Release }
-import ./calling { Callee }
-import ./closing
+import ./direct { empty_sheet, lead_at, sheet_in }
 import ./main { play }
-import ./recoveries { Opening }
-import ./roles { Role }
-import ./sheets
 import ./skippers
 import ./state { State }
 import ./team {
@@ -129,7 +121,7 @@ test "a reopening and the yes after it both count if the server's clock is set b
 // ## The other skippers' yeses
 
 // Sam says yes at 09:00. The recovery is called off at 09:10, and reopened at 15:00.
-pub fn reopened_after_yes(by: TestClient) -> Pair {
+fn reopened_after_yes(by: TestClient) -> Pair {
   selkie = morag_and_sam(by)
   log_call(by, selkie.id, selkie.sam, :yes)
   wait_until("01 09:10")
@@ -199,9 +191,6 @@ const steps: List<Step> = [
   :confirm_again,
 ]
 
-// Morag is on the sheet with two boats, and Petrel is the one that's confirmed.
-data Rows { id: Text, petrel: Text, tern: Text }
-
 data Model { promised_at: Moment, is_willing: Bool = true, must_ask_again: Bool = false }
 
 fn Model.after(self, step: Step, now: Moment) -> Model {
@@ -214,52 +203,35 @@ fn Model.after(self, step: Step, now: Moment) -> Model {
   }
 }
 
-fn lead_at(now: Moment) -> Tx { saved_state.fake_tx("lena", now, Role.lead.rank()) }
-
-fn sheet_in(db: State, rows: Rows) -> Sheet { sheets.one(backend.fake_user("olga"), db, rows.id) }
-
-fn confirm_petrel(edit db: State, edit tx: Tx, rows: Rows) {
-  Sheet { deadline, skippers: listed, .. } = sheet_in(db, rows)
-  offer = Offer { deadline, profile: listed[0].profile }
-  boats.confirm(edit db, edit tx, rows.id, rows.petrel, Seen.of(offer), Seen.of(listed[0].answer))
+// Morag is on the sheet with two boats, and Petrel is the one that's confirmed.
+fn with_two_boats() -> (State, Tx, Text) {
+  var (db, tx, id) = empty_sheet()
+  _ = skippers.add(edit db, edit tx, id, contact("Morag", "Petrel", 12, 10))
+  _ = skippers.add(edit db, edit tx, id, contact("Morag", "Tern", 12, 10))
+  confirm_petrel(edit db, edit tx, id)
+  (db, tx, id)
 }
 
-fn take_step(edit db: State, edit tx: Tx, rows: Rows, step: Step) {
-  Rows { id, petrel, tern } = rows
-  sheet = sheet_in(db, rows)
+fn confirm_petrel(edit db: State, edit tx: Tx, id: Str) {
+  sheet = sheet_in(db, id)
+  direct.confirm(edit db, edit tx, sheet, sheet.skippers[0])
+}
+
+fn take_step(edit db: State, edit tx: Tx, sheet: Sheet, step: Step) {
+  (petrel, tern) = (sheet.skippers[0], sheet.skippers[1])
   match step {
-    :reopen => {
-      closing.close(edit db, edit tx, id, Seen.of(sheet.open_since), :called_off)
-      ending = sheet_in(db, rows).ending else panic("it's open")
-      closing.reopen(edit db, edit tx, id, Seen.of(ending))
-    }
-    :call(outcome) => {
-      seen = Seen.of(Callee { name: "Morag", boat: "Petrel" })
-      calling.log(edit db, edit tx, id, petrel, seen, Report { outcome })
-    }
-    :other_boat_says_yes => {
-      seen = Seen.of(Callee { name: "Morag", boat: "Tern" })
-      calling.log(edit db, edit tx, id, tern, seen, Report { outcome: :yes })
-    }
+    :reopen => direct.close_and_reopen(edit db, edit tx, sheet)
+    :call(outcome) => direct.call(edit db, edit tx, sheet, petrel, Report { outcome })
+    :other_boat_says_yes => direct.call(edit db, edit tx, sheet, tern, Report { outcome: :yes })
     :confirm_again => {
-      booking = sheet.booking else panic("no boat")
-      why = Release { reason: "A slip.", is_ruled_out: false }
-      boats.release(
-        edit db,
-        edit tx,
-        id,
-        petrel,
-        Seen.of(booking.at),
-        booking.history.answer_revision,
-        why,
-      )
-      confirm_petrel(edit db, edit tx, rows)
+      direct.release(edit db, edit tx, sheet, false)
+      confirm_petrel(edit db, edit tx, sheet.id)
     }
   }
 }
 
-fn try_orders(db: State, tx: Tx, rows: Rows, model: Model, tick: Duration, made: List<Step>) {
-  sheet = sheet_in(db, rows)
+fn try_orders(db: State, tx: Tx, id: Str, model: Model, tick: Duration, made: List<Step>) {
+  sheet = sheet_in(db, id)
   (some(booking), some(boat)) = (sheet.booking, sheet.booked()) else panic("no boat")
   is_all_well = outlook.of(sheet, tx.now) is :covered(_)
   expect (made, is_all_well) == (made, model.is_willing and not model.must_ask_again)
@@ -275,19 +247,13 @@ fn try_orders(db: State, tx: Tx, rows: Rows, model: Model, tick: Duration, made:
   for step in steps {
     // Fake ids that are made at the same time are only in order if they come from one Tx.
     var after = copy db, next = if tick == 0s { copy tx } else { lead_at(tx.now + tick) }
-    take_step(edit after, edit next, rows, step)
-    try_orders(after, next, rows, model.after(step, next.now), tick, made + [step])
+    take_step(edit after, edit next, sheet, step)
+    try_orders(after, next, id, model.after(step, next.now), tick, made + [step])
   }
 }
 
 test "all is well just if the skipper's yes is since the last reopening, even in the same instant" {
   set_time_limit(120s)
-  var db = State {}, tx = lead_at(march("01 09:00"))
-  opening = Opening { details: Details { glider: "Selkie" }, deadline: march("02 21:00") }
-  id = recoveries.open(edit db, edit tx, opening)
-  petrel = skippers.add(edit db, edit tx, id, contact("Morag", "Petrel", 12, 10))
-  tern = skippers.add(edit db, edit tx, id, contact("Morag", "Tern", 12, 10))
-  rows = Rows { id, petrel, tern }
-  confirm_petrel(edit db, edit tx, rows)
-  try_orders(db, tx, rows, Model { promised_at: tx.now }, each(1h, 0s), [])
+  (db, tx, id) = with_two_boats()
+  try_orders(db, tx, id, Model { promised_at: tx.now }, each(1h, 0s), [])
 }

@@ -1,19 +1,14 @@
 // Calls that are typed in some time after they were made.
-import calls { Seen }
+import calls
 import sim
 import tasks
 import test_tabs { BrowserTab, css, in_row, open_blank_tab }
-import server/saved_state
 import server/scenarios { kill, move_clock, start }
-import ../share/recovery { Details }
 import ../share/skipper { Report }
-import ./calling { Callee }
+import ./direct { empty_sheet, sheet_in }
 import ./inbox { crew, live_through }
 import ./main { play }
-import ./recoveries { Opening }
-import ./roles { Role }
 import ./skippers
-import ./state { State }
 import ./team {
   Pair, alongside, observer, closing_as, reopening, logging, confirm_boat, contact, list_skipper,
   headline, lead, log_call, log_late, march, morag_and_sam, open_sheet, pilot, releasing,
@@ -25,13 +20,10 @@ with scenarios, test_tabs
 
 // Returns the field that's refused if this is logged on Tuesday at 09:00, or "" if it's saved.
 fn refused_field(made_at: Moment?, call_back: Moment? = none) -> Text {
-  var db = State {}, tx = saved_state.fake_tx("lena", march("02 09:00"), Role.lead.rank())
-  opening = Opening { details: Details { glider: "Selkie" }, deadline: march("02 21:00") }
-  id = recoveries.open(edit db, edit tx, opening)
-  sam = skippers.add(edit db, edit tx, id, contact("Sam", "Kestrel", 1, 4))
-  seen = Seen.of(Callee { name: "Sam", boat: "Kestrel" })
-  report = Report { outcome: :maybe, call_back, made_at }
-  calling.log(edit db, edit tx, id, sam, seen, report) catch calls.CallError(e) {
+  var (db, tx, id) = empty_sheet(now: march("02 09:00"))
+  _ = skippers.add(edit db, edit tx, id, contact("Sam", "Kestrel", 1, 4))
+  (sheet, report) = (sheet_in(db, id), Report { outcome: :maybe, call_back, made_at })
+  direct.call(edit db, edit tx, sheet, sheet.skippers[0], report) catch calls.CallError(e) {
     return e.field else e.message
   }
 

@@ -1,20 +1,12 @@
 // Types calls in, in every order and up to hours late, and compares the sheet with what was said.
 // This calls the mutations directly, since a scene is too slow for so many.
-import calls { Seen }
-import server/backend
 import server/saved_state { Tx }
 import ../share/answers { Answer, Outcome }
 import ../share/events { Event }
 import ../share/outlook
-import ../share/recovery { Details }
 import ../share/sheet { Sheet }
 import ../share/skipper { Report }
-import ./boats { Offer, Release }
-import ./calling { Callee }
-import ./closing
-import ./recoveries { Opening }
-import ./roles { Role }
-import ./sheets
+import ./direct { empty_sheet, lead_at, sheet_in }
 import ./state { State }
 import ./team { contact, march }
 import ./skippers
@@ -60,10 +52,6 @@ fn Model.hear(edit self, said: Outcome, at: Moment) -> Bool {
   true
 }
 
-fn lead_at(now: Moment) -> Tx { saved_state.fake_tx("lena", now, Role.lead.rank()) }
-
-fn sheet_in(db: State, id: Str) -> Sheet { sheets.one(backend.fake_user("olga"), db, id) }
-
 fn last_event(db: State) -> Event? { db.log.all().values().last()?.event }
 
 // Returns false if the step isn't offered on this sheet.
@@ -72,9 +60,8 @@ fn take_step(edit db: State, edit tx: Tx, edit model: Model, sheet: Sheet, step:
   match step {
     :call(outcome, late_by) => {
       made_at: Moment? = if late_by == 0s { none } else { tx.now - late_by }
-      seen = Seen.of(Callee { name: "Sam", boat: "Kestrel" })
       report = Report { outcome, made_at, call_back: march("01 20:00") }
-      calling.log(edit db, edit tx, id, sam.id, seen, report)
+      direct.call(edit db, edit tx, sheet, sam, report)
       if model.hear(outcome, tx.now - late_by) {
         expect last_event(db) == :called(sam.profile, report)
       } else {
@@ -82,31 +69,20 @@ fn take_step(edit db: State, edit tx: Tx, edit model: Model, sheet: Sheet, step:
       }
     }
     :reopen => {
-      closing.close(edit db, edit tx, id, Seen.of(sheet.open_since), :called_off)
-      closing.reopen(edit db, edit tx, id, Seen.of(sheet_in(db, id).ending else panic("it's open")))
+      direct.close_and_reopen(edit db, edit tx, sheet)
       model.reopened_at = tx.now
     }
     :confirm => {
       if model.is_booked or model.answer is :refused { return false }
-      offer = Offer { deadline: sheet.deadline, profile: sam.profile }
-      boats.confirm(edit db, edit tx, id, sam.id, Seen.of(offer), Seen.of(sam.answer))
+      direct.confirm(edit db, edit tx, sheet, sam)
       model.answer = :yes
       model.last_yes = tx.now
       model.confirmations.push(tx.now)
       model.is_booked = true
     }
     :release | :rule_out => {
-      booking = sheet.booking else return false
-      why = Release { reason: "No crew.", is_ruled_out: step is :rule_out }
-      boats.release(
-        edit db,
-        edit tx,
-        id,
-        sam.id,
-        Seen.of(booking.at),
-        booking.history.answer_revision,
-        why,
-      )
+      if sheet.booking is none { return false }
+      direct.release(edit db, edit tx, sheet, step is :rule_out)
       model.is_booked = false
       if step is :rule_out {
         model.answer = :refused
@@ -154,9 +130,8 @@ fn try_orders(db: State, id: Str, now: Moment, model: Model, taken: List<Step>) 
 
 test "in whatever order calls are typed in, a row goes by the one that was made last" {
   set_time_limit(120s)
-  var db = State {}, tx = lead_at(march("01 09:00")), model = Model {}
-  opening = Opening { details: Details { glider: "Selkie" }, deadline: march("02 21:00") }
-  id = recoveries.open(edit db, edit tx, opening)
+  var (db, tx, id) = empty_sheet()
+  var model = Model {}
   _ = skippers.add(edit db, edit tx, id, contact("Sam", "Kestrel", 1, 8))
 
   first = steps()[each(0..16)]

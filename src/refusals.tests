@@ -11,10 +11,11 @@ import ../share/skipper { Name, Profile, Report, Skipper }
 import ./account { signed_in }
 import ./boats { Offer }
 import ./calling { Callee }
+import ./direct { empty_sheet }
 import ./logbook
 import ./main { play }
 import ./sheets
-import ./skippers { empty_sheet }
+import ./skippers
 import ./state { Listing, State }
 import ./team {
   confirm_boat, contact, edit_skipper, lead, list_skipper, log_call, logging, march, morag_and_sam,

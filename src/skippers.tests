@@ -4,12 +4,10 @@ import test_tabs { BrowserTab }
 import unicode
 import server/saved_state
 import server/scenarios { TestClient, wait }
-import ../share/recovery { Details }
 import ../share/skipper { Name, Skipper }
+import ./direct { empty_sheet }
 import ./logbook
 import ./main { play }
-import ./recoveries { Opening }
-import ./roles { Role }
 import ./team {
   confirm_boat, contact, edit_skipper, lead, list_skipper, march, observer, open_selkie, pilot,
   skipper_on,
@@ -126,14 +124,6 @@ fn typed_name(typing: Typing, way: fn(Keystroke) -> u8) -> Name {
 }
 
 fn as_read(typing: Typing) -> List<Mark> { typing.map(it => it.mark).filter(it => it is not :gap) }
-
-// Returns a store with one empty sheet, a lead's change to it, and the sheet's id.
-pub fn empty_sheet() -> (State, Tx, Text) {
-  var db = State {}, tx = saved_state.fake_tx("lena", march("01 09:00"), Role.lead.rank())
-  opening = Opening { details: Details { glider: "Selkie" }, deadline: march("02 21:00") }
-  id = recoveries.open(edit db, edit tx, opening)
-  (db, tx, id)
-}
 
 fn is_taken_for_a_double(first: Name, second: Name, is_of_boat: Bool) -> Bool {
   var (db, tx, id) = empty_sheet()
