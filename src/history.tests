@@ -1,5 +1,5 @@
 // After a reopening a boat stays confirmed, but doesn't count until its skipper says yes again.
-import test_tabs { css }
+import test_tabs { css, in_row }
 import server/saved_state { Tx }
 import server/scenarios { TestClient, kill, move_clock, start }
 import ../share/answers { Answer, Outcome }
@@ -7,13 +7,14 @@ import ../share/outlook
 import ../share/sheet { Sheet }
 import ../share/skipper { Report }
 import ./direct { empty_sheet, lead_at, sheet_in }
+import ./inbox { crew, live_through }
 import ./main { play }
 import ./skippers
 import ./state { State }
 import ./team {
-  Pair, alongside, closing_as, confirm_boat, contact, headline, lead, list_skipper, log_call, march,
-  morag_and_sam, open_selkie, open_form, open_sheet, pilot, releasing, reopening, set_deadline,
-  wait_until, edit_skipper,
+  Pair, alongside, closing_as, confirm_boat, contact, headline, lead, list_skipper, log_call,
+  log_late, march, morag_and_sam, open_selkie, open_form, open_sheet, pilot, releasing, reopening,
+  set_deadline, wait_until, edit_skipper,
 }
 
 with scenarios, test_tabs
@@ -174,6 +175,33 @@ test "a skipper who is released after a reopening still has to be asked again" {
     log_call(lena, selkie.id, selkie.morag, :yes)
     tab.reload()
     expect headline(tab) == "Morag has said yes."
+  })
+}
+
+test "a yes from before a reopening doesn't answer it, though it's typed in afterward" {
+  play(() => {
+    team = crew()
+    (lena, selkie, is_booked) = (team.lead_a, team.selkie, each(true, false))
+    if is_booked { confirm_boat(lena, selkie.id, selkie.sam) }
+    wait_until("01 10:00")
+    lena.send(closing_as(lena, selkie.id, :called_off))
+    wait_until("01 15:00")
+    lena.send(reopening(lena, selkie.id))
+    live_through(["01 15:00"])
+    wait_until("01 16:00")
+    mailed = team.mail()
+    log_late(team.pilot_a, selkie.id, selkie.sam, :yes, each("01 09:30", "01 14:59"))
+    live_through(["01 16:00"])
+    tab = open_sheet(lena, selkie)
+    expect headline(tab) == if is_booked { "Sam has to be asked again." } else { "No boat yet." }
+    expect tab.texts(in_row("Sam", css(".answer"))).has("Ask again")
+    expect team.mail() == mailed
+
+    wait_until("01 17:00")
+    log_late(team.pilot_a, selkie.id, selkie.sam, :yes, "01 15:01")
+    tab.reload()
+    expect headline(tab) == if is_booked { "Kestrel is confirmed." } else { "Sam has said yes." }
+    if is_booked { expect alongside(tab).contains("Mon 1 Mar, 22:00") }
   })
 }
 

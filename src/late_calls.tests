@@ -1,18 +1,16 @@
-// Calls that are typed in some time after they were made.
+// Calls that are typed in some time after they were made. Those that come out of order are in
+// overtaking.tests.
 import calls
-import sim
-import tasks
 import test_tabs { BrowserTab, css, in_row, open_blank_tab }
-import server/scenarios { kill, move_clock, start }
+import server/scenarios { kill, start }
 import ../share/skipper { Report }
 import ./direct { empty_sheet, sheet_in }
 import ./inbox { crew, live_through }
 import ./main { play }
 import ./skippers
 import ./team {
-  Pair, alongside, observer, closing_as, reopening, logging, confirm_boat, contact, list_skipper,
-  headline, lead, log_call, log_late, march, morag_and_sam, open_sheet, pilot, releasing,
-  skipper_on, wait_until,
+  alongside, confirm_boat, contact, headline, lead, list_skipper, log_call, log_late, logging,
+  march, morag_and_sam, observer, open_sheet, pilot, wait_until,
 }
 import ./logbook
 
@@ -244,114 +242,5 @@ test "a confirmation doesn't settle the call back of a call that was made after 
     report = Report { outcome: :yes, call_back: march("01 09:30"), made_at: march("01 09:15") }
     lena.send(logging(lena, selkie.id, selkie.sam, report))
     expect open_sheet(lena, selkie).texts(css(".call-back")) == ["Call back now: due 30 min ago"]
-  })
-}
-
-// ## Calls that are typed in out of order
-
-test "a maybe or a yes from before a refusal is logged, and the refusal stands" {
-  play(() => {
-    (lena, piet) = (lead(), pilot())
-    Pair { id, morag, .. } = morag_and_sam(lena)
-    wait_until("01 10:30")
-    if each(false, true) {
-      log_call(piet, id, morag, :refused)
-    } else {
-      confirm_boat(lena, id, morag)
-      lena.send(releasing(lena, id, true))
-    }
-
-    // Neither of these hides when she refused.
-    wait_until("01 11:00")
-    log_late(piet, id, morag, :refused, "01 09:30")
-    log_call(piet, id, morag, :no_answer)
-
-    as_it_was = skipper_on(lena, id, morag)
-    report = Report { outcome: each(:maybe, :yes), note: "Keen.", made_at: march("01 10:00") }
-    piet.send(logging(piet, id, morag, report))
-    expect skipper_on(lena, id, morag) == as_it_was
-    expect lena.send(Server.logbook.entries(id))[0].event
-      == :overtaken_call(as_it_was.profile, report)
-    expect confirm_boat(lena, id, morag) fails _
-
-    log_late(piet, id, morag, :yes, "01 10:45")
-    confirm_boat(lena, id, morag)
-  })
-}
-
-test "all isn't well after a yes from before the confirmed skipper went back on it" {
-  play(() => {
-    (lena, piet) = (lead(), pilot())
-    selkie = morag_and_sam(lena)
-    confirm_boat(lena, selkie.id, selkie.sam)
-    wait_until("01 10:00")
-    log_call(piet, selkie.id, selkie.sam, each(:maybe, :refused))
-    wait_until("01 11:00")
-    log_late(piet, selkie.id, selkie.sam, :yes, "01 09:30")
-    tab = open_sheet(lena, selkie)
-    expect headline(tab) == "Sam has gone back on their yes."
-    tab.click("Log call to Sam")
-    expect tab.has_text(css(".hint"), "is logged, but doesn't change it.")
-    expect tab.texts(css(".log .what"))[0]
-      == "Piet called Sam of Kestrel, who said yes. The call was made Mon 1 Mar, 09:30. It was overtaken, so it changed nothing."
-  })
-}
-
-test "a call with no time lifts a refusal, even if the server's clock has been set back" {
-  play(() => {
-    lena = lead()
-    Pair { id, morag, .. } = morag_and_sam(lena)
-    wait_until("01 12:00")
-    log_call(lena, id, morag, :refused)
-    move_clock(-2h)
-    log_call(lena, id, morag, :yes)
-    expect skipper_on(lena, id, morag).answer is :yes
-  })
-}
-
-test "a yes from before a reopening doesn't answer it, though it's typed in afterward" {
-  play(() => {
-    team = crew()
-    (lena, selkie, is_booked) = (team.lead_a, team.selkie, each(true, false))
-    if is_booked { confirm_boat(lena, selkie.id, selkie.sam) }
-    wait_until("01 10:00")
-    lena.send(closing_as(lena, selkie.id, :called_off))
-    wait_until("01 15:00")
-    lena.send(reopening(lena, selkie.id))
-    live_through(["01 15:00"])
-    wait_until("01 16:00")
-    mailed = team.mail()
-    log_late(team.pilot_a, selkie.id, selkie.sam, :yes, each("01 09:30", "01 14:59"))
-    live_through(["01 16:00"])
-    tab = open_sheet(lena, selkie)
-    expect headline(tab) == if is_booked { "Sam has to be asked again." } else { "No boat yet." }
-    expect tab.texts(in_row("Sam", css(".answer"))).has("Ask again")
-    expect team.mail() == mailed
-
-    wait_until("01 17:00")
-    log_late(team.pilot_a, selkie.id, selkie.sam, :yes, "01 15:01")
-    tab.reload()
-    expect headline(tab) == if is_booked { "Kestrel is confirmed." } else { "Sam has said yes." }
-    if is_booked { expect alongside(tab).contains("Mon 1 Mar, 22:00") }
-  })
-}
-
-test "if a refusal and an older yes are sent at once, both are logged and the refusal stands" (
-  _order: sim.Seed,
-) {
-  play(() => {
-    simulate(only: [], () => {
-      (lena, piet) = (lead(), pilot())
-      Pair { id, morag, .. } = morag_and_sam(lena)
-      attempts = [
-        logging(piet, id, morag, Report { outcome: :yes, made_at: march("01 08:00") }),
-        logging(lena, id, morag, Report { outcome: :refused, made_at: march("01 08:30") }),
-      ]
-
-      statuses = tasks.map_index(2, i => [copy piet, copy lena][i].post_call(attempts[i]).status())
-      expect statuses == [200, 200]
-      expect skipper_on(lena, id, morag).answer is :refused
-      expect lena.send(Server.logbook.entries(id)).size == 5
-    })
   })
 }
