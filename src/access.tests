@@ -3,7 +3,7 @@ import server/access_test { Customer }
 import server/request_search
 import server/scenarios { TestClient, anonymous }
 import server/two_worlds
-import ./account { joined, signed_in }
+import ./account { signed_in }
 import ./main { play }
 import ./people { invited }
 import ./skippers { Contact }
@@ -68,7 +68,7 @@ const only_for_admins = """
 
 // This is called for each of two users, on one server.
 fn set_up_users(name: Str) -> Customer {
-  (admin, signed_out) = (signed_in("admin"), joined("old-{name}"))
+  (admin, signed_out) = (signed_in("admin"), invited("old-{name}").0)
   expect signed_out.post("/_calls/sign_out", "").status() == 204
   (its_lead, its_pilot, its_observer) = (
     invited("lead-{name}", :lead).0,

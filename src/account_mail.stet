@@ -1,36 +1,14 @@
-// The mail that shows that an address is someone's: a code to join, and a link to choose a
-// password.
+// The mail with a link to choose a password, for someone who's invited or has forgotten theirs.
 import calls
 import logging
-import smtp
-import server/email_codes
-import server/jobs
 import server/mail
 import server/members
 import server/password_reset
-import ./mail_settings { Mailer }
+import ./mail_settings
 
 // Keeps someone from waiting for a mail that can't come.
 pub fn check_can_send() {
   _ = mail_settings.read() catch _ { fail calls.forbidden("This site can't send email yet.") }
-}
-
-// Sends the codes to join until the server stops. `send_links` logs what's wrong with the settings.
-pub fn send_codes<D: email_codes.Database>(database: D) {
-  (mailer, _) = mail_settings.read() catch _ { return }
-  email_codes.send_codes(database, (address, code) => send_code(mailer, address, code))
-}
-
-// If this fails, it's called again later.
-fn send_code(mailer: Mailer, address: smtp.Address, code: Str) {
-  message = smtp.Mail {
-    sender: smtp.Mailbox { name: "", address: mailer.sender },
-    to: [smtp.Mailbox { name: "", address }],
-    subject: "Your code to join",
-    text: "{code}\n\nEnter that code within an hour. {closing}",
-  }
-
-  with mail.Transport = mailer.relay { jobs.require_sent(mail.try_send("", message)) }
 }
 
 // Sends the links to choose a password until the server stops.
@@ -55,7 +33,5 @@ pub fn send_links<D: members.Database>(database: D) {
 // A browser doesn't send what follows the # to any server, so the code stays out of access logs.
 fn link_text(site_url: Href, code: Str, limit: Str) -> Text {
   link: Href = "{site_url}/reset#{code}"
-  "{link}\n\nTo choose a password, open that link within {limit}. {closing}"
+  "{link}\n\nTo choose a password, open that link within {limit}. If you didn't expect this email, ignore it.\n"
 }
-
-const closing = "If you didn't expect this email, ignore it.\n"

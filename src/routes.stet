@@ -44,7 +44,6 @@ pub fn add(edit router: backend.Router) {
   sheets.add_routes(edit router)
   skippers.add_routes(edit router)
   backend.add_sign_out(edit router, database)
-  router.background(() => account_mail.send_codes(database))
   router.background(() => account_mail.send_links(database))
   router.background(() => alerting.watch())
   router.background(() => alert_mail.send_queued())
