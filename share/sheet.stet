@@ -188,7 +188,8 @@ pub fn Sheet.call_back(self, listed: Skipper, now: Moment) -> CallBack? {
   claim if result is some(promise) {
     listed.last_call?.report.call_back == promise.at
       and promise.is_due == (promise.at <= now)
-      and promise.is_after_cutoff == (not @is_going(listed) and promise.at > listed.cutoff(@deadline))
+      and promise.is_after_cutoff
+        == (not @is_going(listed) and promise.at > listed.cutoff(@deadline))
   }
 
   call = try listed.last_call

@@ -5,6 +5,7 @@ import ../share/skipper { Name, Profile, Report }
 import ./access
 import ./logbook
 import ./overtaking
+import ./overtaking_rules { must_be_overtaken }
 import ./roles { Role }
 import ./state { Call, Listing, State }
 
@@ -32,8 +33,7 @@ export mutation log(
       and 0 <= tx.now.micros() - (report.made_at else tx.now).micros() <= 86_400_000_000
       and not (report.call_back is some(time) and time <= (report.made_at else tx.now)))
   spec was = (old db).listings.row((recovery_id, id))
-  spec is_overtaken =
-    was is some(row) and overtaking.is_overtaken((old db).log, recovery_id, row, report)
+  spec is_overtaken = was is some(row) and must_be_overtaken((old db).log, recovery_id, row, report)
 
   // A call that counts gives the row its answer, and the row shows whichever call was made last.
   claim if succeeds and not is_overtaken and was is some(earlier) {
@@ -89,8 +89,8 @@ export mutation log(
   logbook.record(edit db, edit tx, recovery_id, :called(saved.profile, report))
 }
 
-// An answer isn't overtaken by a newer call that went unanswered, but that's the one to show. A call
-// with no time typed is always the later, even if the server's clock has been set back.
+// An answer isn't overtaken by a newer call that went unanswered, but that's the one to show. A
+// call with no time typed is always the later, even if the server's clock has been set back.
 fn later_of(last_call: Call?, new_call: Call) -> Call {
   (some(last), some(made_at)) = (last_call, new_call.report.made_at) else return new_call
   if made_at < last.report.when_made(last.at) { last } else { new_call }

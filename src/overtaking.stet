@@ -3,17 +3,12 @@
 import ../share/answers { Outcome }
 import ../share/skipper { Profile, Report }
 import ./names { identity }
+import ./overtaking_rules { comes_later, must_be_overtaken }
 import ./rules
 import ./state { Entries, Entry, Listing }
 
 pub fn is_overtaken(log: Entries, recovery_id: Str, row: Listing, report: Report) -> Bool {
-  claim result
-    == (report.made_at is some(time)
-      and ((row.last_call is some(last)
-          and call_overtakes(last.report, last.at, report.outcome, time))
-        or any id: Text {
-          log.row((recovery_id, id)) is some(entry) and overtakes(entry, row, report.outcome, time)
-        }))
+  claim result == must_be_overtaken(log, recovery_id, row, report)
 
   // No refusal is set aside unless its skipper has answered since. A confirmation isn't enough.
   claim if result and report.outcome is :refused and report.made_at is some(time) {
@@ -22,7 +17,7 @@ pub fn is_overtaken(log: Entries, recovery_id: Str, row: Listing, report: Report
         and (last.report.made_at else last.at) > time)
       or any id: Text {
         log.row((recovery_id, id)) is some(entry)
-          and rules.is_answer_since(entry, identity(row.profile), time)
+          and rules.is_answer_since(entry, rules.who_is(row.profile), time)
       }
   }
 
@@ -37,7 +32,7 @@ pub fn is_overtaken(log: Entries, recovery_id: Str, row: Listing, report: Report
     invariant every id: Text {
       _rest.rows_left().get((recovery_id, id)) is not none
         or not (log.row((recovery_id, id)) is some(entry)
-          and overtakes(entry, row, report.outcome, made_at))
+          and comes_later(entry, row, rules.who_is(row.profile), report.outcome, made_at))
     }
 
     prove log.row((recovery_id, logged.key().1)) == logged.value()
@@ -49,6 +44,8 @@ pub fn is_overtaken(log: Entries, recovery_id: Str, row: Listing, report: Report
 
 // A call that was itself overtaken was still made, so it overtakes older ones.
 fn overtakes(entry: Entry, row: Listing, said: Outcome, made_at: Moment) -> Bool {
+  claim result == comes_later(entry, row, rules.who_is(row.profile), said, made_at)
+
   match entry.event {
     :called(who, other) | :overtaken_call(who, other) =>
       call_overtakes(other, entry.at, said, made_at) and is_on(row, who)

@@ -293,11 +293,11 @@ pub fn skippers_are_listed_once(before: State, after: State) -> Bool {
 }
 
 // A name and a boat, however they were typed.
-type Who = (Text, Text)
+pub type Who = (Text, Text)
 
-fn who_is(profile: Profile) -> Who { (names.key(profile.name), names.key(profile.boat)) }
+pub fn who_is(profile: Profile) -> Who { (names.key(profile.name), names.key(profile.boat)) }
 
-fn is_named(profile: Profile, who: Who) -> Bool {
+pub fn is_named(profile: Profile, who: Who) -> Bool {
   names.key(profile.name) == who.0 and names.key(profile.boat) == who.1
 }
 

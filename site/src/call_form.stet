@@ -67,7 +67,8 @@ fn advice(sheet: Sheet, skipper: Skipper, now: Moment) -> Text {
   }
 
   match sheet.boat_state(skipper) {
-    :going(_) => "Their boat is confirmed. If you log a maybe or a refusal, the sheet warns everyone."
+    :going(_) =>
+      "Their boat is confirmed. If you log a maybe or a refusal, the sheet warns everyone."
     :gone_back | :ask_again if now > cutoff => "{afresh} Their cutoff passed {from_now}."
     :gone_back | :ask_again => "{afresh} Their cutoff is {day_and_time}, {from_now}."
     :unconfirmed if now > cutoff => "Their cutoff passed {from_now}, so a yes can't be confirmed unless the deadline or their hours change."

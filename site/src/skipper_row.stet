@@ -35,7 +35,11 @@ pub view SkipperRow(sheet: Sheet, skipper: Skipper, may_work: Bool, may_decide: 
         is_overdue={@is_open and clock.now > booking.arrival(skipper)}
       />
       if @shows_bars {
-        <Bar needs={skipper.profile.needs} starts={booking.start(skipper)} deadline={sheet.deadline}/>
+        <Bar
+          needs={skipper.profile.needs}
+          starts={booking.start(skipper)}
+          deadline={sheet.deadline}
+        />
       }
     } else {
       <Cutoff at={@cutoff} matters={@is_in_play} is_counting={@is_open}/>
