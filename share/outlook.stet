@@ -16,21 +16,7 @@ pub type Outlook =
   | no_options
 
 pub fn of(sheet: Sheet, now: Moment) -> Outlook {
-  // The team is never told that it can rest unless a willing boat will be there in time.
-  claim if result is :covered(boat) {
-    sheet.booking is some(booking)
-      and sheet.skippers.has(boat)
-      and boat.id == booking.skipper_id
-      and boat.answer == :yes
-      and not booking.history.must_ask_again
-      and booking.at <= boat.cutoff(sheet.deadline)
-      and (boat.said_yes_at else booking.at) <= boat.cutoff(sheet.deadline)
-      and (booking.history.fresh_yes_at else booking.at) <= boat.cutoff(sheet.deadline)
-      and (boat.notice_changed_at else booking.at) <= boat.cutoff(sheet.deadline)
-      and now <= sheet.deadline
-  }
-
-  // Nor is it told to give up while there's someone left to ask.
+  // The team is never told to give up while there's someone left to ask.
   claim if sheet.booking is none and result is not :searching {
     every listed in sheet.skippers { not listed.is_in_play(sheet.deadline, now) }
   }
