@@ -75,6 +75,9 @@ export mutation log(
 
   check_times(report, tx.now)
   if overtaking.is_overtaken(db.log, recovery_id, saved, report) {
+    // So the entry below is of a row on this sheet, and the log's rules agree with it.
+    prove db.listings.all().under(recovery_id).keys().has((recovery_id, id))
+    prove overtaking_rules.log_shows_overtaken(db.log, recovery_id, saved, report)
     return logbook.record(edit db, edit tx, recovery_id, :overtaken_call(saved.profile, report))
   }
 

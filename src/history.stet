@@ -7,6 +7,7 @@ import ../share/events { Event }
 import ../share/sheet { History }
 import ../share/skipper { Profile }
 import ./names
+import ./rules { is_latest_confirmation, notice_in }
 import ./state { Entries, Entry }
 
 // ## The confirmed boat
@@ -216,18 +217,4 @@ spec fn is_call_before(event: Event?, time: Moment) -> Bool {
 
 spec fn is_same(one: Profile, other: Profile) -> Bool {
   names.key(one.name) == names.key(other.name) and names.key(one.boat) == names.key(other.boat)
-}
-
-spec fn notice_in(log: Entries, recovery_id: Str, id: Str) -> Hours? {
-  if log.row((recovery_id, id))?.event is some(:confirmed(skipper)) {
-    skipper.needs.notice
-  } else {
-    none
-  }
-}
-
-spec fn is_latest_confirmation(log: Entries, recovery_id: Str, id: Str) -> Bool {
-  notice_in(log, recovery_id, id) is not none and every later: Text {
-    if later > id { notice_in(log, recovery_id, later) is none }
-  }
 }

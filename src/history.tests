@@ -10,7 +10,7 @@ import ./direct { empty_sheet, lead_at, sheet_in }
 import ./inbox { crew, live_through }
 import ./main { play }
 import ./skippers
-import ./state { State }
+import ./state { Listing, State }
 import ./team {
   Pair, alongside, closing_as, confirm_boat, contact, headline, lead, list_skipper, log_call,
   log_late, march, morag_and_sam, open_selkie, open_form, open_sheet, pilot, releasing, reopening,
@@ -278,6 +278,18 @@ fn try_orders(db: State, tx: Tx, id: Str, model: Model, tick: Duration, made: Li
     take_step(edit after, edit next, sheet, step)
     try_orders(after, next, id, model.after(step, next.now), tick, made + [step])
   }
+}
+
+test "a yes from a double that an earlier build saved doesn't send the confirmed boat out" {
+  var (db, tx, id) = empty_sheet()
+  _ = skippers.add(edit db, edit tx, id, contact("Morag", "Petrel", 12, 10))
+  double = Listing { profile: contact("Mórag", "Petrel", 12, 10).profile }
+  db.listings.insert((id, tx.new_id()), double)
+  confirm_petrel(edit db, edit tx, id)
+  sheet = sheet_in(db, id)
+  direct.close_and_reopen(edit db, edit tx, sheet)
+  direct.call(edit db, edit tx, sheet, sheet.skippers[1], Report { outcome: :yes })
+  expect outlook.of(sheet_in(db, id), tx.now) is :ask_again(_)
 }
 
 test "all is well just if the skipper's yes is since the last reopening, even in the same instant" {

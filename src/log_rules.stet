@@ -3,7 +3,7 @@
 import server/saved_state { Tx }
 import ../share/events { Event }
 import ../share/recovery { Ending }
-import ./overtaking
+import ./overtaking_rules
 import ./rules
 import ./state { Listing, Recovery, State }
 
@@ -170,7 +170,7 @@ fn has_happened(before: State, after: State, id: Str, event: Event, tx: Tx) -> B
     :overtaken_call(skipper, report) => has_row(before, id, (key, row) => {
       row.profile == skipper
         and after.listings.get(key) == row
-        and overtaking.is_overtaken(before.log, id, row, report)
+        and overtaking_rules.log_shows_overtaken(before.log, id, row, report)
     })
   }
 }

@@ -13,6 +13,27 @@ pub spec fn must_be_overtaken(log: Entries, recovery_id: Str, row: Listing, call
   }
 }
 
+// The same, for a rule to run.
+pub fn log_shows_overtaken(log: Entries, recovery_id: Str, row: Listing, call: Report) -> Bool {
+  claim result == must_be_overtaken(log, recovery_id, row, call)
+
+  time = call.made_at else return false
+  who = who_is(row.profile)
+  if row_shows_later_call(row, call.outcome, time) { return true }
+  for logged in log.all().under(recovery_id) {
+    invariant every id: Text {
+      _rest.rows_left().get((recovery_id, id)) is not none
+        or not (log.row((recovery_id, id)) is some(entry)
+          and comes_later(entry, row, who, call.outcome, time))
+    }
+
+    prove log.row((recovery_id, logged.key().1)) == logged.value()
+    if comes_later(logged.value(), row, who, call.outcome, time) { return true }
+  }
+
+  false
+}
+
 // Whether this entry overtakes a call to this row that was made at `time`.
 pub fn comes_later(entry: Entry, row: Listing, who: Who, said: Outcome, time: Moment) -> Bool {
   match said {

@@ -1,14 +1,15 @@
-// The rules that `State.rules` holds every change to. They're written apart from the mutations, and
-// share none of their checks, so that one slip can't loosen both. The log's are in log_rules.stet.
+// The rules that `State.rules` holds every change to. The log's are in log_rules.stet. They're
+// written apart from the mutations, and call none of their checks, so that one slip can't loosen
+// both. Both do rely on `names.key` and on the roles' ranks.
 import server/saved_state { Tx }
 import ../share/answers { Answer, Outcome }
+import ../share/cutoffs { Hours }
 import ../share/events { Event }
 import ../share/skipper { Profile, Report }
 import ./log_rules { logs }
 import ./names
 import ./roles { Role }
-import ./history
-import ./state { Booking, Call, Entry, Listing, State }
+import ./state { Booking, Call, Entries, Entry, Listing, State }
 
 // ## Who may change what
 
@@ -142,8 +143,7 @@ pub fn promises_are_dated_when_made(before: State, after: State, tx: Tx) -> Bool
 }
 
 // A confirmed skipper's notice is cut to record an early start. Kept once they have to be asked
-// afresh, it would put their cutoff too late. The mutations also call `confirmed_notice`, which has
-// its own claims.
+// afresh, it would put their cutoff too late.
 pub fn early_starts_are_undone(before: State, after: State) -> Bool {
   after.recoveries.all_changes(before.recoveries, (id, was, saved) => {
     booking = was?.booking else return true
@@ -152,10 +152,41 @@ pub fn early_starts_are_undone(before: State, after: State) -> Bool {
     key = (copy id, copy booking.skipper_id)
     (some(earlier), some(later)) =
       (before.listings.get(key), after.listings.get(key)) else return false
-    confirmed = history.confirmed_notice(before.log, id) else return false
+    confirmed = notice_when_confirmed(before.log, id) else return false
     later.profile.needs.notice == max(earlier.profile.needs.notice, confirmed)
       and later.profile.needs.travel == earlier.profile.needs.travel
   })
+}
+
+fn notice_when_confirmed(log: Entries, recovery_id: Str) -> Hours? {
+  claim (result is none) == every id: Text { notice_in(log, recovery_id, id) is none }
+  claim every id: Text {
+    if is_latest_confirmation(log, recovery_id, id) { result == notice_in(log, recovery_id, id) }
+  }
+
+  claim result is none or any id: Text { is_latest_confirmation(log, recovery_id, id) }
+
+  for row in log.all().under(recovery_id).reversed() {
+    :confirmed(skipper) = row.value().event else continue
+    prove is_latest_confirmation(log, recovery_id, row.key().1)
+    return skipper.needs.notice
+  }
+
+  none
+}
+
+pub spec fn notice_in(log: Entries, recovery_id: Str, id: Str) -> Hours? {
+  if log.row((recovery_id, id))?.event is some(:confirmed(skipper)) {
+    skipper.needs.notice
+  } else {
+    none
+  }
+}
+
+pub spec fn is_latest_confirmation(log: Entries, recovery_id: Str, id: Str) -> Bool {
+  notice_in(log, recovery_id, id) is not none and every later: Text {
+    if later > id { notice_in(log, recovery_id, later) is none }
+  }
 }
 
 fn notice_start(booking: Booking, listing: Listing) -> Moment {

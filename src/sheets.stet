@@ -79,7 +79,15 @@ pub fn one_is_as_saved(user: User, db: State, id: Text) -> Sheet {
   claim succeeds == (db.recoveries.row(id) is not none)
   claim if succeeds { result.id == id and is_as_saved(result, db) }
 
-  one(user, db, id)
+  sheet = one(user, db, id)
+  rows = db.listings.all().under(id).to_list()
+  prove sheet.skippers.size == rows.size
+  prove every i in 0..rows.size {
+    sheet.skippers[i].id == rows[i].0.1 and shows(sheet.skippers[i], rows[i].1)
+  }
+
+  prove every i in 0..rows.size { db.listings.row((id, rows[i].0.1)) == rows[i].1 }
+  sheet
 }
 
 pub fn open_is_as_saved(user: User, db: State) -> List<Sheet> {
