@@ -43,7 +43,7 @@ There are no open questions about the spec. Under each subject, **the numbered r
 ## Overtaken calls
 10. An answer given in a call is never replaced by one from a call that was made earlier.
 
-- A call is *overtaken* just if it has a typed time, and one of these has happened to that skipper since. It's then logged as overtaken, and changes nothing else. It was still made, so it overtakes older ones.
+- A call is *overtaken* just if it has a typed time, and one of these has happened to that skipper since. It's then logged as overtaken, and changes nothing else. It was still made, so it overtakes older ones. So does the call that a row shows, even if the row has since been renamed.
 
 | This call | Is overtaken by |
 |-|-|
